@@ -1,0 +1,11 @@
+// Why a request was rejected. The client gets "ERR", the reason's name and then the detail.
+
+pub type Reason =
+  | unknown  // There's no such command.
+  | bad      // An argument is missing, malformed or out of range.
+  | exists   // That name is in use.
+  | full     // One of the server's limits has been reached.
+
+pub data Rejection { reason: Reason, detail: Text }
+
+pub fn Rejection.new(reason: Reason, detail: Str) -> Rejection { Rejection { reason, detail } }

@@ -1,0 +1,75 @@
+// Handles one connection. A write gets its reply only once it's on disk, and a read sees only
+// what's on disk.
+import error
+import net
+import server/listener
+import server/rules
+import ./protocol { Request }
+import ./rejection { Rejection }
+import ./replies
+import ./stock { database, Stock }
+
+const max_line_size = 4_096
+
+pub const options: listener.Options = listener.Options {
+  request_read_timeout: 30s,
+  shutdown_timeout: 4s,
+  files_per_connection: 0,
+}
+
+pub fn handle_connection(edit connection: listener.Connection) {
+  loop {
+    connection.mark_idle()  // A shutdown doesn't wait for a connection that is between requests.
+    line = connection.read_line(max_line_size)
+    request = protocol.parse(line) catch rejection {
+      connection.send("{replies.rejected(rejection)}\n")
+
+      // The client may be speaking another protocol, so its later lines mustn't run as commands.
+      if rejection.reason is :unknown { return }
+      continue
+    }
+
+    reply = respond(request) catch e {
+      match e {
+        Rejection(rejection) => replies.rejected(rejection)
+        error.Error(failure) => report_unsaved(failure)
+      }
+    }
+
+    connection.send("{reply}\n")
+    if request is :quit { return }
+  }
+}
+
+// The listener calls this whenever a connection ends, unless handle_connection returned.
+pub fn send_goodbye(socket: net.Conn, reason: listener.EndReason) {
+  match reason {
+    :full => _ = Net.write(socket, "ERR full the server has no room for this connection\n")
+    :too_long => _ = Net.write(socket, "ERR bad a line is at most {max_line_size} bytes\n")
+    :draining | :idle | :stopped(_) | :closed | :aborted => {}
+  }
+}
+
+fn respond(request: Request) -> Text {
+  match request {
+    :add_log(log, species) => save(stock => stock.add_log(log, species))
+    :list_logs => replies.logs(database.state())
+    :quit => "OK"
+  }
+}
+
+// Runs `apply` on a draft of the stock, and waits until its edits are on disk. If it fails, they're
+// discarded.
+fn save(apply: pure fn(edit Stock) fails Rejection uses nothing) -> Text {
+  database.change(rules.no_caller(), (stock, _) => apply(edit stock))
+  "OK"
+}
+
+fn report_unsaved(failure: error.Error) -> Text {
+  Log.line("can't save a change: {failure}")
+  if failure.had_no_effect() {
+    "ERR down nothing was saved"
+  } else {
+    "ERR unsure it may have been saved"
+  }
+}
