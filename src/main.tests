@@ -58,7 +58,7 @@ test "logs are shared, and survive a power failure" {
 
     power_loss()
     start([])
-    expect send("cy", "LOGS") == "OK 2\na1 ash\nt1 teak"
+    expect send("cy", "LOGS") == "OK 2\na1 ash 0\nt1 teak 0"
   })
 }
 
@@ -70,5 +70,45 @@ test "a write that can't be saved isn't visible to later reads" {
 
     set_disk_fault(:ok)
     expect send("ann", "LOG t1 teak") == "OK"
+  })
+}
+
+test "leaves are listed in sequence, with their flaws" {
+  with_server(() => {
+    send_all("ann", [
+      "LOG t1 teak",
+      "LOG t10 teak",
+      "LEAF t1 10 2400x300",
+      "LEAF t1 9 2400x310 20x15@700,0 5x5@0,0",
+      "LEAF t10 1 100x100",
+      "FLAW t1 10 30x10@2370,290",
+    ])
+    expect send("bo", "LOGS") == "OK 2\nt1 teak 2\nt10 teak 1"
+    expect send("bo", "LEAVES t1")
+      == "OK 2\n9 2400x310 20x15@700,0 5x5@0,0\n10 2400x300 30x10@2370,290"
+  })
+}
+
+test "a leaf or a flaw that's rejected changes nothing" {
+  with_server(() => {
+    send_all("ann", ["LOG t1 teak", "LEAF t1 1 100x50"])
+    expect send("ann", "LEAF t2 1 100x50") == "ERR missing log t2"
+    expect send("ann", "LEAF t1 1 200x50") == "ERR exists leaf t1 1"
+    expect send("ann", "LEAF t1 2 100x50 1x1@0,0 2x1@99,0") == "ERR outside the edge of leaf t1 2"
+    expect send("ann", "FLAW t1 1 1x2@0,49") == "ERR outside the edge of leaf t1 1"
+    expect send("ann", "FLAW t1 2 1x1@0,0") == "ERR missing leaf t1 2"
+    expect send("ann", "LEAVES t2") == "ERR missing log t2"
+    expect send("ann", "LEAVES t1") == "OK 1\n1 100x50"
+  })
+}
+
+test "a log can be removed once its leaves have been" {
+  with_server(() => {
+    send_all("ann", ["LOG t1 teak", "LEAF t1 1 100x50"])
+    expect send("ann", "REMOVE t1") == "ERR in_use log t1 still has leaves"
+    expect send("ann", "REMOVE t1 2") == "ERR missing leaf t1 2"
+    send_all("ann", ["REMOVE t1 1", "REMOVE t1"])
+    expect send("ann", "REMOVE t1") == "ERR missing log t1"
+    expect send("ann", "LOGS") == "OK 0"
   })
 }

@@ -4,3 +4,8 @@ const name_bytes = ascii_set_where(c => c is 'a'..='z' | 'A'..='Z' | '0'..='9' |
 
 // A name is always one word of a reply.
 pub type Name = Text where 1 <= it.size <= 64 and it.bytes.all(byte => name_bytes.has(byte))
+
+pub const max_leaf_number = 9_999
+
+// A leaf's place in the order that its log was sliced.
+pub type LeafNumber = Int where 1 <= it <= max_leaf_number

@@ -1,13 +1,33 @@
 // Parses a line into a request. README.md describes the commands.
-import ./names { Name }
+import ./geometry { Distance, Extent, max_millimeters, Point, Rect }
+import ./names { LeafNumber, max_leaf_number, Name }
 import ./rejection { Rejection }
+import ./stock { LeafKey }
 
-pub type Request = add_log(log: Name, species: Name) | list_logs | quit
+pub type Request =
+  | add_log(log: Name, species: Name)
+  | add_leaf(key: LeafKey, length: Extent, width: Extent, flaws: List<Rect>)
+  | record_flaw(key: LeafKey, flaw: Rect)
+  | remove_log(log: Name)
+  | remove_leaf(key: LeafKey)
+  | list_logs
+  | list_leaves(log: Name)
+  | quit
 
 pub fn parse(line: [u8]) -> Request {
-  match line.utf8_lossy().words().list()[..] {
+  text = line.utf8_lossy()
+  words = text.words().list()
+  match words[..] {
     ["LOG", log, species] => :add_log(parse_name(log), parse_name(species))
+    ["LEAF", log, number, size, ..] => {
+      (length, width) = parse_size(size)
+      :add_leaf(parse_leaf_key(log, number), length, width, words[4..].map(parse_flaw))
+    }
+    ["FLAW", log, number, flaw] => :record_flaw(parse_leaf_key(log, number), parse_flaw(flaw))
+    ["REMOVE", log] => :remove_log(parse_name(log))
+    ["REMOVE", log, number] => :remove_leaf(parse_leaf_key(log, number))
     ["LOGS"] => :list_logs
+    ["LEAVES", log] => :list_leaves(parse_name(log))
     ["QUIT"] => :quit
     [command, ..] if usage(command) is some(form) => fail Rejection(:bad, "usage: {form}")
     else => fail Rejection(:unknown, "command")
@@ -15,12 +35,52 @@ pub fn parse(line: [u8]) -> Request {
 }
 
 table usage(command: Str) -> Str? {
-  "LOG"  => "LOG log species"
-  "LOGS" => "LOGS"
-  "QUIT" => "QUIT"
-  else   => none
+  "LOG"    => "LOG log species"
+  "LEAF"   => "LEAF log number size [flaw ...]"
+  "FLAW"   => "FLAW log number flaw"
+  "REMOVE" => "REMOVE log [number]"
+  "LOGS"   => "LOGS"
+  "LEAVES" => "LEAVES log"
+  "QUIT"   => "QUIT"
+  else     => none
 }
 
 fn parse_name(word: Str) -> Name {
   Name.of(word) else fail Rejection(:bad, "a name is 1 to 64 letters, digits, -, _ or .")
+}
+
+fn parse_leaf_key(log: Str, number: Str) -> LeafKey { (parse_name(log), parse_leaf_number(number)) }
+
+fn parse_leaf_number(word: Str) -> LeafNumber {
+  parse_number(word, "a leaf's number", 1, max_leaf_number)
+}
+
+fn parse_number(word: Str, meaning: Str, low: Int, high: Int) -> Int {
+  claim if succeeds { low <= result <= high }
+
+  if word.parse_digits(10) is some(number) and low <= number <= high { return number }
+  fail Rejection(:bad, "{meaning} is a whole number from {low} to {high}")
+}
+
+// ## Measurements
+
+fn parse_distance(word: Str) -> Distance { parse_number(word, "a distance", 0, max_millimeters) }
+fn parse_extent(word: Str) -> Extent { parse_number(word, "a length or width", 1, max_millimeters) }
+
+fn parse_size(word: Str) -> (Extent, Extent) {
+  (length, some(width)) = word.cut('x') else fail Rejection(:bad, "a size is LENGTHxWIDTH")
+  (parse_extent(length), parse_extent(width))
+}
+
+fn parse_position(word: Str) -> Point {
+  (along, some(across)) = word.cut(',') else fail Rejection(:bad, "a position is ALONG,ACROSS")
+  Point { along: parse_distance(along), across: parse_distance(across) }
+}
+
+fn parse_flaw(word: Str) -> Rect {
+  (size, some(position)) =
+    word.cut('@') else fail Rejection(:bad, "a flaw is LENGTHxWIDTH@ALONG,ACROSS")
+  (length, width) = parse_size(size)
+  Point { along, across } = parse_position(position)
+  Rect { along, across, length, width }
 }

@@ -4,6 +4,9 @@ pub type Reason =
   | unknown  // There's no such command.
   | bad      // An argument is missing, malformed or out of range.
   | exists   // That name is in use.
+  | missing  // There's nothing with that name or number.
+  | outside  // The flaw doesn't lie within its leaf.
+  | in_use   // The log still has leaves.
   | full     // One of the server's limits has been reached.
 
 pub data Rejection { reason: Reason, detail: Text }

@@ -53,7 +53,12 @@ pub fn send_goodbye(socket: net.Conn, reason: listener.EndReason) {
 fn respond(request: Request) -> Text {
   match request {
     :add_log(log, species) => save(stock => stock.add_log(log, species))
-    :list_logs => replies.logs(database.state())
+    :add_leaf(key, length, width, flaws) => save(stock => stock.add_leaf(key, length, width, flaws))
+    :record_flaw(key, flaw) => save(stock => stock.record_flaw(key, flaw))
+    :remove_log(log) => save(stock => stock.remove_log(log))
+    :remove_leaf(key) => save(stock => stock.remove_leaf(key))
+    :list_logs => replies.list_logs(database.state())
+    :list_leaves(log) => replies.list_leaves(database.state(), log)
     :quit => "OK"
   }
 }

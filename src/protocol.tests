@@ -1,0 +1,17 @@
+fn is_bad(line: Str) -> Bool {
+  _ = parse(line.bytes) catch rejection { return rejection.reason is :bad }
+  false
+}
+
+expect parse("LEAF t1 9999 20000x1 3x4@0,20000")
+  == :add_leaf(("t1", 9999), 20000, 1, [Rect { along: 0, across: 20000, length: 3, width: 4 }])
+
+test "measurements are whole millimeters, within their range" {
+  size = each("0x5", "5x0", "20001x5", "5.5x5", "-5x5", "+5x5", "5", "5x", "5x5x5")
+  expect is_bad("LEAF t1 1 {size}")
+  expect is_bad("FLAW t1 1 {size}@0,0")
+}
+
+expect is_bad("FLAW t1 1 {each("5x5", "5x5@", "5x5@1", "5x5@-1,0", "5x5@0,20001")}")
+expect is_bad("LEAF t1 {each("0", "10000", "99999999999999999999", "one")} 5x5")
+expect is_bad("LOG {"a".repeat(65)} teak")
