@@ -15,6 +15,10 @@ pub data Rect { along: Int, across: Int, length: Int, width: Int } where length 
 pub fn Rect.along_end(self) -> Int { @along + @length }
 pub fn Rect.across_end(self) -> Int { @across + @width }
 
+pub fn Rect.moved_by(self, step: Point) -> Rect {
+  Rect { ..self, along: @along + step.along, across: @across + step.across }
+}
+
 // Two rectangles that only share an edge don't overlap.
 pub fn Rect.overlaps(self, other: Rect) -> Bool {
   @along < other.along_end()
@@ -28,6 +32,25 @@ pub fn Rect.contains(self, other: Rect) -> Bool {
     and other.along_end() <= @along_end()
     and @across <= other.across
     and other.across_end() <= @across_end()
+}
+
+// Returns the smallest rectangle that contains them all.
+pub fn bounds(rects: [Rect]) -> Rect {
+  require not rects.is_empty()
+  claim every rect in rects { result.contains(rect) }
+
+  var all = rects[0]
+  for at, rect in rects {
+    invariant every earlier in rects[..at] { all.contains(earlier) }
+
+    along = min(all.along, rect.along)
+    across = min(all.across, rect.across)
+    length = max(all.along_end(), rect.along_end()) - along
+    width = max(all.across_end(), rect.across_end()) - across
+    all = Rect { along, across, length, width }
+  }
+
+  all
 }
 
 // Whether the square millimeter at that place is part of the rectangle.
