@@ -112,3 +112,38 @@ test "a log can be removed once its leaves have been" {
     expect send("ann", "LOGS") == "OK 0"
   })
 }
+
+// ## Drafts
+
+test "a draft belongs to its connection, and lasts until ABORT" {
+  with_server(() => {
+    expect send("ann", "WALL port slip 5 0 0 900x200") == "ERR session BEGIN a cabin first"
+    send_all("ann", ["BEGIN aft", "WALL port book 5 1 2 900x200 700x150+200"])
+    expect send("ann", "BEGIN fore") == "ERR session cabin aft is still open"
+    expect send("bo", "DRAFT") == "ERR session BEGIN a cabin first"
+    expect send("ann", "DRAFT") == "OK 1\nwall port book 5 1 2 900x200 700x150+200"
+
+    send_all("ann", ["ABORT"])
+    expect send("ann", "ABORT") == "ERR session BEGIN a cabin first"
+    send_all("ann", ["BEGIN aft"])
+    expect send("ann", "DRAFT") == "OK 0"
+  })
+}
+
+test "a wall can be described again, or dropped" {
+  with_server(() => {
+    send_all("ann", ["BEGIN aft", "WALL a slip 0 0 0 1x1", "WALL b slip 0 0 0 2x2"])
+    send_all("ann", ["WALL c slip 0 0 0 3x3", "WALL a book 0 0 0 4x4", "DROP b"])
+    expect send("ann", "DROP b") == "ERR missing wall b"
+    expect send("ann", "DRAFT") == "OK 2\nwall a book 0 0 0 4x4\nwall c slip 0 0 0 3x3"
+  })
+}
+
+test "a cabin has at most 64 walls" {
+  with_server(() => {
+    send_all("ann", ["BEGIN aft"])
+    send_all("ann", List.filled_by(64, i => "WALL w{i} slip 0 0 0 1x1").map(line => line[..]))
+    expect send("ann", "WALL more slip 0 0 0 1x1") == "ERR full the cabin has 64 walls"
+    expect send("ann", "WALL w63 slip 0 0 0 2x2") == "OK"
+  })
+}

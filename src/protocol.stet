@@ -3,6 +3,7 @@ import ./geometry { Distance, Extent, max_millimeters, Point, Rect }
 import ./names { LeafNumber, max_leaf_number, Name }
 import ./rejection { Rejection }
 import ./stock { LeafKey }
+import ./walls { Panel, Pattern, Wall }
 
 pub type Request =
   | add_log(log: Name, species: Name)
@@ -12,7 +13,13 @@ pub type Request =
   | remove_leaf(key: LeafKey)
   | list_logs
   | list_leaves(log: Name)
+  | begin(cabin: Name)
+  | in_draft(DraftRequest)
+  | abort
   | quit
+
+// The requests that work on the connection's open draft, and leave it open.
+pub type DraftRequest = describe(Wall) | drop_wall(wall: Name) | show
 
 pub fn parse(line: [u8]) -> Request {
   text = line.utf8_lossy()
@@ -28,6 +35,18 @@ pub fn parse(line: [u8]) -> Request {
     ["REMOVE", log, number] => :remove_leaf(parse_leaf_key(log, number))
     ["LOGS"] => :list_logs
     ["LEAVES", log] => :list_leaves(parse_name(log))
+    ["BEGIN", cabin] => :begin(parse_name(cabin))
+    ["WALL", name, pattern, trim, skips, spares, _, ..] => :in_draft(:describe(Wall {
+      name: parse_name(name),
+      pattern: Pattern.from_name(pattern) else fail Rejection(:bad, "a pattern is slip or book"),
+      trim: parse_distance(trim),
+      skips: parse_number(skips, "the skip limit", 0, walls.max_skips),
+      spares: parse_number(spares, "the count of spares", 0, walls.max_spares),
+      panels: parse_panels(words[6..]),
+    }))
+    ["DROP", wall] => :in_draft(:drop_wall(parse_name(wall)))
+    ["DRAFT"] => :in_draft(:show)
+    ["ABORT"] => :abort
     ["QUIT"] => :quit
     [command, ..] if usage(command) is some(form) => fail Rejection(:bad, "usage: {form}")
     else => fail Rejection(:unknown, "command")
@@ -41,6 +60,11 @@ table usage(command: Str) -> Str? {
   "REMOVE" => "REMOVE log [number]"
   "LOGS"   => "LOGS"
   "LEAVES" => "LEAVES log"
+  "BEGIN"  => "BEGIN cabin"
+  "WALL"   => "WALL wall pattern trim skips spares panel ..."
+  "DROP"   => "DROP wall"
+  "DRAFT"  => "DRAFT"
+  "ABORT"  => "ABORT"
   "QUIT"   => "QUIT"
   else     => none
 }
@@ -83,4 +107,18 @@ fn parse_flaw(word: Str) -> Rect {
   (length, width) = parse_size(size)
   Point { along, across } = parse_position(position)
   Rect { along, across, length, width }
+}
+
+fn parse_panels(words: [Str]) -> List<Panel> {
+  if words.size > walls.max_panels {
+    fail Rejection(:bad, "a wall has at most {walls.max_panels} panels")
+  }
+
+  words.map(parse_panel)
+}
+
+fn parse_panel(word: Str) -> Panel {
+  (size, rise) = word.cut('+')
+  (length, width) = parse_size(size)
+  Panel { length, width, rise: parse_distance(rise else "0") }
 }

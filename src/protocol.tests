@@ -15,3 +15,8 @@ test "measurements are whole millimeters, within their range" {
 expect is_bad("FLAW t1 1 {each("5x5", "5x5@", "5x5@1", "5x5@-1,0", "5x5@0,20001")}")
 expect is_bad("LEAF t1 {each("0", "10000", "99999999999999999999", "one")} 5x5")
 expect is_bad("LOG {"a".repeat(65)} teak")
+
+expect is_bad("WALL port {each("plank 5 0 0", "slip -1 0 0", "slip 5 9 0", "slip 5 0 9")} 5x5")
+expect is_bad("WALL port slip 5 0 0 {each("", "5x5+", "5x5+-1", "5x5+20001")}")
+expect is_bad("WALL port slip 5 8 8{" 5x5".repeat(33)}")
+expect not is_bad("WALL port slip 5 8 8{" 5x5".repeat(32)}")

@@ -7,6 +7,7 @@ pub type Reason =
   | missing  // There's nothing with that name or number.
   | outside  // The flaw doesn't lie within its leaf.
   | in_use   // The log still has leaves.
+  | session  // The command needs an open draft and there's none, or the other way around.
   | full     // One of the server's limits has been reached.
 
 pub data Rejection { reason: Reason, detail: Text }

@@ -1,9 +1,11 @@
 // Writes the replies. None of them has its last line's ending.
+import ./drafts { Draft }
 import ./geometry { Rect }
 import ./leaves { Leaf }
 import ./names { LeafNumber, Name }
 import ./rejection { Rejection }
 import ./stock { Stock }
+import ./walls { Panel, Wall }
 
 pub fn rejected(rejection: Rejection) -> Text { "ERR {rejection.reason.name} {rejection.detail}" }
 
@@ -24,6 +26,20 @@ fn leaf_line(number: LeafNumber, leaf: Leaf) -> Text {
   for flaw in leaf.flaws { line.add(" {rect_word(flaw)}") }
 
   line
+}
+
+pub fn show_draft(draft: Draft) -> Text {
+  listing(draft.plan.map(planned => wall_line(planned.wall)))
+}
+
+fn wall_line(wall: Wall) -> Text {
+  panels = wall.panels.map(panel_word).join(" ")
+  "wall {wall.name} {wall.pattern.name} {wall.trim} {wall.skips} {wall.spares} {panels}"
+}
+
+fn panel_word(panel: Panel) -> Text {
+  size = "{panel.length}x{panel.width}"
+  if panel.rise == 0 { size } else { "{size}+{panel.rise}" }
 }
 
 fn rect_word(rect: Rect) -> Text { "{rect.length}x{rect.width}@{rect.along},{rect.across}" }

@@ -4,7 +4,8 @@ import error
 import net
 import server/listener
 import server/rules
-import ./protocol { Request }
+import ./drafts { Draft }
+import ./protocol { DraftRequest, Request }
 import ./rejection { Rejection }
 import ./replies
 import ./stock { database, Stock }
@@ -12,12 +13,15 @@ import ./stock { database, Stock }
 const max_line_size = 4_096
 
 pub const options: listener.Options = listener.Options {
+  // A joiner may go and look at the leaves, and the draft ends with its connection.
+  idle_timeout: 1h,
   request_read_timeout: 30s,
   shutdown_timeout: 4s,
   files_per_connection: 0,
 }
 
 pub fn handle_connection(edit connection: listener.Connection) {
+  var session: Draft? = none
   loop {
     connection.mark_idle()  // A shutdown doesn't wait for a connection that is between requests.
     line = connection.read_line(max_line_size)
@@ -29,7 +33,7 @@ pub fn handle_connection(edit connection: listener.Connection) {
       continue
     }
 
-    reply = respond(request) catch e {
+    reply = respond(edit session, request) catch e {
       match e {
         Rejection(rejection) => replies.rejected(rejection)
         error.Error(failure) => report_unsaved(failure)
@@ -50,7 +54,7 @@ pub fn send_goodbye(socket: net.Conn, reason: listener.EndReason) {
   }
 }
 
-fn respond(request: Request) -> Text {
+fn respond(edit session: Draft?, request: Request) -> Text {
   match request {
     :add_log(log, species) => save(stock => stock.add_log(log, species))
     :add_leaf(key, length, width, flaws) => save(stock => stock.add_leaf(key, length, width, flaws))
@@ -59,8 +63,37 @@ fn respond(request: Request) -> Text {
     :remove_leaf(key) => save(stock => stock.remove_leaf(key))
     :list_logs => replies.list_logs(database.state())
     :list_leaves(log) => replies.list_leaves(database.state(), log)
+    :begin(cabin) => {
+      if session is some(draft) {
+        fail Rejection(:session, "cabin {draft.cabin} is still open")
+      }
+
+      session = Draft(cabin)
+      "OK"
+    }
+    :in_draft(draft_request) => {
+      edit draft = session else fail no_draft()
+      respond_in_draft(edit draft, draft_request)
+    }
+    :abort => {
+      if session is none { fail no_draft() }
+      session = none
+      "OK"
+    }
     :quit => "OK"
   }
+}
+
+fn no_draft() -> Rejection { Rejection(:session, "BEGIN a cabin first") }
+
+fn respond_in_draft(edit draft: Draft, request: DraftRequest) -> Text {
+  match request {
+    :describe(wall) => draft.describe(wall)
+    :drop_wall(wall) => draft.drop_wall(wall)
+    :show => return replies.show_draft(draft)
+  }
+
+  "OK"
 }
 
 // Runs `apply` on a draft of the stock, and waits until its edits are on disk. If it fails, they're
