@@ -1,12 +1,21 @@
 // The cabin that one connection is planning. A draft is private to its connection, holds no leaves
 // and isn't saved.
-import ./names { Name }
+import ./names { leaf_name, LeafKey, Name }
 import ./rejection { Rejection }
+import ./runs { Run }
+import ./stock { Stock }
 import ./walls { Wall }
 
 const max_walls = 64
 
-pub data PlannedWall { wall: Wall }
+pub type PlannedWall = open(Wall) | chosen(Run)
+
+pub fn PlannedWall.wall(self) -> read Wall {
+  match self {
+    :open(wall) => wall
+    :chosen(run) => run.wall
+  }
+}
 
 pub type Draft {
   pub readonly cabin: Name,
@@ -17,20 +26,51 @@ pub fn Draft.new(cabin: Name) -> Draft { Draft { cabin } }
 
 // ## Walls
 
-// Adds a wall, or replaces the one that has its name.
+// Adds a wall, or replaces the one that has its name and forgets its choice.
 pub fn Draft.describe(edit self, wall: Wall) {
-  if @plan.find_where(planned => planned.wall.name == wall.name) is some(at) {
-    @plan[at] = PlannedWall { wall }
+  if @plan.find_where(planned => planned.wall().name == wall.name) is some(at) {
+    @plan[at] = :open(wall)
     return
   }
 
   if @plan.size >= max_walls { fail Rejection(:full, "the cabin has {max_walls} walls") }
-  @plan.push(PlannedWall { wall })
+  @plan.push(:open(wall))
 }
 
 pub fn Draft.drop_wall(edit self, name: Name) { _ = @plan.remove(@find_wall(name)) }
 
+pub fn Draft.wall(self, name: Name) -> Wall { @plan[@find_wall(name)].wall() }
+
 fn Draft.find_wall(self, name: Name) -> Size {
-  @plan.find_where(planned => planned.wall.name == name)
+  @plan.find_where(planned => planned.wall().name == name)
     else fail Rejection(:missing, "wall {name}")
+}
+
+// ## Choices
+
+// Chooses a run for its wall, in place of any earlier choice.
+pub fn Draft.choose(edit self, stock: Stock, run: Run) {
+  at = @find_wall(run.wall.name)
+  others = @leaves_of_other_walls(run.wall.name)
+  for number in run.numbers {
+    key = (run.log, number)
+    if others.get(key) is some(wall) {
+      fail Rejection(:chosen, "{leaf_name(key)} is on wall {wall}")
+    }
+  }
+
+  stock.check_run(run)
+  @plan[at] = :chosen(run)
+}
+
+// Returns the leaves that this wall can't have, each with the wall that has chosen it.
+pub fn Draft.leaves_of_other_walls(self, name: Name) -> Map<LeafKey, Name> {
+  var others = Map<LeafKey, Name>()
+  for planned in @plan {
+    if planned is :chosen(run) and run.wall.name != name {
+      for number in run.numbers { others[(run.log, number)] = run.wall.name }
+    }
+  }
+
+  others
 }

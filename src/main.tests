@@ -147,3 +147,59 @@ test "a cabin has at most 64 walls" {
     expect send("ann", "WALL w63 slip 0 0 0 2x2") == "OK"
   })
 }
+
+// ## Choices
+
+// Six leaves of teak. The second has a knot near its butt end.
+fn stock_teak() {
+  send_all("yard", ["LOG t1 teak"])
+  for number in 1..=6 { send_all("yard", ["LEAF t1 {number} 1000x300"]) }
+
+  send_all("yard", ["FLAW t1 2 20x20@30,100"])
+}
+
+test "a choice shows each cut, with its allowance" {
+  with_server(() => {
+    stock_teak()
+    send_all("ann", ["BEGIN aft", "WALL port book 5 1 1 900x200 700x150+200 900x200"])
+    send_all("ann", ["CHOOSE port t1 1,2,4,5 0,10"])
+    expect send("ann", "DRAFT") == """
+      OK 5
+      wall port book 5 1 1 900x200 700x150+200 900x200
+      panel t1 1 910x210@0,10
+      panel t1 2 710x160@200,60 turned
+      panel t1 4 910x210@0,60
+      spare t1 5 910x260@0,10
+      """
+  })
+}
+
+test "a choice that's rejected leaves the earlier one in place" {
+  with_server(() => {
+    stock_teak()
+    send_all("ann", ["BEGIN aft", "WALL port slip 5 1 0 900x200 900x200"])
+    send_all("ann", ["CHOOSE port t1 1,2 50,0"])
+    before = send("ann", "DRAFT")
+    expect send("ann", "CHOOSE port t1 1,2 49,0") == "ERR flawed leaf t1 2"
+    expect send("ann", "CHOOSE port t1 3,4 91,0") == "ERR outside the edge of leaf t1 3"
+    expect send("ann", "CHOOSE port t1 3,6 0,0") == "ERR sequence wall port may skip only 1"
+    expect send("ann", "CHOOSE port t1 4,3 0,0") == "ERR sequence the leaves are out of order"
+    expect send("ann", "CHOOSE port t1 3 0,0") == "ERR sequence wall port takes 2 leaves"
+    expect send("ann", "CHOOSE port t1 6,7 0,0") == "ERR missing leaf t1 7"
+    expect send("ann", "CHOOSE bow t1 3,4 0,0") == "ERR missing wall bow"
+    expect send("ann", "DRAFT") == before
+  })
+}
+
+test "two walls can't choose one leaf, but a wall can choose its own again" {
+  with_server(() => {
+    stock_teak()
+    send_all("ann", ["BEGIN aft", "WALL port slip 0 0 1 900x200", "WALL bow slip 0 0 0 900x200"])
+    send_all("ann", ["CHOOSE port t1 3,4 0,0"])
+    expect send("ann", "CHOOSE bow t1 4 0,0") == "ERR chosen leaf t1 4 is on wall port"
+    send_all("ann", ["CHOOSE port t1 4,5 0,0", "CHOOSE bow t1 3 0,0"])
+
+    // Describing a wall again forgets its choice.
+    send_all("ann", ["WALL port slip 0 0 1 950x200", "CHOOSE bow t1 4 0,0"])
+  })
+}

@@ -9,3 +9,8 @@ pub const max_leaf_number = 9_999
 
 // A leaf's place in the order that its log was sliced.
 pub type LeafNumber = Int where 1 <= it <= max_leaf_number
+
+// In the order of these keys, a log's leaves are next to each other, in sequence.
+pub type LeafKey = (Name, LeafNumber)
+
+pub fn leaf_name(key: LeafKey) -> Text { "leaf {key.0} {key.1}" }

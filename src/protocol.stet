@@ -1,8 +1,7 @@
 // Parses a line into a request. README.md describes the commands.
 import ./geometry { Distance, Extent, max_millimeters, Point, Rect }
-import ./names { LeafNumber, max_leaf_number, Name }
+import ./names { LeafKey, LeafNumber, max_leaf_number, Name }
 import ./rejection { Rejection }
-import ./stock { LeafKey }
 import ./walls { Panel, Pattern, Wall }
 
 pub type Request =
@@ -19,7 +18,11 @@ pub type Request =
   | quit
 
 // The requests that work on the connection's open draft, and leave it open.
-pub type DraftRequest = describe(Wall) | drop_wall(wall: Name) | show
+pub type DraftRequest =
+  | describe(Wall)
+  | drop_wall(wall: Name)
+  | choose(wall: Name, log: Name, numbers: List<LeafNumber>, position: Point)
+  | show
 
 pub fn parse(line: [u8]) -> Request {
   text = line.utf8_lossy()
@@ -45,6 +48,14 @@ pub fn parse(line: [u8]) -> Request {
       panels: parse_panels(words[6..]),
     }))
     ["DROP", wall] => :in_draft(:drop_wall(parse_name(wall)))
+    ["CHOOSE", wall, log, numbers, position] => :in_draft(
+      :choose(
+        parse_name(wall),
+        parse_name(log),
+        numbers.split(',').map(parse_leaf_number),
+        parse_position(position),
+      )
+    )
     ["DRAFT"] => :in_draft(:show)
     ["ABORT"] => :abort
     ["QUIT"] => :quit
@@ -63,6 +74,7 @@ table usage(command: Str) -> Str? {
   "BEGIN"  => "BEGIN cabin"
   "WALL"   => "WALL wall pattern trim skips spares panel ..."
   "DROP"   => "DROP wall"
+  "CHOOSE" => "CHOOSE wall log numbers position"
   "DRAFT"  => "DRAFT"
   "ABORT"  => "ABORT"
   "QUIT"   => "QUIT"

@@ -4,6 +4,7 @@ import ./geometry { Rect }
 import ./leaves { Leaf }
 import ./names { LeafNumber, Name }
 import ./rejection { Rejection }
+import ./runs { Run }
 import ./stock { Stock }
 import ./walls { Panel, Wall }
 
@@ -29,7 +30,23 @@ fn leaf_line(number: LeafNumber, leaf: Leaf) -> Text {
 }
 
 pub fn show_draft(draft: Draft) -> Text {
-  listing(draft.plan.map(planned => wall_line(planned.wall)))
+  listing(draft.plan.flat_map(planned => match planned {
+    :open(wall) => [wall_line(wall)]
+    :chosen(run) => run_lines(run)
+  }))
+}
+
+// The cutting list for one wall.
+fn run_lines(run: Run) -> List<Text> {
+  var lines: List<Text> = [wall_line(run.wall)]
+  for at, piece in run.pieces() {
+    is_panel = at < run.wall.panels.size
+    kind = if is_panel { "panel" } else { "spare" }
+    face = if is_panel and run.wall.is_turned_over(at) { " turned" } else { "" }
+    lines.push("{kind} {piece.key.0} {piece.key.1} {rect_word(piece.cut)}{face}")
+  }
+
+  lines
 }
 
 fn wall_line(wall: Wall) -> Text {

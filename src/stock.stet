@@ -4,16 +4,14 @@ import server/saved_state
 import server/store
 import ./geometry { Extent, Rect }
 import ./leaves { Leaf, LeafProblem }
-import ./names { LeafNumber, Name }
+import ./names { leaf_name, LeafKey, Name }
 import ./rejection { Rejection }
+import ./runs { Run }
 
 const max_logs = 10_000
 const max_leaves = 200_000
 
 pub data Timber { species: Name }
-
-// A log's leaves are next to each other, in sequence.
-pub type LeafKey = (Name, LeafNumber)
 
 pub type Stock {
   pub readonly logs: store.Table<Name, Timber> = store.Table(max_rows: max_logs),
@@ -77,12 +75,22 @@ pub fn Stock.remove_leaf(edit self, key: LeafKey) {
   @leaves.remove(key)
 }
 
-fn leaf_name(key: LeafKey) -> Text { "leaf {key.0} {key.1}" }
-
 fn explain(key: LeafKey, problem: LeafProblem) -> Rejection {
   leaf = leaf_name(key)
   match problem {
     :outside => Rejection(:outside, "the edge of {leaf}")
+    :flawed => Rejection(:flawed, leaf)
     :too_many_flaws => Rejection(:full, "{leaf} has {leaves.max_flaws} flaws")
+  }
+}
+
+// ## Cabins
+
+// Fails unless the run could be cut from the stock as it is now.
+pub fn Stock.check_run(self, run: Run) {
+  for piece in run.pieces() {
+    @leaf(piece.key).check_cut(piece.cut) catch LeafProblem(problem) {
+      fail explain(piece.key, problem)
+    }
   }
 }

@@ -8,6 +8,7 @@ import ./drafts { Draft }
 import ./protocol { DraftRequest, Request }
 import ./rejection { Rejection }
 import ./replies
+import ./runs { Run }
 import ./stock { database, Stock }
 
 const max_line_size = 4_096
@@ -90,6 +91,8 @@ fn respond_in_draft(edit draft: Draft, request: DraftRequest) -> Text {
   match request {
     :describe(wall) => draft.describe(wall)
     :drop_wall(wall) => draft.drop_wall(wall)
+    :choose(wall, log, numbers, position) =>
+      draft.choose(database.state(), Run(draft.wall(wall), log, numbers, position))
     :show => return replies.show_draft(draft)
   }
 

@@ -1,0 +1,68 @@
+// A run is the leaves that cover one wall, and the position at which they're all cut. Other modules
+// can't write its fields.
+import server/store
+import ./geometry { Point, Rect }
+import ./names { LeafKey, LeafNumber, Name }
+import ./rejection { Rejection }
+import ./walls { Wall }
+
+pub type Run {
+  pub readonly wall: Wall,
+  pub readonly log: Name,
+  pub readonly numbers: List<LeafNumber>,  // a leaf for each panel, and then the spares
+  pub readonly position: Point,
+}
+  // **Sequence.** Every panel and spare has a leaf of its own, in the order that they were sliced,
+  // and no more are passed over than the wall allows.
+  claim @numbers.size == @wall.panels.size + @wall.spares
+  claim every i in 1..@numbers.size { @numbers[i - 1] < @numbers[i] }
+  claim @numbers[@numbers.size - 1] - @numbers[0] < @numbers.size + @wall.skips
+
+pub Run is store.Row, Equal
+
+// What a run takes from one leaf.
+pub data Piece { key: LeafKey, cut: Rect }
+
+pub fn Run.new(wall: Wall, log: Name, numbers: List<LeafNumber>, position: Point) -> Run {
+  claim succeeds
+    == (numbers.size == wall.panels.size + wall.spares
+      and every i in 1..numbers.size { numbers[i - 1] < numbers[i] }
+      and numbers[numbers.size - 1] - numbers[0] < numbers.size + wall.skips)
+  claim if succeeds {
+    result.wall == wall
+      and result.log == log
+      and result.numbers == numbers
+      and result.position == position
+  }
+
+  if numbers.size != wall.leaf_count() {
+    fail Rejection(
+      :sequence,
+      "wall {wall.name} takes {wall.leaf_count().with_noun("leaf", "leaves")}",
+    )
+  }
+
+  for i in 1..numbers.size {
+    if numbers[i] <= numbers[i - 1] { fail Rejection(:sequence, "the leaves are out of order") }
+  }
+
+  if count_skipped(numbers) > wall.skips {
+    fail Rejection(:sequence, "wall {wall.name} may skip only {wall.skips}")
+  }
+
+  Run { wall, log, numbers, position }
+}
+
+fn count_skipped(numbers: [LeafNumber]) -> Int {
+  numbers[numbers.size - 1] - numbers[0] + 1 - numbers.size
+}
+
+pub fn Run.pieces(self) -> List<Piece> {
+  claim result.size == @numbers.size
+  claim every i, piece in result {
+    piece.key == (@log, @numbers[i]) and piece.cut == @wall.cuts_at(@position)[i]
+  }
+
+  cuts = @wall.cuts_at(@position)
+  List.filled_by(@numbers.size, i => Piece { key: (@log, @numbers[i]), cut: cuts[i] })
+}
