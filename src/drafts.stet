@@ -3,7 +3,7 @@
 import ./names { leaf_name, LeafKey, Name }
 import ./rejection { Rejection }
 import ./runs { Run }
-import ./stock { Stock }
+import ./stock { Cabin, Stock }
 import ./walls { Wall }
 
 const max_walls = 64
@@ -73,4 +73,21 @@ pub fn Draft.leaves_of_other_walls(self, name: Name) -> Map<LeafKey, Name> {
   }
 
   others
+}
+
+// Returns the cabin to commit.
+pub fn Draft.finished_cabin(self) -> Cabin {
+  // No wall is left out.
+  claim succeeds == (@plan.size > 0 and every planned in @plan { planned is :chosen(_) })
+  claim if succeeds {
+    result.runs.size == @plan.size and every i, run in result.runs { @plan[i] == :chosen(run) }
+  }
+
+  if @plan.is_empty() { fail Rejection(:incomplete, "the cabin has no walls") }
+  runs = @plan.map(planned => match planned {
+    :open(wall) => fail Rejection(:incomplete, "wall {wall.name} has no leaves")
+    :chosen(run) => run
+  })
+
+  Cabin { runs }
 }

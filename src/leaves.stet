@@ -1,19 +1,39 @@
 // One leaf of veneer. Other modules can't write its fields.
 import server/store
 import ./geometry { covers, Extent, Rect }
+import ./names { Name }
 
 pub const max_flaws = 64
+
+pub data Promise { cabin: Name, cut: Rect }
 
 pub type Leaf {
   pub readonly length: Extent,
   pub readonly width: Extent,
   pub readonly flaws: List<Rect> = [],
+  pub readonly promise: Promise? = none,
+}
+  // **Clear cuts.** A promised cut lies within the leaf, and wholly to one side of each flaw.
+  claim if @promise is some(promise) {
+    lies_within(promise.cut, @length, @width)
+      and every flaw in @flaws { are_apart(promise.cut, flaw) }
+  }
+
+spec fn lies_within(cut: Rect, length: Int, width: Int) -> Bool {
+  0 <= cut.along <= length - cut.length and 0 <= cut.across <= width - cut.width
 }
 
-pub Leaf is store.Row
+spec fn are_apart(a: Rect, b: Rect) -> Bool {
+  a.along + a.length <= b.along
+    or b.along + b.length <= a.along
+    or a.across + a.width <= b.across
+    or b.across + b.width <= a.across
+}
+
+pub Leaf is store.Row, Equal
 
 // Why a leaf can't be cut somewhere, or have a flaw recorded.
-pub type LeafProblem = outside | flawed | too_many_flaws
+pub type LeafProblem = outside | flawed | promised(cabin: Name) | too_many_flaws
 
 pub fn Leaf.new(length: Extent, width: Extent) -> Leaf { Leaf { length, width } }
 
@@ -27,6 +47,10 @@ pub fn Leaf.record_flaw(edit self, flaw: Rect) {
 
   if @flaws.has(flaw) { return }
   if not @outline().contains(flaw) { fail LeafProblem.outside }
+  if @promise is some(promise) and flaw.overlaps(promise.cut) {
+    fail LeafProblem.promised(promise.cabin)
+  }
+
   if @flaws.size >= max_flaws { fail LeafProblem.too_many_flaws }
   @flaws.push(flaw)
 }
@@ -49,9 +73,28 @@ spec fn is_sound(leaf: Leaf, along: Int, across: Int) -> Bool {
     and every flaw in leaf.flaws { not covers(flaw, along, across) }
 }
 
-pub fn Leaf.check_cut(self, cut: Rect) {
-  claim succeeds == @is_clear(cut)
+pub fn Leaf.check_free(self) {
+  if @promise is some(promise) { fail LeafProblem.promised(promise.cabin) }
+}
 
+pub fn Leaf.check_cut(self, cut: Rect) {
+  claim succeeds == (@promise is none and @is_clear(cut))
+
+  @check_free()
   if not @outline().contains(cut) { fail LeafProblem.outside }
   if not @is_clear(cut) { fail LeafProblem.flawed }
+}
+
+pub fn Leaf.promise_to(edit self, cabin: Name, cut: Rect) {
+  claim succeeds == (old @promise is none and (old self).is_clear(cut))
+  claim if succeeds { self == Leaf { ..old self, promise: Promise { cabin, cut } } }
+
+  @check_cut(cut)
+  @promise = Promise { cabin, cut }
+}
+
+pub fn Leaf.release(edit self, cabin: Name) {
+  require @promise?.cabin == cabin
+
+  @promise = none
 }

@@ -14,7 +14,11 @@ pub type Request =
   | list_leaves(log: Name)
   | begin(cabin: Name)
   | in_draft(DraftRequest)
+  | commit
   | abort
+  | release(cabin: Name)
+  | list_cabins
+  | show_cabin(cabin: Name)
   | quit
 
 // The requests that work on the connection's open draft, and leave it open.
@@ -57,7 +61,11 @@ pub fn parse(line: [u8]) -> Request {
       )
     )
     ["DRAFT"] => :in_draft(:show)
+    ["COMMIT"] => :commit
     ["ABORT"] => :abort
+    ["RELEASE", cabin] => :release(parse_name(cabin))
+    ["CABINS"] => :list_cabins
+    ["CABIN", cabin] => :show_cabin(parse_name(cabin))
     ["QUIT"] => :quit
     [command, ..] if usage(command) is some(form) => fail Rejection(:bad, "usage: {form}")
     else => fail Rejection(:unknown, "command")
@@ -65,20 +73,24 @@ pub fn parse(line: [u8]) -> Request {
 }
 
 table usage(command: Str) -> Str? {
-  "LOG"    => "LOG log species"
-  "LEAF"   => "LEAF log number size [flaw ...]"
-  "FLAW"   => "FLAW log number flaw"
-  "REMOVE" => "REMOVE log [number]"
-  "LOGS"   => "LOGS"
-  "LEAVES" => "LEAVES log"
-  "BEGIN"  => "BEGIN cabin"
-  "WALL"   => "WALL wall pattern trim skips spares panel ..."
-  "DROP"   => "DROP wall"
-  "CHOOSE" => "CHOOSE wall log numbers position"
-  "DRAFT"  => "DRAFT"
-  "ABORT"  => "ABORT"
-  "QUIT"   => "QUIT"
-  else     => none
+  "LOG"     => "LOG log species"
+  "LEAF"    => "LEAF log number size [flaw ...]"
+  "FLAW"    => "FLAW log number flaw"
+  "REMOVE"  => "REMOVE log [number]"
+  "LOGS"    => "LOGS"
+  "LEAVES"  => "LEAVES log"
+  "BEGIN"   => "BEGIN cabin"
+  "WALL"    => "WALL wall pattern trim skips spares panel ..."
+  "DROP"    => "DROP wall"
+  "CHOOSE"  => "CHOOSE wall log numbers position"
+  "DRAFT"   => "DRAFT"
+  "COMMIT"  => "COMMIT"
+  "ABORT"   => "ABORT"
+  "RELEASE" => "RELEASE cabin"
+  "CABINS"  => "CABINS"
+  "CABIN"   => "CABIN cabin"
+  "QUIT"    => "QUIT"
+  else      => none
 }
 
 fn parse_name(word: Str) -> Name {

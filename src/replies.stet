@@ -5,7 +5,7 @@ import ./leaves { Leaf }
 import ./names { LeafNumber, Name }
 import ./rejection { Rejection }
 import ./runs { Run }
-import ./stock { Stock }
+import ./stock { Cabin, Stock }
 import ./walls { Panel, Wall }
 
 pub fn rejected(rejection: Rejection) -> Text { "ERR {rejection.reason.name} {rejection.detail}" }
@@ -26,8 +26,13 @@ fn leaf_line(number: LeafNumber, leaf: Leaf) -> Text {
   var line = "{number} {leaf.length}x{leaf.width}"
   for flaw in leaf.flaws { line.add(" {rect_word(flaw)}") }
 
+  if leaf.promise is some(promise) { line.add(" promised {promise.cabin}") }
   line
 }
+
+pub fn list_cabins(stock: Stock) -> Text { listing(stock.cabins.all().keys()) }
+
+pub fn show_cabin(cabin: Cabin) -> Text { listing(cabin.runs.flat_map(run_lines)) }
 
 pub fn show_draft(draft: Draft) -> Text {
   listing(draft.plan.flat_map(planned => match planned {

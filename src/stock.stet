@@ -3,19 +3,23 @@
 import server/saved_state
 import server/store
 import ./geometry { Extent, Rect }
-import ./leaves { Leaf, LeafProblem }
+import ./leaves { Leaf, LeafProblem, Promise }
 import ./names { leaf_name, LeafKey, Name }
 import ./rejection { Rejection }
-import ./runs { Run }
+import ./runs { Piece, Run }
 
 const max_logs = 10_000
 const max_leaves = 200_000
 
 pub data Timber { species: Name }
+pub data Cabin { runs: List<Run> }
 
 pub type Stock {
   pub readonly logs: store.Table<Name, Timber> = store.Table(max_rows: max_logs),
   pub readonly leaves: store.Table<LeafKey, Leaf> = store.Table(max_rows: max_leaves),
+
+  // Every cabin has a leaf of its own, so this can't fill up.
+  pub readonly cabins: store.Table<Name, Cabin> = store.Table(max_rows: max_leaves),
 }
 
 pub Stock is store.Tables
@@ -23,8 +27,32 @@ pub Stock is store.Tables
 pub const database = saved_state.Database<Stock>.new()
 
 pub Stock is saved_state.Stored {
-  fn rules(_before: Stock, _after: Stock, edit _tx: saved_state.Tx) {}
+  // This runs after every change, and nothing is saved if a rule is broken.
+  fn rules(before: Stock, after: Stock, edit tx: saved_state.Tx) {
+    promises_stand = after.leaves.all_changes(before.leaves, (_, old_leaf, new_leaf) => {
+      promise = old_leaf?.promise else return true
+      new_leaf?.promise == promise
+        or (new_leaf?.promise is none and not after.cabins.has(promise.cabin))
+    })
+
+    kept_promises_stand =
+      tx.keeps_rule("a promise stands until its cabin is released", promises_stand)
+    proved require kept_promises_stand
+
+    cabins_are_whole = after.cabins.all_changes(before.cabins, (name, old_cabin, new_cabin) => {
+      match (old_cabin, new_cabin) {
+        (none, some(cabin)) => cabin.pieces()
+          .all(piece => after.promise(piece.key) == Promise { cabin: name, cut: piece.cut })
+        (some(cabin), none) => cabin.pieces().all(piece => after.promise(piece.key) is none)
+        else => old_cabin == new_cabin
+      }
+    })
+
+    tx.guard_rule("a cabin is committed and released whole", cabins_are_whole)
+  }
 }
+
+fn Stock.promise(self, key: LeafKey) -> Promise? { @leaves.get(key)?.promise }
 
 // ## Logs
 
@@ -71,7 +99,7 @@ pub fn Stock.record_flaw(edit self, key: LeafKey, flaw: Rect) {
 }
 
 pub fn Stock.remove_leaf(edit self, key: LeafKey) {
-  _ = @leaf(key)
+  @leaf(key).check_free() catch LeafProblem(problem) { fail explain(key, problem) }
   @leaves.remove(key)
 }
 
@@ -80,11 +108,22 @@ fn explain(key: LeafKey, problem: LeafProblem) -> Rejection {
   match problem {
     :outside => Rejection(:outside, "the edge of {leaf}")
     :flawed => Rejection(:flawed, leaf)
+    :promised(cabin) => Rejection(:promised, "{leaf} to cabin {cabin}")
     :too_many_flaws => Rejection(:full, "{leaf} has {leaves.max_flaws} flaws")
   }
 }
 
 // ## Cabins
+
+fn Cabin.pieces(self) -> List<Piece> { @runs.flat_map(run => run.pieces()) }
+
+pub fn Stock.cabin(self, name: Name) -> Cabin {
+  @cabins.get(name) else fail Rejection(:missing, "cabin {name}")
+}
+
+pub fn Stock.check_new_cabin(self, name: Name) {
+  if @cabins.has(name) { fail Rejection(:exists, "cabin {name}") }
+}
 
 // Fails unless the run could be cut from the stock as it is now.
 pub fn Stock.check_run(self, run: Run) {
@@ -93,4 +132,50 @@ pub fn Stock.check_run(self, run: Run) {
       fail explain(piece.key, problem)
     }
   }
+}
+
+// Promises all of the cabin's leaves to it. They're checked again here, since the stock may have
+// changed after they were chosen.
+pub fn Stock.commit(edit self, name: Name, cabin: Cabin) {
+  // No promise is taken over.
+  claim every key: LeafKey {
+    if (old self).promise(key) is some(earlier) { @promise(key) == earlier }
+  }
+
+  @check_new_cabin(name)
+  for piece in cabin.pieces() {
+    invariant every key: LeafKey {
+      if (old self).promise(key) is some(earlier) { @promise(key) == earlier }
+    }
+
+    var leaf = @leaf(piece.key)
+    leaf.promise_to(name, piece.cut) catch problem { fail explain(piece.key, problem) }
+    @leaves.put(piece.key, leaf)
+  }
+
+  @cabins.insert(name, cabin)
+}
+
+// Forgets a cabin, and returns its leaves to the stock.
+pub fn Stock.release(edit self, name: Name) {
+  // No other cabin loses a leaf.
+  claim every key: LeafKey {
+    is_kept_or_released((old self).promise(key), @promise(key), name)
+  }
+
+  for piece in @cabin(name).pieces() {
+    invariant every key: LeafKey {
+      is_kept_or_released((old self).promise(key), @promise(key), name)
+    }
+
+    var leaf = @leaves.get(piece.key) else panic("a promised leaf is never removed")
+    leaf.release(name)
+    @leaves.put(piece.key, leaf)
+  }
+
+  @cabins.remove(name)
+}
+
+spec fn is_kept_or_released(before: Promise?, after: Promise?, cabin: Name) -> Bool {
+  after == before or (after is none and before?.cabin == cabin)
 }

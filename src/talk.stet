@@ -69,6 +69,7 @@ fn respond(edit session: Draft?, request: Request) -> Text {
         fail Rejection(:session, "cabin {draft.cabin} is still open")
       }
 
+      database.state().check_new_cabin(cabin)
       session = Draft(cabin)
       "OK"
     }
@@ -76,11 +77,21 @@ fn respond(edit session: Draft?, request: Request) -> Text {
       edit draft = session else fail no_draft()
       respond_in_draft(edit draft, draft_request)
     }
+    :commit => {
+      draft = session else fail no_draft()
+      cabin = draft.finished_cabin()
+      reply = save(stock => stock.commit(draft.cabin, cabin))
+      session = none  // After a failure, the draft stays open to be mended.
+      reply
+    }
     :abort => {
       if session is none { fail no_draft() }
       session = none
       "OK"
     }
+    :release(cabin) => save(stock => stock.release(cabin))
+    :list_cabins => replies.list_cabins(database.state())
+    :show_cabin(cabin) => replies.show_cabin(database.state().cabin(cabin))
     :quit => "OK"
   }
 }
