@@ -7,6 +7,7 @@ import ./stock { Cabin, Stock }
 import ./walls { Wall }
 
 const max_walls = 64
+const max_savepoints = 32
 
 pub type PlannedWall = open(Wall) | chosen(Run)
 
@@ -17,9 +18,12 @@ pub fn PlannedWall.wall(self) -> read Wall {
   }
 }
 
+data Savepoint { name: Name, plan: List<PlannedWall> }
+
 pub type Draft {
   pub readonly cabin: Name,
   pub readonly plan: List<PlannedWall> = [],  // in the order that they were described
+  savepoints: List<Savepoint> = [],           // oldest first
 }
 
 pub fn Draft.new(cabin: Name) -> Draft { Draft { cabin } }
@@ -75,7 +79,37 @@ pub fn Draft.leaves_of_other_walls(self, name: Name) -> Map<LeafKey, Name> {
   others
 }
 
-// Returns the cabin to commit.
+// ## Savepoints
+
+// Remembers the plan under that name, in place of any savepoint that had it.
+pub fn Draft.set_savepoint(edit self, name: Name) {
+  claim @plan == old @plan
+  claim if succeeds {
+    @savepoints
+      == (old @savepoints).filter(point => point.name != name) + [Savepoint { name, plan: @plan }]
+  }
+
+  @savepoints.retain(point => point.name != name)
+  if @savepoints.size >= max_savepoints {
+    fail Rejection(:full, "the draft has {max_savepoints} savepoints")
+  }
+
+  @savepoints.push(Savepoint { name, plan: @plan })
+}
+
+// Goes back to a savepoint. It can be used again, but those that came after it are forgotten.
+pub fn Draft.roll_back(edit self, name: Name) {
+  claim succeeds == (old @savepoints).any(point => point.name == name)
+  claim if succeeds { (old @savepoints).has(Savepoint { name, plan: @plan }) }
+
+  at = @savepoints.find_where(point => point.name == name)
+    else fail Rejection(:missing, "savepoint {name}")
+  @plan = @savepoints[at].plan
+  @savepoints.truncate(at + 1)
+}
+
+// ## Committing
+
 pub fn Draft.finished_cabin(self) -> Cabin {
   // No wall is left out.
   claim succeeds == (@plan.size > 0 and every planned in @plan { planned is :chosen(_) })

@@ -205,6 +205,55 @@ test "two walls can't choose one leaf, but a wall can choose its own again" {
   })
 }
 
+// ## Savepoints
+
+test "a rollback restores the walls and choices, and forgets later savepoints" {
+  with_server(() => {
+    stock_teak()
+    plan("aft", 1, 3)
+    at_first = send("aft", "DRAFT")
+    send_all("aft", ["SAVEPOINT first", "CHOOSE port t1 6 0,0", "SAVEPOINT second"])
+    at_second = send("aft", "DRAFT")
+
+    send_all("aft", ["DROP bow", "WALL door slip 0 0 0 1x1", "ROLLBACK second"])
+    expect send("aft", "DRAFT") == at_second
+    send_all("aft", ["ROLLBACK first"])
+    expect send("aft", "ROLLBACK second") == "ERR missing savepoint second"
+    expect send("aft", "DRAFT") == at_first
+
+    // Leaf 6 is free for another wall now, and the savepoint can be used again.
+    send_all("aft", ["CHOOSE bow t1 5,6 0,0", "ROLLBACK first", "COMMIT"])
+    expect promises() == "aft - aft aft - -"
+    send_all("aft", ["BEGIN fore"])
+    expect send("aft", "ROLLBACK first") == "ERR missing savepoint first"
+  })
+}
+
+test "a draft has at most 32 savepoints, and using a name again moves it" {
+  with_server(() => {
+    send_all("aft", ["BEGIN aft"])
+    for i in 0..32 { send_all("aft", ["SAVEPOINT s{i}"]) }
+
+    expect send("aft", "SAVEPOINT more") == "ERR full the draft has 32 savepoints"
+    send_all("aft", ["WALL door slip 0 0 0 1x1", "SAVEPOINT s0", "DROP door", "ROLLBACK s0"])
+    expect send("aft", "DRAFT") == "OK 1\nwall door slip 0 0 0 1x1"
+    send_all("aft", ["ROLLBACK s31"])
+    expect send("aft", "DRAFT") == "OK 0"
+  })
+}
+
+test "a savepoint doesn't hold its leaves" {
+  with_server(() => {
+    stock_teak()
+    plan("aft", 1, 3)
+    send_all("aft", ["SAVEPOINT first", "CHOOSE port t1 2 50,0"])
+    plan("fore", 1, 5)
+    send_all("fore", ["COMMIT"])
+    send_all("aft", ["ROLLBACK first"])
+    expect send("aft", "COMMIT") == "ERR promised leaf t1 1 to cabin fore"
+  })
+}
+
 // ## Commits
 
 // Plans a cabin with two walls of one panel each, on those leaves. The second wall has a spare.

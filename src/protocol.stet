@@ -26,6 +26,8 @@ pub type DraftRequest =
   | describe(Wall)
   | drop_wall(wall: Name)
   | choose(wall: Name, log: Name, numbers: List<LeafNumber>, position: Point)
+  | set_savepoint(name: Name)
+  | roll_back(name: Name)
   | show
 
 pub fn parse(line: [u8]) -> Request {
@@ -60,6 +62,8 @@ pub fn parse(line: [u8]) -> Request {
         parse_position(position),
       )
     )
+    ["SAVEPOINT", name] => :in_draft(:set_savepoint(parse_name(name)))
+    ["ROLLBACK", name] => :in_draft(:roll_back(parse_name(name)))
     ["DRAFT"] => :in_draft(:show)
     ["COMMIT"] => :commit
     ["ABORT"] => :abort
@@ -73,24 +77,26 @@ pub fn parse(line: [u8]) -> Request {
 }
 
 table usage(command: Str) -> Str? {
-  "LOG"     => "LOG log species"
-  "LEAF"    => "LEAF log number size [flaw ...]"
-  "FLAW"    => "FLAW log number flaw"
-  "REMOVE"  => "REMOVE log [number]"
-  "LOGS"    => "LOGS"
-  "LEAVES"  => "LEAVES log"
-  "BEGIN"   => "BEGIN cabin"
-  "WALL"    => "WALL wall pattern trim skips spares panel ..."
-  "DROP"    => "DROP wall"
-  "CHOOSE"  => "CHOOSE wall log numbers position"
-  "DRAFT"   => "DRAFT"
-  "COMMIT"  => "COMMIT"
-  "ABORT"   => "ABORT"
-  "RELEASE" => "RELEASE cabin"
-  "CABINS"  => "CABINS"
-  "CABIN"   => "CABIN cabin"
-  "QUIT"    => "QUIT"
-  else      => none
+  "LOG"       => "LOG log species"
+  "LEAF"      => "LEAF log number size [flaw ...]"
+  "FLAW"      => "FLAW log number flaw"
+  "REMOVE"    => "REMOVE log [number]"
+  "LOGS"      => "LOGS"
+  "LEAVES"    => "LEAVES log"
+  "BEGIN"     => "BEGIN cabin"
+  "WALL"      => "WALL wall pattern trim skips spares panel ..."
+  "DROP"      => "DROP wall"
+  "CHOOSE"    => "CHOOSE wall log numbers position"
+  "SAVEPOINT" => "SAVEPOINT name"
+  "ROLLBACK"  => "ROLLBACK name"
+  "DRAFT"     => "DRAFT"
+  "COMMIT"    => "COMMIT"
+  "ABORT"     => "ABORT"
+  "RELEASE"   => "RELEASE cabin"
+  "CABINS"    => "CABINS"
+  "CABIN"     => "CABIN cabin"
+  "QUIT"      => "QUIT"
+  else        => none
 }
 
 fn parse_name(word: Str) -> Name {

@@ -19,6 +19,8 @@ pub const options: listener.Options = listener.Options {
   request_read_timeout: 30s,
   shutdown_timeout: 4s,
   files_per_connection: 0,
+  // The largest draft has a full copy of its plan in each savepoint.
+  memory_per_connection: 4 << 20,
 }
 
 pub fn handle_connection(edit connection: listener.Connection) {
@@ -104,6 +106,8 @@ fn respond_in_draft(edit draft: Draft, request: DraftRequest) -> Text {
     :drop_wall(wall) => draft.drop_wall(wall)
     :choose(wall, log, numbers, position) =>
       draft.choose(database.state(), Run(draft.wall(wall), log, numbers, position))
+    :set_savepoint(name) => draft.set_savepoint(name)
+    :roll_back(name) => draft.roll_back(name)
     :show => return replies.show_draft(draft)
   }
 
