@@ -37,6 +37,8 @@ pub type LeafProblem = outside | flawed | promised(cabin: Name) | too_many_flaws
 
 pub fn Leaf.new(length: Extent, width: Extent) -> Leaf { Leaf { length, width } }
 
+pub fn Leaf.area(self) -> Int { @length * @width }
+
 pub fn Leaf.outline(self) -> Rect { Rect { along: 0, across: 0, length: @length, width: @width } }
 
 // Recording the same flaw again changes nothing, so a client can safely retry.
