@@ -53,6 +53,8 @@ pub fn Run.new(wall: Wall, log: Name, numbers: List<LeafNumber>, position: Point
   Run { wall, log, numbers, position }
 }
 
+pub fn Run.skipped(self) -> Int { count_skipped(@numbers) }
+
 fn count_skipped(numbers: [LeafNumber]) -> Int {
   numbers[numbers.size - 1] - numbers[0] + 1 - numbers.size
 }

@@ -26,6 +26,8 @@ pub Stock is store.Tables
 
 pub const database = saved_state.Database<Stock>.new()
 
+pub fn Stock.new() -> Stock { Stock {} }
+
 pub Stock is saved_state.Stored {
   // This runs after every change, and nothing is saved if a rule is broken.
   fn rules(before: Stock, after: Stock, edit tx: saved_state.Tx) {
