@@ -205,6 +205,42 @@ test "two walls can't choose one leaf, but a wall can choose its own again" {
   })
 }
 
+// ## Searches
+
+test "runs are ranked by waste, and one can be chosen by its first three words" {
+  with_server(() => {
+    stock_teak()
+    send_all("yard", ["LOG o1 oak", "LEAF o1 7 950x220", "LEAF o1 9 950x220"])
+    send_all("ann", ["BEGIN aft", "WALL port book 5 1 0 900x200 900x200"])
+    expect send("ann", "FETCH port 3") == """
+      OK 3
+      o1 7,9 0,0 waste 58000 skipped 1
+      t1 1,2 50,0 waste 240000 skipped 0
+      t1 2,3 50,0 waste 240000 skipped 0
+      """
+    expect send("ann", "FETCH port 1 SPECIES teak") == "OK 1\nt1 1,2 50,0 waste 240000 skipped 0"
+    expect send("ann", "FETCH port 9 LOG o1") == "OK 1\no1 7,9 0,0 waste 58000 skipped 1"
+    expect send("ann", "FETCH port 9 SPECIES elm") == "OK 0"
+    expect send("ann", "FETCH port 9 LOG e1") == "ERR missing log e1"
+    expect send("ann", "FETCH bow 9") == "ERR missing wall bow"
+
+    for line in send("ann", "FETCH port 9").lines()[1..] {
+      send_all("ann", ["CHOOSE port {line.words().list()[..3].join(" ")}"])
+    }
+  })
+}
+
+test "a search leaves out promised leaves and other walls' leaves, but not its wall's own" {
+  with_server(() => {
+    stock_teak()
+    plan("aft", 1, 3)
+    send_all("aft", ["COMMIT"])
+    plan("fore", 2, 5)
+    expect send("fore", "FETCH port 9") == "OK 1\nt1 2 50,0 waste 120000 skipped 0"
+    expect send("fore", "FETCH bow 9") == "OK 1\nt1 5,6 0,0 waste 420000 skipped 0"
+  })
+}
+
 // ## Savepoints
 
 test "a rollback restores the walls and choices, and forgets later savepoints" {

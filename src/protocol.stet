@@ -2,6 +2,7 @@
 import ./geometry { Distance, Extent, max_millimeters, Point, Rect }
 import ./names { LeafKey, LeafNumber, max_leaf_number, Name }
 import ./rejection { Rejection }
+import ./search { max_offers, Scope }
 import ./walls { Panel, Pattern, Wall }
 
 pub type Request =
@@ -25,6 +26,7 @@ pub type Request =
 pub type DraftRequest =
   | describe(Wall)
   | drop_wall(wall: Name)
+  | fetch(wall: Name, count: Int, scope: Scope)
   | choose(wall: Name, log: Name, numbers: List<LeafNumber>, position: Point)
   | set_savepoint(name: Name)
   | roll_back(name: Name)
@@ -54,6 +56,10 @@ pub fn parse(line: [u8]) -> Request {
       panels: parse_panels(words[6..]),
     }))
     ["DROP", wall] => :in_draft(:drop_wall(parse_name(wall)))
+    ["FETCH", wall, count] => parse_fetch(wall, count, :everywhere)
+    ["FETCH", wall, count, "LOG", log] => parse_fetch(wall, count, :log(parse_name(log)))
+    ["FETCH", wall, count, "SPECIES", species] =>
+      parse_fetch(wall, count, :species(parse_name(species)))
     ["CHOOSE", wall, log, numbers, position] => :in_draft(
       :choose(
         parse_name(wall),
@@ -86,6 +92,7 @@ table usage(command: Str) -> Str? {
   "BEGIN"     => "BEGIN cabin"
   "WALL"      => "WALL wall pattern trim skips spares panel ..."
   "DROP"      => "DROP wall"
+  "FETCH"     => "FETCH wall count [LOG log | SPECIES species]"
   "CHOOSE"    => "CHOOSE wall log numbers position"
   "SAVEPOINT" => "SAVEPOINT name"
   "ROLLBACK"  => "ROLLBACK name"
@@ -97,6 +104,12 @@ table usage(command: Str) -> Str? {
   "CABIN"     => "CABIN cabin"
   "QUIT"      => "QUIT"
   else        => none
+}
+
+fn parse_fetch(wall: Str, count: Str, scope: Scope) -> Request {
+  :in_draft(
+    :fetch(parse_name(wall), parse_number(count, "the count of runs", 1, max_offers), scope)
+  )
 }
 
 fn parse_name(word: Str) -> Name {

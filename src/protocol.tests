@@ -20,3 +20,4 @@ expect is_bad("WALL port {each("plank 5 0 0", "slip -1 0 0", "slip 5 9 0", "slip
 expect is_bad("WALL port slip 5 0 0 {each("", "5x5+", "5x5+-1", "5x5+20001")}")
 expect is_bad("WALL port slip 5 8 8{" 5x5".repeat(33)}")
 expect not is_bad("WALL port slip 5 8 8{" 5x5".repeat(32)}")
+expect is_bad("FETCH port {each("0", "1001", "5 LOG", "5 COLOR red")}")

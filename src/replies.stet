@@ -5,6 +5,7 @@ import ./leaves { Leaf }
 import ./names { LeafNumber, Name }
 import ./rejection { Rejection }
 import ./runs { Run }
+import ./search { Offer }
 import ./stock { Cabin, Stock }
 import ./walls { Panel, Wall }
 
@@ -38,6 +39,16 @@ pub fn show_draft(draft: Draft) -> Text {
   listing(draft.plan.flat_map(planned => match planned {
     :open(wall) => [wall_line(wall)]
     :chosen(run) => run_lines(run)
+  }))
+}
+
+// A line's first three words are the last three of the CHOOSE that takes it.
+pub fn list_offers(offers: [Offer]) -> Text {
+  listing(offers.map(offer => {
+    run = offer.run
+    numbers = run.numbers.map(number => "{number}").join(",")
+    position = "{run.position.along},{run.position.across}"
+    "{run.log} {numbers} {position} waste {offer.waste} skipped {run.skipped()}"
   }))
 }
 

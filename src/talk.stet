@@ -1,7 +1,9 @@
 // Handles one connection. A write gets its reply only once it's on disk, and a read sees only
 // what's on disk.
+import cores
 import error
 import net
+import tasks
 import server/listener
 import server/rules
 import ./drafts { Draft }
@@ -9,9 +11,11 @@ import ./protocol { DraftRequest, Request }
 import ./rejection { Rejection }
 import ./replies
 import ./runs { Run }
+import ./search { Query }
 import ./stock { database, Stock }
 
 const max_line_size = 4_096
+const max_search_time = 20s
 
 pub const options: listener.Options = listener.Options {
   // A joiner may go and look at the leaves, and the draft ends with its connection.
@@ -104,6 +108,10 @@ fn respond_in_draft(edit draft: Draft, request: DraftRequest) -> Text {
   match request {
     :describe(wall) => draft.describe(wall)
     :drop_wall(wall) => draft.drop_wall(wall)
+    :fetch(wall, count, scope) => {
+      excluded = draft.leaves_of_other_walls(wall)
+      return fetch(Query { wall: draft.wall(wall), scope, excluded, count })
+    }
     :choose(wall, log, numbers, position) =>
       draft.choose(database.state(), Run(draft.wall(wall), log, numbers, position))
     :set_savepoint(name) => draft.set_savepoint(name)
@@ -112,6 +120,17 @@ fn respond_in_draft(edit draft: Draft, request: DraftRequest) -> Text {
   }
 
   "OK"
+}
+
+// Searches the stock as it is at this moment. Other connections are served meanwhile. A search that
+// runs out of time offers nothing, since what it had found may not be the best.
+fn fetch(query: Query) -> Text {
+  stock = database.state()
+  offers = tasks.limit_waits(
+    max_search_time,
+    () => cores.compute(() => search.find_offers(stock, query)),
+  ) else fail Rejection(:slow, "try one LOG or SPECIES, or try later")
+  replies.list_offers(offers)
 }
 
 // Runs `apply` on a draft of the stock, and waits until its edits are on disk. If it fails, they're
