@@ -10,8 +10,12 @@ import ./walls { max_panels, max_skips, max_spares }
 
 pub data Candidate { number: LeafNumber, leaf: Leaf }
 
-// `area` is the total of the whole leaves, in square millimeters.
-pub data Match { numbers: List<LeafNumber>, position: Point, area: Int }
+// What matches are ranked by. `area` is the total of the whole leaves, in square millimeters.
+pub data Cost { area: Int, skipped: Int }
+
+pub Cost is Ordered
+
+pub data Match { numbers: List<LeafNumber>, position: Point, cost: Cost }
 
 // Some of a window's leaves, with a bit for each.
 data Selection { taken: u64 = 0, area: Int = 0 }
@@ -21,52 +25,51 @@ claim max_panels + max_spares + max_skips <= 64
 // How far the position has to move on each axis before any blocked cut gets past its flaw.
 data Jump { along: Int? = none, across: Int? = none }
 
-// Returns the match with the least area, then the fewest skips, and then the position that's
-// nearest the butt and the edge. `cuts` are the wall's cuts at the origin. `window` is the free
-// leaves that the run may reach, in sequence, and the run has to take the first.
-pub fn best_match(window: [Candidate], cuts: [Rect]) -> Match? {
+// Returns the match that costs least, at the position nearest the butt and then the edge, if it
+// costs less than `to_beat`. `cuts` are the wall's cuts at the origin. `window` is the free leaves
+// that the run may reach, in sequence, and the run has to take the first.
+pub fn best_match(window: [Candidate], cuts: [Rect], to_beat: Cost? = none) -> Match? {
   require 1 <= cuts.size <= window.size <= cuts.size + max_skips
 
-  var best: (Selection, Point)? = none, position = Point { along: 0, across: 0 }, jump = Jump {}
-  loop {
-    if best_at(window, cuts, position, edit jump) is some(found) {
-      if best is not some((earlier, _)) or found.is_better_than(earlier) {
-        best = (found, position)
-      }
+  // No position can do better than these leaves would without their flaws.
+  flawless = try best_selection(window, cuts, (leaf, cut) => leaf.outline().contains(cut))
+  least = flawless.cost(window)
+
+  var best: Match? = none, limit = to_beat, position = Point { along: 0, across: 0 }, jump = Jump {}
+  while is_under(least, limit) {
+    found =
+      best_selection(window, cuts, (leaf, cut) => can_cut(leaf, cut.moved_by(position), edit jump))
+    if found is some(selection) and is_under(selection.cost(window), limit) {
+      limit = selection.cost(window)
+      best = Match { numbers: selection.numbers(window), position, cost: selection.cost(window) }
     }
 
-    if jump.across.take() is some(step) {
-      position.across += step
-    } else if jump.along.take() is some(step) {
-      position = Point { along: position.along + step, across: 0 }
-    } else {
-      break
-    }
+    position = jump.next_position(position) else break
   }
 
-  (selection, best_position) = try best
-  Match { numbers: selection.numbers(window), position: best_position, area: selection.area }
+  best
 }
 
-// Returns the best leaves to take at one position, and shortens `jump` for the flaws that it meets.
-fn best_at(window: [Candidate], cuts: [Rect], position: Point, edit jump: Jump) -> Selection? {
+fn is_under(cost: Cost, limit: Cost?) -> Bool { limit is not some(most) or cost < most }
+
+// Returns the best leaves to take, given which cuts each leaf is good for.
+fn best_selection(
+  window: [Candidate],
+  cuts: [Rect],
+  is_usable: fn(Leaf, Rect) -> Bool,
+) -> Selection? {
   // ways[n] is the best way to place the cuts so far that passes over exactly n of the window.
   var ways: [Selection?; max_skips + 1] = [none; max_skips + 1]
   ways[0] = Selection {}
 
-  for at, cut_at_origin in cuts {
-    cut = cut_at_origin.moved_by(position)
+  for at, cut in cuts {
     most_passed = if at == 0 { 0 } else { window.size - cuts.size }
     var so_far: Selection? = none
     for passed in 0..=most_passed {
       so_far = better(so_far, ways[passed])
       earlier = so_far else continue
       leaf = window[at + passed].leaf
-      ways[passed] = if can_cut(leaf, cut, edit jump) {
-        earlier.with_leaf(at + passed, leaf)
-      } else {
-        none
-      }
+      ways[passed] = if is_usable(leaf, cut) { earlier.with_leaf(at + passed, leaf) } else { none }
     }
 
     if so_far is none { return none }
@@ -78,6 +81,10 @@ fn best_at(window: [Candidate], cuts: [Rect], position: Point, edit jump: Jump) 
   best
 }
 
+// ## Jumps
+
+// Returns whether the cut is clear. If a flaw is in its way, `jump` won't go further than past
+// that.
 fn can_cut(leaf: Leaf, cut: Rect, edit jump: Jump) -> Bool {
   // Moving on can't bring a cut back over the leaf's edge, so that needs no jump.
   if not leaf.outline().contains(cut) { return false }
@@ -88,6 +95,13 @@ fn can_cut(leaf: Leaf, cut: Rect, edit jump: Jump) -> Bool {
 }
 
 fn shorter(step: Int?, other: Int) -> Int { min(step else other, other) }
+
+// Returns none when nothing is left to get past. The step along the grain is the shortest from all
+// of the positions across it, so it's kept until they've been tried.
+fn Jump.next_position(edit self, position: Point) -> Point? {
+  if @across.take() is some(step) { return Point { ..position, across: position.across + step } }
+  Point { along: position.along + (try @along.take()), across: 0 }
+}
 
 // ## Selections
 
@@ -104,6 +118,11 @@ fn Selection.is_better_than(self, other: Selection) -> Bool {
 fn better(first: Selection?, second: Selection?) -> Selection? {
   challenger = second else return first
   if first is some(holder) and not challenger.is_better_than(holder) { holder } else { challenger }
+}
+
+fn Selection.cost(self, window: [Candidate]) -> Cost {
+  last = window[63 - @taken.leading_zeros()]
+  Cost { area: @area, skipped: last.number - window[0].number + 1 - @taken.count_ones() }
 }
 
 fn Selection.numbers(self, window: [Candidate]) -> List<LeafNumber> {

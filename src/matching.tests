@@ -13,8 +13,11 @@ const two_cuts: List<Rect> = List.filled(2, rect(60, 30, 0, 0))
 
 test "the position has to clear the flaws of all the leaves at once" {
   window = [leaf_with(1, [rect(10, 50, 15, 0)]), leaf_with(2, [rect(100, 7, 0, 0)])]
-  expect best_match(window, two_cuts)
-    == Match { numbers: [1, 2], position: Point { along: 25, across: 7 }, area: 10_000 }
+  expect best_match(window, two_cuts) == Match {
+    numbers: [1, 2],
+    position: Point { along: 25, across: 7 },
+    cost: Cost { area: 10_000, skipped: 0 },
+  }
 }
 
 test "leaves that are each usable may have no position in common" {
@@ -28,12 +31,18 @@ test "leaves that are each usable may have no position in common" {
 
 test "a leaf is skipped if that saves wood, even at another position, but not for nothing" {
   smaller = leaf_with(3, [rect(5, 50, 0, 0)], length: 90)
-  expect best_match([leaf_with(1, []), leaf_with(2, []), smaller], two_cuts)
-    == Match { numbers: [1, 3], position: Point { along: 5, across: 0 }, area: 9_500 }
+  expect best_match([leaf_with(1, []), leaf_with(2, []), smaller], two_cuts) == Match {
+    numbers: [1, 3],
+    position: Point { along: 5, across: 0 },
+    cost: Cost { area: 9_500, skipped: 1 },
+  }
 
   flawed = leaf_with(2, [rect(5, 50, 0, 0)])
-  expect best_match([leaf_with(1, []), flawed, leaf_with(3, [])], two_cuts)
-    == Match { numbers: [1, 2], position: Point { along: 5, across: 0 }, area: 10_000 }
+  expect best_match([leaf_with(1, []), flawed, leaf_with(3, [])], two_cuts) == Match {
+    numbers: [1, 2],
+    position: Point { along: 5, across: 0 },
+    cost: Cost { area: 10_000, skipped: 0 },
+  }
 }
 
 test "the longest run can skip as many leaves as any wall may" {
@@ -41,4 +50,11 @@ test "the longest run can skip as many leaves as any wall may" {
     List.filled_by(48, i => leaf_with(i + 1, if i % 6 == 4 { [rect(1, 1, 50, 25)] } else { [] }))
   found = best_match(window, List.filled(40, rect(60, 30, 0, 0)))
   expect found?.numbers == window.filter(it => it.leaf.flaws.is_empty()).map(it => it.number)
+}
+
+test "a match that only equals the cost to beat isn't returned" {
+  window = [leaf_with(1, []), leaf_with(3, [])]
+  expect best_match(window, two_cuts, Cost { area: 10_000, skipped: 1 }) is none
+  expect best_match(window, two_cuts, Cost { area: 10_000, skipped: 2 }) is not none
+  expect best_match(window, two_cuts, Cost { area: 10_001, skipped: 0 }) is not none
 }

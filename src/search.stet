@@ -1,6 +1,6 @@
 // Searches the stock for a wall's runs, and ranks them.
 import ./geometry { Point }
-import ./matching { Candidate }
+import ./matching { Candidate, Match }
 import ./names { LeafKey, Name }
 import ./runs { Run }
 import ./stock { Stock }
@@ -25,23 +25,27 @@ pub data Offer { run: Run, waste: Int }
 pub fn find_offers(stock: Stock, query: Query) -> List<Offer> {
   wall = query.wall
   cuts = wall.cuts_at(Point { along: 0, across: 0 })
-  finished_area = wall.panels.sum(panel => panel.length * panel.width)
-  var offers = List<Offer>()
+  var ranked = List<(Name, Match)>()
   for log in logs_in(stock, query.scope) {
     candidates = free_leaves(stock, log, query.excluded)
     for first in 0..candidates.size {
       window = within_reach(candidates[first..], wall)
       if window.size < cuts.size { continue }
-      found = matching.best_match(window, cuts) else continue
-      run = Run(wall, log, found.numbers, found.position) catch _ {
-        panic("a match is in sequence")
-      }
 
-      add_ranked(edit offers, Offer { run, waste: found.area - finished_area }, query.count)
+      // Matches are found in order of log and first leaf, so the earlier one wins a tie.
+      to_beat = ranked.get(query.count - 1).map(((_, last)) => last.cost)
+      found = matching.best_match(window, cuts, to_beat) else continue
+      ranked.insert(ranked.partition_point(((_, other)) => other.cost <= found.cost), (log, found))
+      ranked.truncate(query.count)
     }
   }
 
-  offers
+  ranked.map(((log, found)) => offer_of(wall, log, found))
+}
+
+fn offer_of(wall: Wall, log: Name, found: Match) -> Offer {
+  run = Run(wall, log, found.numbers, found.position) catch _ { panic("a match is in sequence") }
+  Offer { run, waste: found.cost.area - wall.panels.sum(panel => panel.length * panel.width) }
 }
 
 fn logs_in(stock: Stock, scope: Scope) -> List<Name> {
@@ -73,12 +77,3 @@ fn within_reach(candidates: [Candidate], wall: Wall) -> [Candidate] {
   end = candidates[0].number + wall.leaf_count() + wall.skips
   candidates[..candidates.partition_point(candidate => candidate.number < end)]
 }
-
-// Keeps the best `count` offers. They arrive in order of log and first leaf, which settles ties.
-fn add_ranked(edit offers: List<Offer>, take offer: Offer, count: Int) {
-  at = offers.partition_point(other => other.rank() <= offer.rank())
-  offers.insert(at, offer)
-  offers.truncate(count)
-}
-
-fn Offer.rank(self) -> (Int, Int) { (@waste, @run.skipped()) }
