@@ -15,7 +15,6 @@ import ./search { Query }
 import ./stock { database, Stock }
 
 const max_line_size = 4_096
-const max_search_time = 20s
 
 pub const options: listener.Options = listener.Options {
   // A joiner may go and look at the leaves, and the draft ends with its connection.
@@ -27,7 +26,7 @@ pub const options: listener.Options = listener.Options {
   memory_per_connection: 4 << 20,
 }
 
-pub fn handle_connection(edit connection: listener.Connection) {
+pub fn handle_connection(edit connection: listener.Connection, search_time: Duration) {
   var session: Draft? = none
   loop {
     connection.mark_idle()  // A shutdown doesn't wait for a connection that is between requests.
@@ -40,7 +39,7 @@ pub fn handle_connection(edit connection: listener.Connection) {
       continue
     }
 
-    reply = respond(edit session, request) catch e {
+    reply = respond(edit session, request, search_time) catch e {
       match e {
         Rejection(rejection) => replies.rejected(rejection)
         error.Error(failure) => report_unsaved(failure)
@@ -61,7 +60,7 @@ pub fn send_goodbye(socket: net.Conn, reason: listener.EndReason) {
   }
 }
 
-fn respond(edit session: Draft?, request: Request) -> Text {
+fn respond(edit session: Draft?, request: Request, search_time: Duration) -> Text {
   match request {
     :add_log(log, species) => save(stock => stock.add_log(log, species))
     :add_leaf(key, length, width, flaws) => save(stock => stock.add_leaf(key, length, width, flaws))
@@ -81,7 +80,7 @@ fn respond(edit session: Draft?, request: Request) -> Text {
     }
     :in_draft(draft_request) => {
       edit draft = session else fail no_draft()
-      respond_in_draft(edit draft, draft_request)
+      respond_in_draft(edit draft, draft_request, search_time)
     }
     :commit => {
       draft = session else fail no_draft()
@@ -104,13 +103,13 @@ fn respond(edit session: Draft?, request: Request) -> Text {
 
 fn no_draft() -> Rejection { Rejection(:session, "BEGIN a cabin first") }
 
-fn respond_in_draft(edit draft: Draft, request: DraftRequest) -> Text {
+fn respond_in_draft(edit draft: Draft, request: DraftRequest, search_time: Duration) -> Text {
   match request {
     :describe(wall) => draft.describe(wall)
     :drop_wall(wall) => draft.drop_wall(wall)
     :fetch(wall, count, scope) => {
       excluded = draft.leaves_of_other_walls(wall)
-      return fetch(Query { wall: draft.wall(wall), scope, excluded, count })
+      return fetch(Query { wall: draft.wall(wall), scope, excluded, count }, search_time)
     }
     :choose(wall, log, numbers, position) =>
       draft.choose(database.state(), Run(draft.wall(wall), log, numbers, position))
@@ -124,10 +123,10 @@ fn respond_in_draft(edit draft: Draft, request: DraftRequest) -> Text {
 
 // Searches the stock as it is at this moment. Other connections are served meanwhile. A search that
 // runs out of time offers nothing, since what it had found may not be the best.
-fn fetch(query: Query) -> Text {
+fn fetch(query: Query, search_time: Duration) -> Text {
   stock = database.state()
   offers = tasks.limit_waits(
-    max_search_time,
+    search_time,
     () => cores.compute(() => search.find_offers(stock, query)),
   ) else fail Rejection(:slow, "try one LOG or SPECIES, or try later")
   replies.list_offers(offers)

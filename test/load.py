@@ -1,0 +1,172 @@
+#!/usr/bin/env python3
+"""Runs the built server at its limits: a large stock, the largest cabin, and many joiners at once.
+
+PROGRAM is the server's path, and PORT is a free port. LOGS is how many ordinary logs to record, and
+slow/full-stock.sh sets it high enough to fill the stock. Tests of behavior go in src/main.tests.
+"""
+import os
+import random
+import socket
+import subprocess
+import time
+from concurrent.futures import ThreadPoolExecutor
+from contextlib import contextmanager
+
+PORT = int(os.environ["PORT"])
+LOGS = int(os.environ.get("LOGS", "100"))
+LEAVES_PER_LOG = 200
+LONG_LOG_LEAVES = 9_999
+LISTINGS = {"LOGS", "LEAVES", "FETCH", "DRAFT", "CABINS", "CABIN"}
+
+
+class Client:
+    def __init__(self):
+        self.file = socket.create_connection(("127.0.0.1", PORT), timeout=600).makefile("rw")
+
+    def send(self, request):
+        self.file.write(request + "\n")
+        self.file.flush()
+        return self.file.readline().strip()
+
+    def ok(self, request):
+        """Sends a request that has to succeed, and returns the lines that it lists."""
+        reply = self.send(request)
+        assert reply.startswith("OK"), f"{request[:80]}: {reply}"
+        count = int(reply.split()[1]) if request.split()[0] in LISTINGS else 0
+        return [self.file.readline().strip() for _ in range(count)]
+
+    def choose_best(self, wall, scope=""):
+        [offer] = self.ok(f"FETCH {wall} 1 {scope}")
+        return self.send(f"CHOOSE {wall} {' '.join(offer.split()[:3])}")
+
+
+@contextmanager
+def timed(what):
+    start = time.monotonic()
+    yield
+    print(f"{what}: {time.monotonic() - start:.2f} s", flush=True)
+
+
+@contextmanager
+def running_server(*options):
+    command = [os.environ["PROGRAM"], "--listen", f"127.0.0.1:{PORT}", *options]
+    server = subprocess.Popen(command, stdout=subprocess.PIPE)
+    try:
+        with timed("start"):
+            assert server.stdout.readline(), "the server didn't start"
+        yield
+        server.terminate()
+        assert server.wait(30) == 0, "the server didn't stop cleanly"
+    finally:
+        server.kill()
+
+
+def record_log(index):
+    """Records a log whose leaves grow toward its middle, with flaws at random.
+
+    The first log is peppered with them, which makes it the hardest kind to search.
+    """
+    rng, client = random.Random(index), Client()
+    client.ok(f"LOG log{index} species{index % 10}")
+    length, widest = rng.randint(2400, 3600), rng.randint(300, 600)
+    for number in range(1, LEAVES_PER_LOG + 1):
+        width = widest - abs(number - LEAVES_PER_LOG // 2)
+        flaws = [
+            f"12x8@{rng.randint(0, length - 12)},{rng.randint(0, width - 8)}"
+            for _ in range(rng.randint(0, 64 if index == 0 else 4))
+        ]
+        client.ok(f"LEAF log{index} {number} {length}x{width} {' '.join(flaws)}")
+
+
+def record_long_log(part, parts):
+    """Records leaves that each have the most flaws, all near the butt end."""
+    rng, client = random.Random(part), Client()
+    for number in range(1 + part, LONG_LOG_LEAVES + 1, parts):
+        flaws = [f"3x3@{along * 9},{rng.randint(0, 397)}" for along in range(64)]
+        client.ok(f"LEAF long {number} 3000x400 {' '.join(flaws)}")
+
+
+def fill_stock(client):
+    client.ok("LOG long teak")
+    total = LOGS * LEAVES_PER_LOG + LONG_LOG_LEAVES
+    with timed(f"record {total} leaves"), ThreadPoolExecutor(32) as pool:
+        list(pool.map(record_log, range(LOGS)))
+        list(pool.map(lambda part: record_long_log(part, 32), range(32)))
+    if total == 199_999:
+        client.ok("LEAF log0 9999 1x1")
+        assert client.send("LEAF log1 9999 1x1") == "ERR full the stock has 200000 leaves"
+    assert len(client.ok("LEAVES long")) == LONG_LOG_LEAVES
+
+
+def search_whole_stock(client):
+    client.ok("BEGIN trial")
+    for what, wall in [
+        ("6 tall panels", "book 10 2 1" + " 1900x200" * 6),
+        ("32 tall panels", "book 10 8 8" + " 1900x200" * 32),
+        ("32 small panels", "slip 5 8 8" + " 300x80" * 32),
+    ]:
+        client.ok(f"WALL w {wall}")
+        with timed(f"search for {what}"):
+            offers = client.ok("FETCH w 1000")
+        wastes = [int(offer.split()[4]) for offer in offers]
+        assert len(wastes) == 1000 and wastes == sorted(wastes)
+        for offer in offers:
+            client.ok(f"CHOOSE w {' '.join(offer.split()[:3])}")
+    client.ok("ABORT")
+
+
+def commit_largest_cabin(client):
+    client.ok("BEGIN largest")
+    for wall in range(64):
+        numbers = ",".join(str(wall * 40 + at + 1) for at in range(40))
+        client.ok(f"WALL w{wall} book 10 8 8" + " 1900x200" * 32)
+        client.ok(f"CHOOSE w{wall} long {numbers} 600,0")
+    for savepoint in range(32):
+        client.ok(f"SAVEPOINT s{savepoint}")
+    with timed("commit the largest cabin"):
+        client.ok("COMMIT")
+
+
+def compete_for_leaves(joiner):
+    """Goes for the best run of one species until it gets one, and returns its leaves."""
+    client = Client()
+    client.ok(f"BEGIN cabin{joiner}")
+    client.ok("WALL w book 10 1 1 900x150 900x150")
+    for _ in range(100):
+        reply = client.choose_best("w", "SPECIES species3")
+        if reply == "OK":
+            reply = client.send("COMMIT")
+        if reply == "OK":
+            return [tuple(line.split()[1:3]) for line in client.ok(f"CABIN cabin{joiner}")[1:]]
+        assert reply.startswith("ERR promised"), reply
+    raise AssertionError("a joiner never got any leaves")
+
+
+def search_too_long(searcher, bystander):
+    searcher.ok("BEGIN trial")
+    searcher.ok("WALL w slip 5 8 8" + " 300x80" * 32)
+    with ThreadPoolExecutor(1) as pool:
+        search, served = pool.submit(searcher.send, "FETCH w 1000 LOG log0"), 0
+        while not search.done():
+            bystander.ok("CABINS")
+            served += 1
+    assert search.result().startswith("ERR slow"), search.result()
+    assert served >= 3, "the search held up another client"
+    assert len(searcher.ok("DRAFT")) == 1
+
+
+with running_server("--search-time", "5m"):
+    joiner = Client()
+    fill_stock(joiner)
+    search_whole_stock(joiner)
+    commit_largest_cabin(joiner)
+    with timed("16 joiners compete"), ThreadPoolExecutor(16) as pool:
+        promised = [leaf for leaves in pool.map(compete_for_leaves, range(16)) for leaf in leaves]
+    assert len(promised) == len(set(promised)) == 16 * 3
+
+with running_server("--search-time", "200ms"):
+    joiner = Client()
+    assert len(joiner.ok("CABINS")) == 17
+    assert len(joiner.ok("CABIN largest")) == 64 * 41
+    joiner.ok("RELEASE largest")
+    search_too_long(joiner, Client())
