@@ -131,6 +131,14 @@ test "a draft belongs to its connection, and lasts until ABORT" {
   })
 }
 
+test "a mistyped command doesn't lose an open draft" {
+  with_server(() => {
+    send_all("ann", ["BEGIN aft", "WALL a slip 0 0 0 1x1"])
+    expect send("ann", each("DARFT", "")) == "ERR unknown command"
+    expect send("ann", "DRAFT") == "OK 1\nwall a slip 0 0 0 1x1"
+  })
+}
+
 test "a wall can be described again, or dropped" {
   with_server(() => {
     send_all("ann", ["BEGIN aft", "WALL a slip 0 0 0 1x1", "WALL b slip 0 0 0 2x2"])

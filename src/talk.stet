@@ -35,7 +35,8 @@ pub fn handle_connection(edit connection: listener.Connection, search_time: Dura
       connection.send("{replies.rejected(rejection)}\n")
 
       // The client may be speaking another protocol, so its later lines mustn't run as commands.
-      if rejection.reason is :unknown { return }
+      // One that has begun a cabin isn't, and shouldn't lose its draft to a typing mistake.
+      if rejection.reason is :unknown and session is none { return }
       continue
     }
 
