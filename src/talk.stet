@@ -16,6 +16,11 @@ import ./stock { database, Stock }
 
 const max_line_size = 4_096
 
+// A listing is held up to three times over while it's built and sent. These are for its longest
+// line.
+const memory_per_listed_leaf = 3 * 1_700
+const memory_per_listed_cabin = 3 * 100
+
 pub const options: listener.Options = listener.Options {
   // A joiner may go and look at the leaves, and the draft ends with its connection.
   idle_timeout: 1h,
@@ -40,6 +45,7 @@ pub fn handle_connection(edit connection: listener.Connection, search_time: Dura
       continue
     }
 
+    prepare(edit connection, request)
     reply = respond(edit session, request, search_time) catch e {
       match e {
         Rejection(rejection) => replies.rejected(rejection)
@@ -58,6 +64,18 @@ pub fn send_goodbye(socket: net.Conn, reason: listener.EndReason) {
     :full => _ = Net.write(socket, "ERR full the server has no room for this connection\n")
     :too_long => _ = Net.write(socket, "ERR bad a line is at most {max_line_size} bytes\n")
     :draining | :idle | :stopped(_) | :closed | :aborted => {}
+  }
+}
+
+// Gets ready for a request that takes a long time, or has a long reply.
+fn prepare(edit connection: listener.Connection, request: Request) {
+  match request {
+    :in_draft(:fetch(_, _, _)) => connection.flush()  // so that earlier replies don't wait for it
+    :list_leaves(log) =>
+      connection.reserve_memory(database.state().leaves.count_under(log) * memory_per_listed_leaf)
+    :list_cabins =>
+      connection.reserve_memory(database.state().cabins.size() * memory_per_listed_cabin)
+    else => {}
   }
 }
 

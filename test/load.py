@@ -26,6 +26,9 @@ class Client:
     def send(self, request):
         self.file.write(request + "\n")
         self.file.flush()
+        return self.receive()
+
+    def receive(self):
         return self.file.readline().strip()
 
     def ok(self, request):
@@ -33,7 +36,7 @@ class Client:
         reply = self.send(request)
         assert reply.startswith("OK"), f"{request[:80]}: {reply}"
         count = int(reply.split()[1]) if request.split()[0] in LISTINGS else 0
-        return [self.file.readline().strip() for _ in range(count)]
+        return [self.receive() for _ in range(count)]
 
     def choose_best(self, wall, scope=""):
         [offer] = self.ok(f"FETCH {wall} 1 {scope}")
@@ -146,7 +149,9 @@ def search_too_long(searcher, bystander):
     searcher.ok("BEGIN trial")
     searcher.ok("WALL w slip 5 8 8" + " 300x80" * 32)
     with ThreadPoolExecutor(1) as pool:
-        search, served = pool.submit(searcher.send, "FETCH w 1000 LOG log0"), 0
+        # The first of these is answered without waiting for the second.
+        searcher.ok("SAVEPOINT before\nFETCH w 1000 LOG log0")
+        search, served = pool.submit(searcher.receive), 0
         while not search.done():
             bystander.ok("CABINS")
             served += 1
