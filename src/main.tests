@@ -249,6 +249,18 @@ test "a search leaves out promised leaves and other walls' leaves, but not its w
   })
 }
 
+test "the largest measurements fit exactly, or find nothing" {
+  with_server(() => {
+    send_all("yard", ["LOG t1 teak", "LEAF t1 9999 20000x20000"])
+    send_all("ann", ["BEGIN aft", "WALL port book 20000 8 8{" 20000x20000+20000 1x1".repeat(16)}"])
+    expect send("ann", "FETCH port 1000") == "OK 0"
+    send_all("ann", ["WALL port book 0 8 0 20000x20000+20000"])
+    expect send("ann", "FETCH port 1000") == "OK 1\nt1 9999 0,0 waste 0 skipped 0"
+    expect send("ann", "CHOOSE port t1 9999 20000,20000") == "ERR outside the edge of leaf t1 9999"
+    send_all("ann", ["CHOOSE port t1 9999 0,0", "COMMIT"])
+  })
+}
+
 // ## Savepoints
 
 test "a rollback restores the walls and choices, and forgets later savepoints" {

@@ -21,3 +21,9 @@ expect is_bad("WALL port slip 5 0 0 {each("", "5x5+", "5x5+-1", "5x5+20001")}")
 expect is_bad("WALL port slip 5 8 8{" 5x5".repeat(33)}")
 expect not is_bad("WALL port slip 5 8 8{" 5x5".repeat(32)}")
 expect is_bad("FETCH port {each("0", "1001", "5 LOG", "5 COLOR red")}")
+
+test "any argument is parsed or rejected, without a panic" (word: List<u8>) {
+  start =
+    each("", "LEAF t1 1 ", "FLAW t1 1 5x5@", "WALL a slip 0 0 0 5x", "CHOOSE a t1 ", "FETCH a ")
+  _ = parse(concat([start, word])) catch _ { return }
+}

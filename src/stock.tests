@@ -48,3 +48,10 @@ test "a commit itself refuses a cabin that uses one leaf twice" {
   twice = Cabin { runs: cabin_on(2).runs + cabin_on(2).runs }
   expect is_allowed(stock => stock.commit("fore", twice)) fails Rejection { reason: :promised, .. }
 }
+
+test "the stock holds 10,000 logs" {
+  var stock = Stock()
+  for i in 0..10_000 { stock.add_log("log{i}", "teak") }
+
+  expect stock.add_log("more", "teak") fails Rejection { reason: :full, .. }
+}
