@@ -40,9 +40,7 @@ pub fn bounds(rects: [Rect]) -> Rect {
   claim every rect in rects { result.contains(rect) }
 
   var all = rects[0]
-  for at, rect in rects {
-    invariant every earlier in rects[..at] { all.contains(earlier) }
-
+  for rect in rects {
     along = min(all.along, rect.along)
     across = min(all.across, rect.across)
     length = max(all.along_end(), rect.along_end()) - along

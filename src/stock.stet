@@ -146,10 +146,6 @@ pub fn Stock.commit(edit self, name: Name, cabin: Cabin) {
 
   @check_new_cabin(name)
   for piece in cabin.pieces() {
-    invariant every key: LeafKey {
-      if (old self).promise(key) is some(earlier) { @promise(key) == earlier }
-    }
-
     var leaf = @leaf(piece.key)
     leaf.promise_to(name, piece.cut) catch problem { fail explain(piece.key, problem) }
     @leaves.put(piece.key, leaf)

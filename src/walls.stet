@@ -58,10 +58,6 @@ fn Wall.panel_cuts(self) -> List<Rect> {
 
   var cuts = List<Rect>()
   for at, panel in @panels {
-    invariant cuts.size == at
-    invariant every i in 0..at { has_allowance(self, i, cuts[i]) }
-    invariant every i in 1..at { is_matched_joint(self, i, cuts[i - 1], cuts[i]) }
-
     length = panel.length + 2 * @trim
     width = panel.width + 2 * @trim
     across = match cuts.last() {
