@@ -1,2 +1,112 @@
 # Veneer
-A timber stock server that finds consecutive veneer leaves for a run of cabin panels.
+A timber stock server for yacht joiners. It finds consecutive veneer leaves for a run of cabin panels, avoiding flaws and keeping the grain aligned across every joint, and promises them to the cabin.
+
+    stet build
+    tmp/main --listen 127.0.0.1:7400 --data data
+
+It speaks lines of text over TCP. There's no sign-in, so listen only where everyone who can connect may change the stock.
+
+## A session
+Lines that begin with `>` are the client's. Record a log, in which leaf 2 has a flaw near its butt and leaf 3 has one in the middle:
+
+    > LOG t7 teak
+    OK
+    > LEAF t7 1 2400x320
+    OK
+    > LEAF t7 2 2400x310 30x20@150,90
+    OK
+    > LEAF t7 3 2400x310 40x40@1200,140
+    OK
+    > LEAF t7 4 2400x300
+    OK
+    > LEAF t7 5 2400x300
+    OK
+
+Then plan a wall of two book-matched panels, with 10 mm to trim, one leaf that may be skipped, and one spare. The second panel starts 600 mm up, above a berth.
+
+    > BEGIN aft-cabin
+    OK
+    > WALL port book 10 1 1 1900x250 1300x220+600
+    OK
+    > FETCH port 5
+    OK 2
+    t7 2,4,5 180,0 waste 1423000 skipped 1
+    t7 1,2,4 0,0 waste 1471000 skipped 1
+    > SAVEPOINT empty
+    OK
+    > CHOOSE port t7 1,2,4 0,0
+    OK
+    > ROLLBACK empty
+    OK
+    > CHOOSE port t7 2,4,5 180,0
+    OK
+    > COMMIT
+    OK
+    > CABIN aft-cabin
+    OK 4
+    wall port book 10 1 1 1900x250 1300x220+600
+    panel t7 2 1920x270@180,0
+    panel t7 4 1320x240@780,30 turned
+    spare t7 5 1920x270@180,0
+
+## Measuring
+Everything is in whole millimeters, with the leaf lying as it was sliced. A **position** is `ALONG,ACROSS`, from the log's butt end and from one reference edge. A **size** is `LENGTHxWIDTH`, where the length follows the grain. A **flaw** or a **cut** is `size@position`. A **panel** is its finished `size`, or `size+RISE` if it starts that far above the line that its wall shares.
+
+A **wall** is a row of matched panels, from left to right, and a **run** is the leaves that cover it.
+- In a `slip` match, every panel's left edge comes from the same place across the log. In a `book` match, every second leaf is turned over, and the two sides of each joint come from the same place. In both, the grain runs level from panel to panel.
+- `trim` is added to all four sides of each panel.
+- `skips` is how many leaves the whole run may pass over. Those stay in stock.
+- The `spares` follow the panels' leaves. Each is clear over the smallest rectangle that holds all the panels' cuts, so it can replace any of them. That rectangle's corner is the run's position.
+- **Waste** is the area of the run's whole leaves, spares included, less that of the finished panels, in mm².
+
+## Commands
+The reply is `OK`, or `OK n` and then n lines, or `ERR reason detail`. src/rejection.stet lists the reasons, and a request that's rejected changes nothing.
+
+| The stock | |
+|-|-|
+| `LOG log species` | Records a log. |
+| `LEAF log number size [flaw ...]` | Records a leaf, numbered in the order of slicing. |
+| `FLAW log number flaw` | Records another flaw, unless it's in a promised cut. |
+| `REMOVE log [number]` | Removes a leaf that isn't promised, or a log that has no leaves. |
+| `LOGS` | Lists each log's name, species and count of leaves. |
+| `LEAVES log` | Lists each leaf's number, size and flaws, and then `promised cabin` if it is. |
+| `CABINS`, `CABIN cabin` | List the committed cabins, or one's walls and cuts. |
+| `RELEASE cabin` | Forgets a cabin, and returns its leaves to the stock. |
+
+| A session | |
+|-|-|
+| `BEGIN cabin` | Opens a draft, which belongs to this connection and ends with it. |
+| `WALL wall pattern trim skips spares panel ...` | Describes a wall. Doing so again forgets its choice. |
+| `DROP wall` | Removes a wall. |
+| `FETCH wall count [LOG log \| SPECIES species]` | Lists the best runs, least waste first, and at most one for each first leaf. |
+| `CHOOSE wall log numbers position` | Chooses a run, by the first three words of its line, or one of your own. |
+| `SAVEPOINT name`, `ROLLBACK name` | Remember the walls and choices, and go back to them. |
+| `DRAFT` | Lists the walls and cuts so far. |
+| `COMMIT` | Promises all of the leaves to the cabin, or none, and closes the draft. |
+| `ABORT`, `QUIT` | Close the draft, or the connection. |
+
+A draft holds no leaves. If another cabin takes one first, or it gains a flaw, COMMIT names the leaf and keeps the draft open, so that you can choose again.
+
+A write gets `OK` once it's on disk. `ERR down` means that it couldn't be saved. After `ERR unsure` or no reply it may have been, so look before you send it again.
+
+**Limits.** The stock holds 10,000 logs and 200,000 leaves. A leaf's number is 1 to 9,999, it has up to 64 flaws, and a measurement is at most 20,000 mm. A cabin has up to 64 walls and 32 savepoints, and a wall has up to 32 panels, 8 skips and 8 spares. FETCH lists up to 1,000 runs, and a request is at most 4,096 bytes.
+
+On a full stock, a search for six panels takes about 0.2 s, and one for the largest wall about 10 s. Many small panels among dozens of flaws on each leaf take seconds for each log. A search that passes `--search-time` (60s) gets `ERR slow`, and never a partial ranking.
+
+## What's proved, and what's tested
+**Proved:**
+- The cut that's promised on a leaf lies within it and touches none of its recorded flaws, including those recorded later.
+- Each panel's cut is its size plus the allowance. The grain is level at every joint, and repeats or mirrors as the pattern says. A spare's cut contains every panel's.
+- A run has a different leaf of one log for each panel and spare, in order, and skips no more than its wall allows.
+- A leaf has room for one promise, and no change replaces or ends that while its cabin is still committed. This takes the store's word for how its tables work.
+
+**Checked on every change,** which isn't saved otherwise: a cabin is committed only with all of its cuts promised to it, and is released only with all of its leaves.
+
+**Only tested:**
+- That the search misses no better run and ranks them rightly. It's compared with a model that tries every set of leaves at every position. A mistake there couldn't commit a bad cut, since CHOOSE and COMMIT check each run themselves.
+- Reading requests, writing replies, and savepoints over a whole session.
+- Joiners who commit at once, crashes and disk failures, in simulations.
+- The largest cabin and a large stock, in test/load.py. slow/full-stock.sh runs that with a full one.
+
+## The code
+In src/, **geometry**, **leaves**, **walls** and **runs** have the rules for cuts. **matching** finds the best run from one leaf, and **search** ranks those. **stock** is the saved data, and **drafts** is a session's. **talk** serves a connection, with **protocol** and **replies**.
