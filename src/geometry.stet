@@ -37,7 +37,8 @@ pub fn Rect.contains(self, other: Rect) -> Bool {
 // Returns the smallest rectangle that contains them all.
 pub fn bounds(rects: [Rect]) -> Rect {
   require not rects.is_empty()
-  claim every rect in rects { result.contains(rect) }
+  claim every rect in rects { encloses(result, rect) }
+  claim is_tight(result, rects)
 
   var all = rects[0]
   for rect in rects {
@@ -55,4 +56,19 @@ pub fn bounds(rects: [Rect]) -> Rect {
 pub spec fn covers(rect: Rect, along: Int, across: Int) -> Bool {
   rect.along <= along < rect.along + rect.length
     and rect.across <= across < rect.across + rect.width
+}
+
+pub spec fn encloses(outer: Rect, inner: Rect) -> Bool {
+  outer.along <= inner.along
+    and inner.along + inner.length <= outer.along + outer.length
+    and outer.across <= inner.across
+    and inner.across + inner.width <= outer.across + outer.width
+}
+
+// Whether each side of `outer` is also a side of one of the rectangles.
+pub spec fn is_tight(outer: Rect, rects: [Rect]) -> Bool {
+  any rect in rects { rect.along == outer.along }
+    and any rect in rects { rect.across == outer.across }
+    and any rect in rects { rect.along + rect.length == outer.along + outer.length }
+    and any rect in rects { rect.across + rect.width == outer.across + outer.width }
 }
