@@ -19,6 +19,11 @@ pub type Leaf {
       and every flaw in @flaws { are_apart(promise.cut, flaw) }
   }
 
+// Whether that cut could be made on the leaf, if it's free.
+pub spec fn has_room(leaf: Leaf, cut: Rect) -> Bool {
+  lies_within(cut, leaf.length, leaf.width) and every flaw in leaf.flaws { are_apart(cut, flaw) }
+}
+
 spec fn lies_within(cut: Rect, length: Int, width: Int) -> Bool {
   0 <= cut.along <= length - cut.length and 0 <= cut.across <= width - cut.width
 }
@@ -47,6 +52,11 @@ pub fn Leaf.record_flaw(edit self, flaw: Rect) {
   claim if succeeds { @flaws.has(flaw) }
   claim every earlier in old @flaws { @flaws.has(earlier) }
 
+  // It's refused only for good reason, and nothing else changes.
+  claim succeeds == takes_flaw(old self, flaw)
+  claim @flaws == old @flaws or (succeeds and @flaws == old @flaws + [flaw])
+  claim @length == old @length and @width == old @width and @promise == old @promise
+
   if @flaws.has(flaw) { return }
   if not @outline().contains(flaw) { fail LeafProblem.outside }
   if @promise is some(promise) and flaw.overlaps(promise.cut) {
@@ -57,8 +67,18 @@ pub fn Leaf.record_flaw(edit self, flaw: Rect) {
   @flaws.push(flaw)
 }
 
+pub spec fn takes_flaw(leaf: Leaf, flaw: Rect) -> Bool {
+  is_in_promised_cut = leaf.promise is some(promise) and not are_apart(promise.cut, flaw)
+  leaf.flaws.has(flaw)
+    or (lies_within(flaw, leaf.length, leaf.width)
+      and not is_in_promised_cut
+      and leaf.flaws.size < 64)
+}
+
 // Whether the cut fits within the leaf and avoids all of its flaws.
 pub fn Leaf.is_clear(self, cut: Rect) -> Bool {
+  claim result == has_room(self, cut)
+
   // Every square millimeter that's cut is sound wood.
   claim if result {
     every along: Int, across: Int {
@@ -80,7 +100,7 @@ pub fn Leaf.check_free(self) {
 }
 
 pub fn Leaf.check_cut(self, cut: Rect) {
-  claim succeeds == (@promise is none and @is_clear(cut))
+  claim succeeds == (@promise is none and has_room(self, cut))
 
   @check_free()
   if not @outline().contains(cut) { fail LeafProblem.outside }
@@ -88,7 +108,7 @@ pub fn Leaf.check_cut(self, cut: Rect) {
 }
 
 pub fn Leaf.promise_to(edit self, cabin: Name, cut: Rect) {
-  claim succeeds == (old @promise is none and (old self).is_clear(cut))
+  claim succeeds == (old @promise is none and has_room(old self, cut))
   claim if succeeds { self == Leaf { ..old self, promise: Promise { cabin, cut } } }
 
   @check_cut(cut)
@@ -97,6 +117,7 @@ pub fn Leaf.promise_to(edit self, cabin: Name, cut: Rect) {
 
 pub fn Leaf.release(edit self, cabin: Name) {
   require @promise?.cabin == cabin
+  claim self == Leaf { ..old self, promise: none }
 
   @promise = none
 }

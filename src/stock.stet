@@ -2,8 +2,8 @@
 // have made some of its edits, which the store then discards.
 import server/saved_state
 import server/store
-import ./geometry { Extent, Rect }
-import ./leaves { Leaf, LeafProblem, Promise }
+import ./geometry { encloses, Extent, Rect }
+import ./leaves { Leaf, LeafProblem, Promise, takes_flaw }
 import ./names { leaf_name, LeafKey, Name }
 import ./rejection { Rejection }
 import ./runs { Piece, Run }
@@ -31,6 +31,18 @@ pub fn Stock.new() -> Stock { Stock {} }
 pub Stock is saved_state.Stored {
   // This runs after every change, and nothing is saved if a rule is broken.
   fn rules(before: Stock, after: Stock, edit tx: saved_state.Tx) {
+    // Only a free leaf can be removed, by the next rule.
+    leaves_are_remembered = after.leaves.all_changes(before.leaves, (_, old_leaf, new_leaf) => {
+      (some(was), some(leaf)) = (old_leaf, new_leaf) else return true
+      leaf.length == was.length
+        and leaf.width == was.width
+        and was.flaws.all(flaw => leaf.flaws.has(flaw))
+    })
+
+    kept_leaves_are_remembered =
+      tx.keeps_rule("a leaf keeps its size and its flaws", leaves_are_remembered)
+    proved require kept_leaves_are_remembered
+
     promises_stand = after.leaves.all_changes(before.leaves, (_, old_leaf, new_leaf) => {
       promise = old_leaf?.promise else return true
       new_leaf?.promise == promise
@@ -82,6 +94,27 @@ fn Stock.leaf(self, key: LeafKey) -> Leaf {
 
 // A leaf arrives with its flaws, so that nobody can choose it while they're being recorded.
 pub fn Stock.add_leaf(edit self, key: LeafKey, length: Extent, width: Extent, flaws: [Rect]) {
+  // It's saved as it was described, with every one of its flaws and no others.
+  claim if succeeds {
+    @leaves.row(key) is some(leaf)
+      and leaf.length == length
+      and leaf.width == width
+      and leaf.promise is none
+      and every flaw in flaws { leaf.flaws.has(flaw) }
+      and every flaw in leaf.flaws { flaws.has(flaw) }
+  }
+
+  claim if succeeds { @leaves.differs_only_at(old @leaves, key) }
+
+  // A new leaf of a known log is accepted, within the limits.
+  claim if (old @logs).row(key.0) is not none
+      and (old @leaves).row(key) is none
+      and (old @leaves).size() < 200_000
+      and flaws.size <= 64
+      and every flaw in flaws { encloses(Rect { along: 0, across: 0, length, width }, flaw) } {
+    succeeds
+  }
+
   @check_has_log(key.0)
   if @leaves.has(key) { fail Rejection(:exists, leaf_name(key)) }
   if @leaves.size() >= max_leaves { fail Rejection(:full, "the stock has {max_leaves} leaves") }
@@ -95,12 +128,21 @@ pub fn Stock.add_leaf(edit self, key: LeafKey, length: Extent, width: Extent, fl
 }
 
 pub fn Stock.record_flaw(edit self, key: LeafKey, flaw: Rect) {
+  claim succeeds == ((old @leaves).row(key) is some(leaf) and takes_flaw(leaf, flaw))
+  claim if succeeds { @leaves.row(key) is some(leaf) and leaf.flaws.has(flaw) }
+  claim if succeeds { @leaves.differs_only_at(old @leaves, key) }
+
   var leaf = @leaf(key)
   leaf.record_flaw(flaw) catch problem { fail explain(key, problem) }
   @leaves.put(key, leaf)
 }
 
 pub fn Stock.remove_leaf(edit self, key: LeafKey) {
+  claim succeeds == ((old @leaves).row(key) is some(leaf) and leaf.promise is none)
+  claim if succeeds {
+    @leaves.row(key) is none and @leaves.differs_only_at(old @leaves, key)
+  }
+
   @leaf(key).check_free() catch LeafProblem(problem) { fail explain(key, problem) }
   @leaves.remove(key)
 }
@@ -144,8 +186,12 @@ pub fn Stock.commit(edit self, name: Name, cabin: Cabin) {
     if (old self).promise(key) is some(earlier) { @promise(key) == earlier }
   }
 
+  claim @has_same_wood(old self)
+
   @check_new_cabin(name)
   for piece in cabin.pieces() {
+    invariant @has_same_wood(old self)
+
     var leaf = @leaf(piece.key)
     leaf.promise_to(name, piece.cut) catch problem { fail explain(piece.key, problem) }
     @leaves.put(piece.key, leaf)
@@ -161,7 +207,10 @@ pub fn Stock.release(edit self, name: Name) {
     is_kept_or_released((old self).promise(key), @promise(key), name)
   }
 
+  claim @has_same_wood(old self)
+
   for piece in @cabin(name).pieces() {
+    invariant @has_same_wood(old self)
     invariant every key: LeafKey {
       is_kept_or_released((old self).promise(key), @promise(key), name)
     }
@@ -176,4 +225,14 @@ pub fn Stock.release(edit self, name: Name) {
 
 spec fn is_kept_or_released(before: Promise?, after: Promise?, cabin: Name) -> Bool {
   after == before or (after is none and before?.cabin == cabin)
+}
+
+// Whether the two have the same leaves, with the same sizes and flaws.
+spec fn Stock.has_same_wood(self, other: Stock) -> Bool {
+  every key: LeafKey {
+    match (@leaves.row(key), other.leaves.row(key)) {
+      (some(a), some(b)) => a.length == b.length and a.width == b.width and a.flaws == b.flaws
+      (a, b) => a is none and b is none
+    }
+  }
 }

@@ -3,7 +3,9 @@ import ./geometry { Point }
 import ./names { LeafNumber }
 import ./walls { Panel, Wall }
 
-const whole_leaf: Rect = Rect { along: 0, across: 0, length: 10, width: 10 }
+const panel_cut: Rect = Rect { along: 0, across: 0, length: 10, width: 10 }
+
+const knot: Rect = Rect { along: 10, across: 0, length: 1, width: 1 }
 
 fn cabin_on(number: LeafNumber) -> Cabin {
   panels: List<Panel> = [Panel { length: 10, width: 10 }]
@@ -11,12 +13,21 @@ fn cabin_on(number: LeafNumber) -> Cabin {
   Cabin { runs: [Run(wall, "t1", [number], Point { along: 0, across: 0 })] }
 }
 
+fn leaf_with(flaws: [Rect], cabin: Name?, length: Extent = 12, width: Extent = 10) -> Leaf {
+  var leaf = Leaf(length, width)
+  for flaw in flaws { leaf.record_flaw(flaw) }
+
+  if cabin is some(name) { leaf.promise_to(name, panel_cut) }
+  leaf
+}
+
 // Returns whether the rules allow this edit, starting with leaf 1 promised to aft and leaf 2 free.
+// Each has a knot beyond the panel's cut.
 fn is_allowed(make_edit: fn(edit Stock) fails Rejection | LeafProblem) -> Bool {
   var before = Stock {}
   before.add_log("t1", "teak")
-  before.add_leaf(("t1", 1), 10, 10, [])
-  before.add_leaf(("t1", 2), 10, 10, [])
+  before.add_leaf(("t1", 1), 12, 10, [knot])
+  before.add_leaf(("t1", 2), 12, 10, [knot])
   before.commit("aft", cabin_on(1))
 
   var after = copy before, tx = saved_state.fake_tx("", Moment.epoch())
@@ -25,14 +36,24 @@ fn is_allowed(make_edit: fn(edit Stock) fails Rejection | LeafProblem) -> Bool {
   tx.broken_rule is none
 }
 
+test "a leaf can gain a flaw, but can't lose one or change its size, promised or not" {
+  number = LeafNumber(each(1, 2))
+  cabin: Name? = if number == 1 { "aft" } else { none }
+  key: LeafKey = ("t1", number)
+  split = Rect { ..knot, across: 5 }
+  expect is_allowed(stock => stock.leaves.put(key, leaf_with([knot, split], cabin)))
+  expect not is_allowed(stock => stock.leaves.put(key, leaf_with([], cabin)))
+  expect not is_allowed(stock => stock.leaves.put(key, leaf_with([split], cabin)))
+  expect not is_allowed(stock => stock.leaves.put(key, leaf_with([knot], cabin, length: 11)))
+  expect not is_allowed(stock => stock.leaves.put(key, leaf_with([knot], cabin, width: 11)))
+}
+
 test "a promise ends only with its cabin" {
   expect is_allowed(stock => stock.release("aft"))
   expect not is_allowed(stock => stock.leaves.remove(("t1", 1)))
-  expect not is_allowed(stock => stock.leaves.put(("t1", 1), Leaf(10, 10)))
+  expect not is_allowed(stock => stock.leaves.put(("t1", 1), leaf_with([knot], none)))
   expect not is_allowed(stock => {
-    var leaf = Leaf(10, 10)
-    leaf.promise_to("fore", whole_leaf)
-    stock.leaves.put(("t1", 1), leaf)
+    stock.leaves.put(("t1", 1), leaf_with([knot], "fore"))
     stock.cabins.insert("fore", cabin_on(1))
   })
 }
