@@ -65,6 +65,18 @@ pub fn Run.pieces(self) -> List<Piece> {
     piece.key == (@log, @numbers[i]) and piece.cut == @wall.cuts_at(@position)[i]
   }
 
+  claim have_different_keys(result)
+
+  prove every j in 0..@numbers.size {
+    every i in 0..j { @numbers[i] < @numbers[j] }
+  }
+
   cuts = @wall.cuts_at(@position)
   List.filled_by(@numbers.size, i => Piece { key: (@log, @numbers[i]), cut: cuts[i] })
+}
+
+pub spec fn have_different_keys(pieces: [Piece]) -> Bool {
+  every j in 0..pieces.size {
+    every i in 0..j { pieces[i].key != pieces[j].key }
+  }
 }

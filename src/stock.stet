@@ -3,10 +3,10 @@
 import server/saved_state
 import server/store
 import ./geometry { encloses, Extent, Rect }
-import ./leaves { Leaf, LeafProblem, Promise, takes_flaw }
+import ./leaves { has_room, Leaf, LeafProblem, Promise, takes_flaw }
 import ./names { leaf_name, LeafKey, Name }
 import ./rejection { Rejection }
-import ./runs { Piece, Run }
+import ./runs { have_different_keys, Piece, Run }
 
 const max_logs = 10_000
 const max_leaves = 200_000
@@ -159,7 +159,50 @@ fn explain(key: LeafKey, problem: LeafProblem) -> Rejection {
 
 // ## Cabins
 
-fn Cabin.pieces(self) -> List<Piece> { @runs.flat_map(run => run.pieces()) }
+fn Cabin.pieces(self) -> List<Piece> {
+  // The rules and the code both call this, so only these claims would notice a mistake in it.
+  claim every run in @runs {
+    every i, number in run.numbers {
+      result.has(Piece { key: (run.log, number), cut: run.wall.cuts_at(run.position)[i] })
+    }
+  }
+
+  claim every piece in result {
+    any run in @runs {
+      any i, number in run.numbers {
+        piece.key == (run.log, number) and piece.cut == run.wall.cuts_at(run.position)[i]
+      }
+    }
+  }
+
+  claim share_no_leaf(@runs) == have_different_keys(result)
+
+  var pieces = List<Piece>()
+  for at, run in @runs {
+    invariant share_no_leaf(@runs[..at]) == have_different_keys(pieces)
+    invariant every earlier in @runs[..at] {
+      every i, number in earlier.numbers {
+        pieces.has(Piece {
+          key: (earlier.log, number),
+          cut: earlier.wall.cuts_at(earlier.position)[i],
+        })
+      }
+    }
+
+    invariant every piece in pieces {
+      any earlier in @runs[..at] {
+        any i, number in earlier.numbers {
+          piece.key == (earlier.log, number)
+            and piece.cut == earlier.wall.cuts_at(earlier.position)[i]
+        }
+      }
+    }
+
+    pieces.append(run.pieces())
+  }
+
+  pieces
+}
 
 pub fn Stock.cabin(self, name: Name) -> Cabin {
   @cabins.get(name) else fail Rejection(:missing, "cabin {name}")
@@ -181,6 +224,31 @@ pub fn Stock.check_run(self, run: Run) {
 // Promises all of the cabin's leaves to it. They're checked again here, since the stock may have
 // changed after they were chosen.
 pub fn Stock.commit(edit self, name: Name, cabin: Cabin) {
+  // A cabin is accepted if its name is new, and each of its cuts has a free, clear leaf of its own.
+  claim succeeds
+    == ((old @cabins).row(name) is none and share_no_leaf(cabin.runs) and every run in cabin.runs {
+      every i, number in run.numbers {
+        (old self).can_cut((run.log, number), run.wall.cuts_at(run.position)[i])
+      }
+    })
+
+  // It's saved as it was given, and every cut of every wall is promised to it.
+  claim if succeeds {
+    @cabins.row(name) == cabin and @cabins.differs_only_at(old @cabins, name)
+  }
+
+  claim if succeeds {
+    every run in cabin.runs {
+      every i, number in run.numbers {
+        @promise((run.log, number))
+          == Promise { cabin: name, cut: run.wall.cuts_at(run.position)[i] }
+      }
+    }
+  }
+
+  // It takes no other leaf.
+  claim every key: LeafKey { cabin.lists(key) or @promise(key) == (old self).promise(key) }
+
   // No promise is taken over.
   claim every key: LeafKey {
     if (old self).promise(key) is some(earlier) { @promise(key) == earlier }
@@ -189,8 +257,18 @@ pub fn Stock.commit(edit self, name: Name, cabin: Cabin) {
   claim @has_same_wood(old self)
 
   @check_new_cabin(name)
-  for piece in cabin.pieces() {
+  pieces = cabin.pieces()
+  for at, piece in pieces {
     invariant @has_same_wood(old self)
+    invariant have_different_keys(pieces[..at])
+    invariant every done in pieces[..at] {
+      (old self).can_cut(done.key, done.cut)
+        and @promise(done.key) == Promise { cabin: name, cut: done.cut }
+    }
+
+    invariant every key: LeafKey {
+      any done in pieces[..at] { done.key == key } or @leaves.row(key) == (old @leaves).row(key)
+    }
 
     var leaf = @leaf(piece.key)
     leaf.promise_to(name, piece.cut) catch problem { fail explain(piece.key, problem) }
@@ -233,6 +311,23 @@ spec fn Stock.has_same_wood(self, other: Stock) -> Bool {
     match (@leaves.row(key), other.leaves.row(key)) {
       (some(a), some(b)) => a.length == b.length and a.width == b.width and a.flaws == b.flaws
       (a, b) => a is none and b is none
+    }
+  }
+}
+
+spec fn Stock.can_cut(self, key: LeafKey, cut: Rect) -> Bool {
+  @leaves.row(key) is some(leaf) and leaf.promise is none and has_room(leaf, cut)
+}
+
+spec fn Cabin.lists(self, key: LeafKey) -> Bool {
+  any run in @runs { run.log == key.0 and run.numbers.has(key.1) }
+}
+
+// A run never repeats a leaf of its own, so this only compares different runs.
+spec fn share_no_leaf(runs: [Run]) -> Bool {
+  every j, run in runs {
+    every earlier in runs[..j] {
+      earlier.log != run.log or every number in run.numbers { not earlier.numbers.has(number) }
     }
   }
 }
