@@ -53,6 +53,16 @@ pub Stock is saved_state.Stored {
       tx.keeps_rule("a promise stands until its cabin is released", promises_stand)
     proved require kept_promises_stand
 
+    promises_have_cabins = after.leaves.all_changes(before.leaves, (key, old_leaf, new_leaf) => {
+      promise = new_leaf?.promise else return true
+      old_leaf?.promise == promise
+        or after.cabins.read(promise.cabin, cabin => cabin.takes(key)) == true
+    })
+
+    kept_promises_have_cabins =
+      tx.keeps_rule("a leaf is promised only to a cabin that lists it", promises_have_cabins)
+    proved require kept_promises_have_cabins
+
     cabins_are_whole = after.cabins.all_changes(before.cabins, (name, old_cabin, new_cabin) => {
       match (old_cabin, new_cabin) {
         (none, some(cabin)) => cabin.pieces()
@@ -62,7 +72,9 @@ pub Stock is saved_state.Stored {
       }
     })
 
-    tx.guard_rule("a cabin is committed and released whole", cabins_are_whole)
+    kept_cabins_are_whole =
+      tx.keeps_rule("a cabin is committed and released whole", cabins_are_whole)
+    proved require kept_cabins_are_whole
   }
 }
 
@@ -204,6 +216,12 @@ fn Cabin.pieces(self) -> List<Piece> {
   pieces
 }
 
+fn Cabin.takes(self, key: LeafKey) -> Bool {
+  claim result == @lists(key)
+
+  @runs.any(run => run.log == key.0 and run.numbers.has(key.1))
+}
+
 pub fn Stock.cabin(self, name: Name) -> Cabin {
   @cabins.get(name) else fail Rejection(:missing, "cabin {name}")
 }
@@ -246,6 +264,13 @@ pub fn Stock.commit(edit self, name: Name, cabin: Cabin) {
     }
   }
 
+  // The same, in the words that `Stock.rules` uses.
+  claim if succeeds {
+    every piece in cabin.pieces() {
+      @promise(piece.key) == Promise { cabin: name, cut: piece.cut }
+    }
+  }
+
   // It takes no other leaf.
   claim every key: LeafKey { cabin.lists(key) or @promise(key) == (old self).promise(key) }
 
@@ -280,6 +305,18 @@ pub fn Stock.commit(edit self, name: Name, cabin: Cabin) {
 
 // Forgets a cabin, and returns its leaves to the stock.
 pub fn Stock.release(edit self, name: Name) {
+  // The cabin is gone, and each of its leaves is free.
+  claim succeeds == ((old @cabins).row(name) is not none)
+  claim if succeeds {
+    @cabins.row(name) is none and @cabins.differs_only_at(old @cabins, name)
+  }
+
+  claim if (old @cabins).row(name) is some(cabin) {
+    every key: LeafKey {
+      @promise(key) == if cabin.lists(key) { none } else { (old self).promise(key) }
+    }
+  }
+
   // No other cabin loses a leaf.
   claim every key: LeafKey {
     is_kept_or_released((old self).promise(key), @promise(key), name)
@@ -287,7 +324,13 @@ pub fn Stock.release(edit self, name: Name) {
 
   claim @has_same_wood(old self)
 
-  for piece in @cabin(name).pieces() {
+  pieces = @cabin(name).pieces()
+  for at, piece in pieces {
+    invariant every done in pieces[..at] { @promise(done.key) is none }
+    invariant every key: LeafKey {
+      any done in pieces[..at] { done.key == key } or @leaves.row(key) == (old @leaves).row(key)
+    }
+
     invariant @has_same_wood(old self)
     invariant every key: LeafKey {
       is_kept_or_released((old self).promise(key), @promise(key), name)

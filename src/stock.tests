@@ -58,6 +58,18 @@ test "a promise ends only with its cabin" {
   })
 }
 
+test "a leaf can't be promised to a cabin that doesn't exist, or doesn't list it" {
+  expect not is_allowed(stock => stock.leaves.put(("t1", 2), leaf_with([knot], "fore")))
+  expect not is_allowed(stock => stock.leaves.put(("t1", 2), leaf_with([knot], "aft")))
+
+  // Nor can a new leaf arrive promised, even beside a commit that's otherwise right.
+  stray: LeafKey = each(("t1", 3), ("t2", 2))
+  expect not is_allowed(stock => {
+    stock.commit("fore", cabin_on(2))
+    stock.leaves.put(stray, leaf_with([], "fore"))
+  })
+}
+
 test "a cabin can't be added, changed or removed without its leaves" {
   expect is_allowed(stock => stock.commit("fore", cabin_on(2)))
   expect not is_allowed(stock => stock.cabins.insert("fore", cabin_on(each(1, 2))))
