@@ -75,6 +75,11 @@ pub Stock is saved_state.Stored {
     kept_cabins_are_whole =
       tx.keeps_rule("a cabin is committed and released whole", cabins_are_whole)
     proved require kept_cabins_are_whole
+
+    // Those rules only look at the rows that changed. This is what they add up to.
+    if not tx.skips_proof {
+      proved require if before.is_valid() { after.is_valid() }
+    }
   }
 }
 
@@ -342,6 +347,30 @@ pub fn Stock.release(edit self, name: Name) {
   }
 
   @cabins.remove(name)
+}
+
+// ## What the claims say of the stock
+
+// The cabins and the leaves agree: a leaf is promised to a cabin just when that cabin lists it, and
+// no cabin lists one twice.
+spec fn Stock.is_valid(self) -> Bool {
+  every name: Name {
+    match @cabins.row(name) {
+      none => every key: LeafKey { @promise(key)?.cabin != name }
+      some(cabin) => share_no_leaf(cabin.runs)
+        and every key: LeafKey { (@promise(key)?.cabin == name) == cabin.lists(key) }
+    }
+  }
+}
+
+pub proof fn a_new_stock_is_valid() { claim Stock {}.is_valid() }
+
+pub proof fn no_leaf_is_in_two_cabins(stock: Stock, first: Name, second: Name, key: LeafKey) {
+  require stock.is_valid()
+
+  claim if stock.cabins.row(first) is some(one) and stock.cabins.row(second) is some(other) {
+    first == second or not (one.lists(key) and other.lists(key))
+  }
 }
 
 spec fn is_kept_or_released(before: Promise?, after: Promise?, cabin: Name) -> Bool {
