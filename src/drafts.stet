@@ -25,6 +25,12 @@ pub type Draft {
   pub readonly plan: List<PlannedWall> = [],  // in the order that they were described
   savepoints: List<Savepoint> = [],           // oldest first
 }
+  // A name means one savepoint, and nothing that's done to the walls disturbs it.
+  claim every j, point in @savepoints {
+    every earlier in @savepoints[..j] { earlier.name != point.name }
+  }
+  claim @savepoints.size <= max_savepoints
+  claim every method except [set_savepoint, roll_back] { @savepoints == old @savepoints }
 
 pub fn Draft.new(cabin: Name) -> Draft { Draft { cabin } }
 
@@ -54,6 +60,14 @@ fn Draft.find_wall(self, name: Name) -> Size {
 
 // Chooses a run for its wall, in place of any earlier choice.
 pub fn Draft.choose(edit self, stock: Stock, run: Run) {
+  // Only that wall changes, and a choice that's refused changes nothing.
+  claim if fails { @plan == old @plan }
+  claim if succeeds {
+    any at, planned in old @plan {
+      planned.wall().name == run.wall.name and @plan == (old @plan).with_item_at(at, :chosen(run))
+    }
+  }
+
   at = @find_wall(run.wall.name)
   others = @leaves_of_other_walls(run.wall.name)
   for number in run.numbers {
@@ -84,6 +98,8 @@ pub fn Draft.leaves_of_other_walls(self, name: Name) -> Map<LeafKey, Name> {
 // Remembers the plan under that name, in place of any savepoint that had it.
 pub fn Draft.set_savepoint(edit self, name: Name) {
   claim @plan == old @plan
+  claim succeeds == ((old @savepoints).count(point => point.name != name) < 32)
+  claim if fails { @savepoints == old @savepoints }
   claim if succeeds {
     @savepoints
       == (old @savepoints).filter(point => point.name != name) + [Savepoint { name, plan: @plan }]
@@ -101,6 +117,11 @@ pub fn Draft.set_savepoint(edit self, name: Name) {
 pub fn Draft.roll_back(edit self, name: Name) {
   claim succeeds == (old @savepoints).any(point => point.name == name)
   claim if succeeds { (old @savepoints).has(Savepoint { name, plan: @plan }) }
+  claim if succeeds {
+    @savepoints.is_prefix_of(old @savepoints) and @savepoints.last()?.name == name
+  }
+
+  claim if fails { @plan == old @plan and @savepoints == old @savepoints }
 
   at = @savepoints.find_where(point => point.name == name)
     else fail Rejection(:missing, "savepoint {name}")

@@ -6,6 +6,7 @@ import net
 import tasks
 import server/listener
 import server/rules
+import server/saved_state
 import ./drafts { Draft }
 import ./protocol { DraftRequest, Request }
 import ./rejection { Rejection }
@@ -80,6 +81,10 @@ fn prepare(edit connection: listener.Connection, request: Request) {
 }
 
 fn respond(edit session: Draft?, request: Request, search_time: Duration) -> Text {
+  // A write is one change to the store, and is confirmed only once the store has saved that.
+  claim saved_state.Database.change.calls.size <= if is_write(request) { 1 } else { 0 }
+  claim if succeeds and is_write(request) { saved_state.Database.change returned _ }
+
   match request {
     :add_log(log, species) => save(stock => stock.add_log(log, species))
     :add_leaf(key, length, width, flaws) => save(stock => stock.add_leaf(key, length, width, flaws))
@@ -120,9 +125,22 @@ fn respond(edit session: Draft?, request: Request, search_time: Duration) -> Tex
   }
 }
 
+spec fn is_write(request: Request) -> Bool {
+  request is :add_log(_, _)
+    | :add_leaf(_, _, _, _)
+    | :record_flaw(_, _)
+    | :remove_log(_)
+    | :remove_leaf(_)
+    | :commit
+    | :release(_)
+}
+
 fn no_draft() -> Rejection { Rejection(:session, "BEGIN a cabin first") }
 
 fn respond_in_draft(edit draft: Draft, request: DraftRequest, search_time: Duration) -> Text {
+  // Trying choices takes nothing from anyone.
+  claim saved_state.Database.change never called
+
   match request {
     :describe(wall) => draft.describe(wall)
     :drop_wall(wall) => draft.drop_wall(wall)
