@@ -1,6 +1,6 @@
 // These tests run the real main on a simulated network, disk and clock.
 import tasks
-import server/scenarios { power_loss, set_disk_fault, start, write_bytes }
+import server/scenarios { close, power_loss, set_disk_fault, start, write_bytes }
 
 with scenarios
 
@@ -440,6 +440,8 @@ test "when a flaw is recorded in a cut as it's committed, just one of them succe
   })
 }
 
+// ## Crashes and disk faults
+
 // This runs many times, each with a different fault inside `simulate`: a crash, a power loss, a
 // full disk or a failed sync, at each write and sync in turn.
 test "whatever fails, a cabin is committed whole or not at all, and a confirmed one is kept" {
@@ -460,4 +462,92 @@ test "whatever fails, a cabin is committed whole or not at all, and a confirmed 
       expect reply != "OK"
     }
   })
+}
+
+// All that the stock shows of itself. The connection isn't kept, since a restart would break it.
+fn stock_listing() -> Text {
+  replies = ["LOGS", "LEAVES t1", "CABINS", "CABIN aft"].map(request => send("reader", request))
+  close("reader")
+  replies.join("\n")
+}
+
+// Six leaves of teak, three of them promised to aft, and an empty log.
+fn stock_with_cabin() {
+  stock_teak()
+  plan("aft", 1, 3)
+  send_all("aft", ["COMMIT", "LOG a1 ash"])
+}
+
+// Tries each fault during a write. Afterward the stock has to be just as it was, or else differ by
+// exactly these edits to its listing.
+fn expect_all_or_nothing(request: Str, edits: [(Str, Str)]) {
+  with_server(() => {
+    stock_with_cabin()
+    before = stock_listing()
+    var after = copy before
+    for (from, to) in edits {
+      expect after.contains(from)
+      after = after.replace(from, to)
+    }
+
+    reply = simulate(() => send("yard", request))
+    seen = stock_listing()
+    if reply == "OK" { expect seen == after }
+    if reply.starts_with("ERR down") { expect seen == before }
+    expect seen == before or seen == after
+    expect reply is "OK" | "" | "ERR down nothing was saved" | "ERR unsure it may have been saved"
+
+    // Later writes mustn't build on bytes that a failed sync left behind.
+    send_all("later", ["LOG z1 elm", "REMOVE z1"])
+    power_loss()
+    start([])
+    expect stock_listing() == seen
+
+    // A write that was lost can be sent again.
+    if seen == before { send_all("again", [request]) }
+    expect stock_listing() == after
+  })
+}
+
+test "whatever fails, a cabin is released whole or not at all, and a confirmed release is kept" {
+  cutting_list = """
+    OK 1
+    aft
+    OK 5
+    wall port slip 5 0 0 900x200
+    panel t1 1 910x210@50,0
+    wall bow slip 5 0 1 900x200
+    panel t1 3 910x210@50,0
+    spare t1 4 910x210@50,0
+    """
+  expect_all_or_nothing("RELEASE aft", [
+    (" promised aft", ""),
+    (cutting_list, "OK 0\nERR missing cabin aft"),
+  ])
+}
+
+test "whatever fails, a leaf arrives with all of its flaws or not at all" {
+  expect_all_or_nothing("LEAF t1 7 900x250 5x5@0,0 9x9@100,100", [
+    ("t1 teak 6\nOK 6", "t1 teak 7\nOK 7"),
+    ("6 1000x300", "6 1000x300\n7 900x250 5x5@0,0 9x9@100,100"),
+  ])
+}
+
+test "whatever fails, a confirmed flaw is kept, beside a free leaf's earlier one" {
+  expect_all_or_nothing("FLAW t1 2 5x5@0,0", [("20x20@30,100", "20x20@30,100 5x5@0,0")])
+}
+
+test "whatever fails, a confirmed flaw on a promised leaf is kept, and so is the promise" {
+  expect_all_or_nothing("FLAW t1 3 5x5@0,0", [("3 1000x300", "3 1000x300 5x5@0,0")])
+}
+
+test "whatever fails, a leaf whose removal was confirmed doesn't come back" {
+  expect_all_or_nothing("REMOVE t1 6", [
+    ("t1 teak 6\nOK 6", "t1 teak 5\nOK 5"),
+    ("\n6 1000x300", ""),
+  ])
+}
+
+test "whatever fails, a confirmed log is kept" {
+  expect_all_or_nothing("LOG b1 birch", [("OK 2\na1 ash 0", "OK 3\na1 ash 0\nb1 birch 0")])
 }
