@@ -1,93 +1,16 @@
-// Compares the search with a model that tries every set of leaves at every position, a square
-// millimeter at a time. The leaves are tiny, so that flaws, edges and ties meet often.
+// Compares the search with the model in search_model.tests, on random stocks.
 import random { Rng }
 import ./geometry { Rect }
 import ./names { LeafNumber }
+import ./search_model {
+  best_of_each_start, max_side, model_cuts, model_fits, model_long_runs, model_runs, ModelLeaf,
+  ModelRun,
+}
 import ./stock { Cabin }
 import ./walls { Panel, Pattern }
 
-const max_side = 9
 const leaves_per_log = 8
 const log_species: List<(Name, Name)> = [("a", "teak"), ("b", "oak"), ("c", "teak")]
-
-// ## The model
-
-data ModelLeaf { log: Name, number: LeafNumber, length: Int, width: Int, flaws: List<Rect> }
-
-// The fields are in the order that settles which run is better.
-data ModelRun { waste: Int, skipped: Int, log: Name, first: Int, along: Int, across: Int }
-
-ModelRun is Ordered
-
-// Lays the panels out as a joiner would, by following the grain from each joint to the next.
-fn model_cuts(wall: Wall) -> List<Rect> {
-  var cuts = List<Rect>(), joint = 0, direction = 1
-  for panel in wall.panels {
-    far_edge = joint + direction * panel.width
-    cuts.push(Rect {
-      along: panel.rise - wall.trim,
-      across: min(joint, far_edge) - wall.trim,
-      length: wall.trim + panel.length + wall.trim,
-      width: wall.trim + panel.width + wall.trim,
-    })
-
-    if wall.pattern is :book {
-      joint = far_edge
-      direction = -direction
-    }
-  }
-
-  butt = cuts.map(cut => cut.along).min() else panic("a wall has a panel")
-  edge = cuts.map(cut => cut.across).min() else panic("a wall has a panel")
-  cuts = cuts.map(cut => Rect { ..cut, along: cut.along - butt, across: cut.across - edge })
-  length = cuts.map(cut => cut.along + cut.length).max() else panic("a wall has a panel")
-  width = cuts.map(cut => cut.across + cut.width).max() else panic("a wall has a panel")
-  cuts + List.filled(wall.spares, Rect { along: 0, across: 0, length, width })
-}
-
-fn ModelLeaf.is_sound_at(self, x: Int, y: Int) -> Bool {
-  x < @length and y < @width and not @flaws.any(flaw => {
-    flaw.along <= x < flaw.along + flaw.length and flaw.across <= y < flaw.across + flaw.width
-  })
-}
-
-fn model_fits(taken: [ModelLeaf], cuts: [Rect], along: Int, across: Int) -> Bool {
-  for at, cut in cuts {
-    for x in cut.along..cut.along + cut.length {
-      for y in cut.across..cut.across + cut.width {
-        if not taken[at].is_sound_at(along + x, across + y) { return false }
-      }
-    }
-  }
-
-  true
-}
-
-// Returns every way to cover the wall from one log's free leaves, with the leaves that it takes.
-fn model_runs(free: [ModelLeaf], wall: Wall) -> List<(ModelRun, List<LeafNumber>)> {
-  cuts = model_cuts(wall)
-  var found = List<(ModelRun, List<LeafNumber>)>()
-  for subset in 1..1 << free.size {
-    var taken = List<ModelLeaf>(), skipped = 0
-    for at, leaf in free {
-      if (subset >> at) % 2 == 0 { continue }
-      if taken.last() is some(previous) { skipped += leaf.number - previous.number - 1 }
-      taken.push(leaf)
-    }
-
-    if taken.size != cuts.size or skipped > wall.skips { continue }
-    waste = taken.sum(it => it.length * it.width) - wall.panels.sum(it => it.length * it.width)
-    for along in 0..max_side {
-      for across in 0..max_side {
-        if not model_fits(taken, cuts, along, across) { continue }
-        run = ModelRun { waste, skipped, log: taken[0].log, first: taken[0].number, along, across }
-        found.push((run, taken.map(leaf => leaf.number)))
-      }
-    }
-  }
-
-  found
-}
 
 // ## Random stocks and walls
 
@@ -133,10 +56,16 @@ fn promise_leaf(edit stock: Stock, key: LeafKey) {
 
 // Fills a log, and returns its free leaves. Of the others, some are promised, some are on another
 // wall, and some were never recorded.
-fn fill_log(edit rng: Rng, edit stock: Stock, edit query: Query, log: Name) -> List<ModelLeaf> {
+fn fill_log(
+  edit rng: Rng,
+  edit stock: Stock,
+  edit query: Query,
+  log: Name,
+  size: Int,
+  most_flaws: Int,
+) -> List<ModelLeaf> {
   var free = List<ModelLeaf>()
-  most_flaws = rng.between(0, 6)
-  for number in 1..=leaves_per_log {
+  for number in 1..=size {
     leaf = random_leaf(edit rng, log, number, most_flaws)
     match rng.below(20) {
       0 => {}
@@ -149,6 +78,19 @@ fn fill_log(edit rng: Rng, edit stock: Stock, edit query: Query, log: Name) -> L
   }
 
   free
+}
+
+fn summary_of(offer: Offer) -> ModelRun {
+  run = offer.run
+  Point { along, across } = run.position
+  ModelRun {
+    waste: offer.waste,
+    skipped: run.skipped(),
+    log: run.log,
+    first: run.numbers[0],
+    along,
+    across,
+  }
 }
 
 // Returns how many offers there were.
@@ -164,32 +106,15 @@ fn compare_with_model(seed: u64) -> Int {
   var query = Query { wall: random_wall(edit rng), scope, excluded: Map(), count }
   for (log, species) in log_species {
     stock.add_log(log, species)
-    free = fill_log(edit rng, edit stock, edit query, log)
+    most_flaws = rng.between(0, 6)
+    free = fill_log(edit rng, edit stock, edit query, log, leaves_per_log, most_flaws)
     if scope == :everywhere or scope == :log(log) or scope == :species(species) {
       every_run.append(model_runs(free, query.wall))
     }
   }
 
-  var expected = List<ModelRun>()
-  for run in every_run.map(it => it.0).sorted() {
-    if not expected.any(it => it.log == run.log and it.first == run.first) { expected.push(run) }
-  }
-
-  offers = find_offers(stock, query).map(offer => {
-    run = offer.run
-    Point { along, across } = run.position
-    summary = ModelRun {
-      waste: offer.waste,
-      skipped: run.skipped(),
-      log: run.log,
-      first: run.numbers[0],
-      along,
-      across,
-    }
-
-    (summary, copy run.numbers)
-  })
-
+  expected = best_of_each_start(every_run.map(it => it.0))
+  offers = find_offers(stock, query).map(offer => (summary_of(offer), copy offer.run.numbers))
   expect offers.map(it => it.0) == expected.first_items(count)
   expect offers.all(offer => every_run.has(offer))
   offers.size
@@ -202,4 +127,69 @@ test "the search agrees with the model on 1,000 fixed stocks, of which many have
   counts = List.filled_by(1_000, seed => compare_with_model(u64(seed)))
   expect counts.count(offers => offers == 0) > 100
   expect counts.count(offers => offers > 1) > 300
+}
+
+// ## Long walls
+
+test "the model for long walls agrees with the one that tries every set of leaves" (seed: u64) {
+  var rng = random.new(seed)
+  wall = random_wall(edit rng)
+  free = List.filled_by(10, i => random_leaf(edit rng, "a", i + 1, 3)).filter(_ => rng.chance(0.9))
+  expect best_of_each_start(model_long_runs(free, wall))
+    == best_of_each_start(model_runs(free, wall).map(it => it.0))
+}
+
+// A wall with up to the most panels, skips and spares. Its panels are small, so that runs exist.
+fn random_long_wall(edit rng: Rng) -> Wall {
+  is_largest = rng.chance(0.3)
+  Wall {
+    name: "port",
+    pattern: Pattern.all[rng.below(2)],
+    trim: if rng.chance(0.2) { 1 } else { 0 },
+    skips: if is_largest { 8 } else { rng.between(0, 8) },
+    spares: if is_largest { 8 } else { rng.between(0, 8) },
+    panels: List.filled_by(if is_largest { 32 } else { rng.between(5, 32) }, _ => Panel {
+      length: rng.between(2, 3),
+      width: if rng.chance(0.1) { 3 } else { 2 },
+      rise: rng.between(0, 1),
+    }),
+  }
+}
+
+// Returns the offers.
+fn compare_long_wall_with_model(seed: u64) -> List<Offer> {
+  var rng = random.new(seed), stock = Stock()
+  wall = random_long_wall(edit rng)
+  count = [1, 3, 100][rng.below(3)]
+  var query = Query { wall, scope: :everywhere, excluded: Map(), count }
+  stock.add_log("a", "teak")
+  most_flaws = rng.between(1, 3)
+  free = fill_log(edit rng, edit stock, edit query, "a", 56, most_flaws)
+
+  offers = find_offers(stock, query)
+  expect offers.map(summary_of)
+    == best_of_each_start(model_long_runs(free, wall)).first_items(count)
+  for offer in offers {
+    run = offer.run
+    taken = free.filter(leaf => run.numbers.has(leaf.number))
+    expect taken.map(leaf => leaf.number) == run.numbers
+    expect model_fits(taken, model_cuts(wall), run.position.along, run.position.across)
+    expect offer.waste
+      == taken.sum(it => it.length * it.width) - wall.panels.sum(it => it.length * it.width)
+  }
+
+  offers
+}
+
+test "the search agrees with the model on long walls" (seed: u64) {
+  _ = compare_long_wall_with_model(seed)
+}
+
+test "the search agrees with the model on 60 fixed long walls, up to the longest run" {
+  set_time_limit(120s)
+  runs = List
+    .filled_by(60, seed => compare_long_wall_with_model(u64(seed)))
+    .flat_map(offers => offers.map(offer => offer.run))
+  expect runs.count(run => run.position != Point { along: 0, across: 0 }) > 50
+  expect runs.count(run => run.numbers.size == 40 and run.skipped() == 8) > 5
 }
