@@ -1,6 +1,9 @@
 // These tests run the real main on a simulated network, disk and clock.
+import random { Rng }
 import tasks
 import server/scenarios { close, power_loss, set_disk_fault, start, write_bytes }
+import ./random_joiner { cabin_names, leaves_per_log, next_command, random_leaf }
+import ./server_model { Command, logs, Model }
 
 with scenarios
 
@@ -550,4 +553,96 @@ test "whatever fails, a leaf whose removal was confirmed doesn't come back" {
 
 test "whatever fails, a confirmed log is kept" {
   expect_all_or_nothing("LOG b1 birch", [("OK 2\na1 ash 0", "OK 3\na1 ash 0\nb1 birch 0")])
+}
+
+// ## Whole sessions
+
+const joiners: List<Text> = ["ann", "bo", "cy"]
+
+// Sends a command, and returns its reply, which the model has to allow.
+fn check_reply(edit model: Model, joiner: Str, command: Command) -> Text {
+  reply = send(joiner, command.line())
+  is_allowed = model.allows(joiner, command, reply)
+  expect (command.line(), reply, is_allowed) == (command.line(), reply, true)
+  reply
+}
+
+fn check_stock(edit model: Model) {
+  for log in logs { _ = check_reply(edit model, "reader", :list_leaves(log)) }
+
+  for cabin in cabin_names { _ = check_reply(edit model, "reader", :show_cabin(cabin)) }
+
+  close("reader")
+}
+
+fn hang_up(edit model: Model, joiner: Str) {
+  _ = write_bytes(joiner, "", 1ms)  // in case it hasn't connected yet
+  close(joiner)
+  _ = model.drafts.swap_remove(joiner)
+}
+
+fn random_stock(edit rng: Rng) -> Model {
+  var model = Model {}
+  for log in logs {
+    send_all("yard", ["LOG {log} teak"])
+    for number in 1..=leaves_per_log {
+      _ = check_reply(edit model, "yard", :add_leaf(random_leaf(edit rng, log, number)))
+    }
+  }
+
+  model
+}
+
+// Has the joiners take turns at random, with dropped connections and power failures between them.
+// Returns each command's name with how it ended, as in "COMMIT OK" or "COMMIT promised".
+fn play_sessions(edit rng: Rng, edit model: Model, steps: Int) -> Set<Text> {
+  var outcomes = Set<Text>()
+  for _ in 0..steps {
+    joiner = joiners[rng.below(joiners.size)]
+    if rng.chance(0.01) {
+      hang_up(edit model, joiner)
+    } else if rng.chance(0.005) {
+      power_loss()
+      start([])
+      for other in joiners { hang_up(edit model, other) }
+
+      check_stock(edit model)
+    }
+
+    command = next_command(edit rng, model, joiner)
+    words = check_reply(edit model, joiner, command).words().map(word => "{word}")
+    outcomes.add("{command.line().cut(' ').0} {if words[0] == "OK" { words[0] } else { words[1] }}")
+    _ = check_reply(edit model, joiner, :show_draft)
+    if command is :commit | :release(_) { check_stock(edit model) }
+  }
+
+  check_stock(edit model)
+  outcomes
+}
+
+test "three joiners' sessions agree with the model" (seed: u64) {
+  with_server(() => {
+    var rng = random.new(seed), model = random_stock(edit rng)
+    _ = play_sessions(edit rng, edit model, 150)
+  })
+}
+
+test "a long day of sessions agrees with the model, and meets each way that a command can end" {
+  set_time_limit(120s)
+  with_server(() => {
+    var rng = random.new(1), model = random_stock(edit rng)
+    outcomes = play_sessions(edit rng, edit model, 3_000)
+    for (command, endings) in [
+      ("LEAF", "OK exists outside"),
+      ("FLAW", "OK missing outside promised"),
+      ("REMOVE", "OK missing promised"),
+      ("BEGIN", "OK exists session"),
+      ("CHOOSE", "OK missing sequence chosen promised outside flawed session"),
+      ("ROLLBACK", "OK missing session"),
+      ("COMMIT", "OK incomplete exists missing promised flawed session"),
+      ("RELEASE", "OK missing"),
+    ] {
+      for ending in endings.words() { expect outcomes.has("{command} {ending}") }
+    }
+  })
 }

@@ -1,0 +1,111 @@
+// Draws a joiner's next command. Most make sense for the state that the model is in, so that
+// sessions get as far as committing, and all use a few names and leaves, so that joiners collide.
+import random { Rng }
+import ./geometry { Rect }
+import ./names { LeafNumber, Name }
+import ./search_model { max_side, ModelLeaf }
+import ./server_model { Choice, choice_of, Command, logs, Model, ModelDraft }
+import ./walls { Panel, Pattern, Wall }
+
+pub const leaves_per_log = 6
+pub const cabin_names: List<Name> = ["aft", "fore", "galley", "saloon"]
+const wall_names: List<Name> = ["port", "bow"]
+const savepoint_names: List<Name> = ["x", "y", "z"]
+
+fn pick(edit rng: Rng, among: [Name]) -> Name { among[rng.below(among.size)] }
+fn random_number(edit rng: Rng) -> LeafNumber { rng.between(1, leaves_per_log) }
+
+// It may lie past a leaf's edge.
+fn random_flaw(edit rng: Rng) -> Rect {
+  Rect {
+    along: rng.below(7),
+    across: rng.below(7),
+    length: rng.between(1, 2),
+    width: rng.between(1, 2),
+  }
+}
+
+pub fn random_leaf(edit rng: Rng, log: Name, number: LeafNumber) -> ModelLeaf {
+  ModelLeaf {
+    log,
+    number,
+    length: rng.between(max_side - 2, max_side),
+    width: rng.between(max_side - 2, max_side),
+    flaws: List.filled_by(rng.below(3), _ => random_flaw(edit rng)),
+  }
+}
+
+fn random_wall(edit rng: Rng) -> Wall {
+  Wall {
+    name: pick(edit rng, wall_names),
+    pattern: Pattern.all[rng.below(2)],
+    trim: if rng.chance(0.3) { 1 } else { 0 },
+    skips: rng.between(0, 2),
+    spares: if rng.chance(0.3) { 1 } else { 0 },
+    panels: List.filled_by(rng.between(1, 3), _ => Panel {
+      length: rng.between(2, 4),
+      width: rng.between(2, 4),
+      rise: rng.between(0, 1),
+    }),
+  }
+}
+
+fn random_choice(edit rng: Rng, size: Int) -> Choice {
+  first = random_number(edit rng)
+  numbers = List.filled_by(size, i => LeafNumber(first + i + if rng.chance(0.2) { 1 } else { 0 }))
+  Choice { log: pick(edit rng, logs), numbers, along: rng.below(6), across: rng.below(6) }
+}
+
+pub fn next_command(edit rng: Rng, model: Model, joiner: Str) -> Command {
+  if rng.chance(0.35) { return any_command(edit rng) }
+  draft = model.drafts.get(joiner) else return :begin(pick(edit rng, cabin_names))
+  if draft.walls.is_empty() { return :describe(random_wall(edit rng)) }
+
+  unchosen = draft.walls.find_where(it => it.choice is none)
+  at = unchosen else rng.below(draft.walls.size)
+  match rng.below(10) {
+    0 | 1 => :set_savepoint(pick(edit rng, savepoint_names))
+    2 if rng.choice(draft.savepoints) is some((name, _)) => :roll_back(name)
+    3 => :fetch(draft.walls[at].wall.name, rng.between(1, 6))
+    4 | 5 | 6 if unchosen is none => :commit
+    else => next_choice(edit rng, model, draft, at)
+  }
+}
+
+fn next_choice(edit rng: Rng, model: Model, draft: ModelDraft, at: Size) -> Command {
+  wall = draft.walls[at].wall
+  if rng.chance(0.3) {
+    return :choose(wall.name, random_choice(edit rng, wall.panels.size + wall.spares))
+  }
+
+  runs = model.runs_for(draft, at)
+  (run, numbers) = rng.choice(runs) else return :release(pick(edit rng, cabin_names))
+  :choose(wall.name, choice_of(run, numbers))
+}
+
+// One that's drawn without looking at the state.
+fn any_command(edit rng: Rng) -> Command {
+  log = pick(edit rng, logs)
+  number = random_number(edit rng)
+  cabin = pick(edit rng, cabin_names)
+  wall = pick(edit rng, wall_names)
+  match rng.below(25) {
+    0..=2 => :add_leaf(random_leaf(edit rng, log, number))
+    3..=6 => :record_flaw(log, number, random_flaw(edit rng))
+    7 => :remove_leaf(log, number)
+    8 => :list_leaves(log)
+    9 => :begin(cabin)
+    10..=12 => :describe(random_wall(edit rng))
+    13 => :drop_wall(wall)
+    14 => :fetch(wall, 100)
+    15 => :choose(wall, random_choice(edit rng, 2))
+    16 => :set_savepoint(pick(edit rng, savepoint_names))
+    17 => :roll_back(pick(edit rng, savepoint_names))
+    18 => :show_draft
+    19 => :commit
+    20 => :abort
+    21 | 22 => :release(cabin)
+    23 => :list_cabins
+    else => :show_cabin(cabin)
+  }
+}

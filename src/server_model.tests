@@ -1,0 +1,313 @@
+// A plain model of the whole server, written from README.md and NOTES.md. It calls none of the
+// server's code, and keeps no promises: a leaf is promised if a committed cabin lists it.
+import ./geometry { Rect }
+import ./names { LeafNumber, Name }
+import ./rejection { Reason }
+import ./search_model {
+  best_of_each_start, model_cuts, model_fits, model_runs, ModelLeaf, ModelRun,
+}
+import ./walls { Wall }
+
+pub data Choice { log: Name, numbers: List<LeafNumber>, along: Int, across: Int }
+
+pub type Command =
+  | add_leaf(ModelLeaf)
+  | record_flaw(log: Name, number: LeafNumber, flaw: Rect)
+  | remove_leaf(log: Name, number: LeafNumber)
+  | list_leaves(log: Name)
+  | begin(cabin: Name)
+  | describe(Wall)
+  | drop_wall(wall: Name)
+  | fetch(wall: Name, count: Int)
+  | choose(wall: Name, choice: Choice)
+  | set_savepoint(name: Name)
+  | roll_back(name: Name)
+  | show_draft
+  | commit
+  | abort
+  | release(cabin: Name)
+  | list_cabins
+  | show_cabin(cabin: Name)
+
+pub fn Command.line(self) -> Text {
+  match self {
+    :add_leaf(leaf) => "LEAF {leaf.log} {leaf_words(leaf)}"
+    :record_flaw(log, number, flaw) => "FLAW {log} {number} {rect_word(flaw)}"
+    :remove_leaf(log, number) => "REMOVE {log} {number}"
+    :list_leaves(log) => "LEAVES {log}"
+    :begin(cabin) => "BEGIN {cabin}"
+    :describe(wall) => "WALL {wall_words(wall)}"
+    :drop_wall(wall) => "DROP {wall}"
+    :fetch(wall, count) => "FETCH {wall} {count}"
+    :choose(wall, choice) => "CHOOSE {wall} {choice_words(choice)}"
+    :set_savepoint(name) => "SAVEPOINT {name}"
+    :roll_back(name) => "ROLLBACK {name}"
+    :show_draft => "DRAFT"
+    :commit => "COMMIT"
+    :abort => "ABORT"
+    :release(cabin) => "RELEASE {cabin}"
+    :list_cabins => "CABINS"
+    :show_cabin(cabin) => "CABIN {cabin}"
+  }
+}
+
+pub data ModelWall { wall: Wall, choice: Choice? = none }
+
+pub data ModelDraft {
+  cabin: Name,
+  walls: List<ModelWall> = [],
+  savepoints: List<(Name, List<ModelWall>)> = [],
+}
+
+// The server is taken to have just these logs.
+pub const logs: List<Name> = ["a", "b"]
+
+pub data Model {
+  leaves: List<ModelLeaf> = [],
+  cabins: Map<Name, List<ModelWall>> = Map(),
+  drafts: Map<Text, ModelDraft> = Map(),  // by joiner
+}
+
+// Runs the command, and returns whether the server may give that reply. Of a rejection, only the
+// reason is compared.
+pub fn Model.allows(edit self, joiner: Str, command: Command, reply: Str) -> Bool {
+  if command is :fetch(wall, count) and @drafts.get(joiner) is some(draft) {
+    at = find_wall(draft, wall) catch reason { return is_rejection(reply, reason) }
+    return are_best_offers(reply, @runs_for(draft, at), count)
+  }
+
+  expected = @run(joiner, command) catch reason { return is_rejection(reply, reason) }
+  reply == expected
+}
+
+fn is_rejection(reply: Str, reason: Reason) -> Bool { reply.starts_with("ERR {reason.name} ") }
+
+fn Model.run(edit self, joiner: Str, command: Command) -> Text {
+  match command {
+    :add_leaf(leaf) => {
+      if @leaves.any(it => it.log == leaf.log and it.number == leaf.number) { fail Reason.exists }
+      var added = ModelLeaf { ..leaf, flaws: [] }
+      for flaw in leaf.flaws { add_flaw(edit added, flaw) }
+
+      @leaves.push(added)
+      @leaves.sort_by(it => it.number)
+    }
+    :record_flaw(log, number, flaw) => {
+      at = @find_leaf(log, number)
+      var leaf = @leaves[at]
+      add_flaw(edit leaf, flaw)
+      if @promise(log, number) is some((_, cut)) and not is_sound(leaf, cut) {
+        fail Reason.promised
+      }
+
+      @leaves[at] = leaf
+    }
+    :remove_leaf(log, number) => {
+      if @promise(log, number) is not none { fail Reason.promised }
+      _ = @leaves.remove(@find_leaf(log, number))
+    }
+    :list_leaves(log) => return listing(@leaves.filter(it => it.log == log).map(leaf => {
+      promise = @promise(log, leaf.number).map(((cabin, _)) => " promised {cabin}")
+      leaf_words(leaf) + (promise else "")
+    }))
+    :begin(cabin) => {
+      if @drafts.has(joiner) { fail Reason.session }
+      if @cabins.has(cabin) { fail Reason.exists }
+      @drafts[joiner] = ModelDraft { cabin }
+    }
+    :commit => {
+      draft = copy @drafts.get(joiner) else fail Reason.session
+      if draft.walls.is_empty() or draft.walls.any(it => it.choice is none) {
+        fail Reason.incomplete
+      }
+
+      if @cabins.has(draft.cabin) { fail Reason.exists }
+      for planned in draft.walls { @check_cuts(planned) }
+
+      @cabins[draft.cabin] = draft.walls
+      _ = @drafts.swap_remove(joiner)
+    }
+    :abort => _ = @drafts.swap_remove(joiner) else fail Reason.session
+    :release(cabin) => _ = @cabins.swap_remove(cabin) else fail Reason.missing
+    :list_cabins => return listing(@cabins.keys().sorted().map(name => "{name}"))
+    :show_cabin(cabin) => return cutting_list(@cabins.get(cabin) else fail Reason.missing)
+    :show_draft => return cutting_list(@drafts.get(joiner)?.walls else fail Reason.session)
+    else => @drafts[joiner] = @edited(@drafts.get(joiner) else fail Reason.session, command)
+  }
+
+  "OK"
+}
+
+fn Model.edited(self, before: ModelDraft, command: Command) -> ModelDraft {
+  var draft = copy before
+  match command {
+    :describe(wall) => match draft.walls.find_where(it => it.wall.name == wall.name) {
+      some(at) => draft.walls[at] = ModelWall { wall }
+      none => draft.walls.push(ModelWall { wall })
+    }
+    :drop_wall(wall) => _ = draft.walls.remove(find_wall(draft, wall))
+    :choose(wall, choice) => {
+      at = find_wall(draft, wall)
+      if not is_in_sequence(choice.numbers, draft.walls[at].wall) { fail Reason.sequence }
+      if choice.numbers.any(it => is_on_other_wall(draft, at, choice.log, it)) {
+        fail Reason.chosen
+      }
+
+      draft.walls[at].choice = choice
+      @check_cuts(draft.walls[at])
+    }
+    :set_savepoint(name) =>
+      draft.savepoints = draft.savepoints.filter(it => it.0 != name) + [(name, draft.walls)]
+    :roll_back(name) => {
+      while (draft.savepoints.last() else fail Reason.missing).0 != name {
+        _ = draft.savepoints.pop()
+      }
+
+      draft.walls = draft.savepoints[draft.savepoints.size - 1].1
+    }
+    else => panic("that command doesn't edit a draft")
+  }
+
+  draft
+}
+
+// ## Leaves and cuts
+
+fn Model.find_leaf(self, log: Name, number: LeafNumber) -> Size {
+  @leaves.find_where(it => it.log == log and it.number == number) else fail Reason.missing
+}
+
+fn is_sound(leaf: ModelLeaf, cut: Rect) -> Bool { model_fits([leaf], [cut], 0, 0) }
+
+fn is_inside(leaf: ModelLeaf, rect: Rect) -> Bool {
+  is_sound(ModelLeaf { ..leaf, flaws: [] }, rect)
+}
+
+fn add_flaw(edit leaf: ModelLeaf, flaw: Rect) {
+  if not is_inside(leaf, flaw) { fail Reason.outside }
+  leaf.flaws.push_unique(flaw)
+}
+
+data ModelCut { log: Name, number: LeafNumber, rect: Rect }
+
+fn ModelWall.cuts(self) -> List<ModelCut> {
+  choice = @choice else return []
+  rects = model_cuts(@wall)
+    .map(it => Rect { ..it, along: it.along + choice.along, across: it.across + choice.across })
+  List.filled_by(rects.size, i => ModelCut {
+    log: choice.log,
+    number: choice.numbers[i],
+    rect: rects[i],
+  })
+}
+
+// Returns the cabin that has the leaf, and its cut.
+fn Model.promise(self, log: Name, number: LeafNumber) -> (Name, Rect)? {
+  for cabin, planned_walls in @cabins {
+    for cut in planned_walls.flat_map(it => it.cuts()) {
+      if cut.log == log and cut.number == number { return (cabin, cut.rect) }
+    }
+  }
+
+  none
+}
+
+fn Model.check_cuts(self, planned: ModelWall) {
+  for cut in planned.cuts() {
+    leaf = @leaves[@find_leaf(cut.log, cut.number)]
+    if @promise(cut.log, cut.number) is not none { fail Reason.promised }
+    if not is_inside(leaf, cut.rect) { fail Reason.outside }
+    if not is_sound(leaf, cut.rect) { fail Reason.flawed }
+  }
+}
+
+// ## Walls and runs
+
+fn find_wall(draft: ModelDraft, name: Name) -> Size {
+  draft.walls.find_where(it => it.wall.name == name) else fail Reason.missing
+}
+
+fn is_in_sequence(numbers: [LeafNumber], wall: Wall) -> Bool {
+  gaps = List.filled_by(numbers.size - 1, i => numbers[i + 1] - numbers[i] - 1)
+  numbers.size == wall.panels.size + wall.spares
+    and gaps.all(gap => gap >= 0)
+    and gaps.sum() <= wall.skips
+}
+
+fn is_on_other_wall(draft: ModelDraft, wall: Size, log: Name, number: LeafNumber) -> Bool {
+  others = draft.walls[..wall] + draft.walls[wall + 1..]
+  others.any(it => it.choice is some(choice) and choice.log == log and choice.numbers.has(number))
+}
+
+// Returns every run that would do for one of the draft's walls.
+pub fn Model.runs_for(self, draft: ModelDraft, wall: Size) -> List<(ModelRun, List<LeafNumber>)> {
+  logs.flat_map(log => {
+    free = @leaves.filter(
+      it => it.log == log
+        and @promise(log, it.number) is none
+        and not is_on_other_wall(draft, wall, log, it.number)
+    )
+    model_runs(free, draft.walls[wall].wall)
+  })
+}
+
+pub fn choice_of(run: ModelRun, numbers: List<LeafNumber>) -> Choice {
+  Choice { log: run.log, numbers, along: run.along, across: run.across }
+}
+
+// Two sets of leaves may tie in every way, and then either will do.
+fn are_best_offers(reply: Str, runs: [(ModelRun, List<LeafNumber>)], count: Int) -> Bool {
+  best = best_of_each_start(runs.map(it => it.0))
+  size = min(best.size, count)
+  lines = reply.lines()
+  lines.size == size + 1 and lines[0] == "OK {size}" and every i in 0..size {
+    runs.any(
+      ((run, numbers)) => run == best[i]
+        and lines[i + 1]
+          == "{choice_words(choice_of(run, numbers))} waste {run.waste} skipped {run.skipped}"
+    )
+  }
+}
+
+// ## Words
+
+fn rect_word(rect: Rect) -> Text { "{rect.length}x{rect.width}@{rect.along},{rect.across}" }
+
+fn leaf_words(leaf: ModelLeaf) -> Text {
+  "{leaf.number} {leaf.length}x{leaf.width}{leaf.flaws.map(flaw => " {rect_word(flaw)}").join("")}"
+}
+
+fn wall_words(wall: Wall) -> Text {
+  panels =
+    wall.panels.map(it => "{it.length}x{it.width}{if it.rise > 0 { "+{it.rise}" } else { "" }}")
+  "{wall.name} {wall.pattern.name} {wall.trim} {wall.skips} {wall.spares} {panels.join(" ")}"
+}
+
+fn choice_words(choice: Choice) -> Text {
+  "{choice.log} {choice.numbers.map(it => "{it}").join(",")} {choice.along},{choice.across}"
+}
+
+fn cutting_list(planned_walls: [ModelWall]) -> Text {
+  var lines = List<Text>()
+  for planned in planned_walls {
+    lines.push("wall {wall_words(planned.wall)}")
+    var is_turned = false
+    for at, cut in planned.cuts() {
+      place = "{cut.log} {cut.number} {rect_word(cut.rect)}"
+      lines.push(
+        if at >= planned.wall.panels.size {
+          "spare {place}"
+        } else if is_turned {
+          "panel {place} turned"
+        } else {
+          "panel {place}"
+        }
+      )
+      if planned.wall.pattern is :book { is_turned = not is_turned }
+    }
+  }
+
+  listing(lines)
+}
+
+fn listing(lines: [Text]) -> Text { "OK {lines.size}{lines.map(line => "\n{line}").join("")}" }
