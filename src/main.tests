@@ -1,4 +1,5 @@
 // These tests run the real main on a simulated network, disk and clock.
+import concurrency_check
 import random { Rng }
 import tasks
 import server/scenarios { close, power_loss, set_disk_fault, start, write_bytes }
@@ -645,4 +646,45 @@ test "a long day of sessions agrees with the model, and meets each way that a co
       for ending in endings.words() { expect outcomes.has("{command} {ending}") }
     }
   })
+}
+
+// The commands that a joiner would send next if nobody else were there.
+fn script_for(edit rng: Rng, model: Model, joiner: Text) -> List<(Text, Command)> {
+  var alone = copy model
+  List.filled_by(10, _ => {
+    command = next_command(edit rng, alone, joiner)
+    alone.apply(joiner, command)
+    (joiner, command)
+  })
+}
+
+test "joiners who act at once get replies that some order of their commands explains" (seed: u64) {
+  with_server(() => {
+    var rng = random.new(seed), model = random_stock(edit rng)
+    _ = play_sessions(edit rng, edit model, 20)
+    scripts = joiners.map(joiner => script_for(edit rng, model, joiner))
+    var calls = simulate(only: [], () => tasks.map(scripts, script => script.map(timed_call)))
+
+    // The same order has to explain what they leave behind.
+    calls.push(logs.map(log => timed_call(("reader", :list_leaves(log)))))
+    calls.push(cabin_names.map(cabin => timed_call(("reader", :show_cabin(cabin)))))
+    violation = concurrency_check.find_violation(
+      model,
+      concurrency_check.merge(calls),
+      (edit state, call) => {
+        (joiner, command) = call.request
+        state.allows(joiner, command, call.result else panic("no caller gives up"))
+      },
+    )
+
+    expect violation is none
+  })
+}
+
+fn timed_call(step: (Text, Command)) -> concurrency_check.Call<(Text, Command), Text> {
+  concurrency_check.call(
+    step,
+    concurrency_check.Timing {},
+    ((joiner, command)) => send(joiner, command.line()),
+  )
 }

@@ -80,6 +80,9 @@ pub fn Model.allows(edit self, joiner: Str, command: Command, reply: Str) -> Boo
   reply == expected
 }
 
+// Runs the command, whatever its reply would be.
+pub fn Model.apply(edit self, joiner: Str, command: Command) { _ = @allows(joiner, command, "") }
+
 fn is_rejection(reply: Str, reason: Reason) -> Bool { reply.starts_with("ERR {reason.name} ") }
 
 fn Model.run(edit self, joiner: Str, command: Command) -> Text {
