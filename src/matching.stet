@@ -3,6 +3,8 @@
 // At a fixed position, one pass over the leaves finds the best ones to take. Only a few positions
 // are tried. Moving on from one can't help until a cut gets past a flaw that blocked it, so the
 // sweep jumps straight to there, first across the grain and then along it.
+part proofs/matching
+
 import ./geometry { Point, Rect }
 import ./leaves { Leaf }
 import ./names { LeafNumber }
@@ -22,6 +24,12 @@ data Selection { taken: u64 = 0, area: Int = 0 }
 
 claim max_panels + max_spares + max_skips <= 64
 
+// Where the cuts are tried, and whether flaws count.
+data Trial { position: Point, minds_flaws: Bool }
+
+// ways[n] is the best way to place the cuts so far that passes over exactly n of the window.
+type Ways = [Selection?; max_skips + 1]
+
 // How far the position has to move on each axis before any blocked cut gets past its flaw.
 data Jump { along: Int? = none, across: Int? = none }
 
@@ -30,15 +38,40 @@ data Jump { along: Int? = none, across: Int? = none }
 // that the run may reach, in sequence, and the run has to take the first.
 pub fn best_match(window: [Candidate], cuts: [Rect], to_beat: Cost? = none) -> Match? {
   require 1 <= cuts.size <= window.size <= cuts.size + max_skips
+  proved require is_searchable(window, cuts)
+
+  // What it finds is a real run, at its real cost.
+  claim if result is some(found) {
+    is_real(window, cuts, found) and is_under(found.cost, to_beat)
+  }
+
+  // It misses no better one.
+  claim every leaves: List<Candidate>, position: Point {
+    if is_run(window, cuts, leaves, position) { is_settled(result, to_beat, leaves, position) }
+  }
 
   // No position can do better than these leaves would without their flaws.
-  flawless = try best_selection(window, cuts, (leaf, cut) => leaf.outline().contains(cut))
+  var position = Point { along: 0, across: 0 }, jump = Jump {}
+  flawless = try best_selection(window, cuts, Trial { position, minds_flaws: false }, edit jump)
   least = flawless.cost(window)
 
-  var best: Match? = none, limit = to_beat, position = Point { along: 0, across: 0 }, jump = Jump {}
+  var best: Match? = none, limit = to_beat
   while is_under(least, limit) {
-    found =
-      best_selection(window, cuts, (leaf, cut) => can_cut(leaf, cut.moved_by(position), edit jump))
+    invariant position.along >= 0 and position.across >= 0 and jump.goes_forward()
+    invariant limit == (best?.cost else to_beat)
+    invariant if best is some(found) {
+      is_real(window, cuts, found)
+        and is_under(found.cost, to_beat)
+        and is_no_later(found.position, position)
+    }
+
+    invariant every leaves: List<Candidate>, target: Point {
+      if is_run(window, cuts, leaves, target) {
+        is_settled(best, to_beat, leaves, target) or is_ahead(target, position, jump)
+      }
+    }
+
+    found = best_selection(window, cuts, Trial { position, minds_flaws: true }, edit jump)
     if found is some(selection) and is_under(selection.cost(window), limit) {
       limit = selection.cost(window)
       best = Match { numbers: selection.numbers(window), position, cost: selection.cost(window) }
@@ -52,42 +85,145 @@ pub fn best_match(window: [Candidate], cuts: [Rect], to_beat: Cost? = none) -> M
 
 fn is_under(cost: Cost, limit: Cost?) -> Bool { limit is not some(most) or cost < most }
 
-// Returns the best leaves to take, given which cuts each leaf is good for.
-fn best_selection(
-  window: [Candidate],
-  cuts: [Rect],
-  is_usable: fn(Leaf, Rect) -> Bool,
-) -> Selection? {
-  // ways[n] is the best way to place the cuts so far that passes over exactly n of the window.
-  var ways: [Selection?; max_skips + 1] = [none; max_skips + 1]
-  ways[0] = Selection {}
+// Returns the best leaves to take at one position.
+fn best_selection(window: [Candidate], cuts: [Rect], trial: Trial, edit jump: Jump) -> Selection? {
+  proved require is_searchable(window, cuts)
+    and trial.position.along >= 0
+    and trial.position.across >= 0
+  claim jump.follows(old jump, trial)
+  claim if result is some(best) { is_way(window, cuts, trial, best, cuts.size) }
 
+  // A run that lies further on is either matched here, or won't be jumped over.
+  claim every leaves: List<Candidate>, target: Point {
+    if is_run(window, cuts, leaves, target) and is_within(trial.position, target) {
+      jump.stops_by(trial.position, target)
+        or (result is some(best) and costs_at_most(taken_from(window, best.taken), leaves))
+    }
+  }
+
+  var ways: Ways = [none; max_skips + 1]
+  ways[0] = Selection {}
+  proof takes_nothing(window)
   for at, cut in cuts {
-    most_passed = if at == 0 { 0 } else { window.size - cuts.size }
-    var so_far: Selection? = none
-    for passed in 0..=most_passed {
-      so_far = better(so_far, ways[passed])
-      earlier = so_far else continue
-      leaf = window[at + passed].leaf
-      ways[passed] = if is_usable(leaf, cut) { earlier.with_leaf(at + passed, leaf) } else { none }
+    invariant jump.follows(old jump, trial)
+    invariant are_ways(window, cuts, trial, ways, at)
+    invariant every leaves: List<Candidate>, target: Point {
+      if is_run(window, cuts, leaves, target) and is_within(trial.position, target) {
+        jump.stops_by(trial.position, target) or keeps_up(window, ways, leaves, at)
+      }
     }
 
-    if so_far is none { return none }
+    spec before = ways
+    spec jump_before = jump
+    most_passed = if at == 0 { 0 } else { window.size - cuts.size }
+    place_cut(edit ways, window, at, most_passed, cut, trial, edit jump)
+    proof ways_stay_real(window, cuts, trial, before, ways, at)
+    prove every leaves: List<Candidate>, target: Point {
+      if is_run(window, cuts, leaves, target) and is_within(trial.position, target) {
+        jump.stops_by(trial.position, target) or keeps_up(window, ways, leaves, at + 1)
+      }
+    } by {
+      places_are_in_order(window, cuts, leaves, target, at)
+    }
+
+    if ways.all(way => way is none) { return none }
   }
 
   var best: Selection? = none
-  for way in ways { best = better(best, way) }
+  for passed, way in ways {
+    invariant best is none or any p in 0..passed { ways[p] == best }
+    invariant every p in 0..passed {
+      if ways[p] is some(other) { best is some(it) and not other.is_better_than(it) }
+    }
+
+    best = better(best, way)
+  }
+
+  prove every leaves: List<Candidate>, target: Point {
+    if is_run(window, cuts, leaves, target) and keeps_up(window, ways, leaves, cuts.size) {
+      best is some(it) and costs_at_most(taken_from(window, it.taken), leaves)
+    }
+  } by {
+    places_are_in_order(window, cuts, leaves, target, cuts.size - 1)
+  }
 
   best
+}
+
+// Extends the ways by the cut that's `at` in the run.
+fn place_cut(
+  edit ways: Ways,
+  window: [Candidate],
+  at: Size,
+  most_passed: Size,
+  cut: Rect,
+  trial: Trial,
+  edit jump: Jump,
+) {
+  proved require most_passed <= max_skips and at + most_passed < window.size <= 64
+  proved require cut.along >= 0
+    and cut.across >= 0
+    and trial.position.along >= 0
+    and trial.position.across >= 0
+  claim jump.follows(old jump, trial)
+  claim every p in most_passed + 1..max_skips + 1 { ways[p] == (old ways)[p] }
+  claim every p in 0..most_passed + 1 {
+    is_extension(ways[p], old ways, p, at, window[at + p].leaf, cut, trial)
+  }
+
+  claim every p in 0..most_passed + 1 {
+    is_best_extension(ways[p], old ways, p, window[at + p].leaf, cut, trial, jump)
+  }
+
+  var so_far: Selection? = none
+  for passed in 0..most_passed + 1 {
+    invariant jump.follows(old jump, trial)
+    invariant every p in passed..max_skips + 1 { ways[p] == (old ways)[p] }
+    invariant so_far is none or any p in 0..passed { (old ways)[p] == so_far }
+    invariant every p in 0..passed {
+      if (old ways)[p] is some(other) { so_far is some(it) and it.area <= other.area }
+    }
+
+    invariant every p in 0..passed {
+      is_extension(ways[p], old ways, p, at, window[at + p].leaf, cut, trial)
+    }
+
+    invariant every p in 0..passed {
+      is_best_extension(ways[p], old ways, p, window[at + p].leaf, cut, trial, jump)
+    }
+
+    so_far = better(so_far, ways[passed])
+    earlier = so_far else continue
+    leaf = window[at + passed].leaf
+    ways[passed] = if can_cut(leaf, cut, trial, edit jump) {
+      earlier.with_leaf(at + passed, leaf)
+    } else {
+      none
+    }
+  }
 }
 
 // ## Jumps
 
 // Returns whether the cut is clear. If a flaw is in its way, `jump` won't go further than past
 // that.
-fn can_cut(leaf: Leaf, cut: Rect, edit jump: Jump) -> Bool {
+fn can_cut(leaf: Leaf, at_origin: Rect, trial: Trial, edit jump: Jump) -> Bool {
+  proved require at_origin.along >= 0
+    and at_origin.across >= 0
+    and trial.position.along >= 0
+    and trial.position.across >= 0
+  claim jump.follows(old jump, trial)
+  claim if result and trial.minds_flaws { fits_at(leaf, at_origin, trial.position) }
+  claim every target: Point {
+    if is_within(trial.position, target) and fits_at(leaf, at_origin, target) {
+      result or jump.stops_by(trial.position, target)
+    }
+  }
+
   // Moving on can't bring a cut back over the leaf's edge, so that needs no jump.
+  cut = at_origin.moved_by(trial.position)
   if not leaf.outline().contains(cut) { return false }
+  if not trial.minds_flaws { return true }
   flaw = leaf.flaws.first_where(flaw => flaw.overlaps(cut)) else return true
   jump.along = shorter(jump.along, flaw.along_end() - cut.along)
   jump.across = shorter(jump.across, flaw.across_end() - cut.across)
@@ -126,10 +262,103 @@ fn Selection.cost(self, window: [Candidate]) -> Cost {
 }
 
 fn Selection.numbers(self, window: [Candidate]) -> List<LeafNumber> {
+  claim result == taken_from(window, @taken).map(candidate => candidate.number)
+
   var numbers = List<LeafNumber>()
   for at, candidate in window {
+    invariant numbers == taken_from(window[..at], @taken).map(it => it.number)
+
     if (@taken >> at) & 1 == 1 { numbers.push(candidate.number) }
   }
 
   numbers
+}
+
+// ## What a joiner expects of a match
+
+pub spec fn is_searchable(window: [Candidate], cuts: [Rect]) -> Bool {
+  1 <= cuts.size <= max_panels + max_spares
+    and cuts.size <= window.size <= cuts.size + max_skips
+    and is_in_sequence(window)
+    and every cut in cuts { cut.along >= 0 and cut.across >= 0 }
+}
+
+pub spec fn is_in_sequence(leaves: [Candidate]) -> Bool {
+  every j in 0..leaves.size {
+    every i in 0..j { leaves[i].number < leaves[j].number }
+  }
+}
+
+// Whether the cut, once it's moved from the origin to that position, lies within the leaf and to
+// one side of each flaw.
+pub spec fn fits_at(leaf: Leaf, cut: Rect, position: Point) -> Bool {
+  along = position.along + cut.along
+  across = position.across + cut.across
+  0 <= along <= leaf.length - cut.length
+    and 0 <= across <= leaf.width - cut.width
+    and every flaw in leaf.flaws {
+      along + cut.length <= flaw.along
+        or flaw.along + flaw.length <= along
+        or across + cut.width <= flaw.across
+        or flaw.across + flaw.width <= across
+    }
+}
+
+// Whether these leaves would do for the cuts, at that position.
+pub spec fn is_run(
+  window: [Candidate],
+  cuts: [Rect],
+  leaves: [Candidate],
+  position: Point,
+) -> Bool {
+  leaves.size == cuts.size
+    and is_drawn_from(window, leaves)
+    and position.along >= 0
+    and position.across >= 0
+    and every i in 0..leaves.size { fits_at(leaves[i].leaf, cuts[i], position) }
+}
+
+pub spec fn is_drawn_from(window: [Candidate], leaves: [Candidate]) -> Bool {
+  is_in_sequence(leaves)
+    and every leaf in leaves { window.has(leaf) }
+    and (leaves.size == 0 or leaves.first() == window.first())
+}
+
+pub spec fn area_of(leaves: [Candidate]) -> Int { leaves.sum(it => it.leaf.length * it.leaf.width) }
+
+pub spec fn skipped_by(leaves: [Candidate]) -> Int {
+  if leaves.size == 0 {
+    0
+  } else {
+    leaves[leaves.size - 1].number - leaves[0].number + 1 - leaves.size
+  }
+}
+
+pub spec fn is_real(window: [Candidate], cuts: [Rect], found: Match) -> Bool {
+  any leaves: List<Candidate> {
+    is_run(window, cuts, leaves, found.position) and describes(found, leaves)
+  }
+}
+
+pub spec fn describes(found: Match, leaves: [Candidate]) -> Bool {
+  found.numbers == leaves.map(it => it.number)
+    and found.cost.area == area_of(leaves)
+    and found.cost.skipped == skipped_by(leaves)
+}
+
+pub spec fn is_at_most(cost: Cost, leaves: [Candidate]) -> Bool {
+  cost.area < area_of(leaves)
+    or (cost.area == area_of(leaves) and cost.skipped <= skipped_by(leaves))
+}
+
+// Whether a run can be left out: the best one costs less, or as much and is cut no later. If
+// there's none, the run mustn't beat the limit.
+pub spec fn is_settled(best: Match?, to_beat: Cost?, leaves: [Candidate], position: Point) -> Bool {
+  found = best else return to_beat is some(limit) and is_at_most(limit, leaves)
+  is_tie = found.cost.area == area_of(leaves) and found.cost.skipped == skipped_by(leaves)
+  is_at_most(found.cost, leaves) and (not is_tie or is_no_later(found.position, position))
+}
+
+pub spec fn is_no_later(a: Point, b: Point) -> Bool {
+  a.along < b.along or (a.along == b.along and a.across <= b.across)
 }

@@ -1,6 +1,12 @@
 // Searches the stock for a wall's runs, and ranks them.
-import ./geometry { Point }
-import ./matching { Candidate, Match }
+part proofs/search
+
+import ./geometry { Distance, Point, Rect }
+import ./leaves { has_room, Leaf }
+import ./matching {
+  area_of, Candidate, describes, fits_at, is_at_most, is_in_sequence, is_no_later, is_run,
+  is_settled, Match, skipped_by,
+}
 import ./names { LeafKey, Name }
 import ./runs { Run }
 import ./stock { Stock }
@@ -20,35 +26,118 @@ pub data Query {
 // `waste` is the area of the run's leaves, less that of the finished panels, in square millimeters.
 pub data Offer { run: Run, waste: Int }
 
+// The best match from one first leaf of a log.
+data Found { log: Name, best: Match }
+
 // Returns the best offers, at most one for each first leaf. They're in order of waste, and then of
 // leaves skipped, log and first leaf.
 pub fn find_offers(stock: Stock, query: Query) -> List<Offer> {
-  wall = query.wall
-  cuts = wall.cuts_at(Point { along: 0, across: 0 })
-  var ranked = List<(Name, Match)>()
-  for log in logs_in(stock, query.scope) {
-    candidates = free_leaves(stock, log, query.excluded)
-    for first in 0..candidates.size {
-      window = within_reach(candidates[first..], wall)
-      if window.size < cuts.size { continue }
+  spec cuts_at_origin = query.wall.cuts_at(Point { along: 0, across: 0 })
+  claim fails == (query.scope is :log(log) and stock.logs.row(log) is none)
 
-      // Matches are found in order of log and first leaf, so the earlier one wins a tie.
-      to_beat = ranked.get(query.count - 1).map(((_, last)) => last.cost)
-      found = matching.best_match(window, cuts, to_beat) else continue
-      ranked.insert(ranked.partition_point(((_, other)) => other.cost <= found.cost), (log, found))
-      ranked.truncate(query.count)
+  // Each offer would do, and says its real waste. The least waste comes first.
+  claim if succeeds {
+    result.size <= query.count
+      and every offer in result { is_honest(stock, query, cuts_at_origin, offer) }
+  }
+
+  claim if succeeds {
+    every j in 0..result.size {
+      every i in 0..j {
+        ranks_no_lower(result[i], result[j].waste, skips_of(result[j].run))
+      }
     }
   }
 
-  ranked.map(((log, found)) => offer_of(wall, log, found))
+  // No run that would do is missed.
+  claim if succeeds {
+    every log: Name, leaves: List<Candidate>, position: Point {
+      if would_do(stock, query, cuts_at_origin, log, leaves, position) {
+        is_matched(result, query, log, leaves, position)
+      }
+    }
+  }
+
+  wall = query.wall
+  cuts = wall.cuts_at(Point { along: 0, across: 0 })
+  var ranked = List<Found>()
+  logs = logs_in(stock, query.scope)
+  for done, log in logs {
+    invariant is_ranking(stock, query, cuts, ranked)
+    invariant every other: Name, leaves: List<Candidate>, position: Point {
+      if logs[..done].has(other) and would_do(stock, query, cuts, other, leaves, position) {
+        accounts_for(ranked, query.count, other, leaves, position)
+      }
+    }
+
+    rank_log(edit ranked, stock, query, cuts, log)
+  }
+
+  offers = ranked.map(found => offer_of(wall, found))
+  proof offers_follow_ranking(stock, query, cuts, ranked, offers)
+  offers
 }
 
-fn offer_of(wall: Wall, log: Name, found: Match) -> Offer {
-  run = Run(wall, log, found.numbers, found.position) catch _ { panic("a match is in sequence") }
-  Offer { run, waste: found.cost.area - wall.panels.sum(panel => panel.length * panel.width) }
+// Adds one log's matches to the ranking.
+fn rank_log(edit ranked: List<Found>, stock: Stock, query: Query, cuts: [Rect], log: Name) {
+  proved require are_cuts_for(query.wall, cuts) and is_in_scope(stock, query.scope, log)
+  proved require is_ranking(stock, query, cuts, ranked)
+  claim is_ranking(stock, query, cuts, ranked) and loses_nothing(ranked, old ranked, query.count)
+  claim every leaves: List<Candidate>, position: Point {
+    if would_do(stock, query, cuts, log, leaves, position) {
+      accounts_for(ranked, query.count, log, leaves, position)
+    }
+  }
+
+  candidates = free_leaves(stock, log, query.excluded)
+  for first in 0..candidates.size {
+    invariant is_ranking(stock, query, cuts, ranked)
+      and loses_nothing(ranked, old ranked, query.count)
+    invariant every leaves: List<Candidate>, position: Point {
+      if would_do(stock, query, cuts, log, leaves, position)
+          and candidates[..first].has(leaves[0]) {
+        accounts_for(ranked, query.count, log, leaves, position)
+      }
+    }
+
+    window = within_reach(candidates[first..], query.wall)
+    proof window_has_the_runs(stock, query, cuts, log, candidates, first, window)
+    if window.size < cuts.size { continue }
+
+    // Matches are found in order of log and first leaf, so the earlier one wins a tie.
+    to_beat = ranked.get(query.count - 1).map(last => last.best.cost)
+    best = matching.best_match(window, cuts, to_beat) else continue
+    add_to_ranking(edit ranked, Found { log, best }, query.count)
+  }
+}
+
+fn add_to_ranking(edit ranked: List<Found>, take found: Found, count: Int) {
+  proved require is_sorted(ranked) and ranked.size <= count and count >= 1
+  claim is_sorted(ranked) and ranked.size <= count
+  claim every entry in ranked { entry == old found or (old ranked).has(entry) }
+  claim loses_nothing(ranked, old ranked, count) and keeps(ranked, count, old found)
+
+  ranked.insert(ranked.partition_point(other => other.best.cost <= found.best.cost), found)
+  spec all = ranked
+  prove is_sorted(all) and all.has(old found) and every entry in old ranked { all.has(entry) }
+  ranked.truncate(count)
+  prove every entry in all { keeps(ranked, count, entry) }
+}
+
+fn offer_of(wall: Wall, found: Found) -> Offer {
+  claim is_offer_of(result, wall, found)
+
+  Match { numbers, position, cost } = found.best
+  run = Run(wall, found.log, numbers, position) catch _ { panic("a match is in sequence") }
+  Offer { run, waste: cost.area - wall.panels.sum(panel => panel.length * panel.width) }
 }
 
 fn logs_in(stock: Stock, scope: Scope) -> List<Name> {
+  claim fails == (scope is :log(log) and stock.logs.row(log) is none)
+  claim if succeeds {
+    every log: Name { result.has(log) == is_in_scope(stock, scope, log) }
+  }
+
   match scope {
     :everywhere => stock.logs.all().keys()
     :species(species) =>
@@ -61,10 +150,32 @@ fn logs_in(stock: Stock, scope: Scope) -> List<Name> {
 }
 
 fn free_leaves(stock: Stock, log: Name, excluded: Map<LeafKey, Name>) -> List<Candidate> {
+  claim is_in_sequence(result)
+  claim every candidate: Candidate {
+    result.has(candidate) == is_free(stock, excluded, log, candidate)
+  }
+
+  rows = stock.leaves.all().under(log).to_list()
+  prove every j in 0..rows.size {
+    every i in 0..j { rows[i].0.1 < rows[j].0.1 }
+  }
+
+  prove every key: LeafKey, leaf: Leaf {
+    rows.has((key, leaf)) == (key.0 == log and stock.leaves.row(key) == leaf)
+  }
+
   var candidates = List<Candidate>()
-  for row in stock.leaves.all().under(log) {
-    if row.value().promise is none and not excluded.has(row.key()) {
-      candidates.push(Candidate { number: row.key().1, leaf: row.value() })
+  spec all_rows = rows
+  for at, (key, leaf) in take rows {
+    invariant is_in_sequence(candidates)
+    invariant every candidate: Candidate {
+      candidates.has(candidate)
+        == (all_rows[..at].has(((log, candidate.number), candidate.leaf))
+          and is_free(stock, excluded, log, candidate))
+    }
+
+    if leaf.promise is none and not excluded.has(key) {
+      candidates.push(Candidate { number: key.1, leaf })
     }
   }
 
@@ -74,6 +185,113 @@ fn free_leaves(stock: Stock, log: Name, excluded: Map<LeafKey, Name>) -> List<Ca
 // Returns the leaves that a run from the first of these may take. A number that isn't among them
 // counts as skipped, since the grain has moved on by a leaf all the same.
 fn within_reach(candidates: [Candidate], wall: Wall) -> [Candidate] {
+  proved require candidates.size > 0 and is_in_sequence(candidates)
+  claim result.is_prefix_of(candidates)
+    and result.size <= wall.panels.size + wall.spares + wall.skips
+  claim every at, candidate in candidates {
+    (at < result.size)
+      == (candidate.number - candidates[0].number < wall.panels.size + wall.spares + wall.skips)
+  }
+
+  prove every at in 0..candidates.size { candidates[at].number >= candidates[0].number + at }
   end = candidates[0].number + wall.leaf_count() + wall.skips
   candidates[..candidates.partition_point(candidate => candidate.number < end)]
+}
+
+// ## What a joiner expects of the offers
+
+spec fn is_in_scope(stock: Stock, scope: Scope, log: Name) -> Bool {
+  stock.logs.row(log) is some(timber) and match scope {
+    :everywhere => true
+    :log(name) => log == name
+    :species(species) => timber.species == species
+  }
+}
+
+// Whether that leaf is in the stock, and neither a cabin nor another wall has it.
+spec fn is_free(
+  stock: Stock,
+  excluded: Map<LeafKey, Name>,
+  log: Name,
+  candidate: Candidate,
+) -> Bool {
+  key = (log, candidate.number)
+  stock.leaves.row(key) == candidate.leaf
+    and candidate.leaf.promise is none
+    and not excluded.has(key)
+}
+
+// Whether those leaves of the log could cover the wall, with its cuts moved to that position.
+spec fn would_do(
+  stock: Stock,
+  query: Query,
+  cuts: [Rect],
+  log: Name,
+  leaves: [Candidate],
+  position: Point,
+) -> Bool {
+  is_in_scope(stock, query.scope, log)
+    and leaves.size == cuts.size > 0
+    and is_in_sequence(leaves)
+    and skipped_by(leaves) <= query.wall.skips
+    and position.along >= 0
+    and position.across >= 0
+    and every leaf in leaves { is_free(stock, query.excluded, log, leaf) }
+    and every i in 0..leaves.size { fits_at(leaves[i].leaf, cuts[i], position) }
+}
+
+spec fn finished_area(wall: Wall) -> Int { wall.panels.sum(panel => panel.length * panel.width) }
+
+spec fn skips_of(run: Run) -> Int {
+  run.numbers[run.numbers.size - 1] - run.numbers[0] + 1 - run.numbers.size
+}
+
+spec fn is_honest(stock: Stock, query: Query, cuts: [Rect], offer: Offer) -> Bool {
+  run = offer.run
+  run.wall == query.wall and any leaves: List<Candidate> {
+    would_do(stock, query, cuts, run.log, leaves, run.position)
+      and run.numbers == leaves.map(it => it.number)
+      and offer.waste == area_of(leaves) - finished_area(query.wall)
+  }
+}
+
+spec fn ranks_no_lower(offer: Offer, waste: Int, skipped: Int) -> Bool {
+  offer.waste < waste or (offer.waste == waste and skips_of(offer.run) <= skipped)
+}
+
+// Whether an offer from the same first leaf is as good as that run, or else the list is full of
+// offers that are.
+spec fn is_matched(
+  offers: [Offer],
+  query: Query,
+  log: Name,
+  leaves: [Candidate],
+  position: Point,
+) -> Bool {
+  waste = area_of(leaves) - finished_area(query.wall)
+  skipped = skipped_by(leaves)
+  (offers.size == query.count and every offer in offers { ranks_no_lower(offer, waste, skipped) })
+    or any offer in offers {
+      is_tie = offer.waste == waste and skips_of(offer.run) == skipped
+      offer.run.log == log
+        and offer.run.numbers.first() == leaves.first()?.number
+        and ranks_no_lower(offer, waste, skipped)
+        and (not is_tie or is_no_later(offer.run.position, position))
+    }
+}
+
+// The search moves the cuts from the origin, while CHOOSE and COMMIT lay them out afresh. They
+// agree on which are clear.
+pub proof fn search_and_commit_agree(
+  wall: Wall,
+  along: Distance,
+  across: Distance,
+  at: Size,
+  leaf: Leaf,
+) {
+  require at < wall.panels.size + wall.spares
+
+  spec position = Point { along, across }
+  claim fits_at(leaf, wall.cuts_at(Point { along: 0, across: 0 })[at], position)
+    == has_room(leaf, wall.cuts_at(position)[at])
 }
