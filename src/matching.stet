@@ -177,19 +177,9 @@ fn place_cut(
 
   var so_far: Selection? = none
   for passed in 0..most_passed + 1 {
-    invariant jump.follows(old jump, trial)
-    invariant every p in passed..max_skips + 1 { ways[p] == (old ways)[p] }
     invariant so_far is none or any p in 0..passed { (old ways)[p] == so_far }
     invariant every p in 0..passed {
       if (old ways)[p] is some(other) { so_far is some(it) and it.area <= other.area }
-    }
-
-    invariant every p in 0..passed {
-      is_extension(ways[p], old ways, p, at, window[at + p].leaf, cut, trial)
-    }
-
-    invariant every p in 0..passed {
-      is_best_extension(ways[p], old ways, p, window[at + p].leaf, cut, trial, jump)
     }
 
     so_far = better(so_far, ways[passed])
@@ -266,8 +256,6 @@ fn Selection.numbers(self, window: [Candidate]) -> List<LeafNumber> {
 
   var numbers = List<LeafNumber>()
   for at, candidate in window {
-    invariant numbers == taken_from(window[..at], @taken).map(it => it.number)
-
     if (@taken >> at) & 1 == 1 { numbers.push(candidate.number) }
   }
 

@@ -63,7 +63,6 @@ pub fn find_offers(stock: Stock, query: Query) -> List<Offer> {
   var ranked = List<Found>()
   logs = logs_in(stock, query.scope)
   for done, log in logs {
-    invariant is_ranking(stock, query, cuts, ranked)
     invariant every other: Name, leaves: List<Candidate>, position: Point {
       if logs[..done].has(other) and would_do(stock, query, cuts, other, leaves, position) {
         accounts_for(ranked, query.count, other, leaves, position)
@@ -118,10 +117,7 @@ fn add_to_ranking(edit ranked: List<Found>, take found: Found, count: Int) {
   claim loses_nothing(ranked, old ranked, count) and keeps(ranked, count, old found)
 
   ranked.insert(ranked.partition_point(other => other.best.cost <= found.best.cost), found)
-  spec all = ranked
-  prove is_sorted(all) and all.has(old found) and every entry in old ranked { all.has(entry) }
   ranked.truncate(count)
-  prove every entry in all { keeps(ranked, count, entry) }
 }
 
 fn offer_of(wall: Wall, found: Found) -> Offer {

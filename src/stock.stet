@@ -289,7 +289,6 @@ pub fn Stock.commit(edit self, name: Name, cabin: Cabin) {
   @check_new_cabin(name)
   pieces = cabin.pieces()
   for at, piece in pieces {
-    invariant @has_same_wood(old self)
     invariant have_different_keys(pieces[..at])
     invariant every done in pieces[..at] {
       (old self).can_cut(done.key, done.cut)

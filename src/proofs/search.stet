@@ -93,7 +93,6 @@ proof fn window_has_the_runs(
     prove every leaf in leaves { candidates[first..].has(leaf) }
     prove every leaf in leaves { window.has(leaf) }
     prove every i in 0..leaves.size { (window.find(leaves[i]) else 0) >= i }
-    prove (window.find(leaves[leaves.size - 1]) else 0) >= leaves.size - 1
   }
 }
 
