@@ -83,6 +83,16 @@ pub fn Draft.choose(edit self, stock: Stock, run: Run) {
 
 // Returns the leaves that this wall can't have, each with the wall that has chosen it.
 pub fn Draft.leaves_of_other_walls(self, name: Name) -> Map<LeafKey, Name> {
+  // FETCH leaves out just these, so a mistake here would hide runs or offer bad ones.
+  claim every key: LeafKey {
+    result.has(key) == any planned in @plan {
+      planned is :chosen(run)
+        and run.wall.name != name
+        and run.log == key.0
+        and run.numbers.has(key.1)
+    }
+  }
+
   var others = Map<LeafKey, Name>()
   for planned in @plan {
     if planned is :chosen(run) and run.wall.name != name {

@@ -237,6 +237,10 @@ pub fn Stock.check_new_cabin(self, name: Name) {
 
 // Fails unless the run could be cut from the stock as it is now.
 pub fn Stock.check_run(self, run: Run) {
+  claim succeeds == every i, number in run.numbers {
+    @can_cut((run.log, number), run.wall.cuts_at(run.position)[i])
+  }
+
   for piece in run.pieces() {
     @leaf(piece.key).check_cut(piece.cut) catch LeafProblem(problem) {
       fail explain(piece.key, problem)
