@@ -114,7 +114,6 @@ fn best_selection(window: [Candidate], cuts: [Rect], trial: Trial, edit jump: Ju
     }
 
     spec before = ways
-    spec jump_before = jump
     most_passed = if at == 0 { 0 } else { window.size - cuts.size }
     place_cut(edit ways, window, at, most_passed, cut, trial, edit jump)
     proof ways_stay_real(window, cuts, trial, before, ways, at)

@@ -35,19 +35,13 @@ pub fn find_offers(stock: Stock, query: Query) -> List<Offer> {
   spec cuts_at_origin = query.wall.cuts_at(Point { along: 0, across: 0 })
   claim fails == (query.scope is :log(log) and stock.logs.row(log) is none)
 
-  // Each offer would do, and says its real waste. The least waste comes first.
+  // Each offer would do, and says its real waste.
   claim if succeeds {
     result.size <= query.count
       and every offer in result { is_honest(stock, query, cuts_at_origin, offer) }
   }
 
-  claim if succeeds {
-    every j in 0..result.size {
-      every i in 0..j {
-        ranks_no_lower(result[i], result[j].waste, skips_of(result[j].run))
-      }
-    }
-  }
+  claim if succeeds { are_ranked(result) }
 
   // No run that would do is missed.
   claim if succeeds {
@@ -63,6 +57,7 @@ pub fn find_offers(stock: Stock, query: Query) -> List<Offer> {
   var ranked = List<Found>()
   logs = logs_in(stock, query.scope)
   for done, log in logs {
+    invariant every found in ranked { logs[..done].has(found.log) }
     invariant every other: Name, leaves: List<Candidate>, position: Point {
       if logs[..done].has(other) and would_do(stock, query, cuts, other, leaves, position) {
         accounts_for(ranked, query.count, other, leaves, position)
@@ -81,6 +76,8 @@ pub fn find_offers(stock: Stock, query: Query) -> List<Offer> {
 fn rank_log(edit ranked: List<Found>, stock: Stock, query: Query, cuts: [Rect], log: Name) {
   proved require are_cuts_for(query.wall, cuts) and is_in_scope(stock, query.scope, log)
   proved require is_ranking(stock, query, cuts, ranked)
+    and every found in ranked { found.log != log }
+  claim every found in ranked { found.log == log or (old ranked).has(found) }
   claim is_ranking(stock, query, cuts, ranked) and loses_nothing(ranked, old ranked, query.count)
   claim every leaves: List<Candidate>, position: Point {
     if would_do(stock, query, cuts, log, leaves, position) {
@@ -90,6 +87,12 @@ fn rank_log(edit ranked: List<Found>, stock: Stock, query: Query, cuts: [Rect], 
 
   candidates = free_leaves(stock, log, query.excluded)
   for first in 0..candidates.size {
+    invariant every found in ranked {
+      (old ranked).has(found)
+        or (found.log == log
+          and any done in candidates[..first] { found.best.numbers.first() == done.number })
+    }
+
     invariant is_ranking(stock, query, cuts, ranked)
       and loses_nothing(ranked, old ranked, query.count)
     invariant every leaves: List<Candidate>, position: Point {
@@ -112,7 +115,8 @@ fn rank_log(edit ranked: List<Found>, stock: Stock, query: Query, cuts: [Rect], 
 
 fn add_to_ranking(edit ranked: List<Found>, take found: Found, count: Int) {
   proved require is_sorted(ranked) and ranked.size <= count and count >= 1
-  claim is_sorted(ranked) and ranked.size <= count
+  proved require starts_differ(ranked) and every other in ranked { not start_alike(other, found) }
+  claim is_sorted(ranked) and ranked.size <= count and starts_differ(ranked)
   claim every entry in ranked { entry == old found or (old ranked).has(entry) }
   claim loses_nothing(ranked, old ranked, count) and keeps(ranked, count, old found)
 
@@ -130,6 +134,12 @@ fn offer_of(wall: Wall, found: Found) -> Offer {
 
 fn logs_in(stock: Stock, scope: Scope) -> List<Name> {
   claim fails == (scope is :log(log) and stock.logs.row(log) is none)
+  claim if succeeds {
+    every j in 0..result.size {
+      every i in 0..j { result[i] != result[j] }
+    }
+  }
+
   claim if succeeds {
     every log: Name { result.has(log) == is_in_scope(stock, scope, log) }
   }
@@ -253,6 +263,17 @@ spec fn is_honest(stock: Stock, query: Query, cuts: [Rect], offer: Offer) -> Boo
 
 spec fn ranks_no_lower(offer: Offer, waste: Int, skipped: Int) -> Bool {
   offer.waste < waste or (offer.waste == waste and skips_of(offer.run) <= skipped)
+}
+
+// The least waste comes first. No two start at the same leaf, so repeats can't fill the list.
+spec fn are_ranked(offers: [Offer]) -> Bool {
+  every j in 0..offers.size {
+    every i in 0..j {
+      (a, b) = (offers[i], offers[j])
+      ranks_no_lower(a, b.waste, skips_of(b.run))
+        and (a.run.log != b.run.log or a.run.numbers.first() != b.run.numbers.first())
+    }
+  }
 }
 
 // Whether an offer from the same first leaf is as good as that run, or else the list is full of

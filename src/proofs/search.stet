@@ -12,6 +12,7 @@ spec fn are_cuts_for(wall: Wall, cuts: [Rect]) -> Bool {
 spec fn is_ranking(stock: Stock, query: Query, cuts: [Rect], ranked: [Found]) -> Bool {
   ranked.size <= query.count
     and is_sorted(ranked)
+    and starts_differ(ranked)
     and every found in ranked { is_genuine(stock, query, cuts, found) }
 }
 
@@ -19,6 +20,16 @@ spec fn is_sorted(ranked: [Found]) -> Bool {
   every j in 0..ranked.size {
     every i in 0..j { ranked[i].best.cost <= ranked[j].best.cost }
   }
+}
+
+spec fn starts_differ(ranked: [Found]) -> Bool {
+  every j in 0..ranked.size {
+    every i in 0..j { not start_alike(ranked[i], ranked[j]) }
+  }
+}
+
+spec fn start_alike(a: Found, b: Found) -> Bool {
+  a.log == b.log and a.best.numbers.first() == b.best.numbers.first()
 }
 
 spec fn is_genuine(stock: Stock, query: Query, cuts: [Rect], found: Found) -> Bool {
@@ -117,6 +128,7 @@ proof fn offers_follow_ranking(
   require every i in 0..offers.size { is_offer_of(offers[i], query.wall, ranked[i]) }
   claim every offer in offers { is_honest(stock, query, cuts, offer) }
   claim every i in 0..offers.size { skips_of(offers[i].run) == ranked[i].best.cost.skipped }
+  claim are_ranked(offers)
   claim every log: Name, leaves: List<Candidate>, position: Point {
     if accounts_for(ranked, query.count, log, leaves, position) {
       is_matched(offers, query, log, leaves, position)
