@@ -14,12 +14,15 @@
 5. My cabin is committed whole or not at all, and once I'm told that it is, a crash doesn't lose it.
 6. Rolling back gives me just the choices that I had at the savepoint, and trying choices takes nothing from anyone.
 7. If a run of leaves would do, the search finds it or a better one, and the least waste comes first.
+8. Once I'm told that a leaf or a flaw is recorded, the leaf keeps that size and that flaw until it's removed, even through a crash.
+9. A promised leaf belongs to a committed cabin that lists it, and releasing that cabin frees it.
 
 ## Other rules
 - A leaf is promised whole. Its offcuts aren't offered to anyone, even another wall of its cabin.
 - A number in a run's span that's promised, on another wall or never recorded counts as a skipped leaf.
 - Different walls of a cabin may come from different logs.
 - A cut may share an edge with a flaw or with its leaf. A flaw has to lie within its leaf, and recording the same one again changes nothing.
+- Removing a leaf forgets its flaws, so one that's recorded again under its number starts afresh.
 - Runs with equal waste are ranked by fewer skips, then by log name, and then by first leaf. A run's position is the one nearest the butt, and then nearest the reference edge.
 - A rollback keeps its savepoint and forgets later ones. Using a savepoint's name again moves it.
 - A committed cabin can't be edited, and BEGIN refuses its name. To change it, release it and plan it again.

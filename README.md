@@ -94,19 +94,37 @@ A write gets `OK` once it's on disk. `ERR down` means that it couldn't be saved.
 On a full stock, a search for six panels takes about 0.2 s, and one for the largest wall about 10 s. Many small panels among dozens of flaws on each leaf take seconds for each log. A search that passes `--search-time` (60s) gets `ERR slow`, and never a partial ranking.
 
 ## What's proved, and what's tested
-**Proved:**
+**Proved about cuts:**
 - The cut that's promised on a leaf lies within it and touches none of its recorded flaws, including those recorded later.
-- Each panel's cut is its size plus the allowance. The grain is level at every joint, and repeats or mirrors as the pattern says. A spare's cut contains every panel's.
+- Each panel's cut is its size plus the allowance. A spare's is the smallest rectangle that holds them all.
+- A slip match turns no leaf over, and a book match turns the second, the fourth and so on. The grain is level at every joint, and the figure repeats or mirrors as the pattern says.
 - A run has a different leaf of one log for each panel and spare, in order, and skips no more than its wall allows.
-- A leaf has room for one promise, and no change replaces or ends that while its cabin is still committed. This takes the store's word for how its tables work.
 
-**Checked on every change,** which isn't saved otherwise: a cabin is committed only with all of its cuts promised to it, and is released only with all of its leaves.
+**Proved about the stock,** for every change, including any that's added later:
+- While a leaf is in the stock, it keeps its size and every recorded flaw.
+- A leaf is promised to a cabin just when that cabin lists it. So none is in two cabins, or twice in one.
+- A cabin is committed only with all of its cuts promised to it, and is released only with all of its leaves. Until then, neither it nor its promises change.
+
+**Proved about the commands,** from a parsed request up to its reply:
+- LEAF and FLAW save every flaw that they accept, and touch no other leaf. They accept a valid one, within the limits.
+- A finished cabin is committed just when its name is new, and each cut has a free, clear leaf of its own. That promises every cut of every wall, and takes no other leaf. RELEASE frees just its cabin's leaves.
+- A write is one change to the store, and succeeds only once the store says that it's saved. Describing walls, searching, choosing and using savepoints save nothing.
+- A rollback restores the walls and choices of its savepoint, and nothing that's done to the walls disturbs a savepoint.
+- Every run that a search offers would do, and has its real waste. The least waste comes first, then the fewest skips, and no two start at the same leaf.
+- The search misses no run. For any that would do, it offers one as good from the same first leaf, or else a full list of runs that are as good. Of equal runs from one leaf, it offers the position nearest the butt, and then the edge.
+
+**Where the proofs stop:**
+- They take the store's word for how its tables work, and for what's on disk. The rules about the stock are also checked at each change, but nothing rechecks rows that are already saved.
+- They're about calls that return. That a search ends, and that no command panics, is only tested.
+- They cover the function that does each command's work. That a line reaches the right one with the right arguments, and that the reply says what it did, is only tested. So is the word `turned` in a cutting list.
 
 **Only tested:**
-- That the search misses no better run and ranks them rightly. It's compared with a model that tries every set of leaves at every position. A mistake there couldn't commit a bad cut, since CHOOSE and COMMIT check each run themselves.
-- Reading requests, writing replies, and savepoints over a whole session.
-- Joiners who commit at once, crashes and disk failures, in simulations.
+- Whole sessions. Three joiners' random commands, among dropped connections and power failures, are compared with a model of the server. When they act at once, some order of their commands has to explain the replies.
+- Crashes, power failures and disk faults during COMMIT, RELEASE, LEAF, FLAW, LOG and a leaf's REMOVE, in simulations.
+- That runs which tie are ranked by log and first leaf. The search is compared with slow models, on walls of up to the most panels, spares and skips.
 - The largest cabin and a large stock, in test/load.py. slow/full-stock.sh runs that with a full one.
 
 ## The code
 In src/, **geometry**, **leaves**, **walls** and **runs** have the rules for cuts. **matching** finds the best run from one leaf, and **search** ranks those. **stock** is the saved data, and **drafts** is a session's. **talk** serves a connection, with **protocol** and **replies**.
+
+src/proofs/ has the reasons why the search misses nothing. The tests' models are **search_model** and **server_model**, and **random_joiner** draws their sessions.

@@ -31,7 +31,7 @@ pub fn Stock.new() -> Stock { Stock {} }
 pub Stock is saved_state.Stored {
   // This runs after every change, and nothing is saved if a rule is broken.
   fn rules(before: Stock, after: Stock, edit tx: saved_state.Tx) {
-    // Only a free leaf can be removed, by the next rule.
+    // A leaf may be removed, though the next rule keeps one that a cabin still has.
     leaves_are_remembered = after.leaves.all_changes(before.leaves, (_, old_leaf, new_leaf) => {
       (some(was), some(leaf)) = (old_leaf, new_leaf) else return true
       leaf.length == was.length
