@@ -116,10 +116,10 @@ On a full stock, a search for six panels takes about 0.2 s, and one for the larg
 **Where the proofs stop:**
 - They take the store's word for how its tables work, and for what's on disk. The rules about the stock are also checked at each change, but nothing rechecks rows that are already saved.
 - They're about calls that return. That a search ends, and that no command panics, is only tested.
-- They cover the function that does each command's work. That a line reaches the right one with the right arguments, and that the reply says what it did, is only tested. So is the word `turned` in a cutting list.
+- They cover the functions that do this work. That a line reaches the right one with the right arguments, and that the reply says what it did, is only tested. So is the word `turned` in a cutting list.
 
 **Only tested:**
-- Whole sessions. Three joiners' random commands, among dropped connections and power failures, are compared with a model of the server. When they act at once, some order of their commands has to explain the replies.
+- Whole sessions, and with them that LOG, WALL, DROP and CHOOSE accept what they should. Three joiners' random commands, among dropped connections and power failures, are compared with a model of the server. When they act at once, some order of their commands has to explain the replies.
 - Crashes, power failures and disk faults during COMMIT, RELEASE, LEAF, FLAW, LOG and a leaf's REMOVE, in simulations.
 - That runs which tie are ranked by log and first leaf. The search is compared with slow models, on walls of up to the most panels, spares and skips.
 - The largest cabin and a large stock, in test/load.py. slow/full-stock.sh runs that with a full one.

@@ -93,6 +93,7 @@ fn rank_log(edit ranked: List<Found>, stock: Stock, query: Query, cuts: [Rect], 
           and any done in candidates[..first] { found.best.numbers.first() == done.number })
     }
 
+    // A match leaves the ranking only when that's full of ones that are as good.
     invariant is_ranking(stock, query, cuts, ranked)
       and loses_nothing(ranked, old ranked, query.count)
     invariant every leaves: List<Candidate>, position: Point {
