@@ -87,7 +87,7 @@ The reply is `OK`, or `OK n` and then n lines, or `ERR reason detail`. src/rejec
 
 A draft holds no leaves. If another cabin takes one first, or it gains a flaw, COMMIT names the leaf and keeps the draft open, so that you can choose again.
 
-A write gets `OK` once it's on disk. `ERR down` means that it couldn't be saved. After `ERR unsure` or no reply it may have been, so look before you send it again.
+A write gets `OK` once it's on disk. `ERR down` means that it couldn't be saved. After `ERR unsure` or no reply it may have been, or may be in a moment, so look before you send it again.
 
 **Limits.** The stock holds 10,000 logs and 200,000 leaves. A leaf's number is 1 to 9,999, it has up to 64 flaws, and a measurement is at most 20,000 mm. A cabin has up to 64 walls and 32 savepoints, and a wall has up to 32 panels, 8 skips and 8 spares. FETCH lists up to 1,000 runs, and a request is at most 4,096 bytes.
 

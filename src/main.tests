@@ -2,7 +2,7 @@
 import concurrency_check
 import random { Rng }
 import tasks
-import server/scenarios { close, power_loss, set_disk_fault, start, write_bytes }
+import server/scenarios { close, power_loss, set_disk_fault, start, wait, write_bytes }
 import ./random_joiner { cabin_names, leaves_per_log, next_command, random_leaf }
 import ./server_model { Command, logs, Model }
 
@@ -495,6 +495,9 @@ fn expect_all_or_nothing(request: Str, edits: [(Str, Str)]) {
     }
 
     reply = simulate(() => send("yard", request))
+
+    // An unanswered write may still be on its way to the disk, and land partway through a listing.
+    if reply == "" { wait(5s) }
     seen = stock_listing()
     if reply == "OK" { expect seen == after }
     if reply.starts_with("ERR down") { expect seen == before }
@@ -510,6 +513,18 @@ fn expect_all_or_nothing(request: Str, edits: [(Str, Str)]) {
     // A write that was lost can be sent again.
     if seen == before { send_all("again", [request]) }
     expect stock_listing() == after
+  })
+}
+
+test "a leaf whose client leaves during a slow sync is unseen until it's saved, and then whole" {
+  with_server(() => {
+    send_all("yard", ["LOG t1 teak"])
+    set_disk_fault(:slow(2s))
+    expect write_bytes("yard", "LEAF t1 7 900x250 5x5@0,0\n", 100ms).bytes().is_empty()
+    close("yard")
+    expect send("reader", "LEAVES t1") == "OK 0"
+    wait(5s)
+    expect send("reader", "LEAVES t1") == "OK 1\n7 900x250 5x5@0,0"
   })
 }
 
