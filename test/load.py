@@ -1,67 +1,18 @@
 #!/usr/bin/env python3
 """Runs the built server at its limits: a large stock, the largest cabin, and many joiners at once.
 
-PROGRAM is the server's path, and PORT is a free port. LOGS is how many ordinary logs to record, and
-slow/full-stock.sh sets it high enough to fill the stock. Tests of behavior go in src/main.tests.
+LOGS is how many ordinary logs to record, and slow/full-stock.sh sets it high enough to fill the
+stock. Tests of behavior go in src/main.tests.
 """
 import os
 import random
-import socket
-import subprocess
-import time
 from concurrent.futures import ThreadPoolExecutor
-from contextlib import contextmanager
 
-PORT = int(os.environ["PORT"])
+from harness import Client, running_server, timed
+
 LOGS = int(os.environ.get("LOGS", "100"))
 LEAVES_PER_LOG = 200
 LONG_LOG_LEAVES = 9_999
-LISTINGS = {"LOGS", "LEAVES", "FETCH", "DRAFT", "CABINS", "CABIN"}
-
-
-class Client:
-    def __init__(self):
-        self.file = socket.create_connection(("127.0.0.1", PORT), timeout=600).makefile("rw")
-
-    def send(self, request):
-        self.file.write(request + "\n")
-        self.file.flush()
-        return self.receive()
-
-    def receive(self):
-        return self.file.readline().strip()
-
-    def ok(self, request):
-        """Sends a request that has to succeed, and returns the lines that it lists."""
-        reply = self.send(request)
-        assert reply.startswith("OK"), f"{request[:80]}: {reply}"
-        count = int(reply.split()[1]) if request.split()[0] in LISTINGS else 0
-        return [self.receive() for _ in range(count)]
-
-    def choose_best(self, wall, scope=""):
-        [offer] = self.ok(f"FETCH {wall} 1 {scope}")
-        return self.send(f"CHOOSE {wall} {' '.join(offer.split()[:3])}")
-
-
-@contextmanager
-def timed(what):
-    start = time.monotonic()
-    yield
-    print(f"{what}: {time.monotonic() - start:.2f} s", flush=True)
-
-
-@contextmanager
-def running_server(*options):
-    command = [os.environ["PROGRAM"], "--listen", f"127.0.0.1:{PORT}", *options]
-    server = subprocess.Popen(command, stdout=subprocess.PIPE)
-    try:
-        with timed("start"):
-            assert server.stdout.readline(), "the server didn't start"
-        yield
-        server.terminate()
-        assert server.wait(30) == 0, "the server didn't stop cleanly"
-    finally:
-        server.kill()
 
 
 def record_log(index):
