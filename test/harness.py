@@ -41,9 +41,9 @@ def timed(what):
 
 
 @contextmanager
-def running_server(*options):
+def running_server(*options, **settings):
     command = [os.environ["PROGRAM"], "--listen", f"127.0.0.1:{PORT}", *options]
-    server = subprocess.Popen(command, stdout=subprocess.PIPE)
+    server = subprocess.Popen(command, stdout=subprocess.PIPE, env={**os.environ, **settings})
     try:
         with timed("start"):
             assert server.stdout.readline(), "the server didn't start"
