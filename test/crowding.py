@@ -7,6 +7,11 @@ from harness import Client, running_server, timed
 
 # On the peppered log, a search for this wall would take many minutes.
 ENDLESS_WALL = "slip 5 8 8" + " 100x30" * 32
+CLEAR_LOG = "clear".ljust(64, "_")
+
+
+def longest_name(start):
+    return str(start).ljust(64, "_")
 
 
 def at_once(work, items):
@@ -27,6 +32,20 @@ def record_peppered_log():
     at_once(record, range(32))
 
 
+def record_other_logs():
+    """Fills the stock with logs, one of which has enough clear leaves for the largest cabin."""
+    Client().ok(f"LOG {CLEAR_LOG} teak")
+
+    def record(part):
+        client = Client()
+        for number in range(1 + part, 64 * 40 + 1_000, 32):
+            client.ok(f"LEAF {CLEAR_LOG} {number} 3000x400")
+        for log in range(2 + part, 10_000, 32):
+            client.ok(f"LOG {longest_name(log)} {longest_name('ash')}")
+
+    at_once(record, range(32))
+
+
 def joiner_with_wall(wall):
     client = Client()
     client.ok("BEGIN trial")
@@ -42,8 +61,45 @@ def search_longest_log_at_once():
         assert len(joiner.ok("DRAFT")) == 1
 
 
+def plan_largest_cabin(client, cabin):
+    client.ok(f"BEGIN {longest_name(cabin)}")
+    for wall in range(64):
+        numbers = ",".join(str(wall * 40 + at + 1) for at in range(40))
+        client.ok(f"WALL {longest_name(wall)} book 10 8 8" + " 2900x350" * 32)
+        client.ok(f"CHOOSE {longest_name(wall)} {CLEAR_LOG} {numbers} 0,0")
+    for savepoint in range(32):
+        client.ok(f"SAVEPOINT {longest_name(savepoint)}")
+
+
+def fill_every_connection():
+    """However many joiners are let in, each can make the largest requests and keep its draft."""
+    joiners = []
+    while (reply := (newcomer := Client()).send("CABINS")) == "OK 0":
+        joiners.append(newcomer)
+    assert reply.startswith("ERR full") and len(joiners) >= 10, (reply, len(joiners))
+    for cabin, joiner in enumerate(joiners):
+        plan_largest_cabin(joiner, cabin)
+
+    for request, lines in [
+        (f"FETCH {longest_name(63)} 1000", 1_000),
+        ("LOGS", 10_000),
+        ("LEAVES peppered", 9_999),
+        ("DRAFT", 64 * 41),
+    ]:
+        counts = at_once(lambda joiner: len(joiner.ok(request)), joiners)
+        assert set(counts) == {lines}, (request, counts)
+
+    # They all want the same leaves.
+    *refusals, last = sorted(at_once(lambda joiner: joiner.send("COMMIT"), joiners))
+    assert last == "OK" and all(it.startswith("ERR promised") for it in refusals), (refusals, last)
+
+
 with running_server(), timed("record the stock"):
     record_peppered_log()
+    record_other_logs()
 
 with running_server("--search-time", "1s", STET_MEMORY="64M"):
     search_longest_log_at_once()
+
+with running_server(STET_MEMORY="192M"), timed("fill every connection"):
+    fill_every_connection()
