@@ -7,12 +7,16 @@ import ./matching {
   area_of, Candidate, describes, fits_at, is_at_most, is_in_sequence, is_no_later, is_run,
   is_settled, Match, skipped_by,
 }
-import ./names { LeafKey, Name }
+import ./names { LeafKey, LeafNumber, max_leaf_number, Name }
 import ./runs { Run }
 import ./stock { Stock }
 import ./walls { Wall }
 
 pub const max_offers = 1_000
+
+// A search copies a log's leaves a batch at a time, to stay within its connection's memory. A batch
+// takes up to about 1 MB, and a whole log 20 MB.
+const batch_size = 500
 
 pub type Scope = everywhere | log(Name) | species(Name)
 
@@ -85,8 +89,52 @@ fn rank_log(edit ranked: List<Found>, stock: Stock, query: Query, cuts: [Rect], 
     }
   }
 
-  candidates = free_leaves(stock, log, query.excluded)
-  for first in 0..candidates.size {
+  var low = 1
+  while low <= max_leaf_number {
+    invariant low >= 1
+    invariant every found in ranked { (old ranked).has(found) or starts_before(found, log, low) }
+    invariant is_ranking(stock, query, cuts, ranked)
+      and loses_nothing(ranked, old ranked, query.count)
+    invariant every leaves: List<Candidate>, position: Point {
+      if would_do(stock, query, cuts, log, leaves, position) and leaves[0].number < low {
+        accounts_for(ranked, query.count, log, leaves, position)
+      }
+    }
+
+    rank_batch(edit ranked, stock, query, cuts, log, low)
+    low += batch_size
+  }
+}
+
+// Adds the matches whose first leaf is in the batch that begins at `low`.
+fn rank_batch(
+  edit ranked: List<Found>,
+  stock: Stock,
+  query: Query,
+  cuts: [Rect],
+  log: Name,
+  low: LeafNumber,
+) {
+  proved require are_cuts_for(query.wall, cuts) and is_in_scope(stock, query.scope, log)
+  proved require is_ranking(stock, query, cuts, ranked)
+    and every found in ranked { found.log != log or starts_before(found, log, low) }
+  claim every found in ranked {
+    (old ranked).has(found) or starts_before(found, log, low + batch_size)
+  }
+
+  claim is_ranking(stock, query, cuts, ranked) and loses_nothing(ranked, old ranked, query.count)
+  claim every leaves: List<Candidate>, position: Point {
+    if would_do(stock, query, cuts, log, leaves, position)
+        and low <= leaves[0].number < low + batch_size {
+      accounts_for(ranked, query.count, log, leaves, position)
+    }
+  }
+
+  // The batch's last runs reach into the next one.
+  end = low + batch_size
+  high = min(end + cuts.size + query.wall.skips, max_leaf_number)
+  candidates = free_leaves(stock, log, query.excluded, low, high)
+  for first in 0..candidates.partition_point(candidate => candidate.number < end) {
     invariant every found in ranked {
       (old ranked).has(found)
         or (found.log == log
@@ -104,7 +152,7 @@ fn rank_log(edit ranked: List<Found>, stock: Stock, query: Query, cuts: [Rect], 
     }
 
     window = within_reach(candidates[first..], query.wall)
-    proof window_has_the_runs(stock, query, cuts, log, candidates, first, window)
+    proof window_has_the_runs(stock, query, cuts, log, low, high, candidates, first, window)
     if window.size < cuts.size { continue }
 
     // Matches are found in order of log and first leaf, so the earlier one wins a tie.
@@ -156,19 +204,28 @@ fn logs_in(stock: Stock, scope: Scope) -> List<Name> {
   }
 }
 
-fn free_leaves(stock: Stock, log: Name, excluded: Map<LeafKey, Name>) -> List<Candidate> {
+// Returns the log's free leaves from `low` through `high`.
+fn free_leaves(
+  stock: Stock,
+  log: Name,
+  excluded: Map<LeafKey, Name>,
+  low: LeafNumber,
+  high: LeafNumber,
+) -> List<Candidate> {
   claim is_in_sequence(result)
   claim every candidate: Candidate {
-    result.has(candidate) == is_free(stock, excluded, log, candidate)
+    result.has(candidate)
+      == (low <= candidate.number <= high and is_free(stock, excluded, log, candidate))
   }
 
-  rows = stock.leaves.all().under(log).to_list()
+  rows = stock.leaves.all().under(log).from((log, low)).through((log, high)).to_list()
   prove every j in 0..rows.size {
     every i in 0..j { rows[i].0.1 < rows[j].0.1 }
   }
 
   prove every key: LeafKey, leaf: Leaf {
-    rows.has((key, leaf)) == (key.0 == log and stock.leaves.row(key) == leaf)
+    rows.has((key, leaf))
+      == (key.0 == log and low <= key.1 <= high and stock.leaves.row(key) == leaf)
   }
 
   var candidates = List<Candidate>()

@@ -193,3 +193,20 @@ test "the search agrees with the model on 60 fixed long walls, up to the longest
   expect runs.count(run => run.position != Point { along: 0, across: 0 }) > 50
   expect runs.count(run => run.numbers.size == 40 and run.skipped() == 8) > 5
 }
+
+// ## Long logs
+
+test "in the longest log, a run is found once from every leaf, however far it has to reach" {
+  panels = List.filled(2, Panel { length: 1, width: 1 })
+  wall = Wall { name: "port", pattern: :slip, trim: 0, skips: 8, spares: 0, panels }
+  query = Query { wall, scope: :everywhere, excluded: Map(), count: max_offers }
+
+  // Only every ninth leaf is recorded, so each run needs all of its skips.
+  first = each(1, 991) + each(0..9)
+  var stock = Stock()
+  stock.add_log("a", "teak")
+  for i in 0..=max_offers { stock.add_leaf(("a", first + 9 * i), 1, 1, []) }
+
+  expect find_offers(stock, query).map(offer => Int(offer.run.numbers[0]))
+    == List.filled_by(max_offers, i => first + 9 * i)
+}

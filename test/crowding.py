@@ -55,7 +55,7 @@ def joiner_with_wall(wall):
 
 def search_longest_log_at_once():
     joiners = [joiner_with_wall(ENDLESS_WALL) for _ in range(4)]
-    for reply in at_once(lambda joiner: joiner.send("FETCH w 5"), joiners):
+    for reply in at_once(lambda joiner: joiner.send("FETCH w 5 LOG peppered"), joiners):
         assert reply.startswith("ERR slow"), reply
     for joiner in joiners:
         assert len(joiner.ok("DRAFT")) == 1

@@ -32,6 +32,10 @@ spec fn start_alike(a: Found, b: Found) -> Bool {
   a.log == b.log and a.best.numbers.first() == b.best.numbers.first()
 }
 
+spec fn starts_before(found: Found, log: Name, end: Int) -> Bool {
+  found.log == log and found.best.numbers.first() is some(number) and number < end
+}
+
 spec fn is_genuine(stock: Stock, query: Query, cuts: [Rect], found: Found) -> Bool {
   any leaves: List<Candidate> {
     would_do(stock, query, cuts, found.log, leaves, found.best.position)
@@ -73,6 +77,8 @@ proof fn window_has_the_runs(
   query: Query,
   cuts: [Rect],
   log: Name,
+  low: Int,
+  high: Int,
   candidates: [Candidate],
   first: Int,
   window: [Candidate],
@@ -80,9 +86,11 @@ proof fn window_has_the_runs(
   require are_cuts_for(query.wall, cuts) and is_in_scope(stock, query.scope, log)
   require is_in_sequence(candidates) and 0 <= first < candidates.size
   require every candidate: Candidate {
-    candidates.has(candidate) == is_free(stock, query.excluded, log, candidate)
+    candidates.has(candidate)
+      == (low <= candidate.number <= high and is_free(stock, query.excluded, log, candidate))
   }
 
+  require high >= min(candidates[first].number + cuts.size + query.wall.skips, max_leaf_number)
   require window.is_prefix_of(candidates[first..])
   require every at, candidate in candidates[first..] {
     (at < window.size)
