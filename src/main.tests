@@ -118,6 +118,22 @@ test "a log can be removed once its leaves have been" {
   })
 }
 
+test "a long listing shows one moment's stock, however slowly it's read" {
+  with_server(() => {
+    flaws = List.filled_by(64, i => "1000x1000@{10_000 + i},10000").join(" ")
+    lines = List.filled_by(150, i => "{i + 1} 20000x20000 {flaws}")
+    send_all("yard", ["LOG t1 teak"])
+    for line in lines { send_all("yard", ["LEAF t1 {line}"]) }
+
+    early = write_bytes("ann", "LEAVES t1\nLOGS\n", 0s).bytes()
+    wait(1s)
+    send_all("yard", ["REMOVE t1 150", "REMOVE t1 149", "LEAF t1 200 1x1"])
+    rest = write_bytes("ann", "", 10s).bytes()
+    expect early.size < rest.size
+    expect (early + rest).utf8_lossy() == "OK 150\n{lines.join("\n")}\nOK 1\nt1 teak 149\n"
+  })
+}
+
 // ## Drafts
 
 test "a draft belongs to its connection, and lasts until ABORT" {

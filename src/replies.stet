@@ -1,4 +1,4 @@
-// Writes the replies. None of them has its last line's ending.
+// Writes the replies. One that's returned as a Text doesn't have its last line's ending.
 import ./drafts { Draft }
 import ./geometry { Rect }
 import ./leaves { Leaf }
@@ -10,28 +10,6 @@ import ./stock { Cabin, Stock }
 import ./walls { Panel, Wall }
 
 pub fn rejected(rejection: Rejection) -> Text { "ERR {rejection.reason.name} {rejection.detail}" }
-
-pub fn list_logs(stock: Stock) -> Text {
-  listing(
-    stock.logs.all()
-      .map(row => "{row.key()} {row.value().species} {stock.leaves.count_under(row.key())}")
-  )
-}
-
-pub fn list_leaves(stock: Stock, log: Name) -> Text {
-  stock.check_has_log(log)
-  listing(stock.leaves.all().under(log).map(row => leaf_line(row.key().1, row.value())))
-}
-
-fn leaf_line(number: LeafNumber, leaf: Leaf) -> Text {
-  var line = "{number} {leaf.length}x{leaf.width}"
-  for flaw in leaf.flaws { line.add(" {rect_word(flaw)}") }
-
-  if leaf.promise is some(promise) { line.add(" promised {promise.cabin}") }
-  line
-}
-
-pub fn list_cabins(stock: Stock) -> Text { listing(stock.cabins.all().keys()) }
 
 pub fn show_cabin(cabin: Cabin) -> Text { listing(cabin.runs.flat_map(run_lines)) }
 
@@ -82,4 +60,49 @@ fn listing(lines: [Text]) -> Text {
   for line in lines { reply.add("\n{line}") }
 
   reply
+}
+
+// ## Listings of the stock
+
+// These can be far larger than a connection's memory, so they're sent in parts of about this size.
+const part_size = 32 << 10
+
+pub fn send_logs<E>(stock: Stock, send: fn(Str) fails E) {
+  var part = "OK {stock.logs.size()}\n"
+  for row in stock.logs.all() {
+    line = "{row.key()} {row.value().species} {stock.leaves.count_under(row.key())}"
+    add_line(edit part, line, send)
+  }
+
+  send(part)
+}
+
+pub fn send_leaves<E>(stock: Stock, log: Name, send: fn(Str) fails E) {
+  stock.check_has_log(log)
+  var part = "OK {stock.leaves.count_under(log)}\n"
+  for row in stock.leaves.all().under(log) {
+    add_line(edit part, leaf_line(row.key().1, row.value()), send)
+  }
+
+  send(part)
+}
+
+fn leaf_line(number: LeafNumber, leaf: Leaf) -> Text {
+  var line = "{number} {leaf.length}x{leaf.width}"
+  for flaw in leaf.flaws { line.add(" {rect_word(flaw)}") }
+
+  if leaf.promise is some(promise) { line.add(" promised {promise.cabin}") }
+  line
+}
+
+pub fn send_cabins<E>(stock: Stock, send: fn(Str) fails E) {
+  var part = "OK {stock.cabins.size()}\n"
+  for row in stock.cabins.all() { add_line(edit part, row.key(), send) }
+
+  send(part)
+}
+
+fn add_line<E>(edit part: Text, line: Str, send: fn(Str) fails E) {
+  if part.size >= part_size { send(replace(edit part, "")) }
+  part.add("{line}\n")
 }

@@ -17,11 +17,6 @@ import ./stock { database, Stock }
 
 const max_line_size = 4_096
 
-// A listing is held up to three times over while it's built and sent. These are for its longest
-// line.
-const memory_per_listed_leaf = 3 * 1_700
-const memory_per_listed_cabin = 3 * 100
-
 pub const options: listener.Options = listener.Options {
   // A joiner may go and look at the leaves, and the draft ends with its connection.
   idle_timeout: 1h,
@@ -46,15 +41,14 @@ pub fn handle_connection(edit connection: listener.Connection, search_time: Dura
       continue
     }
 
-    prepare(edit connection, request)
-    reply = respond(edit session, request, search_time) catch e {
+    respond(edit connection, edit session, request, search_time) catch e {
       match e {
-        Rejection(rejection) => replies.rejected(rejection)
-        error.Error(failure) => report_unsaved(failure)
+        Rejection(rejection) => connection.send("{replies.rejected(rejection)}\n")
+        error.Error(failure) => connection.send("{report_unsaved(failure)}\n")
+        listener.EndReason(reason) => fail reason
       }
     }
 
-    connection.send("{reply}\n")
     if request is :quit { return }
   }
 }
@@ -68,31 +62,25 @@ pub fn send_goodbye(socket: net.Conn, reason: listener.EndReason) {
   }
 }
 
-// Gets ready for a request that takes a long time, or has a long reply.
-fn prepare(edit connection: listener.Connection, request: Request) {
-  match request {
-    :in_draft(:fetch(_, _, _)) => connection.flush()  // so that earlier replies don't wait for it
-    :list_leaves(log) =>
-      connection.reserve_memory(database.state().leaves.count_under(log) * memory_per_listed_leaf)
-    :list_cabins =>
-      connection.reserve_memory(database.state().cabins.size() * memory_per_listed_cabin)
-    else => {}
-  }
-}
-
-fn respond(edit session: Draft?, request: Request, search_time: Duration) -> Text {
+fn respond(
+  edit connection: listener.Connection,
+  edit session: Draft?,
+  request: Request,
+  search_time: Duration,
+) {
   // A write is one change to the store, and is confirmed only once the store has saved that.
   claim saved_state.Database.change.calls.size <= if is_write(request) { 1 } else { 0 }
   claim if succeeds and is_write(request) { saved_state.Database.change returned _ }
 
-  match request {
+  reply: Text = match request {
     :add_log(log, species) => save(stock => stock.add_log(log, species))
     :add_leaf(key, length, width, flaws) => save(stock => stock.add_leaf(key, length, width, flaws))
     :record_flaw(key, flaw) => save(stock => stock.record_flaw(key, flaw))
     :remove_log(log) => save(stock => stock.remove_log(log))
     :remove_leaf(key) => save(stock => stock.remove_leaf(key))
-    :list_logs => replies.list_logs(database.state())
-    :list_leaves(log) => replies.list_leaves(database.state(), log)
+    :list_logs => return replies.send_logs(database.state(), part => connection.send(part))
+    :list_leaves(log) =>
+      return replies.send_leaves(database.state(), log, part => connection.send(part))
     :begin(cabin) => {
       if session is some(draft) {
         fail Rejection(:session, "cabin {draft.cabin} is still open")
@@ -104,7 +92,7 @@ fn respond(edit session: Draft?, request: Request, search_time: Duration) -> Tex
     }
     :in_draft(draft_request) => {
       edit draft = session else fail no_draft()
-      respond_in_draft(edit draft, draft_request, search_time)
+      respond_in_draft(edit connection, edit draft, draft_request, search_time)
     }
     :commit => {
       draft = session else fail no_draft()
@@ -119,10 +107,12 @@ fn respond(edit session: Draft?, request: Request, search_time: Duration) -> Tex
       "OK"
     }
     :release(cabin) => save(stock => stock.release(cabin))
-    :list_cabins => replies.list_cabins(database.state())
+    :list_cabins => return replies.send_cabins(database.state(), part => connection.send(part))
     :show_cabin(cabin) => replies.show_cabin(database.state().cabin(cabin))
     :quit => "OK"
   }
+
+  connection.send("{reply}\n")
 }
 
 spec fn is_write(request: Request) -> Bool {
@@ -137,7 +127,12 @@ spec fn is_write(request: Request) -> Bool {
 
 fn no_draft() -> Rejection { Rejection(:session, "BEGIN a cabin first") }
 
-fn respond_in_draft(edit draft: Draft, request: DraftRequest, search_time: Duration) -> Text {
+fn respond_in_draft(
+  edit connection: listener.Connection,
+  edit draft: Draft,
+  request: DraftRequest,
+  search_time: Duration,
+) -> Text {
   // Trying choices takes nothing from anyone.
   claim saved_state.Database.change never called
 
@@ -146,7 +141,8 @@ fn respond_in_draft(edit draft: Draft, request: DraftRequest, search_time: Durat
     :drop_wall(wall) => draft.drop_wall(wall)
     :fetch(wall, count, scope) => {
       excluded = draft.leaves_of_other_walls(wall)
-      return fetch(Query { wall: draft.wall(wall), scope, excluded, count }, search_time)
+      query = Query { wall: draft.wall(wall), scope, excluded, count }
+      return fetch(edit connection, query, search_time)
     }
     :choose(wall, log, numbers, position) =>
       draft.choose(database.state(), Run(draft.wall(wall), log, numbers, position))
@@ -160,7 +156,8 @@ fn respond_in_draft(edit draft: Draft, request: DraftRequest, search_time: Durat
 
 // Searches the stock as it is at this moment. Other connections are served meanwhile. A search that
 // runs out of time offers nothing, since what it had found may not be the best.
-fn fetch(query: Query, search_time: Duration) -> Text {
+fn fetch(edit connection: listener.Connection, query: Query, search_time: Duration) -> Text {
+  connection.flush()  // so that earlier replies don't wait for the search
   stock = database.state()
   offers = tasks.limit_waits(
     search_time,
