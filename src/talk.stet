@@ -23,8 +23,9 @@ pub const options: listener.Options = listener.Options {
   request_read_timeout: 30s,
   shutdown_timeout: 4s,
   files_per_connection: 0,
-  // The largest draft has a full copy of its plan in each savepoint.
-  memory_per_connection: 4 << 20,
+  // The largest draft takes about 3 MB, with a copy of its plan in each savepoint, and the largest
+  // search as much again. test/crowding.py fills a server with those.
+  memory_per_connection: 8 << 20,
 }
 
 pub fn handle_connection(edit connection: listener.Connection, search_time: Duration) {

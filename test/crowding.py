@@ -74,7 +74,7 @@ def plan_largest_cabin(client, cabin):
 def fill_every_connection():
     """However many joiners are let in, each can make the largest requests and keep its draft."""
     joiners = []
-    while (reply := (newcomer := Client()).send("CABINS")) == "OK 0":
+    while (reply := (newcomer := Client(machine=len(joiners) + 1)).send("CABINS")) == "OK 0":
         joiners.append(newcomer)
     assert reply.startswith("ERR full") and len(joiners) >= 10, (reply, len(joiners))
     for cabin, joiner in enumerate(joiners):

@@ -10,8 +10,11 @@ LISTINGS = {"LOGS", "LEAVES", "FETCH", "DRAFT", "CABINS", "CABIN"}
 
 
 class Client:
-    def __init__(self):
-        self.file = socket.create_connection(("127.0.0.1", PORT), timeout=600).makefile("rw")
+    def __init__(self, machine=1):
+        """Each machine is a loopback address. The server shares its searching among those."""
+        source = (f"127.0.0.{machine}", 0)
+        self.socket = socket.create_connection(("127.0.0.1", PORT), 600, source)
+        self.file = self.socket.makefile("rw")
 
     def send(self, request):
         self.file.write(request + "\n")
