@@ -1,6 +1,7 @@
 #!/usr/bin/env python3
 """Checks that joiners can't crowd each other out of the built server."""
 import random
+import time
 from concurrent.futures import ThreadPoolExecutor
 
 from harness import Client, running_server, timed
@@ -94,6 +95,18 @@ def fill_every_connection():
     assert last == "OK" and all(it.startswith("ERR promised") for it in refusals), (refusals, last)
 
 
+def search_after_others_leave():
+    for _ in range(24):
+        quitter = joiner_with_wall(ENDLESS_WALL)
+        quitter.write("FETCH w 5 LOG peppered")
+        time.sleep(0.02)
+        quitter.close()
+
+    joiner = joiner_with_wall("book 10 2 1" + " 300x80" * 6)
+    joiner.socket.settimeout(30)
+    assert len(joiner.ok("FETCH w 5 LOG peppered")) == 5
+
+
 with running_server(), timed("record the stock"):
     record_peppered_log()
     record_other_logs()
@@ -103,3 +116,6 @@ with running_server("--search-time", "1s", STET_MEMORY="64M"):
 
 with running_server(STET_MEMORY="192M"), timed("fill every connection"):
     fill_every_connection()
+
+with running_server("--search-time", "5m", STET_CORES="2"), timed("search after others leave"):
+    search_after_others_leave()

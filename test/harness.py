@@ -16,9 +16,16 @@ class Client:
         self.socket = socket.create_connection(("127.0.0.1", PORT), 600, source)
         self.file = self.socket.makefile("rw")
 
-    def send(self, request):
+    def close(self):
+        self.file.close()
+        self.socket.close()
+
+    def write(self, request):
         self.file.write(request + "\n")
         self.file.flush()
+
+    def send(self, request):
+        self.write(request)
         return self.receive()
 
     def receive(self):
