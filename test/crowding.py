@@ -1,10 +1,14 @@
 #!/usr/bin/env python3
 """Checks that joiners can't crowd each other out of the built server."""
 import random
+import socket
+import struct
 import time
 from concurrent.futures import ThreadPoolExecutor
 
 from harness import Client, running_server, timed
+
+MEMORY, CONNECTIONS = "192M", 12
 
 # On the peppered log, a search for this wall would take many minutes.
 ENDLESS_WALL = "slip 5 8 8" + " 100x30" * 32
@@ -77,7 +81,7 @@ def fill_every_connection():
     joiners = []
     while (reply := (newcomer := Client(machine=len(joiners) + 1)).send("CABINS")) == "OK 0":
         joiners.append(newcomer)
-    assert reply.startswith("ERR full") and len(joiners) >= 10, (reply, len(joiners))
+    assert reply.startswith("ERR full") and len(joiners) == CONNECTIONS, (reply, len(joiners))
     for cabin, joiner in enumerate(joiners):
         plan_largest_cabin(joiner, cabin)
 
@@ -107,6 +111,46 @@ def search_after_others_leave():
     assert len(joiner.ok("FETCH w 5 LOG peppered")) == 5
 
 
+def admitted_joiner():
+    deadline = time.monotonic() + 30
+    while (client := Client()).send("BEGIN trial") != "OK":
+        assert time.monotonic() < deadline, "those who left still hold their connections"
+        client.close()
+        time.sleep(0.1)
+    return client
+
+
+def reset(client):
+    client.socket.setsockopt(socket.SOL_SOCKET, socket.SO_LINGER, struct.pack("ii", 1, 0))
+    client.close()
+
+
+def leave_during_requests():
+    """However joiners leave, the server stops working for all but two of them."""
+    joiners = [admitted_joiner() for _ in range(CONNECTIONS - 2)]
+    search = "FETCH w 5 LOG peppered"
+    for requests in [[search], [search] * 100, ["LEAVES peppered"] * 100]:
+        for leave in [Client.close, reset]:
+            for joiner in joiners:
+                joiner.ok(f"WALL w {ENDLESS_WALL}")
+                joiner.write("\n".join(requests))
+            time.sleep(0.1)
+            for joiner in joiners:
+                leave(joiner)
+            joiners = [admitted_joiner() for _ in joiners]
+
+
+def search_after_last_request():
+    """A script may close its sending side, as netcat does, and still wait for its replies."""
+    script = joiner_with_wall(ENDLESS_WALL)
+    start = time.monotonic()
+    script.write(f"FETCH w 5 LOG peppered\nFETCH w 5 LOG {CLEAR_LOG}")
+    script.socket.shutdown(socket.SHUT_WR)
+    assert script.receive().startswith("ERR slow")
+    assert time.monotonic() - start >= 3, "the search didn't get all of its time"
+    assert script.receive() == "OK 5"
+
+
 with running_server(), timed("record the stock"):
     record_peppered_log()
     record_other_logs()
@@ -114,8 +158,14 @@ with running_server(), timed("record the stock"):
 with running_server("--search-time", "1s", STET_MEMORY="64M"):
     search_longest_log_at_once()
 
-with running_server(STET_MEMORY="192M"), timed("fill every connection"):
+with running_server(STET_MEMORY=MEMORY), timed("fill every connection"):
     fill_every_connection()
 
 with running_server("--search-time", "5m", STET_CORES="2"), timed("search after others leave"):
     search_after_others_leave()
+
+with running_server("--search-time", "5m", STET_MEMORY=MEMORY), timed("leave during requests"):
+    leave_during_requests()
+
+with running_server("--search-time", "3s"):
+    search_after_last_request()
