@@ -7,6 +7,7 @@ import tasks
 import server/listener
 import server/rules
 import server/saved_state
+import server/slots
 import ./drafts { Draft }
 import ./protocol { DraftRequest, Request }
 import ./rejection { Rejection }
@@ -16,6 +17,7 @@ import ./search { Query }
 import ./stock { database, Stock }
 
 const max_line_size = 4_096
+const max_unattended_searches = 2
 
 pub const options: listener.Options = listener.Options {
   // A joiner may go and look at the leaves, and the draft ends with its connection.
@@ -160,11 +162,26 @@ fn respond_in_draft(
 fn fetch(edit connection: listener.Connection, query: Query, search_time: Duration) -> Text {
   connection.flush()  // so that earlier replies don't wait for the search
   stock = database.state()
-  offers = tasks.limit_waits(
-    search_time,
-    () => cores.compute(() => search.find_offers(stock, query)),
+  offers = tasks.cancel_when(
+    () => tasks.limit_waits(
+      search_time,
+      () => cores.compute(() => search.find_offers(stock, query)),
+    ),
+    () => wait_until_abandoned(connection.socket),
   ) else fail Rejection(:slow, "try one LOG or SPECIES, or try later")
   replies.list_offers(offers)
+}
+
+// A client that has left looks the same as a script that has sent its last request and still waits
+// for the replies. So a few such searches carry on, and this returns for the rest.
+fn wait_until_abandoned(socket: net.Conn) {
+  if Net.wait_for_close(socket) is not :closed { return }
+  _ = slots.run_when_free(
+    "unattended searches",
+    () => max_unattended_searches,
+    1s,
+    () => tasks.sleep(forever),
+  )
 }
 
 // Runs `apply` on a draft of the stock, and waits until its edits are on disk. If it fails, they're
