@@ -102,6 +102,7 @@ On a full stock, a search for six panels takes about 0.2 s, and one for the larg
 
 **Proved about the stock,** for every change, including any that's added later:
 - While a leaf is in the stock, it keeps its size and every recorded flaw.
+- A leaf arrives in a recorded log, which can't be removed or change its species while it has leaves.
 - A leaf is promised to a cabin just when that cabin lists it. So none is in two cabins, or twice in one.
 - A cabin is committed only with all of its cuts promised to it, and is released only with all of its leaves. Until then, neither it nor its promises change.
 

@@ -43,6 +43,20 @@ pub Stock is saved_state.Stored {
       tx.keeps_rule("a leaf keeps its size and its flaws", leaves_are_remembered)
     proved require kept_leaves_are_remembered
 
+    // Otherwise a new log with an old one's name would take over its leaves, and a run could mix
+    // the two.
+    arrive_in_logs = after.leaves.all_changes(before.leaves, (key, old_leaf, new_leaf) => {
+      old_leaf is not none or new_leaf is none or after.logs.has(key.0)
+    })
+
+    logs_stay = after.logs.all_changes(before.logs, (log, old_log, new_log) => {
+      old_log is none or old_log == new_log or after.leaves.count_under(log) == 0
+    })
+
+    kept_leaves_have_logs =
+      tx.keeps_rule("a leaf belongs to one recorded log", arrive_in_logs and logs_stay)
+    proved require kept_leaves_have_logs
+
     promises_stand = after.leaves.all_changes(before.leaves, (_, old_leaf, new_leaf) => {
       promise = old_leaf?.promise else return true
       new_leaf?.promise == promise

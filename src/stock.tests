@@ -48,6 +48,16 @@ test "a leaf can gain a flaw, but can't lose one or change its size, promised or
   expect not is_allowed(stock => stock.leaves.put(key, leaf_with([knot], cabin, width: 11)))
 }
 
+test "a leaf needs a recorded log, which stays as it is while it has leaves" {
+  expect not is_allowed(stock => stock.leaves.put(("t2", 1), leaf_with([], none)))
+  expect not is_allowed(stock => stock.logs.remove("t1"))
+  expect not is_allowed(stock => stock.logs.put("t1", Timber { species: "oak" }))
+  expect is_allowed(stock => {
+    stock.add_log("t2", "oak")
+    stock.add_leaf(("t2", 1), 12, 10, [])
+  })
+}
+
 test "a promise ends only with its cabin" {
   expect is_allowed(stock => stock.release("aft"))
   expect not is_allowed(stock => stock.leaves.remove(("t1", 1)))
@@ -65,6 +75,7 @@ test "a leaf can't be promised to a cabin that doesn't exist, or doesn't list it
   // Nor can a new leaf arrive promised, even beside a commit that's otherwise right.
   stray: LeafKey = each(("t1", 3), ("t2", 2))
   expect not is_allowed(stock => {
+    stock.add_log("t2", "oak")
     stock.commit("fore", cabin_on(2))
     stock.leaves.put(stray, leaf_with([], "fore"))
   })
