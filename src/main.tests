@@ -159,6 +159,16 @@ test "a mistyped command doesn't lose an open draft" {
   })
 }
 
+test "a draft outlasts a long silence, but not a line that's left unfinished" {
+  with_server(() => {
+    send_all("ann", ["BEGIN aft"])
+    wait(59m)
+    expect send("ann", "DRAFT") == "OK 0"
+    expect not write_bytes("ann", "DRA", 29s).is_closed()
+    expect write_bytes("ann", "", 2s).is_closed()
+  })
+}
+
 test "a wall can be described again, or dropped" {
   with_server(() => {
     send_all("ann", ["BEGIN aft", "WALL a slip 0 0 0 1x1", "WALL b slip 0 0 0 2x2"])
@@ -541,6 +551,22 @@ test "a leaf whose client leaves during a slow sync is unseen until it's saved, 
     expect send("reader", "LEAVES t1") == "OK 0"
     wait(5s)
     expect send("reader", "LEAVES t1") == "OK 1\n7 900x250 5x5@0,0"
+  })
+}
+
+test "a repeat of a write that's still being saved gets no answer that a power failure could undo" {
+  with_server(() => {
+    stock_with_cabin()
+    (request, reply) = each(
+      ("FLAW t1 2 5x5@0,0", "OK"),
+      ("LEAF t1 7 900x250", "ERR exists leaf t1 7"),
+      ("RELEASE aft", "ERR missing cabin aft"),
+    )
+    set_disk_fault(:slow(2s))
+    expect write_bytes("yard", "{request}\n", 100ms).bytes().is_empty()
+    close("yard")
+    expect write_bytes("again", "{request}\n", 500ms).bytes().is_empty()
+    expect write_bytes("again", "", 10s).bytes() == "{reply}\n"
   })
 }
 
