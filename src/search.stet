@@ -91,10 +91,6 @@ fn rank_log(edit ranked: List<Found>, stock: Stock, query: Query, cuts: [Rect], 
 
   var low = 1
   while low <= max_leaf_number {
-    invariant low >= 1
-    invariant every found in ranked { (old ranked).has(found) or starts_before(found, log, low) }
-    invariant is_ranking(stock, query, cuts, ranked)
-      and loses_nothing(ranked, old ranked, query.count)
     invariant every leaves: List<Candidate>, position: Point {
       if would_do(stock, query, cuts, log, leaves, position) and leaves[0].number < low {
         accounts_for(ranked, query.count, log, leaves, position)

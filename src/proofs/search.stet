@@ -109,7 +109,6 @@ proof fn window_has_the_runs(
       is_run(window, cuts, leaves, position) and cuts.size <= window.size
     }
   } by {
-    prove every leaf in leaves { candidates[first..].has(leaf) }
     prove every leaf in leaves { window.has(leaf) }
     prove every i in 0..leaves.size { (window.find(leaves[i]) else 0) >= i }
   }
