@@ -85,13 +85,13 @@ The reply is `OK`, or `OK n` and then n lines, or `ERR reason detail`. src/rejec
 | `COMMIT` | Promises all of the leaves to the cabin, or none, and closes the draft. |
 | `ABORT`, `QUIT` | Close the draft, or the connection. |
 
-A draft holds no leaves. If another cabin takes one first, or it gains a flaw, COMMIT names the leaf and keeps the draft open, so that you can choose again.
+A draft holds no leaves. If another cabin takes one first, or it gains a flaw, COMMIT names the leaf and keeps the draft open, so that you can choose again. A rejected command doesn't stop the ones after it, so read the earlier replies before you send COMMIT, or a mistyped wall is left out of the cabin.
 
 A write gets `OK` once it's on disk. `ERR down` means that it couldn't be saved. After `ERR unsure` or no reply it may have been, or may be in a moment, so look before you send it again.
 
-**Limits.** The stock holds 10,000 logs and 200,000 leaves. A leaf's number is 1 to 9,999, it has up to 64 flaws, and a measurement is at most 20,000 mm. A cabin has up to 64 walls and 32 savepoints, and a wall has up to 32 panels, 8 skips and 8 spares. FETCH lists up to 1,000 runs, and a request is at most 4,096 bytes.
+**Limits.** The stock holds 10,000 logs and 200,000 leaves. A leaf's number is 1 to 9,999, it has up to 64 flaws, and a measurement is at most 20,000 mm. A cabin has up to 64 walls and 32 savepoints, and a wall has up to 32 panels, 8 skips and 8 spares. FETCH lists up to 1,000 runs, and a request is at most 4,096 bytes. The server admits one connection for each 16 MB of its memory (`STET_MEMORY`, or the machine's), and the stock should take under a quarter of that memory.
 
-On a full stock, a search for six panels takes about 0.2 s, and one for the largest wall about 10 s. Many small panels among dozens of flaws on each leaf take seconds for each log. A search that passes `--search-time` (60s) gets `ERR slow`, and never a partial ranking.
+On a full stock, a search for six panels takes about 0.2 s, and one for the largest wall 10 to 20 s. Many small panels among dozens of flaws on each leaf take seconds for each log. A search that passes `--search-time` (60s) gets `ERR slow`, and never a partial ranking.
 
 ## What's proved, and what's tested
 **Proved about cuts:**
@@ -112,7 +112,7 @@ On a full stock, a search for six panels takes about 0.2 s, and one for the larg
 - A write is one change to the store, and succeeds only once the store says that it's saved. Describing walls, searching, choosing and using savepoints save nothing.
 - A rollback restores the walls and choices of its savepoint, and nothing that's done to the walls disturbs a savepoint.
 - Every run that a search offers would do, and has its real waste. The least waste comes first, then the fewest skips, and no two start at the same leaf.
-- The search misses no run. For any that would do, it offers one as good from the same first leaf, or else a full list of runs that are as good. Of equal runs from one leaf, it offers the position nearest the butt, and then the edge.
+- The search misses no run whose cuts are laid out as under Measuring. For any that would do, it offers one as good from the same first leaf, or else a full list of runs that are as good. Of equal runs from one leaf, it offers the position nearest the butt, and then the edge.
 
 **Where the proofs stop:**
 - They take the store's word for how its tables work, and for what's on disk. The rules about the stock are also checked at each change, but nothing rechecks rows that are already saved.
@@ -124,6 +124,7 @@ On a full stock, a search for six panels takes about 0.2 s, and one for the larg
 - Crashes, power failures and disk faults during COMMIT, RELEASE, LEAF, FLAW, LOG and a leaf's REMOVE, in simulations.
 - That runs which tie are ranked by log and first leaf. The search is compared with slow models, on walls of up to the most panels, spares and skips.
 - The largest cabin and a large stock, in test/load.py. slow/full-stock.sh runs that with a full one.
+- That a server full of joiners has the memory for their largest requests, and stops working for those who leave, in test/crowding.py.
 
 ## The code
 In src/, **geometry**, **leaves**, **walls** and **runs** have the rules for cuts. **matching** finds the best run from one leaf, and **search** ranks those. **stock** is the saved data, and **drafts** is a session's. **talk** serves a connection, with **protocol** and **replies**.
