@@ -74,6 +74,9 @@ fn respond(
   // A write is one change to the store, and is confirmed only once the store has saved that.
   claim saved_state.Database.change.calls.size <= if is_write(request) { 1 } else { 0 }
   claim if succeeds and is_write(request) { saved_state.Database.change returned _ }
+  claim before listener.Connection.send(_, _) {
+    if is_write(request) { saved_state.Database.change returned _ }
+  }
 
   reply: Text = match request {
     :add_log(log, species) => save(stock => stock.add_log(log, species))
@@ -100,9 +103,9 @@ fn respond(
     :commit => {
       draft = session else fail no_draft()
       cabin = draft.finished_cabin()
-      reply = save(stock => stock.commit(draft.cabin, cabin))
+      confirmation = save(stock => stock.commit(draft.cabin, cabin))
       session = none  // After a failure, the draft stays open to be mended.
-      reply
+      confirmation
     }
     :abort => {
       if session is none { fail no_draft() }
