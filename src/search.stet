@@ -89,6 +89,8 @@ fn rank_log(edit ranked: List<Found>, stock: Stock, query: Query, cuts: [Rect], 
     }
   }
 
+  // Most logs fit in one batch, however their leaves are numbered.
+  step = if stock.leaves.count_under(log) <= batch_size { max_leaf_number } else { batch_size }
   var low = 1
   while low <= max_leaf_number {
     invariant every leaves: List<Candidate>, position: Point {
@@ -97,12 +99,12 @@ fn rank_log(edit ranked: List<Found>, stock: Stock, query: Query, cuts: [Rect], 
       }
     }
 
-    rank_batch(edit ranked, stock, query, cuts, log, low)
-    low += batch_size
+    rank_batch(edit ranked, stock, query, cuts, log, low, low + step)
+    low += step
   }
 }
 
-// Adds the matches whose first leaf is in the batch that begins at `low`.
+// Adds the matches whose first leaf is numbered from `low` up to, but not including, `end`.
 fn rank_batch(
   edit ranked: List<Found>,
   stock: Stock,
@@ -110,24 +112,22 @@ fn rank_batch(
   cuts: [Rect],
   log: Name,
   low: LeafNumber,
+  end: Int,
 ) {
+  proved require low < end
   proved require are_cuts_for(query.wall, cuts) and is_in_scope(stock, query.scope, log)
   proved require is_ranking(stock, query, cuts, ranked)
     and every found in ranked { found.log != log or starts_before(found, log, low) }
-  claim every found in ranked {
-    (old ranked).has(found) or starts_before(found, log, low + batch_size)
-  }
+  claim every found in ranked { (old ranked).has(found) or starts_before(found, log, end) }
 
   claim is_ranking(stock, query, cuts, ranked) and loses_nothing(ranked, old ranked, query.count)
   claim every leaves: List<Candidate>, position: Point {
-    if would_do(stock, query, cuts, log, leaves, position)
-        and low <= leaves[0].number < low + batch_size {
+    if would_do(stock, query, cuts, log, leaves, position) and low <= leaves[0].number < end {
       accounts_for(ranked, query.count, log, leaves, position)
     }
   }
 
   // The batch's last runs reach into the next one.
-  end = low + batch_size
   high = min(end + cuts.size + query.wall.skips, max_leaf_number)
   candidates = free_leaves(stock, log, query.excluded, low, high)
   for first in 0..candidates.partition_point(candidate => candidate.number < end) {
