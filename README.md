@@ -66,7 +66,7 @@ The reply is `OK`, or `OK n` and then n lines, or `ERR reason detail`. src/rejec
 |-|-|
 | `LOG log species` | Records a log. |
 | `LEAF log number size [flaw ...]` | Records a leaf, numbered in the order of slicing. |
-| `FLAW log number flaw` | Records another flaw, unless it's in a promised cut. |
+| `FLAW log number flaw` | Records another flaw. If it overlaps a promised cut, the reply lists `spoiled cabin`. |
 | `REMOVE log [number]` | Removes a leaf that isn't promised, or a log that has no leaves. |
 | `LOGS` | Lists each log's name, species and count of leaves. |
 | `LEAVES log` | Lists each leaf's number, size and flaws, and then `promised cabin` if it is. |
@@ -95,7 +95,7 @@ On a full stock, a search for six panels takes about 0.2 s, and one for the larg
 
 ## What's proved, and what's tested
 **Proved about cuts:**
-- The cut that's promised on a leaf lies within it and touches none of its recorded flaws, including those recorded later.
+- The cut that's promised on a leaf lies within it, and touches none of the flaws that were recorded by then.
 - Each panel's cut is its size plus the allowance. A spare's is the smallest rectangle that holds them all.
 - A slip match turns no leaf over, and a book match turns the second, the fourth and so on. The grain is level at every joint, and the figure repeats or mirrors as the pattern says.
 - A run has a different leaf of one log for each panel and spare, in order, and skips no more than its wall allows.

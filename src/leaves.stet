@@ -13,11 +13,8 @@ pub type Leaf {
   pub readonly flaws: List<Rect> = [],
   pub readonly promise: Promise? = none,
 }
-  // **Clear cuts.** A promised cut lies within the leaf, and wholly to one side of each flaw.
-  claim if @promise is some(promise) {
-    lies_within(promise.cut, @length, @width)
-      and every flaw in @flaws { are_apart(promise.cut, flaw) }
-  }
+  // A promised cut lies within the leaf.
+  claim if @promise is some(promise) { lies_within(promise.cut, @length, @width) }
 
 // Whether that cut could be made on the leaf, if it's free.
 pub spec fn has_room(leaf: Leaf, cut: Rect) -> Bool {
@@ -59,20 +56,18 @@ pub fn Leaf.record_flaw(edit self, flaw: Rect) {
 
   if @flaws.has(flaw) { return }
   if not @outline().contains(flaw) { fail LeafProblem.outside }
-  if @promise is some(promise) and flaw.overlaps(promise.cut) {
-    fail LeafProblem.promised(promise.cabin)
-  }
-
   if @flaws.size >= max_flaws { fail LeafProblem.too_many_flaws }
   @flaws.push(flaw)
 }
 
 pub spec fn takes_flaw(leaf: Leaf, flaw: Rect) -> Bool {
-  is_in_promised_cut = leaf.promise is some(promise) and not are_apart(promise.cut, flaw)
-  leaf.flaws.has(flaw)
-    or (lies_within(flaw, leaf.length, leaf.width)
-      and not is_in_promised_cut
-      and leaf.flaws.size < 64)
+  leaf.flaws.has(flaw) or (lies_within(flaw, leaf.length, leaf.width) and leaf.flaws.size < 64)
+}
+
+// Returns the cabin that this leaf is promised to, if the flaw overlaps its cut.
+pub fn Leaf.cabin_spoiled_by(self, flaw: Rect) -> Name? {
+  promise = try @promise
+  if flaw.overlaps(promise.cut) { promise.cabin } else { none }
 }
 
 // Whether the cut fits within the leaf and avoids all of its flaws.

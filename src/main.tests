@@ -420,13 +420,13 @@ test "a commit sees what happened to its leaves after they were chosen" {
   })
 }
 
-test "a promised leaf can't be removed, and takes a flaw only outside its cut" {
+test "a promised leaf can't be removed, but takes a flaw in its cut or outside it" {
   with_server(() => {
     stock_teak()
     plan("aft", 1, 3)
     send_all("aft", ["COMMIT"])
     expect send("yard", "REMOVE t1 4") == "ERR promised leaf t1 4 to cabin aft"
-    expect send("yard", "FLAW t1 4 1x1@959,209") == "ERR promised leaf t1 4 to cabin aft"
+    expect send("yard", "FLAW t1 4 1x1@959,209") == "OK 1\nspoiled aft"
     send_all("yard", ["FLAW t1 4 1x1@960,209", "RELEASE aft", "FLAW t1 4 1x1@959,209"])
   })
 }
@@ -457,7 +457,7 @@ test "when two cabins commit one leaf at once, just one gets it" {
   })
 }
 
-test "when a flaw is recorded in a cut as it's committed, just one of them succeeds" {
+test "when a flaw is recorded in a cut as it's committed, it spoils the cabin or stops the commit" {
   with_server(() => {
     stock_teak()
     plan("aft", 1, 3)
@@ -465,8 +465,79 @@ test "when a flaw is recorded in a cut as it's committed, just one of them succe
       only: [],
       () => tasks.all(() => send("aft", "COMMIT"), () => send("yard", "FLAW t1 3 5x5@500,100")),
     )
-    expect replies == ("OK", "ERR promised leaf t1 3 to cabin aft")
-      or replies == ("ERR flawed leaf t1 3", "OK")
+    expect replies == ("OK", "OK 1\nspoiled aft") or replies == ("ERR flawed leaf t1 3", "OK")
+  })
+}
+
+// ## Spoiled cuts
+
+// Six clear leaves. Cabin aft has panels on the first two, skips the third, and has a spare next.
+fn with_aft_committed(scenario: fn()) {
+  with_server(() => {
+    send_all("ann", ["LOG t teak"])
+    for number in 1..=6 { send_all("ann", ["LEAF t {number} 2400x300"]) }
+
+    send_all("ann", [
+      "BEGIN aft",
+      "WALL port book 10 1 1 1900x250 1300x220+600",
+      "CHOOSE port t 1,2,4 0,0",
+      "COMMIT",
+    ])
+    scenario()
+  })
+}
+
+const spoiled_aft = "OK 1\nspoiled aft"
+
+test "a flaw in a promised cut spoils it, and the cabin keeps the leaf" {
+  with_aft_committed(() => {
+    for _ in 0..2 { expect send("ann", "FLAW t 2 20x20@700,100") == spoiled_aft }
+
+    expect send("ann", "LEAVES t").lines()[2] == "2 2400x300 20x20@700,100 promised aft"
+    expect send("ann", "REMOVE t 2") == "ERR promised leaf t 2 to cabin aft"
+
+    // The reply is about this flaw, and not the earlier ones.
+    expect send("bo", "FLAW t 2 20x20@100,100") == "OK"
+  })
+}
+
+test "a flaw that shares an edge with a cut spoils nothing, but one in its allowance does" {
+  with_aft_committed(() => {
+    send_all("ann", ["FLAW t 2 20x20@580,100", "FLAW t 2 20x30@700,0"])
+    send_all("ann", ["FLAW t 2 20x20@1920,100", "FLAW t 2 20x30@700,270"])
+    expect send("ann", "FLAW t 2 20x201@700,100") == "ERR outside the edge of leaf t 2"
+    expect send("ann", "CABINS") == "OK 1\naft"
+    expect send("ann", "FLAW t 2 1x1@600,30") == spoiled_aft
+  })
+}
+
+test "a leaf's 65th flaw is refused, even in a promised cut" {
+  with_aft_committed(() => {
+    for along in 0..64 { send_all("ann", ["FLAW t 2 1x1@{along},0"]) }
+
+    expect send("ann", "FLAW t 2 20x20@700,100") == "ERR full leaf t 2 has 64 flaws"
+    expect send("ann", "CABINS") == "OK 1\naft"
+  })
+}
+
+test "a release frees a spoiled leaf, with its flaws" {
+  with_aft_committed(() => {
+    send_all("ann", ["FLAW t 2 20x20@100,100"])
+    expect send("ann", "FLAW t 1 20x20@300,100") == spoiled_aft
+    send_all("ann", ["RELEASE aft", "BEGIN fwd", "WALL p slip 10 0 0 1900x250 1900x250"])
+    expect send("ann", "CHOOSE p t 1,2 0,0") == "ERR flawed leaf t 1"
+    expect send("ann", "FETCH p 1") == "OK 1\nt 1,2 320,0 waste 490000 skipped 0"
+    expect send("ann", "FLAW t 1 20x20@300,100") == "OK"
+  })
+}
+
+test "a draft can't start out spoiled" {
+  with_aft_committed(() => {
+    send_all("ann", ["BEGIN fwd", "WALL p slip 10 0 0 1900x250 1900x250", "CHOOSE p t 5,6 0,0"])
+    draft = send("ann", "DRAFT")
+    send_all("bo", ["FLAW t 6 20x20@700,100"])
+    expect send("ann", "COMMIT") == "ERR flawed leaf t 6"
+    expect send("ann", "DRAFT") == draft
   })
 }
 
@@ -510,7 +581,7 @@ fn stock_with_cabin() {
 
 // Tries each fault during a write. Afterward the stock has to be just as it was, or else differ by
 // exactly these edits to its listing.
-fn expect_all_or_nothing(request: Str, edits: [(Str, Str)]) {
+fn expect_all_or_nothing(request: Str, edits: [(Str, Str)], confirmation: Str = "OK") {
   with_server(() => {
     stock_with_cabin()
     before = stock_listing()
@@ -525,10 +596,11 @@ fn expect_all_or_nothing(request: Str, edits: [(Str, Str)]) {
     // An unanswered write may still be on its way to the disk, and land partway through a listing.
     if reply == "" { wait(5s) }
     seen = stock_listing()
-    if reply == "OK" { expect seen == after }
+    if reply == confirmation { expect seen == after }
     if reply.starts_with("ERR down") { expect seen == before }
     expect seen == before or seen == after
-    expect reply is "OK" | "" | "ERR down nothing was saved" | "ERR unsure it may have been saved"
+    expect reply == confirmation
+      or reply is "" | "ERR down nothing was saved" | "ERR unsure it may have been saved"
 
     // Later writes mustn't build on bytes that a failed sync left behind.
     send_all("later", ["LOG z1 elm", "REMOVE z1"])
@@ -537,7 +609,7 @@ fn expect_all_or_nothing(request: Str, edits: [(Str, Str)]) {
     expect stock_listing() == seen
 
     // A write that was lost can be sent again.
-    if seen == before { send_all("again", [request]) }
+    if seen == before { expect send("again", request) == confirmation }
     expect stock_listing() == after
   })
 }
@@ -559,6 +631,7 @@ test "a repeat of a write that's still being saved gets no answer that a power f
     stock_with_cabin()
     (request, reply) = each(
       ("FLAW t1 2 5x5@0,0", "OK"),
+      ("FLAW t1 3 5x5@500,100", spoiled_aft),
       ("LEAF t1 7 900x250", "ERR exists leaf t1 7"),
       ("RELEASE aft", "ERR missing cabin aft"),
     )
@@ -600,6 +673,14 @@ test "whatever fails, a confirmed flaw is kept, beside a free leaf's earlier one
 
 test "whatever fails, a confirmed flaw on a promised leaf is kept, and so is the promise" {
   expect_all_or_nothing("FLAW t1 3 5x5@0,0", [("3 1000x300", "3 1000x300 5x5@0,0")])
+}
+
+test "whatever fails, a confirmed flaw in a promised cut is kept, and so is the cabin" {
+  expect_all_or_nothing(
+    "FLAW t1 3 5x5@500,100",
+    [("3 1000x300", "3 1000x300 5x5@500,100")],
+    confirmation: spoiled_aft,
+  )
 }
 
 test "whatever fails, a leaf whose removal was confirmed doesn't come back" {
@@ -669,7 +750,9 @@ fn play_sessions(edit rng: Rng, edit model: Model, steps: Int) -> Set<Text> {
 
     command = next_command(edit rng, model, joiner)
     words = check_reply(edit model, joiner, command).words().map(word => "{word}")
-    outcomes.add("{command.line().cut(' ').0} {if words[0] == "OK" { words[0] } else { words[1] }}")
+    name: Text = command.line().cut(' ').0
+    outcomes.add("{name} {if words[0] == "OK" { words[0] } else { words[1] }}")
+    if words.has("spoiled") { outcomes.add("{name} spoiled") }
     _ = check_reply(edit model, joiner, :show_draft)
     if command is :commit | :release(_) { check_stock(edit model) }
   }
@@ -692,7 +775,7 @@ test "a long day of sessions agrees with the model, and meets each way that a co
     outcomes = play_sessions(edit rng, edit model, 3_000)
     for (command, endings) in [
       ("LEAF", "OK exists outside"),
-      ("FLAW", "OK missing outside promised"),
+      ("FLAW", "OK spoiled missing outside"),
       ("REMOVE", "OK missing promised"),
       ("BEGIN", "OK exists session"),
       ("CHOOSE", "OK missing sequence chosen promised outside flawed session"),

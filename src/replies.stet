@@ -11,6 +11,10 @@ import ./walls { Panel, Wall }
 
 pub fn rejected(rejection: Rejection) -> Text { "ERR {rejection.reason.name} {rejection.detail}" }
 
+pub fn flaw_recorded(spoiled_cabin: Name?) -> Text {
+  if spoiled_cabin is some(cabin) { listing(["spoiled {cabin}"]) } else { "OK" }
+}
+
 pub fn show_cabin(cabin: Cabin) -> Text { listing(cabin.runs.flat_map(run_lines)) }
 
 pub fn show_draft(draft: Draft) -> Text {

@@ -99,11 +99,11 @@ fn Model.run(edit self, joiner: Str, command: Command) -> Text {
       at = @find_leaf(log, number)
       var leaf = @leaves[at]
       add_flaw(edit leaf, flaw)
-      if @promise(log, number) is some((_, cut)) and not is_sound(leaf, cut) {
-        fail Reason.promised
-      }
-
       @leaves[at] = leaf
+      if @promise(log, number) is some((cabin, cut))
+          and not is_sound(ModelLeaf { ..leaf, flaws: [flaw] }, cut) {
+        return listing(["spoiled {cabin}"])
+      }
     }
     :remove_leaf(log, number) => {
       if @promise(log, number) is not none { fail Reason.promised }

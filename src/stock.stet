@@ -77,6 +77,16 @@ pub Stock is saved_state.Stored {
       tx.keeps_rule("a leaf is promised only to a cabin that lists it", promises_have_cabins)
     proved require kept_promises_have_cabins
 
+    promises_start_clear = after.leaves.all_changes(before.leaves, (_, old_leaf, new_leaf) => {
+      leaf = new_leaf else return true
+      promise = leaf.promise else return true
+      old_leaf?.promise == promise or leaf.is_clear(promise.cut)
+    })
+
+    kept_promises_start_clear =
+      tx.keeps_rule("a cut is clear when it's promised", promises_start_clear)
+    proved require kept_promises_start_clear
+
     cabins_are_whole = after.cabins.all_changes(before.cabins, (name, old_cabin, new_cabin) => {
       match (old_cabin, new_cabin) {
         (none, some(cabin)) => cabin.pieces()
@@ -158,14 +168,17 @@ pub fn Stock.add_leaf(edit self, key: LeafKey, length: Extent, width: Extent, fl
   @leaves.insert(key, leaf)
 }
 
-pub fn Stock.record_flaw(edit self, key: LeafKey, flaw: Rect) {
+// Returns the cabin whose cut the flaw overlaps, even if the flaw was already recorded.
+pub fn Stock.record_flaw(edit self, key: LeafKey, flaw: Rect) -> Name? {
   claim succeeds == ((old @leaves).row(key) is some(leaf) and takes_flaw(leaf, flaw))
   claim if succeeds { @leaves.row(key) is some(leaf) and leaf.flaws.has(flaw) }
   claim if succeeds { @leaves.differs_only_at(old @leaves, key) }
 
   var leaf = @leaf(key)
   leaf.record_flaw(flaw) catch problem { fail explain(key, problem) }
+  spoiled = leaf.cabin_spoiled_by(flaw)
   @leaves.put(key, leaf)
+  spoiled
 }
 
 pub fn Stock.remove_leaf(edit self, key: LeafKey) {

@@ -81,6 +81,15 @@ test "a leaf can't be promised to a cabin that doesn't exist, or doesn't list it
   })
 }
 
+test "a cut can be spoiled after it's promised, but can't start out so" {
+  split = Rect { ..knot, along: 9 }
+  expect is_allowed(stock => { _ = stock.record_flaw(("t1", 1), split) })
+  expect not is_allowed(stock => {
+    stock.commit("fore", cabin_on(2))
+    _ = stock.record_flaw(("t1", 2), split)
+  })
+}
+
 test "a cabin can't be added, changed or removed without its leaves" {
   expect is_allowed(stock => stock.commit("fore", cabin_on(2)))
   expect not is_allowed(stock => stock.cabins.insert("fore", cabin_on(each(1, 2))))

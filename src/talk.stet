@@ -81,7 +81,8 @@ fn respond(
   reply: Text = match request {
     :add_log(log, species) => save(stock => stock.add_log(log, species))
     :add_leaf(key, length, width, flaws) => save(stock => stock.add_leaf(key, length, width, flaws))
-    :record_flaw(key, flaw) => save(stock => stock.record_flaw(key, flaw))
+    :record_flaw(key, flaw) =>
+      replies.flaw_recorded(change_stock(stock => stock.record_flaw(key, flaw)))
     :remove_log(log) => save(stock => stock.remove_log(log))
     :remove_leaf(key) => save(stock => stock.remove_leaf(key))
     :list_logs => return replies.send_logs(database.state(), part => connection.send(part))
@@ -187,10 +188,17 @@ fn wait_until_abandoned(socket: net.Conn) {
   )
 }
 
-// Runs `apply` on a draft of the stock, and waits until its edits are on disk. If it fails, they're
-// discarded.
-fn save(apply: pure fn(edit Stock) fails Rejection uses nothing) -> Text {
+// Runs `apply` on a draft of the stock, and returns its result once its edits are on disk. If it
+// fails, they're discarded.
+fn change_stock<T: Copy + Owned>(
+  apply: pure fn(edit Stock) -> T fails Rejection uses nothing,
+) -> T {
   database.change(rules.no_caller(), (stock, _) => apply(edit stock))
+}
+
+// Makes a change that has nothing to report, and returns its reply.
+fn save(apply: pure fn(edit Stock) fails Rejection uses nothing) -> Text {
+  change_stock(apply)
   "OK"
 }
 
