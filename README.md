@@ -70,7 +70,7 @@ The reply is `OK`, or `OK n` and then n lines, or `ERR reason detail`. src/rejec
 | `REMOVE log [number]` | Removes a leaf that isn't promised, or a log that has no leaves. |
 | `LOGS` | Lists each log's name, species and count of leaves. |
 | `LEAVES log` | Lists each leaf's number, size and flaws, and then `promised cabin` if it is. |
-| `CABINS`, `CABIN cabin` | List the committed cabins, or one's walls and cuts. |
+| `CABINS`, `CABIN cabin` | List the committed cabins, or one's walls and cuts. A cabin with N spoiled cuts is listed as `name spoiled N`, and each such cut's line begins with `spoiled`. |
 | `RELEASE cabin` | Forgets a cabin, and returns its leaves to the stock. |
 
 | A session | |
@@ -86,6 +86,8 @@ The reply is `OK`, or `OK n` and then n lines, or `ERR reason detail`. src/rejec
 | `ABORT`, `QUIT` | Close the draft, or the connection. |
 
 A draft holds no leaves. If another cabin takes one first, or it gains a flaw, COMMIT names the leaf and keeps the draft open, so that you can choose again. A rejected command doesn't stop the ones after it, so read the earlier replies before you send COMMIT, or a mistyped wall is left out of the cabin.
+
+A promised cut is **spoiled** if a recorded flaw overlaps it, allowance included, and is then no longer a cut to make. Sharing an edge spoils nothing. The cabin stays committed and keeps all of its leaves, and the cut's line still says what to take from a spare. RELEASE frees a spoiled leaf with all of its flaws.
 
 A write gets `OK` once it's on disk. `ERR down` means that it couldn't be saved. After `ERR unsure` or no reply it may have been, or may be in a moment, so look before you send it again.
 

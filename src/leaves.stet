@@ -70,6 +70,11 @@ pub fn Leaf.cabin_spoiled_by(self, flaw: Rect) -> Name? {
   if flaw.overlaps(promise.cut) { promise.cabin } else { none }
 }
 
+// Whether the leaf is promised, and a recorded flaw overlaps its cut.
+pub fn Leaf.is_spoiled(self) -> Bool {
+  @promise is some(promise) and @flaws.any(flaw => flaw.overlaps(promise.cut))
+}
+
 // Whether the cut fits within the leaf and avoids all of its flaws.
 pub fn Leaf.is_clear(self, cut: Rect) -> Bool {
   claim result == has_room(self, cut)

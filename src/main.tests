@@ -2,7 +2,7 @@
 import concurrency_check
 import random { Rng }
 import tasks
-import server/scenarios { close, power_loss, set_disk_fault, start, wait, write_bytes }
+import server/scenarios { close, kill, power_loss, set_disk_fault, start, wait, write_bytes }
 import ./random_joiner { cabin_names, leaves_per_log, next_command, random_leaf }
 import ./server_model { Command, logs, Model }
 
@@ -465,7 +465,9 @@ test "when a flaw is recorded in a cut as it's committed, it spoils the cabin or
       only: [],
       () => tasks.all(() => send("aft", "COMMIT"), () => send("yard", "FLAW t1 3 5x5@500,100")),
     )
-    expect replies == ("OK", "OK 1\nspoiled aft") or replies == ("ERR flawed leaf t1 3", "OK")
+    outcome = (replies.0, replies.1, send("reader", "CABINS"))
+    expect outcome == ("OK", "OK 1\nspoiled aft", "OK 1\naft spoiled 1")
+      or outcome == ("ERR flawed leaf t1 3", "OK", "OK 0")
   })
 }
 
@@ -489,6 +491,14 @@ fn with_aft_committed(scenario: fn()) {
 
 const spoiled_aft = "OK 1\nspoiled aft"
 
+// `check` is given a new connection each time.
+fn before_and_after_restart(check: fn(Str)) {
+  check("before")
+  kill()
+  start([])
+  check("after")
+}
+
 test "a flaw in a promised cut spoils it, and the cabin keeps the leaf" {
   with_aft_committed(() => {
     for _ in 0..2 { expect send("ann", "FLAW t 2 20x20@700,100") == spoiled_aft }
@@ -498,6 +508,17 @@ test "a flaw in a promised cut spoils it, and the cabin keeps the leaf" {
 
     // The reply is about this flaw, and not the earlier ones.
     expect send("bo", "FLAW t 2 20x20@100,100") == "OK"
+
+    before_and_after_restart(reader => {
+      expect send(reader, "CABINS") == "OK 1\naft spoiled 1"
+      expect send(reader, "CABIN aft") == """
+        OK 4
+        wall port book 10 1 1 1900x250 1300x220+600
+        panel t 1 1920x270@0,0
+        spoiled panel t 2 1320x240@600,30 turned
+        spare t 4 1920x270@0,0
+        """
+    })
   })
 }
 
@@ -508,6 +529,17 @@ test "a flaw that shares an edge with a cut spoils nothing, but one in its allow
     expect send("ann", "FLAW t 2 20x201@700,100") == "ERR outside the edge of leaf t 2"
     expect send("ann", "CABINS") == "OK 1\naft"
     expect send("ann", "FLAW t 2 1x1@600,30") == spoiled_aft
+  })
+}
+
+test "CABINS counts spoiled cuts, spares included, and not flaws" {
+  with_aft_committed(() => {
+    for request in ["FLAW t 4 5x5@10,10", "FLAW t 4 5x5@50,10", "FLAW t 1 5x5@10,10"] {
+      expect send("ann", request) == spoiled_aft
+    }
+
+    expect send("ann", "CABINS") == "OK 1\naft spoiled 2"
+    expect send("ann", "CABIN aft").ends_with("\nspoiled spare t 4 1920x270@0,0")
   })
 }
 
@@ -528,6 +560,11 @@ test "a release frees a spoiled leaf, with its flaws" {
     expect send("ann", "CHOOSE p t 1,2 0,0") == "ERR flawed leaf t 1"
     expect send("ann", "FETCH p 1") == "OK 1\nt 1,2 320,0 waste 490000 skipped 0"
     expect send("ann", "FLAW t 1 20x20@300,100") == "OK"
+
+    // A new cut that avoids the flaw isn't spoiled, even under the old cabin's name.
+    send_all("bo", ["BEGIN aft", "WALL p slip 10 0 0 1900x250", "CHOOSE p t 1 320,0", "COMMIT"])
+    expect send("bo", "CABINS") == "OK 1\naft"
+    expect send("bo", "CABIN aft").ends_with("\npanel t 1 1920x270@320,0")
   })
 }
 
@@ -678,7 +715,11 @@ test "whatever fails, a confirmed flaw on a promised leaf is kept, and so is the
 test "whatever fails, a confirmed flaw in a promised cut is kept, and so is the cabin" {
   expect_all_or_nothing(
     "FLAW t1 3 5x5@500,100",
-    [("3 1000x300", "3 1000x300 5x5@500,100")],
+    [
+      ("3 1000x300", "3 1000x300 5x5@500,100"),
+      ("\naft\n", "\naft spoiled 1\n"),
+      ("panel t1 3", "spoiled panel t1 3"),
+    ],
     confirmation: spoiled_aft,
   )
 }
@@ -711,6 +752,7 @@ fn check_stock(edit model: Model) {
 
   for cabin in cabin_names { _ = check_reply(edit model, "reader", :show_cabin(cabin)) }
 
+  _ = check_reply(edit model, "reader", :list_cabins)
   close("reader")
 }
 
@@ -754,7 +796,7 @@ fn play_sessions(edit rng: Rng, edit model: Model, steps: Int) -> Set<Text> {
     outcomes.add("{name} {if words[0] == "OK" { words[0] } else { words[1] }}")
     if words.has("spoiled") { outcomes.add("{name} spoiled") }
     _ = check_reply(edit model, joiner, :show_draft)
-    if command is :commit | :release(_) { check_stock(edit model) }
+    if command is :commit | :release(_) or words.has("spoiled") { check_stock(edit model) }
   }
 
   check_stock(edit model)
@@ -782,6 +824,8 @@ test "a long day of sessions agrees with the model, and meets each way that a co
       ("ROLLBACK", "OK missing session"),
       ("COMMIT", "OK incomplete exists missing promised flawed session"),
       ("RELEASE", "OK missing"),
+      ("CABINS", "spoiled"),
+      ("CABIN", "spoiled"),
     ] {
       for ending in endings.words() { expect outcomes.has("{command} {ending}") }
     }

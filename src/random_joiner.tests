@@ -58,6 +58,10 @@ fn random_choice(edit rng: Rng, size: Int) -> Choice {
 
 pub fn next_command(edit rng: Rng, model: Model, joiner: Str) -> Command {
   if rng.chance(0.35) { return any_command(edit rng) }
+  if rng.chance(0.05) and flaw_near_promised_cut(edit rng, model) is some(command) {
+    return command
+  }
+
   draft = model.drafts.get(joiner) else return :begin(pick(edit rng, cabin_names))
   if draft.walls.is_empty() { return :describe(random_wall(edit rng)) }
 
@@ -70,6 +74,16 @@ pub fn next_command(edit rng: Rng, model: Model, joiner: Str) -> Command {
     4 | 5 | 6 if unchosen is none => :commit
     else => next_choice(edit rng, model, draft, at)
   }
+}
+
+// It's at the cut's corner, so it may overlap the cut, share an edge with it or miss it.
+fn flaw_near_promised_cut(edit rng: Rng, model: Model) -> Command? {
+  promised = model.leaves.filter(it => model.promise(it.log, it.number) is not none)
+  leaf = try rng.choice(promised)
+  (_, cut) = try model.promise(leaf.log, leaf.number)
+  along = cut.along + cut.length + rng.between(-2, 1)
+  across = cut.across + cut.width + rng.between(-2, 0)
+  :record_flaw(leaf.log, leaf.number, Rect { along, across, length: 1, width: 1 })
 }
 
 fn next_choice(edit rng: Rng, model: Model, draft: ModelDraft, at: Size) -> Command {

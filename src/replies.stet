@@ -2,11 +2,11 @@
 import ./drafts { Draft }
 import ./geometry { Rect }
 import ./leaves { Leaf }
-import ./names { LeafNumber, Name }
+import ./names { LeafKey, LeafNumber, Name }
 import ./rejection { Rejection }
 import ./runs { Run }
 import ./search { Offer }
-import ./stock { Cabin, Stock }
+import ./stock { Stock }
 import ./walls { Panel, Wall }
 
 pub fn rejected(rejection: Rejection) -> Text { "ERR {rejection.reason.name} {rejection.detail}" }
@@ -15,12 +15,14 @@ pub fn flaw_recorded(spoiled_cabin: Name?) -> Text {
   if spoiled_cabin is some(cabin) { listing(["spoiled {cabin}"]) } else { "OK" }
 }
 
-pub fn show_cabin(cabin: Cabin) -> Text { listing(cabin.runs.flat_map(run_lines)) }
+pub fn show_cabin(stock: Stock, name: Name) -> Text {
+  listing(stock.cabin(name).runs.flat_map(run => run_lines(run, key => stock.is_spoiled(key))))
+}
 
 pub fn show_draft(draft: Draft) -> Text {
   listing(draft.plan.flat_map(planned => match planned {
     :open(wall) => [wall_line(wall)]
-    :chosen(run) => run_lines(run)
+    :chosen(run) => run_lines(run, _ => false)  // Only a promised cut can be spoiled.
   }))
 }
 
@@ -35,13 +37,14 @@ pub fn list_offers(offers: [Offer]) -> Text {
 }
 
 // The cutting list for one wall.
-fn run_lines(run: Run) -> List<Text> {
+fn run_lines(run: Run, is_spoiled: fn(LeafKey) -> Bool) -> List<Text> {
   var lines: List<Text> = [wall_line(run.wall)]
   for at, piece in run.pieces() {
     is_panel = at < run.wall.panels.size
+    mark = if is_spoiled(piece.key) { "spoiled " } else { "" }
     kind = if is_panel { "panel" } else { "spare" }
     face = if is_panel and run.wall.is_turned_over(at) { " turned" } else { "" }
-    lines.push("{kind} {piece.key.0} {piece.key.1} {rect_word(piece.cut)}{face}")
+    lines.push("{mark}{kind} {piece.key.0} {piece.key.1} {rect_word(piece.cut)}{face}")
   }
 
   lines
@@ -101,9 +104,14 @@ fn leaf_line(number: LeafNumber, leaf: Leaf) -> Text {
 
 pub fn send_cabins<E>(stock: Stock, send: fn(Str) fails E) {
   var part = "OK {stock.cabins.size()}\n"
-  for row in stock.cabins.all() { add_line(edit part, row.key(), send) }
+  for row in stock.cabins.all() { add_line(edit part, cabin_line(stock, row.key()), send) }
 
   send(part)
+}
+
+fn cabin_line(stock: Stock, name: Name) -> Text {
+  count = stock.count_spoiled(name)
+  if count == 0 { name } else { "{name} spoiled {count}" }
 }
 
 fn add_line<E>(edit part: Text, line: Str, send: fn(Str) fails E) {

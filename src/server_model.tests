@@ -132,9 +132,15 @@ fn Model.run(edit self, joiner: Str, command: Command) -> Text {
     }
     :abort => _ = @drafts.swap_remove(joiner) else fail Reason.session
     :release(cabin) => _ = @cabins.swap_remove(cabin) else fail Reason.missing
-    :list_cabins => return listing(@cabins.keys().sorted().map(name => "{name}"))
-    :show_cabin(cabin) => return cutting_list(@cabins.get(cabin) else fail Reason.missing)
-    :show_draft => return cutting_list(@drafts.get(joiner)?.walls else fail Reason.session)
+    :list_cabins => return listing(@cabins.keys().sorted().map(name => {
+      planned_walls = @cabins.get(name) else panic("it's one of the keys")
+      count = planned_walls.flat_map(it => it.cuts()).count(cut => @is_flawed(cut))
+      if count > 0 { "{name} spoiled {count}" } else { "{name}" }
+    }))
+    :show_cabin(cabin) =>
+      return cutting_list(@cabins.get(cabin) else fail Reason.missing, cut => @is_flawed(cut))
+    :show_draft =>
+      return cutting_list(@drafts.get(joiner)?.walls else fail Reason.session, _ => false)
     else => @drafts[joiner] = @edited(@drafts.get(joiner) else fail Reason.session, command)
   }
 
@@ -205,7 +211,7 @@ fn ModelWall.cuts(self) -> List<ModelCut> {
 }
 
 // Returns the cabin that has the leaf, and its cut.
-fn Model.promise(self, log: Name, number: LeafNumber) -> (Name, Rect)? {
+pub fn Model.promise(self, log: Name, number: LeafNumber) -> (Name, Rect)? {
   for cabin, planned_walls in @cabins {
     for cut in planned_walls.flat_map(it => it.cuts()) {
       if cut.log == log and cut.number == number { return (cabin, cut.rect) }
@@ -213,6 +219,10 @@ fn Model.promise(self, log: Name, number: LeafNumber) -> (Name, Rect)? {
   }
 
   none
+}
+
+fn Model.is_flawed(self, cut: ModelCut) -> Bool {
+  not is_sound(@leaves[@find_leaf(cut.log, cut.number)], cut.rect)
 }
 
 fn Model.check_cuts(self, planned: ModelWall) {
@@ -290,22 +300,22 @@ fn choice_words(choice: Choice) -> Text {
   "{choice.log} {choice.numbers.map(it => "{it}").join(",")} {choice.along},{choice.across}"
 }
 
-fn cutting_list(planned_walls: [ModelWall]) -> Text {
+fn cutting_list(planned_walls: [ModelWall], is_spoiled: fn(ModelCut) -> Bool fails Reason) -> Text {
   var lines = List<Text>()
   for planned in planned_walls {
     lines.push("wall {wall_words(planned.wall)}")
     var is_turned = false
     for at, cut in planned.cuts() {
       place = "{cut.log} {cut.number} {rect_word(cut.rect)}"
-      lines.push(
-        if at >= planned.wall.panels.size {
-          "spare {place}"
-        } else if is_turned {
-          "panel {place} turned"
-        } else {
-          "panel {place}"
-        }
-      )
+      line = if at >= planned.wall.panels.size {
+        "spare {place}"
+      } else if is_turned {
+        "panel {place} turned"
+      } else {
+        "panel {place}"
+      }
+
+      lines.push(if is_spoiled(cut) { "spoiled {line}" } else { line })
       if planned.wall.pattern is :book { is_turned = not is_turned }
     }
   }

@@ -14,9 +14,19 @@ const max_leaves = 200_000
 pub data Timber { species: Name }
 pub data Cabin { runs: List<Run> }
 
+// This lets CABINS count each cabin's spoiled cuts without reading its leaves.
+pub data LeafIndexes { spoiled_cabin: store.Index<Name> }
+
+pub LeafIndexes is store.Indexes<LeafKey, Leaf> {
+  fn add_keys(edit self, _key: LeafKey, leaf: Leaf) {
+    if leaf.promise is some(promise) and leaf.is_spoiled() { @spoiled_cabin.add(promise.cabin) }
+  }
+}
+
 pub type Stock {
   pub readonly logs: store.Table<Name, Timber> = store.Table(max_rows: max_logs),
-  pub readonly leaves: store.Table<LeafKey, Leaf> = store.Table(max_rows: max_leaves),
+  pub readonly leaves: store.Table<LeafKey, Leaf, store.InMemory, LeafIndexes> =
+    store.Table(max_rows: max_leaves),
 
   // Every cabin has a leaf of its own, so this can't fill up.
   pub readonly cabins: store.Table<Name, Cabin> = store.Table(max_rows: max_leaves),
@@ -256,6 +266,15 @@ fn Cabin.takes(self, key: LeafKey) -> Bool {
 
 pub fn Stock.cabin(self, name: Name) -> Cabin {
   @cabins.get(name) else fail Rejection(:missing, "cabin {name}")
+}
+
+// Whether the cut that a committed cabin has on that leaf is spoiled.
+pub fn Stock.is_spoiled(self, key: LeafKey) -> Bool {
+  @leaves.read(key, leaf => leaf.is_spoiled()) else panic("a cabin's leaves are in the stock")
+}
+
+pub fn Stock.count_spoiled(self, cabin: Name) -> Int {
+  @leaves.count_by(it => it.spoiled_cabin, cabin)
 }
 
 pub fn Stock.check_new_cabin(self, name: Name) {

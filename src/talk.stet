@@ -115,7 +115,7 @@ fn respond(
     }
     :release(cabin) => save(stock => stock.release(cabin))
     :list_cabins => return replies.send_cabins(database.state(), part => connection.send(part))
-    :show_cabin(cabin) => replies.show_cabin(database.state().cabin(cabin))
+    :show_cabin(cabin) => replies.show_cabin(database.state(), cabin)
     :quit => "OK"
   }
 
