@@ -72,6 +72,7 @@ The reply is `OK`, or `OK n` and then n lines, or `ERR reason detail`. src/rejec
 | `LEAVES log` | Lists each leaf's number, size and flaws, and then `promised cabin` if it is. |
 | `CABINS`, `CABIN cabin` | List the committed cabins, or one's walls and cuts. A cabin with N spoiled cuts is listed as `name spoiled N`, and each such cut's line begins with `spoiled`. |
 | `RELEASE cabin` | Forgets a cabin, and returns its leaves to the stock. |
+| `RETIRE cabin` | Forgets a cabin that's built, and removes all of its leaves from the stock, including spares and spoiled ones. Leaves that its runs skipped stay, and so do the logs. |
 
 | A session | |
 |-|-|

@@ -578,6 +578,90 @@ test "a draft can't start out spoiled" {
   })
 }
 
+// ## Retiring
+
+test "a retired cabin takes its panels, spares and spoiled leaves, and frees its name" {
+  with_aft_committed(() => {
+    expect send("ann", "FLAW t 2 20x20@700,100") == spoiled_aft
+    send_all("ann", ["RETIRE aft"])
+    before_and_after_restart(reader => {
+      expect send(reader, "LOGS") == "OK 1\nt teak 3"
+      expect send(reader, "LEAVES t") == "OK 3\n3 2400x300\n5 2400x300\n6 2400x300"
+      expect send(reader, "CABINS") == "OK 0"
+    })
+
+    expect send("bo", "RETIRE aft") == "ERR missing cabin aft"
+    expect send("bo", "RELEASE aft") == "ERR missing cabin aft"
+    expect send("bo", "RETIRE") == "ERR bad usage: RETIRE cabin"
+    expect send("bo", "RETIRE aft fwd") == "ERR bad usage: RETIRE cabin"
+    send_all("bo", ["BEGIN aft", "WALL p slip 10 1 0 1900x250 1900x250"])
+    expect send("bo", "FETCH p 5") == """
+      OK 2
+      t 5,6 0,0 waste 490000 skipped 0
+      t 3,5 0,0 waste 490000 skipped 1
+      """
+  })
+}
+
+test "retiring a cabin leaves alone another that lies among its leaves, and their log" {
+  with_aft_committed(() => {
+    send_all("ann", ["BEGIN fwd", "WALL p slip 10 1 1 1900x250 1900x250", "CHOOSE p t 3,5,6 0,0"])
+    expect send("ann", "RETIRE fwd") == "ERR missing cabin fwd"
+    send_all("ann", ["COMMIT"])
+    cutting_list = send("ann", "CABIN fwd")
+
+    send_all("ann", ["RETIRE aft"])
+    expect send("ann", "CABIN fwd") == cutting_list
+    expect send("ann", "LEAVES t") == """
+      OK 3
+      3 2400x300 promised fwd
+      5 2400x300 promised fwd
+      6 2400x300 promised fwd
+      """
+
+    send_all("ann", ["RETIRE fwd"])
+    expect send("ann", "LOGS") == "OK 1\nt teak 0"
+    expect send("ann", "LEAF t 4 2400x300") == "OK"
+  })
+}
+
+test "a draft is left alone when the cabin that took its leaf is spoiled, and then retired" {
+  with_server(() => {
+    stock_teak()
+    plan("fore", 2, 4)
+    draft = send("fore", "DRAFT")
+    plan("aft", 1, 3)
+    send_all("aft", ["COMMIT"])
+    expect send("yard", "FLAW t1 4 5x5@500,100") == spoiled_aft
+    expect send("fore", "DRAFT") == draft
+
+    send_all("fore", ["RETIRE aft"])
+    expect send("fore", "DRAFT") == draft
+    expect send("fore", "COMMIT") == "ERR missing leaf t1 4"
+
+    // A leaf that's recorded again doesn't have the old one's flaw.
+    send_all("fore", ["LEAF t1 4 1000x300", "COMMIT"])
+    expect send("fore", "CABIN fore") == draft
+  })
+}
+
+test "nobody can take a leaf while its cabin is being retired" {
+  with_server(() => {
+    stock_teak()
+    plan("fore", 2, 4)
+    plan("aft", 1, 3)
+    send_all("aft", ["COMMIT"])
+    (retired, committed, seen) = simulate(
+      only: [],
+      () => tasks.all(() => send("aft", "RETIRE aft"), () => send("fore", "COMMIT"), promises),
+    )
+    expect retired == "OK"
+    expect committed is "ERR promised leaf t1 4 to cabin aft" | "ERR missing leaf t1 4"
+    expect seen is "aft - aft aft - -" | "- - -"
+    expect promises() == "- - -"
+  })
+}
+
 // ## Crashes and disk faults
 
 // This runs many times, each with a different fault inside `simulate`: a crash, a power loss, a
@@ -671,6 +755,7 @@ test "a repeat of a write that's still being saved gets no answer that a power f
       ("FLAW t1 3 5x5@500,100", spoiled_aft),
       ("LEAF t1 7 900x250", "ERR exists leaf t1 7"),
       ("RELEASE aft", "ERR missing cabin aft"),
+      ("RETIRE aft", "ERR missing cabin aft"),
     )
     set_disk_fault(:slow(2s))
     expect write_bytes("yard", "{request}\n", 100ms).bytes().is_empty()
@@ -680,20 +765,30 @@ test "a repeat of a write that's still being saved gets no answer that a power f
   })
 }
 
+const cabin_listings = """
+  OK 1
+  aft
+  OK 5
+  wall port slip 5 0 0 900x200
+  panel t1 1 910x210@50,0
+  wall bow slip 5 0 1 900x200
+  panel t1 3 910x210@50,0
+  spare t1 4 910x210@50,0
+  """
+
 test "whatever fails, a cabin is released whole or not at all, and a confirmed release is kept" {
-  cutting_list = """
-    OK 1
-    aft
-    OK 5
-    wall port slip 5 0 0 900x200
-    panel t1 1 910x210@50,0
-    wall bow slip 5 0 1 900x200
-    panel t1 3 910x210@50,0
-    spare t1 4 910x210@50,0
-    """
   expect_all_or_nothing("RELEASE aft", [
     (" promised aft", ""),
-    (cutting_list, "OK 0\nERR missing cabin aft"),
+    (cabin_listings, "OK 0\nERR missing cabin aft"),
+  ])
+}
+
+test "whatever fails, a cabin is retired whole or not at all, and a confirmed retirement is kept" {
+  expect_all_or_nothing("RETIRE aft", [
+    ("t1 teak 6\nOK 6", "t1 teak 3\nOK 3"),
+    ("\n1 1000x300 promised aft", ""),
+    ("\n3 1000x300 promised aft\n4 1000x300 promised aft", ""),
+    (cabin_listings, "OK 0\nERR missing cabin aft"),
   ])
 }
 
@@ -796,7 +891,9 @@ fn play_sessions(edit rng: Rng, edit model: Model, steps: Int) -> Set<Text> {
     outcomes.add("{name} {if words[0] == "OK" { words[0] } else { words[1] }}")
     if words.has("spoiled") { outcomes.add("{name} spoiled") }
     _ = check_reply(edit model, joiner, :show_draft)
-    if command is :commit | :release(_) or words.has("spoiled") { check_stock(edit model) }
+    if command is :commit | :release(_) | :retire(_) or words.has("spoiled") {
+      check_stock(edit model)
+    }
   }
 
   check_stock(edit model)
@@ -824,6 +921,7 @@ test "a long day of sessions agrees with the model, and meets each way that a co
       ("ROLLBACK", "OK missing session"),
       ("COMMIT", "OK incomplete exists missing promised flawed session"),
       ("RELEASE", "OK missing"),
+      ("RETIRE", "OK missing"),
       ("CABINS", "spoiled"),
       ("CABIN", "spoiled"),
     ] {
@@ -852,6 +950,7 @@ test "joiners who act at once get replies that some order of their commands expl
     // The same order has to explain what they leave behind.
     calls.push(logs.map(log => timed_call(("reader", :list_leaves(log)))))
     calls.push(cabin_names.map(cabin => timed_call(("reader", :show_cabin(cabin)))))
+    calls.push([timed_call(("reader", :list_cabins))])
     violation = concurrency_check.find_violation(
       model,
       concurrency_check.merge(calls),

@@ -18,6 +18,7 @@ pub type Request =
   | commit
   | abort
   | release(cabin: Name)
+  | retire(cabin: Name)
   | list_cabins
   | show_cabin(cabin: Name)
   | quit
@@ -74,6 +75,7 @@ pub fn parse(line: [u8]) -> Request {
     ["COMMIT"] => :commit
     ["ABORT"] => :abort
     ["RELEASE", cabin] => :release(parse_name(cabin))
+    ["RETIRE", cabin] => :retire(parse_name(cabin))
     ["CABINS"] => :list_cabins
     ["CABIN", cabin] => :show_cabin(parse_name(cabin))
     ["QUIT"] => :quit
@@ -100,6 +102,7 @@ table usage(command: Str) -> Str? {
   "COMMIT"    => "COMMIT"
   "ABORT"     => "ABORT"
   "RELEASE"   => "RELEASE cabin"
+  "RETIRE"    => "RETIRE cabin"
   "CABINS"    => "CABINS"
   "CABIN"     => "CABIN cabin"
   "QUIT"      => "QUIT"

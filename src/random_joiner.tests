@@ -62,6 +62,13 @@ pub fn next_command(edit rng: Rng, model: Model, joiner: Str) -> Command {
     return command
   }
 
+  // Otherwise RETIRE would leave too few leaves for most walls.
+  if model.leaves.size < 9 and rng.chance(0.3) {
+    log = pick(edit rng, logs)
+    number = random_number(edit rng)
+    return :add_leaf(random_leaf(edit rng, log, number))
+  }
+
   draft = model.drafts.get(joiner) else return :begin(pick(edit rng, cabin_names))
   if draft.walls.is_empty() { return :describe(random_wall(edit rng)) }
 
@@ -103,7 +110,7 @@ fn any_command(edit rng: Rng) -> Command {
   number = random_number(edit rng)
   cabin = pick(edit rng, cabin_names)
   wall = pick(edit rng, wall_names)
-  match rng.below(25) {
+  match rng.below(26) {
     0..=2 => :add_leaf(random_leaf(edit rng, log, number))
     3..=6 => :record_flaw(log, number, random_flaw(edit rng))
     7 => :remove_leaf(log, number)
@@ -119,7 +126,8 @@ fn any_command(edit rng: Rng) -> Command {
     19 => :commit
     20 => :abort
     21 | 22 => :release(cabin)
-    23 => :list_cabins
+    23 => :retire(cabin)
+    24 => :list_cabins
     else => :show_cabin(cabin)
   }
 }

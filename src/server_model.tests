@@ -26,6 +26,7 @@ pub type Command =
   | commit
   | abort
   | release(cabin: Name)
+  | retire(cabin: Name)
   | list_cabins
   | show_cabin(cabin: Name)
 
@@ -46,6 +47,7 @@ pub fn Command.line(self) -> Text {
     :commit => "COMMIT"
     :abort => "ABORT"
     :release(cabin) => "RELEASE {cabin}"
+    :retire(cabin) => "RETIRE {cabin}"
     :list_cabins => "CABINS"
     :show_cabin(cabin) => "CABIN {cabin}"
   }
@@ -132,6 +134,12 @@ fn Model.run(edit self, joiner: Str, command: Command) -> Text {
     }
     :abort => _ = @drafts.swap_remove(joiner) else fail Reason.session
     :release(cabin) => _ = @cabins.swap_remove(cabin) else fail Reason.missing
+    :retire(cabin) => {
+      planned_walls = @cabins.swap_remove(cabin) else fail Reason.missing
+      for cut in planned_walls.flat_map(it => it.cuts()) {
+        _ = @leaves.remove(@find_leaf(cut.log, cut.number))
+      }
+    }
     :list_cabins => return listing(@cabins.keys().sorted().map(name => {
       planned_walls = @cabins.get(name) else panic("it's one of the keys")
       count = planned_walls.flat_map(it => it.cuts()).count(cut => @is_flawed(cut))

@@ -74,7 +74,7 @@ pub Stock is saved_state.Stored {
     })
 
     kept_promises_stand =
-      tx.keeps_rule("a promise stands until its cabin is released", promises_stand)
+      tx.keeps_rule("a promise stands until its cabin is released or retired", promises_stand)
     proved require kept_promises_stand
 
     promises_have_cabins = after.leaves.all_changes(before.leaves, (key, old_leaf, new_leaf) => {
@@ -101,13 +101,19 @@ pub Stock is saved_state.Stored {
       match (old_cabin, new_cabin) {
         (none, some(cabin)) => cabin.pieces()
           .all(piece => after.promise(piece.key) == Promise { cabin: name, cut: piece.cut })
-        (some(cabin), none) => cabin.pieces().all(piece => after.promise(piece.key) is none)
+        (some(cabin), none) => {
+          pieces = cabin.pieces()
+          is_released =
+            pieces.all(piece => after.leaves.has(piece.key) and after.promise(piece.key) is none)
+          is_retired = pieces.all(piece => not after.leaves.has(piece.key))
+          is_released or is_retired
+        }
         else => old_cabin == new_cabin
       }
     })
 
     kept_cabins_are_whole =
-      tx.keeps_rule("a cabin is committed and released whole", cabins_are_whole)
+      tx.keeps_rule("a cabin is committed, released or retired whole", cabins_are_whole)
     proved require kept_cabins_are_whole
 
     // Those rules only look at the rows that changed. This is what they add up to.
@@ -390,9 +396,20 @@ pub fn Stock.release(edit self, name: Name) {
       is_kept_or_released((old self).promise(key), @promise(key), name)
     }
 
-    var leaf = @leaves.get(piece.key) else panic("a promised leaf is never removed")
+    var leaf = @leaves.get(piece.key) else panic("a cabin's leaves are in the stock")
     leaf.release(name)
     @leaves.put(piece.key, leaf)
+  }
+
+  @cabins.remove(name)
+}
+
+// Forgets a cabin that has been built, and removes its leaves from the stock.
+pub fn Stock.retire(edit self, name: Name) {
+  pieces = @cabin(name).pieces()
+  for piece in pieces {
+    if @promise(piece.key)?.cabin != name { panic("a cabin's leaves are promised to it") }
+    @leaves.remove(piece.key)
   }
 
   @cabins.remove(name)

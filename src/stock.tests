@@ -30,8 +30,13 @@ fn is_allowed(make_edit: fn(edit Stock) fails Rejection | LeafProblem) -> Bool {
   before.add_leaf(("t1", 2), 12, 10, [knot])
   before.commit("aft", cabin_on(1))
 
-  var after = copy before, tx = saved_state.fake_tx("", Moment.epoch())
+  var after = copy before
   make_edit(edit after)
+  keeps_rules(before, after)
+}
+
+fn keeps_rules(before: Stock, after: Stock) -> Bool {
+  var tx = saved_state.fake_tx("", Moment.epoch())
   saved_state.run_rules(before, after, edit tx)
   tx.broken_rule is none
 }
@@ -60,6 +65,7 @@ test "a leaf needs a recorded log, which stays as it is while it has leaves" {
 
 test "a promise ends only with its cabin" {
   expect is_allowed(stock => stock.release("aft"))
+  expect is_allowed(stock => stock.retire("aft"))
   expect not is_allowed(stock => stock.leaves.remove(("t1", 1)))
   expect not is_allowed(stock => stock.leaves.put(("t1", 1), leaf_with([knot], none)))
   expect not is_allowed(stock => {
@@ -95,6 +101,20 @@ test "a cabin can't be added, changed or removed without its leaves" {
   expect not is_allowed(stock => stock.cabins.insert("fore", cabin_on(each(1, 2))))
   expect not is_allowed(stock => stock.cabins.put("aft", cabin_on(2)))
   expect not is_allowed(stock => stock.cabins.remove("aft"))
+}
+
+test "a cabin's leaves are all freed or all removed, and never some of each" {
+  removed = each(List<LeafNumber>(), [1], [2], [1, 2])
+  var before = Stock {}
+  before.add_log("t1", "teak")
+  for number in 1..=2 { before.add_leaf(("t1", number), 12, 10, []) }
+
+  before.commit("aft", Cabin { runs: cabin_on(1).runs + cabin_on(2).runs })
+  var after = copy before
+  after.release("aft")
+  for number in removed { after.remove_leaf(("t1", number)) }
+
+  expect keeps_rules(before, after) == (removed.size != 1)
 }
 
 test "a commit itself refuses a cabin that uses one leaf twice" {

@@ -114,6 +114,7 @@ fn respond(
       "OK"
     }
     :release(cabin) => save(stock => stock.release(cabin))
+    :retire(cabin) => save(stock => stock.retire(cabin))
     :list_cabins => return replies.send_cabins(database.state(), part => connection.send(part))
     :show_cabin(cabin) => replies.show_cabin(database.state(), cabin)
     :quit => "OK"
@@ -130,6 +131,7 @@ spec fn is_write(request: Request) -> Bool {
     | :remove_leaf(_)
     | :commit
     | :release(_)
+    | :retire(_)
 }
 
 fn no_draft() -> Rejection { Rejection(:session, "BEGIN a cabin first") }
