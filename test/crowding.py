@@ -97,6 +97,25 @@ def fill_every_connection():
     # They all want the same leaves.
     *refusals, last = sorted(at_once(lambda joiner: joiner.send("COMMIT"), joiners))
     assert last == "OK" and all(it.startswith("ERR promised") for it in refusals), (refusals, last)
+    spoil_and_retire_largest_cabin(joiners)
+
+
+def spoil_and_retire_largest_cabin(joiners):
+    [cabin] = joiners[0].ok("CABINS")
+    clear = joiners[0].ok(f"CABIN {cabin}")
+
+    def spoil(part):
+        for number in range(1 + part, 64 * 40 + 1, len(joiners)):
+            joiners[part].spoil(cabin, CLEAR_LOG, number, "5x5@100,100")
+
+    at_once(spoil, range(len(joiners)))
+    assert joiners[0].ok("CABINS") == [f"{cabin} spoiled {64 * 40}"]
+    spoiled = [line if line.startswith("wall") else f"spoiled {line}" for line in clear]
+    assert all(at_once(lambda joiner: joiner.ok(f"CABIN {cabin}") == spoiled, joiners))
+
+    *refusals, last = sorted(at_once(lambda joiner: joiner.send(f"RETIRE {cabin}"), joiners))
+    assert last == "OK" and set(refusals) == {f"ERR missing cabin {cabin}"}, (refusals, last)
+    assert len(joiners[0].ok(f"LEAVES {CLEAR_LOG}")) == 999
 
 
 def search_after_others_leave():

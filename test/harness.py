@@ -38,6 +38,12 @@ class Client:
         count = int(reply.split()[1]) if request.split()[0] in LISTINGS else 0
         return [self.receive() for _ in range(count)]
 
+    def spoil(self, cabin, log, number, flaw):
+        """Records a flaw that has to spoil one of that cabin's cuts."""
+        reply = self.send(f"FLAW {log} {number} {flaw}")
+        assert reply == "OK 1", reply
+        assert self.receive() == f"spoiled {cabin}"
+
     def choose_best(self, wall, scope=""):
         [offer] = self.ok(f"FETCH {wall} 1 {scope}")
         return self.send(f"CHOOSE {wall} {' '.join(offer.split()[:3])}")

@@ -81,6 +81,16 @@ def commit_largest_cabin(client):
         client.ok("COMMIT")
 
 
+def retire_largest_cabin(client):
+    with timed("retire the largest cabin"):
+        client.ok("RETIRE largest")
+    assert len(client.ok("LEAVES long")) == LONG_LOG_LEAVES - 64 * 40
+
+    # Even if the stock was full, it now has room for as many leaves as were retired.
+    for number in range(1, 64 * 40 + 1):
+        client.ok(f"LEAF long {number} 3000x400")
+
+
 def compete_for_leaves(joiner):
     """Goes for the best run of one species until it gets one, and returns its leaves."""
     client = Client()
@@ -125,4 +135,6 @@ with running_server("--search-time", "200ms"):
     assert len(joiner.ok("CABINS")) == 17
     assert len(joiner.ok("CABIN largest")) == 64 * 41
     joiner.ok("RELEASE largest")
+    commit_largest_cabin(joiner)
+    retire_largest_cabin(joiner)
     search_too_long(joiner, Client())
