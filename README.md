@@ -90,7 +90,7 @@ A draft holds no leaves. If another cabin takes one first, or it gains a flaw, C
 
 A promised cut is **spoiled** if a recorded flaw overlaps it, allowance included, and is then no longer a cut to make. Sharing an edge spoils nothing. The cabin stays committed and keeps all of its leaves, and the cut's line still says what to take from a spare. RELEASE frees a spoiled leaf with all of its flaws.
 
-A write gets `OK` once it's on disk. `ERR down` means that it couldn't be saved. After `ERR unsure` or no reply it may have been, or may be in a moment, so look before you send it again.
+A write gets `OK` once it's on disk. `ERR down` means that it couldn't be saved. After `ERR unsure` or no reply it may have been, or may be in a moment, so look before you send it again. Data from a build before spoiled cuts opens as it is, but such a build can't open data that has one.
 
 **Limits.** The stock holds 10,000 logs and 200,000 leaves. A leaf's number is 1 to 9,999, it has up to 64 flaws, and a measurement is at most 20,000 mm. A cabin has up to 64 walls and 32 savepoints, and a wall has up to 32 panels, 8 skips and 8 spares. FETCH lists up to 1,000 runs, and a request is at most 4,096 bytes. The server admits one connection for each 16 MB of its memory (`STET_MEMORY`, or the machine's), and the stock should take under a quarter of that memory.
 
@@ -98,7 +98,7 @@ On a full stock, a search for six panels takes about 0.2 s, and one for the larg
 
 ## What's proved, and what's tested
 **Proved about cuts:**
-- The cut that's promised on a leaf lies within it, and touches none of the flaws that were recorded by then.
+- Every cut that a cabin lists lies within its leaf, and counts as spoiled just when a recorded flaw overlaps it. Any other is all sound wood.
 - Each panel's cut is its size plus the allowance. A spare's is the smallest rectangle that holds them all.
 - A slip match turns no leaf over, and a book match turns the second, the fourth and so on. The grain is level at every joint, and the figure repeats or mirrors as the pattern says.
 - A run has a different leaf of one log for each panel and spare, in order, and skips no more than its wall allows.
@@ -106,12 +106,14 @@ On a full stock, a search for six panels takes about 0.2 s, and one for the larg
 **Proved about the stock,** for every change, including any that's added later:
 - While a leaf is in the stock, it keeps its size and every recorded flaw.
 - A leaf arrives in a recorded log, which can't be removed or change its species while it has leaves.
-- A leaf is promised to a cabin just when that cabin lists it. So none is in two cabins, or twice in one.
-- A cabin is committed only with all of its cuts promised to it, and is released only with all of its leaves. Until then, neither it nor its promises change.
+- A leaf is promised to a cabin just when that cabin lists it, and for the cut that it lists. So none is in two cabins, or twice in one.
+- A cabin is committed only with all of its cuts promised to it, and none of them spoiled. It ends only with all of its leaves freed, or all of them removed. Until then, neither it nor its promises change.
 
 **Proved about the commands,** from a parsed request up to its reply:
-- LEAF and FLAW save every flaw that they accept, and touch no other leaf. They accept a valid one, within the limits.
-- A finished cabin is committed just when its name is new, and each cut has a free, clear leaf of its own. That promises every cut of every wall, and takes no other leaf. RELEASE frees just its cabin's leaves.
+- LEAF and FLAW save every flaw that they accept, and touch no other leaf. They accept a valid one, within the limits, even in a promised cut.
+- FLAW changes no promise and no cabin, and names a cabin just when the flaw overlaps its cut. CABINS counts just the spoiled cuts of each cabin.
+- A finished cabin is committed just when its name is new, and each cut has a free, clear leaf of its own. That promises every cut of every wall, and takes no other leaf. RELEASE frees just its cabin's leaves, with their flaws.
+- RETIRE succeeds just when the cabin is committed. It removes that cabin and all of its leaves, and changes no other leaf, cabin or log.
 - A write is one change to the store, and succeeds only once the store says that it's saved. Describing walls, searching, choosing and using savepoints save nothing.
 - A rollback restores the walls and choices of its savepoint, and nothing that's done to the walls disturbs a savepoint.
 - Every run that a search offers would do, and has its real waste. The least waste comes first, then the fewest skips, and no two start at the same leaf.
@@ -120,11 +122,11 @@ On a full stock, a search for six panels takes about 0.2 s, and one for the larg
 **Where the proofs stop:**
 - They take the store's word for how its tables work, and for what's on disk. The rules about the stock are also checked at each change, but nothing rechecks rows that are already saved.
 - They're about calls that return. That a search ends, and that no command panics, is only tested.
-- They cover the functions that do this work. That a line reaches the right one with the right arguments, and that the reply says what it did, is only tested. So is the word `turned` in a cutting list.
+- They cover the functions that do this work. That a line reaches the right one with the right arguments, and that the reply says what it did, is only tested. So is putting the words `turned` and `spoiled` on the right lines of a cutting list.
 
 **Only tested:**
 - Whole sessions, and with them that LOG, WALL, DROP and CHOOSE accept what they should. Three joiners' random commands, among dropped connections and power failures, are compared with a model of the server. When they act at once, some order of their commands has to explain the replies.
-- Crashes, power failures and disk faults during COMMIT, RELEASE, LEAF, FLAW, LOG and a leaf's REMOVE, in simulations.
+- Crashes, power failures and disk faults during COMMIT, RELEASE, RETIRE, LEAF, FLAW, LOG and a leaf's REMOVE, in simulations.
 - That runs which tie are ranked by log and first leaf. The search is compared with slow models, on walls of up to the most panels, spares and skips.
 - The largest cabin and a large stock, in test/load.py. slow/full-stock.sh runs that with a full one.
 - That a server full of joiners has the memory for their largest requests, and stops working for those who leave, in test/crowding.py.

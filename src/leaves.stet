@@ -25,7 +25,7 @@ spec fn lies_within(cut: Rect, length: Int, width: Int) -> Bool {
   0 <= cut.along <= length - cut.length and 0 <= cut.across <= width - cut.width
 }
 
-spec fn are_apart(a: Rect, b: Rect) -> Bool {
+pub spec fn are_apart(a: Rect, b: Rect) -> Bool {
   a.along + a.length <= b.along
     or b.along + b.length <= a.along
     or a.across + a.width <= b.across
@@ -66,12 +66,27 @@ pub spec fn takes_flaw(leaf: Leaf, flaw: Rect) -> Bool {
 
 // Returns the cabin that this leaf is promised to, if the flaw overlaps its cut.
 pub fn Leaf.cabin_spoiled_by(self, flaw: Rect) -> Name? {
+  claim result == if is_in_promised_cut(self, flaw) { @promise?.cabin } else { none }
+
   promise = try @promise
   if flaw.overlaps(promise.cut) { promise.cabin } else { none }
 }
 
+pub spec fn is_in_promised_cut(leaf: Leaf, flaw: Rect) -> Bool {
+  leaf.promise is some(promise) and not are_apart(promise.cut, flaw)
+}
+
 // Whether the leaf is promised, and a recorded flaw overlaps its cut.
 pub fn Leaf.is_spoiled(self) -> Bool {
+  claim result == any flaw in @flaws { is_in_promised_cut(self, flaw) }
+
+  // A joiner who makes a cut that isn't spoiled gets only sound wood.
+  claim if @promise is some(promise) and not result {
+    every along: Int, across: Int {
+      if covers(promise.cut, along, across) { is_sound(self, along, across) }
+    }
+  }
+
   @promise is some(promise) and @flaws.any(flaw => flaw.overlaps(promise.cut))
 }
 

@@ -3,7 +3,7 @@
 import server/saved_state
 import server/store
 import ./geometry { encloses, Extent, Rect }
-import ./leaves { has_room, Leaf, LeafProblem, Promise, takes_flaw }
+import ./leaves { are_apart, has_room, is_in_promised_cut, Leaf, LeafProblem, Promise, takes_flaw }
 import ./names { leaf_name, LeafKey, Name }
 import ./rejection { Rejection }
 import ./runs { have_different_keys, Piece, Run }
@@ -189,6 +189,13 @@ pub fn Stock.record_flaw(edit self, key: LeafKey, flaw: Rect) -> Name? {
   claim succeeds == ((old @leaves).row(key) is some(leaf) and takes_flaw(leaf, flaw))
   claim if succeeds { @leaves.row(key) is some(leaf) and leaf.flaws.has(flaw) }
   claim if succeeds { @leaves.differs_only_at(old @leaves, key) }
+  claim if succeeds and (old @leaves).row(key) is some(leaf) {
+    result == if is_in_promised_cut(leaf, flaw) { leaf.promise?.cabin } else { none }
+  }
+
+  // It never frees a leaf, moves a cut or costs anyone a cabin.
+  claim every other: LeafKey { @promise(other) == (old self).promise(other) }
+  claim identical(@cabins, old @cabins)
 
   var leaf = @leaf(key)
   leaf.record_flaw(flaw) catch problem { fail explain(key, problem) }
@@ -276,10 +283,23 @@ pub fn Stock.cabin(self, name: Name) -> Cabin {
 
 // Whether the cut that a committed cabin has on that leaf is spoiled.
 pub fn Stock.is_spoiled(self, key: LeafKey) -> Bool {
+  claim @leaves.row(key) is some(leaf)
+    and result == any flaw in leaf.flaws { is_in_promised_cut(leaf, flaw) }
+
   @leaves.read(key, leaf => leaf.is_spoiled()) else panic("a cabin's leaves are in the stock")
 }
 
 pub fn Stock.count_spoiled(self, cabin: Name) -> Int {
+  // It counts just the leaves on which that cabin has a spoiled cut.
+  spec counted = @leaves.rows_with(it => it.spoiled_cabin, cabin)
+  claim result == min(counted.size(), 1 << 50)
+  claim every key: LeafKey {
+    counted.has(key)
+      == (@leaves.row(key) is some(leaf)
+        and leaf.promise?.cabin == cabin
+        and any flaw in leaf.flaws { is_in_promised_cut(leaf, flaw) })
+  }
+
   @leaves.count_by(it => it.spoiled_cabin, cabin)
 }
 
@@ -377,6 +397,12 @@ pub fn Stock.release(edit self, name: Name) {
     }
   }
 
+  claim if (old @cabins).row(name) is some(cabin) {
+    every key: LeafKey {
+      if cabin.lists(key) { @leaves.row(key) is not none }
+    }
+  }
+
   // No other cabin loses a leaf.
   claim every key: LeafKey {
     is_kept_or_released((old self).promise(key), @promise(key), name)
@@ -386,7 +412,10 @@ pub fn Stock.release(edit self, name: Name) {
 
   pieces = @cabin(name).pieces()
   for at, piece in pieces {
-    invariant every done in pieces[..at] { @promise(done.key) is none }
+    invariant every done in pieces[..at] {
+      @leaves.row(done.key) is some(freed) and freed.promise is none
+    }
+
     invariant every key: LeafKey {
       any done in pieces[..at] { done.key == key } or @leaves.row(key) == (old @leaves).row(key)
     }
@@ -406,8 +435,36 @@ pub fn Stock.release(edit self, name: Name) {
 
 // Forgets a cabin that has been built, and removes its leaves from the stock.
 pub fn Stock.retire(edit self, name: Name) {
+  // The cabin is gone, and so is each of its leaves. Nothing else changes.
+  claim succeeds == ((old @cabins).row(name) is not none)
+  claim if succeeds {
+    @cabins.row(name) is none and @cabins.differs_only_at(old @cabins, name)
+  }
+
+  claim if (old @cabins).row(name) is some(cabin) {
+    every key: LeafKey {
+      @leaves.row(key) == if cabin.lists(key) { none } else { (old @leaves).row(key) }
+    }
+  }
+
+  claim identical(@logs, old @logs)
+
+  // It takes no leaf that's free, or is another cabin's.
+  claim every key: LeafKey {
+    (old self).promise(key)?.cabin == name or @leaves.row(key) == (old @leaves).row(key)
+  }
+
   pieces = @cabin(name).pieces()
-  for piece in pieces {
+  for at, piece in pieces {
+    invariant every done in pieces[..at] { @leaves.row(done.key) is none }
+    invariant every key: LeafKey {
+      any done in pieces[..at] { done.key == key } or @leaves.row(key) == (old @leaves).row(key)
+    }
+
+    invariant every key: LeafKey {
+      (old self).promise(key)?.cabin == name or @leaves.row(key) == (old @leaves).row(key)
+    }
+
     if @promise(piece.key)?.cabin != name { panic("a cabin's leaves are promised to it") }
     @leaves.remove(piece.key)
   }
@@ -417,14 +474,19 @@ pub fn Stock.retire(edit self, name: Name) {
 
 // ## What the claims say of the stock
 
-// The cabins and the leaves agree: a leaf is promised to a cabin just when that cabin lists it, and
-// no cabin lists one twice.
+// The cabins and the leaves agree: a leaf is promised to a cabin just when that cabin lists it,
+// with the cut that it lists, and no cabin lists one twice.
 spec fn Stock.is_valid(self) -> Bool {
   every name: Name {
     match @cabins.row(name) {
       none => every key: LeafKey { @promise(key)?.cabin != name }
       some(cabin) => share_no_leaf(cabin.runs)
         and every key: LeafKey { (@promise(key)?.cabin == name) == cabin.lists(key) }
+        and if cabin.pieces() returns pieces {
+          every piece in pieces {
+            @promise(piece.key) == Promise { cabin: name, cut: piece.cut }
+          }
+        }
     }
   }
 }
@@ -436,6 +498,17 @@ pub proof fn no_leaf_is_in_two_cabins(stock: Stock, first: Name, second: Name, k
 
   claim if stock.cabins.row(first) is some(one) and stock.cabins.row(second) is some(other) {
     first == second or not (one.lists(key) and other.lists(key))
+  }
+}
+
+// CABIN takes each cut from the cabin's runs, and its mark from the leaf.
+pub proof fn a_listed_cut_is_clear_or_marked(stock: Stock, name: Name, cabin: Cabin, piece: Piece) {
+  require stock.is_valid() and stock.cabins.row(name) == cabin
+
+  claim if cabin.pieces().has(piece) {
+    stock.leaves.row(piece.key) is some(leaf)
+      and encloses(Rect { along: 0, across: 0, length: leaf.length, width: leaf.width }, piece.cut)
+      and stock.is_spoiled(piece.key) == any flaw in leaf.flaws { not are_apart(piece.cut, flaw) }
   }
 }
 
