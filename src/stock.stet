@@ -461,10 +461,6 @@ pub fn Stock.retire(edit self, name: Name) {
       any done in pieces[..at] { done.key == key } or @leaves.row(key) == (old @leaves).row(key)
     }
 
-    invariant every key: LeafKey {
-      (old self).promise(key)?.cabin == name or @leaves.row(key) == (old @leaves).row(key)
-    }
-
     if @promise(piece.key)?.cabin != name { panic("a cabin's leaves are promised to it") }
     @leaves.remove(piece.key)
   }
