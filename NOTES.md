@@ -4,7 +4,7 @@
 None.
 
 ## Rules that must always hold
-1. Every cut that a cabin lists, with its trimming allowance, lies within its leaf, and is marked spoiled just when a recorded flaw overlaps it. So any cut without that mark is clear. No cabin starts out spoiled.
+1. Every cut that a cabin lists, with its trimming allowance, lies within its leaf, and is marked spoiled just when a recorded flaw overlaps it. So any cut without that mark is clear. No cabin starts out spoiled, and no amendment adds a spoiled cut.
 2. The grain lines up across every joint: it repeats in a slip match, and mirrors in a book match.
 3. Matched panels and their spares come from one log, in order, skipping no more leaves than I allowed.
 4. No leaf is promised to two cabins, or twice to one.
@@ -16,6 +16,9 @@ None.
 10. Other joiners' searches and listings don't cost me my draft.
 11. Recording a flaw never frees a leaf, moves a cut or costs me my cabin.
 12. A cabin is retired whole or not at all, even through a crash. None of its leaves is ever free on the way, and no other leaf or cabin changes.
+13. My amendment lands whole or not at all, even through a crash. A leaf that I keep is never free on the way, and no other cabin changes.
+14. An amendment never overwrites a change that I haven't seen.
+15. Once a wall is cut, it keeps its leaves and cuts, spares included, until its cabin is retired.
 
 ## Other rules
 - A leaf is promised whole. Its offcuts aren't offered to anyone, even another wall of its cabin.
@@ -25,12 +28,17 @@ None.
 - Different walls of a cabin may come from different logs.
 - A cut may share an edge with a flaw or with its leaf. A flaw has to lie within its leaf, and recording the same one again changes nothing.
 - A leaf's 65th flaw is refused even in a promised cut, so it doesn't mark that cut as spoiled.
-- A spoiled cut stays spoiled for as long as its cabin is committed, since a promised leaf can't be removed.
-- DRAFT marks nothing as spoiled, since its cuts aren't promised. COMMIT finds a flaw that came after the choice.
+- A spoiled cut stays spoiled for as long as its cabin has that wall unchanged, since a promised leaf can't be removed.
+- DRAFT marks nothing as spoiled or cut, even in an amendment. COMMIT finds a flaw that came after the choice.
 - REMOVE and RETIRE forget a leaf's flaws, so one that's recorded again under its number starts afresh. Removing a leaf and recording it again is how a typing mistake gets corrected.
 - Runs with equal waste are ranked by fewer skips, then by log name, and then by first leaf. A run's position is the one nearest the butt, and then nearest the reference edge.
 - A rollback keeps its savepoint and forgets later ones. Using a savepoint's name again moves it.
-- A committed cabin can't be edited, and BEGIN refuses its name. To change it, release it and plan it again.
+- BEGIN refuses a committed cabin's name. A draft from BEGIN never becomes an amendment, even if a cabin of its name is committed meanwhile.
+- Staleness goes by what the cabin holds at COMMIT. One that was changed and changed back, or released and committed again just as it was, doesn't make an amendment stale.
+- Only COMMIT says that an amendment is stale. Until then, its commands go by the leaves and cut marks of whichever cabin has that name at the moment.
+- WALL, DROP and CHOOSE say that a wall is cut before anything else about it, even if the draft no longer has it. So if a wall is cut after I've changed it, only ROLLBACK or a new AMEND brings it back.
+- CUT marks the wall as it's committed at that moment, whatever a draft has chosen for it.
+- A botched wall that's cut keeps its unused spares, and counts toward its cabin's 64 walls.
 - An earlier error doesn't block COMMIT.
 - There's no sign-in. Anyone who can connect may do anything, such as release or retire any cabin, take every connection, or hold up the other searches from their address.
 - A name is 1 to 64 letters, digits, `-`, `_` or `.`. Names and commands are case-sensitive.
