@@ -71,7 +71,8 @@ The reply is `OK`, or `OK n` and then n lines, or `ERR reason detail`. src/rejec
 | `LOGS` | Lists each log's name, species and count of leaves. |
 | `LEAVES log` | Lists each leaf's number, size and flaws, and then `promised cabin` if it is. |
 | `CABINS`, `CABIN cabin` | List the committed cabins, or one's walls and cuts. A cabin with N spoiled cuts is listed as `name spoiled N`, and each such cut's line begins with `spoiled`. |
-| `RELEASE cabin` | Forgets a cabin, and returns its leaves to the stock. |
+| `CUT cabin wall` | Records that a committed wall's veneer has been cut, even if it's spoiled. This can't be undone, and repeating it changes nothing. In CABIN, that wall's line then begins with `cut`. |
+| `RELEASE cabin` | Forgets a cabin that has no cut wall, and returns its leaves to the stock. |
 | `RETIRE cabin` | Forgets a cabin that's built, and removes all of its leaves from the stock, including spares and spoiled ones. Leaves that its runs skipped stay, and so do the logs. |
 
 | A session | |

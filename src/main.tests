@@ -662,6 +662,86 @@ test "nobody can take a leaf while its cabin is being retired" {
   })
 }
 
+// ## Walls that are cut
+
+const port_wall = "WALL port book 5 1 1 900x200 900x200"
+const door_wall = "WALL door slip 5 0 0 800x200 800x200"
+const port_is_cut = "ERR in_use wall port is cut"
+
+const port_and_door = """
+  OK 7
+  wall port book 5 1 1 900x200 900x200
+  panel t 1 910x210@0,0
+  panel t 2 910x210@0,0 turned
+  spare t 3 910x210@0,0
+  wall door slip 5 0 0 800x200 800x200
+  panel t 4 810x210@0,0
+  panel t 5 810x210@0,0
+  """
+
+// Eight clear leaves, and cabin aft, whose cutting list is `port_and_door`.
+fn with_port_and_door(scenario: fn()) {
+  with_server(() => {
+    send_all("ann", ["LOG t teak"])
+    for number in 1..=8 { send_all("ann", ["LEAF t {number} 1000x220"]) }
+
+    send_all("ann", ["BEGIN aft", port_wall, "CHOOSE port t 1,2,3 0,0"])
+    send_all("ann", [door_wall, "CHOOSE door t 4,5 0,0", "COMMIT"])
+    scenario()
+  })
+}
+
+test "a cut wall is marked, and its cabin can be retired but not released" {
+  with_port_and_door(() => {
+    leaves = send("ann", "LEAVES t")
+    send_all("ann", ["CUT aft port", "CUT aft port"])
+    before_and_after_restart(reader => {
+      expect send(reader, "CABIN aft") == port_and_door.replace("wall port", "cut wall port")
+      expect send(reader, "RELEASE aft") == port_is_cut
+      expect send(reader, "LEAVES t") == leaves
+      expect send(reader, "CABINS") == "OK 1\naft"
+    })
+
+    // The mark ends with its cabin.
+    send_all("bo", ["RETIRE aft", "BEGIN aft", port_wall, "CHOOSE port t 6,7,8 0,0", "COMMIT"])
+    expect send("bo", "RELEASE aft") == "OK"
+  })
+}
+
+test "only a committed wall can be cut" {
+  with_port_and_door(() => {
+    send_all("ann", ["BEGIN fwd", port_wall, "CHOOSE port t 6,7,8 0,0"])
+    expect send("ann", "CUT fwd port") == "ERR missing cabin fwd"
+    expect send("ann", "CUT aft bow") == "ERR missing wall bow"
+    expect send("ann", each("CUT aft", "CUT aft port door")) == "ERR bad usage: CUT cabin wall"
+    expect send("ann", "CABIN aft") == port_and_door
+    send_all("ann", ["CUT aft port", "COMMIT", "RELEASE fwd"])
+  })
+}
+
+test "a spoiled wall can be cut, and a cut wall can be spoiled" {
+  with_port_and_door(() => {
+    expect send("ann", "FLAW t 4 20x20@500,100") == spoiled_aft
+    send_all("ann", ["CUT aft door"])
+    expect send("ann", "FLAW t 5 20x20@500,100") == spoiled_aft
+    expect send("ann", "CABINS") == "OK 1\naft spoiled 2"
+    expect send("ann", "CABIN aft").lines()[5..].join("\n") == """
+      cut wall door slip 5 0 0 800x200 800x200
+      spoiled panel t 4 810x210@0,0
+      spoiled panel t 5 810x210@0,0
+      """
+  })
+}
+
+test "RELEASE names the cabin's first cut wall, whichever was cut first" {
+  with_port_and_door(() => {
+    send_all("ann", ["CUT aft door"])
+    expect send("ann", "RELEASE aft") == "ERR in_use wall door is cut"
+    send_all("ann", ["CUT aft port"])
+    expect send("ann", "RELEASE aft") == port_is_cut
+  })
+}
+
 // ## Crashes and disk faults
 
 // This runs many times, each with a different fault inside `simulate`: a crash, a power loss, a
@@ -754,6 +834,7 @@ test "a repeat of a write that's still being saved gets no answer that a power f
       ("FLAW t1 2 5x5@0,0", "OK"),
       ("FLAW t1 3 5x5@500,100", spoiled_aft),
       ("LEAF t1 7 900x250", "ERR exists leaf t1 7"),
+      ("CUT aft bow", "OK"),
       ("RELEASE aft", "ERR missing cabin aft"),
       ("RETIRE aft", "ERR missing cabin aft"),
     )
@@ -790,6 +871,10 @@ test "whatever fails, a cabin is retired whole or not at all, and a confirmed re
     ("\n3 1000x300 promised aft\n4 1000x300 promised aft", ""),
     (cabin_listings, "OK 0\nERR missing cabin aft"),
   ])
+}
+
+test "whatever fails, a wall whose cutting was confirmed stays cut" {
+  expect_all_or_nothing("CUT aft bow", [("wall bow", "cut wall bow")])
 }
 
 test "whatever fails, a leaf arrives with all of its flaws or not at all" {
@@ -891,7 +976,7 @@ fn play_sessions(edit rng: Rng, edit model: Model, steps: Int) -> Set<Text> {
     outcomes.add("{name} {if words[0] == "OK" { words[0] } else { words[1] }}")
     if words.has("spoiled") { outcomes.add("{name} spoiled") }
     _ = check_reply(edit model, joiner, :show_draft)
-    if command is :commit | :release(_) | :retire(_) or words.has("spoiled") {
+    if command is :commit | :mark_cut(_, _) | :release(_) | :retire(_) or words.has("spoiled") {
       check_stock(edit model)
     }
   }
@@ -920,7 +1005,8 @@ test "a long day of sessions agrees with the model, and meets each way that a co
       ("CHOOSE", "OK missing sequence chosen promised outside flawed session"),
       ("ROLLBACK", "OK missing session"),
       ("COMMIT", "OK incomplete exists missing promised flawed session"),
-      ("RELEASE", "OK missing"),
+      ("CUT", "OK missing"),
+      ("RELEASE", "OK missing in_use"),
       ("RETIRE", "OK missing"),
       ("CABINS", "spoiled"),
       ("CABIN", "spoiled"),

@@ -17,6 +17,7 @@ pub type Request =
   | in_draft(DraftRequest)
   | commit
   | abort
+  | mark_cut(cabin: Name, wall: Name)
   | release(cabin: Name)
   | retire(cabin: Name)
   | list_cabins
@@ -74,6 +75,7 @@ pub fn parse(line: [u8]) -> Request {
     ["DRAFT"] => :in_draft(:show)
     ["COMMIT"] => :commit
     ["ABORT"] => :abort
+    ["CUT", cabin, wall] => :mark_cut(parse_name(cabin), parse_name(wall))
     ["RELEASE", cabin] => :release(parse_name(cabin))
     ["RETIRE", cabin] => :retire(parse_name(cabin))
     ["CABINS"] => :list_cabins
@@ -101,6 +103,7 @@ table usage(command: Str) -> Str? {
   "DRAFT"     => "DRAFT"
   "COMMIT"    => "COMMIT"
   "ABORT"     => "ABORT"
+  "CUT"       => "CUT cabin wall"
   "RELEASE"   => "RELEASE cabin"
   "RETIRE"    => "RETIRE cabin"
   "CABINS"    => "CABINS"

@@ -110,7 +110,7 @@ fn any_command(edit rng: Rng) -> Command {
   number = random_number(edit rng)
   cabin = pick(edit rng, cabin_names)
   wall = pick(edit rng, wall_names)
-  match rng.below(26) {
+  match rng.below(27) {
     0..=2 => :add_leaf(random_leaf(edit rng, log, number))
     3..=6 => :record_flaw(log, number, random_flaw(edit rng))
     7 => :remove_leaf(log, number)
@@ -128,6 +128,7 @@ fn any_command(edit rng: Rng) -> Command {
     21 | 22 => :release(cabin)
     23 => :retire(cabin)
     24 => :list_cabins
+    25 => :mark_cut(cabin, wall)
     else => :show_cabin(cabin)
   }
 }

@@ -6,7 +6,7 @@ pub type Reason =
   | exists      // That name is in use.
   | missing     // There's nothing with that name or number.
   | outside     // The flaw or cut doesn't lie within its leaf.
-  | in_use      // The log still has leaves.
+  | in_use      // The log still has leaves, or the wall has been cut.
   | session     // The command needs an open draft and there's none, or the other way around.
   | sequence    // The leaves are too few or too many, out of order, or too far apart.
   | flawed      // The cut would touch a flaw.

@@ -16,13 +16,16 @@ pub fn flaw_recorded(spoiled_cabin: Name?) -> Text {
 }
 
 pub fn show_cabin(stock: Stock, name: Name) -> Text {
-  listing(stock.cabin(name).runs.flat_map(run => run_lines(run, key => stock.is_spoiled(key))))
+  cabin = stock.cabin(name)
+  listing(
+    cabin.runs.flat_map(run => run_lines(run, cabin.is_cut(run), key => stock.is_spoiled(key)))
+  )
 }
 
 pub fn show_draft(draft: Draft) -> Text {
   listing(draft.plan.flat_map(planned => match planned {
     :open(wall) => [wall_line(wall)]
-    :chosen(run) => run_lines(run, _ => false)  // Only a promised cut can be spoiled.
+    :chosen(run) => run_lines(run, false, _ => false)  // A draft shows no marks.
   }))
 }
 
@@ -37,8 +40,9 @@ pub fn list_offers(offers: [Offer]) -> Text {
 }
 
 // The cutting list for one wall.
-fn run_lines(run: Run, is_spoiled: fn(LeafKey) -> Bool) -> List<Text> {
-  var lines: List<Text> = [wall_line(run.wall)]
+fn run_lines(run: Run, is_cut: Bool, is_spoiled: fn(LeafKey) -> Bool) -> List<Text> {
+  wall_mark = if is_cut { "cut " } else { "" }
+  var lines: List<Text> = ["{wall_mark}{wall_line(run.wall)}"]
   for at, piece in run.pieces() {
     is_panel = at < run.wall.panels.size
     mark = if is_spoiled(piece.key) { "spoiled " } else { "" }

@@ -25,6 +25,7 @@ pub type Command =
   | show_draft
   | commit
   | abort
+  | mark_cut(cabin: Name, wall: Name)
   | release(cabin: Name)
   | retire(cabin: Name)
   | list_cabins
@@ -46,6 +47,7 @@ pub fn Command.line(self) -> Text {
     :show_draft => "DRAFT"
     :commit => "COMMIT"
     :abort => "ABORT"
+    :mark_cut(cabin, wall) => "CUT {cabin} {wall}"
     :release(cabin) => "RELEASE {cabin}"
     :retire(cabin) => "RETIRE {cabin}"
     :list_cabins => "CABINS"
@@ -67,6 +69,7 @@ pub const logs: List<Name> = ["a", "b"]
 pub data Model {
   leaves: List<ModelLeaf> = [],
   cabins: Map<Name, List<ModelWall>> = Map(),
+  cut_walls: List<(Name, Name)> = [],     // each a cabin and a wall
   drafts: Map<Text, ModelDraft> = Map(),  // by joiner
 }
 
@@ -133,9 +136,18 @@ fn Model.run(edit self, joiner: Str, command: Command) -> Text {
       _ = @drafts.swap_remove(joiner)
     }
     :abort => _ = @drafts.swap_remove(joiner) else fail Reason.session
-    :release(cabin) => _ = @cabins.swap_remove(cabin) else fail Reason.missing
+    :mark_cut(cabin, wall) => {
+      planned_walls = @cabins.get(cabin) else fail Reason.missing
+      if not planned_walls.any(it => it.wall.name == wall) { fail Reason.missing }
+      @cut_walls.push_unique((cabin, wall))
+    }
+    :release(cabin) => {
+      if @cut_walls.any(it => it.0 == cabin) { fail Reason.in_use }
+      _ = @cabins.swap_remove(cabin) else fail Reason.missing
+    }
     :retire(cabin) => {
       planned_walls = @cabins.swap_remove(cabin) else fail Reason.missing
+      @cut_walls.retain(it => it.0 != cabin)
       for cut in planned_walls.flat_map(it => it.cuts()) {
         _ = @leaves.remove(@find_leaf(cut.log, cut.number))
       }
@@ -145,10 +157,16 @@ fn Model.run(edit self, joiner: Str, command: Command) -> Text {
       count = planned_walls.flat_map(it => it.cuts()).count(cut => @is_flawed(cut))
       if count > 0 { "{name} spoiled {count}" } else { "{name}" }
     }))
-    :show_cabin(cabin) =>
-      return cutting_list(@cabins.get(cabin) else fail Reason.missing, cut => @is_flawed(cut))
-    :show_draft =>
-      return cutting_list(@drafts.get(joiner)?.walls else fail Reason.session, _ => false)
+    :show_cabin(cabin) => return cutting_list(
+      @cabins.get(cabin) else fail Reason.missing,
+      wall => @cut_walls.has((cabin, wall)),
+      cut => @is_flawed(cut),
+    )
+    :show_draft => return cutting_list(
+      @drafts.get(joiner)?.walls else fail Reason.session,
+      _ => false,
+      _ => false,
+    )
     else => @drafts[joiner] = @edited(@drafts.get(joiner) else fail Reason.session, command)
   }
 
@@ -308,10 +326,15 @@ fn choice_words(choice: Choice) -> Text {
   "{choice.log} {choice.numbers.map(it => "{it}").join(",")} {choice.along},{choice.across}"
 }
 
-fn cutting_list(planned_walls: [ModelWall], is_spoiled: fn(ModelCut) -> Bool fails Reason) -> Text {
+fn cutting_list(
+  planned_walls: [ModelWall],
+  is_cut: fn(Name) -> Bool,
+  is_spoiled: fn(ModelCut) -> Bool fails Reason,
+) -> Text {
   var lines = List<Text>()
   for planned in planned_walls {
-    lines.push("wall {wall_words(planned.wall)}")
+    heading = if is_cut(planned.wall.name) { "cut wall" } else { "wall" }
+    lines.push("{heading} {wall_words(planned.wall)}")
     var is_turned = false
     for at, cut in planned.cuts() {
       place = "{cut.log} {cut.number} {rect_word(cut.rect)}"

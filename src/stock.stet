@@ -12,7 +12,11 @@ const max_logs = 10_000
 const max_leaves = 200_000
 
 pub data Timber { species: Name }
-pub data Cabin { runs: List<Run> }
+
+pub data Cabin {
+  runs: List<Run>,
+  cut_walls: List<Name> = [],  // the walls whose veneer has been cut
+}
 
 // This lets CABINS count each cabin's spoiled cuts without reading its leaves.
 pub data LeafIndexes { spoiled_cabin: store.Index<Name> }
@@ -108,13 +112,27 @@ pub Stock is saved_state.Stored {
           is_retired = pieces.all(piece => not after.leaves.has(piece.key))
           is_released or is_retired
         }
-        else => old_cabin == new_cabin
+        else => old_cabin?.runs == new_cabin?.runs
       }
     })
 
     kept_cabins_are_whole =
       tx.keeps_rule("a cabin is committed, released or retired whole", cabins_are_whole)
     proved require kept_cabins_are_whole
+
+    cut_walls_stay = after.cabins.all_changes(before.cabins, (_, old_cabin, new_cabin) => {
+      was = old_cabin else return true
+      was.runs.all(
+        run => not was.is_cut(run) or match new_cabin {
+          some(cabin) => cabin.runs.has(run) and cabin.is_cut(run)
+          none => run.numbers.all(number => not after.leaves.has((run.log, number)))
+        }
+      )
+    })
+
+    kept_cut_walls_stay =
+      tx.keeps_rule("a cut wall stays as it is until its cabin is retired", cut_walls_stay)
+    proved require kept_cut_walls_stay
 
     // Those rules only look at the rows that changed. This is what they add up to.
     if not tx.skips_proof {
@@ -386,18 +404,20 @@ pub fn Stock.commit(edit self, name: Name, cabin: Cabin) {
 // Forgets a cabin, and returns its leaves to the stock.
 pub fn Stock.release(edit self, name: Name) {
   // The cabin is gone, and each of its leaves is free.
-  claim succeeds == ((old @cabins).row(name) is not none)
+  claim succeeds
+    == ((old @cabins).row(name) is some(cabin)
+      and every run in cabin.runs { not cabin.is_cut(run) })
   claim if succeeds {
     @cabins.row(name) is none and @cabins.differs_only_at(old @cabins, name)
   }
 
-  claim if (old @cabins).row(name) is some(cabin) {
+  claim if succeeds and (old @cabins).row(name) is some(cabin) {
     every key: LeafKey {
       @promise(key) == if cabin.lists(key) { none } else { (old self).promise(key) }
     }
   }
 
-  claim if (old @cabins).row(name) is some(cabin) {
+  claim if succeeds and (old @cabins).row(name) is some(cabin) {
     every key: LeafKey {
       if cabin.lists(key) { @leaves.row(key) is not none }
     }
@@ -410,7 +430,9 @@ pub fn Stock.release(edit self, name: Name) {
 
   claim @has_same_wood(old self)
 
-  pieces = @cabin(name).pieces()
+  cabin = @cabin(name)
+  cabin.check_nothing_cut()
+  pieces = cabin.pieces()
   for at, piece in pieces {
     invariant every done in pieces[..at] {
       @leaves.row(done.key) is some(freed) and freed.promise is none
@@ -467,6 +489,24 @@ pub fn Stock.retire(edit self, name: Name) {
 
   @cabins.remove(name)
 }
+
+// ## Walls that are cut
+
+pub fn Cabin.is_cut(self, run: Run) -> Bool { @cut_walls.has(run.wall.name) }
+
+// Records that a wall's veneer has been cut. Doing so again changes nothing.
+pub fn Stock.mark_cut(edit self, name: Name, wall: Name) {
+  var cabin = @cabin(name)
+  if not cabin.runs.any(run => run.wall.name == wall) { fail Rejection(:missing, "wall {wall}") }
+  cabin.cut_walls.push_unique(wall)
+  @cabins.put(name, cabin)
+}
+
+fn Cabin.check_nothing_cut(self) {
+  if @runs.first_where(run => @is_cut(run)) is some(run) { fail wall_is_cut(run.wall.name) }
+}
+
+fn wall_is_cut(wall: Name) -> Rejection { Rejection(:in_use, "wall {wall} is cut") }
 
 // ## What the claims say of the stock
 

@@ -23,12 +23,16 @@ fn leaf_with(flaws: [Rect], cabin: Name?, length: Extent = 12, width: Extent = 1
 
 // Returns whether the rules allow this edit, starting with leaf 1 promised to aft and leaf 2 free.
 // Each has a knot beyond the panel's cut.
-fn is_allowed(make_edit: fn(edit Stock) fails Rejection | LeafProblem) -> Bool {
+fn is_allowed(
+  make_edit: fn(edit Stock) fails Rejection | LeafProblem,
+  is_cut: Bool = false,
+) -> Bool {
   var before = Stock {}
   before.add_log("t1", "teak")
   before.add_leaf(("t1", 1), 12, 10, [knot])
   before.add_leaf(("t1", 2), 12, 10, [knot])
   before.commit("aft", cabin_on(1))
+  if is_cut { before.mark_cut("aft", "port") }
 
   var after = copy before
   make_edit(edit after)
@@ -115,6 +119,18 @@ test "a cabin's leaves are all freed or all removed, and never some of each" {
   for number in removed { after.remove_leaf(("t1", number)) }
 
   expect keeps_rules(before, after) == (removed.size != 1)
+}
+
+test "a cut wall can't lose its mark or be freed, but can be retired" {
+  is_cut = each(false, true)
+  expect is_allowed(stock => stock.retire("aft"), is_cut)
+  expect is_allowed(stock => stock.cabins.put("aft", cabin_on(1)), is_cut) != is_cut
+  expect is_allowed(release_in_spite_of_marks, is_cut) != is_cut
+}
+
+fn release_in_spite_of_marks(edit stock: Stock) {
+  stock.cabins.put("aft", cabin_on(1))
+  stock.release("aft")
 }
 
 test "a commit itself refuses a cabin that uses one leaf twice" {

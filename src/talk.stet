@@ -113,6 +113,7 @@ fn respond(
       session = none
       "OK"
     }
+    :mark_cut(cabin, wall) => save(stock => stock.mark_cut(cabin, wall))
     :release(cabin) => save(stock => stock.release(cabin))
     :retire(cabin) => save(stock => stock.retire(cabin))
     :list_cabins => return replies.send_cabins(database.state(), part => connection.send(part))
@@ -130,6 +131,7 @@ spec fn is_write(request: Request) -> Bool {
     | :remove_log(_)
     | :remove_leaf(_)
     | :commit
+    | :mark_cut(_, _)
     | :release(_)
     | :retire(_)
 }
