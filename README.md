@@ -78,6 +78,7 @@ The reply is `OK`, or `OK n` and then n lines, or `ERR reason detail`. src/rejec
 | A session | |
 |-|-|
 | `BEGIN cabin` | Opens a draft, which belongs to this connection and ends with it. |
+| `AMEND cabin` | Opens a draft with a committed cabin's walls and choices. |
 | `WALL wall pattern trim skips spares panel ...` | Describes a wall. Doing so again forgets its choice. |
 | `DROP wall` | Removes a wall. |
 | `FETCH wall count [LOG log \| SPECIES species]` | Lists the best runs, least waste first, and at most one for each first leaf. |
@@ -91,7 +92,13 @@ A draft holds no leaves. If another cabin takes one first, or it gains a flaw, C
 
 A promised cut is **spoiled** if a recorded flaw overlaps it, allowance included, and is then no longer a cut to make. Sharing an edge spoils nothing. The cabin stays committed and keeps all of its leaves, and the cut's line still says what to take from a spare. RELEASE frees a spoiled leaf with all of its flaws.
 
-A write gets `OK` once it's on disk. `ERR down` means that it couldn't be saved. After `ERR unsure` or no reply it may have been, or may be in a moment, so look before you send it again. Data from a build before spoiled cuts opens as it is, but such a build can't open data that has one.
+An **amendment** is a draft that AMEND opened. The cabin stays as it is until COMMIT, which replaces its walls with the draft's, and returns the leaves that it no longer lists to the stock.
+- A wall is **unchanged** if its name, description, log, leaves and position are as in the committed cabin. It's kept even if it's spoiled. Every cut of any other wall has to be clear.
+- A cut wall has to stay unchanged, even if it was cut after AMEND, and keeps its mark. To make a botched wall again, add one under a new name.
+- Several joiners may amend a cabin at once. If it's gone, or its walls, their order or their runs aren't what AMEND saw, COMMIT gets `ERR stale`.
+- COMMIT reports `incomplete` first, then `stale`, then the cabin's first cut wall that would change, and then a leaf.
+
+A write gets `OK` once it's on disk. `ERR down` means that it couldn't be saved. After `ERR unsure` or no reply it may have been, or may be in a moment, so look before you send it again. Data from an earlier build opens as it is, with no wall cut. An earlier build may refuse this one's data, so back up first if you may go back.
 
 **Limits.** The stock holds 10,000 logs and 200,000 leaves. A leaf's number is 1 to 9,999, it has up to 64 flaws, and a measurement is at most 20,000 mm. A cabin has up to 64 walls and 32 savepoints, and a wall has up to 32 panels, 8 skips and 8 spares. FETCH lists up to 1,000 runs, and a request is at most 4,096 bytes. The server admits one connection for each 16 MB of its memory (`STET_MEMORY`, or the machine's), and the stock should take under a quarter of that memory.
 

@@ -22,8 +22,9 @@ data Savepoint { name: Name, plan: List<PlannedWall> }
 
 pub type Draft {
   pub readonly cabin: Name,
+  pub readonly seen: List<Run>? = none,  // in an amendment, the cabin's walls as AMEND found them
   pub readonly plan: List<PlannedWall> = [],  // in the order that they were described
-  savepoints: List<Savepoint> = [],           // oldest first
+  savepoints: List<Savepoint> = [],  // oldest first
 }
   // A name means one savepoint, and nothing that's done to the walls disturbs it.
   claim every j, point in @savepoints {
@@ -33,6 +34,10 @@ pub type Draft {
   claim every method except [set_savepoint, roll_back] { @savepoints == old @savepoints }
 
 pub fn Draft.new(cabin: Name) -> Draft { Draft { cabin } }
+
+pub fn Draft.amending(cabin: Name, runs: List<Run>) -> Draft {
+  Draft { cabin, seen: runs, plan: runs.map(run => PlannedWall.chosen(run)) }
+}
 
 // ## Walls
 

@@ -354,8 +354,8 @@ fn plan(cabin: Str, first: Int, second: Int) {
 }
 
 // Returns the cabin that each leaf is promised to, in sequence, with - for a free one.
-fn promises() -> Text {
-  listing = send("reader", "LEAVES t1")
+fn promises(log: Str = "t1") -> Text {
+  listing = send("reader", "LEAVES {log}")
   listing.lines()[1..].map(line => line.cut_text(" promised ").1 else "-").join(" ")
 }
 
@@ -653,7 +653,11 @@ test "nobody can take a leaf while its cabin is being retired" {
     send_all("aft", ["COMMIT"])
     (retired, committed, seen) = simulate(
       only: [],
-      () => tasks.all(() => send("aft", "RETIRE aft"), () => send("fore", "COMMIT"), promises),
+      () => tasks.all(
+        () => send("aft", "RETIRE aft"),
+        () => send("fore", "COMMIT"),
+        () => promises(),
+      ),
     )
     expect retired == "OK"
     expect committed is "ERR promised leaf t1 4 to cabin aft" | "ERR missing leaf t1 4"
@@ -739,6 +743,80 @@ test "RELEASE names the cabin's first cut wall, whichever was cut first" {
     expect send("ann", "RELEASE aft") == "ERR in_use wall door is cut"
     send_all("ann", ["CUT aft port"])
     expect send("ann", "RELEASE aft") == port_is_cut
+  })
+}
+
+// ## Amendments
+
+const stale_aft = "ERR stale cabin aft"
+
+test "an amendment starts with its cabin's walls, and may end without changing them" {
+  with_port_and_door(() => {
+    expect send("ann", "AMEND fwd") == "ERR missing cabin fwd"
+    expect send("ann", each("AMEND", "AMEND aft port")) == "ERR bad usage: AMEND cabin"
+    expect send("ann", "BEGIN aft") == "ERR exists cabin aft"
+    send_all("ann", ["AMEND aft"])
+    expect send("ann", "AMEND fwd") == "ERR session cabin aft is still open"
+    expect send("ann", "DRAFT") == port_and_door
+
+    send_all("ann", ["DROP port", "DROP door"])
+    expect send("ann", "COMMIT") == "ERR incomplete the cabin has no walls"
+    expect send("ann", "CABIN aft") == port_and_door
+    send_all("ann", ["ABORT"])
+    expect send("ann", "CABIN aft") == port_and_door
+
+    send_all("ann", ["AMEND aft", "COMMIT"])
+    expect send("ann", "CABIN aft") == port_and_door
+    send_all("ann", ["AMEND aft", "DROP port"])
+    close("ann")
+    expect send("bo", "CABIN aft") == port_and_door
+    expect promises("t") == "aft aft aft aft aft - - -"
+  })
+}
+
+test "an amendment is stale once its cabin has changed or gone" {
+  with_port_and_door(() => {
+    send_all("ann", ["AMEND aft"])
+    send_all("bo", ["AMEND aft"])
+    send_all("ann", ["CHOOSE door t 7,8 0,0"])
+    send_all("bo", ["DROP door", "COMMIT"])
+    expect send("ann", "COMMIT") == stale_aft
+    expect send("ann", "DRAFT") == port_and_door.replace("t 4", "t 7").replace("t 5", "t 8")
+    expect promises("t") == "aft aft aft - - - - -"
+
+    send_all("ann", ["ABORT", "AMEND aft"])
+    send_all("bo", [each("RELEASE aft", "RETIRE aft")])
+    expect send("ann", "COMMIT") == stale_aft
+    expect send("ann", "CABINS") == "OK 0"
+  })
+}
+
+test "an amendment isn't made stale by a flaw, a cut mark or a change that was undone" {
+  with_port_and_door(() => {
+    send_all("ann", ["AMEND aft", "CHOOSE door t 7,8 0,0"])
+    send_all("bo", ["AMEND aft", "DROP door", "COMMIT"])
+    expect send("ann", "COMMIT") == stale_aft
+    send_all("bo", ["AMEND aft", door_wall, "CHOOSE door t 4,5 0,0", "COMMIT", "CUT aft port"])
+    expect send("bo", "FLAW t 2 20x20@500,100") == spoiled_aft
+    send_all("ann", ["COMMIT"])
+    expect promises("t") == "aft aft aft - - - aft aft"
+  })
+}
+
+test "COMMIT reports an incomplete draft, then a stale one, then a cut wall, and then a leaf" {
+  with_port_and_door(() => {
+    send_all("ann", ["AMEND aft", "DROP port", "CHOOSE door t 7,8 0,0"])
+    send_all("bo", ["REMOVE t 8"])
+    expect send("ann", "COMMIT") == "ERR missing leaf t 8"
+    send_all("bo", ["CUT aft door"])
+    expect send("ann", "COMMIT") == "ERR in_use wall door is cut"
+    send_all("bo", ["CUT aft port"])
+    expect send("ann", "COMMIT") == port_is_cut
+    send_all("bo", ["AMEND aft", "WALL bow slip 0 0 0 1x1", "CHOOSE bow t 6 0,0", "COMMIT"])
+    expect send("ann", "COMMIT") == stale_aft
+    send_all("ann", [door_wall])
+    expect send("ann", "COMMIT") == "ERR incomplete wall door has no leaves"
+    expect promises("t") == "aft aft aft aft aft aft -"
   })
 }
 

@@ -14,6 +14,7 @@ pub type Request =
   | list_logs
   | list_leaves(log: Name)
   | begin(cabin: Name)
+  | amend(cabin: Name)
   | in_draft(DraftRequest)
   | commit
   | abort
@@ -49,6 +50,7 @@ pub fn parse(line: [u8]) -> Request {
     ["LOGS"] => :list_logs
     ["LEAVES", log] => :list_leaves(parse_name(log))
     ["BEGIN", cabin] => :begin(parse_name(cabin))
+    ["AMEND", cabin] => :amend(parse_name(cabin))
     ["WALL", name, pattern, trim, skips, spares, _, ..] => :in_draft(:describe(Wall {
       name: parse_name(name),
       pattern: Pattern.from_name(pattern) else fail Rejection(:bad, "a pattern is slip or book"),
@@ -94,6 +96,7 @@ table usage(command: Str) -> Str? {
   "LOGS"      => "LOGS"
   "LEAVES"    => "LEAVES log"
   "BEGIN"     => "BEGIN cabin"
+  "AMEND"     => "AMEND cabin"
   "WALL"      => "WALL wall pattern trim skips spares panel ..."
   "DROP"      => "DROP wall"
   "FETCH"     => "FETCH wall count [LOG log | SPECIES species]"

@@ -59,6 +59,8 @@ fn count_skipped(numbers: [LeafNumber]) -> Int {
   numbers[numbers.size - 1] - numbers[0] + 1 - numbers.size
 }
 
+pub fn Run.takes(self, key: LeafKey) -> Bool { @log == key.0 and @numbers.has(key.1) }
+
 pub fn Run.pieces(self) -> List<Piece> {
   claim result.size == @numbers.size
   claim every i, piece in result {

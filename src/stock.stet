@@ -71,14 +71,16 @@ pub Stock is saved_state.Stored {
       tx.keeps_rule("a leaf belongs to one recorded log", arrive_in_logs and logs_stay)
     proved require kept_leaves_have_logs
 
-    promises_stand = after.leaves.all_changes(before.leaves, (_, old_leaf, new_leaf) => {
+    promises_stand = after.leaves.all_changes(before.leaves, (key, old_leaf, new_leaf) => {
       promise = old_leaf?.promise else return true
-      new_leaf?.promise == promise
-        or (new_leaf?.promise is none and not after.cabins.has(promise.cabin))
+      if new_leaf?.promise == promise { return true }
+      is_taken_over = new_leaf?.promise is some(next) and next.cabin != promise.cabin
+      is_amended = after.run_on(promise.cabin, key) != before.run_on(promise.cabin, key)
+      not is_taken_over and (is_amended or not after.cabins.has(promise.cabin))
     })
 
     kept_promises_stand =
-      tx.keeps_rule("a promise stands until its cabin is released or retired", promises_stand)
+      tx.keeps_rule("a promise stands until its wall is amended or its cabin ends", promises_stand)
     proved require kept_promises_stand
 
     promises_have_cabins = after.leaves.all_changes(before.leaves, (key, old_leaf, new_leaf) => {
@@ -103,21 +105,25 @@ pub Stock is saved_state.Stored {
 
     cabins_are_whole = after.cabins.all_changes(before.cabins, (name, old_cabin, new_cabin) => {
       match (old_cabin, new_cabin) {
-        (none, some(cabin)) => cabin.pieces()
-          .all(piece => after.promise(piece.key) == Promise { cabin: name, cut: piece.cut })
+        (none, some(cabin)) => cabin.pieces().all(piece => after.is_promised(piece, name))
         (some(cabin), none) => {
           pieces = cabin.pieces()
-          is_released =
-            pieces.all(piece => after.leaves.has(piece.key) and after.promise(piece.key) is none)
+          is_released = pieces.all(piece => after.is_free(piece.key))
           is_retired = pieces.all(piece => not after.leaves.has(piece.key))
           is_released or is_retired
         }
-        else => old_cabin?.runs == new_cabin?.runs
+        (some(was), some(cabin)) => {
+          added = cabin.without(was.runs).pieces()
+          dropped = was.without(cabin.runs).pieces()
+          added.all(piece => after.is_promised(piece, name) and not after.is_spoiled(piece.key))
+            and dropped.all(piece => after.is_free(piece.key) or cabin.takes(piece.key))
+        }
+        (none, none) => true
       }
     })
 
     kept_cabins_are_whole =
-      tx.keeps_rule("a cabin is committed, released or retired whole", cabins_are_whole)
+      tx.keeps_rule("a cabin is committed, amended, released or retired whole", cabins_are_whole)
     proved require kept_cabins_are_whole
 
     cut_walls_stay = after.cabins.all_changes(before.cabins, (_, old_cabin, new_cabin) => {
@@ -142,6 +148,17 @@ pub Stock is saved_state.Stored {
 }
 
 fn Stock.promise(self, key: LeafKey) -> Promise? { @leaves.get(key)?.promise }
+
+fn Stock.is_promised(self, piece: Piece, cabin: Name) -> Bool {
+  @promise(piece.key) == Promise { cabin, cut: piece.cut }
+}
+
+fn Stock.is_free(self, key: LeafKey) -> Bool { @leaves.has(key) and @promise(key) is none }
+
+// Returns that cabin's run that has the leaf.
+fn Stock.run_on(self, name: Name, key: LeafKey) -> Run? {
+  try @cabins.read(name, cabin => copy cabin.runs.first_where(run => run.takes(key)))
+}
 
 // ## Logs
 
@@ -292,7 +309,12 @@ fn Cabin.pieces(self) -> List<Piece> {
 fn Cabin.takes(self, key: LeafKey) -> Bool {
   claim result == @lists(key)
 
-  @runs.any(run => run.log == key.0 and run.numbers.has(key.1))
+  @runs.any(run => run.takes(key))
+}
+
+// Leaves out each wall that's among those runs, with the same description, leaves and position.
+fn Cabin.without(self, runs: [Run]) -> Cabin {
+  Cabin { ..self, runs: @runs.filter(run => not runs.has(run)) }
 }
 
 pub fn Stock.cabin(self, name: Name) -> Cabin {
@@ -381,6 +403,11 @@ pub fn Stock.commit(edit self, name: Name, cabin: Cabin) {
   claim @has_same_wood(old self)
 
   @check_new_cabin(name)
+  @promise_leaves(name, cabin)
+  @cabins.insert(name, cabin)
+}
+
+fn Stock.promise_leaves(edit self, name: Name, cabin: Cabin) {
   pieces = cabin.pieces()
   for at, piece in pieces {
     invariant have_different_keys(pieces[..at])
@@ -397,8 +424,6 @@ pub fn Stock.commit(edit self, name: Name, cabin: Cabin) {
     leaf.promise_to(name, piece.cut) catch problem { fail explain(piece.key, problem) }
     @leaves.put(piece.key, leaf)
   }
-
-  @cabins.insert(name, cabin)
 }
 
 // Forgets a cabin, and returns its leaves to the stock.
@@ -431,6 +456,12 @@ pub fn Stock.release(edit self, name: Name) {
   claim @has_same_wood(old self)
 
   cabin = @cabin(name)
+  @release_leaves(name, cabin)
+  @cabins.remove(name)
+}
+
+// Frees the leaves of those walls, unless one of them is cut.
+fn Stock.release_leaves(edit self, name: Name, cabin: Cabin) {
   cabin.check_nothing_cut()
   pieces = cabin.pieces()
   for at, piece in pieces {
@@ -451,9 +482,23 @@ pub fn Stock.release(edit self, name: Name) {
     leaf.release(name)
     @leaves.put(piece.key, leaf)
   }
-
-  @cabins.remove(name)
 }
+
+// Replaces a cabin's walls with `runs`, provided that it still has those that were `seen`. A wall
+// that's unchanged isn't touched, so it may be spoiled or cut.
+pub fn Stock.amend(edit self, name: Name, seen: [Run], runs: [Run]) {
+  require every at, run in runs { not runs[..at].has(run) }
+
+  was = @cabins.get(name) else fail stale_cabin(name)
+  if was.runs != seen { fail stale_cabin(name) }
+
+  cabin = Cabin { ..was, runs }
+  @release_leaves(name, was.without(runs))
+  @promise_leaves(name, cabin.without(seen))
+  @cabins.put(name, cabin)
+}
+
+fn stale_cabin(name: Name) -> Rejection { Rejection(:stale, "cabin {name}") }
 
 // Forgets a cabin that has been built, and removes its leaves from the stock.
 pub fn Stock.retire(edit self, name: Name) {

@@ -7,9 +7,9 @@ const panel_cut: Rect = Rect { along: 0, across: 0, length: 10, width: 10 }
 
 const knot: Rect = Rect { along: 10, across: 0, length: 1, width: 1 }
 
-fn cabin_on(number: LeafNumber) -> Cabin {
+fn cabin_on(number: LeafNumber, name: Name = "port") -> Cabin {
   panels: List<Panel> = [Panel { length: 10, width: 10 }]
-  wall = Wall { name: "port", pattern: :slip, trim: 0, skips: 0, spares: 0, panels }
+  wall = Wall { name, pattern: :slip, trim: 0, skips: 0, spares: 0, panels }
   Cabin { runs: [Run(wall, "t1", [number], Point { along: 0, across: 0 })] }
 }
 
@@ -67,7 +67,7 @@ test "a leaf needs a recorded log, which stays as it is while it has leaves" {
   })
 }
 
-test "a promise ends only with its cabin" {
+test "a promise ends only with its wall or its cabin" {
   expect is_allowed(stock => stock.release("aft"))
   expect is_allowed(stock => stock.retire("aft"))
   expect not is_allowed(stock => stock.leaves.remove(("t1", 1)))
@@ -119,6 +119,36 @@ test "a cabin's leaves are all freed or all removed, and never some of each" {
   for number in removed { after.remove_leaf(("t1", number)) }
 
   expect keeps_rules(before, after) == (removed.size != 1)
+}
+
+fn move_aft_to_leaf_2(edit stock: Stock) { stock.amend("aft", cabin_on(1).runs, cabin_on(2).runs) }
+
+test "an amendment returns the leaves that it drops to the stock" {
+  expect is_allowed(move_aft_to_leaf_2)
+  fate = each("promised", "removed", "taken")
+  expect not is_allowed(stock => {
+    move_aft_to_leaf_2(edit stock)
+    match fate {
+      "promised" => stock.leaves.put(("t1", 1), leaf_with([knot], "aft"))
+      "removed" => stock.remove_leaf(("t1", 1))
+      else => stock.commit("fore", cabin_on(1))
+    }
+  })
+}
+
+test "an amendment can't free the leaf of a wall that it keeps" {
+  expect not is_allowed(stock => {
+    stock.amend("aft", cabin_on(1).runs, cabin_on(1).runs + cabin_on(2).runs)
+    stock.leaves.put(("t1", 1), leaf_with([knot], none))
+  })
+}
+
+test "another wall can't inherit a spoiled cut" {
+  is_spoiled = each(false, true)
+  expect is_spoiled != is_allowed(stock => {
+    if is_spoiled { _ = stock.record_flaw(("t1", 1), Rect { ..knot, along: 9 }) }
+    stock.cabins.put("aft", cabin_on(1, "bow"))
+  })
 }
 
 test "a cut wall can't lose its mark or be freed, but can be retired" {

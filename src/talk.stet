@@ -89,12 +89,14 @@ fn respond(
     :list_leaves(log) =>
       return replies.send_leaves(database.state(), log, part => connection.send(part))
     :begin(cabin) => {
-      if session is some(draft) {
-        fail Rejection(:session, "cabin {draft.cabin} is still open")
-      }
-
+      check_no_draft(session)
       database.state().check_new_cabin(cabin)
       session = Draft(cabin)
+      "OK"
+    }
+    :amend(cabin) => {
+      check_no_draft(session)
+      session = Draft.amending(cabin, database.state().cabin(cabin).runs)
       "OK"
     }
     :in_draft(draft_request) => {
@@ -104,7 +106,11 @@ fn respond(
     :commit => {
       draft = session else fail no_draft()
       cabin = draft.finished_cabin()
-      confirmation = save(stock => stock.commit(draft.cabin, cabin))
+      confirmation = save(stock => match draft.seen {
+        none => stock.commit(draft.cabin, cabin)
+        some(seen) => stock.amend(draft.cabin, seen, cabin.runs)
+      })
+
       session = none  // After a failure, the draft stays open to be mended.
       confirmation
     }
@@ -134,6 +140,12 @@ spec fn is_write(request: Request) -> Bool {
     | :mark_cut(_, _)
     | :release(_)
     | :retire(_)
+}
+
+fn check_no_draft(session: Draft?) {
+  if session is some(draft) {
+    fail Rejection(:session, "cabin {draft.cabin} is still open")
+  }
 }
 
 fn no_draft() -> Rejection { Rejection(:session, "BEGIN a cabin first") }
