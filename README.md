@@ -93,6 +93,7 @@ A draft holds no leaves. If another cabin takes one first, or it gains a flaw, C
 A promised cut is **spoiled** if a recorded flaw overlaps it, allowance included, and is then no longer a cut to make. Sharing an edge spoils nothing. The cabin stays committed and keeps all of its leaves, and the cut's line still says what to take from a spare. RELEASE frees a spoiled leaf with all of its flaws.
 
 An **amendment** is a draft that AMEND opened. The cabin stays as it is until COMMIT, which replaces its walls with the draft's, and returns the leaves that it no longer lists to the stock.
+- In this draft alone, the leaves of the cabin's uncut walls count as free. CHOOSE still refuses a flawed run, even the wall's old one.
 - A wall is **unchanged** if its name, description, log, leaves and position are as in the committed cabin. It's kept even if it's spoiled. Every cut of any other wall has to be clear.
 - A cut wall has to stay unchanged, even if it was cut after AMEND, and keeps its mark. To make a botched wall again, add one under a new name.
 - Several joiners may amend a cabin at once. If it's gone, or its walls, their order or their runs aren't what AMEND saw, COMMIT gets `ERR stale`.

@@ -82,8 +82,13 @@ pub fn Draft.choose(edit self, stock: Stock, run: Run) {
     }
   }
 
-  stock.check_run(run)
+  stock.check_run(run, @reusable_leaves(stock))
   @plan[at] = :chosen(run)
+}
+
+// Returns the promised leaves that count as free in this draft alone.
+pub fn Draft.reusable_leaves(self, stock: Stock) -> Set<LeafKey> {
+  if @seen is none { Set() } else { stock.uncut_leaves(@cabin) }
 }
 
 // Returns the leaves that this wall can't have, each with the wall that has chosen it.

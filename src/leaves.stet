@@ -118,6 +118,12 @@ pub fn Leaf.check_cut(self, cut: Rect) {
   claim succeeds == (@promise is none and has_room(self, cut))
 
   @check_free()
+  @check_clear(cut)
+}
+
+pub fn Leaf.check_clear(self, cut: Rect) {
+  claim succeeds == has_room(self, cut)
+
   if not @outline().contains(cut) { fail LeafProblem.outside }
   if not @is_clear(cut) { fail LeafProblem.flawed }
 }

@@ -820,6 +820,108 @@ test "COMMIT reports an incomplete draft, then a stale one, then a cut wall, and
   })
 }
 
+test "one wall can be mended from its own leaves, which nobody else can take meanwhile" {
+  with_port_and_door(() => {
+    expect send("ann", "FLAW t 4 20x20@500,100") == spoiled_aft
+    send_all("ann", ["AMEND aft"])
+    expect send("ann", "DRAFT") == port_and_door
+    expect send("ann", "FETCH door 9") == """
+      OK 3
+      t 5,6 0,0 waste 120000 skipped 0
+      t 6,7 0,0 waste 120000 skipped 0
+      t 7,8 0,0 waste 120000 skipped 0
+      """
+    send_all("ann", ["CHOOSE door t 5,6 0,0"])
+    send_all("bo", ["BEGIN fwd", "WALL p slip 5 0 0 400x200"])
+    expect send("bo", "CHOOSE p t 4 0,0") == "ERR promised leaf t 4 to cabin aft"
+    send_all("ann", ["COMMIT"])
+    expect send("bo", "CHOOSE p t 4 0,0") == "OK"
+
+    before_and_after_restart(reader => {
+      expect send(reader, "CABINS") == "OK 1\naft"
+      expect send(reader, "LEAVES t") == """
+        OK 8
+        1 1000x220 promised aft
+        2 1000x220 promised aft
+        3 1000x220 promised aft
+        4 1000x220 20x20@500,100
+        5 1000x220 promised aft
+        6 1000x220 promised aft
+        7 1000x220
+        8 1000x220
+        """
+    })
+  })
+}
+
+test "an amendment can move leaves from one wall to another" {
+  with_port_and_door(() => {
+    send_all("ann", ["AMEND aft"])
+    expect send("ann", "CHOOSE door t 1,2 0,0") == "ERR chosen leaf t 1 is on wall port"
+    send_all("ann", ["DROP port"])
+    expect send("ann", "FETCH door 1") == "OK 1\nt 1,2 0,0 waste 120000 skipped 0"
+    send_all("ann", ["CHOOSE door t 1,2 50,10", port_wall])
+    expect send("ann", "FETCH port 1") == "OK 1\nt 3,4,5 0,0 waste 300000 skipped 0"
+    send_all("ann", ["CHOOSE port t 3,4,5 0,0", "COMMIT"])
+    expect send("ann", "CABIN aft") == """
+      OK 7
+      wall door slip 5 0 0 800x200 800x200
+      panel t 1 810x210@50,10
+      panel t 2 810x210@50,10
+      wall port book 5 1 1 900x200 900x200
+      panel t 3 910x210@0,0
+      panel t 4 910x210@0,0 turned
+      spare t 5 910x210@0,0
+      """
+  })
+}
+
+test "a spoiled wall may wait unchanged, but one that's changed has to be clear" {
+  with_port_and_door(() => {
+    expect send("ann", "FLAW t 2 20x20@500,100") == spoiled_aft
+    send_all("ann", ["AMEND aft", "SAVEPOINT s", port_wall])
+    expect send("ann", "CHOOSE port t 1,2,3 0,0") == "ERR flawed leaf t 2"
+    send_all("ann", ["ROLLBACK s", "CHOOSE door t 4,5 50,0"])
+    expect send("ann", "FLAW t 5 10x10@60,50") == spoiled_aft
+    expect send("ann", "COMMIT") == "ERR flawed leaf t 5"
+    send_all("ann", ["CHOOSE door t 4,5 70,0", "COMMIT"])
+    expect send("ann", "CABINS") == "OK 1\naft spoiled 1"
+    expect send("ann", "CABIN aft")
+      == port_and_door.replace("panel t 2", "spoiled panel t 2").replace("810x210@0", "810x210@70")
+  })
+}
+
+test "a wall that's chosen just as it was is unchanged, but the same cuts alone don't make it so" {
+  (wall, skips, reply) =
+    each(("door", 0, "OK"), ("hatch", 0, "ERR flawed leaf t 4"), ("door", 1, "ERR flawed leaf t 4"))
+  with_port_and_door(() => {
+    send_all("ann", ["AMEND aft", "DROP door", "WALL {wall} slip 5 {skips} 0 800x200 800x200"])
+    send_all("ann", ["CHOOSE {wall} t 4,5 0,0"])
+    expect send("bo", "FLAW t 4 20x20@500,100") == spoiled_aft
+    expect send("ann", "COMMIT") == reply
+  })
+}
+
+test "putting the walls in another order leaves them unchanged, but makes other amendments stale" {
+  with_port_and_door(() => {
+    send_all("ann", ["AMEND aft", "DROP port", port_wall, "CHOOSE port t 1,2,3 0,0"])
+    send_all("bo", ["AMEND aft", "CUT aft port"])
+    send_all("ann", ["COMMIT"])
+    expect send("ann", "CABIN aft").lines()[4] == "cut wall port book 5 1 1 900x200 900x200"
+    expect send("bo", "COMMIT") == stale_aft
+  })
+}
+
+test "a new draft can't reuse the leaves of a cabin that has taken its name" {
+  with_port_and_door(() => {
+    for joiner in ["ann", "bo"] { send_all(joiner, ["BEGIN fwd", door_wall]) }
+
+    send_all("bo", ["CHOOSE door t 7,8 0,0", "COMMIT"])
+    expect send("ann", "FETCH door 9") == "OK 0"
+    expect send("ann", "CHOOSE door t 7,8 0,0") == "ERR promised leaf t 7 to cabin fwd"
+  })
+}
+
 // ## Crashes and disk faults
 
 // This runs many times, each with a different fault inside `simulate`: a crash, a power loss, a

@@ -23,7 +23,8 @@ pub type Scope = everywhere | log(Name) | species(Name)
 pub data Query {
   wall: Wall,
   scope: Scope,
-  excluded: Map<LeafKey, Name>,  // the leaves that the draft's other walls have
+  excluded: Map<LeafKey, Name>,    // the leaves that the draft's other walls have
+  reusable: Set<LeafKey> = Set(),  // the promised leaves that an amendment may choose again
   count: Int,
 } where 1 <= count <= max_offers
 
@@ -129,7 +130,7 @@ fn rank_batch(
 
   // The batch's last runs reach into the next one.
   high = min(end + cuts.size + query.wall.skips, max_leaf_number)
-  candidates = free_leaves(stock, log, query.excluded, low, high)
+  candidates = free_leaves(stock, log, query, low, high)
   for first in 0..candidates.partition_point(candidate => candidate.number < end) {
     invariant every found in ranked {
       (old ranked).has(found)
@@ -204,14 +205,14 @@ fn logs_in(stock: Stock, scope: Scope) -> List<Name> {
 fn free_leaves(
   stock: Stock,
   log: Name,
-  excluded: Map<LeafKey, Name>,
+  query: Query,
   low: LeafNumber,
   high: LeafNumber,
 ) -> List<Candidate> {
   claim is_in_sequence(result)
   claim every candidate: Candidate {
     result.has(candidate)
-      == (low <= candidate.number <= high and is_free(stock, excluded, log, candidate))
+      == (low <= candidate.number <= high and is_free(stock, query, log, candidate))
   }
 
   rows = stock.leaves.all().under(log).from((log, low)).through((log, high)).to_list()
@@ -231,10 +232,10 @@ fn free_leaves(
     invariant every candidate: Candidate {
       candidates.has(candidate)
         == (all_rows[..at].has(((log, candidate.number), candidate.leaf))
-          and is_free(stock, excluded, log, candidate))
+          and is_free(stock, query, log, candidate))
     }
 
-    if leaf.promise is none and not excluded.has(key) {
+    if (leaf.promise is none or query.reusable.has(key)) and not query.excluded.has(key) {
       candidates.push(Candidate { number: key.1, leaf })
     }
   }
@@ -268,17 +269,12 @@ spec fn is_in_scope(stock: Stock, scope: Scope, log: Name) -> Bool {
   }
 }
 
-// Whether that leaf is in the stock, and neither a cabin nor another wall has it.
-spec fn is_free(
-  stock: Stock,
-  excluded: Map<LeafKey, Name>,
-  log: Name,
-  candidate: Candidate,
-) -> Bool {
+// Whether that leaf is in the stock, and is free or reusable, and no other wall has it.
+spec fn is_free(stock: Stock, query: Query, log: Name, candidate: Candidate) -> Bool {
   key = (log, candidate.number)
   stock.leaves.row(key) == candidate.leaf
-    and candidate.leaf.promise is none
-    and not excluded.has(key)
+    and (candidate.leaf.promise is none or query.reusable.has(key))
+    and not query.excluded.has(key)
 }
 
 // Whether those leaves of the log could cover the wall, with its cuts moved to that position.
@@ -296,7 +292,7 @@ spec fn would_do(
     and skipped_by(leaves) <= query.wall.skips
     and position.along >= 0
     and position.across >= 0
-    and every leaf in leaves { is_free(stock, query.excluded, log, leaf) }
+    and every leaf in leaves { is_free(stock, query, log, leaf) }
     and every i in 0..leaves.size { fits_at(leaves[i].leaf, cuts[i], position) }
 }
 

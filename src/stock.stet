@@ -347,14 +347,21 @@ pub fn Stock.check_new_cabin(self, name: Name) {
   if @cabins.has(name) { fail Rejection(:exists, "cabin {name}") }
 }
 
-// Fails unless the run could be cut from the stock as it is now.
-pub fn Stock.check_run(self, run: Run) {
+// Fails unless the run could be cut from the stock as it is now, if the `reusable` leaves were
+// free.
+pub fn Stock.check_run(self, run: Run, reusable: Set<LeafKey>) {
   claim succeeds == every i, number in run.numbers {
-    @can_cut((run.log, number), run.wall.cuts_at(run.position)[i])
+    @leaves.row((run.log, number)) is some(leaf)
+      and (leaf.promise is none or reusable.has((run.log, number)))
+      and has_room(leaf, run.wall.cuts_at(run.position)[i])
   }
 
   for piece in run.pieces() {
-    @leaf(piece.key).check_cut(piece.cut) catch LeafProblem(problem) {
+    leaf = @leaf(piece.key)
+    {
+      if not reusable.has(piece.key) { leaf.check_free() }
+      leaf.check_clear(piece.cut)
+    } catch problem {
       fail explain(piece.key, problem)
     }
   }
@@ -545,6 +552,19 @@ pub fn Stock.mark_cut(edit self, name: Name, wall: Name) {
   if not cabin.runs.any(run => run.wall.name == wall) { fail Rejection(:missing, "wall {wall}") }
   cabin.cut_walls.push_unique(wall)
   @cabins.put(name, cabin)
+}
+
+// Returns the leaves of that cabin's walls that aren't cut. There are none if the cabin is gone.
+pub fn Stock.uncut_leaves(self, name: Name) -> Set<LeafKey> {
+  var keys = Set<LeafKey>()
+  cabin = @cabins.get(name) else return keys
+  for run in cabin.runs {
+    if not cabin.is_cut(run) {
+      for number in run.numbers { keys.add((run.log, number)) }
+    }
+  }
+
+  keys
 }
 
 fn Cabin.check_nothing_cut(self) {

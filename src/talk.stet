@@ -163,9 +163,12 @@ fn respond_in_draft(
     :describe(wall) => draft.describe(wall)
     :drop_wall(wall) => draft.drop_wall(wall)
     :fetch(wall, count, scope) => {
+      connection.flush()        // so that earlier replies don't wait for the search
+      stock = database.state()  // The query and the search have to see the same moment's stock.
       excluded = draft.leaves_of_other_walls(wall)
-      query = Query { wall: draft.wall(wall), scope, excluded, count }
-      return fetch(edit connection, query, search_time)
+      reusable = draft.reusable_leaves(stock)
+      query = Query { wall: draft.wall(wall), scope, excluded, reusable, count }
+      return fetch(connection.socket, stock, query, search_time)
     }
     :choose(wall, log, numbers, position) =>
       draft.choose(database.state(), Run(draft.wall(wall), log, numbers, position))
@@ -177,17 +180,15 @@ fn respond_in_draft(
   "OK"
 }
 
-// Searches the stock as it is at this moment. Other connections are served meanwhile. A search that
-// runs out of time offers nothing, since what it had found may not be the best.
-fn fetch(edit connection: listener.Connection, query: Query, search_time: Duration) -> Text {
-  connection.flush()  // so that earlier replies don't wait for the search
-  stock = database.state()
+// Other connections are served during a search. One that runs out of time offers nothing, since
+// what it had found may not be the best.
+fn fetch(socket: net.Conn, stock: Stock, query: Query, search_time: Duration) -> Text {
   offers = tasks.cancel_when(
     () => tasks.limit_waits(
       search_time,
       () => cores.compute(() => search.find_offers(stock, query)),
     ),
-    () => wait_until_abandoned(connection.socket),
+    () => wait_until_abandoned(socket),
   ) else fail Rejection(:slow, "try one LOG or SPECIES, or try later")
   replies.list_offers(offers)
 }

@@ -87,7 +87,7 @@ proof fn window_has_the_runs(
   require is_in_sequence(candidates) and 0 <= first < candidates.size
   require every candidate: Candidate {
     candidates.has(candidate)
-      == (low <= candidate.number <= high and is_free(stock, query.excluded, log, candidate))
+      == (low <= candidate.number <= high and is_free(stock, query, log, candidate))
   }
 
   require high >= min(candidates[first].number + cuts.size + query.wall.skips, max_leaf_number)
