@@ -95,7 +95,7 @@ A promised cut is **spoiled** if a recorded flaw overlaps it, allowance included
 An **amendment** is a draft that AMEND opened. The cabin stays as it is until COMMIT, which replaces its walls with the draft's, and returns the leaves that it no longer lists to the stock.
 - In this draft alone, the leaves of the cabin's uncut walls count as free. CHOOSE still refuses a flawed run, even the wall's old one.
 - A wall is **unchanged** if its name, description, log, leaves and position are as in the committed cabin. It's kept even if it's spoiled. Every cut of any other wall has to be clear.
-- A cut wall has to stay unchanged, even if it was cut after AMEND, and keeps its mark. To make a botched wall again, add one under a new name.
+- WALL, DROP and CHOOSE refuse a cut wall, and so does COMMIT unless it's unchanged, even if it was cut after AMEND. It keeps its mark. To make a botched wall again, add one under a new name.
 - Several joiners may amend a cabin at once. If it's gone, or its walls, their order or their runs aren't what AMEND saw, COMMIT gets `ERR stale`.
 - COMMIT reports `incomplete` first, then `stale`, then the cabin's first cut wall that would change, and then a leaf.
 

@@ -41,6 +41,11 @@ pub fn Draft.amending(cabin: Name, runs: List<Run>) -> Draft {
 
 // ## Walls
 
+// Fails if this is an amendment, and its cabin's wall of that name has been cut by now.
+pub fn Draft.check_may_change(self, stock: Stock, wall: Name) {
+  if @seen is not none { stock.check_uncut(@cabin, wall) }
+}
+
 // Adds a wall, or replaces the one that has its name and forgets its choice.
 pub fn Draft.describe(edit self, wall: Wall) {
   if @plan.find_where(planned => planned.wall().name == wall.name) is some(at) {

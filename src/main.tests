@@ -706,8 +706,18 @@ test "a cut wall is marked, and its cabin can be retired but not released" {
       expect send(reader, "CABINS") == "OK 1\naft"
     })
 
+    send_all("bo", ["AMEND aft"])
+    expect send("bo", "DRAFT") == port_and_door
+    for request in ["DROP port", "WALL port slip 5 0 0 400x200", "CHOOSE port t 6,7,8 0,0"] {
+      expect send("bo", request) == port_is_cut
+    }
+
+    send_all("bo", ["DROP door", "COMMIT", "RETIRE aft"])
+    expect send("bo", "LEAVES t")
+      == "OK 5\n4 1000x220\n5 1000x220\n6 1000x220\n7 1000x220\n8 1000x220"
+
     // The mark ends with its cabin.
-    send_all("bo", ["RETIRE aft", "BEGIN aft", port_wall, "CHOOSE port t 6,7,8 0,0", "COMMIT"])
+    send_all("bo", ["BEGIN aft", port_wall, "CHOOSE port t 6,7,8 0,0", "COMMIT"])
     expect send("bo", "RELEASE aft") == "OK"
   })
 }
@@ -814,8 +824,8 @@ test "COMMIT reports an incomplete draft, then a stale one, then a cut wall, and
     expect send("ann", "COMMIT") == port_is_cut
     send_all("bo", ["AMEND aft", "WALL bow slip 0 0 0 1x1", "CHOOSE bow t 6 0,0", "COMMIT"])
     expect send("ann", "COMMIT") == stale_aft
-    send_all("ann", [door_wall])
-    expect send("ann", "COMMIT") == "ERR incomplete wall door has no leaves"
+    send_all("ann", ["WALL hatch slip 0 0 0 1x1"])
+    expect send("ann", "COMMIT") == "ERR incomplete wall hatch has no leaves"
     expect promises("t") == "aft aft aft aft aft aft -"
   })
 }
@@ -912,13 +922,72 @@ test "putting the walls in another order leaves them unchanged, but makes other 
   })
 }
 
-test "a new draft can't reuse the leaves of a cabin that has taken its name" {
+test "a new draft doesn't become an amendment when a cabin takes its name" {
   with_port_and_door(() => {
     for joiner in ["ann", "bo"] { send_all(joiner, ["BEGIN fwd", door_wall]) }
 
     send_all("bo", ["CHOOSE door t 7,8 0,0", "COMMIT"])
     expect send("ann", "FETCH door 9") == "OK 0"
     expect send("ann", "CHOOSE door t 7,8 0,0") == "ERR promised leaf t 7 to cabin fwd"
+    send_all("ann", ["CUT fwd door", "DROP door"])
+  })
+}
+
+test "a wall that's cut during an amendment keeps its leaves" {
+  with_port_and_door(() => {
+    send_all("ann", ["AMEND aft", "SAVEPOINT s", "DROP port"])
+    send_all("bo", ["CUT aft port"])
+    expect send("ann", "FETCH door 1") == "OK 1\nt 4,5 0,0 waste 120000 skipped 0"
+    expect send("ann", "CHOOSE door t 1,2 0,0") == "ERR promised leaf t 1 to cabin aft"
+    for request in ["COMMIT", port_wall, "DROP port", "CHOOSE port t 1 0,0"] {
+      expect send("ann", request) == port_is_cut
+    }
+
+    send_all("ann", ["ROLLBACK s", "CHOOSE door t 7,8 0,0", "COMMIT"])
+    expect send("ann", "CABIN aft")
+      == port_and_door
+        .replace("wall port", "cut wall port")
+        .replace("t 4", "t 7")
+        .replace("t 5", "t 8")
+  })
+}
+
+test "of two amendments that are committed at once, just one lands" {
+  with_port_and_door(() => {
+    send_all("ann", ["AMEND aft", "DROP port"])
+    send_all("bo", ["AMEND aft", "CHOOSE door t 7,8 0,0"])
+    replies = simulate(only: [], () => tasks.map(["ann", "bo"], joiner => send(joiner, "COMMIT")))
+    outcome = (replies[0], replies[1], promises("t"))
+    expect outcome == ("OK", stale_aft, "- - - aft aft - - -")
+      or outcome == (stale_aft, "OK", "aft aft aft - - - aft aft")
+  })
+}
+
+test "when a wall is cut as an amendment drops it, just one of them succeeds" {
+  with_port_and_door(() => {
+    send_all("ann", ["AMEND aft", "DROP port"])
+    replies = simulate(
+      only: [],
+      () => tasks.all(() => send("ann", "COMMIT"), () => send("bo", "CUT aft port")),
+    )
+    outcome = (replies.0, replies.1, promises("t"))
+    expect outcome == ("OK", "ERR missing wall port", "- - - aft aft - - -")
+      or outcome == (port_is_cut, "OK", "aft aft aft aft aft - - -")
+  })
+}
+
+test "nobody can take a leaf while an amendment moves it" {
+  with_server(() => {
+    stock_teak()
+    plan("fore", 2, 4)
+    plan("aft", 1, 3)
+    send_all("aft", ["COMMIT", "AMEND aft", "DROP bow", "CHOOSE port t1 4 0,0"])
+    (amended, committed, seen) = simulate(
+      only: [],
+      () => tasks.all(() => send("aft", "COMMIT"), () => send("fore", "COMMIT"), () => promises()),
+    )
+    expect (amended, committed) == ("OK", "ERR promised leaf t1 4 to cabin aft")
+    expect seen is "aft - aft aft - -" | "- - - aft - -"
   })
 }
 
@@ -961,8 +1030,13 @@ fn stock_with_cabin() {
 }
 
 // Tries each fault during a write. Afterward the stock has to be just as it was, or else differ by
-// exactly these edits to its listing.
-fn expect_all_or_nothing(request: Str, edits: [(Str, Str)], confirmation: Str = "OK") {
+// exactly these edits to its listing. A COMMIT's `draft` is the requests that lead up to it.
+fn expect_all_or_nothing(
+  request: Str,
+  edits: [(Str, Str)],
+  confirmation: Str = "OK",
+  draft: [Str] = [],
+) {
   with_server(() => {
     stock_with_cabin()
     before = stock_listing()
@@ -972,6 +1046,7 @@ fn expect_all_or_nothing(request: Str, edits: [(Str, Str)], confirmation: Str = 
       after = after.replace(from, to)
     }
 
+    send_all("yard", draft)
     reply = simulate(() => send("yard", request))
 
     // An unanswered write may still be on its way to the disk, and land partway through a listing.
@@ -990,7 +1065,11 @@ fn expect_all_or_nothing(request: Str, edits: [(Str, Str)], confirmation: Str = 
     expect stock_listing() == seen
 
     // A write that was lost can be sent again.
-    if seen == before { expect send("again", request) == confirmation }
+    if seen == before {
+      send_all("again", draft)
+      expect send("again", request) == confirmation
+    }
+
     expect stock_listing() == after
   })
 }
@@ -1051,6 +1130,20 @@ test "whatever fails, a cabin is retired whole or not at all, and a confirmed re
     ("\n3 1000x300 promised aft\n4 1000x300 promised aft", ""),
     (cabin_listings, "OK 0\nERR missing cabin aft"),
   ])
+}
+
+test "whatever fails, an amendment lands whole or not at all, and a confirmed one is kept" {
+  expect_all_or_nothing(
+    "COMMIT",
+    [
+      ("1 1000x300 promised aft", "1 1000x300"),
+      ("5 1000x300", "5 1000x300 promised aft"),
+      ("spare t1 4", "spare t1 5"),
+      ("panel t1 3", "panel t1 4"),
+      ("panel t1 1 910x210@50,0", "panel t1 3 910x210@0,0"),
+    ],
+    draft: ["AMEND aft", "CHOOSE bow t1 4,5 50,0", "CHOOSE port t1 3 0,0"],
+  )
 }
 
 test "whatever fails, a wall whose cutting was confirmed stays cut" {

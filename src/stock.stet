@@ -567,6 +567,10 @@ pub fn Stock.uncut_leaves(self, name: Name) -> Set<LeafKey> {
   keys
 }
 
+pub fn Stock.check_uncut(self, name: Name, wall: Name) {
+  if @cabins.read(name, cabin => cabin.cut_walls.has(wall)) == true { fail wall_is_cut(wall) }
+}
+
 fn Cabin.check_nothing_cut(self) {
   if @runs.first_where(run => @is_cut(run)) is some(run) { fail wall_is_cut(run.wall.name) }
 }

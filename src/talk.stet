@@ -159,6 +159,7 @@ fn respond_in_draft(
   // Trying choices takes nothing from anyone.
   claim saved_state.Database.change never called
 
+  if request.changed_wall() is some(wall) { draft.check_may_change(database.state(), wall) }
   match request {
     :describe(wall) => draft.describe(wall)
     :drop_wall(wall) => draft.drop_wall(wall)
