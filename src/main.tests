@@ -1244,10 +1244,13 @@ fn play_sessions(edit rng: Rng, edit model: Model, steps: Int) -> Set<Text> {
     }
 
     command = next_command(edit rng, model, joiner)
+    is_amended =
+      model.drafts.get(joiner) is some(draft) and draft.seen is some(seen) and seen != draft.walls
     words = check_reply(edit model, joiner, command).words().map(word => "{word}")
     name: Text = command.line().cut(' ').0
     outcomes.add("{name} {if words[0] == "OK" { words[0] } else { words[1] }}")
     if words.has("spoiled") { outcomes.add("{name} spoiled") }
+    if is_amended and words[0] == "OK" { outcomes.add("{name} amended") }
     _ = check_reply(edit model, joiner, :show_draft)
     if command is :commit | :mark_cut(_, _) | :release(_) | :retire(_) or words.has("spoiled") {
       check_stock(edit model)
@@ -1269,15 +1272,18 @@ test "a long day of sessions agrees with the model, and meets each way that a co
   set_time_limit(120s)
   with_server(() => {
     var rng = random.new(1), model = random_stock(edit rng)
-    outcomes = play_sessions(edit rng, edit model, 3_000)
+    outcomes = play_sessions(edit rng, edit model, 6_000)
     for (command, endings) in [
       ("LEAF", "OK exists outside"),
       ("FLAW", "OK spoiled missing outside"),
       ("REMOVE", "OK missing promised"),
       ("BEGIN", "OK exists session"),
-      ("CHOOSE", "OK missing sequence chosen promised outside flawed session"),
+      ("AMEND", "OK missing session"),
+      ("WALL", "OK in_use"),
+      ("DROP", "OK in_use"),
+      ("CHOOSE", "OK missing sequence chosen promised outside flawed in_use session"),
       ("ROLLBACK", "OK missing session"),
-      ("COMMIT", "OK incomplete exists missing promised flawed session"),
+      ("COMMIT", "OK amended incomplete exists missing promised flawed stale in_use session"),
       ("CUT", "OK missing"),
       ("RELEASE", "OK missing in_use"),
       ("RETIRE", "OK missing"),

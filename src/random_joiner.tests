@@ -62,6 +62,8 @@ pub fn next_command(edit rng: Rng, model: Model, joiner: Str) -> Command {
     return command
   }
 
+  if rng.chance(0.06) and upset_a_draft(edit rng, model) is some(command) { return command }
+
   // Otherwise RETIRE would leave too few leaves for most walls.
   if model.leaves.size < 9 and rng.chance(0.3) {
     log = pick(edit rng, logs)
@@ -69,7 +71,7 @@ pub fn next_command(edit rng: Rng, model: Model, joiner: Str) -> Command {
     return :add_leaf(random_leaf(edit rng, log, number))
   }
 
-  draft = model.drafts.get(joiner) else return :begin(pick(edit rng, cabin_names))
+  draft = model.drafts.get(joiner) else return open_draft(edit rng, model)
   if draft.walls.is_empty() { return :describe(random_wall(edit rng)) }
 
   unchosen = draft.walls.find_where(it => it.choice is none)
@@ -79,8 +81,15 @@ pub fn next_command(edit rng: Rng, model: Model, joiner: Str) -> Command {
     2 if rng.choice(draft.savepoints) is some((name, _)) => :roll_back(name)
     3 => :fetch(draft.walls[at].wall.name, rng.between(1, 6))
     4 | 5 | 6 if unchosen is none => :commit
+    7 if draft.seen == draft.walls => :describe(random_wall(edit rng))
     else => next_choice(edit rng, model, draft, at)
   }
+}
+
+fn open_draft(edit rng: Rng, model: Model) -> Command {
+  cabin = pick(edit rng, cabin_names)
+  chance_of_amending = if model.cabins.has(cabin) { 0.8 } else { 0.1 }
+  if rng.chance(chance_of_amending) { :amend(cabin) } else { :begin(cabin) }
 }
 
 // It's at the cut's corner, so it may overlap the cut, share an edge with it or miss it.
@@ -91,6 +100,19 @@ fn flaw_near_promised_cut(edit rng: Rng, model: Model) -> Command? {
   along = cut.along + cut.length + rng.between(-2, 1)
   across = cut.across + cut.width + rng.between(-2, 0)
   :record_flaw(leaf.log, leaf.number, Rect { along, across, length: 1, width: 1 })
+}
+
+// Cuts a wall of an open draft, or removes or flaws a leaf that it has chosen.
+fn upset_a_draft(edit rng: Rng, model: Model) -> Command? {
+  drafts = model.drafts.values()
+  draft = try rng.choice(drafts)
+  planned = try rng.choice(draft.walls)
+  Choice { log, numbers, along, across } = try planned.choice
+  match rng.below(4) {
+    0 => :remove_leaf(log, numbers[0])
+    1 => :record_flaw(log, numbers[0], Rect { along, across, length: 2, width: 2 })
+    else => :mark_cut(draft.cabin, planned.wall.name)
+  }
 }
 
 fn next_choice(edit rng: Rng, model: Model, draft: ModelDraft, at: Size) -> Command {
@@ -110,7 +132,7 @@ fn any_command(edit rng: Rng) -> Command {
   number = random_number(edit rng)
   cabin = pick(edit rng, cabin_names)
   wall = pick(edit rng, wall_names)
-  match rng.below(27) {
+  match rng.below(29) {
     0..=2 => :add_leaf(random_leaf(edit rng, log, number))
     3..=6 => :record_flaw(log, number, random_flaw(edit rng))
     7 => :remove_leaf(log, number)
@@ -128,7 +150,8 @@ fn any_command(edit rng: Rng) -> Command {
     21 | 22 => :release(cabin)
     23 => :retire(cabin)
     24 => :list_cabins
-    25 => :mark_cut(cabin, wall)
+    25 | 26 => :mark_cut(cabin, wall)
+    27 => :amend(cabin)
     else => :show_cabin(cabin)
   }
 }

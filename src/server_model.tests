@@ -16,6 +16,7 @@ pub type Command =
   | remove_leaf(log: Name, number: LeafNumber)
   | list_leaves(log: Name)
   | begin(cabin: Name)
+  | amend(cabin: Name)
   | describe(Wall)
   | drop_wall(wall: Name)
   | fetch(wall: Name, count: Int)
@@ -38,6 +39,7 @@ pub fn Command.line(self) -> Text {
     :remove_leaf(log, number) => "REMOVE {log} {number}"
     :list_leaves(log) => "LEAVES {log}"
     :begin(cabin) => "BEGIN {cabin}"
+    :amend(cabin) => "AMEND {cabin}"
     :describe(wall) => "WALL {wall_words(wall)}"
     :drop_wall(wall) => "DROP {wall}"
     :fetch(wall, count) => "FETCH {wall} {count}"
@@ -61,6 +63,7 @@ pub data ModelDraft {
   cabin: Name,
   walls: List<ModelWall> = [],
   savepoints: List<(Name, List<ModelWall>)> = [],
+  seen: List<ModelWall>? = none,  // by AMEND
 }
 
 // The server is taken to have just these logs.
@@ -123,14 +126,27 @@ fn Model.run(edit self, joiner: Str, command: Command) -> Text {
       if @cabins.has(cabin) { fail Reason.exists }
       @drafts[joiner] = ModelDraft { cabin }
     }
+    :amend(cabin) => {
+      if @drafts.has(joiner) { fail Reason.session }
+      seen = @cabins.get(cabin) else fail Reason.missing
+      @drafts[joiner] = ModelDraft { cabin, walls: seen, seen }
+    }
     :commit => {
       draft = copy @drafts.get(joiner) else fail Reason.session
       if draft.walls.is_empty() or draft.walls.any(it => it.choice is none) {
         fail Reason.incomplete
       }
 
-      if @cabins.has(draft.cabin) { fail Reason.exists }
-      for planned in draft.walls { @check_cuts(planned) }
+      if draft.seen is none and @cabins.has(draft.cabin) { fail Reason.exists }
+      if draft.seen != @cabins.get(draft.cabin) { fail Reason.stale }
+      committed = draft.seen else []
+      for planned in committed {
+        if not draft.walls.has(planned) { @check_uncut(draft, planned.wall.name) }
+      }
+
+      for planned in draft.walls {
+        if not committed.has(planned) { @check_cuts(draft, planned) }
+      }
 
       @cabins[draft.cabin] = draft.walls
       _ = @drafts.swap_remove(joiner)
@@ -176,12 +192,19 @@ fn Model.run(edit self, joiner: Str, command: Command) -> Text {
 fn Model.edited(self, before: ModelDraft, command: Command) -> ModelDraft {
   var draft = copy before
   match command {
-    :describe(wall) => match draft.walls.find_where(it => it.wall.name == wall.name) {
-      some(at) => draft.walls[at] = ModelWall { wall }
-      none => draft.walls.push(ModelWall { wall })
+    :describe(wall) => {
+      @check_uncut(draft, wall.name)
+      match draft.walls.find_where(it => it.wall.name == wall.name) {
+        some(at) => draft.walls[at] = ModelWall { wall }
+        none => draft.walls.push(ModelWall { wall })
+      }
     }
-    :drop_wall(wall) => _ = draft.walls.remove(find_wall(draft, wall))
+    :drop_wall(wall) => {
+      @check_uncut(draft, wall)
+      _ = draft.walls.remove(find_wall(draft, wall))
+    }
     :choose(wall, choice) => {
+      @check_uncut(draft, wall)
       at = find_wall(draft, wall)
       if not is_in_sequence(choice.numbers, draft.walls[at].wall) { fail Reason.sequence }
       if choice.numbers.any(it => is_on_other_wall(draft, at, choice.log, it)) {
@@ -189,7 +212,7 @@ fn Model.edited(self, before: ModelDraft, command: Command) -> ModelDraft {
       }
 
       draft.walls[at].choice = choice
-      @check_cuts(draft.walls[at])
+      @check_cuts(draft, draft.walls[at])
     }
     :set_savepoint(name) =>
       draft.savepoints = draft.savepoints.filter(it => it.0 != name) + [(name, draft.walls)]
@@ -251,10 +274,19 @@ fn Model.is_flawed(self, cut: ModelCut) -> Bool {
   not is_sound(@leaves[@find_leaf(cut.log, cut.number)], cut.rect)
 }
 
-fn Model.check_cuts(self, planned: ModelWall) {
+// Whether a cabin keeps that leaf from the draft.
+fn Model.is_taken(self, draft: ModelDraft, log: Name, number: LeafNumber) -> Bool {
+  @cabins.any((cabin, planned_walls) => planned_walls.any(planned => {
+    is_own = draft.seen is not none and cabin == draft.cabin
+    planned.cuts().any(cut => cut.log == log and cut.number == number)
+      and (not is_own or @cut_walls.has((cabin, planned.wall.name)))
+  }))
+}
+
+fn Model.check_cuts(self, draft: ModelDraft, planned: ModelWall) {
   for cut in planned.cuts() {
     leaf = @leaves[@find_leaf(cut.log, cut.number)]
-    if @promise(cut.log, cut.number) is not none { fail Reason.promised }
+    if @is_taken(draft, cut.log, cut.number) { fail Reason.promised }
     if not is_inside(leaf, cut.rect) { fail Reason.outside }
     if not is_sound(leaf, cut.rect) { fail Reason.flawed }
   }
@@ -264,6 +296,10 @@ fn Model.check_cuts(self, planned: ModelWall) {
 
 fn find_wall(draft: ModelDraft, name: Name) -> Size {
   draft.walls.find_where(it => it.wall.name == name) else fail Reason.missing
+}
+
+fn Model.check_uncut(self, draft: ModelDraft, wall: Name) {
+  if draft.seen is not none and @cut_walls.has((draft.cabin, wall)) { fail Reason.in_use }
 }
 
 fn is_in_sequence(numbers: [LeafNumber], wall: Wall) -> Bool {
@@ -283,7 +319,7 @@ pub fn Model.runs_for(self, draft: ModelDraft, wall: Size) -> List<(ModelRun, Li
   logs.flat_map(log => {
     free = @leaves.filter(
       it => it.log == log
-        and @promise(log, it.number) is none
+        and not @is_taken(draft, log, it.number)
         and not is_on_other_wall(draft, wall, log, it.number)
     )
     model_runs(free, draft.walls[wall].wall)
