@@ -66,12 +66,27 @@ def search_longest_log_at_once():
         assert len(joiner.ok("DRAFT")) == 1
 
 
-def plan_largest_cabin(client, cabin):
-    client.ok(f"BEGIN {longest_name(cabin)}")
+def amend_among_most_flaws():
+    """This is the largest change: it frees 2,560 peppered leaves, and promises as many others."""
+    client = Client()
+    for opening, first in [("BEGIN", 1), ("AMEND", 64 * 40 + 1)]:
+        client.ok(f"{opening} {longest_name('aft')}")
+        for wall in range(64):
+            numbers = ",".join(str(first + wall * 40 + at) for at in range(40))
+            client.ok(f"WALL {longest_name(wall)} book 0 8 8" + " 2900x10" * 32)
+            client.ok(f"CHOOSE {longest_name(wall)} peppered {numbers} 0,400")
+        for savepoint in range(32):
+            client.ok(f"SAVEPOINT {longest_name(savepoint)}")
+        client.ok("COMMIT")
+    client.ok(f"RELEASE {longest_name('aft')}")
+
+
+def plan_largest_cabin(client, opening, position="0,0"):
+    client.ok(opening)
     for wall in range(64):
         numbers = ",".join(str(wall * 40 + at + 1) for at in range(40))
         client.ok(f"WALL {longest_name(wall)} book 10 8 8" + " 2900x350" * 32)
-        client.ok(f"CHOOSE {longest_name(wall)} {CLEAR_LOG} {numbers} 0,0")
+        client.ok(f"CHOOSE {longest_name(wall)} {CLEAR_LOG} {numbers} {position}")
     for savepoint in range(32):
         client.ok(f"SAVEPOINT {longest_name(savepoint)}")
 
@@ -83,8 +98,16 @@ def fill_every_connection():
         joiners.append(newcomer)
     assert reply.startswith("ERR full") and len(joiners) == CONNECTIONS, (reply, len(joiners))
     for cabin, joiner in enumerate(joiners):
-        plan_largest_cabin(joiner, cabin)
+        plan_largest_cabin(joiner, f"BEGIN {longest_name(cabin)}")
+    make_largest_requests(joiners)
 
+    # They all want the same leaves.
+    commit_just_one(joiners, "ERR promised")
+    amend_largest_cabin(joiners)
+    spoil_and_retire_largest_cabin(joiners)
+
+
+def make_largest_requests(joiners):
     for request, lines in [
         (f"FETCH {longest_name(63)} 1000", 1_000),
         ("LOGS", 10_000),
@@ -94,10 +117,24 @@ def fill_every_connection():
         counts = at_once(lambda joiner: len(joiner.ok(request)), joiners)
         assert set(counts) == {lines}, (request, counts)
 
-    # They all want the same leaves.
+
+def commit_just_one(joiners, refusal):
     *refusals, last = sorted(at_once(lambda joiner: joiner.send("COMMIT"), joiners))
-    assert last == "OK" and all(it.startswith("ERR promised") for it in refusals), (refusals, last)
-    spoil_and_retire_largest_cabin(joiners)
+    assert last == "OK" and all(it.startswith(refusal) for it in refusals), (refusals, last)
+
+    # The others still have their drafts.
+    assert [joiner.send("ABORT") for joiner in joiners].count("OK") == len(refusals)
+
+
+def amend_largest_cabin(joiners):
+    """They all move every cut, and then every wall is cut."""
+    [cabin] = joiners[0].ok("CABINS")
+    for joiner in joiners:
+        plan_largest_cabin(joiner, f"AMEND {cabin}", "1,1")
+    make_largest_requests(joiners)
+    commit_just_one(joiners, "ERR stale")
+    for wall in range(64):
+        joiners[0].ok(f"CUT {cabin} {longest_name(wall)}")
 
 
 def spoil_and_retire_largest_cabin(joiners):
@@ -110,7 +147,7 @@ def spoil_and_retire_largest_cabin(joiners):
 
     at_once(spoil, range(len(joiners)))
     assert joiners[0].ok("CABINS") == [f"{cabin} spoiled {64 * 40}"]
-    spoiled = [line if line.startswith("wall") else f"spoiled {line}" for line in clear]
+    spoiled = [line if line.startswith("cut wall") else f"spoiled {line}" for line in clear]
     assert all(at_once(lambda joiner: joiner.ok(f"CABIN {cabin}") == spoiled, joiners))
 
     *refusals, last = sorted(at_once(lambda joiner: joiner.send(f"RETIRE {cabin}"), joiners))
@@ -176,6 +213,7 @@ with running_server(), timed("record the stock"):
 
 with running_server("--search-time", "1s", STET_MEMORY="64M"):
     search_longest_log_at_once()
+    amend_among_most_flaws()
 
 with running_server(STET_MEMORY=MEMORY), timed("fill every connection"):
     fill_every_connection()

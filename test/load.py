@@ -81,6 +81,21 @@ def commit_largest_cabin(client):
         client.ok("COMMIT")
 
 
+def amend_largest_cabin(client):
+    """Moves every wall to other leaves, and then back."""
+    cutting_list = client.ok("CABIN largest")
+    for first in [64 * 40 + 1, 1]:
+        client.ok("AMEND largest")
+        for wall in reversed(range(64)):
+            numbers = ",".join(str(first + wall * 40 + at) for at in range(40))
+            client.ok(f"CHOOSE w{wall} long {numbers} 600,0")
+        with timed("amend the largest cabin"):
+            client.ok("COMMIT")
+        promised = [int(line.split()[0]) for line in client.ok("LEAVES long") if "promised" in line]
+        assert promised == list(range(first, first + 64 * 40))
+    assert client.ok("CABIN largest") == cutting_list
+
+
 def retire_largest_cabin(client):
     with timed("retire the largest cabin"):
         client.ok("RETIRE largest")
@@ -136,5 +151,6 @@ with running_server("--search-time", "200ms"):
     assert len(joiner.ok("CABIN largest")) == 64 * 41
     joiner.ok("RELEASE largest")
     commit_largest_cabin(joiner)
+    amend_largest_cabin(joiner)
     retire_largest_cabin(joiner)
     search_too_long(joiner, Client())
