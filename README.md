@@ -116,12 +116,17 @@ On a full stock, a search for six panels takes about 0.2 s, and one for the larg
 - While a leaf is in the stock, it keeps its size and every recorded flaw.
 - A leaf arrives in a recorded log, which can't be removed or change its species while it has leaves.
 - A leaf is promised to a cabin just when that cabin lists it, and for the cut that it lists. So none is in two cabins, or twice in one.
-- A cabin is committed only with all of its cuts promised to it, and none of them spoiled. It ends only with all of its leaves freed, or all of them removed. Until then, neither it nor its promises change.
+- A cabin is committed only with all of its cuts promised to it, and none of them spoiled. It ends only with all of its leaves freed, or all of them removed.
+- Until then, a promise changes only along with its wall. A new or changed wall has all of its cuts promised and none spoiled, and a leaf that the cabin no longer lists is freed in the same change.
+- A cut wall keeps its mark, description, leaves and cuts, spares included, until its cabin ends with those leaves removed.
 
 **Proved about the commands,** from a parsed request up to its reply:
 - LEAF and FLAW save every flaw that they accept, and touch no other leaf. They accept a valid one, within the limits, even in a promised cut.
 - FLAW changes no promise and no cabin, and names a cabin just when the flaw overlaps its cut. CABINS counts just the spoiled cuts of each cabin.
-- A finished cabin is committed just when its name is new, and each cut has a free, clear leaf of its own. That promises every cut of every wall, and takes no other leaf. RELEASE frees just its cabin's leaves, with their flaws.
+- A finished cabin is committed just when its name is new, and each cut has a free, clear leaf of its own. That promises every cut of every wall, and takes no other leaf. RELEASE succeeds just when the cabin is committed and has no cut wall, and frees just its leaves, with their flaws.
+- An amendment starts with the walls that AMEND gave it and no savepoints, and nothing that's done to it changes what it has seen. The promised leaves that count as free in it are just those of its cabin's uncut walls, and no other draft has any.
+- An amendment is committed just when the cabin's walls are as it saw them, every cut wall is unchanged, and each cut of a changed wall has a clear leaf of its own that's free or the cabin's. The cabin then has the draft's walls and its old marks. Only the changed walls' leaves are touched, and no other cabin.
+- CUT succeeds just when the cabin has that wall. It marks that one alone, and changes no run or leaf.
 - RETIRE succeeds just when the cabin is committed. It removes that cabin and all of its leaves, and changes no other leaf, cabin or log.
 - A write is one change to the store, and succeeds only once the store says that it's saved. Describing walls, searching, choosing and using savepoints save nothing.
 - A rollback restores the walls and choices of its savepoint, and nothing that's done to the walls disturbs a savepoint.
@@ -131,11 +136,12 @@ On a full stock, a search for six panels takes about 0.2 s, and one for the larg
 **Where the proofs stop:**
 - They take the store's word for how its tables work, and for what's on disk. The rules about the stock are also checked at each change, but nothing rechecks rows that are already saved.
 - They're about calls that return. That a search ends, and that no command panics, is only tested.
-- They cover the functions that do this work. That a line reaches the right one with the right arguments, and that the reply says what it did, is only tested. So is putting the words `turned` and `spoiled` on the right lines of a cutting list.
+- They cover the functions that do this work. That a line reaches the right one with the right arguments, and that the reply says what it did, is only tested. So is putting the words `turned`, `spoiled` and `cut` on the right lines of a cutting list.
 
 **Only tested:**
 - Whole sessions, and with them that LOG, WALL, DROP and CHOOSE accept what they should. Three joiners' random commands, among dropped connections and power failures, are compared with a model of the server. When they act at once, some order of their commands has to explain the replies.
-- Crashes, power failures and disk faults during COMMIT, RELEASE, RETIRE, LEAF, FLAW, LOG and a leaf's REMOVE, in simulations.
+- That WALL, DROP and CHOOSE refuse a cut wall, and which of several faults a refusal names.
+- Crashes, power failures and disk faults during the COMMIT of a cabin or an amendment, CUT, RELEASE, RETIRE, LEAF, FLAW, LOG and a leaf's REMOVE, in simulations.
 - That runs which tie are ranked by log and first leaf. The search is compared with slow models, on walls of up to the most panels, spares and skips.
 - The largest cabin and a large stock, in test/load.py. slow/full-stock.sh runs that with a full one.
 - That a server full of joiners has the memory for their largest requests, and stops working for those who leave, in test/crowding.py.
@@ -143,4 +149,4 @@ On a full stock, a search for six panels takes about 0.2 s, and one for the larg
 ## The code
 In src/, **geometry**, **leaves**, **walls** and **runs** have the rules for cuts. **matching** finds the best run from one leaf, and **search** ranks those. **stock** is the saved data, and **drafts** is a session's. **talk** serves a connection, with **protocol** and **replies**.
 
-src/proofs/ has the reasons why the search misses nothing. The tests' models are **search_model** and **server_model**, and **random_joiner** draws their sessions.
+src/proofs/ has the reasons why the search misses nothing, and why an amendment keeps the cabins and leaves in agreement. The tests' models are **search_model** and **server_model**, and **random_joiner** draws their sessions.

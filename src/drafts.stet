@@ -33,9 +33,15 @@ pub type Draft {
   claim @savepoints.size <= max_savepoints
   claim every method except [set_savepoint, roll_back] { @savepoints == old @savepoints }
 
+  // Nothing that's done to an amendment changes what it has seen.
+  claim every method { @cabin == old @cabin and @seen == old @seen }
+
 pub fn Draft.new(cabin: Name) -> Draft { Draft { cabin } }
 
 pub fn Draft.amending(cabin: Name, runs: List<Run>) -> Draft {
+  claim result.cabin == cabin and result.seen == runs and result.savepoints.is_empty()
+  claim result.plan.size == runs.size and every i, run in runs { result.plan[i] == :chosen(run) }
+
   Draft { cabin, seen: runs, plan: runs.map(run => PlannedWall.chosen(run)) }
 }
 
@@ -93,6 +99,10 @@ pub fn Draft.choose(edit self, stock: Stock, run: Run) {
 
 // Returns the promised leaves that count as free in this draft alone.
 pub fn Draft.reusable_leaves(self, stock: Stock) -> Set<LeafKey> {
+  claim every key: LeafKey {
+    result.has(key) == (@seen is not none and stock.is_on_uncut_wall(@cabin, key))
+  }
+
   if @seen is none { Set() } else { stock.uncut_leaves(@cabin) }
 }
 

@@ -68,6 +68,7 @@ pub fn Run.pieces(self) -> List<Piece> {
   }
 
   claim have_different_keys(result)
+  claim @wall.cuts_at(@position) returns _
 
   prove every j in 0..@numbers.size {
     every i in 0..j { @numbers[i] < @numbers[j] }

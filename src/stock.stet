@@ -1,5 +1,7 @@
 // The stored data, and the rules that every change to it has to follow. A method that fails may
 // have made some of its edits, which the store then discards.
+part proofs/stock
+
 import server/saved_state
 import server/store
 import ./geometry { encloses, Extent, Rect }
@@ -75,8 +77,11 @@ pub Stock is saved_state.Stored {
       promise = old_leaf?.promise else return true
       if new_leaf?.promise == promise { return true }
       is_taken_over = new_leaf?.promise is some(next) and next.cabin != promise.cabin
-      is_amended = after.run_on(promise.cabin, key) != before.run_on(promise.cabin, key)
-      not is_taken_over and (is_amended or not after.cabins.has(promise.cabin))
+      is_amended = before.cabins.read(promise.cabin, was => {
+        was.runs.any(run => run.takes(key) and not after.has_run(promise.cabin, run))
+      })
+
+      not is_taken_over and (is_amended == true or not after.cabins.has(promise.cabin))
     })
 
     kept_promises_stand =
@@ -155,9 +160,8 @@ fn Stock.is_promised(self, piece: Piece, cabin: Name) -> Bool {
 
 fn Stock.is_free(self, key: LeafKey) -> Bool { @leaves.has(key) and @promise(key) is none }
 
-// Returns that cabin's run that has the leaf.
-fn Stock.run_on(self, name: Name, key: LeafKey) -> Run? {
-  try @cabins.read(name, cabin => copy cabin.runs.first_where(run => run.takes(key)))
+fn Stock.has_run(self, name: Name, run: Run) -> Bool {
+  @cabins.read(name, cabin => cabin.runs.has(run)) == true
 }
 
 // ## Logs
@@ -278,10 +282,12 @@ fn Cabin.pieces(self) -> List<Piece> {
   }
 
   claim share_no_leaf(@runs) == have_different_keys(result)
+  claim every run in @runs { run.wall.cuts_at(run.position) returns _ }
 
   var pieces = List<Piece>()
   for at, run in @runs {
     invariant share_no_leaf(@runs[..at]) == have_different_keys(pieces)
+    invariant every earlier in @runs[..at] { earlier.wall.cuts_at(earlier.position) returns _ }
     invariant every earlier in @runs[..at] {
       every i, number in earlier.numbers {
         pieces.has(Piece {
@@ -314,6 +320,15 @@ fn Cabin.takes(self, key: LeafKey) -> Bool {
 
 // Leaves out each wall that's among those runs, with the same description, leaves and position.
 fn Cabin.without(self, runs: [Run]) -> Cabin {
+  // The rules and the code both call this too.
+  claim every run: Run {
+    result.runs.has(run) == (@runs.has(run) and not runs.has(run))
+  }
+
+  claim every key: LeafKey { result.lists(key) == is_on_changed_wall(@runs, runs, key) }
+  claim result.cut_walls == @cut_walls
+  claim if share_no_leaf(@runs) { share_no_leaf(result.runs) }
+
   Cabin { ..self, runs: @runs.filter(run => not runs.has(run)) }
 }
 
@@ -415,6 +430,48 @@ pub fn Stock.commit(edit self, name: Name, cabin: Cabin) {
 }
 
 fn Stock.promise_leaves(edit self, name: Name, cabin: Cabin) {
+  claim succeeds
+    == (share_no_leaf(cabin.runs) and every run in cabin.runs {
+      every i, number in run.numbers {
+        (old self).can_cut((run.log, number), run.wall.cuts_at(run.position)[i])
+      }
+    })
+
+  claim if succeeds {
+    every run in cabin.runs {
+      every i, number in run.numbers {
+        @promise((run.log, number))
+          == Promise { cabin: name, cut: run.wall.cuts_at(run.position)[i] }
+      }
+    }
+  }
+
+  claim if succeeds {
+    every run in cabin.runs { @holds(name, run) and @has_room_for(run) }
+  }
+
+  claim if share_no_leaf(cabin.runs)
+      and every run in cabin.runs { (old self).has_room_for(run) }
+      and every key: LeafKey { not cabin.lists(key) or (old self).promise(key) is none } {
+    succeeds
+  }
+
+  claim if succeeds {
+    every key: LeafKey {
+      if cabin.lists(key) {
+        (old self).promise(key) is none and @promise(key)?.cabin == name
+      }
+    }
+  }
+
+  claim every key: LeafKey {
+    (cabin.lists(key) and (old self).promise(key) is none)
+      or @leaves.row(key) == (old @leaves).row(key)
+  }
+
+  claim @promises_only_clear_cuts(old self)
+  claim @has_same_wood(old self)
+
   pieces = cabin.pieces()
   for at, piece in pieces {
     invariant have_different_keys(pieces[..at])
@@ -469,11 +526,22 @@ pub fn Stock.release(edit self, name: Name) {
 
 // Frees the leaves of those walls, unless one of them is cut.
 fn Stock.release_leaves(edit self, name: Name, cabin: Cabin) {
+  claim succeeds == every run in cabin.runs { not cabin.is_cut(run) }
+  claim every key: LeafKey {
+    if succeeds and cabin.lists(key) {
+      (old self).promise(key)?.cabin == name and @is_free(key)
+    } else {
+      @leaves.row(key) == (old @leaves).row(key)
+    }
+  }
+
+  claim @has_same_wood(old self)
+
   cabin.check_nothing_cut()
   pieces = cabin.pieces()
   for at, piece in pieces {
     invariant every done in pieces[..at] {
-      @leaves.row(done.key) is some(freed) and freed.promise is none
+      (old self).promise(done.key)?.cabin == name and @is_free(done.key)
     }
 
     invariant every key: LeafKey {
@@ -494,15 +562,81 @@ fn Stock.release_leaves(edit self, name: Name, cabin: Cabin) {
 // Replaces a cabin's walls with `runs`, provided that it still has those that were `seen`. A wall
 // that's unchanged isn't touched, so it may be spoiled or cut.
 pub fn Stock.amend(edit self, name: Name, seen: [Run], runs: [Run]) {
-  require every at, run in runs { not runs[..at].has(run) }
+  require every at, run in runs { not runs[..at].has(run) }  // A draft's walls differ in name.
+
+  // It never overwrites a change that wasn't seen. The cabin keeps its cut walls and their marks,
+  // and no other cabin changes.
+  claim if succeeds {
+    (old @cabins).row(name) is some(was)
+      and was.runs == seen
+      and every run in seen { runs.has(run) or not was.is_cut(run) }
+      and @cabins.row(name) is some(cabin)
+      and cabin.runs == runs
+      and cabin.cut_walls == was.cut_walls
+      and @cabins.differs_only_at(old @cabins, name)
+  }
+
+  // It never adds a spoiled cut.
+  claim if succeeds {
+    every run in runs { seen.has(run) or (@holds(name, run) and @has_room_for(run)) }
+  }
+
+  claim if succeeds { moves_just_changed_walls(old self, self, name, seen, runs) }
+
+  // No other cabin loses a leaf, and none is lost from the stock.
+  claim every key: LeafKey {
+    if (old self).promise(key) is some(earlier) and earlier.cabin != name {
+      @promise(key) == earlier
+    }
+  }
+
+  claim @has_same_wood(old self)
+
+  // It's accepted if it isn't stale, keeps every cut wall, and gives each changed wall clear leaves
+  // of its own that are free or this cabin's.
+  claim if (old self).is_valid()
+      and (old @cabins).row(name) is some(was)
+      and was.runs == seen
+      and every run in seen { runs.has(run) or not was.is_cut(run) }
+      and share_no_leaf(runs)
+      and every run in runs { seen.has(run) or (old self).has_room_for(run) }
+      and every key: LeafKey {
+        if is_on_changed_wall(runs, seen, key) and (old self).promise(key) is some(earlier) {
+          earlier.cabin == name
+        }
+      } {
+    succeeds
+  }
+
+  // What that comes to, in the words that `Stock.rules` uses.
+  claim if succeeds and (old self).is_valid() { @is_valid() }
+  claim if succeeds { @promises_only_clear_cuts(old self) }
+  claim if succeeds and (old @cabins).row(name) is some(was) and @cabins.row(name) is some(cabin) {
+    (if cabin.without(was.runs).pieces() returns added {
+      every piece in added {
+        @is_promised(piece, name)
+          and @leaves.row(piece.key) is some(leaf)
+          and has_room(leaf, piece.cut)
+      }
+    })
+      and if was.without(cabin.runs).pieces() returns dropped {
+        every piece in dropped { @is_free(piece.key) or cabin.lists(piece.key) }
+      }
+  }
 
   was = @cabins.get(name) else fail stale_cabin(name)
   if was.runs != seen { fail stale_cabin(name) }
 
   cabin = Cabin { ..was, runs }
+  added = cabin.without(seen)
+  proof reused_leaves_are_freed(self, name, was, runs)
   @release_leaves(name, was.without(runs))
-  @promise_leaves(name, cabin.without(seen))
+  @promise_leaves(name, added)
+  proof pieces_follow_runs(self, name, added)
   @cabins.put(name, cabin)
+  prove if (old self).is_valid() { @is_valid() } by {
+    amendment_stays_valid(old self, self, name, was, Cabin { ..was, runs }, added.runs)
+  }
 }
 
 fn stale_cabin(name: Name) -> Rejection { Rejection(:stale, "cabin {name}") }
@@ -548,6 +682,21 @@ pub fn Cabin.is_cut(self, run: Run) -> Bool { @cut_walls.has(run.wall.name) }
 
 // Records that a wall's veneer has been cut. Doing so again changes nothing.
 pub fn Stock.mark_cut(edit self, name: Name, wall: Name) {
+  claim succeeds
+    == ((old @cabins).row(name) is some(was) and any run in was.runs { run.wall.name == wall })
+
+  // That wall is marked, and nothing else changes.
+  claim if succeeds and (old @cabins).row(name) is some(was) {
+    @cabins.row(name) is some(cabin)
+      and cabin.runs == was.runs
+      and every run: Run {
+        cabin.is_cut(run) == (was.is_cut(run) or run.wall.name == wall)
+      }
+      and @cabins.differs_only_at(old @cabins, name)
+  }
+
+  claim identical(@leaves, old @leaves)
+
   var cabin = @cabin(name)
   if not cabin.runs.any(run => run.wall.name == wall) { fail Rejection(:missing, "wall {wall}") }
   cabin.cut_walls.push_unique(wall)
@@ -556,6 +705,8 @@ pub fn Stock.mark_cut(edit self, name: Name, wall: Name) {
 
 // Returns the leaves of that cabin's walls that aren't cut. There are none if the cabin is gone.
 pub fn Stock.uncut_leaves(self, name: Name) -> Set<LeafKey> {
+  claim every key: LeafKey { result.has(key) == @is_on_uncut_wall(name, key) }
+
   var keys = Set<LeafKey>()
   cabin = @cabins.get(name) else return keys
   for run in cabin.runs {
@@ -587,11 +738,16 @@ spec fn Stock.is_valid(self) -> Bool {
       none => every key: LeafKey { @promise(key)?.cabin != name }
       some(cabin) => share_no_leaf(cabin.runs)
         and every key: LeafKey { (@promise(key)?.cabin == name) == cabin.lists(key) }
-        and if cabin.pieces() returns pieces {
-          every piece in pieces {
-            @promise(piece.key) == Promise { cabin: name, cut: piece.cut }
-          }
-        }
+        and every run in cabin.runs { @holds(name, run) }
+    }
+  }
+}
+
+// Whether each of the run's cuts is promised to that cabin.
+spec fn Stock.holds(self, name: Name, run: Run) -> Bool {
+  if run.wall.cuts_at(run.position) returns cuts {
+    every i, number in run.numbers {
+      @promise((run.log, number)) == Promise { cabin: name, cut: cuts[i] }
     }
   }
 }
@@ -631,12 +787,61 @@ spec fn Stock.has_same_wood(self, other: Stock) -> Bool {
   }
 }
 
+// Whether each of the run's cuts is clear on a leaf of the stock, whoever has it.
+spec fn Stock.has_room_for(self, run: Run) -> Bool {
+  if run.wall.cuts_at(run.position) returns cuts {
+    every i, number in run.numbers {
+      @leaves.row((run.log, number)) is some(leaf) and has_room(leaf, cuts[i])
+    }
+  }
+}
+
+spec fn Stock.promises_only_clear_cuts(self, before: Stock) -> Bool {
+  every key: LeafKey {
+    if @leaves.row(key) is some(leaf) and leaf.promise is some(promise) {
+      before.promise(key) == promise or has_room(leaf, promise.cut)
+    }
+  }
+}
+
 spec fn Stock.can_cut(self, key: LeafKey, cut: Rect) -> Bool {
   @leaves.row(key) is some(leaf) and leaf.promise is none and has_room(leaf, cut)
 }
 
+pub spec fn Stock.is_on_uncut_wall(self, name: Name, key: LeafKey) -> Bool {
+  @cabins.row(name) is some(cabin) and any run in cabin.runs {
+    run.log == key.0 and run.numbers.has(key.1) and not cabin.cut_walls.has(run.wall.name)
+  }
+}
+
 spec fn Cabin.lists(self, key: LeafKey) -> Bool {
   any run in @runs { run.log == key.0 and run.numbers.has(key.1) }
+}
+
+// Whether the leaf is on one of these runs that isn't among the others.
+spec fn is_on_changed_wall(runs: [Run], others: [Run], key: LeafKey) -> Bool {
+  any run in runs { run.takes(key) and not others.has(run) }
+}
+
+// The new walls' leaves are promised to the cabin, and each was free or on a wall that has gone.
+// The rest of those walls' leaves are free, and no other leaf is touched.
+spec fn moves_just_changed_walls(
+  before: Stock,
+  after: Stock,
+  name: Name,
+  seen: [Run],
+  runs: [Run],
+) -> Bool {
+  every key: LeafKey {
+    if is_on_changed_wall(runs, seen, key) {
+      after.promise(key)?.cabin == name
+        and (before.promise(key) is none or is_on_changed_wall(seen, runs, key))
+    } else if is_on_changed_wall(seen, runs, key) {
+      after.is_free(key)
+    } else {
+      after.leaves.row(key) == before.leaves.row(key)
+    }
+  }
 }
 
 // A run never repeats a leaf of its own, so this only compares different runs.
