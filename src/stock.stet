@@ -512,6 +512,11 @@ pub fn Stock.release(edit self, name: Name) {
     }
   }
 
+  // The same, in the words that `Stock.rules` uses.
+  claim if succeeds and (old @cabins).row(name) is some(cabin) {
+    every piece in cabin.pieces() { @is_free(piece.key) }
+  }
+
   // No other cabin loses a leaf.
   claim every key: LeafKey {
     is_kept_or_released((old self).promise(key), @promise(key), name)
