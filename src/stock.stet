@@ -553,11 +553,6 @@ fn Stock.release_leaves(edit self, name: Name, cabin: Cabin) {
       any done in pieces[..at] { done.key == key } or @leaves.row(key) == (old @leaves).row(key)
     }
 
-    invariant @has_same_wood(old self)
-    invariant every key: LeafKey {
-      is_kept_or_released((old self).promise(key), @promise(key), name)
-    }
-
     var leaf = @leaves.get(piece.key) else panic("a cabin's leaves are in the stock")
     leaf.release(name)
     @leaves.put(piece.key, leaf)

@@ -79,8 +79,6 @@ proof fn reused_leaves_are_freed(stock: Stock, name: Name, was: Cabin, runs: [Ru
       }
     }
   }
-
-  a_leaf_has_one_wall(runs)
 }
 
 // The claims go by a cabin's runs, and the rules by its pieces.
