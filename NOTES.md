@@ -1,10 +1,13 @@
 # Notes
 
 ## Open questions about the spec
-None.
+SPARE's ticket doesn't name three cases in which moving the leaves up would break a rule below. The rule is kept, so SPARE is refused and changes nothing. Should any of them be allowed?
+- The wall is cut (rule 15). It gets `ERR in_use wall NAME is cut`.
+- The leaves taken out would leave the run with more skips than its wall allows (rule 3). It gets `ERR sequence wall NAME may skip only N`. So a wall that allows no skips can only lose leaves from the ends of its run.
+- A leaf's new cut would pass its edge, or overlap a flaw that its old cut missed (rule 1). It gets `ERR outside the edge of leaf LOG N` or `ERR flawed leaf LOG N`.
 
 ## Rules that must always hold
-1. Every cut that a cabin lists, with its trimming allowance, lies within its leaf, and is marked spoiled just when a recorded flaw overlaps it. So any cut without that mark is clear. No cabin starts out spoiled, and no amendment adds a spoiled cut.
+1. Every cut that a cabin lists, with its trimming allowance, lies within its leaf, and is marked spoiled just when a recorded flaw overlaps it. So any cut without that mark is clear. No cabin starts out spoiled, and no amendment or SPARE adds a spoiled cut.
 2. The grain lines up across every joint: it repeats in a slip match, and mirrors in a book match.
 3. Matched panels and their spares come from one log, in order, skipping no more leaves than I allowed.
 4. No leaf is promised to two cabins, or twice to one.
@@ -19,10 +22,12 @@ None.
 13. My amendment lands whole or not at all, even through a crash. A leaf that I keep is never free on the way, and no other cabin changes.
 14. An amendment never overwrites a change that I haven't seen.
 15. Once a wall is cut, it keeps its leaves and cuts, spares included, until its cabin is retired.
+16. SPARE lands whole or not at all, even through a crash. A leaf that stays on the wall is never free on the way.
+17. SPARE changes no other wall or cabin.
 
 ## Other rules
 - A leaf is promised whole. Its offcuts aren't offered to anyone, even another wall of its cabin.
-- Skips count over the whole run, spares included. A number in a run's span that's promised, on another wall, removed, retired or never recorded counts as a skipped leaf.
+- Skips count over the whole run, spares included. A number in a run's span that's promised, on another wall, taken out by SPARE, removed, retired or never recorded counts as a skipped leaf.
 - A spare is clear over the one rectangle that holds all of its wall's cuts. So a flaw anywhere in that rectangle rules a spare out, or spoils a promised one, even where no panel would touch it.
 - A book match never begins with a turned leaf.
 - Different walls of a cabin may come from different logs.
@@ -39,6 +44,9 @@ None.
 - WALL, DROP and CHOOSE say that a wall is cut before anything else about it, even if the draft no longer has it. So if a wall is cut after I've changed it, only ROLLBACK or a new AMEND brings it back.
 - CUT marks the wall as it's committed at that moment, whatever a draft has chosen for it.
 - A botched wall that's cut keeps its unused spares, and counts toward its cabin's 64 walls.
+- SPARE takes out all of a wall's spoiled leaves or none, and never a leaf whose present cut is clear.
+- SPARE reports too few spares first, then a cut wall, then too many skips, and then the first leaf that can't take its new cut. A cut wall with nothing spoiled is just listed.
+- A SPARE that changes a wall makes its cabin's open amendments stale, even one on the same connection.
 - An earlier error doesn't block COMMIT.
 - There's no sign-in. Anyone who can connect may do anything, such as release or retire any cabin, take every connection, or hold up the other searches from their address.
 - A name is 1 to 64 letters, digits, `-`, `_` or `.`. Names and commands are case-sensitive.
