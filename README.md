@@ -71,6 +71,7 @@ The reply is `OK`, or `OK n` and then n lines, or `ERR reason detail`. src/rejec
 | `LOGS` | Lists each log's name, species and count of leaves. |
 | `LEAVES log` | Lists each leaf's number, size and flaws, and then `promised cabin` if it is. |
 | `CABINS`, `CABIN cabin` | List the committed cabins, or one's walls and cuts. A cabin with N spoiled cuts is listed as `name spoiled N`, and each such cut's line begins with `spoiled`. |
+| `SPARE cabin wall` | Takes the spoiled leaves out of a committed wall's run, and lists that wall as CABIN now shows it. |
 | `CUT cabin wall` | Records that a committed wall's veneer has been cut, even if it's spoiled. This can't be undone, and repeating it changes nothing. In CABIN, that wall's line then begins with `cut`. |
 | `RELEASE cabin` | Forgets a cabin that has no cut wall, and returns its leaves to the stock. |
 | `RETIRE cabin` | Forgets a cabin that's built, and removes all of its leaves from the stock, including spares and spoiled ones. Leaves that its runs skipped stay, and so do the logs. |
@@ -91,6 +92,12 @@ The reply is `OK`, or `OK n` and then n lines, or `ERR reason detail`. src/rejec
 A draft holds no leaves. If another cabin takes one first, or it gains a flaw, COMMIT names the leaf and keeps the draft open, so that you can choose again. A rejected command doesn't stop the ones after it, so read the earlier replies before you send COMMIT, or a mistyped wall is left out of the cabin.
 
 A promised cut is **spoiled** if a recorded flaw overlaps it, allowance included, and is then no longer a cut to make. Sharing an edge spoils nothing. The cabin stays committed and keeps all of its leaves, and the cut's line still says what to take from a spare. RELEASE frees a spoiled leaf with all of its flaws.
+
+SPARE **uses a wall's spares**. Each leaf whose cut is spoiled, a panel's or a spare's, returns to the stock with its flaws, and the wall has one spare fewer. The later leaves move up, and each takes the cut of its new place. A wall with nothing spoiled is only listed. SPARE works with or without an open draft, and leaves its walls, choices and savepoints alone. It's refused if:
+- the wall has more spoiled cuts than spares (`ERR sequence`).
+- the wall is cut (`ERR in_use`).
+- the run would skip more than its wall allows (`ERR sequence`). A leaf that's taken from between two others counts as skipped, so leave a skip unused for each spare.
+- a leaf's new cut would pass its edge or overlap a flaw (`ERR outside`, `ERR flawed`).
 
 An **amendment** is a draft that AMEND opened. The cabin stays as it is until COMMIT, which replaces its walls with the draft's, and returns the leaves that it no longer lists to the stock.
 - In this draft alone, the leaves of the cabin's uncut walls count as free. CHOOSE still refuses a flawed run, even the wall's old one.

@@ -991,6 +991,212 @@ test "nobody can take a leaf while an amendment moves it" {
   })
 }
 
+// ## Using spares
+
+const port_with_two_spares = """
+  wall port book 5 2 2 900x200 900x200 600x180+100
+  panel t 1 910x210@20,0
+  panel t 2 910x210@20,0 turned
+  panel t 3 610x190@120,0
+  spare t 4 910x210@20,0
+  spare t 5 910x210@20,0
+  """
+
+const port_without_leaf_2 = """
+  wall port book 5 2 1 900x200 900x200 600x180+100
+  panel t 1 910x210@20,0
+  panel t 3 910x210@20,0 turned
+  panel t 4 610x190@120,0
+  spare t 5 910x210@20,0
+  """
+
+const door_without_spares = """
+  wall door slip 5 0 0 800x200 800x200
+  panel t 6 810x210@0,0
+  panel t 7 810x210@0,0
+  """
+
+const too_few_spares = "ERR sequence wall port has too few spares"
+
+// Eight clear leaves, and cabin aft, with `port_with_two_spares` and then `door_without_spares`.
+fn with_two_spares(scenario: fn()) {
+  with_server(() => {
+    send_all("ann", ["LOG t teak"])
+    for number in 1..=8 { send_all("ann", ["LEAF t {number} 1000x220"]) }
+
+    send_all("ann", [
+      "BEGIN aft",
+      "WALL port book 5 2 2 900x200 900x200 600x180+100",
+      "CHOOSE port t 1,2,3,4,5 20,0",
+      door_wall,
+      "CHOOSE door t 6,7 0,0",
+      "COMMIT",
+    ])
+    scenario()
+  })
+}
+
+fn spoil(numbers: [Int]) {
+  for number in numbers {
+    expect send("yard", "FLAW t {number} 20x20@500,100") == spoiled_aft
+  }
+}
+
+// Sends a request that has to get that reply, and leave log t and cabin aft as they were.
+fn expect_no_change(request: Str, reply: Str) {
+  listings = ["LEAVES t", "CABINS", "CABIN aft"]
+  before = listings.map(listing => send("reader", listing))
+  expect send("ann", request) == reply
+  expect listings.map(listing => send("reader", listing)) == before
+}
+
+test "SPARE frees a spoiled panel's leaf, and moves the later leaves up" {
+  with_two_spares(() => {
+    spoil([2])
+    expect send("ann", "SPARE aft port") == "OK 5\n{port_without_leaf_2}"
+    before_and_after_restart(reader => {
+      expect send(reader, "CABIN aft") == "OK 8\n{port_without_leaf_2}\n{door_without_spares}"
+      expect send(reader, "CABINS") == "OK 1\naft"
+      expect send(reader, "LEAVES t") == """
+        OK 8
+        1 1000x220 promised aft
+        2 1000x220 20x20@500,100
+        3 1000x220 promised aft
+        4 1000x220 promised aft
+        5 1000x220 promised aft
+        6 1000x220 promised aft
+        7 1000x220 promised aft
+        8 1000x220
+        """
+    })
+  })
+}
+
+test "SPARE takes out two leaves at once, and they outlast their cabin" {
+  with_two_spares(() => {
+    spoil([1, 5])
+    expect send("ann", "SPARE aft port") == """
+      OK 4
+      wall port book 5 2 0 900x200 900x200 600x180+100
+      panel t 2 910x210@20,0
+      panel t 3 910x210@20,0 turned
+      panel t 4 610x190@120,0
+      """
+    send_all("ann", ["RETIRE aft"])
+    expect send("ann", "LEAVES t")
+      == "OK 3\n1 1000x220 20x20@500,100\n5 1000x220 20x20@500,100\n8 1000x220"
+  })
+}
+
+test "SPARE takes out a spoiled spare, but not a leaf whose flaw only shares an edge with its cut" {
+  with_two_spares(() => {
+    spoil([4])
+    send_all("ann", ["FLAW t 1 20x20@0,0"])
+    for _ in 0..2 {
+      expect send("ann", "SPARE aft port") == """
+        OK 5
+        wall port book 5 2 1 900x200 900x200 600x180+100
+        panel t 1 910x210@20,0
+        panel t 2 910x210@20,0 turned
+        panel t 3 610x190@120,0
+        spare t 5 910x210@20,0
+        """
+    }
+  })
+}
+
+test "SPARE can be used until the spares run out" {
+  with_two_spares(() => {
+    spoil([2])
+    expect send("ann", "SPARE aft port") == "OK 5\n{port_without_leaf_2}"
+    spoil([3])
+    expect send("ann", "SPARE aft port") == """
+      OK 4
+      wall port book 5 2 0 900x200 900x200 600x180+100
+      panel t 1 910x210@20,0
+      panel t 4 910x210@20,0 turned
+      panel t 5 610x190@120,0
+      """
+    send_all("ann", ["FLAW t 5 10x10@30,50"])  // in the cut that it had as a spare
+    spoil([5])
+    expect_no_change("SPARE aft port", too_few_spares)
+    expect send("ann", "CABINS") == "OK 1\naft spoiled 1"
+  })
+}
+
+test "SPARE leaves alone another spoiled wall and an open draft, which may take the freed leaf" {
+  with_two_spares(() => {
+    spoil([2, 6])
+    send_all("ann", ["BEGIN fwd", "WALL p slip 5 0 0 400x200"])
+    expect send("ann", "CHOOSE p t 2 0,0") == "ERR promised leaf t 2 to cabin aft"
+    expect send("ann", "SPARE aft port") == "OK 5\n{port_without_leaf_2}"
+    send_all("ann", ["CHOOSE p t 2 0,0", "COMMIT"])
+    expect send("ann", "CABINS") == "OK 2\naft spoiled 1\nfwd"
+    expect send("ann", "CABIN aft").lines().has("spoiled panel t 6 810x210@0,0")
+  })
+}
+
+test "a SPARE that's refused, or finds nothing spoiled, changes nothing" {
+  with_two_spares(() => {
+    expect_no_change("SPARE fwd port", "ERR missing cabin fwd")
+    expect_no_change("SPARE aft bow", "ERR missing wall bow")
+    for request in ["SPARE", "SPARE aft", "SPARE aft port door"] {
+      expect_no_change(request, "ERR bad usage: SPARE cabin wall")
+    }
+
+    expect_no_change("SPARE aft door", "OK 3\n{door_without_spares}")
+    spoil([1, 2, 3])
+    expect_no_change("SPARE aft port", too_few_spares)
+    expect send("ann", "CABINS") == "OK 1\naft spoiled 3"
+    expect promises("t") == "aft aft aft aft aft aft aft -"
+  })
+}
+
+test "SPARE lists a cut wall that has nothing spoiled, but never changes one" {
+  with_two_spares(() => {
+    send_all("ann", ["CUT aft port"])
+    expect_no_change("SPARE aft port", "OK 6\ncut {port_with_two_spares}")
+    spoil([each(2, 5)])
+    expect_no_change("SPARE aft port", port_is_cut)
+    spoil([1, 3])
+    expect_no_change("SPARE aft port", too_few_spares)
+  })
+}
+
+test "SPARE keeps a run within its skips, which a leaf from either end doesn't use" {
+  with_two_spares(() => {
+    send_all("ann", ["AMEND aft", "WALL port slip 5 0 3 900x200", "CHOOSE port t 1,2,3,4 0,0"])
+    send_all("ann", ["COMMIT"])
+    spoil([2])
+    expect_no_change("SPARE aft port", "ERR sequence wall port may skip only 0")
+    spoil([1, 4])
+    if each(false, true) {
+      send_all("ann", ["CUT aft port"])
+      expect_no_change("SPARE aft port", port_is_cut)
+    } else {
+      expect send("ann", "SPARE aft port")
+        == "OK 2\nwall port slip 5 0 0 900x200\npanel t 3 910x210@0,0"
+    }
+  })
+}
+
+test "SPARE doesn't move a leaf to a cut that overlaps its flaw" {
+  with_two_spares(() => {
+    send_all("ann", ["FLAW t 3 10x10@30,50"])  // beside the short panel, but within a tall one
+    spoil([2])
+    expect_no_change("SPARE aft port", "ERR flawed leaf t 3")
+  })
+}
+
+test "SPARE doesn't move a leaf to a cut that passes its edge" {
+  with_two_spares(() => {
+    send_all("ann", ["RELEASE aft", "REMOVE t 2", "LEAF t 2 909x220", "BEGIN aft"])
+    send_all("ann", ["WALL port slip 5 0 1 900x200 600x200", "CHOOSE port t 1,2,3 0,0", "COMMIT"])
+    spoil([1])
+    expect_no_change("SPARE aft port", "ERR outside the edge of leaf t 2")
+  })
+}
+
 // ## Crashes and disk faults
 
 // This runs many times, each with a different fault inside `simulate`: a crash, a power loss, a

@@ -18,6 +18,7 @@ pub type Request =
   | in_draft(DraftRequest)
   | commit
   | abort
+  | use_spares(cabin: Name, wall: Name)
   | mark_cut(cabin: Name, wall: Name)
   | release(cabin: Name)
   | retire(cabin: Name)
@@ -86,6 +87,7 @@ pub fn parse(line: [u8]) -> Request {
     ["DRAFT"] => :in_draft(:show)
     ["COMMIT"] => :commit
     ["ABORT"] => :abort
+    ["SPARE", cabin, wall] => :use_spares(parse_name(cabin), parse_name(wall))
     ["CUT", cabin, wall] => :mark_cut(parse_name(cabin), parse_name(wall))
     ["RELEASE", cabin] => :release(parse_name(cabin))
     ["RETIRE", cabin] => :retire(parse_name(cabin))
@@ -115,6 +117,7 @@ table usage(command: Str) -> Str? {
   "DRAFT"     => "DRAFT"
   "COMMIT"    => "COMMIT"
   "ABORT"     => "ABORT"
+  "SPARE"     => "SPARE cabin wall"
   "CUT"       => "CUT cabin wall"
   "RELEASE"   => "RELEASE cabin"
   "RETIRE"    => "RETIRE cabin"

@@ -22,6 +22,12 @@ pub fn show_cabin(stock: Stock, name: Name) -> Text {
   )
 }
 
+pub fn show_wall(stock: Stock, name: Name, wall: Name) -> Text {
+  cabin = stock.cabin(name)
+  run = cabin.runs[cabin.find_wall(wall)]
+  listing(run_lines(run, cabin.is_cut(run), key => stock.is_spoiled(key)))
+}
+
 pub fn show_draft(draft: Draft) -> Text {
   listing(draft.plan.flat_map(planned => match planned {
     :open(wall) => [wall_line(wall)]

@@ -9,6 +9,7 @@ import ./leaves { are_apart, has_room, is_in_promised_cut, Leaf, LeafProblem, Pr
 import ./names { leaf_name, LeafKey, Name }
 import ./rejection { Rejection }
 import ./runs { have_different_keys, Piece, Run }
+import ./walls { Wall }
 
 const max_logs = 10_000
 const max_leaves = 200_000
@@ -316,6 +317,10 @@ fn Cabin.takes(self, key: LeafKey) -> Bool {
   claim result == @lists(key)
 
   @runs.any(run => run.takes(key))
+}
+
+pub fn Cabin.find_wall(self, wall: Name) -> Size {
+  @runs.find_where(run => run.wall.name == wall) else fail Rejection(:missing, "wall {wall}")
 }
 
 // Leaves out each wall that's among those runs, with the same description, leaves and position.
@@ -641,6 +646,24 @@ pub fn Stock.amend(edit self, name: Name, seen: [Run], runs: [Run]) {
 
 fn stale_cabin(name: Name) -> Rejection { Rejection(:stale, "cabin {name}") }
 
+// Takes the leaves whose cuts are spoiled out of a wall's run, and moves the later ones up. It's an
+// amendment of that wall, so the new run has to keep to its skips and be clear.
+pub fn Stock.use_spares(edit self, name: Name, wall: Name) {
+  cabin = @cabin(name)
+  at = cabin.find_wall(wall)
+  run = cabin.runs[at]
+  kept = run.numbers.filter(number => not @is_spoiled((run.log, number)))
+  if kept.size == run.numbers.size { return }
+
+  spares = kept.size - run.wall.panels.size
+  if spares < 0 { fail Rejection(:sequence, "wall {wall} has too few spares") }
+  @check_uncut(name, wall)
+
+  var runs = copy cabin.runs
+  runs[at] = Run(Wall { ..run.wall, spares }, run.log, kept, run.position)
+  @amend(name, cabin.runs, runs)
+}
+
 // Forgets a cabin that has been built, and removes its leaves from the stock.
 pub fn Stock.retire(edit self, name: Name) {
   // The cabin is gone, and so is each of its leaves. Nothing else changes.
@@ -698,7 +721,7 @@ pub fn Stock.mark_cut(edit self, name: Name, wall: Name) {
   claim identical(@leaves, old @leaves)
 
   var cabin = @cabin(name)
-  if not cabin.runs.any(run => run.wall.name == wall) { fail Rejection(:missing, "wall {wall}") }
+  _ = cabin.find_wall(wall)
   cabin.cut_walls.push_unique(wall)
   @cabins.put(name, cabin)
 }

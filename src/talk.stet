@@ -119,6 +119,10 @@ fn respond(
       session = none
       "OK"
     }
+    :use_spares(cabin, wall) => change_stock(stock => {
+      stock.use_spares(cabin, wall)
+      replies.show_wall(stock, cabin, wall)  // here, so that it shows nobody's later change
+    })
     :mark_cut(cabin, wall) => save(stock => stock.mark_cut(cabin, wall))
     :release(cabin) => save(stock => stock.release(cabin))
     :retire(cabin) => save(stock => stock.retire(cabin))
@@ -137,6 +141,7 @@ spec fn is_write(request: Request) -> Bool {
     | :remove_log(_)
     | :remove_leaf(_)
     | :commit
+    | :use_spares(_, _)
     | :mark_cut(_, _)
     | :release(_)
     | :retire(_)
