@@ -1197,6 +1197,68 @@ test "SPARE doesn't move a leaf to a cut that passes its edge" {
   })
 }
 
+test "a SPARE that changes a wall makes an amendment stale, but keeps its choices and savepoints" {
+  joiner = each("ann", "bo")
+  with_two_spares(() => {
+    send_all("ann", ["AMEND aft", "SAVEPOINT s"])
+    at_savepoint = send("ann", "DRAFT")
+    send_all("ann", ["CHOOSE door t 7,8 0,0"])
+    draft = send("ann", "DRAFT")
+    spoil([2])
+    expect send(joiner, "SPARE aft port") == "OK 5\n{port_without_leaf_2}"
+    expect send("ann", "DRAFT") == draft
+    expect_no_change("COMMIT", stale_aft)
+    send_all("ann", ["ROLLBACK s"])
+    expect send("ann", "DRAFT") == at_savepoint
+
+    send_all("ann", ["ABORT", "AMEND aft", "CHOOSE door t 7,8 0,0"])
+    expect send(joiner, "SPARE aft port") == "OK 5\n{port_without_leaf_2}"
+    expect send("ann", "COMMIT") == "OK"
+  })
+}
+
+test "nobody can take a leaf while SPARE moves it up" {
+  with_two_spares(() => {
+    send_all("bo", ["BEGIN fwd", "WALL p slip 5 0 0 400x200"])
+    spoil([2])
+    (spared, chosen, seen) = simulate(
+      only: [],
+      () => tasks.all(
+        () => send("ann", "SPARE aft port"),
+        () => send("bo", "CHOOSE p t 3 0,0"),
+        () => promises("t"),
+      ),
+    )
+    expect spared == "OK 5\n{port_without_leaf_2}"
+    expect chosen == "ERR promised leaf t 3 to cabin aft"
+    expect seen is "aft aft aft aft aft aft aft -" | "aft - aft aft aft aft aft -"
+  })
+}
+
+test "SPARE lists the wall as it left it, whatever another joiner does at once" {
+  (request, refusal) = each(("CUT aft port", port_is_cut), ("RETIRE aft", "ERR missing cabin aft"))
+  with_two_spares(() => {
+    spoil([2])
+    (spared, other) = simulate(
+      only: [],
+      () => tasks.all(() => send("ann", "SPARE aft port"), () => send("bo", request)),
+    )
+    expect other == "OK"
+    is_freed = send("reader", "LEAVES t").lines().has("2 1000x220 20x20@500,100")
+    expect spared == if is_freed { "OK 5\n{port_without_leaf_2}" } else { refusal }
+  })
+}
+
+test "a SPARE that finds nothing spoiled doesn't list a run that's still being saved" {
+  with_two_spares(() => {
+    spoil([2])
+    set_disk_fault(:slow(2s))
+    expect write_bytes("ann", "SPARE aft port\n", 100ms).bytes().is_empty()
+    expect write_bytes("bo", "SPARE aft port\n", 500ms).bytes().is_empty()
+    expect write_bytes("bo", "", 10s).bytes() == "OK 5\n{port_without_leaf_2}\n"
+  })
+}
+
 // ## Crashes and disk faults
 
 // This runs many times, each with a different fault inside `simulate`: a crash, a power loss, a
@@ -1237,14 +1299,17 @@ fn stock_with_cabin() {
 
 // Tries each fault during a write. Afterward the stock has to be just as it was, or else differ by
 // exactly these edits to its listing. A COMMIT's `draft` is the requests that lead up to it.
+// A `spoiler` is a FLAW that spoils one of aft's cuts beforehand.
 fn expect_all_or_nothing(
   request: Str,
   edits: [(Str, Str)],
   confirmation: Str = "OK",
   draft: [Str] = [],
+  spoiler: Str? = none,
 ) {
   with_server(() => {
     stock_with_cabin()
+    if spoiler is some(flaw) { expect send("yard", flaw) == spoiled_aft }
     before = stock_listing()
     var after = copy before
     for (from, to) in edits {
@@ -1349,6 +1414,20 @@ test "whatever fails, an amendment lands whole or not at all, and a confirmed on
       ("panel t1 1 910x210@50,0", "panel t1 3 910x210@0,0"),
     ],
     draft: ["AMEND aft", "CHOOSE bow t1 4,5 50,0", "CHOOSE port t1 3 0,0"],
+  )
+}
+
+test "whatever fails, SPARE lands whole or not at all, and a confirmed one is kept" {
+  expect_all_or_nothing(
+    "SPARE aft bow",
+    [
+      ("5x5@500,100 promised aft", "5x5@500,100"),
+      ("aft spoiled 1\nOK 5", "aft\nOK 4"),
+      ("wall bow slip 5 0 1", "wall bow slip 5 0 0"),
+      ("spoiled panel t1 3 910x210@50,0\nspare t1 4", "panel t1 4"),
+    ],
+    confirmation: "OK 2\nwall bow slip 5 0 0 900x200\npanel t1 4 910x210@50,0",
+    spoiler: "FLAW t1 3 5x5@500,100",
   )
 }
 
