@@ -3,8 +3,11 @@ import concurrency_check
 import random { Rng }
 import tasks
 import server/scenarios { close, kill, power_loss, set_disk_fault, start, wait, write_bytes }
-import ./random_joiner { cabin_names, leaves_per_log, next_command, random_leaf }
-import ./server_model { Command, logs, Model }
+import ./random_joiner {
+  cabin_names, flaw_near_promised_cut, leaves_per_log, next_command, random_leaf, random_wall,
+}
+import ./server_model { choice_of, Command, logs, Model }
+import ./walls { Wall }
 
 with scenarios
 
@@ -1537,7 +1540,8 @@ fn play_sessions(edit rng: Rng, edit model: Model, steps: Int) -> Set<Text> {
     if words.has("spoiled") { outcomes.add("{name} spoiled") }
     if is_amended and words[0] == "OK" { outcomes.add("{name} amended") }
     _ = check_reply(edit model, joiner, :show_draft)
-    if command is :commit | :mark_cut(_, _) | :release(_) | :retire(_) or words.has("spoiled") {
+    if command is :commit | :use_spares(_, _) | :mark_cut(_, _) | :release(_) | :retire(_)
+        or words.has("spoiled") {
       check_stock(edit model)
     }
   }
@@ -1569,6 +1573,7 @@ test "a long day of sessions agrees with the model, and meets each way that a co
       ("CHOOSE", "OK missing sequence chosen promised outside flawed in_use session"),
       ("ROLLBACK", "OK missing session"),
       ("COMMIT", "OK amended incomplete exists missing promised flawed stale in_use session"),
+      ("SPARE", "OK missing sequence"),
       ("CUT", "OK missing"),
       ("RELEASE", "OK missing in_use"),
       ("RETIRE", "OK missing"),
@@ -1578,6 +1583,54 @@ test "a long day of sessions agrees with the model, and meets each way that a co
       for ending in endings.words() { expect outcomes.has("{command} {ending}") }
     }
   })
+}
+
+// Commits a random wall that has spares, if some run would do, and then mends it as flaws come.
+// Returns SPARE's replies. The sessions above seldom spoil a wall that has a spare.
+fn wear_out_spares(edit rng: Rng, edit model: Model) -> List<Text> {
+  wall = Wall { ..random_wall(edit rng), spares: rng.between(1, 3) }
+  for command in [Command.begin("aft"), :describe(wall)] {
+    _ = check_reply(edit model, "ann", command)
+  }
+
+  runs = model.runs_for(model.drafts.get("ann") else panic("it was just begun"), 0)
+  (run, numbers) = rng.choice(runs) else return []
+  for command in [Command.choose(wall.name, choice_of(run, numbers)), :commit] {
+    expect check_reply(edit model, "ann", command) == "OK"
+  }
+
+  List.filled_by(5, _ => {
+    for _ in 0..rng.between(1, 2) {
+      flaw = flaw_near_promised_cut(edit rng, model) else panic("the cabin has leaves")
+      _ = check_reply(edit model, "yard", flaw)
+    }
+
+    if rng.chance(0.05) {
+      _ = check_reply(edit model, "bo", :mark_cut("aft", wall.name))
+    }
+
+    reply = check_reply(edit model, "ann", :use_spares("aft", wall.name))
+    check_stock(edit model)
+    reply
+  })
+}
+
+test "using a random wall's spares agrees with the model, and meets each way that SPARE can end" {
+  set_time_limit(120s)
+  var rng = random.new(1), replies = List<Text>()
+  for _ in 0..400 {
+    with_server(() => {
+      var model = random_stock(edit rng)
+      replies.append(wear_out_spares(edit rng, edit model))
+    })
+  }
+
+  has_used_last_spare =
+    replies.any(reply => reply.starts_with("OK") and not reply.contains("spare"))
+  expect has_used_last_spare
+  for ending in ["too few spares", "is cut", "may skip only", "ERR outside", "ERR flawed"] {
+    expect (ending, replies.any(reply => reply.contains(ending))) == (ending, true)
+  }
 }
 
 // The commands that a joiner would send next if nobody else were there.

@@ -35,7 +35,7 @@ pub fn random_leaf(edit rng: Rng, log: Name, number: LeafNumber) -> ModelLeaf {
   }
 }
 
-fn random_wall(edit rng: Rng) -> Wall {
+pub fn random_wall(edit rng: Rng) -> Wall {
   Wall {
     name: pick(edit rng, wall_names),
     pattern: Pattern.all[rng.below(2)],
@@ -63,6 +63,8 @@ pub fn next_command(edit rng: Rng, model: Model, joiner: Str) -> Command {
   }
 
   if rng.chance(0.06) and upset_a_draft(edit rng, model) is some(command) { return command }
+
+  if rng.chance(0.04) and use_committed_spares(edit rng, model) is some(command) { return command }
 
   // Otherwise RETIRE would leave too few leaves for most walls.
   if model.leaves.size < 9 and rng.chance(0.3) {
@@ -93,13 +95,20 @@ fn open_draft(edit rng: Rng, model: Model) -> Command {
 }
 
 // It's at the cut's corner, so it may overlap the cut, share an edge with it or miss it.
-fn flaw_near_promised_cut(edit rng: Rng, model: Model) -> Command? {
+pub fn flaw_near_promised_cut(edit rng: Rng, model: Model) -> Command? {
   promised = model.leaves.filter(it => model.promise(it.log, it.number) is not none)
   leaf = try rng.choice(promised)
   (_, cut) = try model.promise(leaf.log, leaf.number)
   along = cut.along + cut.length + rng.between(-2, 1)
   across = cut.across + cut.width + rng.between(-2, 0)
   :record_flaw(leaf.log, leaf.number, Rect { along, across, length: 1, width: 1 })
+}
+
+fn use_committed_spares(edit rng: Rng, model: Model) -> Command? {
+  cabins = model.cabins.entry_list()
+  cabin = try rng.choice(cabins)
+  planned = try rng.choice(cabin.value)
+  :use_spares(cabin.key, planned.wall.name)
 }
 
 // Cuts a wall of an open draft, or removes or flaws a leaf that it has chosen.
@@ -132,7 +141,7 @@ fn any_command(edit rng: Rng) -> Command {
   number = random_number(edit rng)
   cabin = pick(edit rng, cabin_names)
   wall = pick(edit rng, wall_names)
-  match rng.below(29) {
+  match rng.below(30) {
     0..=2 => :add_leaf(random_leaf(edit rng, log, number))
     3..=6 => :record_flaw(log, number, random_flaw(edit rng))
     7 => :remove_leaf(log, number)
@@ -152,6 +161,7 @@ fn any_command(edit rng: Rng) -> Command {
     24 => :list_cabins
     25 | 26 => :mark_cut(cabin, wall)
     27 => :amend(cabin)
+    28 => :use_spares(cabin, wall)
     else => :show_cabin(cabin)
   }
 }

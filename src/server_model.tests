@@ -26,6 +26,7 @@ pub type Command =
   | show_draft
   | commit
   | abort
+  | use_spares(cabin: Name, wall: Name)
   | mark_cut(cabin: Name, wall: Name)
   | release(cabin: Name)
   | retire(cabin: Name)
@@ -49,6 +50,7 @@ pub fn Command.line(self) -> Text {
     :show_draft => "DRAFT"
     :commit => "COMMIT"
     :abort => "ABORT"
+    :use_spares(cabin, wall) => "SPARE {cabin} {wall}"
     :mark_cut(cabin, wall) => "CUT {cabin} {wall}"
     :release(cabin) => "RELEASE {cabin}"
     :retire(cabin) => "RETIRE {cabin}"
@@ -152,6 +154,7 @@ fn Model.run(edit self, joiner: Str, command: Command) -> Text {
       _ = @drafts.swap_remove(joiner)
     }
     :abort => _ = @drafts.swap_remove(joiner) else fail Reason.session
+    :use_spares(cabin, wall) => return @use_spares(cabin, wall)
     :mark_cut(cabin, wall) => {
       planned_walls = @cabins.get(cabin) else fail Reason.missing
       if not planned_walls.any(it => it.wall.name == wall) { fail Reason.missing }
@@ -187,6 +190,27 @@ fn Model.run(edit self, joiner: Str, command: Command) -> Text {
   }
 
   "OK"
+}
+
+fn Model.use_spares(edit self, cabin: Name, wall: Name) -> Text {
+  var planned_walls = copy @cabins.get(cabin) else fail Reason.missing
+  at = planned_walls.find_where(it => it.wall.name == wall) else fail Reason.missing
+  is_cut = @cut_walls.has((cabin, wall))
+  edit planned = planned_walls[at]
+  spoiled = planned.cuts().filter(cut => @is_flawed(cut)).map(cut => cut.number)
+  if not spoiled.is_empty() {
+    if spoiled.size > planned.wall.spares { fail Reason.sequence }
+    if is_cut { fail Reason.in_use }
+    planned.wall.spares -= spoiled.size
+    edit choice = planned.choice else panic("a committed wall has its leaves")
+    choice.numbers.retain(number => not spoiled.has(number))
+    if not is_in_sequence(choice.numbers, planned.wall) { fail Reason.sequence }
+    for cut in planned.cuts() { @check_clear(cut) }
+  }
+
+  reply = cutting_list([planned], _ => is_cut, cut => @is_flawed(cut))
+  @cabins[cabin] = planned_walls
+  reply
 }
 
 fn Model.edited(self, before: ModelDraft, command: Command) -> ModelDraft {
@@ -285,11 +309,15 @@ fn Model.is_taken(self, draft: ModelDraft, log: Name, number: LeafNumber) -> Boo
 
 fn Model.check_cuts(self, draft: ModelDraft, planned: ModelWall) {
   for cut in planned.cuts() {
-    leaf = @leaves[@find_leaf(cut.log, cut.number)]
     if @is_taken(draft, cut.log, cut.number) { fail Reason.promised }
-    if not is_inside(leaf, cut.rect) { fail Reason.outside }
-    if not is_sound(leaf, cut.rect) { fail Reason.flawed }
+    @check_clear(cut)
   }
+}
+
+fn Model.check_clear(self, cut: ModelCut) {
+  leaf = @leaves[@find_leaf(cut.log, cut.number)]
+  if not is_inside(leaf, cut.rect) { fail Reason.outside }
+  if not is_sound(leaf, cut.rect) { fail Reason.flawed }
 }
 
 // ## Walls and runs
