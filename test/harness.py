@@ -6,7 +6,7 @@ import time
 from contextlib import contextmanager
 
 PORT = int(os.environ["PORT"])
-LISTINGS = {"LOGS", "LEAVES", "FETCH", "DRAFT", "CABINS", "CABIN"}
+LISTINGS = {"LOGS", "LEAVES", "FETCH", "DRAFT", "CABINS", "CABIN", "SPARE"}
 
 
 class Client:

@@ -101,9 +101,24 @@ def retire_largest_cabin(client):
         client.ok("RETIRE largest")
     assert len(client.ok("LEAVES long")) == LONG_LOG_LEAVES - 64 * 40
 
-    # Even if the stock was full, it now has room for as many leaves as were retired.
+    # Even if the stock was full, it now has room for as many leaves as were retired. Each has
+    # room for just one more flaw.
+    flaws = " ".join(f"3x3@{along * 9},0" for along in range(63))
     for number in range(1, 64 * 40 + 1):
-        client.ok(f"LEAF long {number} 3000x400")
+        client.ok(f"LEAF long {number} 3000x400 {flaws}")
+
+
+def use_spares_of_largest_cabin(client):
+    """Every wall loses 8 of its first 16 leaves at once, and all of its others move up."""
+    commit_largest_cabin(client)
+    spoiled = [wall * 40 + at for wall in range(64) for at in range(1, 17, 2)]
+    for number in spoiled:
+        client.spoil("largest", "long", number, "5x5@1000,100")
+    with timed("use the spares of all 64 walls"):
+        listed = [line for wall in range(64) for line in client.ok(f"SPARE largest w{wall}")]
+    assert len(listed) == 64 * 33 and listed == client.ok("CABIN largest")
+    promised = {int(line.split()[0]) for line in client.ok("LEAVES long") if "promised" in line}
+    assert promised == set(range(1, 64 * 40 + 1)) - set(spoiled)
 
 
 def compete_for_leaves(joiner):
@@ -153,4 +168,5 @@ with running_server("--search-time", "200ms"):
     commit_largest_cabin(joiner)
     amend_largest_cabin(joiner)
     retire_largest_cabin(joiner)
+    use_spares_of_largest_cabin(joiner)
     search_too_long(joiner, Client())
