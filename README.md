@@ -133,6 +133,8 @@ On a full stock, a search for six panels takes about 0.2 s, and one for the larg
 - A finished cabin is committed just when its name is new, and each cut has a free, clear leaf of its own. That promises every cut of every wall, and takes no other leaf. RELEASE succeeds just when the cabin is committed and has no cut wall, and frees just its leaves, with their flaws.
 - An amendment starts with the walls that AMEND gave it and no savepoints, and nothing that's done to it changes what it has seen. The promised leaves that count as free in it are just those of its cabin's uncut walls, and no other draft has any.
 - An amendment is committed just when the cabin's walls are as it saw them, every cut wall is unchanged, and each cut of a changed wall has a clear leaf of its own that's free or the cabin's. The cabin then has the draft's walls and its old marks. Only the changed walls' leaves are touched, and no other cabin.
+- SPARE takes just the spoiled leaves out of the wall's run, frees them with their flaws, and leaves one spare fewer for each. The others stay promised, in order, and none is then spoiled. The rest of the wall's description, its position and its place stay as they were, and so does every other wall, cabin and leaf.
+- SPARE changes nothing if the wall has nothing spoiled. Otherwise it's accepted just when the wall isn't cut, and its other leaves are enough, within its skips, and clear for their new cuts.
 - CUT succeeds just when the cabin has that wall. It marks that one alone, and changes no run or leaf.
 - RETIRE succeeds just when the cabin is committed. It removes that cabin and all of its leaves, and changes no other leaf, cabin or log.
 - A write is one change to the store, and succeeds only once the store says that it's saved. Describing walls, searching, choosing and using savepoints save nothing.
@@ -148,7 +150,7 @@ On a full stock, a search for six panels takes about 0.2 s, and one for the larg
 **Only tested:**
 - Whole sessions, and with them that LOG, WALL, DROP and CHOOSE accept what they should. Three joiners' random commands, among dropped connections and power failures, are compared with a model of the server. When they act at once, some order of their commands has to explain the replies.
 - That WALL, DROP and CHOOSE refuse a cut wall, and which of several faults a refusal names.
-- Crashes, power failures and disk faults during the COMMIT of a cabin or an amendment, CUT, RELEASE, RETIRE, LEAF, FLAW, LOG and a leaf's REMOVE, in simulations.
+- Crashes, power failures and disk faults during the COMMIT of a cabin or an amendment, SPARE, CUT, RELEASE, RETIRE, LEAF, FLAW, LOG and a leaf's REMOVE, in simulations.
 - That runs which tie are ranked by log and first leaf. The search is compared with slow models, on walls of up to the most panels, spares and skips.
 - The largest cabin and a large stock, in test/load.py. slow/full-stock.sh runs that with a full one.
 - That a server full of joiners has the memory for their largest requests, and stops working for those who leave, in test/crowding.py.

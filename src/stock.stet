@@ -6,7 +6,7 @@ import server/saved_state
 import server/store
 import ./geometry { encloses, Extent, Rect }
 import ./leaves { are_apart, has_room, is_in_promised_cut, Leaf, LeafProblem, Promise, takes_flaw }
-import ./names { leaf_name, LeafKey, Name }
+import ./names { leaf_name, LeafKey, LeafNumber, Name }
 import ./rejection { Rejection }
 import ./runs { have_different_keys, Piece, Run }
 import ./walls { Wall }
@@ -320,6 +320,9 @@ fn Cabin.takes(self, key: LeafKey) -> Bool {
 }
 
 pub fn Cabin.find_wall(self, wall: Name) -> Size {
+  claim succeeds == any run in @runs { run.wall.name == wall }
+  claim if succeeds { result < @runs.size and @runs[result].wall.name == wall }
+
   @runs.find_where(run => run.wall.name == wall) else fail Rejection(:missing, "wall {wall}")
 }
 
@@ -614,20 +617,7 @@ pub fn Stock.amend(edit self, name: Name, seen: [Run], runs: [Run]) {
   }
 
   // What that comes to, in the words that `Stock.rules` uses.
-  claim if succeeds and (old self).is_valid() { @is_valid() }
-  claim if succeeds { @promises_only_clear_cuts(old self) }
-  claim if succeeds and (old @cabins).row(name) is some(was) and @cabins.row(name) is some(cabin) {
-    (if cabin.without(was.runs).pieces() returns added {
-      every piece in added {
-        @is_promised(piece, name)
-          and @leaves.row(piece.key) is some(leaf)
-          and has_room(leaf, piece.cut)
-      }
-    })
-      and if was.without(cabin.runs).pieces() returns dropped {
-        every piece in dropped { @is_free(piece.key) or cabin.lists(piece.key) }
-      }
-  }
+  claim if succeeds { is_amendment(old self, self, name) }
 
   was = @cabins.get(name) else fail stale_cabin(name)
   if was.runs != seen { fail stale_cabin(name) }
@@ -649,19 +639,114 @@ fn stale_cabin(name: Name) -> Rejection { Rejection(:stale, "cabin {name}") }
 // Takes the leaves whose cuts are spoiled out of a wall's run, and moves the later ones up. It's an
 // amendment of that wall, so the new run has to keep to its skips and be clear.
 pub fn Stock.use_spares(edit self, name: Name, wall: Name) {
+  // The wall loses just its spoiled leaves. No other wall or cabin changes, and no mark.
+  claim if succeeds {
+    (old @cabins).row(name) is some(was)
+      and was.find_wall(wall) returns at
+      and @cabins.row(name) is some(cabin)
+      and cabin.runs.size == was.runs.size
+      and every i, run in was.runs { i == at or cabin.runs[i] == run }
+      and is_shortened(was.runs[at], cabin.runs[at], (old self).unspoiled_leaves(was.runs[at]))
+      and cabin.cut_walls == was.cut_walls
+      and @cabins.differs_only_at(old @cabins, name)
+  }
+
+  // Those leaves are free, the wall's others are still the cabin's, and no other leaf is touched.
+  claim if succeeds
+      and (old self).is_valid()
+      and (old @cabins).row(name) is some(was)
+      and was.find_wall(wall) returns at {
+    every key: LeafKey {
+      if not was.runs[at].takes(key) {
+        @leaves.row(key) == (old @leaves).row(key)
+      } else if (old self).has_spoiled_cut(key) {
+        @is_free(key)
+      } else {
+        @promise(key)?.cabin == name and not @has_spoiled_cut(key)
+      }
+    }
+  }
+
+  claim @has_same_wood(old self)
+
+  // A wall with nothing spoiled is left alone. Any other is accepted just when it isn't cut, and
+  // its remaining leaves would do.
+  claim if (old self).is_valid()
+      and (old @cabins).row(name) is some(was)
+      and was.find_wall(wall) returns at {
+    spec run = was.runs[at]
+    spec kept = (old self).unspoiled_leaves(run)
+    if kept.size == run.numbers.size {
+      succeeds and identical(self, old self)
+    } else {
+      succeeds == (not was.is_cut(run) and (old self).could_cover(run, kept))
+    }
+  }
+
+  // What that comes to, in the words that `Stock.rules` uses.
+  claim if succeeds { is_amendment(old self, self, name) }
+
   cabin = @cabin(name)
   at = cabin.find_wall(wall)
   run = cabin.runs[at]
-  kept = run.numbers.filter(number => not @is_spoiled((run.log, number)))
+  kept = @leaves_to_keep(run)
   if kept.size == run.numbers.size { return }
 
   spares = kept.size - run.wall.panels.size
   if spares < 0 { fail Rejection(:sequence, "wall {wall} has too few spares") }
   @check_uncut(name, wall)
+  @replace_run(name, cabin, at, Run(Wall { ..run.wall, spares }, run.log, kept, run.position))
+}
 
-  var runs = copy cabin.runs
-  runs[at] = Run(Wall { ..run.wall, spares }, run.log, kept, run.position)
-  @amend(name, cabin.runs, runs)
+fn Stock.leaves_to_keep(self, run: Run) -> List<LeafNumber> {
+  claim result == @unspoiled_leaves(run)
+  claim every number: LeafNumber {
+    result.has(number) == (run.numbers.has(number) and not @has_spoiled_cut((run.log, number)))
+  }
+
+  claim every i in 1..result.size { result[i - 1] < result[i] }
+  claim if result.size == run.numbers.size { result == run.numbers }
+
+  run.numbers.filter(number => not @is_spoiled((run.log, number)))
+}
+
+// Amends one of a cabin's walls, to a run that has fewer of the same leaves.
+fn Stock.replace_run(edit self, name: Name, was: Cabin, at: Size, run: Run) {
+  proved require @cabins.row(name) == was and at < was.runs.size
+  proved require run.numbers.size < was.runs[at].numbers.size
+  proved require every key: LeafKey { not run.takes(key) or was.runs[at].takes(key) }
+
+  claim if (old self).is_valid() {
+    succeeds == (not was.is_cut(was.runs[at]) and (old self).has_room_for(run))
+  }
+
+  claim if succeeds {
+    @cabins.row(name) is some(cabin)
+      and cabin.runs == was.runs.with_item_at(at, run)
+      and cabin.cut_walls == was.cut_walls
+      and @cabins.differs_only_at(old @cabins, name)
+  }
+
+  claim if succeeds and (old self).is_valid() {
+    every key: LeafKey {
+      if not was.runs[at].takes(key) {
+        @leaves.row(key) == (old @leaves).row(key)
+      } else if not run.takes(key) {
+        @is_free(key)
+      } else {
+        @promise(key)?.cabin == name and not @has_spoiled_cut(key)
+      }
+    }
+  }
+
+  claim if succeeds { is_amendment(old self, self, name) }
+
+  var runs = copy was.runs
+  runs[at] = run
+  proof if @is_valid() { just_one_wall_changes(was.runs, at, run, runs) }
+
+  // allow(slow-guard): a cabin has at most 64 walls
+  @amend(name, was.runs, runs)
 }
 
 // Forgets a cabin that has been built, and removes its leaves from the stock.
@@ -810,6 +895,38 @@ spec fn Stock.has_same_wood(self, other: Stock) -> Bool {
   }
 }
 
+spec fn Stock.has_spoiled_cut(self, key: LeafKey) -> Bool {
+  @leaves.row(key) is some(leaf) and any flaw in leaf.flaws { is_in_promised_cut(leaf, flaw) }
+}
+
+spec fn Stock.unspoiled_leaves(self, run: Run) -> [LeafNumber] {
+  run.numbers.filter(number => not @has_spoiled_cut((run.log, number)))
+}
+
+// Whether those leaves are enough for the run's panels, are within its skips, and are clear for the
+// cuts of their new places.
+spec fn Stock.could_cover(self, run: Run, kept: [LeafNumber]) -> Bool {
+  run.wall.panels.size <= kept.size <= run.numbers.size
+    and kept[kept.size - 1] - kept[0] < kept.size + run.wall.skips
+    and if Wall { ..run.wall, spares: kept.size - run.wall.panels.size }.cuts_at(
+      run.position
+    ) returns cuts {
+      every i, number in kept {
+        @leaves.row((run.log, number)) is some(leaf) and has_room(leaf, cuts[i])
+      }
+    }
+}
+
+// Whether the run has just the leaves that were kept, and one spare fewer for each of the others.
+// All else is as it was.
+spec fn is_shortened(was: Run, run: Run, kept: [LeafNumber]) -> Bool {
+  run.numbers == kept
+    and run.wall.spares == was.wall.spares - (was.numbers.size - kept.size)
+    and Wall { ..run.wall, spares: was.wall.spares } == was.wall
+    and run.log == was.log
+    and run.position == was.position
+}
+
 // Whether each of the run's cuts is clear on a leaf of the stock, whoever has it.
 spec fn Stock.has_room_for(self, run: Run) -> Bool {
   if run.wall.cuts_at(run.position) returns cuts {
@@ -865,6 +982,31 @@ spec fn moves_just_changed_walls(
       after.leaves.row(key) == before.leaves.row(key)
     }
   }
+}
+
+// What `Stock.rules` needs to know of a change to one cabin's walls.
+spec fn is_amendment(before: Stock, after: Stock, name: Name) -> Bool {
+  before.cabins.row(name) is some(was)
+    and after.cabins.row(name) is some(cabin)
+    and (not before.is_valid() or after.is_valid())
+    and after.promises_only_clear_cuts(before)
+    and moves_just_changed_walls(before, after, name, was.runs, cabin.runs)
+    and every run in was.runs { cabin.runs.has(run) or not was.is_cut(run) }
+    and every key: LeafKey {
+      if before.promise(key) is some(earlier) and earlier.cabin != name {
+        after.promise(key) == earlier
+      }
+    }
+    and (if cabin.without(was.runs).pieces() returns added {
+      every piece in added {
+        after.is_promised(piece, name)
+          and after.leaves.row(piece.key) is some(leaf)
+          and has_room(leaf, piece.cut)
+      }
+    })
+    and if was.without(cabin.runs).pieces() returns dropped {
+      every piece in dropped { after.is_free(piece.key) or cabin.lists(piece.key) }
+    }
 }
 
 // A run never repeats a leaf of its own, so this only compares different runs.
