@@ -114,7 +114,7 @@ On a full stock, a search for six panels takes about 0.2 s, and one for the larg
 
 ## What's proved, and what's tested
 **Proved about cuts:**
-- Every cut that a cabin lists lies within its leaf, and counts as spoiled just when a recorded flaw overlaps it. Any other is all sound wood.
+- Every cut that a cabin lists lies within its leaf, and counts as spoiled just when a recorded flaw overlaps it. Any other cut is clear of every recorded flaw.
 - Each panel's cut is its size plus the allowance. A spare's is the smallest rectangle that holds them all.
 - A slip match turns no leaf over, and a book match turns the second, the fourth and so on. The grain is level at every joint, and the figure repeats or mirrors as the pattern says.
 - A run has a different leaf of one log for each panel and spare, in order, and skips no more than its wall allows.
@@ -127,33 +127,36 @@ On a full stock, a search for six panels takes about 0.2 s, and one for the larg
 - Until then, a promise changes only along with its wall. A new or changed wall has all of its cuts promised and none spoiled, and a leaf that the cabin no longer lists is freed in the same change.
 - A cut wall keeps its mark, description, leaves and cuts, spares included, until its cabin ends with those leaves removed.
 
-**Proved about the commands,** from a parsed request up to its reply:
+**Proved about the work that each command does,** though not about reading its line or wording its reply:
 - LEAF and FLAW save every flaw that they accept, and touch no other leaf. They accept a valid one, within the limits, even in a promised cut.
 - FLAW changes no promise and no cabin, and names a cabin just when the flaw overlaps its cut. CABINS counts just the spoiled cuts of each cabin.
-- A finished cabin is committed just when its name is new, and each cut has a free, clear leaf of its own. That promises every cut of every wall, and takes no other leaf. RELEASE succeeds just when the cabin is committed and has no cut wall, and frees just its leaves, with their flaws.
-- An amendment starts with the walls that AMEND gave it and no savepoints, and nothing that's done to it changes what it has seen. The promised leaves that count as free in it are just those of its cabin's uncut walls, and no other draft has any.
-- An amendment is committed just when the cabin's walls are as it saw them, every cut wall is unchanged, and each cut of a changed wall has a clear leaf of its own that's free or the cabin's. The cabin then has the draft's walls and its old marks. Only the changed walls' leaves are touched, and no other cabin.
+- A new cabin is committed just when it has walls, each has a run, its name is new, and each cut has a free, clear leaf of its own. That promises every cut of every wall, and takes no other leaf.
+- RELEASE succeeds just when the cabin is committed and has no cut wall, and frees just its leaves, with their flaws.
+- An amendment starts with the walls that AMEND saw, and no savepoints. It remembers those walls, whatever is done to the draft.
+- The only promised leaves that count as free are those of a cabin's uncut walls, in an amendment of that cabin.
+- An amendment that has walls, each with a run, is committed just when the cabin's walls are as AMEND saw them, every cut wall is unchanged, and each cut of a changed wall has a clear leaf of its own that's free or the cabin's. The cabin then has the draft's walls and its old marks. Only the changed walls' leaves are touched, and no other cabin.
 - SPARE takes just the spoiled leaves out of the wall's run, frees them with their flaws, and leaves one spare fewer for each. The others stay promised, in order, and none is then spoiled. The rest of the wall's description, its position and its place stay as they were, and so does every other wall, cabin and leaf.
 - SPARE changes nothing if the wall has nothing spoiled. Otherwise it's accepted just when the wall isn't cut, and its other leaves are enough, within its skips, and clear for their new cuts.
 - CUT succeeds just when the cabin has that wall. It marks that one alone, and changes no run or leaf.
 - RETIRE succeeds just when the cabin is committed. It removes that cabin and all of its leaves, and changes no other leaf, cabin or log.
 - A write is one change to the store, and succeeds only once the store says that it's saved. Describing walls, searching, choosing and using savepoints save nothing.
 - A rollback restores the walls and choices of its savepoint, and nothing that's done to the walls disturbs a savepoint.
-- Every run that a search offers would do, and has its real waste. The least waste comes first, then the fewest skips, and no two start at the same leaf.
-- The search misses no run whose cuts are laid out as under Measuring. For any that would do, it offers one as good from the same first leaf, or else a full list of runs that are as good. Of equal runs from one leaf, it offers the position nearest the butt, and then the edge.
+- Every run that a search offers is **usable**: when the search began, its leaves were in a log that you asked for, free, on none of the draft's other walls, and clear for their cuts. Each has its real waste. The least waste comes first, then the fewest skips, and no two start at the same leaf.
+- A search that finishes misses no usable run whose cuts are laid out as under Measuring. It offers one as good from the same first leaf, or else as many runs as you asked for, all at least as good. Of equal runs from one leaf, it offers the position nearest the butt, and then the edge.
 
 **Where the proofs stop:**
-- They take the store's word for how its tables work, and for what's on disk. The rules about the stock are also checked at each change, but nothing rechecks rows that are already saved.
-- They're about calls that return. That a search ends, and that no command panics, is only tested.
-- They cover the functions that do this work. That a line reaches the right one with the right arguments, and that the reply says what it did, is only tested. So is putting the words `turned`, `spoiled` and `cut` on the right lines of a cutting list.
+- They take the store's word for how its tables work, for what's on disk, and that a refused change leaves nothing behind. The rules about the stock are also checked at each change, but nothing rechecks rows that are already saved.
+- They assume that memory and time don't run out, and a write that they call accepted may still fail to be saved. That a search ends, that one which is cut short offers nothing, and that no command panics, is only tested.
+- That a line is read correctly and starts the right work, and that the reply says what was done, is only tested. So is putting the words `turned`, `spoiled` and `cut` on the right lines of a cutting list.
 
 **Only tested:**
-- Whole sessions, and with them that LOG, WALL, DROP and CHOOSE accept what they should. Three joiners' random commands, among dropped connections and power failures, are compared with a model of the server. When they act at once, some order of their commands has to explain the replies.
-- That WALL, DROP and CHOOSE refuse a cut wall, and which of several faults a refusal names.
+- Whole sessions. Three joiners' random commands, among dropped connections and power failures, are compared with a model of the server. When they act at once, some order of their commands has to explain the replies.
+- What LOG, WALL and DROP do, and which runs CHOOSE accepts. COMMIT checks the leaves again, and that check is proved.
+- That WALL, DROP and CHOOSE refuse a cut wall, that SPARE leaves an open draft alone, and which of several faults a refusal names.
 - Crashes, power failures and disk faults during the COMMIT of a cabin or an amendment, SPARE, CUT, RELEASE, RETIRE, LEAF, FLAW, LOG and a leaf's REMOVE, in simulations.
 - That runs which tie are ranked by log and first leaf. The search is compared with slow models, on walls of up to the most panels, spares and skips.
 - The largest cabin and a large stock, in test/load.py. slow/full-stock.sh runs that with a full one.
-- That a server full of joiners has the memory for their largest requests, and stops working for those who leave, in test/crowding.py.
+- That a server full of joiners has the memory for their largest requests, and stops working for those who leave, in test/crowding.py. That test doesn't change the stock during a search or a listing. If thousands of leaves change then, a server with little memory can refuse writes and drop drafts (see REVIEWS.md).
 
 ## The code
 In src/, **geometry**, **leaves**, **walls** and **runs** have the rules for cuts. **matching** finds the best run from one leaf, and **search** ranks those. **stock** is the saved data, and **drafts** is a session's. **talk** serves a connection, with **protocol** and **replies**.
