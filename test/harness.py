@@ -3,6 +3,7 @@ import os
 import socket
 import subprocess
 import time
+from concurrent.futures import ThreadPoolExecutor
 from contextlib import contextmanager
 
 PORT = int(os.environ["PORT"])
@@ -47,6 +48,20 @@ class Client:
     def choose_best(self, wall, scope=""):
         [offer] = self.ok(f"FETCH {wall} 1 {scope}")
         return self.send(f"CHOOSE {wall} {' '.join(offer.split()[:3])}")
+
+
+def record(batches):
+    """Sends each batch of writes on a connection of its own. They all have to get a plain OK."""
+
+    def send(batch):
+        requests, client = list(batch), Client()
+        client.write("\n".join(requests))
+        for request in requests:
+            assert (reply := client.receive()) == "OK", f"{request[:80]}: {reply}"
+        client.close()
+
+    with ThreadPoolExecutor(32) as pool:
+        list(pool.map(send, batches))
 
 
 @contextmanager
