@@ -52,6 +52,30 @@ def search_for_door_among_drawers(client):
         assert best_runs(client, "book 10 4 1", panels) == []
 
 
+def search_for_random_walls(client, rng):
+    """One or two large panels of any shape are tried at each place among small ones."""
+    for _ in range(8):
+        pattern, trim = rng.choice(["slip", "book"]), rng.randint(0, 10)
+        match = f"{pattern} {trim} {rng.randint(2, 8)} {rng.choice([0, 0, 1, 2])}"
+        panels = [
+            f"{rng.randint(100, 400)}x{rng.randint(30, 100)}+{rng.choice([0, 50])}" for _ in range(5)
+        ]
+        if rng.random() < 0.25:
+            panels[rng.randrange(5)] = large_panel(rng)
+        large = large_panel(rng)
+        for place in range(6):
+            best_runs(client, match, panels[:place] + [large] + panels[place:])
+
+
+def large_panel(rng):
+    width = rng.randint(100, 370)
+    return f"{rng.randint(250_000 // width, 2_900)}x{width}"
+
+
 with running_server("--search-time", "5s"):
     joiner = joiner_with_stock(1_000, flaws_per_leaf=20)
     search_for_door_among_drawers(joiner)
+    search_for_random_walls(joiner, random.Random(1))
+
+with running_server("--search-time", "5s", "--data", "peppered"):
+    search_for_random_walls(joiner_with_stock(250, flaws_per_leaf=64), random.Random(2))
