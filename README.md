@@ -110,7 +110,18 @@ A write gets `OK` once it's on disk. `ERR down` means that it couldn't be saved.
 
 **Limits.** The stock holds 10,000 logs and 200,000 leaves. A leaf's number is 1 to 9,999, it has up to 64 flaws, and a measurement is at most 20,000 mm. A cabin has up to 64 walls and 32 savepoints, and a wall has up to 32 panels, 8 skips and 8 spares. FETCH lists up to 1,000 runs, and a request is at most 4,096 bytes. The server admits one connection for each 16 MB of its memory (`STET_MEMORY`, or the machine's), and the stock should take under a quarter of that memory.
 
-On a full stock, a search for six panels takes about 0.2 s, and one for the largest wall 10 to 20 s. Many small panels among dozens of flaws on each leaf take seconds for each log. A search that passes `--search-time` (60s) gets `ERR slow`, and never a partial ranking.
+**Slow searches.** On a full stock, a search for the best few runs of six panels usually takes under a second, wherever a large panel stands among them. A search is slow when every cut is clear in many places on most leaves, but seldom at one position on a whole run. That comes of many flaws with small or middling panels, and is worse with more panels, more skips or a larger count. These times are for a slip match with 8 skips, on a full stock of `3000x400` leaves:
+
+| Panels | Flaws on each leaf | For 5 runs | For 1,000 runs |
+|-|-|-|-|
+| Five of `300x80` and a `1900x300`, in any order | 20 or 60 | 0.2 s | 0.2 s |
+| Five of `300x80` and then a `600x150` | 60 | 0.6 s | over 30 s |
+| Six of `700x170` | 20 | 1 s | 11 s |
+| Six of `500x120` | 60 | 12 s | 12 s |
+| Twelve of `300x80` | 60 | over 30 s | over 30 s |
+| 32 of `300x80`, with 8 spares | 20 | over 30 s | over 30 s |
+
+Even among few flaws, 1,000 runs for the largest wall take 3 to 20 s. A search that passes `--search-time` (60s) gets `ERR slow`, and never a partial ranking.
 
 ## What's proved, and what's tested
 **Proved about cuts:**
@@ -155,6 +166,7 @@ On a full stock, a search for six panels takes about 0.2 s, and one for the larg
 - That WALL, DROP and CHOOSE refuse a cut wall, that SPARE leaves an open draft alone, and which of several faults a refusal names.
 - Crashes, power failures and disk faults during the COMMIT of a cabin or an amendment, SPARE, CUT, RELEASE, RETIRE, LEAF, FLAW, LOG and a leaf's REMOVE, in simulations.
 - That runs which tie are ranked by log and first leaf. The search is compared with slow models, on walls of up to the most panels, spares and skips.
+- That a search for six panels takes under 5 s wherever its large ones stand, in test/search_speed.py.
 - The largest cabin and a large stock, in test/load.py. slow/full-stock.sh runs that with a full one.
 - That a server full of joiners has the memory for their largest requests, and stops working for those who leave, in test/crowding.py. That test doesn't change the stock during a search or a listing. If thousands of leaves change then, a server with little memory can refuse writes and drop drafts (see REVIEWS.md).
 

@@ -2,7 +2,8 @@
 //
 // At a fixed position, one pass over the leaves finds the best ones to take. Only a few positions
 // are tried. Moving on from one can't help until a cut gets past a flaw that blocked it, so the
-// sweep jumps straight to there, first across the grain and then along it.
+// sweep jumps straight to there, first across the grain and then along it. The largest cut is tried
+// before the others, wherever it stands in the run, since it's blocked most and jumps furthest.
 part proofs/matching
 
 import ./geometry { Point, Rect }
@@ -55,6 +56,7 @@ pub fn best_match(window: [Candidate], cuts: [Rect], to_beat: Cost? = none) -> M
   flawless = try best_selection(window, cuts, Trial { position, minds_flaws: false }, edit jump)
   least = flawless.cost(window)
 
+  largest = cuts.find_max_by(cut => cut.length * cut.width) else panic("a wall has a cut")
   var best: Match? = none, limit = to_beat
   while is_under(least, limit) {
     invariant position.along >= 0 and position.across >= 0 and jump.goes_forward()
@@ -71,8 +73,10 @@ pub fn best_match(window: [Candidate], cuts: [Rect], to_beat: Cost? = none) -> M
       }
     }
 
-    found = best_selection(window, cuts, Trial { position, minds_flaws: true }, edit jump)
-    if found is some(selection) and is_under(selection.cost(window), limit) {
+    if has_leaf_for(window, cuts, largest, position, edit jump)
+        and best_selection(window, cuts, Trial { position, minds_flaws: true }, edit jump)
+          is some(selection)
+        and is_under(selection.cost(window), limit) {
       limit = selection.cost(window)
       best = Match { numbers: selection.numbers(window), position, cost: selection.cost(window) }
     }
@@ -114,8 +118,7 @@ fn best_selection(window: [Candidate], cuts: [Rect], trial: Trial, edit jump: Ju
     }
 
     spec before = ways
-    most_passed = if at == 0 { 0 } else { window.size - cuts.size }
-    place_cut(edit ways, window, at, most_passed, cut, trial, edit jump)
+    place_cut(edit ways, window, at, most_passed_before(window, cuts, at), cut, trial, edit jump)
     proof ways_stay_real(window, cuts, trial, before, ways, at)
     prove every leaves: List<Candidate>, target: Point {
       if is_run(window, cuts, leaves, target) and is_within(trial.position, target) {
@@ -147,6 +150,11 @@ fn best_selection(window: [Candidate], cuts: [Rect], trial: Trial, edit jump: Ju
   }
 
   best
+}
+
+// How many of the window a run may pass over before the cut that's `at` in it.
+fn most_passed_before(window: [Candidate], cuts: [Rect], at: Size) -> Int {
+  if at == 0 { 0 } else { window.size - cuts.size }
 }
 
 // Extends the ways by the cut that's `at` in the run.
@@ -193,6 +201,66 @@ fn place_cut(
 }
 
 // ## Jumps
+
+// Returns whether the cut that's `at` in the run is clear on any leaf that could take it. If it
+// isn't, `jump` won't go further than where it is.
+fn has_leaf_for(
+  window: [Candidate],
+  cuts: [Rect],
+  at: Size,
+  position: Point,
+  edit jump: Jump,
+) -> Bool {
+  proved require is_searchable(window, cuts) and at < cuts.size
+  proved require position.along >= 0 and position.across >= 0
+  claim jump.follows(old jump, Trial { position, minds_flaws: true })
+  claim every leaves: List<Candidate>, target: Point {
+    if is_run(window, cuts, leaves, target) and is_within(position, target) {
+      result or jump.stops_by(position, target)
+    }
+  } by {
+    places_are_in_order(window, cuts, leaves, target, at)
+  }
+
+  takers = window[at..at + most_passed_before(window, cuts, at) + 1]
+  cut = cuts[at].moved_by(position)
+  if takers.any(taker => taker.leaf.is_clear(cut)) { return true }
+  for taker in takers { stop_at_room(taker.leaf, cuts[at], position, edit jump) }
+
+  false
+}
+
+// Sweeps one leaf for a cut that's blocked on it, so that `jump` won't go further than where that's
+// next clear. A leaf with no more room for the cut needs no jump.
+fn stop_at_room(leaf: Leaf, cut: Rect, position: Point, edit jump: Jump) {
+  proved require cut.along >= 0 and cut.across >= 0 and position.along >= 0 and position.across >= 0
+  proved require not fits_at(leaf, cut, position)
+  claim jump.follows(old jump, Trial { position, minds_flaws: true })
+  claim every target: Point {
+    if is_within(position, target) and fits_at(leaf, cut, target) {
+      jump.stops_by(position, target)
+    }
+  }
+
+  var room = position, onward = Jump {}
+  while not can_cut(leaf, cut, Trial { position: room, minds_flaws: true }, edit onward) {
+    invariant room.across >= 0 and is_no_later(position, room) and onward.goes_forward()
+    invariant every target: Point {
+      if is_within(position, target) and fits_at(leaf, cut, target) {
+        is_ahead(target, room, onward)
+      }
+    }
+
+    room = onward.next_position(room) else return
+  }
+
+  if room.along > position.along {
+    jump.along = shorter(jump.along, room.along - position.along)
+  } else {
+    jump.across = shorter(jump.across, room.across - position.across)
+    if onward.along is some(step) { jump.along = shorter(jump.along, step) }
+  }
+}
 
 // Returns whether the cut is clear. If a flaw is in its way, `jump` won't go further than past
 // that.
