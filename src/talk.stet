@@ -14,6 +14,7 @@ import ./rejection { Rejection }
 import ./replies
 import ./runs { Run }
 import ./search { Query }
+import ./snapshots { read_stock }
 import ./stock { database, Stock }
 
 const max_line_size = 4_096
@@ -31,6 +32,9 @@ pub const options: listener.Options = listener.Options {
 }
 
 pub fn handle_connection(edit connection: listener.Connection, search_time: Duration) {
+  // Nobody keeps an old stock in memory while they wait, unless they can be made to give it up.
+  claim never uses saved_state.Database.state except [read_stock]
+
   var session: Draft? = none
   loop {
     connection.mark_idle()  // A shutdown doesn't wait for a connection that is between requests.
@@ -90,13 +94,13 @@ fn respond(
       return replies.send_leaves(database.state(), log, part => connection.send(part))
     :begin(cabin) => {
       check_no_draft(session)
-      database.state().check_new_cabin(cabin)
+      read_stock(stock => stock.check_new_cabin(cabin))
       session = Draft(cabin)
       "OK"
     }
     :amend(cabin) => {
       check_no_draft(session)
-      session = Draft.amending(cabin, database.state().cabin(cabin).runs)
+      session = Draft.amending(cabin, read_stock(stock => stock.cabin(cabin).runs))
       "OK"
     }
     :in_draft(draft_request) => {
@@ -127,7 +131,7 @@ fn respond(
     :release(cabin) => save(stock => stock.release(cabin))
     :retire(cabin) => save(stock => stock.retire(cabin))
     :list_cabins => return replies.send_cabins(database.state(), part => connection.send(part))
-    :show_cabin(cabin) => replies.show_cabin(database.state(), cabin)
+    :show_cabin(cabin) => read_stock(stock => replies.show_cabin(stock, cabin))
     :quit => "OK"
   }
 
@@ -164,7 +168,7 @@ fn respond_in_draft(
   // Trying choices takes nothing from anyone.
   claim saved_state.Database.change never called
 
-  if request.changed_wall() is some(wall) { draft.check_may_change(database.state(), wall) }
+  if request.changed_wall() is some(wall) { read_stock(stock => draft.check_may_change(stock, wall)) }
   match request {
     :describe(wall) => draft.describe(wall)
     :drop_wall(wall) => draft.drop_wall(wall)
@@ -177,7 +181,7 @@ fn respond_in_draft(
       return fetch(connection.socket, stock, query, search_time)
     }
     :choose(wall, log, numbers, position) =>
-      draft.choose(database.state(), Run(draft.wall(wall), log, numbers, position))
+      read_stock(stock => draft.choose(stock, Run(draft.wall(wall), log, numbers, position)))
     :set_savepoint(name) => draft.set_savepoint(name)
     :roll_back(name) => draft.roll_back(name)
     :show => return replies.show_draft(draft)
