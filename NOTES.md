@@ -16,7 +16,7 @@ SPARE's ticket doesn't name three cases in which moving the leaves up would brea
 7. If a run of leaves would do, the search finds it or a better one, and the least waste comes first.
 8. Once I'm told that a leaf or a flaw is recorded, the leaf keeps that size and that flaw until it's removed, even through a crash.
 9. A promised leaf belongs to a committed cabin that lists it, and releasing that cabin frees it.
-10. Other joiners' searches and listings don't cost me my draft.
+10. Other joiners' searches, listings and writes don't cost me my draft.
 11. Recording a flaw never frees a leaf, moves a cut or costs me my cabin.
 12. A cabin is retired whole or not at all, even through a crash. None of its leaves is ever free on the way, and no other leaf or cabin changes.
 13. My amendment lands whole or not at all, even through a crash. A leaf that I keep is never free on the way, and no other cabin changes.
@@ -50,6 +50,7 @@ SPARE's ticket doesn't name three cases in which moving the leaves up would brea
 - An earlier error doesn't block COMMIT.
 - There's no sign-in. Anyone who can connect may do anything, such as release or retire any cabin, take every connection, or hold up the other searches from their address.
 - A name is 1 to 64 letters, digits, `-`, `_` or `.`. Names and commands are case-sensitive.
-- A line that isn't a command closes the connection, unless a draft is open. It's always closed by a line that's too long or takes over 30 s to arrive, by a reply that's stalled unread for a minute, or by an hour's silence.
+- A line that isn't a command closes the connection, unless a draft is open. It's always closed by a line that's too long or takes over 30 s to arrive, by a reply that's stalled unread for a minute (or 3 s, for a listing that's in the way), or by an hour's silence.
+- The server sees a listing being read only in steps of up to about 360 KB, so one that's read at under about 120 KB a second may count as unread.
 - A draft remembers its leaves by log name and number. If those are removed and recorded again, even as another species, COMMIT takes the new ones, provided that the cuts are clear.
 - A client that closes its sending side still gets its replies. But only two such clients' searches carry on at a time, and any other gets `ERR slow` after a second. A search that a shutdown interrupts gets `ERR slow` too.

@@ -110,6 +110,13 @@ A write gets `OK` once it's on disk. `ERR down` means that it couldn't be saved.
 
 **Limits.** The stock holds 10,000 logs and 200,000 leaves. A leaf's number is 1 to 9,999, it has up to 64 flaws, and a measurement is at most 20,000 mm. A cabin has up to 64 walls and 32 savepoints, and a wall has up to 32 panels, 8 skips and 8 spares. FETCH lists up to 1,000 runs, and a request is at most 4,096 bytes. The server admits one connection for each 16 MB of its memory (`STET_MEMORY`, or the machine's), and the stock should take under a quarter of that memory.
 
+**Searches and listings during writes.** A search, LOGS, LEAVES and CABINS each show the stock as it was when they began, which takes more memory with every write that comes meanwhile. One is *in the way* while over half of the server's memory is in use, if it's behind by more than 4 changed leaves, logs or cabins for each MB of that memory. Then:
+- A search that has run for 3 s gets `ERR slow`, and keeps its draft. A quicker one finishes.
+- A listing that has gone unread for 3 s loses its own connection, and any draft on it. One that's being read finishes.
+- Writes wait until nothing is in the way, and are then saved. That takes up to about 3 s, or as long as a slow reader takes over its listing.
+
+Nothing gives way otherwise, and nobody else's draft is touched.
+
 **Slow searches.** On a full stock, a search for the best few runs of six panels usually takes under a second, wherever a large panel stands among them. A search is slow when every cut is clear in many places on most leaves, but seldom at one position on a whole run. That comes of many flaws with small or middling panels, and is worse with more panels, more skips or a larger count. These times are for a slip match with 8 skips, on a full stock of `3000x400` leaves:
 
 | Panels | Flaws on each leaf | For 5 runs | For 1,000 runs |
@@ -168,9 +175,10 @@ Even among few flaws, 1,000 runs for the largest wall take 3 to 20 s. A search t
 - That runs which tie are ranked by log and first leaf. The search is compared with slow models, on walls of up to the most panels, spares and skips.
 - That a search for six panels takes under 5 s wherever its large ones stand, in test/search_speed.py.
 - The largest cabin and a large stock, in test/load.py. slow/full-stock.sh runs that with a full one.
-- That a server full of joiners has the memory for their largest requests, and stops working for those who leave, in test/crowding.py. That test doesn't change the stock during a search or a listing. If thousands of leaves change then, a server with little memory can refuse writes and drop drafts (see REVIEWS.md).
+- That a server full of joiners has the memory for their largest requests, and stops working for those who leave, in test/crowding.py.
+- That long searches and listings during many writes cost nobody else a draft or a write, and give way only as described, in test/long_reads.py and slow/mixed-reads.sh.
 
 ## The code
-In src/, **geometry**, **leaves**, **walls** and **runs** have the rules for cuts. **matching** finds the best run from one leaf, and **search** ranks those. **stock** is the saved data, and **drafts** is a session's. **talk** serves a connection, with **protocol** and **replies**.
+In src/, **geometry**, **leaves**, **walls** and **runs** have the rules for cuts. **matching** finds the best run from one leaf, and **search** ranks those. **stock** is the saved data, **snapshots** is how it's read, and **drafts** is a session's. **talk** serves a connection, with **protocol** and **replies**.
 
 src/proofs/ has the reasons why the search misses nothing, and why an amendment keeps the cabins and leaves in agreement. The tests' models are **search_model** and **server_model**, and **random_joiner** draws their sessions.

@@ -30,13 +30,14 @@ pub LeafIndexes is store.Indexes<LeafKey, Leaf> {
   }
 }
 
+// A table counts its edits only if it has a history.
 pub type Stock {
-  pub readonly logs: store.Table<Name, Timber> = store.Table(max_rows: max_logs),
+  pub readonly logs: store.Table<Name, Timber> = store.Table(max_rows: max_logs, max_history: 1),
   pub readonly leaves: store.Table<LeafKey, Leaf, store.InMemory, LeafIndexes> =
-    store.Table(max_rows: max_leaves),
+    store.Table(max_rows: max_leaves, max_history: 1),
 
   // Every cabin has a leaf of its own, so this can't fill up.
-  pub readonly cabins: store.Table<Name, Cabin> = store.Table(max_rows: max_leaves),
+  pub readonly cabins: store.Table<Name, Cabin> = store.Table(max_rows: max_leaves, max_history: 1),
 }
 
 pub Stock is store.Tables
@@ -44,6 +45,11 @@ pub Stock is store.Tables
 pub const database = saved_state.Database<Stock>.new()
 
 pub fn Stock.new() -> Stock { Stock {} }
+
+// Goes up by one for each row that's added, changed or removed.
+pub fn Stock.edit_count(self) -> Int {
+  @logs.watch_position() + @leaves.watch_position() + @cabins.watch_position()
+}
 
 pub Stock is saved_state.Stored {
   // This runs after every change, and nothing is saved if a rule is broken.

@@ -14,7 +14,7 @@ import ./rejection { Rejection }
 import ./replies
 import ./runs { Run }
 import ./search { Query }
-import ./snapshots { read_stock }
+import ./snapshots { read_stock, Snapshot }
 import ./stock { database, Stock }
 
 const max_line_size = 4_096
@@ -33,7 +33,7 @@ pub const options: listener.Options = listener.Options {
 
 pub fn handle_connection(edit connection: listener.Connection, search_time: Duration) {
   // Nobody keeps an old stock in memory while they wait, unless they can be made to give it up.
-  claim never uses saved_state.Database.state except [read_stock]
+  claim never uses saved_state.Database.state except [read_stock, Snapshot.new]
 
   var session: Draft? = none
   loop {
@@ -89,9 +89,18 @@ fn respond(
       replies.flaw_recorded(change_stock(stock => stock.record_flaw(key, flaw)))
     :remove_log(log) => save(stock => stock.remove_log(log))
     :remove_leaf(key) => save(stock => stock.remove_leaf(key))
-    :list_logs => return replies.send_logs(database.state(), part => connection.send(part))
-    :list_leaves(log) =>
-      return replies.send_leaves(database.state(), log, part => connection.send(part))
+    :list_logs => {
+      snapshot = Snapshot()
+      return replies.send_logs(snapshot.stock, part => send_part(edit connection, snapshot, part))
+    }
+    :list_leaves(log) => {
+      snapshot = Snapshot()
+      return replies.send_leaves(
+        snapshot.stock,
+        log,
+        part => send_part(edit connection, snapshot, part),
+      )
+    }
     :begin(cabin) => {
       check_no_draft(session)
       read_stock(stock => stock.check_new_cabin(cabin))
@@ -130,7 +139,10 @@ fn respond(
     :mark_cut(cabin, wall) => save(stock => stock.mark_cut(cabin, wall))
     :release(cabin) => save(stock => stock.release(cabin))
     :retire(cabin) => save(stock => stock.retire(cabin))
-    :list_cabins => return replies.send_cabins(database.state(), part => connection.send(part))
+    :list_cabins => {
+      snapshot = Snapshot()
+      return replies.send_cabins(snapshot.stock, part => send_part(edit connection, snapshot, part))
+    }
     :show_cabin(cabin) => read_stock(stock => replies.show_cabin(stock, cabin))
     :quit => "OK"
   }
@@ -151,6 +163,11 @@ spec fn is_write(request: Request) -> Bool {
     | :retire(_)
 }
 
+// A listing goes on for as long as it's being read. If it has to give way, its connection ends.
+fn send_part(edit connection: listener.Connection, snapshot: Snapshot, part: Str) {
+  snapshot.unless_in_the_way(() => connection.send(part))
+}
+
 fn check_no_draft(session: Draft?) {
   if session is some(draft) {
     fail Rejection(:session, "cabin {draft.cabin} is still open")
@@ -168,17 +185,20 @@ fn respond_in_draft(
   // Trying choices takes nothing from anyone.
   claim saved_state.Database.change never called
 
-  if request.changed_wall() is some(wall) { read_stock(stock => draft.check_may_change(stock, wall)) }
+  if request.changed_wall() is some(wall) {
+    read_stock(stock => draft.check_may_change(stock, wall))
+  }
+
   match request {
     :describe(wall) => draft.describe(wall)
     :drop_wall(wall) => draft.drop_wall(wall)
     :fetch(wall, count, scope) => {
-      connection.flush()        // so that earlier replies don't wait for the search
-      stock = database.state()  // The query and the search have to see the same moment's stock.
+      connection.flush()     // so that earlier replies don't wait for the search
+      snapshot = Snapshot()  // The query and the search have to see the same moment's stock.
       excluded = draft.leaves_of_other_walls(wall)
-      reusable = draft.reusable_leaves(stock)
+      reusable = draft.reusable_leaves(snapshot.stock)
       query = Query { wall: draft.wall(wall), scope, excluded, reusable, count }
-      return fetch(connection.socket, stock, query, search_time)
+      return fetch(connection.socket, snapshot, query, search_time)
     }
     :choose(wall, log, numbers, position) =>
       read_stock(stock => draft.choose(stock, Run(draft.wall(wall), log, numbers, position)))
@@ -190,13 +210,14 @@ fn respond_in_draft(
   "OK"
 }
 
-// Other connections are served during a search. One that runs out of time offers nothing, since
-// what it had found may not be the best.
-fn fetch(socket: net.Conn, stock: Stock, query: Query, search_time: Duration) -> Text {
+// Other connections are served during a search. One that runs out of time or has to give way offers
+// nothing, since what it had found may not be the best.
+fn fetch(socket: net.Conn, snapshot: Snapshot, query: Query, search_time: Duration) -> Text {
+  stock = snapshot.stock
   offers = tasks.cancel_when(
     () => tasks.limit_waits(
       search_time,
-      () => cores.compute(() => search.find_offers(stock, query)),
+      () => snapshot.unless_in_the_way(() => cores.compute(() => search.find_offers(stock, query))),
     ),
     () => wait_until_abandoned(socket),
   ) else fail Rejection(:slow, "try one LOG or SPECIES, or try later")
@@ -220,6 +241,7 @@ fn wait_until_abandoned(socket: net.Conn) {
 fn change_stock<T: Copy + Owned>(
   apply: pure fn(edit Stock) -> T fails Rejection uses nothing,
 ) -> T {
+  snapshots.wait_for_room()
   database.change(rules.no_caller(), (stock, _) => apply(edit stock))
 }
 

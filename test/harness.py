@@ -39,6 +39,12 @@ class Client:
         count = int(reply.split()[1]) if request.split()[0] in LISTINGS else 0
         return [self.receive() for _ in range(count)]
 
+    def all_ok(self, requests):
+        """Sends requests without waiting for their replies, which all have to be a plain OK."""
+        self.write("\n".join(requests))
+        for request in requests:
+            assert (reply := self.receive()) == "OK", f"{request[:80]}: {reply}"
+
     def spoil(self, cabin, log, number, flaw):
         """Records a flaw that has to spoil one of that cabin's cuts."""
         reply = self.send(f"FLAW {log} {number} {flaw}")
@@ -51,13 +57,11 @@ class Client:
 
 
 def record(batches):
-    """Sends each batch of writes on a connection of its own. They all have to get a plain OK."""
+    """Sends each batch of writes on a connection of its own."""
 
     def send(batch):
-        requests, client = list(batch), Client()
-        client.write("\n".join(requests))
-        for request in requests:
-            assert (reply := client.receive()) == "OK", f"{request[:80]}: {reply}"
+        client = Client()
+        client.all_ok(list(batch))
         client.close()
 
     with ThreadPoolExecutor(32) as pool:

@@ -1,5 +1,9 @@
 #!/usr/bin/env python3
-"""Checks that long searches and listings during many writes cost nobody else a draft or a write."""
+"""Checks that long searches and listings during many writes cost nobody else a draft or a write.
+
+DRAWS is how many more mixes of reads and writes to try, and slow/mixed-reads.sh sets it.
+"""
+import os
 import random
 import select
 import time
@@ -7,12 +11,14 @@ from concurrent.futures import ThreadPoolExecutor
 
 from harness import Client, record, running_server, timed
 
+DRAWS = int(os.environ.get("DRAWS", "0"))
+
 # The stock takes a fifth of this, and the server admits eight connections.
 MEMORY = "128M"
 LOGS, LEAVES = "pqrstu", 9_999
 
-# On this stock, a search for this wall would take hours.
-ENDLESS_WALL = "slip 5 8 8" + " 100x30" * 32
+# On this stock, a search for this wall takes about a minute.
+LONG_WALL = "slip 5 8 8" + " 100x30" * 32
 ORDINARY_WALL = "book 10 2 1 300x80 300x80"
 
 
@@ -56,7 +62,7 @@ def record_flaws_during(request, flaw):
     bystanders = [joiner_with_wall(ORDINARY_WALL) for _ in range(3)]
     readers, writer = [], Client()
     for first in [1, 2, 3]:
-        readers.append(joiner_with_wall(ENDLESS_WALL))
+        readers.append(joiner_with_wall(LONG_WALL))
         readers[-1].write(request)
         for log, number in scattered_leaves(first):
             writer.ok(f"FLAW {log} {number} {flaw}")
@@ -65,21 +71,29 @@ def record_flaws_during(request, flaw):
     return readers
 
 
-def check_search_gave_up(searcher):
-    assert (reply := searcher.receive()).startswith("ERR slow"), reply
-    check_draft(searcher, ENDLESS_WALL)
+def has_reply(client):
+    return bool(select.select([client.socket], [], [], 0)[0])
+
+
+def check_long_search(searcher):
+    """It gets its whole ranking or none, and keeps its draft."""
+    if (reply := searcher.receive()) == "OK 5":
+        assert all(" waste " in searcher.receive() for _ in range(5))
+    else:
+        assert reply == "ERR slow try one LOG or SPECIES, or try later", reply
+    check_draft(searcher, LONG_WALL)
 
 
 # Each of these starts a long read. It returns what to call after the writes, to check how it ended.
 
 
-def search_endlessly(_pool):
-    searcher = joiner_with_wall(ENDLESS_WALL)
+def search_at_length(_pool):
+    searcher = joiner_with_wall(LONG_WALL)
     searcher.write("FETCH w 5")
 
     def check():
-        if select.select([searcher.socket], [], [], 0)[0]:
-            check_search_gave_up(searcher)
+        if has_reply(searcher):
+            check_long_search(searcher)
 
     return check
 
@@ -128,15 +142,13 @@ def record_again(writer, leaves):
 def commit_and_release(writer, leaves):
     """This takes few writes, each of many leaves."""
     for at in range(0, len(leaves), 64):
-        writer.ok("BEGIN passing")
+        requests = ["BEGIN passing"]
         for wall, (log, number) in enumerate(leaves[at : at + 64]):
-            writer.ok(f"WALL {wall} slip 0 0 0 5x5")
-            writer.ok(f"CHOOSE {wall} {log} {number} 0,405")
-        writer.ok("COMMIT")
-        writer.ok("RELEASE passing")
+            requests += [f"WALL {wall} slip 0 0 0 5x5", f"CHOOSE {wall} {log} {number} 0,405"]
+        writer.all_ok([*requests, "COMMIT", "RELEASE passing"])
 
 
-READS = [search_endlessly, read_slowly, *map(leave_unread, ["LEAVES p", "LOGS", "CABINS"])]
+READS = [search_at_length, read_slowly, *map(leave_unread, ["LEAVES p", "LOGS", "CABINS"])]
 WRITES = [add_flaws, record_again, commit_and_release]
 
 
@@ -153,7 +165,7 @@ def record_other_listings():
     record(cabins(first) for first in range(1, 33))
 
 
-def write_during_reads(reads, rng):
+def write_during_reads(reads, writes, rng):
     """Every write is saved, and a bystander's searches all finish, whoever else gives way."""
     bystander, writer = joiner_with_wall(ORDINARY_WALL), Client()
     writer.socket.settimeout(45)
@@ -161,12 +173,24 @@ def write_during_reads(reads, rng):
         checks = []
         for start in reads:
             checks.append(start(pool))
-            writes = pool.submit(rng.choice(WRITES), writer, scattered_leaves(rng.randint(1, 12)))
-            while not writes.done():
+            writing = pool.submit(rng.choice(writes), writer, scattered_leaves(rng.randint(1, 12)))
+            while not writing.done():
                 search_as_bystander(bystander)
-            writes.result()
+            writing.result()
         for check in checks:
             check()
+
+
+def pause_during_writes(leaves):
+    """These writes are too few, or memory too ample, for a search or a listing to give way."""
+    searcher, reader = joiner_with_wall(LONG_WALL), Client()
+    searcher.write("FETCH w 1000")
+    assert reader.send("LEAVES p") == f"OK {LEAVES}"
+    commit_and_release(Client(), leaves)
+    time.sleep(4)
+    assert all(reader.receive().startswith(f"{number} ") for number in range(1, LEAVES + 1))
+    assert not has_reply(searcher)
+    searcher.close()
 
 
 with running_server(), timed("record the stock"):
@@ -174,16 +198,27 @@ with running_server(), timed("record the stock"):
 
 with running_server("--search-time", "12s", STET_MEMORY=MEMORY), timed("long searches"):
     for searcher in record_flaws_during("FETCH w 5", "1x1@0,0"):
-        check_search_gave_up(searcher)
+        check_long_search(searcher)
 
 with running_server(STET_MEMORY=MEMORY), timed("unread listings"):
     for reader in record_flaws_during("LEAVES p", "1x1@1,0"):
         reader.close()
 
+with running_server("--search-time", "5m", STET_MEMORY="1G"), timed("ample memory"):
+    pause_during_writes(scattered_leaves(1))
+
+# The stock alone takes over half of this.
+with running_server("--search-time", "5m", STET_MEMORY="48M"), timed("few writes"):
+    pause_during_writes(scattered_leaves(1)[:64])
+
+with running_server("--search-time", "5m", STET_MEMORY="48M"), timed("scarce memory"):
+    write_during_reads([search_at_length], [commit_and_release], random.Random(0))
+
 with running_server():
     record_other_listings()
 
-for seed in range(2):
+for seed in range(1 + DRAWS):
     rng = random.Random(seed)
+    writes = WRITES if seed > 0 else [commit_and_release]
     with running_server("--search-time", "5m", STET_MEMORY=MEMORY), timed("mixed reads and writes"):
-        write_during_reads(rng.sample(READS, len(READS)), rng)
+        write_during_reads(rng.sample(READS, len(READS)), writes, rng)
