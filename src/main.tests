@@ -1262,6 +1262,50 @@ test "a SPARE that finds nothing spoiled doesn't list a run that's still being s
   })
 }
 
+// ## Retiring and cutting the right leaves
+
+// Eight clear leaves, and cabin aft, with just `port_with_two_spares`.
+fn with_port_alone(scenario: fn()) {
+  with_server(() => {
+    send_all("ann", ["LOG t teak"])
+    for number in 1..=8 { send_all("ann", ["LEAF t {number} 1000x220"]) }
+
+    send_all("ann", [
+      "BEGIN aft",
+      "WALL port book 5 2 2 900x200 900x200 600x180+100",
+      "CHOOSE port t 1,2,3,4,5 20,0",
+      "COMMIT",
+    ])
+    scenario()
+  })
+}
+
+test "RETIRE names the cabin's first wall that isn't cut, and removes nothing until all are" {
+  with_port_alone(() => {
+    send_all("ann", ["AMEND aft", door_wall, "CHOOSE door t 6,7 0,0", "COMMIT"])
+    expect_no_change("RETIRE aft", "ERR incomplete wall port is not cut")
+    send_all("ann", ["CUT aft port"])
+    expect_no_change("RETIRE aft", "ERR incomplete wall door is not cut")
+    expect promises("t") == "aft aft aft aft aft aft aft -"
+
+    send_all("ann", ["CUT aft door", "RETIRE aft"])
+    expect send("ann", "LEAVES t") == "OK 1\n8 1000x220"
+    expect send("ann", "RETIRE aft") == "ERR missing cabin aft"
+  })
+}
+
+test "a repeated RETIRE leaves a newer cabin of that name alone, until its walls are cut" {
+  with_port_alone(() => {
+    send_all("ann", ["CUT aft port", "RETIRE aft"])
+    send_all("bo", ["BEGIN aft", "WALL w slip 5 0 0 900x200", "CHOOSE w t 6 0,0", "COMMIT"])
+    expect send("ann", "RETIRE aft") == "ERR incomplete wall w is not cut"
+    expect send("ann", "LEAVES t") == "OK 3\n6 1000x220 promised aft\n7 1000x220\n8 1000x220"
+
+    send_all("bo", ["CUT aft w"])
+    expect send("ann", "RETIRE aft") == "OK"
+  })
+}
+
 // ## Crashes and disk faults
 
 // This runs many times, each with a different fault inside `simulate`: a crash, a power loss, a
