@@ -152,6 +152,18 @@ pub Stock is saved_state.Stored {
       tx.keeps_rule("a cut wall stays as it is until its cabin is retired", cut_walls_stay)
     proved require kept_cut_walls_stay
 
+    uncut_leaves_stay = after.leaves.all_changes(before.leaves, (key, old_leaf, new_leaf) => {
+      promise = old_leaf?.promise else return true
+      new_leaf is not none
+        or before.cabins.read(promise.cabin, was => {
+          was.runs.all(run => was.is_cut(run) or not run.takes(key))
+        }) == true
+    })
+
+    kept_uncut_leaves_stay =
+      tx.keeps_rule("a leaf of a wall that isn't cut is never removed", uncut_leaves_stay)
+    proved require kept_uncut_leaves_stay
+
     // Those rules only look at the rows that changed. This is what they add up to.
     if not tx.skips_proof {
       proved require if before.is_valid() { after.is_valid() }
