@@ -74,7 +74,7 @@ The reply is `OK`, or `OK n` and then n lines, or `ERR reason detail`. src/rejec
 | `SPARE cabin wall` | Takes the spoiled leaves out of a committed wall's run, and lists that wall as CABIN now shows it. |
 | `CUT cabin wall` | Records that a committed wall's veneer has been cut, even if it's spoiled. This can't be undone, and repeating it changes nothing. In CABIN, that wall's line then begins with `cut`. |
 | `RELEASE cabin` | Forgets a cabin that has no cut wall, and returns its leaves to the stock. |
-| `RETIRE cabin` | Forgets a cabin that's built, and removes all of its leaves from the stock, including spares and spoiled ones. Leaves that its runs skipped stay, and so do the logs. |
+| `RETIRE cabin` | Forgets a cabin whose walls are all cut, and removes all of its leaves from the stock, including spares and spoiled ones. Leaves that its runs skipped stay, and so do the logs. |
 
 | A session | |
 |-|-|
@@ -106,7 +106,9 @@ An **amendment** is a draft that AMEND opened. The cabin stays as it is until CO
 - Several joiners may amend a cabin at once. If it's gone, or its walls, their order or their runs aren't what AMEND saw, COMMIT gets `ERR stale`.
 - COMMIT reports `incomplete` first, then `stale`, then the cabin's first cut wall that would change, and then a leaf.
 
-A write gets `OK` once it's on disk. `ERR down` means that it couldn't be saved. After `ERR unsure` or no reply it may have been, or may be in a moment, so look before you send it again. Data from an earlier build opens as it is, with no wall cut. An earlier build may refuse this one's data, so back up first if you may go back.
+RETIRE can't be undone. Until every wall is cut it gets `ERR incomplete wall NAME is not cut`, naming the cabin's first such wall. Drop a wall that won't be built with AMEND. RETIRE goes by name, so a repeat still retires a newer cabin of that name if its walls are all cut.
+
+A write gets `OK` once it's on disk. `ERR down` means that it couldn't be saved. After `ERR unsure` or no reply it may have been, or may be in a moment, so look before you send it again. Data from an earlier build opens as it is. If that build had no CUT, no wall is cut, so its cabins need CUT before RETIRE. An earlier build may refuse this one's data, so back up first if you may go back.
 
 **Limits.** The stock holds 10,000 logs and 200,000 leaves. A leaf's number is 1 to 9,999, it has up to 64 flaws, and a measurement is at most 20,000 mm. A cabin has up to 64 walls and 32 savepoints, and a wall has up to 32 panels, 8 skips and 8 spares. FETCH lists up to 1,000 runs, and a request is at most 4,096 bytes. The server admits one connection for each 16 MB of its memory (`STET_MEMORY`, or the machine's), and the stock should take under a quarter of that memory.
 
@@ -144,6 +146,7 @@ Even among few flaws, 1,000 runs for the largest wall take 3 to 20 s. A search t
 - A cabin is committed only with all of its cuts promised to it, and none of them spoiled. It ends only with all of its leaves freed, or all of them removed.
 - Until then, a promise changes only along with its wall. A new or changed wall has all of its cuts promised and none spoiled, and a leaf that the cabin no longer lists is freed in the same change.
 - A cut wall keeps its mark, description, leaves and cuts, spares included, until its cabin ends with those leaves removed.
+- A promised leaf is removed only if its wall was already cut.
 
 **Proved about the work that each command does,** though not about reading its line or wording its reply:
 - LEAF and FLAW save every flaw that they accept, and touch no other leaf. They accept a valid one, within the limits, even in a promised cut.
@@ -156,7 +159,7 @@ Even among few flaws, 1,000 runs for the largest wall take 3 to 20 s. A search t
 - SPARE takes just the spoiled leaves out of the wall's run, frees them with their flaws, and leaves one spare fewer for each. The others stay promised, in order, and none is then spoiled. The rest of the wall's description, its position and its place stay as they were, and so does every other wall, cabin and leaf.
 - SPARE changes nothing if the wall has nothing spoiled. Otherwise it's accepted just when the wall isn't cut, and its other leaves are enough, within its skips, and clear for their new cuts.
 - CUT succeeds just when the cabin has that wall. It marks that one alone, and changes no run or leaf.
-- RETIRE succeeds just when the cabin is committed. It removes that cabin and all of its leaves, and changes no other leaf, cabin or log.
+- RETIRE succeeds just when the cabin is committed and all of its walls are cut. It removes that cabin and all of its leaves, and changes no other leaf, cabin or log.
 - A write is one change to the store, and succeeds only once the store says that it's saved. Describing walls, searching, choosing and using savepoints save nothing.
 - A rollback restores the walls and choices of its savepoint, and nothing that's done to the walls disturbs a savepoint.
 - Every run that a search offers is **usable**: when the search began, its leaves were in a log that you asked for, free, on none of the draft's other walls, and clear for their cuts. Each has its real waste. The least waste comes first, then the fewest skips, and no two start at the same leaf.

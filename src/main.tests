@@ -586,7 +586,7 @@ test "a draft can't start out spoiled" {
 test "a retired cabin takes its panels, spares and spoiled leaves, and frees its name" {
   with_aft_committed(() => {
     expect send("ann", "FLAW t 2 20x20@700,100") == spoiled_aft
-    send_all("ann", ["RETIRE aft"])
+    send_all("ann", ["CUT aft port", "RETIRE aft"])
     before_and_after_restart(reader => {
       expect send(reader, "LOGS") == "OK 1\nt teak 3"
       expect send(reader, "LEAVES t") == "OK 3\n3 2400x300\n5 2400x300\n6 2400x300"
@@ -613,7 +613,7 @@ test "retiring a cabin leaves alone another that lies among its leaves, and thei
     send_all("ann", ["COMMIT"])
     cutting_list = send("ann", "CABIN fwd")
 
-    send_all("ann", ["RETIRE aft"])
+    send_all("ann", ["CUT aft port", "RETIRE aft"])
     expect send("ann", "CABIN fwd") == cutting_list
     expect send("ann", "LEAVES t") == """
       OK 3
@@ -622,7 +622,7 @@ test "retiring a cabin leaves alone another that lies among its leaves, and thei
       6 2400x300 promised fwd
       """
 
-    send_all("ann", ["RETIRE fwd"])
+    send_all("ann", ["CUT fwd p", "RETIRE fwd"])
     expect send("ann", "LOGS") == "OK 1\nt teak 0"
     expect send("ann", "LEAF t 4 2400x300") == "OK"
   })
@@ -638,7 +638,7 @@ test "a draft is left alone when the cabin that took its leaf is spoiled, and th
     expect send("yard", "FLAW t1 4 5x5@500,100") == spoiled_aft
     expect send("fore", "DRAFT") == draft
 
-    send_all("fore", ["RETIRE aft"])
+    send_all("fore", ["CUT aft port", "CUT aft bow", "RETIRE aft"])
     expect send("fore", "DRAFT") == draft
     expect send("fore", "COMMIT") == "ERR missing leaf t1 4"
 
@@ -653,7 +653,7 @@ test "nobody can take a leaf while its cabin is being retired" {
     stock_teak()
     plan("fore", 2, 4)
     plan("aft", 1, 3)
-    send_all("aft", ["COMMIT"])
+    send_all("aft", ["COMMIT", "CUT aft port", "CUT aft bow"])
     (retired, committed, seen) = simulate(
       only: [],
       () => tasks.all(
@@ -798,7 +798,7 @@ test "an amendment is stale once its cabin has changed or gone" {
     expect promises("t") == "aft aft aft - - - - -"
 
     send_all("ann", ["ABORT", "AMEND aft"])
-    send_all("bo", [each("RELEASE aft", "RETIRE aft")])
+    send_all("bo", if each(false, true) { ["RELEASE aft"] } else { ["CUT aft port", "RETIRE aft"] })
     expect send("ann", "COMMIT") == stale_aft
     expect send("ann", "CABINS") == "OK 0"
   })
@@ -1085,7 +1085,7 @@ test "SPARE takes out two leaves at once, and they outlast their cabin" {
       panel t 3 910x210@20,0 turned
       panel t 4 610x190@120,0
       """
-    send_all("ann", ["RETIRE aft"])
+    send_all("ann", ["CUT aft port", "CUT aft door", "RETIRE aft"])
     expect send("ann", "LEAVES t")
       == "OK 3\n1 1000x220 20x20@500,100\n5 1000x220 20x20@500,100\n8 1000x220"
   })
@@ -1239,16 +1239,24 @@ test "nobody can take a leaf while SPARE moves it up" {
 }
 
 test "SPARE lists the wall as it left it, whatever another joiner does at once" {
-  (request, refusal) = each(("CUT aft port", port_is_cut), ("RETIRE aft", "ERR missing cabin aft"))
+  is_retired = each(false, true)
   with_two_spares(() => {
     spoil([2])
-    (spared, other) = simulate(
+    send_all("bo", ["CUT aft door"])
+    (spared, _) = simulate(
       only: [],
-      () => tasks.all(() => send("ann", "SPARE aft port"), () => send("bo", request)),
+      () => tasks.all(
+        () => send("ann", "SPARE aft port"),
+        () => {
+          send_all("bo", if is_retired { ["CUT aft port", "RETIRE aft"] } else { ["CUT aft port"] })
+        },
+      ),
     )
-    expect other == "OK"
-    is_freed = send("reader", "LEAVES t").lines().has("2 1000x220 20x20@500,100")
-    expect spared == if is_freed { "OK 5\n{port_without_leaf_2}" } else { refusal }
+    if send("reader", "LEAVES t").lines().has("2 1000x220 20x20@500,100") {
+      expect spared == "OK 5\n{port_without_leaf_2}"
+    } else {
+      expect spared == port_is_cut or (is_retired and spared == "ERR missing cabin aft")
+    }
   })
 }
 
@@ -1291,6 +1299,19 @@ test "RETIRE names the cabin's first wall that isn't cut, and removes nothing un
     send_all("ann", ["CUT aft door", "RETIRE aft"])
     expect send("ann", "LEAVES t") == "OK 1\n8 1000x220"
     expect send("ann", "RETIRE aft") == "ERR missing cabin aft"
+  })
+}
+
+test "when a wall is added as its cabin is retired, it's refused or it keeps its leaves" {
+  with_port_alone(() => {
+    send_all("bo", ["CUT aft port", "AMEND aft", door_wall, "CHOOSE door t 6,7 0,0"])
+    replies = simulate(
+      only: [],
+      () => tasks.all(() => send("ann", "RETIRE aft"), () => send("bo", "COMMIT")),
+    )
+    outcome = (replies.0, replies.1, promises("t"))
+    expect outcome == ("OK", stale_aft, "- - -")
+      or outcome == ("ERR incomplete wall door is not cut", "OK", "aft aft aft aft aft aft aft -")
   })
 }
 
@@ -1346,16 +1367,18 @@ fn stock_with_cabin() {
 
 // Tries each fault during a write. Afterward the stock has to be just as it was, or else differ by
 // exactly these edits to its listing. A COMMIT's `draft` is the requests that lead up to it.
-// A `spoiler` is a FLAW that spoils one of aft's cuts beforehand.
+// A `spoiler` is a FLAW that spoils one of aft's cuts beforehand, and `earlier` are other writes.
 fn expect_all_or_nothing(
   request: Str,
   edits: [(Str, Str)],
   confirmation: Str = "OK",
   draft: [Str] = [],
   spoiler: Str? = none,
+  earlier: [Str] = [],
 ) {
   with_server(() => {
     stock_with_cabin()
+    send_all("yard", earlier)
     if spoiler is some(flaw) { expect send("yard", flaw) == spoiled_aft }
     before = stock_listing()
     var after = copy before
@@ -1415,6 +1438,7 @@ test "a repeat of a write that's still being saved gets no answer that a power f
       ("RELEASE aft", "ERR missing cabin aft"),
       ("RETIRE aft", "ERR missing cabin aft"),
     )
+    if request == "RETIRE aft" { send_all("yard", ["CUT aft port", "CUT aft bow"]) }
     set_disk_fault(:slow(2s))
     expect write_bytes("yard", "{request}\n", 100ms).bytes().is_empty()
     close("yard")
@@ -1442,12 +1466,17 @@ test "whatever fails, a cabin is released whole or not at all, and a confirmed r
 }
 
 test "whatever fails, a cabin is retired whole or not at all, and a confirmed retirement is kept" {
-  expect_all_or_nothing("RETIRE aft", [
-    ("t1 teak 6\nOK 6", "t1 teak 3\nOK 3"),
-    ("\n1 1000x300 promised aft", ""),
-    ("\n3 1000x300 promised aft\n4 1000x300 promised aft", ""),
-    (cabin_listings, "OK 0\nERR missing cabin aft"),
-  ])
+  expect_all_or_nothing(
+    "RETIRE aft",
+    [
+      ("t1 teak 6\nOK 6", "t1 teak 3\nOK 3"),
+      ("\n1 1000x300 promised aft", ""),
+      ("\n3 1000x300 promised aft\n4 1000x300 promised aft", ""),
+      ("cut wall", "wall"),
+      (cabin_listings, "OK 0\nERR missing cabin aft"),
+    ],
+    earlier: ["CUT aft port", "CUT aft bow"],
+  )
 }
 
 test "whatever fails, an amendment lands whole or not at all, and a confirmed one is kept" {
@@ -1620,7 +1649,7 @@ test "a long day of sessions agrees with the model, and meets each way that a co
       ("SPARE", "OK missing sequence"),
       ("CUT", "OK missing"),
       ("RELEASE", "OK missing in_use"),
-      ("RETIRE", "OK missing"),
+      ("RETIRE", "OK missing incomplete"),
       ("CABINS", "spoiled"),
       ("CABIN", "spoiled"),
     ] {

@@ -66,6 +66,8 @@ pub fn next_command(edit rng: Rng, model: Model, joiner: Str) -> Command {
 
   if rng.chance(0.04) and use_committed_spares(edit rng, model) is some(command) { return command }
 
+  if rng.chance(0.05) and finish_cabin(edit rng, model) is some(command) { return command }
+
   // Otherwise RETIRE would leave too few leaves for most walls.
   if model.leaves.size < 9 and rng.chance(0.3) {
     log = pick(edit rng, logs)
@@ -82,8 +84,14 @@ pub fn next_command(edit rng: Rng, model: Model, joiner: Str) -> Command {
     0 | 1 => :set_savepoint(pick(edit rng, savepoint_names))
     2 if rng.choice(draft.savepoints) is some((name, _)) => :roll_back(name)
     3 => :fetch(draft.walls[at].wall.name, rng.between(1, 6))
+    4
+      if draft.seen is some(seen)
+        and seen.first_where(it => not draft.walls.has(it)) is some(changed) =>
+          :mark_cut(draft.cabin, changed.wall.name)
     4 | 5 | 6 if unchosen is none => :commit
     7 if draft.seen == draft.walls => :describe(random_wall(edit rng))
+    8 if model.cut_walls.has((draft.cabin, draft.walls[at].wall.name)) =>
+      :drop_wall(draft.walls[at].wall.name)
     else => next_choice(edit rng, model, draft, at)
   }
 }
@@ -109,6 +117,15 @@ fn use_committed_spares(edit rng: Rng, model: Model) -> Command? {
   cabin = try rng.choice(cabins)
   planned = try rng.choice(cabin.value)
   :use_spares(cabin.key, planned.wall.name)
+}
+
+// Cuts another wall of a cabin that has a cut one, or else retires it, which may be too soon.
+fn finish_cabin(edit rng: Rng, model: Model) -> Command? {
+  (cabin, _) = try rng.choice(model.cut_walls)
+  planned_walls = try model.cabins.get(cabin)
+  planned = try rng.choice(planned_walls)
+  if model.cut_walls.has((cabin, planned.wall.name)) { return :retire(cabin) }
+  :mark_cut(cabin, planned.wall.name)
 }
 
 // Cuts a wall of an open draft, or removes or flaws a leaf that it has chosen.

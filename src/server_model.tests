@@ -165,7 +165,12 @@ fn Model.run(edit self, joiner: Str, command: Command) -> Text {
       _ = @cabins.swap_remove(cabin) else fail Reason.missing
     }
     :retire(cabin) => {
-      planned_walls = @cabins.swap_remove(cabin) else fail Reason.missing
+      planned_walls = copy @cabins.get(cabin) else fail Reason.missing
+      if planned_walls.any(it => not @cut_walls.has((cabin, it.wall.name))) {
+        fail Reason.incomplete
+      }
+
+      _ = @cabins.swap_remove(cabin)
       @cut_walls.retain(it => it.0 != cabin)
       for cut in planned_walls.flat_map(it => it.cuts()) {
         _ = @leaves.remove(@find_leaf(cut.log, cut.number))

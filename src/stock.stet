@@ -767,15 +767,17 @@ fn Stock.replace_run(edit self, name: Name, was: Cabin, at: Size, run: Run) {
   @amend(name, was.runs, runs)
 }
 
-// Forgets a cabin that has been built, and removes its leaves from the stock.
+// Forgets a cabin whose walls have all been cut, and removes its leaves from the stock.
 pub fn Stock.retire(edit self, name: Name) {
   // The cabin is gone, and so is each of its leaves. Nothing else changes.
-  claim succeeds == ((old @cabins).row(name) is not none)
+  claim succeeds
+    == ((old @cabins).row(name) is some(cabin) and every run in cabin.runs { cabin.is_cut(run) })
+  claim if fails { identical(self, old self) }
   claim if succeeds {
     @cabins.row(name) is none and @cabins.differs_only_at(old @cabins, name)
   }
 
-  claim if (old @cabins).row(name) is some(cabin) {
+  claim if succeeds and (old @cabins).row(name) is some(cabin) {
     every key: LeafKey {
       @leaves.row(key) == if cabin.lists(key) { none } else { (old @leaves).row(key) }
     }
@@ -788,7 +790,9 @@ pub fn Stock.retire(edit self, name: Name) {
     (old self).promise(key)?.cabin == name or @leaves.row(key) == (old @leaves).row(key)
   }
 
-  pieces = @cabin(name).pieces()
+  cabin = @cabin(name)
+  cabin.check_all_cut()
+  pieces = cabin.pieces()
   for at, piece in pieces {
     invariant every done in pieces[..at] { @leaves.row(done.key) is none }
     invariant every key: LeafKey {
@@ -850,6 +854,12 @@ pub fn Stock.check_uncut(self, name: Name, wall: Name) {
 
 fn Cabin.check_nothing_cut(self) {
   if @runs.first_where(run => @is_cut(run)) is some(run) { fail wall_is_cut(run.wall.name) }
+}
+
+fn Cabin.check_all_cut(self) {
+  if @runs.first_where(run => not @is_cut(run)) is some(run) {
+    fail Rejection(:incomplete, "wall {run.wall.name} is not cut")
+  }
 }
 
 fn wall_is_cut(wall: Name) -> Rejection { Rejection(:in_use, "wall {wall} is cut") }

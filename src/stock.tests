@@ -69,7 +69,7 @@ test "a leaf needs a recorded log, which stays as it is while it has leaves" {
 
 test "a promise ends only with its wall or its cabin" {
   expect is_allowed(stock => stock.release("aft"))
-  expect is_allowed(stock => stock.retire("aft"))
+  expect is_allowed(stock => stock.retire("aft"), is_cut: true)
   expect not is_allowed(stock => stock.leaves.remove(("t1", 1)))
   expect not is_allowed(stock => stock.leaves.put(("t1", 1), leaf_with([knot], none)))
   expect not is_allowed(stock => {
@@ -113,12 +113,23 @@ test "a cabin's leaves are all freed or all removed, and never some of each" {
   before.add_log("t1", "teak")
   for number in 1..=2 { before.add_leaf(("t1", number), 12, 10, []) }
 
-  before.commit("aft", Cabin { runs: cabin_on(1).runs + cabin_on(2).runs })
+  before.commit("aft", Cabin { runs: cabin_on(1).runs + cabin_on(2, "bow").runs })
   var after = copy before
   after.release("aft")
-  for number in removed { after.remove_leaf(("t1", number)) }
+  for number in removed {
+    before.mark_cut("aft", if number == 1 { "port" } else { "bow" })
+    after.remove_leaf(("t1", number))
+  }
 
   expect keeps_rules(before, after) == (removed.size != 1)
+}
+
+test "a leaf can't be removed with its cabin unless its wall was already cut" {
+  is_cut = each(false, true)
+  expect is_cut == is_allowed(stock => {
+    stock.mark_cut("aft", "port")
+    stock.retire("aft")
+  }, is_cut)
 }
 
 fn move_aft_to_leaf_2(edit stock: Stock) { stock.amend("aft", cabin_on(1).runs, cabin_on(2).runs) }
@@ -153,7 +164,7 @@ test "another wall can't inherit a spoiled cut" {
 
 test "a cut wall can't lose its mark or be freed, but can be retired" {
   is_cut = each(false, true)
-  expect is_allowed(stock => stock.retire("aft"), is_cut)
+  expect is_allowed(stock => stock.retire("aft"), is_cut: true)
   expect is_allowed(stock => stock.cabins.put("aft", cabin_on(1)), is_cut) != is_cut
   expect is_allowed(release_in_spite_of_marks, is_cut) != is_cut
 }

@@ -97,6 +97,9 @@ def amend_largest_cabin(client):
 
 
 def retire_largest_cabin(client):
+    for wall in range(64):
+        assert client.send("RETIRE largest") == f"ERR incomplete wall w{wall} is not cut"
+        client.ok(f"CUT largest w{wall}")
     with timed("retire the largest cabin"):
         client.ok("RETIRE largest")
     assert len(client.ok("LEAVES long")) == LONG_LOG_LEAVES - 64 * 40
