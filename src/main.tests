@@ -1327,6 +1327,67 @@ test "a repeated RETIRE leaves a newer cabin of that name alone, until its walls
   })
 }
 
+const stale_port = "ERR stale wall port"
+
+test "a CUT that names its leaves is refused once the wall has moved, even if it's already cut" {
+  with_port_alone(() => {
+    send_all("bo", ["AMEND aft", "CHOOSE port t 4,5,6,7,8 0,0", "COMMIT"])
+    expect_no_change("CUT aft port t 1,2,3,4,5", stale_port)
+    send_all("ann", ["AMEND aft", "CHOOSE port t 1,2,3,4,5 20,0", "COMMIT"])
+    send_all("ann", ["CUT aft port t 1,2,3,4,5", "CUT aft port t 1,2,3,4,5"])
+    before_and_after_restart(joiner => {
+      expect send(joiner, "CABIN aft") == "OK 6\ncut {port_with_two_spares}"
+      expect send(joiner, "CUT aft port t 4,5,6,7,8") == stale_port
+    })
+  })
+}
+
+test "CUT has to name the wall's log and all of its leaves, in order" {
+  with_port_alone(() => {
+    for leaves in ["t 1,2,3", "t 2,1,3,4,5", "u 1,2,3,4,5", "t 1,2,3,4,5,5"] {
+      expect_no_change("CUT aft port {leaves}", stale_port)
+    }
+
+    expect_no_change("CUT fwd port t 1", "ERR missing cabin fwd")
+    expect_no_change("CUT aft bow t 1", "ERR missing wall bow")
+    expect_no_change(
+      "CUT fwd port t 1,x",
+      "ERR bad a leaf's number is a whole number from 1 to 9999",
+    )
+    expect_no_change("CUT fwd port t/ 1", "ERR bad a name is 1 to 64 letters, digits, -, _ or .")
+    for request in ["CUT aft port t", "CUT aft port t 1,2,3,4,5 20,0"] {
+      expect_no_change(request, "ERR bad usage: CUT cabin wall [log numbers]")
+    }
+
+    spoil([2])
+    expect send("ann", "SPARE aft port") == "OK 5\n{port_without_leaf_2}"
+    expect_no_change("CUT aft port t 1,2,3,4,5", stale_port)
+    expect send("ann", "CUT aft port t 1,3,4,5") == "OK"
+  })
+}
+
+test "CUT compares nothing about the wall but its leaves" {
+  with_port_alone(() => {
+    send_all("bo", ["AMEND aft", "WALL port slip 0 0 4 50x50", "CHOOSE port t 1,2,3,4,5 9,9"])
+    send_all("bo", ["COMMIT"])
+    expect send("ann", "CUT aft port t 1,2,3,4,5") == "OK"
+    expect send("ann", "CABIN aft").lines()[1] == "cut wall port slip 0 0 4 50x50"
+  })
+}
+
+test "when a wall is moved as its leaves are named in a CUT, just one of them succeeds" {
+  with_port_alone(() => {
+    send_all("bo", ["AMEND aft", "CHOOSE port t 4,5,6,7,8 0,0"])
+    replies = simulate(
+      only: [],
+      () => tasks.all(() => send("ann", "CUT aft port t 1,2,3,4,5"), () => send("bo", "COMMIT")),
+    )
+    outcome = (replies.0, replies.1, promises("t"))
+    expect outcome == ("OK", port_is_cut, "aft aft aft aft aft - - -")
+      or outcome == (stale_port, "OK", "- - - aft aft aft aft aft")
+  })
+}
+
 // ## Crashes and disk faults
 
 // This runs many times, each with a different fault inside `simulate`: a crash, a power loss, a
