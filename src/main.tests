@@ -1674,7 +1674,12 @@ fn play_sessions(edit rng: Rng, edit model: Model, steps: Int) -> Set<Text> {
     if words.has("spoiled") { outcomes.add("{name} spoiled") }
     if is_amended and words[0] == "OK" { outcomes.add("{name} amended") }
     _ = check_reply(edit model, joiner, :show_draft)
-    if command is :commit | :use_spares(_, _) | :mark_cut(_, _) | :release(_) | :retire(_)
+    if command is :commit
+          | :use_spares(_, _)
+          | :mark_cut(_, _)
+          | :mark_leaves_cut(_, _, _, _)
+          | :release(_)
+          | :retire(_)
         or words.has("spoiled") {
       check_stock(edit model)
     }
@@ -1708,7 +1713,7 @@ test "a long day of sessions agrees with the model, and meets each way that a co
       ("ROLLBACK", "OK missing session"),
       ("COMMIT", "OK amended incomplete exists missing promised flawed stale in_use session"),
       ("SPARE", "OK missing sequence"),
-      ("CUT", "OK missing"),
+      ("CUT", "OK missing stale"),
       ("RELEASE", "OK missing in_use"),
       ("RETIRE", "OK missing incomplete"),
       ("CABINS", "spoiled"),

@@ -68,6 +68,8 @@ pub fn next_command(edit rng: Rng, model: Model, joiner: Str) -> Command {
 
   if rng.chance(0.05) and finish_cabin(edit rng, model) is some(command) { return command }
 
+  if rng.chance(0.04) and cut_named_leaves(edit rng, model) is some(command) { return command }
+
   // Otherwise RETIRE would leave too few leaves for most walls.
   if model.leaves.size < 9 and rng.chance(0.3) {
     log = pick(edit rng, logs)
@@ -126,6 +128,28 @@ fn finish_cabin(edit rng: Rng, model: Model) -> Command? {
   planned = try rng.choice(planned_walls)
   if model.cut_walls.has((cabin, planned.wall.name)) { return :retire(cabin) }
   :mark_cut(cabin, planned.wall.name)
+}
+
+// Names the leaves that a wall has in a cabin or a draft, or had at AMEND. They may be miscopied.
+fn cut_named_leaves(edit rng: Rng, model: Model) -> Command? {
+  var lists = model.cabins.map((cabin, planned_walls) => (cabin, planned_walls))
+  for _, draft in model.drafts {
+    lists.push((draft.cabin, draft.walls))
+    if draft.seen is some(seen) { lists.push((draft.cabin, seen)) }
+  }
+
+  (cabin, planned_walls) = try rng.choice(lists)
+  planned = try rng.choice(planned_walls)
+  var choice = copy try planned.choice
+  match rng.below(8) {
+    0 => choice.log = pick(edit rng, logs)
+    1 => rng.shuffle(edit choice.numbers)
+    2 => choice.numbers.push(random_number(edit rng))
+    3 if choice.numbers.size > 1 => _ = choice.numbers.pop()
+    else => {}
+  }
+
+  :mark_leaves_cut(cabin, planned.wall.name, choice.log, choice.numbers)
 }
 
 // Cuts a wall of an open draft, or removes or flaws a leaf that it has chosen.

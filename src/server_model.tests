@@ -28,6 +28,7 @@ pub type Command =
   | abort
   | use_spares(cabin: Name, wall: Name)
   | mark_cut(cabin: Name, wall: Name)
+  | mark_leaves_cut(cabin: Name, wall: Name, log: Name, numbers: List<LeafNumber>)
   | release(cabin: Name)
   | retire(cabin: Name)
   | list_cabins
@@ -52,6 +53,7 @@ pub fn Command.line(self) -> Text {
     :abort => "ABORT"
     :use_spares(cabin, wall) => "SPARE {cabin} {wall}"
     :mark_cut(cabin, wall) => "CUT {cabin} {wall}"
+    :mark_leaves_cut(cabin, wall, log, numbers) => "CUT {cabin} {wall} {leaves_words(log, numbers)}"
     :release(cabin) => "RELEASE {cabin}"
     :retire(cabin) => "RETIRE {cabin}"
     :list_cabins => "CABINS"
@@ -158,6 +160,15 @@ fn Model.run(edit self, joiner: Str, command: Command) -> Text {
     :mark_cut(cabin, wall) => {
       planned_walls = @cabins.get(cabin) else fail Reason.missing
       if not planned_walls.any(it => it.wall.name == wall) { fail Reason.missing }
+      @cut_walls.push_unique((cabin, wall))
+    }
+    :mark_leaves_cut(cabin, wall, log, numbers) => {
+      planned_walls = @cabins.get(cabin) else fail Reason.missing
+      planned = planned_walls.first_where(it => it.wall.name == wall) else fail Reason.missing
+      if planned.cuts().map(cut => (cut.log, cut.number)) != numbers.map(number => (log, number)) {
+        fail Reason.stale
+      }
+
       @cut_walls.push_unique((cabin, wall))
     }
     :release(cabin) => {
@@ -392,7 +403,11 @@ fn wall_words(wall: Wall) -> Text {
 }
 
 fn choice_words(choice: Choice) -> Text {
-  "{choice.log} {choice.numbers.map(it => "{it}").join(",")} {choice.along},{choice.across}"
+  "{leaves_words(choice.log, choice.numbers)} {choice.along},{choice.across}"
+}
+
+fn leaves_words(log: Name, numbers: [LeafNumber]) -> Text {
+  "{log} {numbers.map(it => "{it}").join(",")}"
 }
 
 fn cutting_list(
