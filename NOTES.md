@@ -25,6 +25,7 @@ SPARE's ticket doesn't name three cases in which moving the leaves up would brea
 16. SPARE lands whole or not at all, even through a crash. A leaf that stays on the wall is never free on the way.
 17. SPARE changes no other wall or cabin.
 18. RETIRE never removes a leaf of a wall that isn't cut.
+19. A CUT that names its leaves never marks a wall that has other leaves.
 
 ## Other rules
 - A leaf is promised whole. Its offcuts aren't offered to anyone, even another wall of its cabin.

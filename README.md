@@ -72,7 +72,7 @@ The reply is `OK`, or `OK n` and then n lines, or `ERR reason detail`. src/rejec
 | `LEAVES log` | Lists each leaf's number, size and flaws, and then `promised cabin` if it is. |
 | `CABINS`, `CABIN cabin` | List the committed cabins, or one's walls and cuts. A cabin with N spoiled cuts is listed as `name spoiled N`, and each such cut's line begins with `spoiled`. |
 | `SPARE cabin wall` | Takes the spoiled leaves out of a committed wall's run, and lists that wall as CABIN now shows it. |
-| `CUT cabin wall` | Records that a committed wall's veneer has been cut, even if it's spoiled. This can't be undone, and repeating it changes nothing. In CABIN, that wall's line then begins with `cut`. |
+| `CUT cabin wall [log numbers]` | Records that a committed wall's veneer has been cut, even if it's spoiled. This can't be undone, and repeating it changes nothing. In CABIN, that wall's line then begins with `cut`. |
 | `RELEASE cabin` | Forgets a cabin that has no cut wall, and returns its leaves to the stock. |
 | `RETIRE cabin` | Forgets a cabin whose walls are all cut, and removes all of its leaves from the stock, including spares and spoiled ones. Leaves that its runs skipped stay, and so do the logs. |
 
@@ -105,6 +105,8 @@ An **amendment** is a draft that AMEND opened. The cabin stays as it is until CO
 - WALL, DROP and CHOOSE refuse a cut wall, and so does COMMIT unless it's unchanged, even if it was cut after AMEND. It keeps its mark. To make a botched wall again, add one under a new name.
 - Several joiners may amend a cabin at once. If it's gone, or its walls, their order or their runs aren't what AMEND saw, COMMIT gets `ERR stale`.
 - COMMIT reports `incomplete` first, then `stale`, then the cabin's first cut wall that would change, and then a leaf.
+
+**Name the leaves in CUT, and send it before you cut the first one.** Write them as for CHOOSE, spares included, as in `CUT aft-cabin port t7 2,4,5`. Unless the committed wall has just that log and those leaves, in that order, it gets `ERR stale wall NAME`, even if the wall is already cut. Nothing else about the wall is compared, so take the cuts from CABIN once you have the `OK`, when they can no longer change. A malformed word, a missing cabin and a missing wall are reported first. Without the leaves, CUT marks whichever ones the wall has by then.
 
 RETIRE can't be undone. Until every wall is cut it gets `ERR incomplete wall NAME is not cut`, naming the cabin's first such wall. Drop a wall that won't be built with AMEND. RETIRE goes by name, so a repeat still retires a newer cabin of that name if its walls are all cut.
 
@@ -158,7 +160,7 @@ Even among few flaws, 1,000 runs for the largest wall take 3 to 20 s. A search t
 - An amendment that has walls, each with a run, is committed just when the cabin's walls are as AMEND saw them, every cut wall is unchanged, and each cut of a changed wall has a clear leaf of its own that's free or the cabin's. The cabin then has the draft's walls and its old marks. Only the changed walls' leaves are touched, and no other cabin.
 - SPARE takes just the spoiled leaves out of the wall's run, frees them with their flaws, and leaves one spare fewer for each. The others stay promised, in order, and none is then spoiled. The rest of the wall's description, its position and its place stay as they were, and so does every other wall, cabin and leaf.
 - SPARE changes nothing if the wall has nothing spoiled. Otherwise it's accepted just when the wall isn't cut, and its other leaves are enough, within its skips, and clear for their new cuts.
-- CUT succeeds just when the cabin has that wall. It marks that one alone, and changes no run or leaf.
+- CUT succeeds just when the cabin has that wall, on just the log and leaves that it names, if it names any. It marks that one alone, and changes no run or leaf.
 - RETIRE succeeds just when the cabin is committed and all of its walls are cut. It removes that cabin and all of its leaves, and changes no other leaf, cabin or log.
 - A write is one change to the store, and succeeds only once the store says that it's saved. Describing walls, searching, choosing and using savepoints save nothing.
 - A rollback restores the walls and choices of its savepoint, and nothing that's done to the walls disturbs a savepoint.
@@ -172,7 +174,7 @@ Even among few flaws, 1,000 runs for the largest wall take 3 to 20 s. A search t
 
 **Only tested:**
 - Whole sessions. Three joiners' random commands, among dropped connections and power failures, are compared with a model of the server. When they act at once, some order of their commands has to explain the replies.
-- What LOG, WALL and DROP do, and which runs CHOOSE accepts. COMMIT checks the leaves again, and that check is proved.
+- What LOG, WALL and DROP do, including that a cabin's walls differ in name, and which runs CHOOSE accepts. COMMIT checks the leaves again, and that check is proved.
 - That WALL, DROP and CHOOSE refuse a cut wall, that SPARE leaves an open draft alone, and which of several faults a refusal names.
 - Crashes, power failures and disk faults during the COMMIT of a cabin or an amendment, SPARE, CUT, RELEASE, RETIRE, LEAF, FLAW, LOG and a leaf's REMOVE, in simulations.
 - That runs which tie are ranked by log and first leaf. The search is compared with slow models, on walls of up to the most panels, spares and skips.

@@ -730,7 +730,8 @@ test "only a committed wall can be cut" {
     send_all("ann", ["BEGIN fwd", port_wall, "CHOOSE port t 6,7,8 0,0"])
     expect send("ann", "CUT fwd port") == "ERR missing cabin fwd"
     expect send("ann", "CUT aft bow") == "ERR missing wall bow"
-    expect send("ann", each("CUT aft", "CUT aft port door")) == "ERR bad usage: CUT cabin wall"
+    expect send("ann", each("CUT aft", "CUT aft port door"))
+      == "ERR bad usage: CUT cabin wall [log numbers]"
     expect send("ann", "CABIN aft") == port_and_door
     send_all("ann", ["CUT aft port", "COMMIT", "RELEASE fwd"])
   })
@@ -1569,7 +1570,7 @@ test "whatever fails, SPARE lands whole or not at all, and a confirmed one is ke
 }
 
 test "whatever fails, a wall whose cutting was confirmed stays cut" {
-  expect_all_or_nothing("CUT aft bow", [("wall bow", "cut wall bow")])
+  expect_all_or_nothing(each("CUT aft bow", "CUT aft bow t1 3,4"), [("wall bow", "cut wall bow")])
 }
 
 test "whatever fails, a leaf arrives with all of its flaws or not at all" {

@@ -1,6 +1,6 @@
 // Parses a line into a request. README.md describes the commands.
 import ./geometry { Distance, Extent, max_millimeters, Point, Rect }
-import ./names { LeafKey, LeafNumber, max_leaf_number, Name }
+import ./names { LeafKey, LeafList, LeafNumber, max_leaf_number, Name }
 import ./rejection { Rejection }
 import ./search { max_offers, Scope }
 import ./walls { Panel, Pattern, Wall }
@@ -19,7 +19,7 @@ pub type Request =
   | commit
   | abort
   | use_spares(cabin: Name, wall: Name)
-  | mark_cut(cabin: Name, wall: Name)
+  | mark_cut(cabin: Name, wall: Name, leaves: LeafList?)
   | release(cabin: Name)
   | retire(cabin: Name)
   | list_cabins
@@ -78,7 +78,7 @@ pub fn parse(line: [u8]) -> Request {
       :choose(
         parse_name(wall),
         parse_name(log),
-        numbers.split(',').map(parse_leaf_number),
+        parse_leaf_numbers(numbers),
         parse_position(position),
       )
     )
@@ -88,7 +88,11 @@ pub fn parse(line: [u8]) -> Request {
     ["COMMIT"] => :commit
     ["ABORT"] => :abort
     ["SPARE", cabin, wall] => :use_spares(parse_name(cabin), parse_name(wall))
-    ["CUT", cabin, wall] => :mark_cut(parse_name(cabin), parse_name(wall))
+    ["CUT", cabin, wall] => :mark_cut(parse_name(cabin), parse_name(wall), none)
+    ["CUT", cabin, wall, log, numbers] => :mark_cut(parse_name(cabin), parse_name(wall), LeafList {
+      log: parse_name(log),
+      numbers: parse_leaf_numbers(numbers),
+    })
     ["RELEASE", cabin] => :release(parse_name(cabin))
     ["RETIRE", cabin] => :retire(parse_name(cabin))
     ["CABINS"] => :list_cabins
@@ -118,7 +122,7 @@ table usage(command: Str) -> Str? {
   "COMMIT"    => "COMMIT"
   "ABORT"     => "ABORT"
   "SPARE"     => "SPARE cabin wall"
-  "CUT"       => "CUT cabin wall"
+  "CUT"       => "CUT cabin wall [log numbers]"
   "RELEASE"   => "RELEASE cabin"
   "RETIRE"    => "RETIRE cabin"
   "CABINS"    => "CABINS"
@@ -142,6 +146,8 @@ fn parse_leaf_key(log: Str, number: Str) -> LeafKey { (parse_name(log), parse_le
 fn parse_leaf_number(word: Str) -> LeafNumber {
   parse_number(word, "a leaf's number", 1, max_leaf_number)
 }
+
+fn parse_leaf_numbers(word: Str) -> List<LeafNumber> { word.split(',').map(parse_leaf_number) }
 
 fn parse_number(word: Str, meaning: Str, low: Int, high: Int) -> Int {
   claim if succeeds { low <= result <= high }

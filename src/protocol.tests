@@ -23,7 +23,14 @@ expect not is_bad("WALL port slip 5 8 8{" 5x5".repeat(32)}")
 expect is_bad("FETCH port {each("0", "1001", "5 LOG", "5 COLOR red")}")
 
 test "any argument is parsed or rejected, without a panic" (word: List<u8>) {
-  start =
-    each("", "LEAF t1 1 ", "FLAW t1 1 5x5@", "WALL a slip 0 0 0 5x", "CHOOSE a t1 ", "FETCH a ")
+  start = each(
+    "",
+    "LEAF t1 1 ",
+    "FLAW t1 1 5x5@",
+    "WALL a slip 0 0 0 5x",
+    "CHOOSE a t1 ",
+    "FETCH a ",
+    "CUT a b t1 ",
+  )
   _ = parse(concat([start, word])) catch _ { return }
 }

@@ -13,7 +13,7 @@ pub type Reason =
   | chosen      // Another wall of this draft has the leaf.
   | promised    // The leaf is promised to a cabin.
   | incomplete  // The cabin has no walls, or one has no leaves chosen or isn't cut.
-  | stale       // The cabin has changed or gone since AMEND.
+  | stale       // The cabin has changed or gone since AMEND, or the wall has other leaves.
   | slow        // The search didn't finish in time.
   | full        // One of the server's limits has been reached.
 

@@ -6,7 +6,7 @@ import server/saved_state
 import server/store
 import ./geometry { encloses, Extent, Rect }
 import ./leaves { are_apart, has_room, is_in_promised_cut, Leaf, LeafProblem, Promise, takes_flaw }
-import ./names { leaf_name, LeafKey, LeafNumber, Name }
+import ./names { leaf_name, LeafKey, LeafList, LeafNumber, Name }
 import ./rejection { Rejection }
 import ./runs { have_different_keys, Piece, Run }
 import ./walls { Wall }
@@ -810,10 +810,19 @@ pub fn Stock.retire(edit self, name: Name) {
 
 pub fn Cabin.is_cut(self, run: Run) -> Bool { @cut_walls.has(run.wall.name) }
 
-// Records that a wall's veneer has been cut. Doing so again changes nothing.
-pub fn Stock.mark_cut(edit self, name: Name, wall: Name) {
+// Records that a wall's veneer has been cut, provided that it has the leaves that were `named`, if
+// any were. Doing so again changes nothing.
+pub fn Stock.mark_cut(edit self, name: Name, wall: Name, named: LeafList? = none) {
   claim succeeds
-    == ((old @cabins).row(name) is some(was) and any run in was.runs { run.wall.name == wall })
+    == ((old @cabins).row(name) is some(was)
+      and any run in was.runs { run.wall.name == wall }
+      and if named is some(meant) {
+        was.runs.first_where(run => run.wall.name == wall) is some(run)
+          and run.log == meant.log
+          and run.numbers == meant.numbers
+      })
+
+  claim if fails { identical(self, old self) }
 
   // That wall is marked, and nothing else changes.
   claim if succeeds and (old @cabins).row(name) is some(was) {
@@ -828,7 +837,11 @@ pub fn Stock.mark_cut(edit self, name: Name, wall: Name) {
   claim identical(@leaves, old @leaves)
 
   var cabin = @cabin(name)
-  _ = cabin.find_wall(wall)
+  run = cabin.runs[cabin.find_wall(wall)]
+  if named is some(meant) and (run.log != meant.log or run.numbers != meant.numbers) {
+    fail Rejection(:stale, "wall {wall}")
+  }
+
   cabin.cut_walls.push_unique(wall)
   @cabins.put(name, cabin)
 }

@@ -99,7 +99,8 @@ def amend_largest_cabin(client):
 def retire_largest_cabin(client):
     for wall in range(64):
         assert client.send("RETIRE largest") == f"ERR incomplete wall w{wall} is not cut"
-        client.ok(f"CUT largest w{wall}")
+        numbers = ",".join(str(wall * 40 + at + 1) for at in range(40))
+        client.ok(f"CUT largest w{wall} long {numbers}")
     with timed("retire the largest cabin"):
         client.ok("RETIRE largest")
     assert len(client.ok("LEAVES long")) == LONG_LOG_LEAVES - 64 * 40
