@@ -1,10 +1,7 @@
 # Notes
 
 ## Open questions about the spec
-SPARE's ticket doesn't name three cases in which moving the leaves up would break a rule below. The rule is kept, so SPARE is refused and changes nothing. Should any of them be allowed?
-- The wall is cut (rule 15). It gets `ERR in_use wall NAME is cut`.
-- The leaves taken out would leave the run with more skips than its wall allows (rule 3). It gets `ERR sequence wall NAME may skip only N`. So a wall that allows no skips can only lose leaves from the ends of its run.
-- A leaf's new cut would pass its edge, or overlap a flaw that its old cut missed (rule 1). It gets `ERR outside the edge of leaf LOG N` or `ERR flawed leaf LOG N`.
+None.
 
 ## Rules that must always hold
 1. Every cut that a cabin lists, with its trimming allowance, lies within its leaf, and is marked spoiled just when a recorded flaw overlaps it. So any cut without that mark is clear. No cabin starts out spoiled, and no amendment or SPARE adds a spoiled cut.
@@ -47,6 +44,9 @@ SPARE's ticket doesn't name three cases in which moving the leaves up would brea
 - CUT marks the wall as it's committed at that moment, whatever a draft has chosen for it.
 - A botched wall that's cut keeps its unused spares, and counts toward its cabin's 64 walls.
 - SPARE takes out all of a wall's spoiled leaves or none, and never a leaf whose present cut is clear.
+- SPARE refuses to change a cut wall (rule 15), with `ERR in_use wall NAME is cut`.
+- SPARE refuses to leave a run with more skips than its wall allows (rule 3), with `ERR sequence wall NAME may skip only N`. So a wall that allows no skips can only lose leaves from the ends of its run.
+- SPARE refuses to give a leaf a cut that passes its edge or overlaps a flaw (rule 1), with `ERR outside the edge of leaf LOG N` or `ERR flawed leaf LOG N`.
 - SPARE reports too few spares first, then a cut wall, then too many skips, and then the first leaf that can't take its new cut. A cut wall with nothing spoiled is just listed.
 - A SPARE that changes a wall makes its cabin's open amendments stale, even one on the same connection.
 - An earlier error doesn't block COMMIT.

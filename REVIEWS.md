@@ -1,4 +1,5 @@
 # Reviews
+Each review describes the commit that it names. Since these two, both bugs have been fixed, RETIRE needs every wall to be cut, CUT can name its leaves, and the owner has kept SPARE's refusals and the other gaps as they are.
 
 ## 2027-01-08, at 5613caf
 
