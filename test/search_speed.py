@@ -11,7 +11,9 @@ def teak_log(index, flaws_per_leaf):
     rng = random.Random(index)
     yield f"LOG g{index} teak"
     for number in range(1, 201):
-        flaws = [f"12x8@{rng.randint(0, 2988)},{rng.randint(0, 392)}" for _ in range(flaws_per_leaf)]
+        flaws = [
+            f"12x8@{rng.randint(0, 2988)},{rng.randint(0, 392)}" for _ in range(flaws_per_leaf)
+        ]
         yield f"LEAF g{index} {number} 3000x400 {' '.join(flaws)}"
 
 
@@ -57,14 +59,16 @@ def search_for_random_walls(client, rng):
     for _ in range(8):
         pattern, trim = rng.choice(["slip", "book"]), rng.randint(0, 10)
         match = f"{pattern} {trim} {rng.randint(2, 8)} {rng.choice([0, 0, 1, 2])}"
-        panels = [
-            f"{rng.randint(100, 400)}x{rng.randint(30, 100)}+{rng.choice([0, 50])}" for _ in range(5)
-        ]
+        panels = [small_panel(rng) for _ in range(5)]
         if rng.random() < 0.25:
             panels[rng.randrange(5)] = large_panel(rng)
         large = large_panel(rng)
         for place in range(6):
             best_runs(client, match, panels[:place] + [large] + panels[place:])
+
+
+def small_panel(rng):
+    return f"{rng.randint(100, 400)}x{rng.randint(30, 100)}+{rng.choice([0, 50])}"
 
 
 def large_panel(rng):
