@@ -178,7 +178,7 @@ Even among few flaws, 1,000 runs for the largest wall take 3 to 20 s. A search t
 - That WALL, DROP and CHOOSE refuse a cut wall, that SPARE leaves an open draft alone, and which of several faults a refusal names.
 - Crashes, power failures and disk faults during the COMMIT of a cabin or an amendment, SPARE, CUT, RELEASE, RETIRE, LEAF, FLAW, LOG and a leaf's REMOVE, in simulations.
 - That runs which tie are ranked by log and first leaf. The search is compared with slow models, on walls of up to the most panels, spares and skips.
-- That a search for six panels takes under 5 s wherever its large ones stand, in test/search_speed.py.
+- That a search for the best five runs of six panels, of which one or two are large, takes under 5 s wherever those stand, in test/search_speed.py.
 - The largest cabin and a large stock, in test/load.py. slow/full-stock.sh runs that with a full one.
 - That a server full of joiners has the memory for their largest requests, and stops working for those who leave, in test/crowding.py.
 - That long searches and listings during many writes cost nobody else a draft or a write, and give way only as described, in test/long_reads.py and slow/mixed-reads.sh.
