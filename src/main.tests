@@ -28,6 +28,47 @@ fn send_all(connection: Str, requests: [Str]) {
   }
 }
 
+// ## A committed cabin to start from
+
+// The clear leaves of log t, and the requests that give cabin aft its walls.
+data Setup { leaf_count: Int = 8, leaf_size: Text = "1000x220", requests: List<Text> }
+
+fn with_aft(setup: Setup, scenario: fn()) {
+  with_server(() => {
+    send_all("ann", ["LOG t teak"])
+    for number in 1..=setup.leaf_count { send_all("ann", ["LEAF t {number} {setup.leaf_size}"]) }
+
+    send_all("ann", ["BEGIN aft"])
+    for request in setup.requests { send_all("ann", [request]) }
+
+    send_all("ann", ["COMMIT"])
+    scenario()
+  })
+}
+
+const port_wall = "WALL port book 5 1 1 900x200 900x200"
+const door_wall = "WALL door slip 5 0 0 800x200 800x200"
+
+const port_and_door: Setup = Setup {
+  requests: [port_wall, "CHOOSE port t 1,2,3 0,0", door_wall, "CHOOSE door t 4,5 0,0"],
+}
+
+// Its panels are on the first two leaves. It skips the third, and has a spare next.
+const tall_port: Setup = Setup {
+  leaf_count: 6,
+  leaf_size: "2400x300",
+  requests: ["WALL port book 10 1 1 1900x250 1300x220+600", "CHOOSE port t 1,2,4 0,0"],
+}
+
+// It has three panels and two spares.
+const long_port: Setup = Setup {
+  requests: ["WALL port book 5 2 2 900x200 900x200 600x180+100", "CHOOSE port t 1,2,3,4,5 20,0"],
+}
+
+const long_port_and_door: Setup = Setup {
+  requests: long_port.requests + [door_wall, "CHOOSE door t 6,7 0,0"],
+}
+
 // ## Connections
 
 test "a line that isn't a command closes the connection, and the lines after it aren't run" {
@@ -476,22 +517,6 @@ test "when a flaw is recorded in a cut as it's committed, it spoils the cabin or
 
 // ## Spoiled cuts
 
-// Six clear leaves. Cabin aft has panels on the first two, skips the third, and has a spare next.
-fn with_aft_committed(scenario: fn()) {
-  with_server(() => {
-    send_all("ann", ["LOG t teak"])
-    for number in 1..=6 { send_all("ann", ["LEAF t {number} 2400x300"]) }
-
-    send_all("ann", [
-      "BEGIN aft",
-      "WALL port book 10 1 1 1900x250 1300x220+600",
-      "CHOOSE port t 1,2,4 0,0",
-      "COMMIT",
-    ])
-    scenario()
-  })
-}
-
 const spoiled_aft = "OK 1\nspoiled aft"
 
 // `check` is given a new connection each time.
@@ -503,7 +528,7 @@ fn before_and_after_restart(check: fn(Str)) {
 }
 
 test "a flaw in a promised cut spoils it, and the cabin keeps the leaf" {
-  with_aft_committed(() => {
+  with_aft(tall_port, () => {
     for _ in 0..2 { expect send("ann", "FLAW t 2 20x20@700,100") == spoiled_aft }
 
     expect send("ann", "LEAVES t").lines()[2] == "2 2400x300 20x20@700,100 promised aft"
@@ -526,7 +551,7 @@ test "a flaw in a promised cut spoils it, and the cabin keeps the leaf" {
 }
 
 test "a flaw that shares an edge with a cut spoils nothing, but one in its allowance does" {
-  with_aft_committed(() => {
+  with_aft(tall_port, () => {
     send_all("ann", ["FLAW t 2 20x20@580,100", "FLAW t 2 20x30@700,0"])
     send_all("ann", ["FLAW t 2 20x20@1920,100", "FLAW t 2 20x30@700,270"])
     expect send("ann", "FLAW t 2 20x201@700,100") == "ERR outside the edge of leaf t 2"
@@ -536,7 +561,7 @@ test "a flaw that shares an edge with a cut spoils nothing, but one in its allow
 }
 
 test "CABINS counts spoiled cuts, spares included, and not flaws" {
-  with_aft_committed(() => {
+  with_aft(tall_port, () => {
     for request in ["FLAW t 4 5x5@10,10", "FLAW t 4 5x5@50,10", "FLAW t 1 5x5@10,10"] {
       expect send("ann", request) == spoiled_aft
     }
@@ -547,7 +572,7 @@ test "CABINS counts spoiled cuts, spares included, and not flaws" {
 }
 
 test "a leaf's 65th flaw is refused, even in a promised cut" {
-  with_aft_committed(() => {
+  with_aft(tall_port, () => {
     for along in 0..64 { send_all("ann", ["FLAW t 2 1x1@{along},0"]) }
 
     expect send("ann", "FLAW t 2 20x20@700,100") == "ERR full leaf t 2 has 64 flaws"
@@ -556,7 +581,7 @@ test "a leaf's 65th flaw is refused, even in a promised cut" {
 }
 
 test "a release frees a spoiled leaf, with its flaws" {
-  with_aft_committed(() => {
+  with_aft(tall_port, () => {
     send_all("ann", ["FLAW t 2 20x20@100,100"])
     expect send("ann", "FLAW t 1 20x20@300,100") == spoiled_aft
     send_all("ann", ["RELEASE aft", "BEGIN fwd", "WALL p slip 10 0 0 1900x250 1900x250"])
@@ -572,7 +597,7 @@ test "a release frees a spoiled leaf, with its flaws" {
 }
 
 test "a draft can't start out spoiled" {
-  with_aft_committed(() => {
+  with_aft(tall_port, () => {
     send_all("ann", ["BEGIN fwd", "WALL p slip 10 0 0 1900x250 1900x250", "CHOOSE p t 5,6 0,0"])
     draft = send("ann", "DRAFT")
     send_all("bo", ["FLAW t 6 20x20@700,100"])
@@ -584,7 +609,7 @@ test "a draft can't start out spoiled" {
 // ## Retiring
 
 test "a retired cabin takes its panels, spares and spoiled leaves, and frees its name" {
-  with_aft_committed(() => {
+  with_aft(tall_port, () => {
     expect send("ann", "FLAW t 2 20x20@700,100") == spoiled_aft
     send_all("ann", ["CUT aft port", "RETIRE aft"])
     before_and_after_restart(reader => {
@@ -607,7 +632,7 @@ test "a retired cabin takes its panels, spares and spoiled leaves, and frees its
 }
 
 test "retiring a cabin leaves alone another that lies among its leaves, and their log" {
-  with_aft_committed(() => {
+  with_aft(tall_port, () => {
     send_all("ann", ["BEGIN fwd", "WALL p slip 10 1 1 1900x250 1900x250", "CHOOSE p t 3,5,6 0,0"])
     expect send("ann", "RETIRE fwd") == "ERR missing cabin fwd"
     send_all("ann", ["COMMIT"])
@@ -671,11 +696,9 @@ test "nobody can take a leaf while its cabin is being retired" {
 
 // ## Walls that are cut
 
-const port_wall = "WALL port book 5 1 1 900x200 900x200"
-const door_wall = "WALL door slip 5 0 0 800x200 800x200"
 const port_is_cut = "ERR in_use wall port is cut"
 
-const port_and_door = """
+const port_and_door_listing = """
   OK 7
   wall port book 5 1 1 900x200 900x200
   panel t 1 910x210@0,0
@@ -686,31 +709,20 @@ const port_and_door = """
   panel t 5 810x210@0,0
   """
 
-// Eight clear leaves, and cabin aft, whose cutting list is `port_and_door`.
-fn with_port_and_door(scenario: fn()) {
-  with_server(() => {
-    send_all("ann", ["LOG t teak"])
-    for number in 1..=8 { send_all("ann", ["LEAF t {number} 1000x220"]) }
-
-    send_all("ann", ["BEGIN aft", port_wall, "CHOOSE port t 1,2,3 0,0"])
-    send_all("ann", [door_wall, "CHOOSE door t 4,5 0,0", "COMMIT"])
-    scenario()
-  })
-}
-
 test "a cut wall is marked, and its cabin can be retired but not released" {
-  with_port_and_door(() => {
+  with_aft(port_and_door, () => {
     leaves = send("ann", "LEAVES t")
     send_all("ann", ["CUT aft port", "CUT aft port"])
     before_and_after_restart(reader => {
-      expect send(reader, "CABIN aft") == port_and_door.replace("wall port", "cut wall port")
+      expect send(reader, "CABIN aft")
+        == port_and_door_listing.replace("wall port", "cut wall port")
       expect send(reader, "RELEASE aft") == port_is_cut
       expect send(reader, "LEAVES t") == leaves
       expect send(reader, "CABINS") == "OK 1\naft"
     })
 
     send_all("bo", ["AMEND aft"])
-    expect send("bo", "DRAFT") == port_and_door
+    expect send("bo", "DRAFT") == port_and_door_listing
     for request in ["DROP port", "WALL port slip 5 0 0 400x200", "CHOOSE port t 6,7,8 0,0"] {
       expect send("bo", request) == port_is_cut
     }
@@ -726,19 +738,19 @@ test "a cut wall is marked, and its cabin can be retired but not released" {
 }
 
 test "only a committed wall can be cut" {
-  with_port_and_door(() => {
+  with_aft(port_and_door, () => {
     send_all("ann", ["BEGIN fwd", port_wall, "CHOOSE port t 6,7,8 0,0"])
     expect send("ann", "CUT fwd port") == "ERR missing cabin fwd"
     expect send("ann", "CUT aft bow") == "ERR missing wall bow"
     expect send("ann", each("CUT aft", "CUT aft port door"))
       == "ERR bad usage: CUT cabin wall [log numbers]"
-    expect send("ann", "CABIN aft") == port_and_door
+    expect send("ann", "CABIN aft") == port_and_door_listing
     send_all("ann", ["CUT aft port", "COMMIT", "RELEASE fwd"])
   })
 }
 
 test "a spoiled wall can be cut, and a cut wall can be spoiled" {
-  with_port_and_door(() => {
+  with_aft(port_and_door, () => {
     expect send("ann", "FLAW t 4 20x20@500,100") == spoiled_aft
     send_all("ann", ["CUT aft door"])
     expect send("ann", "FLAW t 5 20x20@500,100") == spoiled_aft
@@ -752,7 +764,7 @@ test "a spoiled wall can be cut, and a cut wall can be spoiled" {
 }
 
 test "RELEASE names the cabin's first cut wall, whichever was cut first" {
-  with_port_and_door(() => {
+  with_aft(port_and_door, () => {
     send_all("ann", ["CUT aft door"])
     expect send("ann", "RELEASE aft") == "ERR in_use wall door is cut"
     send_all("ann", ["CUT aft port"])
@@ -765,37 +777,37 @@ test "RELEASE names the cabin's first cut wall, whichever was cut first" {
 const stale_aft = "ERR stale cabin aft"
 
 test "an amendment starts with its cabin's walls, and may end without changing them" {
-  with_port_and_door(() => {
+  with_aft(port_and_door, () => {
     expect send("ann", "AMEND fwd") == "ERR missing cabin fwd"
     expect send("ann", each("AMEND", "AMEND aft port")) == "ERR bad usage: AMEND cabin"
     expect send("ann", "BEGIN aft") == "ERR exists cabin aft"
     send_all("ann", ["AMEND aft"])
     expect send("ann", "AMEND fwd") == "ERR session cabin aft is still open"
-    expect send("ann", "DRAFT") == port_and_door
+    expect send("ann", "DRAFT") == port_and_door_listing
 
     send_all("ann", ["DROP port", "DROP door"])
     expect send("ann", "COMMIT") == "ERR incomplete the cabin has no walls"
-    expect send("ann", "CABIN aft") == port_and_door
+    expect send("ann", "CABIN aft") == port_and_door_listing
     send_all("ann", ["ABORT"])
-    expect send("ann", "CABIN aft") == port_and_door
+    expect send("ann", "CABIN aft") == port_and_door_listing
 
     send_all("ann", ["AMEND aft", "COMMIT"])
-    expect send("ann", "CABIN aft") == port_and_door
+    expect send("ann", "CABIN aft") == port_and_door_listing
     send_all("ann", ["AMEND aft", "DROP port"])
     close("ann")
-    expect send("bo", "CABIN aft") == port_and_door
+    expect send("bo", "CABIN aft") == port_and_door_listing
     expect promises("t") == "aft aft aft aft aft - - -"
   })
 }
 
 test "an amendment is stale once its cabin has changed or gone" {
-  with_port_and_door(() => {
+  with_aft(port_and_door, () => {
     send_all("ann", ["AMEND aft"])
     send_all("bo", ["AMEND aft"])
     send_all("ann", ["CHOOSE door t 7,8 0,0"])
     send_all("bo", ["DROP door", "COMMIT"])
     expect send("ann", "COMMIT") == stale_aft
-    expect send("ann", "DRAFT") == port_and_door.replace("t 4", "t 7").replace("t 5", "t 8")
+    expect send("ann", "DRAFT") == port_and_door_listing.replace("t 4", "t 7").replace("t 5", "t 8")
     expect promises("t") == "aft aft aft - - - - -"
 
     send_all("ann", ["ABORT", "AMEND aft"])
@@ -806,7 +818,7 @@ test "an amendment is stale once its cabin has changed or gone" {
 }
 
 test "an amendment isn't made stale by a flaw, a cut mark or a change that was undone" {
-  with_port_and_door(() => {
+  with_aft(port_and_door, () => {
     send_all("ann", ["AMEND aft", "CHOOSE door t 7,8 0,0"])
     send_all("bo", ["AMEND aft", "DROP door", "COMMIT"])
     expect send("ann", "COMMIT") == stale_aft
@@ -818,7 +830,7 @@ test "an amendment isn't made stale by a flaw, a cut mark or a change that was u
 }
 
 test "COMMIT reports an incomplete draft, then a stale one, then a cut wall, and then a leaf" {
-  with_port_and_door(() => {
+  with_aft(port_and_door, () => {
     send_all("ann", ["AMEND aft", "DROP port", "CHOOSE door t 7,8 0,0"])
     send_all("bo", ["REMOVE t 8"])
     expect send("ann", "COMMIT") == "ERR missing leaf t 8"
@@ -835,10 +847,10 @@ test "COMMIT reports an incomplete draft, then a stale one, then a cut wall, and
 }
 
 test "one wall can be mended from its own leaves, which nobody else can take meanwhile" {
-  with_port_and_door(() => {
+  with_aft(port_and_door, () => {
     expect send("ann", "FLAW t 4 20x20@500,100") == spoiled_aft
     send_all("ann", ["AMEND aft"])
-    expect send("ann", "DRAFT") == port_and_door
+    expect send("ann", "DRAFT") == port_and_door_listing
     expect send("ann", "FETCH door 9") == """
       OK 3
       t 5,6 0,0 waste 120000 skipped 0
@@ -869,7 +881,7 @@ test "one wall can be mended from its own leaves, which nobody else can take mea
 }
 
 test "an amendment can move leaves from one wall to another" {
-  with_port_and_door(() => {
+  with_aft(port_and_door, () => {
     send_all("ann", ["AMEND aft"])
     expect send("ann", "CHOOSE door t 1,2 0,0") == "ERR chosen leaf t 1 is on wall port"
     send_all("ann", ["DROP port"])
@@ -891,7 +903,7 @@ test "an amendment can move leaves from one wall to another" {
 }
 
 test "a spoiled wall may wait unchanged, but one that's changed has to be clear" {
-  with_port_and_door(() => {
+  with_aft(port_and_door, () => {
     expect send("ann", "FLAW t 2 20x20@500,100") == spoiled_aft
     send_all("ann", ["AMEND aft", "SAVEPOINT s", port_wall])
     expect send("ann", "CHOOSE port t 1,2,3 0,0") == "ERR flawed leaf t 2"
@@ -901,14 +913,16 @@ test "a spoiled wall may wait unchanged, but one that's changed has to be clear"
     send_all("ann", ["CHOOSE door t 4,5 70,0", "COMMIT"])
     expect send("ann", "CABINS") == "OK 1\naft spoiled 1"
     expect send("ann", "CABIN aft")
-      == port_and_door.replace("panel t 2", "spoiled panel t 2").replace("810x210@0", "810x210@70")
+      == port_and_door_listing
+        .replace("panel t 2", "spoiled panel t 2")
+        .replace("810x210@0", "810x210@70")
   })
 }
 
 test "a wall that's chosen just as it was is unchanged, but the same cuts alone don't make it so" {
   (wall, skips, reply) =
     each(("door", 0, "OK"), ("hatch", 0, "ERR flawed leaf t 4"), ("door", 1, "ERR flawed leaf t 4"))
-  with_port_and_door(() => {
+  with_aft(port_and_door, () => {
     send_all("ann", ["AMEND aft", "DROP door", "WALL {wall} slip 5 {skips} 0 800x200 800x200"])
     send_all("ann", ["CHOOSE {wall} t 4,5 0,0"])
     expect send("bo", "FLAW t 4 20x20@500,100") == spoiled_aft
@@ -917,7 +931,7 @@ test "a wall that's chosen just as it was is unchanged, but the same cuts alone 
 }
 
 test "putting the walls in another order leaves them unchanged, but makes other amendments stale" {
-  with_port_and_door(() => {
+  with_aft(port_and_door, () => {
     send_all("ann", ["AMEND aft", "DROP port", port_wall, "CHOOSE port t 1,2,3 0,0"])
     send_all("bo", ["AMEND aft", "CUT aft port"])
     send_all("ann", ["COMMIT"])
@@ -927,7 +941,7 @@ test "putting the walls in another order leaves them unchanged, but makes other 
 }
 
 test "a new draft doesn't become an amendment when a cabin takes its name" {
-  with_port_and_door(() => {
+  with_aft(port_and_door, () => {
     for joiner in ["ann", "bo"] { send_all(joiner, ["BEGIN fwd", door_wall]) }
 
     send_all("bo", ["CHOOSE door t 7,8 0,0", "COMMIT"])
@@ -938,7 +952,7 @@ test "a new draft doesn't become an amendment when a cabin takes its name" {
 }
 
 test "a wall that's cut during an amendment keeps its leaves" {
-  with_port_and_door(() => {
+  with_aft(port_and_door, () => {
     send_all("ann", ["AMEND aft", "SAVEPOINT s", "DROP port"])
     send_all("bo", ["CUT aft port"])
     expect send("ann", "FETCH door 1") == "OK 1\nt 4,5 0,0 waste 120000 skipped 0"
@@ -949,7 +963,7 @@ test "a wall that's cut during an amendment keeps its leaves" {
 
     send_all("ann", ["ROLLBACK s", "CHOOSE door t 7,8 0,0", "COMMIT"])
     expect send("ann", "CABIN aft")
-      == port_and_door
+      == port_and_door_listing
         .replace("wall port", "cut wall port")
         .replace("t 4", "t 7")
         .replace("t 5", "t 8")
@@ -957,7 +971,7 @@ test "a wall that's cut during an amendment keeps its leaves" {
 }
 
 test "of two amendments that are committed at once, just one lands" {
-  with_port_and_door(() => {
+  with_aft(port_and_door, () => {
     send_all("ann", ["AMEND aft", "DROP port"])
     send_all("bo", ["AMEND aft", "CHOOSE door t 7,8 0,0"])
     replies = simulate(only: [], () => tasks.map(["ann", "bo"], joiner => send(joiner, "COMMIT")))
@@ -968,7 +982,7 @@ test "of two amendments that are committed at once, just one lands" {
 }
 
 test "when a wall is cut as an amendment drops it, just one of them succeeds" {
-  with_port_and_door(() => {
+  with_aft(port_and_door, () => {
     send_all("ann", ["AMEND aft", "DROP port"])
     replies = simulate(
       only: [],
@@ -997,7 +1011,7 @@ test "nobody can take a leaf while an amendment moves it" {
 
 // ## Using spares
 
-const port_with_two_spares = """
+const long_port_lines = """
   wall port book 5 2 2 900x200 900x200 600x180+100
   panel t 1 910x210@20,0
   panel t 2 910x210@20,0 turned
@@ -1006,7 +1020,7 @@ const port_with_two_spares = """
   spare t 5 910x210@20,0
   """
 
-const port_without_leaf_2 = """
+const lines_without_leaf_2 = """
   wall port book 5 2 1 900x200 900x200 600x180+100
   panel t 1 910x210@20,0
   panel t 3 910x210@20,0 turned
@@ -1014,31 +1028,13 @@ const port_without_leaf_2 = """
   spare t 5 910x210@20,0
   """
 
-const door_without_spares = """
+const door_lines = """
   wall door slip 5 0 0 800x200 800x200
   panel t 6 810x210@0,0
   panel t 7 810x210@0,0
   """
 
 const too_few_spares = "ERR sequence wall port has too few spares"
-
-// Eight clear leaves, and cabin aft, with `port_with_two_spares` and then `door_without_spares`.
-fn with_two_spares(scenario: fn()) {
-  with_server(() => {
-    send_all("ann", ["LOG t teak"])
-    for number in 1..=8 { send_all("ann", ["LEAF t {number} 1000x220"]) }
-
-    send_all("ann", [
-      "BEGIN aft",
-      "WALL port book 5 2 2 900x200 900x200 600x180+100",
-      "CHOOSE port t 1,2,3,4,5 20,0",
-      door_wall,
-      "CHOOSE door t 6,7 0,0",
-      "COMMIT",
-    ])
-    scenario()
-  })
-}
 
 fn spoil(numbers: [Int]) {
   for number in numbers {
@@ -1055,11 +1051,11 @@ fn expect_no_change(request: Str, reply: Str) {
 }
 
 test "SPARE frees a spoiled panel's leaf, and moves the later leaves up" {
-  with_two_spares(() => {
+  with_aft(long_port_and_door, () => {
     spoil([2])
-    expect send("ann", "SPARE aft port") == "OK 5\n{port_without_leaf_2}"
+    expect send("ann", "SPARE aft port") == "OK 5\n{lines_without_leaf_2}"
     before_and_after_restart(reader => {
-      expect send(reader, "CABIN aft") == "OK 8\n{port_without_leaf_2}\n{door_without_spares}"
+      expect send(reader, "CABIN aft") == "OK 8\n{lines_without_leaf_2}\n{door_lines}"
       expect send(reader, "CABINS") == "OK 1\naft"
       expect send(reader, "LEAVES t") == """
         OK 8
@@ -1077,7 +1073,7 @@ test "SPARE frees a spoiled panel's leaf, and moves the later leaves up" {
 }
 
 test "SPARE takes out two leaves at once, and they outlast their cabin" {
-  with_two_spares(() => {
+  with_aft(long_port_and_door, () => {
     spoil([1, 5])
     expect send("ann", "SPARE aft port") == """
       OK 4
@@ -1093,7 +1089,7 @@ test "SPARE takes out two leaves at once, and they outlast their cabin" {
 }
 
 test "SPARE takes out a spoiled spare, but not a leaf whose flaw only shares an edge with its cut" {
-  with_two_spares(() => {
+  with_aft(long_port_and_door, () => {
     spoil([4])
     send_all("ann", ["FLAW t 1 20x20@0,0"])
     for _ in 0..2 {
@@ -1110,9 +1106,9 @@ test "SPARE takes out a spoiled spare, but not a leaf whose flaw only shares an 
 }
 
 test "SPARE can be used until the spares run out" {
-  with_two_spares(() => {
+  with_aft(long_port_and_door, () => {
     spoil([2])
-    expect send("ann", "SPARE aft port") == "OK 5\n{port_without_leaf_2}"
+    expect send("ann", "SPARE aft port") == "OK 5\n{lines_without_leaf_2}"
     spoil([3])
     expect send("ann", "SPARE aft port") == """
       OK 4
@@ -1129,11 +1125,11 @@ test "SPARE can be used until the spares run out" {
 }
 
 test "SPARE leaves alone another spoiled wall and an open draft, which may take the freed leaf" {
-  with_two_spares(() => {
+  with_aft(long_port_and_door, () => {
     spoil([2, 6])
     send_all("ann", ["BEGIN fwd", "WALL p slip 5 0 0 400x200"])
     expect send("ann", "CHOOSE p t 2 0,0") == "ERR promised leaf t 2 to cabin aft"
-    expect send("ann", "SPARE aft port") == "OK 5\n{port_without_leaf_2}"
+    expect send("ann", "SPARE aft port") == "OK 5\n{lines_without_leaf_2}"
     send_all("ann", ["CHOOSE p t 2 0,0", "COMMIT"])
     expect send("ann", "CABINS") == "OK 2\naft spoiled 1\nfwd"
     expect send("ann", "CABIN aft").lines().has("spoiled panel t 6 810x210@0,0")
@@ -1141,14 +1137,14 @@ test "SPARE leaves alone another spoiled wall and an open draft, which may take 
 }
 
 test "a SPARE that's refused, or finds nothing spoiled, changes nothing" {
-  with_two_spares(() => {
+  with_aft(long_port_and_door, () => {
     expect_no_change("SPARE fwd port", "ERR missing cabin fwd")
     expect_no_change("SPARE aft bow", "ERR missing wall bow")
     for request in ["SPARE", "SPARE aft", "SPARE aft port door"] {
       expect_no_change(request, "ERR bad usage: SPARE cabin wall")
     }
 
-    expect_no_change("SPARE aft door", "OK 3\n{door_without_spares}")
+    expect_no_change("SPARE aft door", "OK 3\n{door_lines}")
     spoil([1, 2, 3])
     expect_no_change("SPARE aft port", too_few_spares)
     expect send("ann", "CABINS") == "OK 1\naft spoiled 3"
@@ -1157,9 +1153,9 @@ test "a SPARE that's refused, or finds nothing spoiled, changes nothing" {
 }
 
 test "SPARE lists a cut wall that has nothing spoiled, but never changes one" {
-  with_two_spares(() => {
+  with_aft(long_port_and_door, () => {
     send_all("ann", ["CUT aft port"])
-    expect_no_change("SPARE aft port", "OK 6\ncut {port_with_two_spares}")
+    expect_no_change("SPARE aft port", "OK 6\ncut {long_port_lines}")
     spoil([each(2, 5)])
     expect_no_change("SPARE aft port", port_is_cut)
     spoil([1, 3])
@@ -1168,7 +1164,7 @@ test "SPARE lists a cut wall that has nothing spoiled, but never changes one" {
 }
 
 test "SPARE keeps a run within its skips, which a leaf from either end doesn't use" {
-  with_two_spares(() => {
+  with_aft(long_port_and_door, () => {
     send_all("ann", ["AMEND aft", "WALL port slip 5 0 3 900x200", "CHOOSE port t 1,2,3,4 0,0"])
     send_all("ann", ["COMMIT"])
     spoil([2])
@@ -1185,7 +1181,7 @@ test "SPARE keeps a run within its skips, which a leaf from either end doesn't u
 }
 
 test "SPARE doesn't move a leaf to a cut that overlaps its flaw" {
-  with_two_spares(() => {
+  with_aft(long_port_and_door, () => {
     send_all("ann", ["FLAW t 3 10x10@30,50"])  // beside the short panel, but within a tall one
     spoil([2])
     expect_no_change("SPARE aft port", "ERR flawed leaf t 3")
@@ -1193,7 +1189,7 @@ test "SPARE doesn't move a leaf to a cut that overlaps its flaw" {
 }
 
 test "SPARE doesn't move a leaf to a cut that passes its edge" {
-  with_two_spares(() => {
+  with_aft(long_port_and_door, () => {
     send_all("ann", ["RELEASE aft", "REMOVE t 2", "LEAF t 2 909x220", "BEGIN aft"])
     send_all("ann", ["WALL port slip 5 0 1 900x200 600x200", "CHOOSE port t 1,2,3 0,0", "COMMIT"])
     spoil([1])
@@ -1203,26 +1199,26 @@ test "SPARE doesn't move a leaf to a cut that passes its edge" {
 
 test "a SPARE that changes a wall makes an amendment stale, but keeps its choices and savepoints" {
   joiner = each("ann", "bo")
-  with_two_spares(() => {
+  with_aft(long_port_and_door, () => {
     send_all("ann", ["AMEND aft", "SAVEPOINT s"])
     at_savepoint = send("ann", "DRAFT")
     send_all("ann", ["CHOOSE door t 7,8 0,0"])
     draft = send("ann", "DRAFT")
     spoil([2])
-    expect send(joiner, "SPARE aft port") == "OK 5\n{port_without_leaf_2}"
+    expect send(joiner, "SPARE aft port") == "OK 5\n{lines_without_leaf_2}"
     expect send("ann", "DRAFT") == draft
     expect_no_change("COMMIT", stale_aft)
     send_all("ann", ["ROLLBACK s"])
     expect send("ann", "DRAFT") == at_savepoint
 
     send_all("ann", ["ABORT", "AMEND aft", "CHOOSE door t 7,8 0,0"])
-    expect send(joiner, "SPARE aft port") == "OK 5\n{port_without_leaf_2}"
+    expect send(joiner, "SPARE aft port") == "OK 5\n{lines_without_leaf_2}"
     expect send("ann", "COMMIT") == "OK"
   })
 }
 
 test "nobody can take a leaf while SPARE moves it up" {
-  with_two_spares(() => {
+  with_aft(long_port_and_door, () => {
     send_all("bo", ["BEGIN fwd", "WALL p slip 5 0 0 400x200"])
     spoil([2])
     (spared, chosen, seen) = simulate(
@@ -1233,7 +1229,7 @@ test "nobody can take a leaf while SPARE moves it up" {
         () => promises("t"),
       ),
     )
-    expect spared == "OK 5\n{port_without_leaf_2}"
+    expect spared == "OK 5\n{lines_without_leaf_2}"
     expect chosen == "ERR promised leaf t 3 to cabin aft"
     expect seen is "aft aft aft aft aft aft aft -" | "aft - aft aft aft aft aft -"
   })
@@ -1241,7 +1237,7 @@ test "nobody can take a leaf while SPARE moves it up" {
 
 test "SPARE lists the wall as it left it, whatever another joiner does at once" {
   is_retired = each(false, true)
-  with_two_spares(() => {
+  with_aft(long_port_and_door, () => {
     spoil([2])
     send_all("bo", ["CUT aft door"])
     (spared, _) = simulate(
@@ -1254,7 +1250,7 @@ test "SPARE lists the wall as it left it, whatever another joiner does at once" 
       ),
     )
     if send("reader", "LEAVES t").lines().has("2 1000x220 20x20@500,100") {
-      expect spared == "OK 5\n{port_without_leaf_2}"
+      expect spared == "OK 5\n{lines_without_leaf_2}"
     } else {
       expect spared == port_is_cut or (is_retired and spared == "ERR missing cabin aft")
     }
@@ -1262,35 +1258,19 @@ test "SPARE lists the wall as it left it, whatever another joiner does at once" 
 }
 
 test "a SPARE that finds nothing spoiled doesn't list a run that's still being saved" {
-  with_two_spares(() => {
+  with_aft(long_port_and_door, () => {
     spoil([2])
     set_disk_fault(:slow(2s))
     expect write_bytes("ann", "SPARE aft port\n", 100ms).bytes().is_empty()
     expect write_bytes("bo", "SPARE aft port\n", 500ms).bytes().is_empty()
-    expect write_bytes("bo", "", 10s).bytes() == "OK 5\n{port_without_leaf_2}\n"
+    expect write_bytes("bo", "", 10s).bytes() == "OK 5\n{lines_without_leaf_2}\n"
   })
 }
 
 // ## Retiring and cutting the right leaves
 
-// Eight clear leaves, and cabin aft, with just `port_with_two_spares`.
-fn with_port_alone(scenario: fn()) {
-  with_server(() => {
-    send_all("ann", ["LOG t teak"])
-    for number in 1..=8 { send_all("ann", ["LEAF t {number} 1000x220"]) }
-
-    send_all("ann", [
-      "BEGIN aft",
-      "WALL port book 5 2 2 900x200 900x200 600x180+100",
-      "CHOOSE port t 1,2,3,4,5 20,0",
-      "COMMIT",
-    ])
-    scenario()
-  })
-}
-
 test "RETIRE names the cabin's first wall that isn't cut, and removes nothing until all are" {
-  with_port_alone(() => {
+  with_aft(long_port, () => {
     send_all("ann", ["AMEND aft", door_wall, "CHOOSE door t 6,7 0,0", "COMMIT"])
     expect_no_change("RETIRE aft", "ERR incomplete wall port is not cut")
     send_all("ann", ["CUT aft port"])
@@ -1304,7 +1284,7 @@ test "RETIRE names the cabin's first wall that isn't cut, and removes nothing un
 }
 
 test "when a wall is added as its cabin is retired, it's refused or it keeps its leaves" {
-  with_port_alone(() => {
+  with_aft(long_port, () => {
     send_all("bo", ["CUT aft port", "AMEND aft", door_wall, "CHOOSE door t 6,7 0,0"])
     replies = simulate(
       only: [],
@@ -1317,7 +1297,7 @@ test "when a wall is added as its cabin is retired, it's refused or it keeps its
 }
 
 test "a repeated RETIRE leaves a newer cabin of that name alone, until its walls are cut" {
-  with_port_alone(() => {
+  with_aft(long_port, () => {
     send_all("ann", ["CUT aft port", "RETIRE aft"])
     send_all("bo", ["BEGIN aft", "WALL w slip 5 0 0 900x200", "CHOOSE w t 6 0,0", "COMMIT"])
     expect send("ann", "RETIRE aft") == "ERR incomplete wall w is not cut"
@@ -1331,20 +1311,20 @@ test "a repeated RETIRE leaves a newer cabin of that name alone, until its walls
 const stale_port = "ERR stale wall port"
 
 test "a CUT that names its leaves is refused once the wall has moved, even if it's already cut" {
-  with_port_alone(() => {
+  with_aft(long_port, () => {
     send_all("bo", ["AMEND aft", "CHOOSE port t 4,5,6,7,8 0,0", "COMMIT"])
     expect_no_change("CUT aft port t 1,2,3,4,5", stale_port)
     send_all("ann", ["AMEND aft", "CHOOSE port t 1,2,3,4,5 20,0", "COMMIT"])
     send_all("ann", ["CUT aft port t 1,2,3,4,5", "CUT aft port t 1,2,3,4,5"])
     before_and_after_restart(joiner => {
-      expect send(joiner, "CABIN aft") == "OK 6\ncut {port_with_two_spares}"
+      expect send(joiner, "CABIN aft") == "OK 6\ncut {long_port_lines}"
       expect send(joiner, "CUT aft port t 4,5,6,7,8") == stale_port
     })
   })
 }
 
 test "CUT has to name the wall's log and all of its leaves, in order" {
-  with_port_alone(() => {
+  with_aft(long_port, () => {
     for leaves in ["t 1,2,3", "t 2,1,3,4,5", "u 1,2,3,4,5", "t 1,2,3,4,5,5"] {
       expect_no_change("CUT aft port {leaves}", stale_port)
     }
@@ -1361,14 +1341,14 @@ test "CUT has to name the wall's log and all of its leaves, in order" {
     }
 
     spoil([2])
-    expect send("ann", "SPARE aft port") == "OK 5\n{port_without_leaf_2}"
+    expect send("ann", "SPARE aft port") == "OK 5\n{lines_without_leaf_2}"
     expect_no_change("CUT aft port t 1,2,3,4,5", stale_port)
     expect send("ann", "CUT aft port t 1,3,4,5") == "OK"
   })
 }
 
 test "CUT compares nothing about the wall but its leaves" {
-  with_port_alone(() => {
+  with_aft(long_port, () => {
     send_all("bo", ["AMEND aft", "WALL port slip 0 0 4 50x50", "CHOOSE port t 1,2,3,4,5 9,9"])
     send_all("bo", ["COMMIT"])
     expect send("ann", "CUT aft port t 1,2,3,4,5") == "OK"
@@ -1377,7 +1357,7 @@ test "CUT compares nothing about the wall but its leaves" {
 }
 
 test "when a wall is moved as its leaves are named in a CUT, just one of them succeeds" {
-  with_port_alone(() => {
+  with_aft(long_port, () => {
     send_all("bo", ["AMEND aft", "CHOOSE port t 4,5,6,7,8 0,0"])
     replies = simulate(
       only: [],
