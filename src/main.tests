@@ -49,6 +49,8 @@ fn with_aft(setup: Setup, scenario: fn()) {
 const port_wall = "WALL port book 5 1 1 900x200 900x200"
 const door_wall = "WALL door slip 5 0 0 800x200 800x200"
 
+const just_port: Setup = Setup { requests: [port_wall, "CHOOSE port t 1,2,3 0,0"] }
+
 const port_and_door: Setup = Setup {
   requests: [port_wall, "CHOOSE port t 1,2,3 0,0", door_wall, "CHOOSE door t 4,5 0,0"],
 }
@@ -309,6 +311,21 @@ test "runs are ranked by waste, and one can be chosen by its first three words" 
     for line in send("ann", "FETCH port 9").lines()[1..] {
       send_all("ann", ["CHOOSE port {line.words().list()[..3].join(" ")}"])
     }
+  })
+}
+
+test "runs that tie are ranked by their logs' names, byte by byte" {
+  with_aft(just_port, () => {
+    for log in ["a9", "a10", "Z"] { send_all("ann", ["LOG {log} teak", "LEAF {log} 1 500x100"]) }
+
+    send_all("ann", ["BEGIN fwd", "WALL p slip 0 0 0 400x100"])
+    expect send("ann", "FETCH p 4") == """
+      OK 4
+      Z 1 0,0 waste 10000 skipped 0
+      a10 1 0,0 waste 10000 skipped 0
+      a9 1 0,0 waste 10000 skipped 0
+      t 4 0,0 waste 180000 skipped 0
+      """
   })
 }
 
@@ -698,6 +715,14 @@ test "nobody can take a leaf while its cabin is being retired" {
 
 const port_is_cut = "ERR in_use wall port is cut"
 
+const moved_port_listing = """
+  OK 4
+  wall port book 5 1 1 900x200 900x200
+  panel t 4 910x210@0,0
+  panel t 5 910x210@0,0 turned
+  spare t 6 910x210@0,0
+  """
+
 const port_and_door_listing = """
   OK 7
   wall port book 5 1 1 900x200 900x200
@@ -826,6 +851,32 @@ test "an amendment isn't made stale by a flaw, a cut mark or a change that was u
     expect send("bo", "FLAW t 2 20x20@500,100") == spoiled_aft
     send_all("ann", ["COMMIT"])
     expect promises("t") == "aft aft aft - - - aft aft"
+  })
+}
+
+test "an amendment is no longer stale once its cabin has been committed again just as it was" {
+  with_aft(just_port, () => {
+    send_all("ann", ["AMEND aft", "CHOOSE port t 4,5,6 0,0"])
+    send_all("bo", ["RELEASE aft"])
+    expect send("ann", "COMMIT") == stale_aft
+    send_all("bo", ["BEGIN aft", port_wall, "CHOOSE port t 1,2,3 0,0", "COMMIT"])
+    expect send("ann", "COMMIT") == "OK"
+    expect send("ann", "CABIN aft") == moved_port_listing
+  })
+}
+
+test "an earlier error doesn't block COMMIT" {
+  with_aft(just_port, () => {
+    send_all("ann", ["AMEND aft"])
+    expect send("ann", "WALL port book 5 1 1 900x200 800X200") == "ERR bad a size is LENGTHxWIDTH"
+    send_all("ann", ["CHOOSE port t 1,2,3 50,10", "COMMIT"])
+    expect send("ann", "CABIN aft") == """
+      OK 4
+      wall port book 5 1 1 900x200 900x200
+      panel t 1 910x210@50,10
+      panel t 2 910x210@50,10 turned
+      spare t 3 910x210@50,10
+      """
   })
 }
 
@@ -970,6 +1021,18 @@ test "a wall that's cut during an amendment keeps its leaves" {
   })
 }
 
+test "a botched wall is made again under a new name, and keeps its own spare" {
+  with_aft(just_port, () => {
+    send_all("ann", ["CUT aft port", "AMEND aft", "WALL again book 5 0 0 900x200 900x200"])
+    expect send("ann", "FETCH again 1") == "OK 1\nt 4,5 0,0 waste 80000 skipped 0"
+    expect send("ann", "CHOOSE again t 3,4 0,0") == "ERR chosen leaf t 3 is on wall port"
+    send_all("ann", ["CHOOSE again t 4,5 0,0", "COMMIT"])
+    expect send("ann", "RETIRE aft") == "ERR incomplete wall again is not cut"
+    send_all("ann", ["CUT aft again", "RETIRE aft"])
+    expect send("ann", "LEAVES t") == "OK 3\n6 1000x220\n7 1000x220\n8 1000x220"
+  })
+}
+
 test "of two amendments that are committed at once, just one lands" {
   with_aft(port_and_door, () => {
     send_all("ann", ["AMEND aft", "DROP port"])
@@ -1105,6 +1168,20 @@ test "SPARE takes out a spoiled spare, but not a leaf whose flaw only shares an 
   })
 }
 
+test "SPARE takes out a spare that's spoiled where no panel would touch it" {
+  with_aft(just_port, () => {
+    send_all("ann", ["BEGIN fwd", "WALL p slip 0 0 1 900x100 400x200", "CHOOSE p t 4,5,6 0,0"])
+    send_all("ann", ["COMMIT", "FLAW t 4 10x10@800,150", "FLAW t 5 10x10@800,150"])
+    expect send("ann", "FLAW t 6 10x10@800,150") == "OK 1\nspoiled fwd"
+    expect send("ann", "SPARE fwd p") == """
+      OK 3
+      wall p slip 0 0 0 900x100 400x200
+      panel t 4 900x100@0,0
+      panel t 5 400x200@0,0
+      """
+  })
+}
+
 test "SPARE can be used until the spares run out" {
   with_aft(long_port_and_door, () => {
     spoil([2])
@@ -1177,6 +1254,16 @@ test "SPARE keeps a run within its skips, which a leaf from either end doesn't u
       expect send("ann", "SPARE aft port")
         == "OK 2\nwall port slip 5 0 0 900x200\npanel t 3 910x210@0,0"
     }
+  })
+}
+
+test "SPARE reports too many skips before a flawed leaf" {
+  with_aft(just_port, () => {
+    send_all("ann", ["BEGIN fwd", "WALL p slip 0 0 1 900x200 900x200 400x200"])
+    send_all("ann", ["CHOOSE p t 4,5,6,7 0,0", "COMMIT", "FLAW t 6 10x10@800,50"])
+    expect send("ann", "FLAW t 5 10x10@800,50") == "OK 1\nspoiled fwd"
+    expect send("ann", "SPARE fwd p") == "ERR sequence wall p may skip only 0"
+    expect send("ann", "CABINS") == "OK 2\naft\nfwd spoiled 1"
   })
 }
 
@@ -1344,6 +1431,16 @@ test "CUT has to name the wall's log and all of its leaves, in order" {
     expect send("ann", "SPARE aft port") == "OK 5\n{lines_without_leaf_2}"
     expect_no_change("CUT aft port t 1,2,3,4,5", stale_port)
     expect send("ann", "CUT aft port t 1,3,4,5") == "OK"
+  })
+}
+
+test "CUT goes by the committed wall, and not by what my draft has chosen for it" {
+  with_aft(just_port, () => {
+    send_all("ann", ["AMEND aft", "CHOOSE port t 4,5,6 0,0"])
+    expect send("ann", "CUT aft port t 4,5,6") == stale_port
+    expect send("ann", "CUT aft port t 1,2,3") == "OK"
+    expect send("ann", "COMMIT") == port_is_cut
+    expect send("ann", "DRAFT") == moved_port_listing
   })
 }
 
