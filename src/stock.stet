@@ -1,6 +1,6 @@
 // The stored data, and the rules that every change to it has to follow. A method that fails may
 // have made some of its edits, which the store then discards.
-part proofs/stock
+part stock/rules, proofs/stock
 
 import server/saved_state
 import server/store
@@ -51,126 +51,6 @@ pub fn Stock.edit_count(self) -> Int {
   @logs.watch_position() + @leaves.watch_position() + @cabins.watch_position()
 }
 
-pub Stock is saved_state.Stored {
-  // This runs after every change, and nothing is saved if a rule is broken.
-  fn rules(before: Stock, after: Stock, edit tx: saved_state.Tx) {
-    // A leaf may be removed, though the next rule keeps one that a cabin still has.
-    leaves_are_remembered = after.leaves.all_changes(before.leaves, (_, old_leaf, new_leaf) => {
-      (some(was), some(leaf)) = (old_leaf, new_leaf) else return true
-      leaf.length == was.length
-        and leaf.width == was.width
-        and was.flaws.all(flaw => leaf.flaws.has(flaw))
-    })
-
-    kept_leaves_are_remembered =
-      tx.keeps_rule("a leaf keeps its size and its flaws", leaves_are_remembered)
-    proved require kept_leaves_are_remembered
-
-    // Otherwise a new log with an old one's name would take over its leaves, and a run could mix
-    // the two.
-    arrive_in_logs = after.leaves.all_changes(before.leaves, (key, old_leaf, new_leaf) => {
-      old_leaf is not none or new_leaf is none or after.logs.has(key.0)
-    })
-
-    logs_stay = after.logs.all_changes(before.logs, (log, old_log, new_log) => {
-      old_log is none or old_log == new_log or after.leaves.count_under(log) == 0
-    })
-
-    kept_leaves_have_logs =
-      tx.keeps_rule("a leaf belongs to one recorded log", arrive_in_logs and logs_stay)
-    proved require kept_leaves_have_logs
-
-    promises_stand = after.leaves.all_changes(before.leaves, (key, old_leaf, new_leaf) => {
-      promise = old_leaf?.promise else return true
-      if new_leaf?.promise == promise { return true }
-      is_taken_over = new_leaf?.promise is some(next) and next.cabin != promise.cabin
-      is_amended = before.cabins.read(promise.cabin, was => {
-        was.runs.any(run => run.takes(key) and not after.has_run(promise.cabin, run))
-      })
-
-      not is_taken_over and (is_amended == true or not after.cabins.has(promise.cabin))
-    })
-
-    kept_promises_stand =
-      tx.keeps_rule("a promise stands until its wall is amended or its cabin ends", promises_stand)
-    proved require kept_promises_stand
-
-    promises_have_cabins = after.leaves.all_changes(before.leaves, (key, old_leaf, new_leaf) => {
-      promise = new_leaf?.promise else return true
-      old_leaf?.promise == promise
-        or after.cabins.read(promise.cabin, cabin => cabin.takes(key)) == true
-    })
-
-    kept_promises_have_cabins =
-      tx.keeps_rule("a leaf is promised only to a cabin that lists it", promises_have_cabins)
-    proved require kept_promises_have_cabins
-
-    promises_start_clear = after.leaves.all_changes(before.leaves, (_, old_leaf, new_leaf) => {
-      leaf = new_leaf else return true
-      promise = leaf.promise else return true
-      old_leaf?.promise == promise or leaf.is_clear(promise.cut)
-    })
-
-    kept_promises_start_clear =
-      tx.keeps_rule("a cut is clear when it's promised", promises_start_clear)
-    proved require kept_promises_start_clear
-
-    cabins_are_whole = after.cabins.all_changes(before.cabins, (name, old_cabin, new_cabin) => {
-      match (old_cabin, new_cabin) {
-        (none, some(cabin)) => cabin.pieces().all(piece => after.is_promised(piece, name))
-        (some(cabin), none) => {
-          pieces = cabin.pieces()
-          is_released = pieces.all(piece => after.is_free(piece.key))
-          is_retired = pieces.all(piece => not after.leaves.has(piece.key))
-          is_released or is_retired
-        }
-        (some(was), some(cabin)) => {
-          added = cabin.without(was.runs).pieces()
-          dropped = was.without(cabin.runs).pieces()
-          added.all(piece => after.is_promised(piece, name) and not after.is_spoiled(piece.key))
-            and dropped.all(piece => after.is_free(piece.key) or cabin.takes(piece.key))
-        }
-        (none, none) => true
-      }
-    })
-
-    kept_cabins_are_whole =
-      tx.keeps_rule("a cabin is committed, amended, released or retired whole", cabins_are_whole)
-    proved require kept_cabins_are_whole
-
-    cut_walls_stay = after.cabins.all_changes(before.cabins, (_, old_cabin, new_cabin) => {
-      was = old_cabin else return true
-      was.runs.all(
-        run => not was.is_cut(run) or match new_cabin {
-          some(cabin) => cabin.runs.has(run) and cabin.is_cut(run)
-          none => run.numbers.all(number => not after.leaves.has((run.log, number)))
-        }
-      )
-    })
-
-    kept_cut_walls_stay =
-      tx.keeps_rule("a cut wall stays as it is until its cabin is retired", cut_walls_stay)
-    proved require kept_cut_walls_stay
-
-    uncut_leaves_stay = after.leaves.all_changes(before.leaves, (key, old_leaf, new_leaf) => {
-      promise = old_leaf?.promise else return true
-      new_leaf is not none
-        or before.cabins.read(promise.cabin, was => {
-          was.runs.all(run => was.is_cut(run) or not run.takes(key))
-        }) == true
-    })
-
-    kept_uncut_leaves_stay =
-      tx.keeps_rule("a leaf of a wall that isn't cut is never removed", uncut_leaves_stay)
-    proved require kept_uncut_leaves_stay
-
-    // Those rules only look at the rows that changed. This is what they add up to.
-    if not tx.skips_proof {
-      proved require if before.is_valid() { after.is_valid() }
-    }
-  }
-}
-
 fn Stock.promise(self, key: LeafKey) -> Promise? { @leaves.get(key)?.promise }
 
 fn Stock.is_promised(self, piece: Piece, cabin: Name) -> Bool {
@@ -178,10 +58,6 @@ fn Stock.is_promised(self, piece: Piece, cabin: Name) -> Bool {
 }
 
 fn Stock.is_free(self, key: LeafKey) -> Bool { @leaves.has(key) and @promise(key) is none }
-
-fn Stock.has_run(self, name: Name, run: Run) -> Bool {
-  @cabins.read(name, cabin => cabin.runs.has(run)) == true
-}
 
 // ## Logs
 
