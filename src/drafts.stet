@@ -1,9 +1,10 @@
 // The cabin that one connection is planning. A draft is private to its connection, holds no leaves
 // and isn't saved.
+import ./cabins { Cabin }
 import ./names { leaf_name, LeafKey, Name }
 import ./rejection { Rejection }
 import ./runs { Run }
-import ./stock { Cabin, Stock }
+import ./stock { Stock }
 import ./walls { Wall }
 
 const max_walls = 64

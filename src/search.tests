@@ -1,12 +1,12 @@
 // Compares the search with the model in search_model.tests, on random stocks.
 import random { Rng }
+import ./cabins { Cabin }
 import ./geometry { Rect }
 import ./names { LeafNumber }
 import ./search_model {
   best_of_each_start, max_side, model_cuts, model_fits, model_long_runs, model_runs, ModelLeaf,
   ModelRun,
 }
-import ./stock { Cabin }
 import ./walls { Panel, Pattern }
 
 const leaves_per_log = 8

@@ -4,6 +4,7 @@ part stock/rules, proofs/stock
 
 import server/saved_state
 import server/store
+import ./cabins { Cabin, is_on_changed_wall, share_no_leaf }
 import ./geometry { encloses, Extent, Rect }
 import ./leaves { are_apart, has_room, is_in_promised_cut, Leaf, LeafProblem, Promise, takes_flaw }
 import ./names { leaf_name, LeafKey, LeafList, LeafNumber, Name }
@@ -15,11 +16,6 @@ const max_logs = 10_000
 const max_leaves = 200_000
 
 pub data Timber { species: Name }
-
-pub data Cabin {
-  runs: List<Run>,
-  cut_walls: List<Name> = [],  // the walls whose veneer has been cut
-}
 
 // This lets CABINS count each cabin's spoiled cuts without reading its leaves.
 pub data LeafIndexes { spoiled_cabin: store.Index<Name> }
@@ -159,80 +155,6 @@ fn explain(key: LeafKey, problem: LeafProblem) -> Rejection {
 }
 
 // ## Cabins
-
-fn Cabin.pieces(self) -> List<Piece> {
-  // The rules and the code both call this, so only these claims would notice a mistake in it.
-  claim every run in @runs {
-    every i, number in run.numbers {
-      result.has(Piece { key: (run.log, number), cut: run.wall.cuts_at(run.position)[i] })
-    }
-  }
-
-  claim every piece in result {
-    any run in @runs {
-      any i, number in run.numbers {
-        piece.key == (run.log, number) and piece.cut == run.wall.cuts_at(run.position)[i]
-      }
-    }
-  }
-
-  claim share_no_leaf(@runs) == have_different_keys(result)
-  claim every run in @runs { run.wall.cuts_at(run.position) returns _ }
-
-  var pieces = List<Piece>()
-  for at, run in @runs {
-    invariant share_no_leaf(@runs[..at]) == have_different_keys(pieces)
-    invariant every earlier in @runs[..at] { earlier.wall.cuts_at(earlier.position) returns _ }
-    invariant every earlier in @runs[..at] {
-      every i, number in earlier.numbers {
-        pieces.has(Piece {
-          key: (earlier.log, number),
-          cut: earlier.wall.cuts_at(earlier.position)[i],
-        })
-      }
-    }
-
-    invariant every piece in pieces {
-      any earlier in @runs[..at] {
-        any i, number in earlier.numbers {
-          piece.key == (earlier.log, number)
-            and piece.cut == earlier.wall.cuts_at(earlier.position)[i]
-        }
-      }
-    }
-
-    pieces.append(run.pieces())
-  }
-
-  pieces
-}
-
-fn Cabin.takes(self, key: LeafKey) -> Bool {
-  claim result == @lists(key)
-
-  @runs.any(run => run.takes(key))
-}
-
-pub fn Cabin.find_wall(self, wall: Name) -> Size {
-  claim succeeds == any run in @runs { run.wall.name == wall }
-  claim if succeeds { result < @runs.size and @runs[result].wall.name == wall }
-
-  @runs.find_where(run => run.wall.name == wall) else fail Rejection(:missing, "wall {wall}")
-}
-
-// Leaves out each wall that's among those runs, with the same description, leaves and position.
-fn Cabin.without(self, runs: [Run]) -> Cabin {
-  // The rules and the code both call this too.
-  claim every run: Run {
-    result.runs.has(run) == (@runs.has(run) and not runs.has(run))
-  }
-
-  claim every key: LeafKey { result.lists(key) == is_on_changed_wall(@runs, runs, key) }
-  claim result.cut_walls == @cut_walls
-  claim if share_no_leaf(@runs) { share_no_leaf(result.runs) }
-
-  Cabin { ..self, runs: @runs.filter(run => not runs.has(run)) }
-}
 
 pub fn Stock.cabin(self, name: Name) -> Cabin {
   @cabins.get(name) else fail Rejection(:missing, "cabin {name}")
@@ -444,7 +366,7 @@ fn Stock.release_leaves(edit self, name: Name, cabin: Cabin) {
 
   claim @has_same_wood(old self)
 
-  cabin.check_nothing_cut()
+  check_nothing_cut(cabin)
   pieces = cabin.pieces()
   for at, piece in pieces {
     invariant every done in pieces[..at] {
@@ -458,6 +380,12 @@ fn Stock.release_leaves(edit self, name: Name, cabin: Cabin) {
     var leaf = @leaves.get(piece.key) else panic("a cabin's leaves are in the stock")
     leaf.release(name)
     @leaves.put(piece.key, leaf)
+  }
+}
+
+fn check_nothing_cut(cabin: Cabin) {
+  if cabin.runs.first_where(run => cabin.is_cut(run)) is some(run) {
+    fail wall_is_cut(run.wall.name)
   }
 }
 
@@ -667,7 +595,7 @@ pub fn Stock.retire(edit self, name: Name) {
   }
 
   cabin = @cabin(name)
-  cabin.check_all_cut()
+  check_all_cut(cabin)
   pieces = cabin.pieces()
   for at, piece in pieces {
     invariant every done in pieces[..at] { @leaves.row(done.key) is none }
@@ -682,9 +610,13 @@ pub fn Stock.retire(edit self, name: Name) {
   @cabins.remove(name)
 }
 
-// ## Walls that are cut
+fn check_all_cut(cabin: Cabin) {
+  if cabin.runs.first_where(run => not cabin.is_cut(run)) is some(run) {
+    fail Rejection(:incomplete, "wall {run.wall.name} is not cut")
+  }
+}
 
-pub fn Cabin.is_cut(self, run: Run) -> Bool { @cut_walls.has(run.wall.name) }
+// ## Walls that are cut
 
 // Records that a wall's veneer has been cut, provided that it has the leaves that were `named`, if
 // any were. Doing so again changes nothing.
@@ -739,16 +671,6 @@ pub fn Stock.uncut_leaves(self, name: Name) -> Set<LeafKey> {
 
 pub fn Stock.check_uncut(self, name: Name, wall: Name) {
   if @cabins.read(name, cabin => cabin.cut_walls.has(wall)) == true { fail wall_is_cut(wall) }
-}
-
-fn Cabin.check_nothing_cut(self) {
-  if @runs.first_where(run => @is_cut(run)) is some(run) { fail wall_is_cut(run.wall.name) }
-}
-
-fn Cabin.check_all_cut(self) {
-  if @runs.first_where(run => not @is_cut(run)) is some(run) {
-    fail Rejection(:incomplete, "wall {run.wall.name} is not cut")
-  }
 }
 
 fn wall_is_cut(wall: Name) -> Rejection { Rejection(:in_use, "wall {wall} is cut") }
@@ -871,15 +793,6 @@ pub spec fn Stock.is_on_uncut_wall(self, name: Name, key: LeafKey) -> Bool {
   }
 }
 
-spec fn Cabin.lists(self, key: LeafKey) -> Bool {
-  any run in @runs { run.log == key.0 and run.numbers.has(key.1) }
-}
-
-// Whether the leaf is on one of these runs that isn't among the others.
-spec fn is_on_changed_wall(runs: [Run], others: [Run], key: LeafKey) -> Bool {
-  any run in runs { run.takes(key) and not others.has(run) }
-}
-
 // The new walls' leaves are promised to the cabin, and each was free or on a wall that has gone.
 // The rest of those walls' leaves are free, and no other leaf is touched.
 spec fn moves_just_changed_walls(
@@ -924,13 +837,4 @@ spec fn is_amendment(before: Stock, after: Stock, name: Name) -> Bool {
     and if was.without(cabin.runs).pieces() returns dropped {
       every piece in dropped { after.is_free(piece.key) or cabin.lists(piece.key) }
     }
-}
-
-// A run never repeats a leaf of its own, so this only compares different runs.
-spec fn share_no_leaf(runs: [Run]) -> Bool {
-  every j, run in runs {
-    every earlier in runs[..j] {
-      earlier.log != run.log or every number in run.numbers { not earlier.numbers.has(number) }
-    }
-  }
 }
