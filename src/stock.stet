@@ -1,6 +1,6 @@
 // The stored data, and the rules that every change to it has to follow. A method that fails may
 // have made some of its edits, which the store then discards.
-part stock/rules, proofs/stock
+part stock/rules, stock/specs, stock/timber, proofs/stock
 
 import server/saved_state
 import server/store
@@ -47,6 +47,16 @@ pub fn Stock.edit_count(self) -> Int {
   @logs.watch_position() + @leaves.watch_position() + @cabins.watch_position()
 }
 
+// ## Looking things up
+
+pub fn Stock.check_has_log(self, log: Name) {
+  if not @logs.has(log) { fail Rejection(:missing, "log {log}") }
+}
+
+fn Stock.leaf(self, key: LeafKey) -> Leaf {
+  @leaves.get(key) else fail Rejection(:missing, leaf_name(key))
+}
+
 fn Stock.promise(self, key: LeafKey) -> Promise? { @leaves.get(key)?.promise }
 
 fn Stock.is_promised(self, piece: Piece, cabin: Name) -> Bool {
@@ -54,95 +64,6 @@ fn Stock.is_promised(self, piece: Piece, cabin: Name) -> Bool {
 }
 
 fn Stock.is_free(self, key: LeafKey) -> Bool { @leaves.has(key) and @promise(key) is none }
-
-// ## Logs
-
-pub fn Stock.add_log(edit self, log: Name, species: Name) {
-  if @logs.has(log) { fail Rejection(:exists, "log {log}") }
-  if @logs.size() >= max_logs { fail Rejection(:full, "the stock has {max_logs} logs") }
-  @logs.insert(log, Timber { species })
-}
-
-pub fn Stock.check_has_log(self, log: Name) {
-  if not @logs.has(log) { fail Rejection(:missing, "log {log}") }
-}
-
-pub fn Stock.remove_log(edit self, log: Name) {
-  @check_has_log(log)
-  if @leaves.count_under(log) > 0 { fail Rejection(:in_use, "log {log} still has leaves") }
-  @logs.remove(log)
-}
-
-// ## Leaves
-
-fn Stock.leaf(self, key: LeafKey) -> Leaf {
-  @leaves.get(key) else fail Rejection(:missing, leaf_name(key))
-}
-
-// A leaf arrives with its flaws, so that nobody can choose it while they're being recorded.
-pub fn Stock.add_leaf(edit self, key: LeafKey, length: Extent, width: Extent, flaws: [Rect]) {
-  // It's saved as it was described, with every one of its flaws and no others.
-  claim if succeeds {
-    @leaves.row(key) is some(leaf)
-      and leaf.length == length
-      and leaf.width == width
-      and leaf.promise is none
-      and every flaw in flaws { leaf.flaws.has(flaw) }
-      and every flaw in leaf.flaws { flaws.has(flaw) }
-  }
-
-  claim if succeeds { @leaves.differs_only_at(old @leaves, key) }
-
-  // A new leaf of a known log is accepted, within the limits.
-  claim if (old @logs).row(key.0) is not none
-      and (old @leaves).row(key) is none
-      and (old @leaves).size() < 200_000
-      and flaws.size <= 64
-      and every flaw in flaws { encloses(Rect { along: 0, across: 0, length, width }, flaw) } {
-    succeeds
-  }
-
-  @check_has_log(key.0)
-  if @leaves.has(key) { fail Rejection(:exists, leaf_name(key)) }
-  if @leaves.size() >= max_leaves { fail Rejection(:full, "the stock has {max_leaves} leaves") }
-
-  var leaf = Leaf(length, width)
-  for flaw in flaws {
-    leaf.record_flaw(flaw) catch problem { fail explain(key, problem) }
-  }
-
-  @leaves.insert(key, leaf)
-}
-
-// Returns the cabin whose cut the flaw overlaps, even if the flaw was already recorded.
-pub fn Stock.record_flaw(edit self, key: LeafKey, flaw: Rect) -> Name? {
-  claim succeeds == ((old @leaves).row(key) is some(leaf) and takes_flaw(leaf, flaw))
-  claim if succeeds { @leaves.row(key) is some(leaf) and leaf.flaws.has(flaw) }
-  claim if succeeds { @leaves.differs_only_at(old @leaves, key) }
-  claim if succeeds and (old @leaves).row(key) is some(leaf) {
-    result == if is_in_promised_cut(leaf, flaw) { leaf.promise?.cabin } else { none }
-  }
-
-  // It never frees a leaf, moves a cut or costs anyone a cabin.
-  claim every other: LeafKey { @promise(other) == (old self).promise(other) }
-  claim identical(@cabins, old @cabins)
-
-  var leaf = @leaf(key)
-  leaf.record_flaw(flaw) catch problem { fail explain(key, problem) }
-  spoiled = leaf.cabin_spoiled_by(flaw)
-  @leaves.put(key, leaf)
-  spoiled
-}
-
-pub fn Stock.remove_leaf(edit self, key: LeafKey) {
-  claim succeeds == ((old @leaves).row(key) is some(leaf) and leaf.promise is none)
-  claim if succeeds {
-    @leaves.row(key) is none and @leaves.differs_only_at(old @leaves, key)
-  }
-
-  @leaf(key).check_free() catch LeafProblem(problem) { fail explain(key, problem) }
-  @leaves.remove(key)
-}
 
 fn explain(key: LeafKey, problem: LeafProblem) -> Rejection {
   leaf = leaf_name(key)
@@ -153,8 +74,6 @@ fn explain(key: LeafKey, problem: LeafProblem) -> Rejection {
     :too_many_flaws => Rejection(:full, "{leaf} has {leaves.max_flaws} flaws")
   }
 }
-
-// ## Cabins
 
 pub fn Stock.cabin(self, name: Name) -> Cabin {
   @cabins.get(name) else fail Rejection(:missing, "cabin {name}")
@@ -181,6 +100,8 @@ pub fn Stock.count_spoiled(self, cabin: Name) -> Int {
 
   @leaves.count_by(it => it.spoiled_cabin, cabin)
 }
+
+// ## Cabins
 
 pub fn Stock.check_new_cabin(self, name: Name) {
   if @cabins.has(name) { fail Rejection(:exists, "cabin {name}") }
@@ -677,61 +598,8 @@ fn wall_is_cut(wall: Name) -> Rejection { Rejection(:in_use, "wall {wall} is cut
 
 // ## What the claims say of the stock
 
-// The cabins and the leaves agree: a leaf is promised to a cabin just when that cabin lists it,
-// with the cut that it lists, and no cabin lists one twice.
-spec fn Stock.is_valid(self) -> Bool {
-  every name: Name {
-    match @cabins.row(name) {
-      none => every key: LeafKey { @promise(key)?.cabin != name }
-      some(cabin) => share_no_leaf(cabin.runs)
-        and every key: LeafKey { (@promise(key)?.cabin == name) == cabin.lists(key) }
-        and every run in cabin.runs { @holds(name, run) }
-    }
-  }
-}
-
-// Whether each of the run's cuts is promised to that cabin.
-spec fn Stock.holds(self, name: Name, run: Run) -> Bool {
-  if run.wall.cuts_at(run.position) returns cuts {
-    every i, number in run.numbers {
-      @promise((run.log, number)) == Promise { cabin: name, cut: cuts[i] }
-    }
-  }
-}
-
-pub proof fn a_new_stock_is_valid() { claim Stock {}.is_valid() }
-
-pub proof fn no_leaf_is_in_two_cabins(stock: Stock, first: Name, second: Name, key: LeafKey) {
-  require stock.is_valid()
-
-  claim if stock.cabins.row(first) is some(one) and stock.cabins.row(second) is some(other) {
-    first == second or not (one.lists(key) and other.lists(key))
-  }
-}
-
-// CABIN takes each cut from the cabin's runs, and its mark from the leaf.
-pub proof fn a_listed_cut_is_clear_or_marked(stock: Stock, name: Name, cabin: Cabin, piece: Piece) {
-  require stock.is_valid() and stock.cabins.row(name) == cabin
-
-  claim if cabin.pieces().has(piece) {
-    stock.leaves.row(piece.key) is some(leaf)
-      and encloses(Rect { along: 0, across: 0, length: leaf.length, width: leaf.width }, piece.cut)
-      and stock.is_spoiled(piece.key) == any flaw in leaf.flaws { not are_apart(piece.cut, flaw) }
-  }
-}
-
 spec fn is_kept_or_released(before: Promise?, after: Promise?, cabin: Name) -> Bool {
   after == before or (after is none and before?.cabin == cabin)
-}
-
-// Whether the two have the same leaves, with the same sizes and flaws.
-spec fn Stock.has_same_wood(self, other: Stock) -> Bool {
-  every key: LeafKey {
-    match (@leaves.row(key), other.leaves.row(key)) {
-      (some(a), some(b)) => a.length == b.length and a.width == b.width and a.flaws == b.flaws
-      (a, b) => a is none and b is none
-    }
-  }
 }
 
 spec fn Stock.has_spoiled_cut(self, key: LeafKey) -> Bool {
@@ -764,23 +632,6 @@ spec fn is_shortened(was: Run, run: Run, kept: [LeafNumber]) -> Bool {
     and Wall { ..run.wall, spares: was.wall.spares } == was.wall
     and run.log == was.log
     and run.position == was.position
-}
-
-// Whether each of the run's cuts is clear on a leaf of the stock, whoever has it.
-spec fn Stock.has_room_for(self, run: Run) -> Bool {
-  if run.wall.cuts_at(run.position) returns cuts {
-    every i, number in run.numbers {
-      @leaves.row((run.log, number)) is some(leaf) and has_room(leaf, cuts[i])
-    }
-  }
-}
-
-spec fn Stock.promises_only_clear_cuts(self, before: Stock) -> Bool {
-  every key: LeafKey {
-    if @leaves.row(key) is some(leaf) and leaf.promise is some(promise) {
-      before.promise(key) == promise or has_room(leaf, promise.cut)
-    }
-  }
 }
 
 spec fn Stock.can_cut(self, key: LeafKey, cut: Rect) -> Bool {
