@@ -1,6 +1,6 @@
 // The stored data, and the rules that every change to it has to follow. A method that fails may
 // have made some of its edits, which the store then discards.
-part stock/rules, stock/specs, stock/timber, proofs/stock
+part stock/rules, stock/specs, stock/timber, stock/commits, stock/cut_walls, proofs/stock
 
 import server/saved_state
 import server/store
@@ -102,213 +102,6 @@ pub fn Stock.count_spoiled(self, cabin: Name) -> Int {
 }
 
 // ## Cabins
-
-pub fn Stock.check_new_cabin(self, name: Name) {
-  if @cabins.has(name) { fail Rejection(:exists, "cabin {name}") }
-}
-
-// Fails unless the run could be cut from the stock as it is now, if the `reusable` leaves were
-// free.
-pub fn Stock.check_run(self, run: Run, reusable: Set<LeafKey>) {
-  claim succeeds == every i, number in run.numbers {
-    @leaves.row((run.log, number)) is some(leaf)
-      and (leaf.promise is none or reusable.has((run.log, number)))
-      and has_room(leaf, run.wall.cuts_at(run.position)[i])
-  }
-
-  for piece in run.pieces() {
-    leaf = @leaf(piece.key)
-    {
-      if not reusable.has(piece.key) { leaf.check_free() }
-      leaf.check_clear(piece.cut)
-    } catch problem {
-      fail explain(piece.key, problem)
-    }
-  }
-}
-
-// Promises all of the cabin's leaves to it. They're checked again here, since the stock may have
-// changed after they were chosen.
-pub fn Stock.commit(edit self, name: Name, cabin: Cabin) {
-  // A cabin is accepted if its name is new, and each of its cuts has a free, clear leaf of its own.
-  claim succeeds
-    == ((old @cabins).row(name) is none and share_no_leaf(cabin.runs) and every run in cabin.runs {
-      every i, number in run.numbers {
-        (old self).can_cut((run.log, number), run.wall.cuts_at(run.position)[i])
-      }
-    })
-
-  // It's saved as it was given, and every cut of every wall is promised to it.
-  claim if succeeds {
-    @cabins.row(name) == cabin and @cabins.differs_only_at(old @cabins, name)
-  }
-
-  claim if succeeds {
-    every run in cabin.runs {
-      every i, number in run.numbers {
-        @promise((run.log, number))
-          == Promise { cabin: name, cut: run.wall.cuts_at(run.position)[i] }
-      }
-    }
-  }
-
-  // The same, in the words that `Stock.rules` uses.
-  claim if succeeds {
-    every piece in cabin.pieces() {
-      @promise(piece.key) == Promise { cabin: name, cut: piece.cut }
-    }
-  }
-
-  // It takes no other leaf.
-  claim every key: LeafKey { cabin.lists(key) or @promise(key) == (old self).promise(key) }
-
-  // No promise is taken over.
-  claim every key: LeafKey {
-    if (old self).promise(key) is some(earlier) { @promise(key) == earlier }
-  }
-
-  claim @has_same_wood(old self)
-
-  @check_new_cabin(name)
-  @promise_leaves(name, cabin)
-  @cabins.insert(name, cabin)
-}
-
-fn Stock.promise_leaves(edit self, name: Name, cabin: Cabin) {
-  claim succeeds
-    == (share_no_leaf(cabin.runs) and every run in cabin.runs {
-      every i, number in run.numbers {
-        (old self).can_cut((run.log, number), run.wall.cuts_at(run.position)[i])
-      }
-    })
-
-  claim if succeeds {
-    every run in cabin.runs {
-      every i, number in run.numbers {
-        @promise((run.log, number))
-          == Promise { cabin: name, cut: run.wall.cuts_at(run.position)[i] }
-      }
-    }
-  }
-
-  claim if succeeds {
-    every run in cabin.runs { @holds(name, run) and @has_room_for(run) }
-  }
-
-  claim if share_no_leaf(cabin.runs)
-      and every run in cabin.runs { (old self).has_room_for(run) }
-      and every key: LeafKey { not cabin.lists(key) or (old self).promise(key) is none } {
-    succeeds
-  }
-
-  claim if succeeds {
-    every key: LeafKey {
-      if cabin.lists(key) {
-        (old self).promise(key) is none and @promise(key)?.cabin == name
-      }
-    }
-  }
-
-  claim every key: LeafKey {
-    (cabin.lists(key) and (old self).promise(key) is none)
-      or @leaves.row(key) == (old @leaves).row(key)
-  }
-
-  claim @promises_only_clear_cuts(old self)
-  claim @has_same_wood(old self)
-
-  pieces = cabin.pieces()
-  for at, piece in pieces {
-    invariant have_different_keys(pieces[..at])
-    invariant every done in pieces[..at] {
-      (old self).can_cut(done.key, done.cut)
-        and @promise(done.key) == Promise { cabin: name, cut: done.cut }
-    }
-
-    invariant every key: LeafKey {
-      any done in pieces[..at] { done.key == key } or @leaves.row(key) == (old @leaves).row(key)
-    }
-
-    var leaf = @leaf(piece.key)
-    leaf.promise_to(name, piece.cut) catch problem { fail explain(piece.key, problem) }
-    @leaves.put(piece.key, leaf)
-  }
-}
-
-// Forgets a cabin, and returns its leaves to the stock.
-pub fn Stock.release(edit self, name: Name) {
-  // The cabin is gone, and each of its leaves is free.
-  claim succeeds
-    == ((old @cabins).row(name) is some(cabin)
-      and every run in cabin.runs { not cabin.is_cut(run) })
-  claim if succeeds {
-    @cabins.row(name) is none and @cabins.differs_only_at(old @cabins, name)
-  }
-
-  claim if succeeds and (old @cabins).row(name) is some(cabin) {
-    every key: LeafKey {
-      @promise(key) == if cabin.lists(key) { none } else { (old self).promise(key) }
-    }
-  }
-
-  claim if succeeds and (old @cabins).row(name) is some(cabin) {
-    every key: LeafKey {
-      if cabin.lists(key) { @leaves.row(key) is not none }
-    }
-  }
-
-  // The same, in the words that `Stock.rules` uses.
-  claim if succeeds and (old @cabins).row(name) is some(cabin) {
-    every piece in cabin.pieces() { @is_free(piece.key) }
-  }
-
-  // No other cabin loses a leaf.
-  claim every key: LeafKey {
-    is_kept_or_released((old self).promise(key), @promise(key), name)
-  }
-
-  claim @has_same_wood(old self)
-
-  cabin = @cabin(name)
-  @release_leaves(name, cabin)
-  @cabins.remove(name)
-}
-
-// Frees the leaves of those walls, unless one of them is cut.
-fn Stock.release_leaves(edit self, name: Name, cabin: Cabin) {
-  claim succeeds == every run in cabin.runs { not cabin.is_cut(run) }
-  claim every key: LeafKey {
-    if succeeds and cabin.lists(key) {
-      (old self).promise(key)?.cabin == name and @is_free(key)
-    } else {
-      @leaves.row(key) == (old @leaves).row(key)
-    }
-  }
-
-  claim @has_same_wood(old self)
-
-  check_nothing_cut(cabin)
-  pieces = cabin.pieces()
-  for at, piece in pieces {
-    invariant every done in pieces[..at] {
-      (old self).promise(done.key)?.cabin == name and @is_free(done.key)
-    }
-
-    invariant every key: LeafKey {
-      any done in pieces[..at] { done.key == key } or @leaves.row(key) == (old @leaves).row(key)
-    }
-
-    var leaf = @leaves.get(piece.key) else panic("a cabin's leaves are in the stock")
-    leaf.release(name)
-    @leaves.put(piece.key, leaf)
-  }
-}
-
-fn check_nothing_cut(cabin: Cabin) {
-  if cabin.runs.first_where(run => cabin.is_cut(run)) is some(run) {
-    fail wall_is_cut(run.wall.name)
-  }
-}
 
 // Replaces a cabin's walls with `runs`, provided that it still has those that were `seen`. A wall
 // that's unchanged isn't touched, so it may be spoiled or cut.
@@ -492,88 +285,7 @@ fn Stock.replace_run(edit self, name: Name, was: Cabin, at: Size, run: Run) {
   @amend(name, was.runs, runs)
 }
 
-// Forgets a cabin whose walls have all been cut, and removes its leaves from the stock.
-pub fn Stock.retire(edit self, name: Name) {
-  // The cabin is gone, and so is each of its leaves. Nothing else changes.
-  claim succeeds
-    == ((old @cabins).row(name) is some(cabin) and every run in cabin.runs { cabin.is_cut(run) })
-  claim if fails { identical(self, old self) }
-  claim if succeeds {
-    @cabins.row(name) is none and @cabins.differs_only_at(old @cabins, name)
-  }
-
-  claim if succeeds and (old @cabins).row(name) is some(cabin) {
-    every key: LeafKey {
-      @leaves.row(key) == if cabin.lists(key) { none } else { (old @leaves).row(key) }
-    }
-  }
-
-  claim identical(@logs, old @logs)
-
-  // It takes no leaf that's free, or is another cabin's.
-  claim every key: LeafKey {
-    (old self).promise(key)?.cabin == name or @leaves.row(key) == (old @leaves).row(key)
-  }
-
-  cabin = @cabin(name)
-  check_all_cut(cabin)
-  pieces = cabin.pieces()
-  for at, piece in pieces {
-    invariant every done in pieces[..at] { @leaves.row(done.key) is none }
-    invariant every key: LeafKey {
-      any done in pieces[..at] { done.key == key } or @leaves.row(key) == (old @leaves).row(key)
-    }
-
-    if @promise(piece.key)?.cabin != name { panic("a cabin's leaves are promised to it") }
-    @leaves.remove(piece.key)
-  }
-
-  @cabins.remove(name)
-}
-
-fn check_all_cut(cabin: Cabin) {
-  if cabin.runs.first_where(run => not cabin.is_cut(run)) is some(run) {
-    fail Rejection(:incomplete, "wall {run.wall.name} is not cut")
-  }
-}
-
 // ## Walls that are cut
-
-// Records that a wall's veneer has been cut, provided that it has the leaves that were `named`, if
-// any were. Doing so again changes nothing.
-pub fn Stock.mark_cut(edit self, name: Name, wall: Name, named: LeafList? = none) {
-  claim succeeds
-    == ((old @cabins).row(name) is some(was)
-      and any run in was.runs { run.wall.name == wall }
-      and if named is some(meant) {
-        was.runs.first_where(run => run.wall.name == wall) is some(run)
-          and run.log == meant.log
-          and run.numbers == meant.numbers
-      })
-
-  claim if fails { identical(self, old self) }
-
-  // That wall is marked, and nothing else changes.
-  claim if succeeds and (old @cabins).row(name) is some(was) {
-    @cabins.row(name) is some(cabin)
-      and cabin.runs == was.runs
-      and every run: Run {
-        cabin.is_cut(run) == (was.is_cut(run) or run.wall.name == wall)
-      }
-      and @cabins.differs_only_at(old @cabins, name)
-  }
-
-  claim identical(@leaves, old @leaves)
-
-  var cabin = @cabin(name)
-  run = cabin.runs[cabin.find_wall(wall)]
-  if named is some(meant) and (run.log != meant.log or run.numbers != meant.numbers) {
-    fail Rejection(:stale, "wall {wall}")
-  }
-
-  cabin.cut_walls.push_unique(wall)
-  @cabins.put(name, cabin)
-}
 
 // Returns the leaves of that cabin's walls that aren't cut. There are none if the cabin is gone.
 pub fn Stock.uncut_leaves(self, name: Name) -> Set<LeafKey> {
@@ -590,17 +302,7 @@ pub fn Stock.uncut_leaves(self, name: Name) -> Set<LeafKey> {
   keys
 }
 
-pub fn Stock.check_uncut(self, name: Name, wall: Name) {
-  if @cabins.read(name, cabin => cabin.cut_walls.has(wall)) == true { fail wall_is_cut(wall) }
-}
-
-fn wall_is_cut(wall: Name) -> Rejection { Rejection(:in_use, "wall {wall} is cut") }
-
 // ## What the claims say of the stock
-
-spec fn is_kept_or_released(before: Promise?, after: Promise?, cabin: Name) -> Bool {
-  after == before or (after is none and before?.cabin == cabin)
-}
 
 spec fn Stock.has_spoiled_cut(self, key: LeafKey) -> Bool {
   @leaves.row(key) is some(leaf) and any flaw in leaf.flaws { is_in_promised_cut(leaf, flaw) }
@@ -632,10 +334,6 @@ spec fn is_shortened(was: Run, run: Run, kept: [LeafNumber]) -> Bool {
     and Wall { ..run.wall, spares: was.wall.spares } == was.wall
     and run.log == was.log
     and run.position == was.position
-}
-
-spec fn Stock.can_cut(self, key: LeafKey, cut: Rect) -> Bool {
-  @leaves.row(key) is some(leaf) and leaf.promise is none and has_room(leaf, cut)
 }
 
 pub spec fn Stock.is_on_uncut_wall(self, name: Name, key: LeafKey) -> Bool {
