@@ -30,44 +30,16 @@ pub fn Stock.check_run(self, run: Run, reusable: Set<LeafKey>) {
 // Promises all of the cabin's leaves to it. They're checked again here, since the stock may have
 // changed after they were chosen.
 pub fn Stock.commit(edit self, name: Name, cabin: Cabin) {
-  // A cabin is accepted if its name is new, and each of its cuts has a free, clear leaf of its own.
-  claim succeeds
-    == ((old @cabins).row(name) is none and share_no_leaf(cabin.runs) and every run in cabin.runs {
-      every i, number in run.numbers {
-        (old self).can_cut((run.log, number), run.wall.cuts_at(run.position)[i])
-      }
-    })
+  claim succeeds == ((old @cabins).row(name) is none and (old self).can_promise(cabin))
 
   // It's saved as it was given, and every cut of every wall is promised to it.
   claim if succeeds {
-    @cabins.row(name) == cabin and @cabins.differs_only_at(old @cabins, name)
+    @cabins.row(name) == cabin
+      and @cabins.differs_only_at(old @cabins, name)
+      and every run in cabin.runs { @holds(name, run) }
   }
 
-  claim if succeeds {
-    every run in cabin.runs {
-      every i, number in run.numbers {
-        @promise((run.log, number))
-          == Promise { cabin: name, cut: run.wall.cuts_at(run.position)[i] }
-      }
-    }
-  }
-
-  // The same, in the words that `Stock.rules` uses.
-  claim if succeeds {
-    every piece in cabin.pieces() {
-      @promise(piece.key) == Promise { cabin: name, cut: piece.cut }
-    }
-  }
-
-  // It takes no other leaf.
-  claim every key: LeafKey { cabin.lists(key) or @promise(key) == (old self).promise(key) }
-
-  // No promise is taken over.
-  claim every key: LeafKey {
-    if (old self).promise(key) is some(earlier) { @promise(key) == earlier }
-  }
-
-  claim @has_same_wood(old self)
+  claim @takes_only_free_leaves(old self, cabin) and @has_same_wood(old self)
 
   @check_new_cabin(name)
   @promise_leaves(name, cabin)
@@ -75,54 +47,22 @@ pub fn Stock.commit(edit self, name: Name, cabin: Cabin) {
 }
 
 fn Stock.promise_leaves(edit self, name: Name, cabin: Cabin) {
-  claim succeeds
-    == (share_no_leaf(cabin.runs) and every run in cabin.runs {
-      every i, number in run.numbers {
-        (old self).can_cut((run.log, number), run.wall.cuts_at(run.position)[i])
-      }
-    })
-
-  claim if succeeds {
-    every run in cabin.runs {
-      every i, number in run.numbers {
-        @promise((run.log, number))
-          == Promise { cabin: name, cut: run.wall.cuts_at(run.position)[i] }
-      }
-    }
-  }
-
+  claim succeeds == (old self).can_promise(cabin)
   claim if succeeds {
     every run in cabin.runs { @holds(name, run) and @has_room_for(run) }
   }
 
-  claim if share_no_leaf(cabin.runs)
-      and every run in cabin.runs { (old self).has_room_for(run) }
-      and every key: LeafKey { not cabin.lists(key) or (old self).promise(key) is none } {
-    succeeds
-  }
-
-  claim if succeeds {
-    every key: LeafKey {
-      if cabin.lists(key) {
-        (old self).promise(key) is none and @promise(key)?.cabin == name
-      }
-    }
-  }
-
-  claim every key: LeafKey {
-    (cabin.lists(key) and (old self).promise(key) is none)
-      or @leaves.row(key) == (old @leaves).row(key)
-  }
-
+  claim @takes_only_free_leaves(old self, cabin) and @has_same_wood(old self)
   claim @promises_only_clear_cuts(old self)
-  claim @has_same_wood(old self)
 
   pieces = cabin.pieces()
   for at, piece in pieces {
     invariant have_different_keys(pieces[..at])
     invariant every done in pieces[..at] {
-      (old self).can_cut(done.key, done.cut)
-        and @promise(done.key) == Promise { cabin: name, cut: done.cut }
+      (old @leaves).row(done.key) is some(was)
+        and was.promise is none
+        and has_room(was, done.cut)
+        and @is_promised(done, name)
     }
 
     invariant every key: LeafKey {
@@ -135,44 +75,37 @@ fn Stock.promise_leaves(edit self, name: Name, cabin: Cabin) {
   }
 }
 
-spec fn Stock.can_cut(self, key: LeafKey, cut: Rect) -> Bool {
-  @leaves.row(key) is some(leaf) and leaf.promise is none and has_room(leaf, cut)
+// Whether each of the cabin's cuts has a free, clear leaf of its own.
+spec fn Stock.can_promise(self, cabin: Cabin) -> Bool {
+  share_no_leaf(cabin.runs)
+    and every run in cabin.runs { @has_room_for(run) }
+    and every key: LeafKey { not cabin.lists(key) or @promise(key) is none }
+}
+
+// Whether the only leaves that have changed are ones that the cabin lists, and that were free. So
+// no promise has been taken over.
+spec fn Stock.takes_only_free_leaves(self, before: Stock, cabin: Cabin) -> Bool {
+  every key: LeafKey {
+    (cabin.lists(key) and before.promise(key) is none) or @leaves.row(key) == before.leaves.row(key)
+  }
 }
 
 // ## Releasing
 
 // Forgets a cabin, and returns its leaves to the stock.
 pub fn Stock.release(edit self, name: Name) {
-  // The cabin is gone, and each of its leaves is free.
   claim succeeds
     == ((old @cabins).row(name) is some(cabin)
       and every run in cabin.runs { not cabin.is_cut(run) })
-  claim if succeeds {
-    @cabins.row(name) is none and @cabins.differs_only_at(old @cabins, name)
-  }
 
+  // The cabin is gone, and each of its leaves is free. No other cabin or leaf changes.
   claim if succeeds and (old @cabins).row(name) is some(cabin) {
-    every key: LeafKey {
-      @promise(key) == if cabin.lists(key) { none } else { (old self).promise(key) }
-    }
+    @cabins.row(name) is none
+      and @cabins.differs_only_at(old @cabins, name)
+      and @frees_just_leaves_of(old self, name, cabin)
   }
 
-  claim if succeeds and (old @cabins).row(name) is some(cabin) {
-    every key: LeafKey {
-      if cabin.lists(key) { @leaves.row(key) is not none }
-    }
-  }
-
-  // The same, in the words that `Stock.rules` uses.
-  claim if succeeds and (old @cabins).row(name) is some(cabin) {
-    every piece in cabin.pieces() { @is_free(piece.key) }
-  }
-
-  // No other cabin loses a leaf.
-  claim every key: LeafKey {
-    is_kept_or_released((old self).promise(key), @promise(key), name)
-  }
-
+  claim if fails { identical(self, old self) }
   claim @has_same_wood(old self)
 
   cabin = @cabin(name)
@@ -183,14 +116,8 @@ pub fn Stock.release(edit self, name: Name) {
 // Frees the leaves of those walls, unless one of them is cut.
 fn Stock.release_leaves(edit self, name: Name, cabin: Cabin) {
   claim succeeds == every run in cabin.runs { not cabin.is_cut(run) }
-  claim every key: LeafKey {
-    if succeeds and cabin.lists(key) {
-      (old self).promise(key)?.cabin == name and @is_free(key)
-    } else {
-      @leaves.row(key) == (old @leaves).row(key)
-    }
-  }
-
+  claim if succeeds { @frees_just_leaves_of(old self, name, cabin) }
+  claim if fails { identical(self, old self) }
   claim @has_same_wood(old self)
 
   check_nothing_cut(cabin)
@@ -216,6 +143,14 @@ fn check_nothing_cut(cabin: Cabin) {
   }
 }
 
-spec fn is_kept_or_released(before: Promise?, after: Promise?, cabin: Name) -> Bool {
-  after == before or (after is none and before?.cabin == cabin)
+// Whether each leaf that the cabin lists was promised to it and is now free, and no other leaf has
+// changed.
+spec fn Stock.frees_just_leaves_of(self, before: Stock, name: Name, cabin: Cabin) -> Bool {
+  every key: LeafKey {
+    if cabin.lists(key) {
+      before.promise(key)?.cabin == name and @is_free(key)
+    } else {
+      @leaves.row(key) == before.leaves.row(key)
+    }
+  }
 }

@@ -16,10 +16,8 @@ spec fn Stock.is_valid(self) -> Bool {
 
 // Whether each of the run's cuts is promised to that cabin.
 spec fn Stock.holds(self, name: Name, run: Run) -> Bool {
-  if run.wall.cuts_at(run.position) returns cuts {
-    every i, number in run.numbers {
-      @promise((run.log, number)) == Promise { cabin: name, cut: cuts[i] }
-    }
+  run.wall.cuts_at(run.position) returns _ and every i, number in run.numbers {
+    @promise((run.log, number)) == Promise { cabin: name, cut: run.wall.cuts_at(run.position)[i] }
   }
 }
 
