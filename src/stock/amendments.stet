@@ -6,52 +6,18 @@ part of stock
 pub fn Stock.amend(edit self, name: Name, seen: [Run], runs: [Run]) {
   require every at, run in runs { not runs[..at].has(run) }  // A draft's walls differ in name.
 
-  // It never overwrites a change that wasn't seen. The cabin keeps its cut walls and their marks,
-  // and no other cabin changes.
+  claim if (old self).is_valid() and (old self).can_amend(name, seen, runs) { succeeds }
+
+  // It never overwrites a change that wasn't seen. The cabin keeps its marks, and no other changes.
   claim if succeeds {
     (old @cabins).row(name) is some(was)
       and was.runs == seen
-      and every run in seen { runs.has(run) or not was.is_cut(run) }
-      and @cabins.row(name) is some(cabin)
-      and cabin.runs == runs
-      and cabin.cut_walls == was.cut_walls
+      and @cabins.row(name) == Cabin { ..was, runs }
       and @cabins.differs_only_at(old @cabins, name)
   }
 
-  // It never adds a spoiled cut.
-  claim if succeeds {
-    every run in runs { seen.has(run) or (@holds(name, run) and @has_room_for(run)) }
-  }
-
-  claim if succeeds { moves_just_changed_walls(old self, self, name, seen, runs) }
-
-  // No other cabin loses a leaf, and none is lost from the stock.
-  claim every key: LeafKey {
-    if (old self).promise(key) is some(earlier) and earlier.cabin != name {
-      @promise(key) == earlier
-    }
-  }
-
-  claim @has_same_wood(old self)
-
-  // It's accepted if it isn't stale, keeps every cut wall, and gives each changed wall clear leaves
-  // of its own that are free or this cabin's.
-  claim if (old self).is_valid()
-      and (old @cabins).row(name) is some(was)
-      and was.runs == seen
-      and every run in seen { runs.has(run) or not was.is_cut(run) }
-      and share_no_leaf(runs)
-      and every run in runs { seen.has(run) or (old self).has_room_for(run) }
-      and every key: LeafKey {
-        if is_on_changed_wall(runs, seen, key) and (old self).promise(key) is some(earlier) {
-          earlier.cabin == name
-        }
-      } {
-    succeeds
-  }
-
-  // What that comes to, in the words that `Stock.rules` uses.
   claim if succeeds { is_amendment(old self, self, name) }
+  claim @keeps_other_cabins_leaves(old self, name) and @has_same_wood(old self)
 
   was = @cabins.get(name) else fail stale_cabin(name)
   if was.runs != seen { fail stale_cabin(name) }
@@ -87,29 +53,44 @@ pub fn Stock.uncut_leaves(self, name: Name) -> Set<LeafKey> {
 
 // ## What the claims say of an amendment
 
-// What `Stock.rules` needs to know of a change to one cabin's walls.
+// Whether the amendment isn't stale, keeps every cut wall, and gives each changed wall clear leaves
+// of its own that are free or this cabin's.
+spec fn Stock.can_amend(self, name: Name, seen: [Run], runs: [Run]) -> Bool {
+  @cabins.row(name) is some(was)
+    and was.runs == seen
+    and keeps_cut_walls(was, runs)
+    and share_no_leaf(runs)
+    and every run in runs { seen.has(run) or @has_room_for(run) }
+    and every key: LeafKey {
+      if is_on_changed_wall(runs, seen, key) and @promise(key) is some(earlier) {
+        earlier.cabin == name
+      }
+    }
+}
+
+// What's true of any change to one cabin's walls. Its cut walls stay, only its changed walls move,
+// and each of those has all of its cuts promised and none spoiled.
 spec fn is_amendment(before: Stock, after: Stock, name: Name) -> Bool {
   before.cabins.row(name) is some(was)
     and after.cabins.row(name) is some(cabin)
-    and (not before.is_valid() or after.is_valid())
-    and after.promises_only_clear_cuts(before)
+    and keeps_cut_walls(was, cabin.runs)
     and moves_just_changed_walls(before, after, name, was.runs, cabin.runs)
-    and every run in was.runs { cabin.runs.has(run) or not was.is_cut(run) }
-    and every key: LeafKey {
-      if before.promise(key) is some(earlier) and earlier.cabin != name {
-        after.promise(key) == earlier
-      }
+    and every run in cabin.runs {
+      was.runs.has(run) or (after.holds(name, run) and after.has_room_for(run))
     }
-    and (if cabin.without(was.runs).pieces() returns added {
-      every piece in added {
-        after.is_promised(piece, name)
-          and after.leaves.row(piece.key) is some(leaf)
-          and has_room(leaf, piece.cut)
-      }
-    })
-    and if was.without(cabin.runs).pieces() returns dropped {
-      every piece in dropped { after.is_free(piece.key) or cabin.lists(piece.key) }
-    }
+    and after.has_amended_pieces(name, was, cabin)
+    and after.promises_only_clear_cuts(before)
+    and (not before.is_valid() or after.is_valid())
+}
+
+spec fn keeps_cut_walls(was: Cabin, runs: [Run]) -> Bool {
+  every run in was.runs { runs.has(run) or not was.is_cut(run) }
+}
+
+spec fn Stock.keeps_other_cabins_leaves(self, before: Stock, name: Name) -> Bool {
+  every key: LeafKey {
+    if before.promise(key) is some(earlier) and earlier.cabin != name { @promise(key) == earlier }
+  }
 }
 
 // The new walls' leaves are promised to the cabin, and each was free or on a wall that has gone.
@@ -137,4 +118,19 @@ pub spec fn Stock.is_on_uncut_wall(self, name: Name, key: LeafKey) -> Bool {
   @cabins.row(name) is some(cabin) and any run in cabin.runs {
     run.log == key.0 and run.numbers.has(key.1) and not cabin.cut_walls.has(run.wall.name)
   }
+}
+
+// The rule `cabins_are_whole` goes by a cabin's pieces, and its proof can't get those from the
+// runs.
+spec fn Stock.has_amended_pieces(self, name: Name, was: Cabin, cabin: Cabin) -> Bool {
+  (if cabin.without(was.runs).pieces() returns added {
+    every piece in added {
+      @is_promised(piece, name)
+        and @leaves.row(piece.key) is some(leaf)
+        and has_room(leaf, piece.cut)
+    }
+  })
+    and if was.without(cabin.runs).pieces() returns dropped {
+      every piece in dropped { @is_free(piece.key) or cabin.lists(piece.key) }
+    }
 }

@@ -4,36 +4,6 @@ part of stock
 // Takes the leaves whose cuts are spoiled out of a wall's run, and moves the later ones up. It's an
 // amendment of that wall, so the new run has to keep to its skips and be clear.
 pub fn Stock.use_spares(edit self, name: Name, wall: Name) {
-  // The wall loses just its spoiled leaves. No other wall or cabin changes, and no mark.
-  claim if succeeds {
-    (old @cabins).row(name) is some(was)
-      and was.find_wall(wall) returns at
-      and @cabins.row(name) is some(cabin)
-      and cabin.runs.size == was.runs.size
-      and every i, run in was.runs { i == at or cabin.runs[i] == run }
-      and is_shortened(was.runs[at], cabin.runs[at], (old self).unspoiled_leaves(was.runs[at]))
-      and cabin.cut_walls == was.cut_walls
-      and @cabins.differs_only_at(old @cabins, name)
-  }
-
-  // Those leaves are free, the wall's others are still the cabin's, and no other leaf is touched.
-  claim if succeeds
-      and (old self).is_valid()
-      and (old @cabins).row(name) is some(was)
-      and was.find_wall(wall) returns at {
-    every key: LeafKey {
-      if not was.runs[at].takes(key) {
-        @leaves.row(key) == (old @leaves).row(key)
-      } else if (old self).has_spoiled_cut(key) {
-        @is_free(key)
-      } else {
-        @promise(key)?.cabin == name and not @has_spoiled_cut(key)
-      }
-    }
-  }
-
-  claim @has_same_wood(old self)
-
   // A wall with nothing spoiled is left alone. Any other is accepted just when it isn't cut, and
   // its remaining leaves would do.
   claim if (old self).is_valid()
@@ -48,8 +18,23 @@ pub fn Stock.use_spares(edit self, name: Name, wall: Name) {
     }
   }
 
-  // What that comes to, in the words that `Stock.rules` uses.
+  // The wall loses just its spoiled leaves. No other wall or cabin changes, and no mark.
+  claim if succeeds {
+    (old @cabins).row(name) is some(was)
+      and was.find_wall(wall) returns at
+      and @cabins.row(name) is some(cabin)
+      and cabin.runs.size == was.runs.size
+      and every i, run in was.runs { i == at or cabin.runs[i] == run }
+      and is_shortened(was.runs[at], cabin.runs[at], (old self).unspoiled_leaves(was.runs[at]))
+      and cabin.cut_walls == was.cut_walls
+      and @cabins.differs_only_at(old @cabins, name)
+      and if (old self).is_valid() {
+        @frees_just_dropped_leaves(old self, name, was.runs[at], cabin.runs[at])
+      }
+  }
+
   claim if succeeds { is_amendment(old self, self, name) }
+  claim @keeps_other_cabins_leaves(old self, name) and @has_same_wood(old self)
 
   cabin = @cabin(name)
   at = cabin.find_wall(wall)
@@ -90,18 +75,9 @@ fn Stock.replace_run(edit self, name: Name, was: Cabin, at: Size, run: Run) {
       and cabin.runs == was.runs.with_item_at(at, run)
       and cabin.cut_walls == was.cut_walls
       and @cabins.differs_only_at(old @cabins, name)
-  }
-
-  claim if succeeds and (old self).is_valid() {
-    every key: LeafKey {
-      if not was.runs[at].takes(key) {
-        @leaves.row(key) == (old @leaves).row(key)
-      } else if not run.takes(key) {
-        @is_free(key)
-      } else {
-        @promise(key)?.cabin == name and not @has_spoiled_cut(key)
+      and if (old self).is_valid() {
+        @frees_just_dropped_leaves(old self, name, was.runs[at], run)
       }
-    }
   }
 
   claim if succeeds { is_amendment(old self, self, name) }
@@ -146,4 +122,24 @@ spec fn is_shortened(was: Run, run: Run, kept: [LeafNumber]) -> Bool {
     and Wall { ..run.wall, spares: was.wall.spares } == was.wall
     and run.log == was.log
     and run.position == was.position
+}
+
+// Whether the leaves that the run has lost are free, its others are still the cabin's and aren't
+// spoiled, and no other leaf is touched.
+spec fn Stock.frees_just_dropped_leaves(
+  self,
+  before: Stock,
+  name: Name,
+  was: Run,
+  run: Run,
+) -> Bool {
+  every key: LeafKey {
+    if not was.takes(key) {
+      @leaves.row(key) == before.leaves.row(key)
+    } else if not run.takes(key) {
+      @is_free(key)
+    } else {
+      @promise(key)?.cabin == name and not @has_spoiled_cut(key)
+    }
+  }
 }
