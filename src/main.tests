@@ -2,74 +2,20 @@
 import concurrency_check
 import random { Rng }
 import tasks
-import server/scenarios { close, kill, power_loss, set_disk_fault, start, wait, write_bytes }
+import server/scenarios { close, power_loss, set_disk_fault, start, wait, write_bytes }
 import ./random_joiner {
   cabin_names, flaw_near_promised_cut, leaves_per_log, next_command, random_leaf, random_wall,
 }
 import ./server_model { choice_of, Command, logs, Model }
 import ./walls { Wall }
+import ./scenes/helpers { before_and_after_restart, promises, send, send_all, with_server }
+import ./scenes/setups {
+  door_wall, expect_no_change, just_port, lines_without_leaf_2, long_port, long_port_and_door,
+  long_port_lines, moved_port_listing, plan, port_and_door, port_and_door_listing, port_is_cut,
+  port_wall, spoil, spoiled_aft, stale_aft, stock_teak, tall_port, with_aft,
+}
 
 with scenarios
-
-fn with_server(scenario: fn()) {
-  scenarios.run(main, settings: ["--listen", "127.0.0.1:8090"], scenario)
-}
-
-// Sends a request on the named connection, which stays open. Returns the reply, which is empty if
-// there wasn't one.
-fn send(connection: Str, request: Str) -> Text {
-  write_bytes(connection, "{request}\n", 10s).bytes().utf8_lossy().trim_end()
-}
-
-// Sends requests that all have to succeed.
-fn send_all(connection: Str, requests: [Str]) {
-  for request in requests {
-    expect (request, send(connection, request)) == (request, "OK")
-  }
-}
-
-// ## A committed cabin to start from
-
-// The clear leaves of log t, and the requests that give cabin aft its walls.
-data Setup { leaf_count: Int = 8, leaf_size: Text = "1000x220", requests: List<Text> }
-
-fn with_aft(setup: Setup, scenario: fn()) {
-  with_server(() => {
-    send_all("ann", ["LOG t teak"])
-    for number in 1..=setup.leaf_count { send_all("ann", ["LEAF t {number} {setup.leaf_size}"]) }
-
-    send_all("ann", ["BEGIN aft"])
-    for request in setup.requests { send_all("ann", [request]) }
-
-    send_all("ann", ["COMMIT"])
-    scenario()
-  })
-}
-
-const port_wall = "WALL port book 5 1 1 900x200 900x200"
-const door_wall = "WALL door slip 5 0 0 800x200 800x200"
-
-const just_port: Setup = Setup { requests: [port_wall, "CHOOSE port t 1,2,3 0,0"] }
-
-const port_and_door: Setup = Setup {
-  requests: [port_wall, "CHOOSE port t 1,2,3 0,0", door_wall, "CHOOSE door t 4,5 0,0"],
-}
-
-// Its panels are on the first two leaves. It skips the third, and has a spare next.
-const tall_port: Setup = Setup {
-  leaf_count: 6,
-  leaf_size: "2400x300",
-  requests: ["WALL port book 10 1 1 1900x250 1300x220+600", "CHOOSE port t 1,2,4 0,0"],
-}
-
-// It has three panels and two spares.
-const long_port: Setup = Setup {
-  requests: ["WALL port book 5 2 2 900x200 900x200 600x180+100", "CHOOSE port t 1,2,3,4,5 20,0"],
-}
-
-const long_port_and_door: Setup = Setup {
-  requests: long_port.requests + [door_wall, "CHOOSE door t 6,7 0,0"],
-}
 
 // ## Connections
 
@@ -235,14 +181,6 @@ test "a cabin has at most 64 walls" {
 
 // ## Choices
 
-// Six leaves of teak. The second has a knot near its butt end.
-fn stock_teak() {
-  send_all("yard", ["LOG t1 teak"])
-  for number in 1..=6 { send_all("yard", ["LEAF t1 {number} 1000x300"]) }
-
-  send_all("yard", ["FLAW t1 2 20x20@30,100"])
-}
-
 test "a choice shows each cut, with its allowance" {
   with_server(() => {
     stock_teak()
@@ -403,23 +341,6 @@ test "a savepoint doesn't hold its leaves" {
 
 // ## Commits
 
-// Plans a cabin with two walls of one panel each, on those leaves. The second wall has a spare.
-fn plan(cabin: Str, first: Int, second: Int) {
-  send_all(cabin, [
-    "BEGIN {cabin}",
-    "WALL port slip 5 0 0 900x200",
-    "WALL bow slip 5 0 1 900x200",
-    "CHOOSE port t1 {first} 50,0",
-    "CHOOSE bow t1 {second},{second + 1} 50,0",
-  ])
-}
-
-// Returns the cabin that each leaf is promised to, in sequence, with - for a free one.
-fn promises(log: Str = "t1") -> Text {
-  listing = send("reader", "LEAVES {log}")
-  listing.lines()[1..].map(line => line.cut_text(" promised ").1 else "-").join(" ")
-}
-
 test "a commit promises the leaves and spares, until the cabin is released" {
   with_server(() => {
     stock_teak()
@@ -533,16 +454,6 @@ test "when a flaw is recorded in a cut as it's committed, it spoils the cabin or
 }
 
 // ## Spoiled cuts
-
-const spoiled_aft = "OK 1\nspoiled aft"
-
-// `check` is given a new connection each time.
-fn before_and_after_restart(check: fn(Str)) {
-  check("before")
-  kill()
-  start([])
-  check("after")
-}
 
 test "a flaw in a promised cut spoils it, and the cabin keeps the leaf" {
   with_aft(tall_port, () => {
@@ -713,27 +624,6 @@ test "nobody can take a leaf while its cabin is being retired" {
 
 // ## Walls that are cut
 
-const port_is_cut = "ERR in_use wall port is cut"
-
-const moved_port_listing = """
-  OK 4
-  wall port book 5 1 1 900x200 900x200
-  panel t 4 910x210@0,0
-  panel t 5 910x210@0,0 turned
-  spare t 6 910x210@0,0
-  """
-
-const port_and_door_listing = """
-  OK 7
-  wall port book 5 1 1 900x200 900x200
-  panel t 1 910x210@0,0
-  panel t 2 910x210@0,0 turned
-  spare t 3 910x210@0,0
-  wall door slip 5 0 0 800x200 800x200
-  panel t 4 810x210@0,0
-  panel t 5 810x210@0,0
-  """
-
 test "a cut wall is marked, and its cabin can be retired but not released" {
   with_aft(port_and_door, () => {
     leaves = send("ann", "LEAVES t")
@@ -798,8 +688,6 @@ test "RELEASE names the cabin's first cut wall, whichever was cut first" {
 }
 
 // ## Amendments
-
-const stale_aft = "ERR stale cabin aft"
 
 test "an amendment starts with its cabin's walls, and may end without changing them" {
   with_aft(port_and_door, () => {
@@ -1074,23 +962,6 @@ test "nobody can take a leaf while an amendment moves it" {
 
 // ## Using spares
 
-const long_port_lines = """
-  wall port book 5 2 2 900x200 900x200 600x180+100
-  panel t 1 910x210@20,0
-  panel t 2 910x210@20,0 turned
-  panel t 3 610x190@120,0
-  spare t 4 910x210@20,0
-  spare t 5 910x210@20,0
-  """
-
-const lines_without_leaf_2 = """
-  wall port book 5 2 1 900x200 900x200 600x180+100
-  panel t 1 910x210@20,0
-  panel t 3 910x210@20,0 turned
-  panel t 4 610x190@120,0
-  spare t 5 910x210@20,0
-  """
-
 const door_lines = """
   wall door slip 5 0 0 800x200 800x200
   panel t 6 810x210@0,0
@@ -1098,20 +969,6 @@ const door_lines = """
   """
 
 const too_few_spares = "ERR sequence wall port has too few spares"
-
-fn spoil(numbers: [Int]) {
-  for number in numbers {
-    expect send("yard", "FLAW t {number} 20x20@500,100") == spoiled_aft
-  }
-}
-
-// Sends a request that has to get that reply, and leave log t and cabin aft as they were.
-fn expect_no_change(request: Str, reply: Str) {
-  listings = ["LEAVES t", "CABINS", "CABIN aft"]
-  before = listings.map(listing => send("reader", listing))
-  expect send("ann", request) == reply
-  expect listings.map(listing => send("reader", listing)) == before
-}
 
 test "SPARE frees a spoiled panel's leaf, and moves the later leaves up" {
   with_aft(long_port_and_door, () => {
