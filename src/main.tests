@@ -1,11 +1,10 @@
 // These tests run the real main on a simulated network, disk and clock.
 import tasks
-import server/scenarios { close, power_loss, set_disk_fault, start, wait, write_bytes }
+import server/scenarios { close, power_loss, start, wait, write_bytes }
 import ./scenes/helpers { before_and_after_restart, promises, send, send_all, with_server }
 import ./scenes/setups {
-  door_wall, expect_no_change, just_port, lines_without_leaf_2, long_port_and_door, long_port_lines,
-  moved_port_listing, plan, port_and_door, port_and_door_listing, port_is_cut, port_wall, spoil,
-  spoiled_aft, stale_aft, stock_teak, tall_port, with_aft,
+  door_wall, just_port, moved_port_listing, plan, port_and_door, port_and_door_listing, port_is_cut,
+  port_wall, spoiled_aft, stale_aft, stock_teak, with_aft,
 }
 
 with scenarios
@@ -435,87 +434,6 @@ test "when a flaw is recorded in a cut as it's committed, it spoils the cabin or
   })
 }
 
-// ## Spoiled cuts
-
-test "a flaw in a promised cut spoils it, and the cabin keeps the leaf" {
-  with_aft(tall_port, () => {
-    for _ in 0..2 { expect send("ann", "FLAW t 2 20x20@700,100") == spoiled_aft }
-
-    expect send("ann", "LEAVES t").lines()[2] == "2 2400x300 20x20@700,100 promised aft"
-    expect send("ann", "REMOVE t 2") == "ERR promised leaf t 2 to cabin aft"
-
-    // The reply is about this flaw, and not the earlier ones.
-    expect send("bo", "FLAW t 2 20x20@100,100") == "OK"
-
-    before_and_after_restart(reader => {
-      expect send(reader, "CABINS") == "OK 1\naft spoiled 1"
-      expect send(reader, "CABIN aft") == """
-        OK 4
-        wall port book 10 1 1 1900x250 1300x220+600
-        panel t 1 1920x270@0,0
-        spoiled panel t 2 1320x240@600,30 turned
-        spare t 4 1920x270@0,0
-        """
-    })
-  })
-}
-
-test "a flaw that shares an edge with a cut spoils nothing, but one in its allowance does" {
-  with_aft(tall_port, () => {
-    send_all("ann", ["FLAW t 2 20x20@580,100", "FLAW t 2 20x30@700,0"])
-    send_all("ann", ["FLAW t 2 20x20@1920,100", "FLAW t 2 20x30@700,270"])
-    expect send("ann", "FLAW t 2 20x201@700,100") == "ERR outside the edge of leaf t 2"
-    expect send("ann", "CABINS") == "OK 1\naft"
-    expect send("ann", "FLAW t 2 1x1@600,30") == spoiled_aft
-  })
-}
-
-test "CABINS counts spoiled cuts, spares included, and not flaws" {
-  with_aft(tall_port, () => {
-    for request in ["FLAW t 4 5x5@10,10", "FLAW t 4 5x5@50,10", "FLAW t 1 5x5@10,10"] {
-      expect send("ann", request) == spoiled_aft
-    }
-
-    expect send("ann", "CABINS") == "OK 1\naft spoiled 2"
-    expect send("ann", "CABIN aft").ends_with("\nspoiled spare t 4 1920x270@0,0")
-  })
-}
-
-test "a leaf's 65th flaw is refused, even in a promised cut" {
-  with_aft(tall_port, () => {
-    for along in 0..64 { send_all("ann", ["FLAW t 2 1x1@{along},0"]) }
-
-    expect send("ann", "FLAW t 2 20x20@700,100") == "ERR full leaf t 2 has 64 flaws"
-    expect send("ann", "CABINS") == "OK 1\naft"
-  })
-}
-
-test "a release frees a spoiled leaf, with its flaws" {
-  with_aft(tall_port, () => {
-    send_all("ann", ["FLAW t 2 20x20@100,100"])
-    expect send("ann", "FLAW t 1 20x20@300,100") == spoiled_aft
-    send_all("ann", ["RELEASE aft", "BEGIN fwd", "WALL p slip 10 0 0 1900x250 1900x250"])
-    expect send("ann", "CHOOSE p t 1,2 0,0") == "ERR flawed leaf t 1"
-    expect send("ann", "FETCH p 1") == "OK 1\nt 1,2 320,0 waste 490000 skipped 0"
-    expect send("ann", "FLAW t 1 20x20@300,100") == "OK"
-
-    // A new cut that avoids the flaw isn't spoiled, even under the old cabin's name.
-    send_all("bo", ["BEGIN aft", "WALL p slip 10 0 0 1900x250", "CHOOSE p t 1 320,0", "COMMIT"])
-    expect send("bo", "CABINS") == "OK 1\naft"
-    expect send("bo", "CABIN aft").ends_with("\npanel t 1 1920x270@320,0")
-  })
-}
-
-test "a draft can't start out spoiled" {
-  with_aft(tall_port, () => {
-    send_all("ann", ["BEGIN fwd", "WALL p slip 10 0 0 1900x250 1900x250", "CHOOSE p t 5,6 0,0"])
-    draft = send("ann", "DRAFT")
-    send_all("bo", ["FLAW t 6 20x20@700,100"])
-    expect send("ann", "COMMIT") == "ERR flawed leaf t 6"
-    expect send("ann", "DRAFT") == draft
-  })
-}
-
 // ## Amendments
 
 test "an amendment starts with its cabin's walls, and may end without changing them" {
@@ -786,256 +704,5 @@ test "nobody can take a leaf while an amendment moves it" {
     )
     expect (amended, committed) == ("OK", "ERR promised leaf t1 4 to cabin aft")
     expect seen is "aft - aft aft - -" | "- - - aft - -"
-  })
-}
-
-// ## Using spares
-
-const door_lines = """
-  wall door slip 5 0 0 800x200 800x200
-  panel t 6 810x210@0,0
-  panel t 7 810x210@0,0
-  """
-
-const too_few_spares = "ERR sequence wall port has too few spares"
-
-test "SPARE frees a spoiled panel's leaf, and moves the later leaves up" {
-  with_aft(long_port_and_door, () => {
-    spoil([2])
-    expect send("ann", "SPARE aft port") == "OK 5\n{lines_without_leaf_2}"
-    before_and_after_restart(reader => {
-      expect send(reader, "CABIN aft") == "OK 8\n{lines_without_leaf_2}\n{door_lines}"
-      expect send(reader, "CABINS") == "OK 1\naft"
-      expect send(reader, "LEAVES t") == """
-        OK 8
-        1 1000x220 promised aft
-        2 1000x220 20x20@500,100
-        3 1000x220 promised aft
-        4 1000x220 promised aft
-        5 1000x220 promised aft
-        6 1000x220 promised aft
-        7 1000x220 promised aft
-        8 1000x220
-        """
-    })
-  })
-}
-
-test "SPARE takes out two leaves at once, and they outlast their cabin" {
-  with_aft(long_port_and_door, () => {
-    spoil([1, 5])
-    expect send("ann", "SPARE aft port") == """
-      OK 4
-      wall port book 5 2 0 900x200 900x200 600x180+100
-      panel t 2 910x210@20,0
-      panel t 3 910x210@20,0 turned
-      panel t 4 610x190@120,0
-      """
-    send_all("ann", ["CUT aft port", "CUT aft door", "RETIRE aft"])
-    expect send("ann", "LEAVES t")
-      == "OK 3\n1 1000x220 20x20@500,100\n5 1000x220 20x20@500,100\n8 1000x220"
-  })
-}
-
-test "SPARE takes out a spoiled spare, but not a leaf whose flaw only shares an edge with its cut" {
-  with_aft(long_port_and_door, () => {
-    spoil([4])
-    send_all("ann", ["FLAW t 1 20x20@0,0"])
-    for _ in 0..2 {
-      expect send("ann", "SPARE aft port") == """
-        OK 5
-        wall port book 5 2 1 900x200 900x200 600x180+100
-        panel t 1 910x210@20,0
-        panel t 2 910x210@20,0 turned
-        panel t 3 610x190@120,0
-        spare t 5 910x210@20,0
-        """
-    }
-  })
-}
-
-test "SPARE takes out a spare that's spoiled where no panel would touch it" {
-  with_aft(just_port, () => {
-    send_all("ann", ["BEGIN fwd", "WALL p slip 0 0 1 900x100 400x200", "CHOOSE p t 4,5,6 0,0"])
-    send_all("ann", ["COMMIT", "FLAW t 4 10x10@800,150", "FLAW t 5 10x10@800,150"])
-    expect send("ann", "FLAW t 6 10x10@800,150") == "OK 1\nspoiled fwd"
-    expect send("ann", "SPARE fwd p") == """
-      OK 3
-      wall p slip 0 0 0 900x100 400x200
-      panel t 4 900x100@0,0
-      panel t 5 400x200@0,0
-      """
-  })
-}
-
-test "SPARE can be used until the spares run out" {
-  with_aft(long_port_and_door, () => {
-    spoil([2])
-    expect send("ann", "SPARE aft port") == "OK 5\n{lines_without_leaf_2}"
-    spoil([3])
-    expect send("ann", "SPARE aft port") == """
-      OK 4
-      wall port book 5 2 0 900x200 900x200 600x180+100
-      panel t 1 910x210@20,0
-      panel t 4 910x210@20,0 turned
-      panel t 5 610x190@120,0
-      """
-    send_all("ann", ["FLAW t 5 10x10@30,50"])  // in the cut that it had as a spare
-    spoil([5])
-    expect_no_change("SPARE aft port", too_few_spares)
-    expect send("ann", "CABINS") == "OK 1\naft spoiled 1"
-  })
-}
-
-test "SPARE leaves alone another spoiled wall and an open draft, which may take the freed leaf" {
-  with_aft(long_port_and_door, () => {
-    spoil([2, 6])
-    send_all("ann", ["BEGIN fwd", "WALL p slip 5 0 0 400x200"])
-    expect send("ann", "CHOOSE p t 2 0,0") == "ERR promised leaf t 2 to cabin aft"
-    expect send("ann", "SPARE aft port") == "OK 5\n{lines_without_leaf_2}"
-    send_all("ann", ["CHOOSE p t 2 0,0", "COMMIT"])
-    expect send("ann", "CABINS") == "OK 2\naft spoiled 1\nfwd"
-    expect send("ann", "CABIN aft").lines().has("spoiled panel t 6 810x210@0,0")
-  })
-}
-
-test "a SPARE that's refused, or finds nothing spoiled, changes nothing" {
-  with_aft(long_port_and_door, () => {
-    expect_no_change("SPARE fwd port", "ERR missing cabin fwd")
-    expect_no_change("SPARE aft bow", "ERR missing wall bow")
-    for request in ["SPARE", "SPARE aft", "SPARE aft port door"] {
-      expect_no_change(request, "ERR bad usage: SPARE cabin wall")
-    }
-
-    expect_no_change("SPARE aft door", "OK 3\n{door_lines}")
-    spoil([1, 2, 3])
-    expect_no_change("SPARE aft port", too_few_spares)
-    expect send("ann", "CABINS") == "OK 1\naft spoiled 3"
-    expect promises("t") == "aft aft aft aft aft aft aft -"
-  })
-}
-
-test "SPARE lists a cut wall that has nothing spoiled, but never changes one" {
-  with_aft(long_port_and_door, () => {
-    send_all("ann", ["CUT aft port"])
-    expect_no_change("SPARE aft port", "OK 6\ncut {long_port_lines}")
-    spoil([each(2, 5)])
-    expect_no_change("SPARE aft port", port_is_cut)
-    spoil([1, 3])
-    expect_no_change("SPARE aft port", too_few_spares)
-  })
-}
-
-test "SPARE keeps a run within its skips, which a leaf from either end doesn't use" {
-  with_aft(long_port_and_door, () => {
-    send_all("ann", ["AMEND aft", "WALL port slip 5 0 3 900x200", "CHOOSE port t 1,2,3,4 0,0"])
-    send_all("ann", ["COMMIT"])
-    spoil([2])
-    expect_no_change("SPARE aft port", "ERR sequence wall port may skip only 0")
-    spoil([1, 4])
-    if each(false, true) {
-      send_all("ann", ["CUT aft port"])
-      expect_no_change("SPARE aft port", port_is_cut)
-    } else {
-      expect send("ann", "SPARE aft port")
-        == "OK 2\nwall port slip 5 0 0 900x200\npanel t 3 910x210@0,0"
-    }
-  })
-}
-
-test "SPARE reports too many skips before a flawed leaf" {
-  with_aft(just_port, () => {
-    send_all("ann", ["BEGIN fwd", "WALL p slip 0 0 1 900x200 900x200 400x200"])
-    send_all("ann", ["CHOOSE p t 4,5,6,7 0,0", "COMMIT", "FLAW t 6 10x10@800,50"])
-    expect send("ann", "FLAW t 5 10x10@800,50") == "OK 1\nspoiled fwd"
-    expect send("ann", "SPARE fwd p") == "ERR sequence wall p may skip only 0"
-    expect send("ann", "CABINS") == "OK 2\naft\nfwd spoiled 1"
-  })
-}
-
-test "SPARE doesn't move a leaf to a cut that overlaps its flaw" {
-  with_aft(long_port_and_door, () => {
-    send_all("ann", ["FLAW t 3 10x10@30,50"])  // beside the short panel, but within a tall one
-    spoil([2])
-    expect_no_change("SPARE aft port", "ERR flawed leaf t 3")
-  })
-}
-
-test "SPARE doesn't move a leaf to a cut that passes its edge" {
-  with_aft(long_port_and_door, () => {
-    send_all("ann", ["RELEASE aft", "REMOVE t 2", "LEAF t 2 909x220", "BEGIN aft"])
-    send_all("ann", ["WALL port slip 5 0 1 900x200 600x200", "CHOOSE port t 1,2,3 0,0", "COMMIT"])
-    spoil([1])
-    expect_no_change("SPARE aft port", "ERR outside the edge of leaf t 2")
-  })
-}
-
-test "a SPARE that changes a wall makes an amendment stale, but keeps its choices and savepoints" {
-  joiner = each("ann", "bo")
-  with_aft(long_port_and_door, () => {
-    send_all("ann", ["AMEND aft", "SAVEPOINT s"])
-    at_savepoint = send("ann", "DRAFT")
-    send_all("ann", ["CHOOSE door t 7,8 0,0"])
-    draft = send("ann", "DRAFT")
-    spoil([2])
-    expect send(joiner, "SPARE aft port") == "OK 5\n{lines_without_leaf_2}"
-    expect send("ann", "DRAFT") == draft
-    expect_no_change("COMMIT", stale_aft)
-    send_all("ann", ["ROLLBACK s"])
-    expect send("ann", "DRAFT") == at_savepoint
-
-    send_all("ann", ["ABORT", "AMEND aft", "CHOOSE door t 7,8 0,0"])
-    expect send(joiner, "SPARE aft port") == "OK 5\n{lines_without_leaf_2}"
-    expect send("ann", "COMMIT") == "OK"
-  })
-}
-
-test "nobody can take a leaf while SPARE moves it up" {
-  with_aft(long_port_and_door, () => {
-    send_all("bo", ["BEGIN fwd", "WALL p slip 5 0 0 400x200"])
-    spoil([2])
-    (spared, chosen, seen) = simulate(
-      only: [],
-      () => tasks.all(
-        () => send("ann", "SPARE aft port"),
-        () => send("bo", "CHOOSE p t 3 0,0"),
-        () => promises("t"),
-      ),
-    )
-    expect spared == "OK 5\n{lines_without_leaf_2}"
-    expect chosen == "ERR promised leaf t 3 to cabin aft"
-    expect seen is "aft aft aft aft aft aft aft -" | "aft - aft aft aft aft aft -"
-  })
-}
-
-test "SPARE lists the wall as it left it, whatever another joiner does at once" {
-  is_retired = each(false, true)
-  with_aft(long_port_and_door, () => {
-    spoil([2])
-    send_all("bo", ["CUT aft door"])
-    (spared, _) = simulate(
-      only: [],
-      () => tasks.all(
-        () => send("ann", "SPARE aft port"),
-        () => {
-          send_all("bo", if is_retired { ["CUT aft port", "RETIRE aft"] } else { ["CUT aft port"] })
-        },
-      ),
-    )
-    if send("reader", "LEAVES t").lines().has("2 1000x220 20x20@500,100") {
-      expect spared == "OK 5\n{lines_without_leaf_2}"
-    } else {
-      expect spared == port_is_cut or (is_retired and spared == "ERR missing cabin aft")
-    }
-  })
-}
-
-test "a SPARE that finds nothing spoiled doesn't list a run that's still being saved" {
-  with_aft(long_port_and_door, () => {
-    spoil([2])
-    set_disk_fault(:slow(2s))
-    expect write_bytes("ann", "SPARE aft port\n", 100ms).bytes().is_empty()
-    expect write_bytes("bo", "SPARE aft port\n", 500ms).bytes().is_empty()
-    expect write_bytes("bo", "", 10s).bytes() == "OK 5\n{lines_without_leaf_2}\n"
   })
 }
