@@ -2,7 +2,7 @@
 """Runs the built server at its limits: a large stock, the largest cabin, and many joiners at once.
 
 LOGS is how many ordinary logs to record, and slow/full-stock.sh sets it high enough to fill the
-stock. Tests of behavior go in src/main.tests.
+stock. Tests of behavior go in src/scenes/.
 """
 import os
 import random
