@@ -1,4 +1,7 @@
 // A cabin as it's saved: a run for each of its walls, and which of those walls have been cut.
+//
+// In this program's names, a "cut" by itself is always a rectangle on a leaf. A name that's about
+// the mark which CUT puts on a wall has "wall" in it too.
 import ./names { LeafKey, Name }
 import ./rejection { Rejection }
 import ./runs { have_different_keys, Piece, Run }
@@ -8,7 +11,7 @@ pub data Cabin {
   cut_walls: List<Name> = [],  // the walls whose veneer has been cut
 }
 
-pub fn Cabin.is_cut(self, run: Run) -> Bool { @cut_walls.has(run.wall.name) }
+pub fn Cabin.is_wall_cut(self, run: Run) -> Bool { @cut_walls.has(run.wall.name) }
 
 pub fn Cabin.takes(self, key: LeafKey) -> Bool {
   claim result == @lists(key)

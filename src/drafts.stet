@@ -50,7 +50,7 @@ pub fn Draft.amending(cabin: Name, runs: List<Run>) -> Draft {
 
 // Fails if this is an amendment, and its cabin's wall of that name has been cut by now.
 pub fn Draft.check_may_change(self, stock: Stock, wall: Name) {
-  if @seen is not none { stock.check_uncut(@cabin, wall) }
+  if @seen is not none { stock.check_wall_not_cut(@cabin, wall) }
 }
 
 // Adds a wall, or replaces the one that has its name and forgets its choice.
@@ -104,7 +104,7 @@ pub fn Draft.reusable_leaves(self, stock: Stock) -> Set<LeafKey> {
     result.has(key) == (@seen is not none and stock.is_on_uncut_wall(@cabin, key))
   }
 
-  if @seen is none { Set() } else { stock.uncut_leaves(@cabin) }
+  if @seen is none { Set() } else { stock.leaves_of_uncut_walls(@cabin) }
 }
 
 // Returns the leaves that this wall can't have, each with the wall that has chosen it.

@@ -114,7 +114,8 @@ pub fn Leaf.check_free(self) {
   if @promise is some(promise) { fail LeafProblem.promised(promise.cabin) }
 }
 
-pub fn Leaf.check_cut(self, cut: Rect) {
+// Fails unless the leaf is free, and clear for that cut.
+pub fn Leaf.check_available(self, cut: Rect) {
   claim succeeds == (@promise is none and has_room(self, cut))
 
   @check_free()
@@ -132,7 +133,7 @@ pub fn Leaf.promise_to(edit self, cabin: Name, cut: Rect) {
   claim succeeds == (old @promise is none and has_room(old self, cut))
   claim if succeeds { self == Leaf { ..old self, promise: Promise { cabin, cut } } }
 
-  @check_cut(cut)
+  @check_available(cut)
   @promise = Promise { cabin, cut }
 }
 

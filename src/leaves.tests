@@ -22,16 +22,16 @@ test "a cut may share an edge with a flaw or the leaf, but not cross it by a mil
   var leaf = Leaf(30, 30)
   leaf.record_flaw(Rect { along: 10, across: 10, length: 10, width: 10 })
   for (along, across) in [(0, 10), (20, 10), (10, 0), (10, 20), (0, 0), (20, 20)] {
-    leaf.check_cut(square(along, across))
+    leaf.check_available(square(along, across))
   }
 
   for (along, across) in [(1, 10), (19, 10), (10, 1), (10, 19), (1, 1), (10, 10)] {
-    expect leaf.check_cut(square(along, across)) fails :flawed
+    expect leaf.check_available(square(along, across)) fails :flawed
   }
 
   for (along, across) in [(-1, 0), (0, -1), (21, 0), (0, 21)] {
-    expect leaf.check_cut(square(along, across)) fails :outside
+    expect leaf.check_available(square(along, across)) fails :outside
   }
 
-  expect leaf.check_cut(leaf.outline()) fails :flawed
+  expect leaf.check_available(leaf.outline()) fails :flawed
 }

@@ -19,7 +19,7 @@ pub type Request =
   | commit
   | abort
   | use_spares(cabin: Name, wall: Name)
-  | mark_cut(cabin: Name, wall: Name, leaves: LeafList?)
+  | mark_wall_cut(cabin: Name, wall: Name, leaves: LeafList?)
   | release(cabin: Name)
   | retire(cabin: Name)
   | list_cabins
@@ -88,11 +88,12 @@ pub fn parse(line: [u8]) -> Request {
     ["COMMIT"] => :commit
     ["ABORT"] => :abort
     ["SPARE", cabin, wall] => :use_spares(parse_name(cabin), parse_name(wall))
-    ["CUT", cabin, wall] => :mark_cut(parse_name(cabin), parse_name(wall), none)
-    ["CUT", cabin, wall, log, numbers] => :mark_cut(parse_name(cabin), parse_name(wall), LeafList {
-      log: parse_name(log),
-      numbers: parse_leaf_numbers(numbers),
-    })
+    ["CUT", cabin, wall] => :mark_wall_cut(parse_name(cabin), parse_name(wall), none)
+    ["CUT", cabin, wall, log, numbers] => :mark_wall_cut(
+      parse_name(cabin),
+      parse_name(wall),
+      LeafList { log: parse_name(log), numbers: parse_leaf_numbers(numbers) },
+    )
     ["RELEASE", cabin] => :release(parse_name(cabin))
     ["RETIRE", cabin] => :retire(parse_name(cabin))
     ["CABINS"] => :list_cabins

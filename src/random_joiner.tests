@@ -68,7 +68,9 @@ pub fn next_command(edit rng: Rng, model: Model, joiner: Str) -> Command {
 
   if rng.chance(0.05) and finish_cabin(edit rng, model) is some(command) { return command }
 
-  if rng.chance(0.04) and cut_named_leaves(edit rng, model) is some(command) { return command }
+  if rng.chance(0.04) and cut_wall_naming_leaves(edit rng, model) is some(command) {
+    return command
+  }
 
   // Otherwise RETIRE would leave too few leaves for most walls.
   if model.leaves.size < 9 and rng.chance(0.3) {
@@ -89,7 +91,7 @@ pub fn next_command(edit rng: Rng, model: Model, joiner: Str) -> Command {
     4
       if draft.seen is some(seen)
         and seen.first_where(it => not draft.walls.has(it)) is some(changed) =>
-          :mark_cut(draft.cabin, changed.wall.name)
+          :mark_wall_cut(draft.cabin, changed.wall.name)
     4 | 5 | 6 if unchosen is none => :commit
     7 if draft.seen == draft.walls => :describe(random_wall(edit rng))
     8 if model.cut_walls.has((draft.cabin, draft.walls[at].wall.name)) =>
@@ -127,11 +129,11 @@ fn finish_cabin(edit rng: Rng, model: Model) -> Command? {
   planned_walls = try model.cabins.get(cabin)
   planned = try rng.choice(planned_walls)
   if model.cut_walls.has((cabin, planned.wall.name)) { return :retire(cabin) }
-  :mark_cut(cabin, planned.wall.name)
+  :mark_wall_cut(cabin, planned.wall.name)
 }
 
 // Names the leaves that a wall has in a cabin or a draft, or had at AMEND. They may be miscopied.
-fn cut_named_leaves(edit rng: Rng, model: Model) -> Command? {
+fn cut_wall_naming_leaves(edit rng: Rng, model: Model) -> Command? {
   var lists = model.cabins.map((cabin, planned_walls) => (cabin, planned_walls))
   for _, draft in model.drafts {
     lists.push((draft.cabin, draft.walls))
@@ -161,7 +163,7 @@ fn upset_a_draft(edit rng: Rng, model: Model) -> Command? {
   match rng.below(4) {
     0 => :remove_leaf(log, numbers[0])
     1 => :record_flaw(log, numbers[0], Rect { along, across, length: 2, width: 2 })
-    else => :mark_cut(draft.cabin, planned.wall.name)
+    else => :mark_wall_cut(draft.cabin, planned.wall.name)
   }
 }
 
@@ -200,7 +202,7 @@ fn any_command(edit rng: Rng) -> Command {
     21 | 22 => :release(cabin)
     23 => :retire(cabin)
     24 => :list_cabins
-    25 | 26 => :mark_cut(cabin, wall)
+    25 | 26 => :mark_wall_cut(cabin, wall)
     27 => :amend(cabin)
     28 => :use_spares(cabin, wall)
     else => :show_cabin(cabin)

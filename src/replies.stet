@@ -18,14 +18,14 @@ pub fn flaw_recorded(spoiled_cabin: Name?) -> Text {
 pub fn show_cabin(stock: Stock, name: Name) -> Text {
   cabin = stock.cabin(name)
   listing(
-    cabin.runs.flat_map(run => run_lines(run, cabin.is_cut(run), key => stock.is_spoiled(key)))
+    cabin.runs.flat_map(run => run_lines(run, cabin.is_wall_cut(run), key => stock.is_spoiled(key)))
   )
 }
 
 pub fn show_wall(stock: Stock, name: Name, wall: Name) -> Text {
   cabin = stock.cabin(name)
   run = cabin.runs[cabin.find_wall(wall)]
-  listing(run_lines(run, cabin.is_cut(run), key => stock.is_spoiled(key)))
+  listing(run_lines(run, cabin.is_wall_cut(run), key => stock.is_spoiled(key)))
 }
 
 pub fn show_draft(draft: Draft) -> Text {
@@ -46,8 +46,8 @@ pub fn list_offers(offers: [Offer]) -> Text {
 }
 
 // The cutting list for one wall.
-fn run_lines(run: Run, is_cut: Bool, is_spoiled: fn(LeafKey) -> Bool) -> List<Text> {
-  wall_mark = if is_cut { "cut " } else { "" }
+fn run_lines(run: Run, is_wall_cut: Bool, is_spoiled: fn(LeafKey) -> Bool) -> List<Text> {
+  wall_mark = if is_wall_cut { "cut " } else { "" }
   var lines: List<Text> = ["{wall_mark}{wall_line(run.wall)}"]
   for at, piece in run.pieces() {
     is_panel = at < run.wall.panels.size

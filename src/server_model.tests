@@ -27,7 +27,7 @@ pub type Command =
   | commit
   | abort
   | use_spares(cabin: Name, wall: Name)
-  | mark_cut(cabin: Name, wall: Name)
+  | mark_wall_cut(cabin: Name, wall: Name)
   | mark_leaves_cut(cabin: Name, wall: Name, log: Name, numbers: List<LeafNumber>)
   | release(cabin: Name)
   | retire(cabin: Name)
@@ -52,7 +52,7 @@ pub fn Command.line(self) -> Text {
     :commit => "COMMIT"
     :abort => "ABORT"
     :use_spares(cabin, wall) => "SPARE {cabin} {wall}"
-    :mark_cut(cabin, wall) => "CUT {cabin} {wall}"
+    :mark_wall_cut(cabin, wall) => "CUT {cabin} {wall}"
     :mark_leaves_cut(cabin, wall, log, numbers) => "CUT {cabin} {wall} {leaves_words(log, numbers)}"
     :release(cabin) => "RELEASE {cabin}"
     :retire(cabin) => "RETIRE {cabin}"
@@ -145,7 +145,7 @@ fn Model.run(edit self, joiner: Str, command: Command) -> Text {
       if draft.seen != @cabins.get(draft.cabin) { fail Reason.stale }
       committed = draft.seen else []
       for planned in committed {
-        if not draft.walls.has(planned) { @check_uncut(draft, planned.wall.name) }
+        if not draft.walls.has(planned) { @check_wall_not_cut(draft, planned.wall.name) }
       }
 
       for planned in draft.walls {
@@ -157,7 +157,7 @@ fn Model.run(edit self, joiner: Str, command: Command) -> Text {
     }
     :abort => _ = @drafts.swap_remove(joiner) else fail Reason.session
     :use_spares(cabin, wall) => return @use_spares(cabin, wall)
-    :mark_cut(cabin, wall) => {
+    :mark_wall_cut(cabin, wall) => {
       planned_walls = @cabins.get(cabin) else fail Reason.missing
       if not planned_walls.any(it => it.wall.name == wall) { fail Reason.missing }
       @cut_walls.push_unique((cabin, wall))
@@ -211,12 +211,12 @@ fn Model.run(edit self, joiner: Str, command: Command) -> Text {
 fn Model.use_spares(edit self, cabin: Name, wall: Name) -> Text {
   var planned_walls = copy @cabins.get(cabin) else fail Reason.missing
   at = planned_walls.find_where(it => it.wall.name == wall) else fail Reason.missing
-  is_cut = @cut_walls.has((cabin, wall))
+  is_wall_cut = @cut_walls.has((cabin, wall))
   edit planned = planned_walls[at]
   spoiled = planned.cuts().filter(cut => @is_flawed(cut)).map(cut => cut.number)
   if not spoiled.is_empty() {
     if spoiled.size > planned.wall.spares { fail Reason.sequence }
-    if is_cut { fail Reason.in_use }
+    if is_wall_cut { fail Reason.in_use }
     planned.wall.spares -= spoiled.size
     edit choice = planned.choice else panic("a committed wall has its leaves")
     choice.numbers.retain(number => not spoiled.has(number))
@@ -224,7 +224,7 @@ fn Model.use_spares(edit self, cabin: Name, wall: Name) -> Text {
     for cut in planned.cuts() { @check_clear(cut) }
   }
 
-  reply = cutting_list([planned], _ => is_cut, cut => @is_flawed(cut))
+  reply = cutting_list([planned], _ => is_wall_cut, cut => @is_flawed(cut))
   @cabins[cabin] = planned_walls
   reply
 }
@@ -233,18 +233,18 @@ fn Model.edited(self, before: ModelDraft, command: Command) -> ModelDraft {
   var draft = copy before
   match command {
     :describe(wall) => {
-      @check_uncut(draft, wall.name)
+      @check_wall_not_cut(draft, wall.name)
       match draft.walls.find_where(it => it.wall.name == wall.name) {
         some(at) => draft.walls[at] = ModelWall { wall }
         none => draft.walls.push(ModelWall { wall })
       }
     }
     :drop_wall(wall) => {
-      @check_uncut(draft, wall)
+      @check_wall_not_cut(draft, wall)
       _ = draft.walls.remove(find_wall(draft, wall))
     }
     :choose(wall, choice) => {
-      @check_uncut(draft, wall)
+      @check_wall_not_cut(draft, wall)
       at = find_wall(draft, wall)
       if not is_in_sequence(choice.numbers, draft.walls[at].wall) { fail Reason.sequence }
       if choice.numbers.any(it => is_on_other_wall(draft, at, choice.log, it)) {
@@ -342,7 +342,7 @@ fn find_wall(draft: ModelDraft, name: Name) -> Size {
   draft.walls.find_where(it => it.wall.name == name) else fail Reason.missing
 }
 
-fn Model.check_uncut(self, draft: ModelDraft, wall: Name) {
+fn Model.check_wall_not_cut(self, draft: ModelDraft, wall: Name) {
   if draft.seen is not none and @cut_walls.has((draft.cabin, wall)) { fail Reason.in_use }
 }
 
@@ -412,12 +412,12 @@ fn leaves_words(log: Name, numbers: [LeafNumber]) -> Text {
 
 fn cutting_list(
   planned_walls: [ModelWall],
-  is_cut: fn(Name) -> Bool,
+  is_wall_cut: fn(Name) -> Bool,
   is_spoiled: fn(ModelCut) -> Bool fails Reason,
 ) -> Text {
   var lines = List<Text>()
   for planned in planned_walls {
-    heading = if is_cut(planned.wall.name) { "cut wall" } else { "wall" }
+    heading = if is_wall_cut(planned.wall.name) { "cut wall" } else { "wall" }
     lines.push("{heading} {wall_words(planned.wall)}")
     var is_turned = false
     for at, cut in planned.cuts() {

@@ -136,7 +136,7 @@ fn respond(
       stock.use_spares(cabin, wall)
       replies.show_wall(stock, cabin, wall)  // here, so that it shows nobody's later change
     })
-    :mark_cut(cabin, wall, leaves) => save(stock => stock.mark_cut(cabin, wall, leaves))
+    :mark_wall_cut(cabin, wall, leaves) => save(stock => stock.mark_wall_cut(cabin, wall, leaves))
     :release(cabin) => save(stock => stock.release(cabin))
     :retire(cabin) => save(stock => stock.retire(cabin))
     :list_cabins => {
@@ -158,7 +158,7 @@ spec fn is_write(request: Request) -> Bool {
     | :remove_leaf(_)
     | :commit
     | :use_spares(_, _)
-    | :mark_cut(_, _, _)
+    | :mark_wall_cut(_, _, _)
     | :release(_)
     | :retire(_)
 }

@@ -5,7 +5,7 @@ import ./setups { plan, stock_teak }
 
 with scenarios
 
-// ## Walls
+// ## A draft and its walls
 
 test "a draft belongs to its connection, and lasts until ABORT" {
   with_server(() => {

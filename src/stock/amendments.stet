@@ -37,13 +37,13 @@ pub fn Stock.amend(edit self, name: Name, seen: [Run], runs: [Run]) {
 fn stale_cabin(name: Name) -> Rejection { Rejection(:stale, "cabin {name}") }
 
 // Returns the leaves of that cabin's walls that aren't cut. There are none if the cabin is gone.
-pub fn Stock.uncut_leaves(self, name: Name) -> Set<LeafKey> {
+pub fn Stock.leaves_of_uncut_walls(self, name: Name) -> Set<LeafKey> {
   claim every key: LeafKey { result.has(key) == @is_on_uncut_wall(name, key) }
 
   var keys = Set<LeafKey>()
   cabin = @cabins.get(name) else return keys
   for run in cabin.runs {
-    if not cabin.is_cut(run) {
+    if not cabin.is_wall_cut(run) {
       for number in run.numbers { keys.add((run.log, number)) }
     }
   }
@@ -84,7 +84,7 @@ spec fn is_amendment(before: Stock, after: Stock, name: Name) -> Bool {
 }
 
 spec fn keeps_cut_walls(was: Cabin, runs: [Run]) -> Bool {
-  every run in was.runs { runs.has(run) or not was.is_cut(run) }
+  every run in was.runs { runs.has(run) or not was.is_wall_cut(run) }
 }
 
 spec fn Stock.keeps_other_cabins_leaves(self, before: Stock, name: Name) -> Bool {

@@ -96,7 +96,7 @@ spec fn Stock.takes_only_free_leaves(self, before: Stock, cabin: Cabin) -> Bool 
 pub fn Stock.release(edit self, name: Name) {
   claim succeeds
     == ((old @cabins).row(name) is some(cabin)
-      and every run in cabin.runs { not cabin.is_cut(run) })
+      and every run in cabin.runs { not cabin.is_wall_cut(run) })
 
   // The cabin is gone, and each of its leaves is free. No other cabin or leaf changes.
   claim if succeeds and (old @cabins).row(name) is some(cabin) {
@@ -115,12 +115,12 @@ pub fn Stock.release(edit self, name: Name) {
 
 // Frees the leaves of those walls, unless one of them is cut.
 fn Stock.release_leaves(edit self, name: Name, cabin: Cabin) {
-  claim succeeds == every run in cabin.runs { not cabin.is_cut(run) }
+  claim succeeds == every run in cabin.runs { not cabin.is_wall_cut(run) }
   claim if succeeds { @frees_just_leaves_of(old self, name, cabin) }
   claim if fails { identical(self, old self) }
   claim @has_same_wood(old self)
 
-  check_nothing_cut(cabin)
+  check_no_wall_cut(cabin)
   pieces = cabin.pieces()
   for at, piece in pieces {
     invariant every done in pieces[..at] {
@@ -137,8 +137,8 @@ fn Stock.release_leaves(edit self, name: Name, cabin: Cabin) {
   }
 }
 
-fn check_nothing_cut(cabin: Cabin) {
-  if cabin.runs.first_where(run => cabin.is_cut(run)) is some(run) {
+fn check_no_wall_cut(cabin: Cabin) {
+  if cabin.runs.first_where(run => cabin.is_wall_cut(run)) is some(run) {
     fail wall_is_cut(run.wall.name)
   }
 }

@@ -5,7 +5,7 @@ part of stock
 
 // Records that a wall's veneer has been cut, provided that it has the leaves that were `named`, if
 // any were. Doing so again changes nothing.
-pub fn Stock.mark_cut(edit self, name: Name, wall: Name, named: LeafList? = none) {
+pub fn Stock.mark_wall_cut(edit self, name: Name, wall: Name, named: LeafList? = none) {
   claim succeeds
     == ((old @cabins).row(name) is some(was)
       and any run in was.runs { run.wall.name == wall }
@@ -22,7 +22,7 @@ pub fn Stock.mark_cut(edit self, name: Name, wall: Name, named: LeafList? = none
     @cabins.row(name) is some(cabin)
       and cabin.runs == was.runs
       and every run: Run {
-        cabin.is_cut(run) == (was.is_cut(run) or run.wall.name == wall)
+        cabin.is_wall_cut(run) == (was.is_wall_cut(run) or run.wall.name == wall)
       }
       and @cabins.differs_only_at(old @cabins, name)
   }
@@ -39,7 +39,7 @@ pub fn Stock.mark_cut(edit self, name: Name, wall: Name, named: LeafList? = none
   @cabins.put(name, cabin)
 }
 
-pub fn Stock.check_uncut(self, name: Name, wall: Name) {
+pub fn Stock.check_wall_not_cut(self, name: Name, wall: Name) {
   if @cabins.read(name, cabin => cabin.cut_walls.has(wall)) == true { fail wall_is_cut(wall) }
 }
 
@@ -51,7 +51,8 @@ fn wall_is_cut(wall: Name) -> Rejection { Rejection(:in_use, "wall {wall} is cut
 pub fn Stock.retire(edit self, name: Name) {
   // The cabin is gone, and so is each of its leaves. Nothing else changes.
   claim succeeds
-    == ((old @cabins).row(name) is some(cabin) and every run in cabin.runs { cabin.is_cut(run) })
+    == ((old @cabins).row(name) is some(cabin)
+      and every run in cabin.runs { cabin.is_wall_cut(run) })
   claim if fails { identical(self, old self) }
   claim if succeeds {
     @cabins.row(name) is none and @cabins.differs_only_at(old @cabins, name)
@@ -71,7 +72,7 @@ pub fn Stock.retire(edit self, name: Name) {
   }
 
   cabin = @cabin(name)
-  check_all_cut(cabin)
+  check_every_wall_cut(cabin)
   pieces = cabin.pieces()
   for at, piece in pieces {
     invariant every done in pieces[..at] { @leaves.row(done.key) is none }
@@ -86,8 +87,8 @@ pub fn Stock.retire(edit self, name: Name) {
   @cabins.remove(name)
 }
 
-fn check_all_cut(cabin: Cabin) {
-  if cabin.runs.first_where(run => not cabin.is_cut(run)) is some(run) {
+fn check_every_wall_cut(cabin: Cabin) {
+  if cabin.runs.first_where(run => not cabin.is_wall_cut(run)) is some(run) {
     fail Rejection(:incomplete, "wall {run.wall.name} is not cut")
   }
 }

@@ -135,8 +135,8 @@ fn cut_walls_stay(before: Stock, after: Stock) -> Bool {
   after.cabins.all_changes(before.cabins, (_, old_cabin, new_cabin) => {
     was = old_cabin else return true
     was.runs.all(
-      run => not was.is_cut(run) or match new_cabin {
-        some(cabin) => cabin.runs.has(run) and cabin.is_cut(run)
+      run => not was.is_wall_cut(run) or match new_cabin {
+        some(cabin) => cabin.runs.has(run) and cabin.is_wall_cut(run)
         none => run.numbers.all(number => not after.leaves.has((run.log, number)))
       }
     )
@@ -148,7 +148,7 @@ fn uncut_walls_keep_leaves(before: Stock, after: Stock) -> Bool {
     promise = old_leaf?.promise else return true
     new_leaf is not none
       or before.cabins.read(promise.cabin, was => {
-        was.runs.all(run => was.is_cut(run) or not run.takes(key))
+        was.runs.all(run => was.is_wall_cut(run) or not run.takes(key))
       }) == true
   })
 }

@@ -25,14 +25,14 @@ fn leaf_with(flaws: [Rect], cabin: Name?, length: Extent = 12, width: Extent = 1
 // Each has a knot beyond the panel's cut.
 fn is_allowed(
   make_edit: fn(edit Stock) fails Rejection | LeafProblem,
-  is_cut: Bool = false,
+  is_wall_cut: Bool = false,
 ) -> Bool {
   var before = Stock {}
   before.add_log("t1", "teak")
   before.add_leaf(("t1", 1), 12, 10, [knot])
   before.add_leaf(("t1", 2), 12, 10, [knot])
   before.commit("aft", cabin_on(1))
-  if is_cut { before.mark_cut("aft", "port") }
+  if is_wall_cut { before.mark_wall_cut("aft", "port") }
 
   var after = copy before
   make_edit(edit after)
@@ -69,7 +69,7 @@ test "a leaf needs a recorded log, which stays as it is while it has leaves" {
 
 test "a promise ends only with its wall or its cabin" {
   expect is_allowed(stock => stock.release("aft"))
-  expect is_allowed(stock => stock.retire("aft"), is_cut: true)
+  expect is_allowed(stock => stock.retire("aft"), is_wall_cut: true)
   expect not is_allowed(stock => stock.leaves.remove(("t1", 1)))
   expect not is_allowed(stock => stock.leaves.put(("t1", 1), leaf_with([knot], none)))
   expect not is_allowed(stock => {
@@ -117,7 +117,7 @@ test "a cabin's leaves are all freed or all removed, and never some of each" {
   var after = copy before
   after.release("aft")
   for number in removed {
-    before.mark_cut("aft", if number == 1 { "port" } else { "bow" })
+    before.mark_wall_cut("aft", if number == 1 { "port" } else { "bow" })
     after.remove_leaf(("t1", number))
   }
 
@@ -125,11 +125,11 @@ test "a cabin's leaves are all freed or all removed, and never some of each" {
 }
 
 test "a leaf can't be removed with its cabin unless its wall was already cut" {
-  is_cut = each(false, true)
-  expect is_cut == is_allowed(stock => {
-    stock.mark_cut("aft", "port")
+  is_wall_cut = each(false, true)
+  expect is_wall_cut == is_allowed(stock => {
+    stock.mark_wall_cut("aft", "port")
     stock.retire("aft")
-  }, is_cut)
+  }, is_wall_cut)
 }
 
 fn move_aft_to_leaf_2(edit stock: Stock) { stock.amend("aft", cabin_on(1).runs, cabin_on(2).runs) }
@@ -163,10 +163,10 @@ test "another wall can't inherit a spoiled cut" {
 }
 
 test "a cut wall can't lose its mark or be freed, but can be retired" {
-  is_cut = each(false, true)
-  expect is_allowed(stock => stock.retire("aft"), is_cut: true)
-  expect is_allowed(stock => stock.cabins.put("aft", cabin_on(1)), is_cut) != is_cut
-  expect is_allowed(release_in_spite_of_marks, is_cut) != is_cut
+  is_wall_cut = each(false, true)
+  expect is_allowed(stock => stock.retire("aft"), is_wall_cut: true)
+  expect is_allowed(stock => stock.cabins.put("aft", cabin_on(1)), is_wall_cut) != is_wall_cut
+  expect is_allowed(release_in_spite_of_marks, is_wall_cut) != is_wall_cut
 }
 
 fn release_in_spite_of_marks(edit stock: Stock) {

@@ -14,7 +14,7 @@ pub fn Stock.use_spares(edit self, name: Name, wall: Name) {
     if kept.size == run.numbers.size {
       succeeds and identical(self, old self)
     } else {
-      succeeds == (not was.is_cut(run) and (old self).could_cover(run, kept))
+      succeeds == (not was.is_wall_cut(run) and (old self).could_cover(run, kept))
     }
   }
 
@@ -44,7 +44,7 @@ pub fn Stock.use_spares(edit self, name: Name, wall: Name) {
 
   spares = kept.size - run.wall.panels.size
   if spares < 0 { fail Rejection(:sequence, "wall {wall} has too few spares") }
-  @check_uncut(name, wall)
+  @check_wall_not_cut(name, wall)
   @replace_run(name, cabin, at, Run(Wall { ..run.wall, spares }, run.log, kept, run.position))
 }
 
@@ -67,7 +67,7 @@ fn Stock.replace_run(edit self, name: Name, was: Cabin, at: Size, run: Run) {
   proved require every key: LeafKey { not run.takes(key) or was.runs[at].takes(key) }
 
   claim if (old self).is_valid() {
-    succeeds == (not was.is_cut(was.runs[at]) and (old self).has_room_for(run))
+    succeeds == (not was.is_wall_cut(was.runs[at]) and (old self).has_room_for(run))
   }
 
   claim if succeeds {
