@@ -23,9 +23,10 @@ data Savepoint { name: Name, plan: List<PlannedWall> }
 
 pub type Draft {
   pub readonly cabin: Name,
-  pub readonly seen: List<Run>? = none,  // in an amendment, the cabin's walls as AMEND found them
+  // in an amendment, the cabin's walls as AMEND found them
+  pub readonly original: List<Run>? = none,
   pub readonly plan: List<PlannedWall> = [],  // in the order that they were described
-  savepoints: List<Savepoint> = [],  // oldest first
+  savepoints: List<Savepoint> = [],           // oldest first
 }
   // A name means one savepoint, and nothing that's done to the walls disturbs it.
   claim every j, point in @savepoints {
@@ -34,23 +35,23 @@ pub type Draft {
   claim @savepoints.size <= max_savepoints
   claim every method except [set_savepoint, roll_back] { @savepoints == old @savepoints }
 
-  // Nothing that's done to an amendment changes what it has seen.
-  claim every method { @cabin == old @cabin and @seen == old @seen }
+  // Nothing that's done to an amendment changes its original walls.
+  claim every method { @cabin == old @cabin and @original == old @original }
 
 pub fn Draft.new(cabin: Name) -> Draft { Draft { cabin } }
 
 pub fn Draft.amending(cabin: Name, runs: List<Run>) -> Draft {
-  claim result.cabin == cabin and result.seen == runs and result.savepoints.is_empty()
+  claim result.cabin == cabin and result.original == runs and result.savepoints.is_empty()
   claim result.plan.size == runs.size and every i, run in runs { result.plan[i] == :chosen(run) }
 
-  Draft { cabin, seen: runs, plan: runs.map(run => PlannedWall.chosen(run)) }
+  Draft { cabin, original: runs, plan: runs.map(run => PlannedWall.chosen(run)) }
 }
 
 // ## Walls
 
 // Fails if this is an amendment, and its cabin's wall of that name has been cut by now.
 pub fn Draft.check_may_change(self, stock: Stock, wall: Name) {
-  if @seen is not none { stock.check_wall_not_cut(@cabin, wall) }
+  if @original is not none { stock.check_wall_not_cut(@cabin, wall) }
 }
 
 // Adds a wall, or replaces the one that has its name and forgets its choice.
@@ -101,10 +102,10 @@ pub fn Draft.choose(edit self, stock: Stock, run: Run) {
 // Returns the promised leaves that count as free in this draft alone.
 pub fn Draft.reusable_leaves(self, stock: Stock) -> Set<LeafKey> {
   claim every key: LeafKey {
-    result.has(key) == (@seen is not none and stock.is_on_uncut_wall(@cabin, key))
+    result.has(key) == (@original is not none and stock.is_on_uncut_wall(@cabin, key))
   }
 
-  if @seen is none { Set() } else { stock.leaves_of_uncut_walls(@cabin) }
+  if @original is none { Set() } else { stock.leaves_of_uncut_walls(@cabin) }
 }
 
 // Returns the leaves that this wall can't have, each with the wall that has chosen it.

@@ -89,11 +89,11 @@ pub fn next_command(edit rng: Rng, model: Model, joiner: Str) -> Command {
     2 if rng.choice(draft.savepoints) is some((name, _)) => :roll_back(name)
     3 => :fetch(draft.walls[at].wall.name, rng.between(1, 6))
     4
-      if draft.seen is some(seen)
-        and seen.first_where(it => not draft.walls.has(it)) is some(changed) =>
+      if draft.original is some(original)
+        and original.first_where(it => not draft.walls.has(it)) is some(changed) =>
           :mark_wall_cut(draft.cabin, changed.wall.name)
     4 | 5 | 6 if unchosen is none => :commit
-    7 if draft.seen == draft.walls => :describe(random_wall(edit rng))
+    7 if draft.original == draft.walls => :describe(random_wall(edit rng))
     8 if model.cut_walls.has((draft.cabin, draft.walls[at].wall.name)) =>
       :drop_wall(draft.walls[at].wall.name)
     else => next_choice(edit rng, model, draft, at)
@@ -137,7 +137,7 @@ fn cut_wall_naming_leaves(edit rng: Rng, model: Model) -> Command? {
   var lists = model.cabins.map((cabin, planned_walls) => (cabin, planned_walls))
   for _, draft in model.drafts {
     lists.push((draft.cabin, draft.walls))
-    if draft.seen is some(seen) { lists.push((draft.cabin, seen)) }
+    if draft.original is some(original) { lists.push((draft.cabin, original)) }
   }
 
   (cabin, planned_walls) = try rng.choice(lists)

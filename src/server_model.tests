@@ -67,7 +67,7 @@ pub data ModelDraft {
   cabin: Name,
   walls: List<ModelWall> = [],
   savepoints: List<(Name, List<ModelWall>)> = [],
-  seen: List<ModelWall>? = none,  // by AMEND
+  original: List<ModelWall>? = none,  // the cabin's walls as AMEND found them
 }
 
 // The server is taken to have just these logs.
@@ -132,8 +132,8 @@ fn Model.run(edit self, joiner: Str, command: Command) -> Text {
     }
     :amend(cabin) => {
       if @drafts.has(joiner) { fail Reason.session }
-      seen = @cabins.get(cabin) else fail Reason.missing
-      @drafts[joiner] = ModelDraft { cabin, walls: seen, seen }
+      original = @cabins.get(cabin) else fail Reason.missing
+      @drafts[joiner] = ModelDraft { cabin, walls: original, original }
     }
     :commit => {
       draft = copy @drafts.get(joiner) else fail Reason.session
@@ -141,9 +141,9 @@ fn Model.run(edit self, joiner: Str, command: Command) -> Text {
         fail Reason.incomplete
       }
 
-      if draft.seen is none and @cabins.has(draft.cabin) { fail Reason.exists }
-      if draft.seen != @cabins.get(draft.cabin) { fail Reason.stale }
-      committed = draft.seen else []
+      if draft.original is none and @cabins.has(draft.cabin) { fail Reason.exists }
+      if draft.original != @cabins.get(draft.cabin) { fail Reason.stale }
+      committed = draft.original else []
       for planned in committed {
         if not draft.walls.has(planned) { @check_wall_not_cut(draft, planned.wall.name) }
       }
@@ -317,7 +317,7 @@ fn Model.is_flawed(self, cut: ModelCut) -> Bool {
 // Whether a cabin keeps that leaf from the draft.
 fn Model.is_taken(self, draft: ModelDraft, log: Name, number: LeafNumber) -> Bool {
   @cabins.any((cabin, planned_walls) => planned_walls.any(planned => {
-    is_own = draft.seen is not none and cabin == draft.cabin
+    is_own = draft.original is not none and cabin == draft.cabin
     planned.cuts().any(cut => cut.log == log and cut.number == number)
       and (not is_own or @cut_walls.has((cabin, planned.wall.name)))
   }))
@@ -343,7 +343,7 @@ fn find_wall(draft: ModelDraft, name: Name) -> Size {
 }
 
 fn Model.check_wall_not_cut(self, draft: ModelDraft, wall: Name) {
-  if draft.seen is not none and @cut_walls.has((draft.cabin, wall)) { fail Reason.in_use }
+  if draft.original is not none and @cut_walls.has((draft.cabin, wall)) { fail Reason.in_use }
 }
 
 fn is_in_sequence(numbers: [LeafNumber], wall: Wall) -> Bool {

@@ -32,28 +32,29 @@ pub fn Snapshot.new() -> Snapshot {
 
 // Runs `work`, and cancels it if it has had its time and this snapshot is in the way.
 pub fn Snapshot.unless_in_the_way<T: Owned, E>(self, work: fn() -> T fails E) -> T {
-  seen = @stock.edit_count()
+  edit_count = @stock.edit_count()
   tasks.cancel_when(work, () => {
     _ = tasks.sleep(grace)
-    wait_while(() => not is_in_the_way(seen))
+    wait_while(() => not is_in_the_way(edit_count))
   })
 }
 
 // Call this before each write.
 pub fn wait_for_room() {
-  wait_while(() => Holders.oldest() is some(seen) and is_in_the_way(seen))
+  wait_while(() => Holders.oldest() is some(edit_count) and is_in_the_way(edit_count))
 }
 
 fn wait_while(test: fn() -> Bool) {
   while test() and tasks.sleep(poll_interval) is :woke {}
 }
 
-// `seen` is the snapshot's count of edits. Those that aren't far behind keep a sixteenth of memory
+// `edit_count` is the snapshot's. Those that aren't far behind keep a sixteenth of memory
 // at most, all together. Stopping at half leaves room for everyone's largest requests, since the
 // server starts to refuse writes and end connections at three quarters.
-fn is_in_the_way(seen: Int) -> Bool {
+fn is_in_the_way(edit_count: Int) -> Bool {
   (some(used), some(limit)) = (runtime.read(:memory), runtime.read(:memory_limit)) else return false
-  used > limit / 2 and read_stock(stock => stock.edit_count()) - seen > limit / 16 / bytes_per_edit
+  used > limit / 2
+    and read_stock(stock => stock.edit_count()) - edit_count > limit / 16 / bytes_per_edit
 }
 
 // ## The snapshots that are held
@@ -62,15 +63,15 @@ shared port Holders = HolderList { add, remove, oldest }
 
 default Holders = HolderList {}
 
-// It has an entry for each connection at most.
-type HolderList { next_id: Int = 0, seen_by_id: Map<Int, Int> = Map() }
+// Each snapshot's count of edits, by its id. There's one for each connection at most.
+type HolderList { next_id: Int = 0, edit_counts: Map<Int, Int> = Map() }
 
-fn HolderList.add(edit self, seen: Int) -> Int {
+fn HolderList.add(edit self, edit_count: Int) -> Int {
   @next_id += 1
-  @seen_by_id[@next_id] = seen
+  @edit_counts[@next_id] = edit_count
   @next_id
 }
 
-fn HolderList.remove(edit self, id: Int) { _ = @seen_by_id.swap_remove(id) }
+fn HolderList.remove(edit self, id: Int) { _ = @edit_counts.swap_remove(id) }
 
-fn HolderList.oldest(self) -> Int? { @seen_by_id.values().min() }
+fn HolderList.oldest(self) -> Int? { @edit_counts.values().min() }

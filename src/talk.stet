@@ -119,9 +119,9 @@ fn respond(
     :commit => {
       draft = session else fail no_draft()
       cabin = draft.finished_cabin()
-      confirmation = save(stock => match draft.seen {
+      confirmation = save(stock => match draft.original {
         none => stock.commit(draft.cabin, cabin)
-        some(seen) => stock.amend(draft.cabin, seen, cabin.runs)
+        some(original) => stock.amend(draft.cabin, original, cabin.runs)
       })
 
       session = none  // After a failure, the draft stays open to be mended.
@@ -236,8 +236,8 @@ fn wait_until_abandoned(socket: net.Conn) {
   )
 }
 
-// Runs `apply` on a draft of the stock, and returns its result once its edits are on disk. If it
-// fails, they're discarded.
+// Runs `apply` on a private copy of the stock, and returns its result once its edits are on disk.
+// If it fails, they're discarded.
 fn change_stock<T: Copy + Owned>(
   apply: pure fn(edit Stock) -> T fails Rejection uses nothing,
 ) -> T {

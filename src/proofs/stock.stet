@@ -94,18 +94,20 @@ proof fn pieces_follow_runs(stock: Stock, name: Name, cabin: Cabin) {
 }
 
 // A run that only gives up leaves is like no other wall, so it's the amendment's one change.
-proof fn just_one_wall_changes(seen: [Run], at: Size, run: Run, runs: [Run]) {
-  require share_no_leaf(seen) and at < seen.size and runs == seen.with_item_at(at, run)
-  require run.numbers.size < seen[at].numbers.size
-  require every key: LeafKey { not run.takes(key) or seen[at].takes(key) }
+proof fn just_one_wall_changes(original: [Run], at: Size, run: Run, runs: [Run]) {
+  require share_no_leaf(original) and at < original.size and runs == original.with_item_at(at, run)
+  require run.numbers.size < original[at].numbers.size
+  require every key: LeafKey { not run.takes(key) or original[at].takes(key) }
   claim share_no_leaf(runs)
-  claim runs.has(run) and not seen.has(run) and not runs.has(seen[at])
-  claim every other in runs { other == run or seen.has(other) }
-  claim every other in seen { other == seen[at] or runs.has(other) }
-  claim every key: LeafKey { is_on_changed_wall(runs, seen, key) == run.takes(key) }
-  claim every key: LeafKey { is_on_changed_wall(seen, runs, key) == seen[at].takes(key) }
+  claim runs.has(run) and not original.has(run) and not runs.has(original[at])
+  claim every other in runs { other == run or original.has(other) }
+  claim every other in original { other == original[at] or runs.has(other) }
+  claim every key: LeafKey { is_on_changed_wall(runs, original, key) == run.takes(key) }
+  claim every key: LeafKey {
+    is_on_changed_wall(original, runs, key) == original[at].takes(key)
+  }
 
-  a_leaf_has_one_wall(seen)
+  a_leaf_has_one_wall(original)
   a_leaf_has_one_wall(runs)
   prove run.takes((run.log, run.numbers[0]))
 }

@@ -271,11 +271,11 @@ test "nobody can take a leaf while an amendment moves it" {
     plan("fore", 2, 4)
     plan("aft", 1, 3)
     send_all("aft", ["COMMIT", "AMEND aft", "DROP bow", "CHOOSE port t1 4 0,0"])
-    (amended, committed, seen) = simulate(
+    (amended, committed, listed) = simulate(
       only: [],
       () => tasks.all(() => send("aft", "COMMIT"), () => send("fore", "COMMIT"), () => promises()),
     )
     expect (amended, committed) == ("OK", "ERR promised leaf t1 4 to cabin aft")
-    expect seen is "aft - aft aft - -" | "- - - aft - -"
+    expect listed is "aft - aft aft - -" | "- - - aft - -"
   })
 }

@@ -221,7 +221,7 @@ test "nobody can take a leaf while its cabin is being retired" {
     plan("fore", 2, 4)
     plan("aft", 1, 3)
     send_all("aft", ["COMMIT", "CUT aft port", "CUT aft bow"])
-    (retired, committed, seen) = simulate(
+    (retired, committed, listed) = simulate(
       only: [],
       () => tasks.all(
         () => send("aft", "RETIRE aft"),
@@ -231,7 +231,7 @@ test "nobody can take a leaf while its cabin is being retired" {
     )
     expect retired == "OK"
     expect committed is "ERR promised leaf t1 4 to cabin aft" | "ERR missing leaf t1 4"
-    expect seen is "aft - aft aft - -" | "- - -"
+    expect listed is "aft - aft aft - -" | "- - -"
     expect promises() == "- - -"
   })
 }

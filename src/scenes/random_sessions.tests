@@ -68,8 +68,9 @@ fn play_sessions(edit rng: Rng, edit model: Model, steps: Int) -> Set<Text> {
     }
 
     command = next_command(edit rng, model, joiner)
-    is_amended =
-      model.drafts.get(joiner) is some(draft) and draft.seen is some(seen) and seen != draft.walls
+    is_amended = model.drafts.get(joiner) is some(draft)
+      and draft.original is some(original)
+      and original != draft.walls
     words = check_reply(edit model, joiner, command).words().map(word => "{word}")
     name: Text = command.line().cut(' ').0
     outcomes.add("{name} {if words[0] == "OK" { words[0] } else { words[1] }}")

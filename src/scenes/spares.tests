@@ -212,7 +212,7 @@ test "nobody can take a leaf while SPARE moves it up" {
   with_aft(long_port_and_door, () => {
     send_all("bo", ["BEGIN fwd", "WALL p slip 5 0 0 400x200"])
     spoil([2])
-    (spared, chosen, seen) = simulate(
+    (spared, chosen, listed) = simulate(
       only: [],
       () => tasks.all(
         () => send("ann", "SPARE aft port"),
@@ -222,7 +222,7 @@ test "nobody can take a leaf while SPARE moves it up" {
     )
     expect spared == "OK 5\n{lines_without_leaf_2}"
     expect chosen == "ERR promised leaf t 3 to cabin aft"
-    expect seen is "aft aft aft aft aft aft aft -" | "aft - aft aft aft aft aft -"
+    expect listed is "aft aft aft aft aft aft aft -" | "aft - aft aft aft aft aft -"
   })
 }
 

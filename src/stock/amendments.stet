@@ -1,17 +1,17 @@
 // Changing a committed cabin's walls: the work of the COMMIT that ends an AMEND.
 part of stock
 
-// Replaces a cabin's walls with `runs`, provided that it still has those that were `seen`. A wall
+// Replaces a cabin's walls with `runs`, provided that it still has its `original` ones. A wall
 // that's unchanged isn't touched, so it may be spoiled or cut.
-pub fn Stock.amend(edit self, name: Name, seen: [Run], runs: [Run]) {
+pub fn Stock.amend(edit self, name: Name, original: [Run], runs: [Run]) {
   require every at, run in runs { not runs[..at].has(run) }  // A draft's walls differ in name.
 
-  claim if (old self).is_valid() and (old self).can_amend(name, seen, runs) { succeeds }
+  claim if (old self).is_valid() and (old self).can_amend(name, original, runs) { succeeds }
 
   // It never overwrites a change that wasn't seen. The cabin keeps its marks, and no other changes.
   claim if succeeds {
     (old @cabins).row(name) is some(was)
-      and was.runs == seen
+      and was.runs == original
       and @cabins.row(name) == Cabin { ..was, runs }
       and @cabins.differs_only_at(old @cabins, name)
   }
@@ -20,10 +20,10 @@ pub fn Stock.amend(edit self, name: Name, seen: [Run], runs: [Run]) {
   claim @keeps_other_cabins_leaves(old self, name) and @has_same_wood(old self)
 
   was = @cabins.get(name) else fail stale_cabin(name)
-  if was.runs != seen { fail stale_cabin(name) }
+  if was.runs != original { fail stale_cabin(name) }
 
   cabin = Cabin { ..was, runs }
-  added = cabin.without(seen)
+  added = cabin.without(original)
   proof reused_leaves_are_freed(self, name, was, runs)
   @release_leaves(name, was.without(runs))
   @promise_leaves(name, added)
@@ -55,14 +55,14 @@ pub fn Stock.leaves_of_uncut_walls(self, name: Name) -> Set<LeafKey> {
 
 // Whether the amendment isn't stale, keeps every cut wall, and gives each changed wall clear leaves
 // of its own that are free or this cabin's.
-spec fn Stock.can_amend(self, name: Name, seen: [Run], runs: [Run]) -> Bool {
+spec fn Stock.can_amend(self, name: Name, original: [Run], runs: [Run]) -> Bool {
   @cabins.row(name) is some(was)
-    and was.runs == seen
+    and was.runs == original
     and keeps_cut_walls(was, runs)
     and share_no_leaf(runs)
-    and every run in runs { seen.has(run) or @has_room_for(run) }
+    and every run in runs { original.has(run) or @has_room_for(run) }
     and every key: LeafKey {
-      if is_on_changed_wall(runs, seen, key) and @promise(key) is some(earlier) {
+      if is_on_changed_wall(runs, original, key) and @promise(key) is some(earlier) {
         earlier.cabin == name
       }
     }
@@ -99,14 +99,14 @@ spec fn moves_just_changed_walls(
   before: Stock,
   after: Stock,
   name: Name,
-  seen: [Run],
+  original: [Run],
   runs: [Run],
 ) -> Bool {
   every key: LeafKey {
-    if is_on_changed_wall(runs, seen, key) {
+    if is_on_changed_wall(runs, original, key) {
       after.promise(key)?.cabin == name
-        and (before.promise(key) is none or is_on_changed_wall(seen, runs, key))
-    } else if is_on_changed_wall(seen, runs, key) {
+        and (before.promise(key) is none or is_on_changed_wall(original, runs, key))
+    } else if is_on_changed_wall(original, runs, key) {
       after.is_free(key)
     } else {
       after.leaves.row(key) == before.leaves.row(key)
