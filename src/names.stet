@@ -13,7 +13,7 @@ pub type LeafNumber = Int where 1 <= it <= max_leaf_number
 // In the order of these keys, a log's leaves are next to each other, in sequence.
 pub type LeafKey = (Name, LeafNumber)
 
-// Some of one log's leaves, in the order that a joiner gave them.
+// Some of one log's leaves, as CHOOSE and CUT name them. They may be in any order.
 pub data LeafList { log: Name, numbers: List<LeafNumber> }
 
 pub fn leaf_name(key: LeafKey) -> Text { "leaf {key.0} {key.1}" }

@@ -31,7 +31,7 @@ pub type DraftRequest =
   | describe(Wall)
   | drop_wall(wall: Name)
   | fetch(wall: Name, count: Int, scope: Scope)
-  | choose(wall: Name, log: Name, numbers: List<LeafNumber>, position: Point)
+  | choose(wall: Name, leaves: LeafList, position: Point)
   | set_savepoint(name: Name)
   | roll_back(name: Name)
   | show
@@ -40,7 +40,7 @@ pub type DraftRequest =
 pub fn DraftRequest.changed_wall(self) -> Name? {
   match self {
     :describe(wall) => wall.name
-    :drop_wall(wall) | :choose(wall, _, _, _) => wall
+    :drop_wall(wall) | :choose(wall, _, _) => wall
     :fetch(_, _, _) | :set_savepoint(_) | :roll_back(_) | :show => none
   }
 }
@@ -74,14 +74,8 @@ pub fn parse(line: [u8]) -> Request {
     ["FETCH", wall, count, "LOG", log] => parse_fetch(wall, count, :log(parse_name(log)))
     ["FETCH", wall, count, "SPECIES", species] =>
       parse_fetch(wall, count, :species(parse_name(species)))
-    ["CHOOSE", wall, log, numbers, position] => :in_draft(
-      :choose(
-        parse_name(wall),
-        parse_name(log),
-        parse_leaf_numbers(numbers),
-        parse_position(position),
-      )
-    )
+    ["CHOOSE", wall, log, numbers, position] =>
+      :in_draft(:choose(parse_name(wall), parse_leaf_list(log, numbers), parse_position(position)))
     ["SAVEPOINT", name] => :in_draft(:set_savepoint(parse_name(name)))
     ["ROLLBACK", name] => :in_draft(:roll_back(parse_name(name)))
     ["DRAFT"] => :in_draft(:show)
@@ -89,11 +83,8 @@ pub fn parse(line: [u8]) -> Request {
     ["ABORT"] => :abort
     ["SPARE", cabin, wall] => :use_spares(parse_name(cabin), parse_name(wall))
     ["CUT", cabin, wall] => :mark_wall_cut(parse_name(cabin), parse_name(wall), none)
-    ["CUT", cabin, wall, log, numbers] => :mark_wall_cut(
-      parse_name(cabin),
-      parse_name(wall),
-      LeafList { log: parse_name(log), numbers: parse_leaf_numbers(numbers) },
-    )
+    ["CUT", cabin, wall, log, numbers] =>
+      :mark_wall_cut(parse_name(cabin), parse_name(wall), parse_leaf_list(log, numbers))
     ["RELEASE", cabin] => :release(parse_name(cabin))
     ["RETIRE", cabin] => :retire(parse_name(cabin))
     ["CABINS"] => :list_cabins
@@ -148,7 +139,9 @@ fn parse_leaf_number(word: Str) -> LeafNumber {
   parse_number(word, "a leaf's number", 1, max_leaf_number)
 }
 
-fn parse_leaf_numbers(word: Str) -> List<LeafNumber> { word.split(',').map(parse_leaf_number) }
+fn parse_leaf_list(log: Str, numbers: Str) -> LeafList {
+  LeafList { log: parse_name(log), numbers: numbers.split(',').map(parse_leaf_number) }
+}
 
 fn parse_number(word: Str, meaning: Str, low: Int, high: Int) -> Int {
   claim if succeeds { low <= result <= high }

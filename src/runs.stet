@@ -2,7 +2,7 @@
 // can't write its fields.
 import server/store
 import ./geometry { Point, Rect }
-import ./names { LeafKey, LeafNumber, Name }
+import ./names { LeafKey, LeafList, LeafNumber, Name }
 import ./rejection { Rejection }
 import ./walls { Wall }
 
@@ -23,18 +23,16 @@ pub Run is store.Row, Equal
 // What a run takes from one leaf.
 pub data Piece { key: LeafKey, cut: Rect }
 
-pub fn Run.new(wall: Wall, log: Name, numbers: List<LeafNumber>, position: Point) -> Run {
-  claim succeeds
-    == (numbers.size == wall.panels.size + wall.spares
-      and every i in 1..numbers.size { numbers[i - 1] < numbers[i] }
-      and numbers[numbers.size - 1] - numbers[0] < numbers.size + wall.skips)
+pub fn Run.new(wall: Wall, leaves: LeafList, position: Point) -> Run {
+  claim succeeds == is_sequence_for(wall, leaves.numbers)
   claim if succeeds {
     result.wall == wall
-      and result.log == log
-      and result.numbers == numbers
+      and result.log == leaves.log
+      and result.numbers == leaves.numbers
       and result.position == position
   }
 
+  LeafList { log, numbers } = leaves
   if numbers.size != wall.leaf_count() {
     fail Rejection(
       :sequence,
@@ -53,6 +51,12 @@ pub fn Run.new(wall: Wall, log: Name, numbers: List<LeafNumber>, position: Point
   Run { wall, log, numbers, position }
 }
 
+spec fn is_sequence_for(wall: Wall, numbers: [LeafNumber]) -> Bool {
+  numbers.size == wall.panels.size + wall.spares
+    and every i in 1..numbers.size { numbers[i - 1] < numbers[i] }
+    and numbers[numbers.size - 1] - numbers[0] < numbers.size + wall.skips
+}
+
 pub fn Run.skipped(self) -> Int { count_skipped(@numbers) }
 
 fn count_skipped(numbers: [LeafNumber]) -> Int {
@@ -60,6 +64,10 @@ fn count_skipped(numbers: [LeafNumber]) -> Int {
 }
 
 pub fn Run.takes(self, key: LeafKey) -> Bool { @log == key.0 and @numbers.has(key.1) }
+
+pub fn Run.is_on(self, leaves: LeafList) -> Bool {
+  @log == leaves.log and @numbers == leaves.numbers
+}
 
 pub fn Run.pieces(self) -> List<Piece> {
   claim result.size == @numbers.size

@@ -4,7 +4,7 @@ import ./walls { Panel }
 fn run_of(numbers: List<LeafNumber>) -> Run {
   panels = List.filled(2, Panel { length: 900, width: 200 })
   wall = Wall { name: "port", pattern: :slip, trim: 0, skips: 2, spares: 1, panels }
-  Run(wall, "t1", numbers, Point { along: 0, across: 0 })
+  Run(wall, LeafList { log: "t1", numbers }, Point { along: 0, across: 0 })
 }
 
 test "the limit on skipped leaves is for the whole run, spares included" {

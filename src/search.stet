@@ -7,7 +7,7 @@ import ./matching {
   area_of, Candidate, describes, fits_at, is_at_most, is_in_sequence, is_no_later, is_run,
   is_settled, Match, skipped_by,
 }
-import ./names { LeafKey, LeafNumber, max_leaf_number, Name }
+import ./names { LeafKey, LeafList, LeafNumber, max_leaf_number, Name }
 import ./runs { Run }
 import ./stock { Stock }
 import ./walls { Wall }
@@ -174,7 +174,10 @@ fn offer_of(wall: Wall, found: Found) -> Offer {
   claim is_offer_of(result, wall, found)
 
   Match { numbers, position, cost } = found.best
-  run = Run(wall, found.log, numbers, position) catch _ { panic("a match is in sequence") }
+  run = Run(wall, LeafList { log: found.log, numbers }, position) catch _ {
+    panic("a match is in sequence")
+  }
+
   Offer { run, waste: cost.area - wall.panels.sum(panel => panel.length * panel.width) }
 }
 

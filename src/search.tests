@@ -50,7 +50,7 @@ fn promise_leaf(edit stock: Stock, key: LeafKey) {
   panels: List<Panel> = [Panel { length: 1, width: 1 }]
   wall = Wall { name: "door", pattern: :slip, trim: 0, skips: 0, spares: 0, panels }
   stock.add_leaf(key, max_side, max_side, [])
-  run = Run(wall, key.0, [key.1], Point { along: 0, across: 0 })
+  run = Run(wall, LeafList { log: key.0, numbers: [key.1] }, Point { along: 0, across: 0 })
   stock.commit("cabin-{key.0}{key.1}", Cabin { runs: [run] })
 }
 

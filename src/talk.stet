@@ -200,8 +200,8 @@ fn respond_in_draft(
       query = Query { wall: draft.wall(wall), scope, excluded, reusable, count }
       return fetch(connection.socket, snapshot, query, search_time)
     }
-    :choose(wall, log, numbers, position) =>
-      read_stock(stock => draft.choose(stock, Run(draft.wall(wall), log, numbers, position)))
+    :choose(wall, leaves, position) =>
+      read_stock(stock => draft.choose(stock, Run(draft.wall(wall), leaves, position)))
     :set_savepoint(name) => draft.set_savepoint(name)
     :roll_back(name) => draft.roll_back(name)
     :show => return replies.show_draft(draft)

@@ -31,9 +31,7 @@ pub fn Stock.mark_wall_cut(edit self, name: Name, wall: Name, named: LeafList? =
 
   var cabin = @cabin(name)
   run = cabin.runs[cabin.find_wall(wall)]
-  if named is some(meant) and (run.log != meant.log or run.numbers != meant.numbers) {
-    fail Rejection(:stale, "wall {wall}")
-  }
+  if named is some(meant) and not run.is_on(meant) { fail Rejection(:stale, "wall {wall}") }
 
   cabin.cut_walls.push_unique(wall)
   @cabins.put(name, cabin)

@@ -10,7 +10,8 @@ const knot: Rect = Rect { along: 10, across: 0, length: 1, width: 1 }
 fn cabin_on(number: LeafNumber, name: Name = "port") -> Cabin {
   panels: List<Panel> = [Panel { length: 10, width: 10 }]
   wall = Wall { name, pattern: :slip, trim: 0, skips: 0, spares: 0, panels }
-  Cabin { runs: [Run(wall, "t1", [number], Point { along: 0, across: 0 })] }
+  run = Run(wall, LeafList { log: "t1", numbers: [number] }, Point { along: 0, across: 0 })
+  Cabin { runs: [run] }
 }
 
 fn leaf_with(flaws: [Rect], cabin: Name?, length: Extent = 12, width: Extent = 10) -> Leaf {

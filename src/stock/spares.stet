@@ -45,7 +45,8 @@ pub fn Stock.use_spares(edit self, name: Name, wall: Name) {
   spares = kept.size - run.wall.panels.size
   if spares < 0 { fail Rejection(:sequence, "wall {wall} has too few spares") }
   @check_wall_not_cut(name, wall)
-  @replace_run(name, cabin, at, Run(Wall { ..run.wall, spares }, run.log, kept, run.position))
+  mended = Run(Wall { ..run.wall, spares }, LeafList { log: run.log, numbers: kept }, run.position)
+  @replace_run(name, cabin, at, mended)
 }
 
 fn Stock.leaves_to_keep(self, run: Run) -> List<LeafNumber> {
