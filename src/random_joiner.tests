@@ -2,7 +2,7 @@
 // sessions get as far as committing, and all use a few names and leaves, so that joiners collide.
 import random { Rng }
 import ./geometry { Rect }
-import ./names { LeafNumber, Name }
+import ./names { LeafList, LeafNumber, Name }
 import ./search_model { max_side, ModelLeaf }
 import ./server_model { Choice, choice_of, Command, logs, Model, ModelDraft }
 import ./walls { Panel, Pattern, Wall }
@@ -53,7 +53,8 @@ pub fn random_wall(edit rng: Rng) -> Wall {
 fn random_choice(edit rng: Rng, size: Int) -> Choice {
   first = random_number(edit rng)
   numbers = List.filled_by(size, i => LeafNumber(first + i + if rng.chance(0.2) { 1 } else { 0 }))
-  Choice { log: pick(edit rng, logs), numbers, along: rng.below(6), across: rng.below(6) }
+  leaves = LeafList { log: pick(edit rng, logs), numbers }
+  Choice { leaves, along: rng.below(6), across: rng.below(6) }
 }
 
 pub fn next_command(edit rng: Rng, model: Model, joiner: Str) -> Command {
@@ -91,7 +92,7 @@ pub fn next_command(edit rng: Rng, model: Model, joiner: Str) -> Command {
     4
       if draft.original is some(original)
         and original.first_where(it => not draft.walls.has(it)) is some(changed) =>
-          :mark_wall_cut(draft.cabin, changed.wall.name)
+          :mark_wall_cut(draft.cabin, changed.wall.name, none)
     4 | 5 | 6 if unchosen is none => :commit
     7 if draft.original == draft.walls => :describe(random_wall(edit rng))
     8 if model.cut_walls.has((draft.cabin, draft.walls[at].wall.name)) =>
@@ -129,7 +130,7 @@ fn finish_cabin(edit rng: Rng, model: Model) -> Command? {
   planned_walls = try model.cabins.get(cabin)
   planned = try rng.choice(planned_walls)
   if model.cut_walls.has((cabin, planned.wall.name)) { return :retire(cabin) }
-  :mark_wall_cut(cabin, planned.wall.name)
+  :mark_wall_cut(cabin, planned.wall.name, none)
 }
 
 // Names the leaves that a wall has in a cabin or a draft, or had at AMEND. They may be miscopied.
@@ -142,16 +143,16 @@ fn cut_wall_naming_leaves(edit rng: Rng, model: Model) -> Command? {
 
   (cabin, planned_walls) = try rng.choice(lists)
   planned = try rng.choice(planned_walls)
-  var choice = copy try planned.choice
+  var leaves = copy try planned.choice?.leaves
   match rng.below(8) {
-    0 => choice.log = pick(edit rng, logs)
-    1 => rng.shuffle(edit choice.numbers)
-    2 => choice.numbers.push(random_number(edit rng))
-    3 if choice.numbers.size > 1 => _ = choice.numbers.pop()
+    0 => leaves.log = pick(edit rng, logs)
+    1 => rng.shuffle(edit leaves.numbers)
+    2 => leaves.numbers.push(random_number(edit rng))
+    3 if leaves.numbers.size > 1 => _ = leaves.numbers.pop()
     else => {}
   }
 
-  :mark_leaves_cut(cabin, planned.wall.name, choice.log, choice.numbers)
+  :mark_wall_cut(cabin, planned.wall.name, leaves)
 }
 
 // Cuts a wall of an open draft, or removes or flaws a leaf that it has chosen.
@@ -159,11 +160,11 @@ fn upset_a_draft(edit rng: Rng, model: Model) -> Command? {
   drafts = model.drafts.values()
   draft = try rng.choice(drafts)
   planned = try rng.choice(draft.walls)
-  Choice { log, numbers, along, across } = try planned.choice
+  Choice { leaves: LeafList { log, numbers }, along, across } = try planned.choice
   match rng.below(4) {
     0 => :remove_leaf(log, numbers[0])
     1 => :record_flaw(log, numbers[0], Rect { along, across, length: 2, width: 2 })
-    else => :mark_wall_cut(draft.cabin, planned.wall.name)
+    else => :mark_wall_cut(draft.cabin, planned.wall.name, none)
   }
 }
 
@@ -202,7 +203,7 @@ fn any_command(edit rng: Rng) -> Command {
     21 | 22 => :release(cabin)
     23 => :retire(cabin)
     24 => :list_cabins
-    25 | 26 => :mark_wall_cut(cabin, wall)
+    25 | 26 => :mark_wall_cut(cabin, wall, none)
     27 => :amend(cabin)
     28 => :use_spares(cabin, wall)
     else => :show_cabin(cabin)

@@ -1,14 +1,14 @@
 // A plain model of the whole server, written from README.md and NOTES.md. It calls none of the
 // server's code, and keeps no promises: a leaf is promised if a committed cabin lists it.
 import ./geometry { Rect }
-import ./names { LeafNumber, Name }
+import ./names { LeafList, LeafNumber, Name }
 import ./rejection { Reason }
 import ./search_model {
   best_of_each_start, model_cuts, model_fits, model_runs, ModelLeaf, ModelRun,
 }
 import ./walls { Wall }
 
-pub data Choice { log: Name, numbers: List<LeafNumber>, along: Int, across: Int }
+pub data Choice { leaves: LeafList, along: Int, across: Int }
 
 pub type Command =
   | add_leaf(ModelLeaf)
@@ -27,8 +27,7 @@ pub type Command =
   | commit
   | abort
   | use_spares(cabin: Name, wall: Name)
-  | mark_wall_cut(cabin: Name, wall: Name)
-  | mark_leaves_cut(cabin: Name, wall: Name, log: Name, numbers: List<LeafNumber>)
+  | mark_wall_cut(cabin: Name, wall: Name, leaves: LeafList?)
   | release(cabin: Name)
   | retire(cabin: Name)
   | list_cabins
@@ -52,8 +51,8 @@ pub fn Command.line(self) -> Text {
     :commit => "COMMIT"
     :abort => "ABORT"
     :use_spares(cabin, wall) => "SPARE {cabin} {wall}"
-    :mark_wall_cut(cabin, wall) => "CUT {cabin} {wall}"
-    :mark_leaves_cut(cabin, wall, log, numbers) => "CUT {cabin} {wall} {leaves_words(log, numbers)}"
+    :mark_wall_cut(cabin, wall, none) => "CUT {cabin} {wall}"
+    :mark_wall_cut(cabin, wall, some(leaves)) => "CUT {cabin} {wall} {leaves_words(leaves)}"
     :release(cabin) => "RELEASE {cabin}"
     :retire(cabin) => "RETIRE {cabin}"
     :list_cabins => "CABINS"
@@ -157,18 +156,10 @@ fn Model.run(edit self, joiner: Str, command: Command) -> Text {
     }
     :abort => _ = @drafts.swap_remove(joiner) else fail Reason.session
     :use_spares(cabin, wall) => return @use_spares(cabin, wall)
-    :mark_wall_cut(cabin, wall) => {
-      planned_walls = @cabins.get(cabin) else fail Reason.missing
-      if not planned_walls.any(it => it.wall.name == wall) { fail Reason.missing }
-      @cut_walls.push_unique((cabin, wall))
-    }
-    :mark_leaves_cut(cabin, wall, log, numbers) => {
+    :mark_wall_cut(cabin, wall, leaves) => {
       planned_walls = @cabins.get(cabin) else fail Reason.missing
       planned = planned_walls.first_where(it => it.wall.name == wall) else fail Reason.missing
-      if planned.cuts().map(cut => (cut.log, cut.number)) != numbers.map(number => (log, number)) {
-        fail Reason.stale
-      }
-
+      if leaves is not none and leaves != planned.choice?.leaves { fail Reason.stale }
       @cut_walls.push_unique((cabin, wall))
     }
     :release(cabin) => {
@@ -219,8 +210,8 @@ fn Model.use_spares(edit self, cabin: Name, wall: Name) -> Text {
     if is_wall_cut { fail Reason.in_use }
     planned.wall.spares -= spoiled.size
     edit choice = planned.choice else panic("a committed wall has its leaves")
-    choice.numbers.retain(number => not spoiled.has(number))
-    if not is_in_sequence(choice.numbers, planned.wall) { fail Reason.sequence }
+    choice.leaves.numbers.retain(number => not spoiled.has(number))
+    if not is_in_sequence(choice.leaves.numbers, planned.wall) { fail Reason.sequence }
     for cut in planned.cuts() { @check_clear(cut) }
   }
 
@@ -246,8 +237,8 @@ fn Model.edited(self, before: ModelDraft, command: Command) -> ModelDraft {
     :choose(wall, choice) => {
       @check_wall_not_cut(draft, wall)
       at = find_wall(draft, wall)
-      if not is_in_sequence(choice.numbers, draft.walls[at].wall) { fail Reason.sequence }
-      if choice.numbers.any(it => is_on_other_wall(draft, at, choice.log, it)) {
+      if not is_in_sequence(choice.leaves.numbers, draft.walls[at].wall) { fail Reason.sequence }
+      if choice.leaves.numbers.any(it => is_on_other_wall(draft, at, choice.leaves.log, it)) {
         fail Reason.chosen
       }
 
@@ -293,8 +284,8 @@ fn ModelWall.cuts(self) -> List<ModelCut> {
   rects = model_cuts(@wall)
     .map(it => Rect { ..it, along: it.along + choice.along, across: it.across + choice.across })
   List.filled_by(rects.size, i => ModelCut {
-    log: choice.log,
-    number: choice.numbers[i],
+    log: choice.leaves.log,
+    number: choice.leaves.numbers[i],
     rect: rects[i],
   })
 }
@@ -355,7 +346,11 @@ fn is_in_sequence(numbers: [LeafNumber], wall: Wall) -> Bool {
 
 fn is_on_other_wall(draft: ModelDraft, wall: Size, log: Name, number: LeafNumber) -> Bool {
   others = draft.walls[..wall] + draft.walls[wall + 1..]
-  others.any(it => it.choice is some(choice) and choice.log == log and choice.numbers.has(number))
+  others.any(
+    it => it.choice is some(choice)
+      and choice.leaves.log == log
+      and choice.leaves.numbers.has(number)
+  )
 }
 
 // Returns every run that would do for one of the draft's walls.
@@ -371,7 +366,7 @@ pub fn Model.runs_for(self, draft: ModelDraft, wall: Size) -> List<(ModelRun, Li
 }
 
 pub fn choice_of(run: ModelRun, numbers: List<LeafNumber>) -> Choice {
-  Choice { log: run.log, numbers, along: run.along, across: run.across }
+  Choice { leaves: LeafList { log: run.log, numbers }, along: run.along, across: run.across }
 }
 
 // Two sets of leaves may tie in every way, and then either will do.
@@ -403,11 +398,11 @@ fn wall_words(wall: Wall) -> Text {
 }
 
 fn choice_words(choice: Choice) -> Text {
-  "{leaves_words(choice.log, choice.numbers)} {choice.along},{choice.across}"
+  "{leaves_words(choice.leaves)} {choice.along},{choice.across}"
 }
 
-fn leaves_words(log: Name, numbers: [LeafNumber]) -> Text {
-  "{log} {numbers.map(it => "{it}").join(",")}"
+fn leaves_words(leaves: LeafList) -> Text {
+  "{leaves.log} {leaves.numbers.map(it => "{it}").join(",")}"
 }
 
 fn cutting_list(

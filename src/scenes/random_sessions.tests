@@ -77,12 +77,7 @@ fn play_sessions(edit rng: Rng, edit model: Model, steps: Int) -> Set<Text> {
     if words.has("spoiled") { outcomes.add("{name} spoiled") }
     if is_amended and words[0] == "OK" { outcomes.add("{name} amended") }
     _ = check_reply(edit model, joiner, :show_draft)
-    if command is :commit
-          | :use_spares(_, _)
-          | :mark_wall_cut(_, _)
-          | :mark_leaves_cut(_, _, _, _)
-          | :release(_)
-          | :retire(_)
+    if command is :commit | :use_spares(_, _) | :mark_wall_cut(_, _, _) | :release(_) | :retire(_)
         or words.has("spoiled") {
       check_stock(edit model)
     }
@@ -150,7 +145,7 @@ fn wear_out_spares(edit rng: Rng, edit model: Model) -> List<Text> {
     }
 
     if rng.chance(0.05) {
-      _ = check_reply(edit model, "bo", :mark_wall_cut("aft", wall.name))
+      _ = check_reply(edit model, "bo", :mark_wall_cut("aft", wall.name, none))
     }
 
     reply = check_reply(edit model, "ann", :use_spares("aft", wall.name))
