@@ -6,25 +6,30 @@ import ./search { max_offers, Scope }
 import ./walls { Panel, Pattern, Wall }
 
 pub type Request =
-  | add_log(log: Name, species: Name)
-  | add_leaf(key: LeafKey, length: Extent, width: Extent, flaws: List<Rect>)
-  | record_flaw(key: LeafKey, flaw: Rect)
-  | remove_log(log: Name)
-  | remove_leaf(key: LeafKey)
-  | list_logs
-  | list_leaves(log: Name)
+  | write(WriteRequest)
+  | list(Listing)
+  | show_cabin(cabin: Name)
   | begin(cabin: Name)
   | amend(cabin: Name)
   | in_draft(DraftRequest)
   | commit
   | abort
+  | quit
+
+// The requests that change the stock, and have nothing to do with the connection's draft.
+pub type WriteRequest =
+  | add_log(log: Name, species: Name)
+  | add_leaf(key: LeafKey, length: Extent, width: Extent, flaws: List<Rect>)
+  | record_flaw(key: LeafKey, flaw: Rect)
+  | remove_log(log: Name)
+  | remove_leaf(key: LeafKey)
   | use_spares(cabin: Name, wall: Name)
   | mark_wall_cut(cabin: Name, wall: Name, leaves: LeafList?)
   | release(cabin: Name)
   | retire(cabin: Name)
-  | list_cabins
-  | show_cabin(cabin: Name)
-  | quit
+
+// The listings that grow with the stock, and so are sent in parts.
+pub type Listing = logs | leaves(log: Name) | cabins
 
 // The requests that work on the connection's open draft, and leave it open.
 pub type DraftRequest =
@@ -49,16 +54,17 @@ pub fn parse(line: [u8]) -> Request {
   text = line.utf8_lossy()
   words = text.words().list()
   match words[..] {
-    ["LOG", log, species] => :add_log(parse_name(log), parse_name(species))
+    ["LOG", log, species] => :write(:add_log(parse_name(log), parse_name(species)))
     ["LEAF", log, number, size, ..] => {
       (length, width) = parse_size(size)
-      :add_leaf(parse_leaf_key(log, number), length, width, words[4..].map(parse_flaw))
+      :write(:add_leaf(parse_leaf_key(log, number), length, width, words[4..].map(parse_flaw)))
     }
-    ["FLAW", log, number, flaw] => :record_flaw(parse_leaf_key(log, number), parse_flaw(flaw))
-    ["REMOVE", log] => :remove_log(parse_name(log))
-    ["REMOVE", log, number] => :remove_leaf(parse_leaf_key(log, number))
-    ["LOGS"] => :list_logs
-    ["LEAVES", log] => :list_leaves(parse_name(log))
+    ["FLAW", log, number, flaw] =>
+      :write(:record_flaw(parse_leaf_key(log, number), parse_flaw(flaw)))
+    ["REMOVE", log] => :write(:remove_log(parse_name(log)))
+    ["REMOVE", log, number] => :write(:remove_leaf(parse_leaf_key(log, number)))
+    ["LOGS"] => :list(:logs)
+    ["LEAVES", log] => :list(:leaves(parse_name(log)))
     ["BEGIN", cabin] => :begin(parse_name(cabin))
     ["AMEND", cabin] => :amend(parse_name(cabin))
     ["WALL", name, pattern, trim, skips, spares, _, ..] => :in_draft(:describe(Wall {
@@ -81,13 +87,13 @@ pub fn parse(line: [u8]) -> Request {
     ["DRAFT"] => :in_draft(:show)
     ["COMMIT"] => :commit
     ["ABORT"] => :abort
-    ["SPARE", cabin, wall] => :use_spares(parse_name(cabin), parse_name(wall))
-    ["CUT", cabin, wall] => :mark_wall_cut(parse_name(cabin), parse_name(wall), none)
+    ["SPARE", cabin, wall] => :write(:use_spares(parse_name(cabin), parse_name(wall)))
+    ["CUT", cabin, wall] => :write(:mark_wall_cut(parse_name(cabin), parse_name(wall), none))
     ["CUT", cabin, wall, log, numbers] =>
-      :mark_wall_cut(parse_name(cabin), parse_name(wall), parse_leaf_list(log, numbers))
-    ["RELEASE", cabin] => :release(parse_name(cabin))
-    ["RETIRE", cabin] => :retire(parse_name(cabin))
-    ["CABINS"] => :list_cabins
+      :write(:mark_wall_cut(parse_name(cabin), parse_name(wall), parse_leaf_list(log, numbers)))
+    ["RELEASE", cabin] => :write(:release(parse_name(cabin)))
+    ["RETIRE", cabin] => :write(:retire(parse_name(cabin)))
+    ["CABINS"] => :list(:cabins)
     ["CABIN", cabin] => :show_cabin(parse_name(cabin))
     ["QUIT"] => :quit
     [command, ..] if usage(command) is some(form) => fail Rejection(:bad, "usage: {form}")

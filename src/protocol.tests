@@ -3,8 +3,9 @@ fn is_bad(line: Str) -> Bool {
   false
 }
 
-expect parse("LEAF t1 9999 20000x1 3x4@0,20000")
-  == :add_leaf(("t1", 9999), 20000, 1, [Rect { along: 0, across: 20000, length: 3, width: 4 }])
+expect parse("LEAF t1 9999 20000x1 3x4@0,20000") == :write(:add_leaf(("t1", 9999), 20000, 1, [
+  Rect { along: 0, across: 20000, length: 3, width: 4 },
+]))
 
 test "measurements are whole millimeters, within their range" {
   size = each("0x5", "5x0", "20001x5", "5.5x5", "-5x5", "+5x5", "5", "5x", "5x5x5")

@@ -3,6 +3,7 @@ import ./drafts { Draft }
 import ./geometry { Rect }
 import ./leaves { Leaf }
 import ./names { LeafKey, LeafNumber, Name }
+import ./protocol { Listing }
 import ./rejection { Rejection }
 import ./runs { Run }
 import ./search { Offer }
@@ -84,7 +85,15 @@ fn listing(lines: [Text]) -> Text {
 // These can be far larger than a connection's memory, so they're sent in parts of about this size.
 const part_size = 32 << 10
 
-pub fn send_logs<E>(stock: Stock, send: fn(Str) fails E) {
+pub fn send_listing<E>(stock: Stock, wanted: Listing, send: fn(Str) fails E) {
+  match wanted {
+    :logs => send_logs(stock, send)
+    :leaves(log) => send_leaves(stock, log, send)
+    :cabins => send_cabins(stock, send)
+  }
+}
+
+fn send_logs<E>(stock: Stock, send: fn(Str) fails E) {
   var part = "OK {stock.logs.size()}\n"
   for row in stock.logs.all() {
     line = "{row.key()} {row.value().species} {stock.leaves.count_under(row.key())}"
@@ -94,7 +103,7 @@ pub fn send_logs<E>(stock: Stock, send: fn(Str) fails E) {
   send(part)
 }
 
-pub fn send_leaves<E>(stock: Stock, log: Name, send: fn(Str) fails E) {
+fn send_leaves<E>(stock: Stock, log: Name, send: fn(Str) fails E) {
   stock.check_has_log(log)
   var part = "OK {stock.leaves.count_under(log)}\n"
   for row in stock.leaves.all().under(log) {
@@ -112,7 +121,7 @@ fn leaf_line(number: LeafNumber, leaf: Leaf) -> Text {
   line
 }
 
-pub fn send_cabins<E>(stock: Stock, send: fn(Str) fails E) {
+fn send_cabins<E>(stock: Stock, send: fn(Str) fails E) {
   var part = "OK {stock.cabins.size()}\n"
   for row in stock.cabins.all() { add_line(edit part, cabin_line(stock, row.key()), send) }
 

@@ -9,7 +9,8 @@ import server/rules
 import server/saved_state
 import server/slots
 import ./drafts { Draft }
-import ./protocol { DraftRequest, Request }
+import ./names { Name }
+import ./protocol { DraftRequest, Listing, Request, WriteRequest }
 import ./rejection { Rejection }
 import ./replies
 import ./runs { Run }
@@ -83,55 +84,43 @@ fn respond(
   }
 
   reply: Text = match request {
+    :write(change) => write(change)
+    :list(listing) => return send_listing(edit connection, listing)
+    :show_cabin(cabin) => read_stock(stock => replies.show_cabin(stock, cabin))
+    :begin(cabin) => begin(edit session, cabin)
+    :amend(cabin) => amend(edit session, cabin)
+    :in_draft(draft_request) => {
+      edit draft = session else fail no_draft()
+      respond_in_draft(edit connection, edit draft, draft_request, search_time)
+    }
+    :commit => commit(edit session)
+    :abort => abort(edit session)
+    :quit => "OK"
+  }
+
+  connection.send("{reply}\n")
+}
+
+spec fn is_write(request: Request) -> Bool { request is :write(_) | :commit }
+
+// A listing goes on for as long as it's being read. If it has to give way, its connection ends.
+fn send_listing(edit connection: listener.Connection, listing: Listing) {
+  snapshot = Snapshot()
+  replies.send_listing(snapshot.stock, listing, part => {
+    snapshot.unless_in_the_way(() => connection.send(part))
+  })
+}
+
+// ## Writes
+
+fn write(request: WriteRequest) -> Text {
+  match request {
     :add_log(log, species) => save(stock => stock.add_log(log, species))
     :add_leaf(key, length, width, flaws) => save(stock => stock.add_leaf(key, length, width, flaws))
     :record_flaw(key, flaw) =>
       replies.flaw_recorded(change_stock(stock => stock.record_flaw(key, flaw)))
     :remove_log(log) => save(stock => stock.remove_log(log))
     :remove_leaf(key) => save(stock => stock.remove_leaf(key))
-    :list_logs => {
-      snapshot = Snapshot()
-      return replies.send_logs(snapshot.stock, part => send_part(edit connection, snapshot, part))
-    }
-    :list_leaves(log) => {
-      snapshot = Snapshot()
-      return replies.send_leaves(
-        snapshot.stock,
-        log,
-        part => send_part(edit connection, snapshot, part),
-      )
-    }
-    :begin(cabin) => {
-      check_no_draft(session)
-      read_stock(stock => stock.check_new_cabin(cabin))
-      session = Draft(cabin)
-      "OK"
-    }
-    :amend(cabin) => {
-      check_no_draft(session)
-      session = Draft.amending(cabin, read_stock(stock => stock.cabin(cabin).runs))
-      "OK"
-    }
-    :in_draft(draft_request) => {
-      edit draft = session else fail no_draft()
-      respond_in_draft(edit connection, edit draft, draft_request, search_time)
-    }
-    :commit => {
-      draft = session else fail no_draft()
-      cabin = draft.finished_cabin()
-      confirmation = save(stock => match draft.original {
-        none => stock.commit(draft.cabin, cabin)
-        some(original) => stock.amend(draft.cabin, original, cabin.runs)
-      })
-
-      session = none  // After a failure, the draft stays open to be mended.
-      confirmation
-    }
-    :abort => {
-      if session is none { fail no_draft() }
-      session = none
-      "OK"
-    }
     :use_spares(cabin, wall) => change_stock(stock => {
       stock.use_spares(cabin, wall)
       replies.show_wall(stock, cabin, wall)  // here, so that it shows nobody's later change
@@ -139,33 +128,64 @@ fn respond(
     :mark_wall_cut(cabin, wall, leaves) => save(stock => stock.mark_wall_cut(cabin, wall, leaves))
     :release(cabin) => save(stock => stock.release(cabin))
     :retire(cabin) => save(stock => stock.retire(cabin))
-    :list_cabins => {
-      snapshot = Snapshot()
-      return replies.send_cabins(snapshot.stock, part => send_part(edit connection, snapshot, part))
-    }
-    :show_cabin(cabin) => read_stock(stock => replies.show_cabin(stock, cabin))
-    :quit => "OK"
   }
-
-  connection.send("{reply}\n")
 }
 
-spec fn is_write(request: Request) -> Bool {
-  request is :add_log(_, _)
-    | :add_leaf(_, _, _, _)
-    | :record_flaw(_, _)
-    | :remove_log(_)
-    | :remove_leaf(_)
-    | :commit
-    | :use_spares(_, _)
-    | :mark_wall_cut(_, _, _)
-    | :release(_)
-    | :retire(_)
+// Runs `apply` on a private copy of the stock, and returns its result once its edits are on disk.
+// If it fails, they're discarded.
+fn change_stock<T: Copy + Owned>(
+  apply: pure fn(edit Stock) -> T fails Rejection uses nothing,
+) -> T {
+  snapshots.wait_for_room()
+  database.change(rules.no_caller(), (stock, _) => apply(edit stock))
 }
 
-// A listing goes on for as long as it's being read. If it has to give way, its connection ends.
-fn send_part(edit connection: listener.Connection, snapshot: Snapshot, part: Str) {
-  snapshot.unless_in_the_way(() => connection.send(part))
+// Makes a change that has nothing to report, and returns its reply.
+fn save(apply: pure fn(edit Stock) fails Rejection uses nothing) -> Text {
+  change_stock(apply)
+  "OK"
+}
+
+fn report_unsaved(failure: error.Error) -> Text {
+  Log.line("can't save a change: {failure}")
+  if failure.had_no_effect() {
+    "ERR down nothing was saved"
+  } else {
+    "ERR unsure it may have been saved"
+  }
+}
+
+// ## Opening and closing a draft
+
+fn begin(edit session: Draft?, cabin: Name) -> Text {
+  check_no_draft(session)
+  read_stock(stock => stock.check_new_cabin(cabin))
+  session = Draft(cabin)
+  "OK"
+}
+
+fn amend(edit session: Draft?, cabin: Name) -> Text {
+  check_no_draft(session)
+  session = Draft.amending(cabin, read_stock(stock => stock.cabin(cabin).runs))
+  "OK"
+}
+
+fn commit(edit session: Draft?) -> Text {
+  draft = session else fail no_draft()
+  cabin = draft.finished_cabin()
+  confirmation = save(stock => match draft.original {
+    none => stock.commit(draft.cabin, cabin)
+    some(original) => stock.amend(draft.cabin, original, cabin.runs)
+  })
+
+  session = none  // After a failure, the draft stays open to be mended.
+  confirmation
+}
+
+fn abort(edit session: Draft?) -> Text {
+  if session is none { fail no_draft() }
+  session = none
+  "OK"
 }
 
 fn check_no_draft(session: Draft?) {
@@ -175,6 +195,8 @@ fn check_no_draft(session: Draft?) {
 }
 
 fn no_draft() -> Rejection { Rejection(:session, "BEGIN a cabin first") }
+
+// ## Working in a draft
 
 fn respond_in_draft(
   edit connection: listener.Connection,
@@ -234,28 +256,4 @@ fn wait_until_abandoned(socket: net.Conn) {
     1s,
     () => tasks.sleep(forever),
   )
-}
-
-// Runs `apply` on a private copy of the stock, and returns its result once its edits are on disk.
-// If it fails, they're discarded.
-fn change_stock<T: Copy + Owned>(
-  apply: pure fn(edit Stock) -> T fails Rejection uses nothing,
-) -> T {
-  snapshots.wait_for_room()
-  database.change(rules.no_caller(), (stock, _) => apply(edit stock))
-}
-
-// Makes a change that has nothing to report, and returns its reply.
-fn save(apply: pure fn(edit Stock) fails Rejection uses nothing) -> Text {
-  change_stock(apply)
-  "OK"
-}
-
-fn report_unsaved(failure: error.Error) -> Text {
-  Log.line("can't save a change: {failure}")
-  if failure.had_no_effect() {
-    "ERR down nothing was saved"
-  } else {
-    "ERR unsure it may have been saved"
-  }
 }
