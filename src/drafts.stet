@@ -1,7 +1,8 @@
 // The cabin that one connection is planning. A draft is private to its connection, holds no leaves
 // and isn't saved.
 import ./cabins { Cabin }
-import ./names { leaf_name, LeafKey, Name }
+import ./geometry { Point }
+import ./names { leaf_name, LeafKey, LeafList, Name }
 import ./rejection { Rejection }
 import ./runs { Run }
 import ./stock { Stock }
@@ -49,13 +50,16 @@ pub fn Draft.amending(cabin: Name, runs: List<Run>) -> Draft {
 
 // ## Walls
 
-// Fails if this is an amendment, and its cabin's wall of that name has been cut by now.
-pub fn Draft.check_may_change(self, stock: Stock, wall: Name) {
+// Fails if this is an amendment, and its cabin's wall of that name has been cut by now. COMMIT
+// would refuse any change to that wall, so the joiner is told at once. This comes before the other
+// checks, since the wall may have been cut after it was dropped from the draft.
+fn Draft.check_may_change(self, stock: Stock, wall: Name) {
   if @original is not none { stock.check_wall_not_cut(@cabin, wall) }
 }
 
 // Adds a wall, or replaces the one that has its name and forgets its choice.
-pub fn Draft.describe(edit self, wall: Wall) {
+pub fn Draft.describe(edit self, stock: Stock, wall: Wall) {
+  @check_may_change(stock, wall.name)
   if @plan.find_where(planned => planned.wall().name == wall.name) is some(at) {
     @plan[at] = :open(wall)
     return
@@ -65,7 +69,10 @@ pub fn Draft.describe(edit self, wall: Wall) {
   @plan.push(:open(wall))
 }
 
-pub fn Draft.drop_wall(edit self, name: Name) { _ = @plan.remove(@find_wall(name)) }
+pub fn Draft.drop_wall(edit self, stock: Stock, name: Name) {
+  @check_may_change(stock, name)
+  _ = @plan.remove(@find_wall(name))
+}
 
 pub fn Draft.wall(self, name: Name) -> Wall { @plan[@find_wall(name)].wall() }
 
@@ -77,17 +84,21 @@ fn Draft.find_wall(self, name: Name) -> Size {
 // ## Choices
 
 // Chooses a run for its wall, in place of any earlier choice.
-pub fn Draft.choose(edit self, stock: Stock, run: Run) {
+pub fn Draft.choose(edit self, stock: Stock, name: Name, leaves: LeafList, position: Point) {
   // Only that wall changes, and a choice that's refused changes nothing.
   claim if fails { @plan == old @plan }
   claim if succeeds {
     any at, planned in old @plan {
-      planned.wall().name == run.wall.name and @plan == (old @plan).with_item_at(at, :chosen(run))
+      planned.wall().name == name
+        and Run(planned.wall(), leaves, position) returns run
+        and @plan == (old @plan).with_item_at(at, :chosen(run))
     }
   }
 
-  at = @find_wall(run.wall.name)
-  others = @leaves_of_other_walls(run.wall.name)
+  @check_may_change(stock, name)
+  at = @find_wall(name)
+  run = Run(@plan[at].wall(), leaves, position)
+  others = @leaves_of_other_walls(name)
   for number in run.numbers {
     key = (run.log, number)
     if others.get(key) is some(wall) {

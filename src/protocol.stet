@@ -41,15 +41,6 @@ pub type DraftRequest =
   | roll_back(name: Name)
   | show
 
-// The wall that a WALL, DROP or CHOOSE is about.
-pub fn DraftRequest.changed_wall(self) -> Name? {
-  match self {
-    :describe(wall) => wall.name
-    :drop_wall(wall) | :choose(wall, _, _) => wall
-    :fetch(_, _, _) | :set_savepoint(_) | :roll_back(_) | :show => none
-  }
-}
-
 pub fn parse(line: [u8]) -> Request {
   text = line.utf8_lossy()
   words = text.words().list()

@@ -13,7 +13,6 @@ import ./names { Name }
 import ./protocol { DraftRequest, Listing, Request, WriteRequest }
 import ./rejection { Rejection }
 import ./replies
-import ./runs { Run }
 import ./search { Query }
 import ./snapshots { read_stock, Snapshot }
 import ./stock { database, Stock }
@@ -207,13 +206,11 @@ fn respond_in_draft(
   // Trying choices takes nothing from anyone.
   claim saved_state.Database.change never called
 
-  if request.changed_wall() is some(wall) {
-    read_stock(stock => draft.check_may_change(stock, wall))
-  }
-
   match request {
-    :describe(wall) => draft.describe(wall)
-    :drop_wall(wall) => draft.drop_wall(wall)
+    :describe(wall) => read_stock(stock => draft.describe(stock, wall))
+    :drop_wall(wall) => read_stock(stock => draft.drop_wall(stock, wall))
+    :choose(wall, leaves, position) =>
+      read_stock(stock => draft.choose(stock, wall, leaves, position))
     :fetch(wall, count, scope) => {
       connection.flush()     // so that earlier replies don't wait for the search
       snapshot = Snapshot()  // The query and the search have to see the same moment's stock.
@@ -222,8 +219,6 @@ fn respond_in_draft(
       query = Query { wall: draft.wall(wall), scope, excluded, reusable, count }
       return fetch(connection.socket, snapshot, query, search_time)
     }
-    :choose(wall, leaves, position) =>
-      read_stock(stock => draft.choose(stock, Run(draft.wall(wall), leaves, position)))
     :set_savepoint(name) => draft.set_savepoint(name)
     :roll_back(name) => draft.roll_back(name)
     :show => return replies.show_draft(draft)
