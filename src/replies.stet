@@ -1,4 +1,5 @@
 // Writes the replies. One that's returned as a Text doesn't have its last line's ending.
+import ./cabins { Cabin }
 import ./drafts { Draft }
 import ./geometry { Rect }
 import ./leaves { Leaf }
@@ -18,15 +19,12 @@ pub fn flaw_recorded(spoiled_cabin: Name?) -> Text {
 
 pub fn show_cabin(stock: Stock, name: Name) -> Text {
   cabin = stock.cabin(name)
-  listing(
-    cabin.runs.flat_map(run => run_lines(run, cabin.is_wall_cut(run), key => stock.is_spoiled(key)))
-  )
+  listing(cabin.runs.flat_map(run => committed_lines(stock, cabin, run)))
 }
 
 pub fn show_wall(stock: Stock, name: Name, wall: Name) -> Text {
   cabin = stock.cabin(name)
-  run = cabin.runs[cabin.find_wall(wall)]
-  listing(run_lines(run, cabin.is_wall_cut(run), key => stock.is_spoiled(key)))
+  listing(committed_lines(stock, cabin, cabin.runs[cabin.find_wall(wall)]))
 }
 
 pub fn show_draft(draft: Draft) -> Text {
@@ -44,6 +42,11 @@ pub fn list_offers(offers: [Offer]) -> Text {
     position = "{run.position.along},{run.position.across}"
     "{run.log} {numbers} {position} waste {offer.waste} skipped {run.skipped()}"
   }))
+}
+
+// A committed wall's lines say whether it's been cut, and which of its cuts are spoiled.
+fn committed_lines(stock: Stock, cabin: Cabin, run: Run) -> List<Text> {
+  run_lines(run, cabin.is_wall_cut(run), key => stock.is_spoiled(key))
 }
 
 // The cutting list for one wall.
