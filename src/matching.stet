@@ -2,8 +2,11 @@
 //
 // At a fixed position, one pass over the leaves finds the best ones to take. Only a few positions
 // are tried. Moving on from one can't help until a cut gets past a flaw that blocked it, so the
-// sweep jumps straight to there, first across the grain and then along it. The largest cut is tried
-// before the others, wherever it stands in the run, since it's blocked most and jumps furthest.
+// sweep jumps straight to there, first across the grain and then along it. The positions that are
+// equally far along are a *row*.
+//
+// The largest cut is tried before the others, wherever it stands in the run, since it's blocked
+// most and jumps furthest.
 part proofs/matching
 
 import ./geometry { Point, Rect }
@@ -34,6 +37,8 @@ type Ways = [Selection?; max_skips + 1]
 // How far the position has to move on each axis before any blocked cut gets past its flaw.
 data Jump { along: Int? = none, across: Int? = none }
 
+type Fit = clear | blocked
+
 // Returns the match that costs least, at the position nearest the butt and then the edge, if it
 // costs less than `to_beat`. `cuts` are the wall's cuts at the origin. `window` is the free leaves
 // that the run may reach, in sequence, and the run has to take the first.
@@ -56,7 +61,7 @@ pub fn best_match(window: [Candidate], cuts: [Rect], to_beat: Cost? = none) -> M
   flawless = try best_selection(window, cuts, Trial { position, minds_flaws: false }, edit jump)
   least = flawless.cost(window)
 
-  largest = cuts.find_max_by(cut => cut.length * cut.width) else panic("a wall has a cut")
+  largest_at = cuts.find_max_by(cut => cut.length * cut.width) else panic("a wall has a cut")
   var best: Match? = none, limit = to_beat
   while is_under(least, limit) {
     invariant position.along >= 0 and position.across >= 0 and jump.goes_forward()
@@ -73,7 +78,7 @@ pub fn best_match(window: [Candidate], cuts: [Rect], to_beat: Cost? = none) -> M
       }
     }
 
-    if has_leaf_for(window, cuts, largest, position, edit jump)
+    if try_cut_alone(window, cuts, largest_at, position, edit jump) is :clear
         and best_selection(window, cuts, Trial { position, minds_flaws: true }, edit jump)
           is some(selection)
         and is_under(selection.cost(window), limit) {
@@ -89,7 +94,7 @@ pub fn best_match(window: [Candidate], cuts: [Rect], to_beat: Cost? = none) -> M
 
 fn is_under(cost: Cost, limit: Cost?) -> Bool { limit is not some(most) or cost < most }
 
-// Returns the best leaves to take at one position.
+// Returns the best leaves to take at one position. Each flaw that it meets may shorten `jump`.
 fn best_selection(window: [Candidate], cuts: [Rect], trial: Trial, edit jump: Jump) -> Selection? {
   proved require is_searchable(window, cuts)
     and trial.position.along >= 0
@@ -192,7 +197,7 @@ fn place_cut(
     so_far = better(so_far, ways[passed])
     earlier = so_far else continue
     leaf = window[at + passed].leaf
-    ways[passed] = if can_cut(leaf, cut, trial, edit jump) {
+    ways[passed] = if try_cut(leaf, cut, trial, edit jump) is :clear {
       earlier.with_leaf(at + passed, leaf)
     } else {
       none
@@ -202,21 +207,21 @@ fn place_cut(
 
 // ## Jumps
 
-// Returns whether the cut that's `at` in the run is clear on any leaf that could take it. If it
-// isn't, `jump` won't go further than where it is.
-fn has_leaf_for(
+// Tries just the cut that's `at` in the run, on each leaf that could take it. If it's blocked on
+// them all, this shortens `jump` so that it doesn't pass the next place where one of them is clear.
+fn try_cut_alone(
   window: [Candidate],
   cuts: [Rect],
   at: Size,
   position: Point,
   edit jump: Jump,
-) -> Bool {
+) -> Fit {
   proved require is_searchable(window, cuts) and at < cuts.size
   proved require position.along >= 0 and position.across >= 0
   claim jump.follows(old jump, Trial { position, minds_flaws: true })
   claim every leaves: List<Candidate>, target: Point {
     if is_run(window, cuts, leaves, target) and is_within(position, target) {
-      result or jump.stops_by(position, target)
+      result is :clear or jump.stops_by(position, target)
     }
   } by {
     places_are_in_order(window, cuts, leaves, target, at)
@@ -224,10 +229,10 @@ fn has_leaf_for(
 
   takers = window[at..at + most_passed_before(window, cuts, at) + 1]
   cut = cuts[at].moved_by(position)
-  if takers.any(taker => taker.leaf.is_clear(cut)) { return true }
+  if takers.any(taker => taker.leaf.is_clear(cut)) { return :clear }
   for taker in takers { stop_at_room(taker.leaf, cuts[at], position, edit jump) }
 
-  false
+  :blocked
 }
 
 // Sweeps one leaf for a cut that's blocked on it, so that `jump` won't go further than where that's
@@ -243,7 +248,7 @@ fn stop_at_room(leaf: Leaf, cut: Rect, position: Point, edit jump: Jump) {
   }
 
   var room = position, onward = Jump {}
-  while not can_cut(leaf, cut, Trial { position: room, minds_flaws: true }, edit onward) {
+  while try_cut(leaf, cut, Trial { position: room, minds_flaws: true }, edit onward) is :blocked {
     invariant room.across >= 0 and is_no_later(position, room) and onward.goes_forward()
     invariant every target: Point {
       if is_within(position, target) and fits_at(leaf, cut, target) {
@@ -255,36 +260,40 @@ fn stop_at_room(leaf: Leaf, cut: Rect, position: Point, edit jump: Jump) {
   }
 
   if room.along > position.along {
+    // The rest of this row is blocked, and so is every row before the room's.
     jump.along = shorter(jump.along, room.along - position.along)
   } else {
     jump.across = shorter(jump.across, room.across - position.across)
+
+    // The room is in this row, so the later rows haven't been swept. The part of this one that was
+    // blocked may be clear in them, from where the cut first gets past one of those flaws.
     if onward.along is some(step) { jump.along = shorter(jump.along, step) }
   }
 }
 
-// Returns whether the cut is clear. If a flaw is in its way, `jump` won't go further than past
-// that.
-fn can_cut(leaf: Leaf, at_origin: Rect, trial: Trial, edit jump: Jump) -> Bool {
+// Tries the cut on one leaf. If a flaw blocks it, this shortens `jump` to at most the steps that
+// get past that flaw.
+fn try_cut(leaf: Leaf, at_origin: Rect, trial: Trial, edit jump: Jump) -> Fit {
   proved require at_origin.along >= 0
     and at_origin.across >= 0
     and trial.position.along >= 0
     and trial.position.across >= 0
   claim jump.follows(old jump, trial)
-  claim if result and trial.minds_flaws { fits_at(leaf, at_origin, trial.position) }
+  claim if result is :clear and trial.minds_flaws { fits_at(leaf, at_origin, trial.position) }
   claim every target: Point {
     if is_within(trial.position, target) and fits_at(leaf, at_origin, target) {
-      result or jump.stops_by(trial.position, target)
+      result is :clear or jump.stops_by(trial.position, target)
     }
   }
 
   // Moving on can't bring a cut back over the leaf's edge, so that needs no jump.
   cut = at_origin.moved_by(trial.position)
-  if not leaf.outline().contains(cut) { return false }
-  if not trial.minds_flaws { return true }
-  flaw = leaf.flaws.first_where(flaw => flaw.overlaps(cut)) else return true
+  if not leaf.outline().contains(cut) { return :blocked }
+  if not trial.minds_flaws { return :clear }
+  flaw = leaf.flaws.first_where(flaw => flaw.overlaps(cut)) else return :clear
   jump.along = shorter(jump.along, flaw.along_end() - cut.along)
   jump.across = shorter(jump.across, flaw.across_end() - cut.across)
-  false
+  :blocked
 }
 
 fn shorter(step: Int?, other: Int) -> Int { min(step else other, other) }
