@@ -28,8 +28,11 @@ data Selection { taken: u64 = 0, area: Int = 0 }
 
 claim max_panels + max_spares + max_skips <= 64
 
+// The sweep starts at the origin and never goes behind it, so no cut passes a leaf's near edges.
+type Position = Point where it.along >= 0 and it.across >= 0
+
 // Where the cuts are tried, and whether flaws count.
-data Trial { position: Point, minds_flaws: Bool }
+data Trial { position: Position, minds_flaws: Bool }
 
 // ways[n] is the best way to place the cuts so far that passes over exactly n of the window.
 type Ways = [Selection?; max_skips + 1]
@@ -57,14 +60,14 @@ pub fn best_match(window: [Candidate], cuts: [Rect], to_beat: Cost? = none) -> M
   }
 
   // No position can do better than these leaves would without their flaws.
-  var position = Point { along: 0, across: 0 }, jump = Jump {}
+  var position: Position = Point { along: 0, across: 0 }, jump = Jump {}
   flawless = try best_selection(window, cuts, Trial { position, minds_flaws: false }, edit jump)
   least = flawless.cost(window)
 
   largest_at = cuts.find_max_by(cut => cut.length * cut.width) else panic("a wall has a cut")
   var best: Match? = none, limit = to_beat
   while is_under(least, limit) {
-    invariant position.along >= 0 and position.across >= 0 and jump.goes_forward()
+    invariant jump.goes_forward()
     invariant limit == (best?.cost else to_beat)
     invariant if best is some(found) {
       is_real(window, cuts, found)
@@ -97,8 +100,6 @@ fn is_under(cost: Cost, limit: Cost?) -> Bool { limit is not some(most) or cost 
 // Returns the best leaves to take at one position. Each flaw that it meets may shorten `jump`.
 fn best_selection(window: [Candidate], cuts: [Rect], trial: Trial, edit jump: Jump) -> Selection? {
   proved require is_searchable(window, cuts)
-    and trial.position.along >= 0
-    and trial.position.across >= 0
   claim jump.follows(old jump, trial)
   claim if result is some(best) { is_way(window, cuts, trial, best, cuts.size) }
 
@@ -173,10 +174,7 @@ fn place_cut(
   edit jump: Jump,
 ) {
   proved require most_passed <= max_skips and at + most_passed < window.size <= 64
-  proved require cut.along >= 0
-    and cut.across >= 0
-    and trial.position.along >= 0
-    and trial.position.across >= 0
+  proved require is_on_or_past_origin(cut)
   claim jump.follows(old jump, trial)
   claim every p in most_passed + 1..max_skips + 1 { ways[p] == (old ways)[p] }
   claim every p in 0..most_passed + 1 {
@@ -213,11 +211,10 @@ fn try_cut_alone(
   window: [Candidate],
   cuts: [Rect],
   at: Size,
-  position: Point,
+  position: Position,
   edit jump: Jump,
 ) -> Fit {
   proved require is_searchable(window, cuts) and at < cuts.size
-  proved require position.along >= 0 and position.across >= 0
   claim jump.follows(old jump, Trial { position, minds_flaws: true })
   claim every leaves: List<Candidate>, target: Point {
     if is_run(window, cuts, leaves, target) and is_within(position, target) {
@@ -237,9 +234,8 @@ fn try_cut_alone(
 
 // Sweeps one leaf for a cut that's blocked on it, so that `jump` won't go further than where that's
 // next clear. A leaf with no more room for the cut needs no jump.
-fn stop_at_room(leaf: Leaf, cut: Rect, position: Point, edit jump: Jump) {
-  proved require cut.along >= 0 and cut.across >= 0 and position.along >= 0 and position.across >= 0
-  proved require not fits_at(leaf, cut, position)
+fn stop_at_room(leaf: Leaf, cut: Rect, position: Position, edit jump: Jump) {
+  proved require is_on_or_past_origin(cut) and not fits_at(leaf, cut, position)
   claim jump.follows(old jump, Trial { position, minds_flaws: true })
   claim every target: Point {
     if is_within(position, target) and fits_at(leaf, cut, target) {
@@ -249,7 +245,7 @@ fn stop_at_room(leaf: Leaf, cut: Rect, position: Point, edit jump: Jump) {
 
   var room = position, onward = Jump {}
   while try_cut(leaf, cut, Trial { position: room, minds_flaws: true }, edit onward) is :blocked {
-    invariant room.across >= 0 and is_no_later(position, room) and onward.goes_forward()
+    invariant is_no_later(position, room) and onward.goes_forward()
     invariant every target: Point {
       if is_within(position, target) and fits_at(leaf, cut, target) {
         is_ahead(target, room, onward)
@@ -274,10 +270,7 @@ fn stop_at_room(leaf: Leaf, cut: Rect, position: Point, edit jump: Jump) {
 // Tries the cut on one leaf. If a flaw blocks it, this shortens `jump` to at most the steps that
 // get past that flaw.
 fn try_cut(leaf: Leaf, at_origin: Rect, trial: Trial, edit jump: Jump) -> Fit {
-  proved require at_origin.along >= 0
-    and at_origin.across >= 0
-    and trial.position.along >= 0
-    and trial.position.across >= 0
+  proved require is_on_or_past_origin(at_origin)
   claim jump.follows(old jump, trial)
   claim if result is :clear and trial.minds_flaws { fits_at(leaf, at_origin, trial.position) }
   claim every target: Point {
@@ -300,7 +293,7 @@ fn shorter(step: Int?, other: Int) -> Int { min(step else other, other) }
 
 // Returns none when nothing is left to get past. The step along the grain is the shortest from all
 // of the positions across it, so it's kept until they've been tried.
-fn Jump.next_position(edit self, position: Point) -> Point? {
+fn Jump.next_position(edit self, position: Position) -> Position? {
   if @across.take() is some(step) { return Point { ..position, across: position.across + step } }
   Point { along: position.along + (try @along.take()), across: 0 }
 }
@@ -344,8 +337,10 @@ pub spec fn is_searchable(window: [Candidate], cuts: [Rect]) -> Bool {
   1 <= cuts.size <= max_panels + max_spares
     and cuts.size <= window.size <= cuts.size + max_skips
     and is_in_sequence(window)
-    and every cut in cuts { cut.along >= 0 and cut.across >= 0 }
+    and every cut in cuts { is_on_or_past_origin(cut) }
 }
+
+spec fn is_on_or_past_origin(cut: Rect) -> Bool { cut.along >= 0 and cut.across >= 0 }
 
 pub spec fn is_in_sequence(leaves: [Candidate]) -> Bool {
   every j in 0..leaves.size {
