@@ -23,16 +23,16 @@ pub Run is store.Row, Equal
 // What a run takes from one leaf.
 pub data Piece { key: LeafKey, cut: Rect }
 
-pub fn Run.new(wall: Wall, leaves: LeafList, position: Point) -> Run {
-  claim succeeds == is_sequence_for(wall, leaves.numbers)
+pub fn Run.new(wall: Wall, take leaves: LeafList, position: Point) -> Run {
+  claim succeeds == is_sequence_for(wall, (old leaves).numbers)
   claim if succeeds {
     result.wall == wall
-      and result.log == leaves.log
-      and result.numbers == leaves.numbers
+      and result.log == (old leaves).log
+      and result.numbers == (old leaves).numbers
       and result.position == position
   }
 
-  LeafList { log, numbers } = leaves
+  LeafList { log, numbers } = take leaves
   if numbers.size != wall.leaf_count() {
     fail Rejection(
       :sequence,
