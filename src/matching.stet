@@ -294,6 +294,8 @@ fn shorter(step: Int?, other: Int) -> Int { min(step else other, other) }
 // Returns none when nothing is left to get past. The step along the grain is the shortest from all
 // of the positions across it, so it's kept until they've been tried.
 fn Jump.next_position(edit self, position: Position) -> Position? {
+  proved require @goes_forward()
+
   if @across.take() is some(step) { return Point { ..position, across: position.across + step } }
   Point { along: position.along + (try @along.take()), across: 0 }
 }
