@@ -63,7 +63,7 @@ def search_longest_log_at_once():
     for reply in at_once(lambda joiner: joiner.send("FETCH w 5 LOG peppered"), joiners):
         assert reply.startswith("ERR slow"), reply
     for joiner in joiners:
-        assert len(joiner.ok("DRAFT")) == 1
+        assert len(joiner.listing("DRAFT")) == 1
 
 
 def amend_among_most_flaws():
@@ -114,7 +114,7 @@ def make_largest_requests(joiners):
         ("LEAVES peppered", 9_999),
         ("DRAFT", 64 * 41),
     ]:
-        counts = at_once(lambda joiner: len(joiner.ok(request)), joiners)
+        counts = at_once(lambda joiner: len(joiner.listing(request)), joiners)
         assert set(counts) == {lines}, (request, counts)
 
 
@@ -128,7 +128,7 @@ def commit_just_one(joiners, refusal):
 
 def amend_largest_cabin(joiners):
     """They all move every cut, and then every wall is cut."""
-    [cabin] = joiners[0].ok("CABINS")
+    [cabin] = joiners[0].listing("CABINS")
     for joiner in joiners:
         plan_largest_cabin(joiner, f"AMEND {cabin}", "1,1")
     make_largest_requests(joiners)
@@ -138,21 +138,22 @@ def amend_largest_cabin(joiners):
 
 
 def spoil_and_retire_largest_cabin(joiners):
-    [cabin] = joiners[0].ok("CABINS")
-    clear = joiners[0].ok(f"CABIN {cabin}")
+    [cabin] = joiners[0].listing("CABINS")
+    clear = joiners[0].listing(f"CABIN {cabin}")
 
     def spoil(part):
         for number in range(1 + part, 64 * 40 + 1, len(joiners)):
-            joiners[part].spoil(cabin, CLEAR_LOG, number, "5x5@100,100")
+            flaw = f"FLAW {CLEAR_LOG} {number} 5x5@100,100"
+            assert joiners[part].listing(flaw) == [f"spoiled {cabin}"]
 
     at_once(spoil, range(len(joiners)))
-    assert joiners[0].ok("CABINS") == [f"{cabin} spoiled {64 * 40}"]
+    assert joiners[0].listing("CABINS") == [f"{cabin} spoiled {64 * 40}"]
     spoiled = [line if line.startswith("cut wall") else f"spoiled {line}" for line in clear]
-    assert all(at_once(lambda joiner: joiner.ok(f"CABIN {cabin}") == spoiled, joiners))
+    assert all(at_once(lambda joiner: joiner.listing(f"CABIN {cabin}") == spoiled, joiners))
 
     *refusals, last = sorted(at_once(lambda joiner: joiner.send(f"RETIRE {cabin}"), joiners))
     assert last == "OK" and set(refusals) == {f"ERR missing cabin {cabin}"}, (refusals, last)
-    assert len(joiners[0].ok(f"LEAVES {CLEAR_LOG}")) == 999
+    assert len(joiners[0].listing(f"LEAVES {CLEAR_LOG}")) == 999
 
 
 def search_after_others_leave():
@@ -164,7 +165,7 @@ def search_after_others_leave():
 
     joiner = joiner_with_wall("book 10 2 1" + " 300x80" * 6)
     joiner.socket.settimeout(30)
-    assert len(joiner.ok("FETCH w 5 LOG peppered")) == 5
+    assert len(joiner.listing("FETCH w 5 LOG peppered")) == 5
 
 
 def admitted_joiner():

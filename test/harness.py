@@ -7,7 +7,6 @@ from concurrent.futures import ThreadPoolExecutor
 from contextlib import contextmanager
 
 PORT = int(os.environ["PORT"])
-LISTINGS = {"LOGS", "LEAVES", "FETCH", "DRAFT", "CABINS", "CABIN", "SPARE"}
 
 
 class Client:
@@ -33,11 +32,14 @@ class Client:
         return self.file.readline().strip()
 
     def ok(self, request):
-        """Sends a request that has to succeed, and returns the lines that it lists."""
+        """Sends a request whose reply has to be a plain OK."""
+        self.all_ok([request])
+
+    def listing(self, request):
+        """Sends a request that has to succeed with a listing, and returns its lines."""
         reply = self.send(request)
-        assert reply.startswith("OK"), f"{request[:80]}: {reply}"
-        count = int(reply.split()[1]) if request.split()[0] in LISTINGS else 0
-        return [self.receive() for _ in range(count)]
+        assert reply.startswith("OK "), f"{request[:80]}: {reply}"
+        return [self.receive() for _ in range(int(reply.split()[1]))]
 
     def all_ok(self, requests):
         """Sends requests without waiting for their replies, which all have to be a plain OK."""
@@ -45,14 +47,8 @@ class Client:
         for request in requests:
             assert (reply := self.receive()) == "OK", f"{request[:80]}: {reply}"
 
-    def spoil(self, cabin, log, number, flaw):
-        """Records a flaw that has to spoil one of that cabin's cuts."""
-        reply = self.send(f"FLAW {log} {number} {flaw}")
-        assert reply == "OK 1", reply
-        assert self.receive() == f"spoiled {cabin}"
-
     def choose_best(self, wall, scope=""):
-        [offer] = self.ok(f"FETCH {wall} 1 {scope}")
+        [offer] = self.listing(f"FETCH {wall} 1 {scope}")
         return self.send(f"CHOOSE {wall} {' '.join(offer.split()[:3])}")
 
 

@@ -49,7 +49,7 @@ def fill_stock(client):
     if total == 199_999:
         client.ok("LEAF log0 9999 1x1")
         assert client.send("LEAF log1 9999 1x1") == "ERR full the stock has 200000 leaves"
-    assert len(client.ok("LEAVES long")) == LONG_LOG_LEAVES
+    assert len(client.listing("LEAVES long")) == LONG_LOG_LEAVES
 
 
 def search_whole_stock(client):
@@ -61,7 +61,7 @@ def search_whole_stock(client):
     ]:
         client.ok(f"WALL w {wall}")
         with timed(f"search for {what}"):
-            offers = client.ok("FETCH w 1000")
+            offers = client.listing("FETCH w 1000")
         wastes = [int(offer.split()[4]) for offer in offers]
         assert len(wastes) == 1000 and wastes == sorted(wastes)
         for offer in offers:
@@ -83,7 +83,7 @@ def commit_largest_cabin(client):
 
 def amend_largest_cabin(client):
     """Moves every wall to other leaves, and then back."""
-    cutting_list = client.ok("CABIN largest")
+    cutting_list = client.listing("CABIN largest")
     for first in [64 * 40 + 1, 1]:
         client.ok("AMEND largest")
         for wall in reversed(range(64)):
@@ -91,9 +91,9 @@ def amend_largest_cabin(client):
             client.ok(f"CHOOSE w{wall} long {numbers} 600,0")
         with timed("amend the largest cabin"):
             client.ok("COMMIT")
-        promised = [int(line.split()[0]) for line in client.ok("LEAVES long") if "promised" in line]
+        promised = [int(line.split()[0]) for line in client.listing("LEAVES long") if "promised" in line]
         assert promised == list(range(first, first + 64 * 40))
-    assert client.ok("CABIN largest") == cutting_list
+    assert client.listing("CABIN largest") == cutting_list
 
 
 def retire_largest_cabin(client):
@@ -103,7 +103,7 @@ def retire_largest_cabin(client):
         client.ok(f"CUT largest w{wall} long {numbers}")
     with timed("retire the largest cabin"):
         client.ok("RETIRE largest")
-    assert len(client.ok("LEAVES long")) == LONG_LOG_LEAVES - 64 * 40
+    assert len(client.listing("LEAVES long")) == LONG_LOG_LEAVES - 64 * 40
 
     # Even if the stock was full, it now has room for as many leaves as were retired. Each has
     # room for just one more flaw.
@@ -117,11 +117,11 @@ def use_spares_of_largest_cabin(client):
     commit_largest_cabin(client)
     spoiled = [wall * 40 + at for wall in range(64) for at in range(1, 17, 2)]
     for number in spoiled:
-        client.spoil("largest", "long", number, "5x5@1000,100")
+        assert client.listing(f"FLAW long {number} 5x5@1000,100") == ["spoiled largest"]
     with timed("use the spares of all 64 walls"):
-        listed = [line for wall in range(64) for line in client.ok(f"SPARE largest w{wall}")]
-    assert len(listed) == 64 * 33 and listed == client.ok("CABIN largest")
-    promised = {int(line.split()[0]) for line in client.ok("LEAVES long") if "promised" in line}
+        listed = [line for wall in range(64) for line in client.listing(f"SPARE largest w{wall}")]
+    assert len(listed) == 64 * 33 and listed == client.listing("CABIN largest")
+    promised = {int(line.split()[0]) for line in client.listing("LEAVES long") if "promised" in line}
     assert promised == set(range(1, 64 * 40 + 1)) - set(spoiled)
 
 
@@ -135,7 +135,7 @@ def compete_for_leaves(joiner):
         if reply == "OK":
             reply = client.send("COMMIT")
         if reply == "OK":
-            return [tuple(line.split()[1:3]) for line in client.ok(f"CABIN cabin{joiner}")[1:]]
+            return [tuple(line.split()[1:3]) for line in client.listing(f"CABIN cabin{joiner}")[1:]]
         assert reply.startswith("ERR promised"), reply
     raise AssertionError("a joiner never got any leaves")
 
@@ -148,11 +148,11 @@ def search_too_long(searcher, bystander):
         searcher.ok("SAVEPOINT before\nFETCH w 1000 LOG log0")
         search, served = pool.submit(searcher.receive), 0
         while not search.done():
-            bystander.ok("CABINS")
+            bystander.listing("CABINS")
             served += 1
     assert search.result().startswith("ERR slow"), search.result()
     assert served >= 3, "the search held up another client"
-    assert len(searcher.ok("DRAFT")) == 1
+    assert len(searcher.listing("DRAFT")) == 1
 
 
 with running_server("--search-time", "5m"):
@@ -166,8 +166,8 @@ with running_server("--search-time", "5m"):
 
 with running_server("--search-time", "200ms"):
     joiner = Client()
-    assert len(joiner.ok("CABINS")) == 17
-    assert len(joiner.ok("CABIN largest")) == 64 * 41
+    assert len(joiner.listing("CABINS")) == 17
+    assert len(joiner.listing("CABIN largest")) == 64 * 41
     joiner.ok("RELEASE largest")
     commit_largest_cabin(joiner)
     amend_largest_cabin(joiner)

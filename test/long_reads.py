@@ -49,11 +49,11 @@ def joiner_with_wall(wall):
 
 
 def check_draft(client, wall):
-    assert client.ok("DRAFT") == [f"wall w {wall}"]
+    assert client.listing("DRAFT") == [f"wall w {wall}"]
 
 
 def search_as_bystander(client):
-    assert len(client.ok("FETCH w 1000 LOG p")) == 1_000
+    assert len(client.listing("FETCH w 1000 LOG p")) == 1_000
     check_draft(client, ORDINARY_WALL)
 
 
@@ -111,7 +111,7 @@ def leave_unread(listing):
 def read_slowly(pool):
     """A listing that's being read arrives whole, however many writes come meanwhile."""
     reader = joiner_with_wall(ORDINARY_WALL)
-    expected = reader.ok("LEAVES q")
+    expected = reader.listing("LEAVES q")
     assert reader.send("LEAVES q") == f"OK {len(expected)}"
 
     def read():

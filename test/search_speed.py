@@ -30,7 +30,7 @@ def best_runs(client, match, panels):
     wall = f"{match} {' '.join(panels)}"
     client.ok(f"WALL w {wall}")
     with timed(wall):
-        return client.ok("FETCH w 5")
+        return client.listing("FETCH w 5")
 
 
 def search_for_door_among_drawers(client):
