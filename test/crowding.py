@@ -4,14 +4,18 @@ import random
 import socket
 import struct
 import time
-from concurrent.futures import ThreadPoolExecutor
 
-from harness import Client, running_server, timed
+from harness import WRITERS, Client, at_once, joiner_with_wall, record, running_server, timed
+from stocks import (
+    LEAVES_IN_LONGEST_LOG,
+    MAX_FLAWS,
+    SLOW_WALL,
+    leaf_request,
+    peppered_leaf,
+    scattered_flaws,
+)
 
 MEMORY, CONNECTIONS = "192M", 12
-
-# On the peppered log, a search for this wall would take many minutes.
-ENDLESS_WALL = "slip 5 8 8" + " 100x30" * 32
 CLEAR_LOG = "clear".ljust(64, "_")
 
 
@@ -19,47 +23,34 @@ def longest_name(start):
     return str(start).ljust(64, "_")
 
 
-def at_once(work, items):
-    with ThreadPoolExecutor(len(items)) as pool:
-        return list(pool.map(work, items))
-
-
 def record_peppered_log():
     """Records the longest log, with the most flaws on each leaf."""
 
-    def record(part):
-        rng, client = random.Random(part), Client()
-        for number in range(1 + part, 10_000, 32):
-            flaws = [f"12x8@{rng.randint(0, 2980)},{rng.randint(0, 390)}" for _ in range(64)]
-            client.ok(f"LEAF peppered {number} 3000x{rng.randint(410, 450)} {' '.join(flaws)}")
+    def leaves(part):
+        rng = random.Random(part)
+        for number in range(1 + part, LEAVES_IN_LONGEST_LOG + 1, WRITERS):
+            flaws = scattered_flaws(rng, MAX_FLAWS, length=2992, width=398)
+            yield peppered_leaf(rng, "peppered", number, flaws)
 
-    Client().ok("LOG peppered oak")
-    at_once(record, range(32))
+    record([["LOG peppered oak"]])
+    record(map(leaves, range(WRITERS)))
 
 
 def record_other_logs():
     """Fills the stock with logs, one of which has enough clear leaves for the largest cabin."""
-    Client().ok(f"LOG {CLEAR_LOG} teak")
 
-    def record(part):
-        client = Client()
-        for number in range(1 + part, 64 * 40 + 1_000, 32):
-            client.ok(f"LEAF {CLEAR_LOG} {number} 3000x400")
-        for log in range(2 + part, 10_000, 32):
-            client.ok(f"LOG {longest_name(log)} {longest_name('ash')}")
+    def leaves_and_logs(part):
+        for number in range(1 + part, 64 * 40 + 1_000, WRITERS):
+            yield leaf_request(CLEAR_LOG, number)
+        for log in range(2 + part, 10_000, WRITERS):
+            yield f"LOG {longest_name(log)} {longest_name('ash')}"
 
-    at_once(record, range(32))
-
-
-def joiner_with_wall(wall):
-    client = Client()
-    client.ok("BEGIN trial")
-    client.ok(f"WALL w {wall}")
-    return client
+    record([[f"LOG {CLEAR_LOG} teak"]])
+    record(map(leaves_and_logs, range(WRITERS)))
 
 
 def search_longest_log_at_once():
-    joiners = [joiner_with_wall(ENDLESS_WALL) for _ in range(4)]
+    joiners = [joiner_with_wall(SLOW_WALL) for _ in range(4)]
     for reply in at_once(lambda joiner: joiner.send("FETCH w 5 LOG peppered"), joiners):
         assert reply.startswith("ERR slow"), reply
     for joiner in joiners:
@@ -111,7 +102,7 @@ def make_largest_requests(joiners):
     for request, lines in [
         (f"FETCH {longest_name(63)} 1000", 1_000),
         ("LOGS", 10_000),
-        ("LEAVES peppered", 9_999),
+        ("LEAVES peppered", LEAVES_IN_LONGEST_LOG),
         ("DRAFT", 64 * 41),
     ]:
         counts = at_once(lambda joiner: len(joiner.listing(request)), joiners)
@@ -158,7 +149,7 @@ def spoil_and_retire_largest_cabin(joiners):
 
 def search_after_others_leave():
     for _ in range(24):
-        quitter = joiner_with_wall(ENDLESS_WALL)
+        quitter = joiner_with_wall(SLOW_WALL)
         quitter.write("FETCH w 5 LOG peppered")
         time.sleep(0.02)
         quitter.close()
@@ -189,7 +180,7 @@ def leave_during_requests():
     for requests in [[search], [search] * 100, ["LEAVES peppered"] * 100]:
         for leave in [Client.close, reset]:
             for joiner in joiners:
-                joiner.ok(f"WALL w {ENDLESS_WALL}")
+                joiner.ok(f"WALL w {SLOW_WALL}")
                 joiner.write("\n".join(requests))
             time.sleep(0.1)
             for joiner in joiners:
@@ -199,7 +190,7 @@ def leave_during_requests():
 
 def search_after_last_request():
     """A script may close its sending side, as netcat does, and still wait for its replies."""
-    script = joiner_with_wall(ENDLESS_WALL)
+    script = joiner_with_wall(SLOW_WALL)
     start = time.monotonic()
     script.write(f"FETCH w 5 LOG peppered\nFETCH w 5 LOG {CLEAR_LOG}")
     script.socket.shutdown(socket.SHUT_WR)

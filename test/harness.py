@@ -8,6 +8,9 @@ from contextlib import contextmanager
 
 PORT = int(os.environ["PORT"])
 
+# How many batches `record` sends at a time.
+WRITERS = 32
+
 
 class Client:
     def __init__(self, machine=1):
@@ -52,6 +55,19 @@ class Client:
         return self.send(f"CHOOSE {wall} {' '.join(offer.split()[:3])}")
 
 
+def joiner_with_wall(wall):
+    """Returns a new client, whose draft has that wall under the name w."""
+    client = Client()
+    client.ok("BEGIN trial")
+    client.ok(f"WALL w {wall}")
+    return client
+
+
+def at_once(work, items):
+    with ThreadPoolExecutor(len(items)) as pool:
+        return list(pool.map(work, items))
+
+
 def record(batches):
     """Sends each batch of writes on a connection of its own."""
 
@@ -60,7 +76,7 @@ def record(batches):
         client.all_ok(list(batch))
         client.close()
 
-    with ThreadPoolExecutor(32) as pool:
+    with ThreadPoolExecutor(WRITERS) as pool:
         list(pool.map(send, batches))
 
 

@@ -8,48 +8,49 @@ import os
 import random
 from concurrent.futures import ThreadPoolExecutor
 
-from harness import Client, running_server, timed
+from harness import WRITERS, Client, at_once, joiner_with_wall, record, running_server, timed
+from stocks import LEAVES_IN_LONGEST_LOG, MAX_FLAWS, leaf_request, scattered_flaws
 
 LOGS = int(os.environ.get("LOGS", "100"))
 LEAVES_PER_LOG = 200
-LONG_LOG_LEAVES = 9_999
 
 
-def record_log(index):
-    """Records a log whose leaves grow toward its middle, with flaws at random.
+def ordinary_log(index):
+    """Draws a log whose leaves grow toward its middle, with flaws at random.
 
     The first log is peppered with them, which makes it the hardest kind to search.
     """
-    rng, client = random.Random(index), Client()
-    client.ok(f"LOG log{index} species{index % 10}")
+    rng = random.Random(index)
+    yield f"LOG log{index} species{index % 10}"
     length, widest = rng.randint(2400, 3600), rng.randint(300, 600)
     for number in range(1, LEAVES_PER_LOG + 1):
         width = widest - abs(number - LEAVES_PER_LOG // 2)
-        flaws = [
-            f"12x8@{rng.randint(0, length - 12)},{rng.randint(0, width - 8)}"
-            for _ in range(rng.randint(0, 64 if index == 0 else 4))
-        ]
-        client.ok(f"LEAF log{index} {number} {length}x{width} {' '.join(flaws)}")
+        flaws = scattered_flaws(rng, rng.randint(0, MAX_FLAWS if index == 0 else 4), length, width)
+        yield leaf_request(f"log{index}", number, flaws, length, width)
 
 
-def record_long_log(part, parts):
-    """Records leaves that each have the most flaws, all near the butt end."""
-    rng, client = random.Random(part), Client()
-    for number in range(1 + part, LONG_LOG_LEAVES + 1, parts):
-        flaws = [f"3x3@{along * 9},{rng.randint(0, 397)}" for along in range(64)]
-        client.ok(f"LEAF long {number} 3000x400 {' '.join(flaws)}")
+def flaws_near_butt(places_across):
+    return [f"3x3@{at * 9},{across}" for at, across in enumerate(places_across)]
+
+
+def long_log_leaves(part):
+    """Draws one writer's share of the long log, whose leaves each have the most flaws."""
+    rng = random.Random(part)
+    for number in range(1 + part, LEAVES_IN_LONGEST_LOG + 1, WRITERS):
+        flaws = flaws_near_butt(rng.randint(0, 397) for _ in range(MAX_FLAWS))
+        yield leaf_request("long", number, flaws)
 
 
 def fill_stock(client):
     client.ok("LOG long teak")
-    total = LOGS * LEAVES_PER_LOG + LONG_LOG_LEAVES
-    with timed(f"record {total} leaves"), ThreadPoolExecutor(32) as pool:
-        list(pool.map(record_log, range(LOGS)))
-        list(pool.map(lambda part: record_long_log(part, 32), range(32)))
+    total = LOGS * LEAVES_PER_LOG + LEAVES_IN_LONGEST_LOG
+    with timed(f"record {total} leaves"):
+        record(map(ordinary_log, range(LOGS)))
+        record(map(long_log_leaves, range(WRITERS)))
     if total == 199_999:
         client.ok("LEAF log0 9999 1x1")
         assert client.send("LEAF log1 9999 1x1") == "ERR full the stock has 200000 leaves"
-    assert len(client.listing("LEAVES long")) == LONG_LOG_LEAVES
+    assert len(client.listing("LEAVES long")) == LEAVES_IN_LONGEST_LOG
 
 
 def search_whole_stock(client):
@@ -103,13 +104,12 @@ def retire_largest_cabin(client):
         client.ok(f"CUT largest w{wall} long {numbers}")
     with timed("retire the largest cabin"):
         client.ok("RETIRE largest")
-    assert len(client.listing("LEAVES long")) == LONG_LOG_LEAVES - 64 * 40
+    assert len(client.listing("LEAVES long")) == LEAVES_IN_LONGEST_LOG - 64 * 40
 
     # Even if the stock was full, it now has room for as many leaves as were retired. Each has
     # room for just one more flaw.
-    flaws = " ".join(f"3x3@{along * 9},0" for along in range(63))
-    for number in range(1, 64 * 40 + 1):
-        client.ok(f"LEAF long {number} 3000x400 {flaws}")
+    flaws = flaws_near_butt([0] * (MAX_FLAWS - 1))
+    record([[leaf_request("long", number, flaws) for number in range(1, 64 * 40 + 1)]])
 
 
 def use_spares_of_largest_cabin(client):
@@ -140,9 +140,8 @@ def compete_for_leaves(joiner):
     raise AssertionError("a joiner never got any leaves")
 
 
-def search_too_long(searcher, bystander):
-    searcher.ok("BEGIN trial")
-    searcher.ok("WALL w slip 5 8 8" + " 300x80" * 32)
+def search_too_long():
+    searcher, bystander = joiner_with_wall("slip 5 8 8" + " 300x80" * 32), Client()
     with ThreadPoolExecutor(1) as pool:
         # The first of these is answered without waiting for the second.
         searcher.ok("SAVEPOINT before\nFETCH w 1000 LOG log0")
@@ -160,8 +159,8 @@ with running_server("--search-time", "5m"):
     fill_stock(joiner)
     search_whole_stock(joiner)
     commit_largest_cabin(joiner)
-    with timed("16 joiners compete"), ThreadPoolExecutor(16) as pool:
-        promised = [leaf for leaves in pool.map(compete_for_leaves, range(16)) for leaf in leaves]
+    with timed("16 joiners compete"):
+        promised = [leaf for leaves in at_once(compete_for_leaves, range(16)) for leaf in leaves]
     assert len(promised) == len(set(promised)) == 16 * 3
 
 with running_server("--search-time", "200ms"):
@@ -173,4 +172,4 @@ with running_server("--search-time", "200ms"):
     amend_largest_cabin(joiner)
     retire_largest_cabin(joiner)
     use_spares_of_largest_cabin(joiner)
-    search_too_long(joiner, Client())
+    search_too_long()

@@ -9,28 +9,25 @@ import select
 import time
 from concurrent.futures import ThreadPoolExecutor
 
-from harness import Client, record, running_server, timed
+from harness import WRITERS, Client, at_once, joiner_with_wall, record, running_server, timed
+from stocks import LEAVES_IN_LONGEST_LOG, SLOW_WALL, peppered_leaf, scattered_flaws
 
 DRAWS = int(os.environ.get("DRAWS", "0"))
 
 # The stock takes a fifth of this, and the server admits eight connections.
 MEMORY = "128M"
-LOGS, LEAVES = "pqrstu", 9_999
-
-# On this stock, a search for this wall takes about a minute.
-LONG_WALL = "slip 5 8 8" + " 100x30" * 32
+LOGS, LEAVES = "pqrstu", LEAVES_IN_LONGEST_LOG
 ORDINARY_WALL = "book 10 2 1 300x80 300x80"
 
 
-def leaf_request(rng, log, number):
-    flaws = [f"12x8@{rng.randint(0, 2988)},{rng.randint(0, 392)}" for _ in range(60)]
-    return f"LEAF {log} {number} 3000x{rng.randint(410, 450)} {' '.join(flaws)}"
+def random_leaf(rng, log, number):
+    return peppered_leaf(rng, log, number, scattered_flaws(rng, 60))
 
 
 def record_stock():
     def leaves(log, first):
         rng = random.Random(f"{log}{first}")
-        return (leaf_request(rng, log, number) for number in range(first, LEAVES + 1, 16))
+        return (random_leaf(rng, log, number) for number in range(first, LEAVES + 1, 16))
 
     record([[f"LOG {log} teak" for log in LOGS]])
     record(leaves(log, first) for log in LOGS for first in range(1, 17))
@@ -39,13 +36,6 @@ def record_stock():
 def scattered_leaves(first):
     """Every twelfth leaf. Changing these makes the store copy nearly all of the stock."""
     return [(log, number) for log in LOGS for number in range(first, LEAVES + 1, 12)]
-
-
-def joiner_with_wall(wall):
-    client = Client()
-    client.ok("BEGIN mine")
-    client.ok(f"WALL w {wall}")
-    return client
 
 
 def check_draft(client, wall):
@@ -62,12 +52,11 @@ def record_flaws_during(request, flaw):
     bystanders = [joiner_with_wall(ORDINARY_WALL) for _ in range(3)]
     readers, writer = [], Client()
     for first in [1, 2, 3]:
-        readers.append(joiner_with_wall(LONG_WALL))
+        readers.append(joiner_with_wall(SLOW_WALL))
         readers[-1].write(request)
         for log, number in scattered_leaves(first):
             writer.ok(f"FLAW {log} {number} {flaw}")
-    with ThreadPoolExecutor(3) as pool:
-        list(pool.map(search_as_bystander, bystanders))
+    at_once(search_as_bystander, bystanders)
     return readers
 
 
@@ -81,14 +70,14 @@ def check_long_search(searcher):
         assert all(" waste " in searcher.receive() for _ in range(5))
     else:
         assert reply == "ERR slow try one LOG or SPECIES, or try later", reply
-    check_draft(searcher, LONG_WALL)
+    check_draft(searcher, SLOW_WALL)
 
 
 # Each of these starts a long read. It returns what to call after the writes, to check how it ended.
 
 
 def search_at_length(_pool):
-    searcher = joiner_with_wall(LONG_WALL)
+    searcher = joiner_with_wall(SLOW_WALL)
     searcher.write("FETCH w 5")
 
     def check():
@@ -136,7 +125,7 @@ def record_again(writer, leaves):
     rng = random.Random(0)
     for log, number in leaves:
         writer.ok(f"REMOVE {log} {number}")
-        writer.ok(leaf_request(rng, log, number))
+        writer.ok(random_leaf(rng, log, number))
 
 
 def commit_and_release(writer, leaves):
@@ -154,15 +143,16 @@ WRITES = [add_flaws, record_again, commit_and_release]
 
 def record_other_listings():
     """Makes LOGS and CABINS long too."""
-    record([f"LOG {log:_<64} ash" for log in range(part, 5_000, 32)] for part in range(32))
+    logs = [f"LOG {log:_<64} ash" for log in range(5_000)]
+    record(logs[part::WRITERS] for part in range(WRITERS))
     record([["LOG v teak"]])
 
     def cabins(first):
-        for number in range(first, 5_000, 32):
+        for number in range(first, 5_000, WRITERS):
             yield from [f"LEAF v {number} 5x5", f"BEGIN {number:_<64}", "WALL w slip 0 0 0 5x5"]
             yield from [f"CHOOSE w v {number} 0,0", "COMMIT"]
 
-    record(cabins(first) for first in range(1, 33))
+    record(cabins(first) for first in range(1, WRITERS + 1))
 
 
 def write_during_reads(reads, writes, rng):
@@ -183,7 +173,7 @@ def write_during_reads(reads, writes, rng):
 
 def pause_during_writes(leaves):
     """These writes are too few, or memory too ample, for a search or a listing to give way."""
-    searcher, reader = joiner_with_wall(LONG_WALL), Client()
+    searcher, reader = joiner_with_wall(SLOW_WALL), Client()
     searcher.write("FETCH w 1000")
     assert reader.send("LEAVES p") == f"OK {LEAVES}"
     commit_and_release(Client(), leaves)

@@ -3,6 +3,7 @@
 import random
 
 from harness import Client, record, running_server, timed
+from stocks import leaf_request, scattered_flaws
 
 DRAWER, DOOR = "300x80", "1900x300"
 
@@ -11,10 +12,7 @@ def teak_log(index, flaws_per_leaf):
     rng = random.Random(index)
     yield f"LOG g{index} teak"
     for number in range(1, 201):
-        flaws = [
-            f"12x8@{rng.randint(0, 2988)},{rng.randint(0, 392)}" for _ in range(flaws_per_leaf)
-        ]
-        yield f"LEAF g{index} {number} 3000x400 {' '.join(flaws)}"
+        yield leaf_request(f"g{index}", number, scattered_flaws(rng, flaws_per_leaf))
 
 
 def joiner_with_stock(logs, flaws_per_leaf):
