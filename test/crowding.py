@@ -5,6 +5,7 @@ import socket
 import struct
 import time
 
+import largest_cabin
 from harness import WRITERS, Client, at_once, joiner_with_wall, record, running_server, timed
 from stocks import (
     LEAVES_IN_LONGEST_LOG,
@@ -16,11 +17,13 @@ from stocks import (
 )
 
 MEMORY, CONNECTIONS = "192M", 12
-CLEAR_LOG = "clear".ljust(64, "_")
 
 
 def longest_name(start):
     return str(start).ljust(64, "_")
+
+
+CLEAR_LOG = longest_name("clear")
 
 
 def record_peppered_log():
@@ -40,7 +43,7 @@ def record_other_logs():
     """Fills the stock with logs, one of which has enough clear leaves for the largest cabin."""
 
     def leaves_and_logs(part):
-        for number in range(1 + part, 64 * 40 + 1_000, WRITERS):
+        for number in range(1 + part, largest_cabin.LEAVES + 1_000, WRITERS):
             yield leaf_request(CLEAR_LOG, number)
         for log in range(2 + part, 10_000, WRITERS):
             yield f"LOG {longest_name(log)} {longest_name('ash')}"
@@ -60,26 +63,16 @@ def search_longest_log_at_once():
 def amend_among_most_flaws():
     """This is the largest change: it frees 2,560 peppered leaves, and promises as many others."""
     client = Client()
-    for opening, first in [("BEGIN", 1), ("AMEND", 64 * 40 + 1)]:
+    for opening, first in [("BEGIN", 1), ("AMEND", largest_cabin.LEAVES + 1)]:
         client.ok(f"{opening} {longest_name('aft')}")
-        for wall in range(64):
-            numbers = ",".join(str(first + wall * 40 + at) for at in range(40))
-            client.ok(f"WALL {longest_name(wall)} book 0 8 8" + " 2900x10" * 32)
-            client.ok(f"CHOOSE {longest_name(wall)} peppered {numbers} 0,400")
-        for savepoint in range(32):
-            client.ok(f"SAVEPOINT {longest_name(savepoint)}")
+        largest_cabin.plan(client, longest_name, 0, "2900x10", "peppered", "0,400", first)
         client.ok("COMMIT")
     client.ok(f"RELEASE {longest_name('aft')}")
 
 
 def plan_largest_cabin(client, opening, position="0,0"):
     client.ok(opening)
-    for wall in range(64):
-        numbers = ",".join(str(wall * 40 + at + 1) for at in range(40))
-        client.ok(f"WALL {longest_name(wall)} book 10 8 8" + " 2900x350" * 32)
-        client.ok(f"CHOOSE {longest_name(wall)} {CLEAR_LOG} {numbers} {position}")
-    for savepoint in range(32):
-        client.ok(f"SAVEPOINT {longest_name(savepoint)}")
+    largest_cabin.plan(client, longest_name, 10, "2900x350", CLEAR_LOG, position)
 
 
 def fill_every_connection():
@@ -100,10 +93,10 @@ def fill_every_connection():
 
 def make_largest_requests(joiners):
     for request, lines in [
-        (f"FETCH {longest_name(63)} 1000", 1_000),
+        (f"FETCH {longest_name(largest_cabin.WALLS - 1)} 1000", 1_000),
         ("LOGS", 10_000),
         ("LEAVES peppered", LEAVES_IN_LONGEST_LOG),
-        ("DRAFT", 64 * 41),
+        ("DRAFT", largest_cabin.LINES),
     ]:
         counts = at_once(lambda joiner: len(joiner.listing(request)), joiners)
         assert set(counts) == {lines}, (request, counts)
@@ -124,7 +117,7 @@ def amend_largest_cabin(joiners):
         plan_largest_cabin(joiner, f"AMEND {cabin}", "1,1")
     make_largest_requests(joiners)
     commit_just_one(joiners, "ERR stale")
-    for wall in range(64):
+    for wall in range(largest_cabin.WALLS):
         joiners[0].ok(f"CUT {cabin} {longest_name(wall)}")
 
 
@@ -133,12 +126,12 @@ def spoil_and_retire_largest_cabin(joiners):
     clear = joiners[0].listing(f"CABIN {cabin}")
 
     def spoil(part):
-        for number in range(1 + part, 64 * 40 + 1, len(joiners)):
+        for number in largest_cabin.leaves()[part :: len(joiners)]:
             flaw = f"FLAW {CLEAR_LOG} {number} 5x5@100,100"
             assert joiners[part].listing(flaw) == [f"spoiled {cabin}"]
 
     at_once(spoil, range(len(joiners)))
-    assert joiners[0].listing("CABINS") == [f"{cabin} spoiled {64 * 40}"]
+    assert joiners[0].listing("CABINS") == [f"{cabin} spoiled {largest_cabin.LEAVES}"]
     spoiled = [line if line.startswith("cut wall") else f"spoiled {line}" for line in clear]
     assert all(at_once(lambda joiner: joiner.listing(f"CABIN {cabin}") == spoiled, joiners))
 

@@ -8,6 +8,7 @@ import os
 import random
 from concurrent.futures import ThreadPoolExecutor
 
+import largest_cabin
 from harness import WRITERS, Client, at_once, joiner_with_wall, record, running_server, timed
 from stocks import LEAVES_IN_LONGEST_LOG, MAX_FLAWS, leaf_request, scattered_flaws
 
@@ -72,57 +73,54 @@ def search_whole_stock(client):
 
 def commit_largest_cabin(client):
     client.ok("BEGIN largest")
-    for wall in range(64):
-        numbers = ",".join(str(wall * 40 + at + 1) for at in range(40))
-        client.ok(f"WALL w{wall} book 10 8 8" + " 1900x200" * 32)
-        client.ok(f"CHOOSE w{wall} long {numbers} 600,0")
-    for savepoint in range(32):
-        client.ok(f"SAVEPOINT s{savepoint}")
+    largest_cabin.plan(client, lambda index: f"w{index}", 10, "1900x200", "long", "600,0")
     with timed("commit the largest cabin"):
         client.ok("COMMIT")
+
+
+def promised_leaves(client):
+    return [int(line.split()[0]) for line in client.listing("LEAVES long") if "promised" in line]
 
 
 def amend_largest_cabin(client):
     """Moves every wall to other leaves, and then back."""
     cutting_list = client.listing("CABIN largest")
-    for first in [64 * 40 + 1, 1]:
+    for first in [largest_cabin.LEAVES + 1, 1]:
         client.ok("AMEND largest")
-        for wall in reversed(range(64)):
-            numbers = ",".join(str(first + wall * 40 + at) for at in range(40))
-            client.ok(f"CHOOSE w{wall} long {numbers} 600,0")
+        for wall in reversed(range(largest_cabin.WALLS)):
+            client.ok(f"CHOOSE w{wall} long {largest_cabin.wall_numbers(wall, first)} 600,0")
         with timed("amend the largest cabin"):
             client.ok("COMMIT")
-        promised = [int(line.split()[0]) for line in client.listing("LEAVES long") if "promised" in line]
-        assert promised == list(range(first, first + 64 * 40))
+        assert promised_leaves(client) == list(largest_cabin.leaves(first))
     assert client.listing("CABIN largest") == cutting_list
 
 
 def retire_largest_cabin(client):
-    for wall in range(64):
+    for wall in range(largest_cabin.WALLS):
         assert client.send("RETIRE largest") == f"ERR incomplete wall w{wall} is not cut"
-        numbers = ",".join(str(wall * 40 + at + 1) for at in range(40))
-        client.ok(f"CUT largest w{wall} long {numbers}")
+        client.ok(f"CUT largest w{wall} long {largest_cabin.wall_numbers(wall)}")
     with timed("retire the largest cabin"):
         client.ok("RETIRE largest")
-    assert len(client.listing("LEAVES long")) == LEAVES_IN_LONGEST_LOG - 64 * 40
+    assert len(client.listing("LEAVES long")) == LEAVES_IN_LONGEST_LOG - largest_cabin.LEAVES
 
     # Even if the stock was full, it now has room for as many leaves as were retired. Each has
     # room for just one more flaw.
     flaws = flaws_near_butt([0] * (MAX_FLAWS - 1))
-    record([[leaf_request("long", number, flaws) for number in range(1, 64 * 40 + 1)]])
+    record([[leaf_request("long", number, flaws) for number in largest_cabin.leaves()]])
 
 
 def use_spares_of_largest_cabin(client):
     """Every wall loses 8 of its first 16 leaves at once, and all of its others move up."""
     commit_largest_cabin(client)
-    spoiled = [wall * 40 + at for wall in range(64) for at in range(1, 17, 2)]
+    walls = range(largest_cabin.WALLS)
+    spoiled = [number for wall in walls for number in largest_cabin.wall_leaves(wall)[:16:2]]
     for number in spoiled:
         assert client.listing(f"FLAW long {number} 5x5@1000,100") == ["spoiled largest"]
-    with timed("use the spares of all 64 walls"):
-        listed = [line for wall in range(64) for line in client.listing(f"SPARE largest w{wall}")]
-    assert len(listed) == 64 * 33 and listed == client.listing("CABIN largest")
-    promised = {int(line.split()[0]) for line in client.listing("LEAVES long") if "promised" in line}
-    assert promised == set(range(1, 64 * 40 + 1)) - set(spoiled)
+    with timed("use the spares of every wall"):
+        listed = [line for wall in walls for line in client.listing(f"SPARE largest w{wall}")]
+    assert len(listed) == largest_cabin.LINES - len(spoiled)
+    assert listed == client.listing("CABIN largest")
+    assert set(promised_leaves(client)) == set(largest_cabin.leaves()) - set(spoiled)
 
 
 def compete_for_leaves(joiner):
@@ -166,7 +164,7 @@ with running_server("--search-time", "5m"):
 with running_server("--search-time", "200ms"):
     joiner = Client()
     assert len(joiner.listing("CABINS")) == 17
-    assert len(joiner.listing("CABIN largest")) == 64 * 41
+    assert len(joiner.listing("CABIN largest")) == largest_cabin.LINES
     joiner.ok("RELEASE largest")
     commit_largest_cabin(joiner)
     amend_largest_cabin(joiner)

@@ -9,6 +9,7 @@ import select
 import time
 from concurrent.futures import ThreadPoolExecutor
 
+import largest_cabin
 from harness import WRITERS, Client, at_once, joiner_with_wall, record, running_server, timed
 from stocks import LEAVES_IN_LONGEST_LOG, SLOW_WALL, peppered_leaf, scattered_flaws
 
@@ -130,9 +131,9 @@ def record_again(writer, leaves):
 
 def commit_and_release(writer, leaves):
     """This takes few writes, each of many leaves."""
-    for at in range(0, len(leaves), 64):
+    for at in range(0, len(leaves), largest_cabin.WALLS):
         requests = ["BEGIN passing"]
-        for wall, (log, number) in enumerate(leaves[at : at + 64]):
+        for wall, (log, number) in enumerate(leaves[at : at + largest_cabin.WALLS]):
             requests += [f"WALL {wall} slip 0 0 0 5x5", f"CHOOSE {wall} {log} {number} 0,405"]
         writer.all_ok([*requests, "COMMIT", "RELEASE passing"])
 
@@ -199,7 +200,7 @@ with running_server("--search-time", "5m", STET_MEMORY="1G"), timed("ample memor
 
 # The stock alone takes over half of this.
 with running_server("--search-time", "5m", STET_MEMORY="48M"), timed("few writes"):
-    pause_during_writes(scattered_leaves(1)[:64])
+    pause_during_writes(scattered_leaves(1)[: largest_cabin.WALLS])
 
 with running_server("--search-time", "5m", STET_MEMORY="48M"), timed("scarce memory"):
     write_during_reads([search_at_length], [commit_and_release], random.Random(0))

@@ -3,7 +3,7 @@
 import random
 
 from harness import Client, record, running_server, timed
-from stocks import leaf_request, scattered_flaws
+from stocks import MAX_FLAWS, leaf_request, scattered_flaws
 
 DRAWER, DOOR = "300x80", "1900x300"
 
@@ -80,4 +80,4 @@ with running_server("--search-time", "5s"):
     search_for_random_walls(joiner, random.Random(1))
 
 with running_server("--search-time", "5s", "--data", "peppered"):
-    search_for_random_walls(joiner_with_stock(250, flaws_per_leaf=64), random.Random(2))
+    search_for_random_walls(joiner_with_stock(250, MAX_FLAWS), random.Random(2))
