@@ -1,13 +1,28 @@
 # Veneer
-A timber stock server for yacht joiners. It finds consecutive veneer leaves for a run of cabin panels, avoiding flaws and keeping the grain aligned across every joint, and promises them to the cabin.
+Veneer is a timber stock server for yacht joiners.
+
+Joiners cover a row of cabin panels with thin leaves that were sliced in order from one log, so that the grain repeats or mirrors from panel to panel. This server keeps the yard's leaves, with their sizes and flaws. You describe a cabin's panels, and it finds the runs of leaves that avoid every flaw, keep the grain aligned and waste the least. When you commit the cabin, it promises those leaves to you and gives you a cutting list.
+
+## Running it
+Build the server and start it. It keeps the stock in the folder that `--data` names, and Ctrl-C stops it.
 
     stet build
     tmp/main --listen 127.0.0.1:7400 --data data
 
-It speaks lines of text over TCP. There's no sign-in, so listen only where everyone who can connect may change the stock.
+It speaks lines of text over TCP, so you can connect from another terminal with netcat, and type one command on each line:
+
+    nc 127.0.0.1 7400
+
+If you don't have netcat, bash can do the same:
+
+    bash -c 'exec 3<>/dev/tcp/127.0.0.1/7400; cat <&3 & cat >&3'
+
+There's no sign-in, so listen only where you trust everyone who can connect. Any of them may release or retire any cabin, take every connection, or hold up the other searches from their address.
 
 ## A session
-Lines that begin with `>` are the client's. Record a log, in which leaf 2 has a flaw near its butt and leaf 3 has one in the middle:
+This takes one cabin from an empty stock to the end of the job. Type what follows each `>`, and the other lines are the server's replies. Sizes are in millimeters.
+
+First record a log and its leaves. Leaf 2 has a flaw near its butt end, and leaf 3 has one in the middle.
 
     > LOG t7 teak
     OK
@@ -22,7 +37,7 @@ Lines that begin with `>` are the client's. Record a log, in which leaf 2 has a 
     > LEAF t7 5 2400x300
     OK
 
-Then plan a wall of two book-matched panels, with 10 mm to trim, one leaf that may be skipped, and one spare. The second panel starts 600 mm up, above a berth.
+Then begin a cabin, and describe a wall of two book-matched panels, with 10 mm to trim, one leaf that may be skipped, and one spare. The second panel starts 600 mm up, above a berth. FETCH lists the best runs for the wall, each with its log, its leaves and where to cut them.
 
     > BEGIN aft-cabin
     OK
@@ -32,6 +47,9 @@ Then plan a wall of two book-matched panels, with 10 mm to trim, one leaf that m
     OK 2
     t7 2,4,5 180,0 waste 1423000 skipped 1
     t7 1,2,4 0,0 waste 1471000 skipped 1
+
+Try the second run under a savepoint, go back, and choose the first. COMMIT then promises its leaves to the cabin.
+
     > SAVEPOINT empty
     OK
     > CHOOSE port t7 1,2,4 0,0
@@ -42,12 +60,28 @@ Then plan a wall of two book-matched panels, with 10 mm to trim, one leaf that m
     OK
     > COMMIT
     OK
+
+When you're ready to cut, mark the wall as cut so that nobody can change it, and then read its cutting list.
+
+    > CUT aft-cabin port t7 2,4,5
+    OK
     > CABIN aft-cabin
     OK 4
-    wall port book 10 1 1 1900x250 1300x220+600
+    cut wall port book 10 1 1 1900x250 1300x220+600
     panel t7 2 1920x270@180,0
     panel t7 4 1320x240@780,30 turned
     spare t7 5 1920x270@180,0
+
+Once the job is done, retire the cabin. Its leaves go from the stock, and the other two remain.
+
+    > RETIRE aft-cabin
+    OK
+    > LEAVES t7
+    OK 2
+    1 2400x320
+    3 2400x310 40x40@1200,140
+    > QUIT
+    OK
 
 ## Measuring
 Everything is in whole millimeters, with the leaf lying as it was sliced. A **position** is `ALONG,ACROSS`, from the log's butt end and from one reference edge. A **size** is `LENGTHxWIDTH`, where the length follows the grain. A **flaw** or a **cut** is `size@position`. A **panel** is its finished `size`, or `size+RISE` if it starts that far above the line that its wall shares.
