@@ -169,55 +169,62 @@ Nothing gives way otherwise, and nobody else's draft is touched.
 Even among few flaws, 1,000 runs for the largest wall take 3 to 20 s. A search that passes `--search-time` (60s) gets `ERR slow`, and never a partial ranking.
 
 ## What's proved, and what's tested
-**Proved about cuts:**
-- Every cut that a cabin lists lies within its leaf, and counts as spoiled just when a recorded flaw overlaps it. Any other cut is clear of every recorded flaw.
-- Each panel's cut is its size plus the allowance. A spare's is the smallest rectangle that holds them all.
-- A slip match turns no leaf over, and a book match turns the second, the fourth and so on. The grain is level at every joint, and the figure repeats or mirrors as the pattern says.
-- A run has a different leaf of one log for each panel and spare, in order, and skips no more than its wall allows.
+The rules that keep you from wasting wood are proved: the compiler has checked that they hold for every input. Reading your commands, wording the replies, surviving a crash and answering in time are only tested, on examples and on random sessions.
 
-**Proved about the stock,** for every change, including any that's added later:
-- While a leaf is in the stock, it keeps its size and every recorded flaw.
-- A leaf arrives in a recorded log, which can't be removed or change its species while it has leaves.
-- A leaf is promised to a cabin just when that cabin lists it, and for the cut that it lists. So none is in two cabins, or twice in one.
-- A cabin is committed only with all of its cuts promised to it, and none of them spoiled. It ends only with all of its leaves freed, or all of them removed.
-- Until then, a promise changes only along with its wall. A new or changed wall has all of its cuts promised and none spoiled, and a leaf that the cabin no longer lists is freed in the same change.
-- A cut wall keeps its mark, description, leaves and cuts, spares included, until its cabin ends with those leaves removed.
-- A promised leaf is removed only if its wall was already cut.
+### Proved
+- **Your cuts fit.** Every cut that a cabin lists lies within its leaf, and is clear of every recorded flaw unless it counts as spoiled. No cut is spoiled when it's promised. A panel's cut is its size plus the allowance, and a spare's holds any of them.
+- **The grain matches.** It's level at every joint, and repeats or mirrors as the pattern says. A run takes its leaves from one log, in order, and skips no more than you allowed.
+- **No leaf is promised twice.** A leaf is promised to a cabin just when that cabin lists it. A cabin is committed, amended, released or retired whole.
+- **A leaf's record is kept.** While a leaf is in the stock, it keeps its size, its flaws and its log.
+- **A cut wall stays as it is** until its cabin is retired, and a promised leaf is removed only if its wall was already cut.
+- **A search that finishes misses nothing better.** Each run that it offers was free and clear when it began, and has its real waste, with the least first. If a run would do, it offers one as good from the same first leaf, or else a full list of runs that are as good.
+- **Trying choices is safe.** It saves nothing, and a rollback restores the walls and choices of its savepoint.
 
-**Proved about the work that each command does,** though not about reading its line or wording its reply:
-- LEAF and FLAW save every flaw that they accept, and touch no other leaf. They accept a valid one, within the limits, even in a promised cut.
-- FLAW changes no promise and no cabin, and names a cabin just when the flaw overlaps its cut. CABINS counts just the spoiled cuts of each cabin.
-- A new cabin is committed just when it has walls, each has a run, its name is new, and each cut has a free, clear leaf of its own. That promises every cut of every wall, and takes no other leaf.
-- RELEASE succeeds just when the cabin is committed and has no cut wall, and frees just its leaves, with their flaws.
-- An amendment starts with the walls that AMEND saw, and no savepoints. It remembers those walls, whatever is done to the draft.
-- The only promised leaves that count as free are those of a cabin's uncut walls, in an amendment of that cabin.
-- An amendment that has walls, each with a run, is committed just when the cabin's walls are as AMEND saw them, every cut wall is unchanged, and each cut of a changed wall has a clear leaf of its own that's free or the cabin's. The cabin then has the draft's walls and its old marks. Only the changed walls' leaves are touched, and no other cabin.
-- SPARE takes just the spoiled leaves out of the wall's run, frees them with their flaws, and leaves one spare fewer for each. The others stay promised, in order, and none is then spoiled. The rest of the wall's description, its position and its place stay as they were, and so does every other wall, cabin and leaf.
-- SPARE changes nothing if the wall has nothing spoiled. Otherwise it's accepted just when the wall isn't cut, and its other leaves are enough, within its skips, and clear for their new cuts.
-- CUT succeeds just when the cabin has that wall, on just the log and leaves that it names, if it names any. It marks that one alone, and changes no run or leaf.
-- RETIRE succeeds just when the cabin is committed and all of its walls are cut. It removes that cabin and all of its leaves, and changes no other leaf, cabin or log.
-- A write is one change to the store, and succeeds only once the store says that it's saved. Describing walls, searching, choosing and using savepoints save nothing.
-- A rollback restores the walls and choices of its savepoint, and nothing that's done to the walls disturbs a savepoint.
-- Every run that a search offers is **usable**: when the search began, its leaves were in a log that you asked for, free, on none of the draft's other walls, and clear for their cuts. Each has its real waste. The least waste comes first, then the fewest skips, and no two start at the same leaf.
-- A search that finishes misses no usable run whose cuts are laid out as under Measuring. It offers one as good from the same first leaf, or else as many runs as you asked for, all at least as good. Of equal runs from one leaf, it offers the position nearest the butt, and then the edge.
+The rules about cabins and leaves are proved of every change to the stock, including any that's added later. More is proved of each command's own work:
+- A write is one change to the store, and succeeds only once the store says that it's saved.
+- LEAF and FLAW accept any valid flaw within the limits, and save it. FLAW changes no promise and no cabin. It names a cabin just when the flaw overlaps its cut, and CABINS counts just the spoiled cuts.
+- COMMIT of a new cabin, RELEASE, CUT and RETIRE succeed just when this page says that they do, and touch no other cabin or leaf. A CUT that names its leaves marks the wall only if it has just those.
+- A complete amendment is committed just when it isn't stale, keeps every cut wall, and has clear leaves for each changed wall that are free or on the cabin's own uncut walls. Only the changed walls' leaves are touched.
+- SPARE frees just the spoiled leaves and keeps the others in order, and for a wall that exists it's refused just for the reasons that this page lists. It changes no other wall or cabin.
 
-**Where the proofs stop:**
-- They take the store's word for how its tables work, for what's on disk, and that a refused change leaves nothing behind. The rules about the stock are also checked at each change, but nothing rechecks rows that are already saved.
-- They assume that memory and time don't run out, and a write that they call accepted may still fail to be saved. That a search ends, that one which is cut short offers nothing, and that no command panics, is only tested.
-- That a line is read correctly and starts the right work, and that the reply says what was done, is only tested. So is putting the words `turned`, `spoiled` and `cut` on the right lines of a cutting list.
+`stet prove --list-claims` prints the exact claims.
 
-**Only tested:**
-- Whole sessions. Three joiners' random commands, among dropped connections and power failures, are compared with a model of the server. When they act at once, some order of their commands has to explain the replies.
-- What LOG, WALL and DROP do, including that a cabin's walls differ in name, and which runs CHOOSE accepts. COMMIT checks the leaves again, and that check is proved.
-- That WALL, DROP and CHOOSE refuse a cut wall, that SPARE leaves an open draft alone, and which of several faults a refusal names.
-- Crashes, power failures and disk faults during the COMMIT of a cabin or an amendment, SPARE, CUT, RELEASE, RETIRE, LEAF, FLAW, LOG and a leaf's REMOVE, in simulations.
-- That runs which tie are ranked by log and first leaf. The search is compared with slow models, on walls of up to the most panels, spares and skips.
-- That a search for the best five runs of six panels, of which one or two are large, takes under 5 s wherever those stand, in test/search_speed.py.
-- The largest cabin and a large stock, in test/load.py. slow/full-stock.sh runs that with a full one.
-- That a server full of joiners has the memory for their largest requests, and stops working for those who leave, in test/crowding.py.
-- That long searches and listings during many writes cost nobody else a draft or a write, and give way only as described, in test/long_reads.py and slow/mixed-reads.sh.
+### Where the proofs stop
+They take the store's word for how its tables work, for what's on disk, and that a refused change leaves nothing behind. The rules about the stock are also checked at each change, but nothing rechecks rows that are already saved. The proofs assume that memory and time don't run out, so a write that they call accepted may still fail to be saved.
+
+### Only tested
+- It's only tested that a line is read correctly and starts the right work, and that the reply says what was done. That includes the words `turned`, `spoiled` and `cut` on a cutting list, and which of several faults a refusal names.
+- What LOG, WALL and DROP do is only tested, including that a cabin's walls differ in name. So is which runs CHOOSE accepts, that WALL, DROP and CHOOSE refuse a cut wall, and that SPARE leaves an open draft alone. COMMIT checks the leaves and cut walls again, and that check is proved.
+- Three joiners' random commands, among dropped connections and power failures, are compared with a model of the server. When they act at once, some order of their commands has to explain the replies.
+- Crashes, power failures and disk faults are simulated during every kind of write, except a log's REMOVE.
+- The search is compared with slow models, which also check that ties are ranked by log and first leaf. That a search ends, that one which is cut short offers nothing, and that no command panics, is only tested.
+- Scripts run the built server for its speed and memory:
+
+| Script | What it checks |
+|-|-|
+| test/search_speed.py | A search for the best five runs of six panels, of which one or two are large, takes under 5 s wherever those stand. |
+| test/load.py | The largest cabin works on a large stock. slow/full-stock.sh repeats that on a full one. |
+| test/crowding.py | A server full of joiners has the memory for their largest requests, and stops working for those who leave. |
+| test/long_reads.py | Long searches and listings during many writes cost nobody else a draft or a write, and give way only as described. slow/mixed-reads.sh tries more mixes. |
 
 ## The code
-In src/, **geometry**, **leaves**, **walls** and **runs** have the rules for cuts. **matching** finds the best run from one leaf, and **search** ranks those. **stock** is the saved data, **snapshots** is how it's read, and **drafts** is a session's. **talk** serves a connection, with **protocol** and **replies**.
+| In src/ | What it holds |
+|-|-|
+| geometry, leaves, walls, runs, cabins | These are the plain values, with the rules for cuts and sequences. |
+| names, rejection | These say what things are called, and why a request may be refused. |
+| matching, search | The first finds the best run from one leaf, and the second ranks those. |
+| stock | This is the saved data, and how it's looked up. |
+| stock/ | These are its parts. The writes are in **timber**, **commits**, **amendments**, **spares** and **cut_walls**. **rules** has what every change has to keep, and **specs** has the terms that their claims share. |
+| snapshots | This is how the stock is read, and when a long read gives way. |
+| drafts | This is the cabin that one connection is planning. |
+| main, talk, protocol, replies | These start the server, serve a connection, parse its requests and word the replies. |
+| proofs/ | These are the reasons why the search misses nothing, and why an amendment keeps the cabins and leaves in agreement. |
+| scenes/ | These tests run the whole server in a simulation, with a file for each subject. They share **helpers** and **setups**. |
+| search_model, server_model, random_joiner | These are the tests' models, which call none of the code that they check, and what draws their sessions. |
 
-src/proofs/ has the reasons why the search misses nothing, and why an amendment keeps the cabins and leaves in agreement. The tests' models are **search_model** and **server_model**, and **random_joiner** draws their sessions.
+A module's own tests are beside it. The scripts in test/ talk to the server through harness.py, and draw on stocks.py and largest_cabin.py.
+
+Run `stet test --fix` as you work. A change has to pass these, and the scripts need `--thorough`, since a development build is too slow for their time limits:
+
+    stet prove --thorough
+    stet test --thorough --scripts

@@ -8,7 +8,8 @@ pub fn Stock.amend(edit self, name: Name, original: [Run], runs: [Run]) {
 
   claim if (old self).is_valid() and (old self).can_amend(name, original, runs) { succeeds }
 
-  // It never overwrites a change that wasn't seen. The cabin keeps its marks, and no other changes.
+  // It never overwrites a change that wasn't seen. The cabin keeps its marks, and no other cabin
+  // changes.
   claim if succeeds {
     (old @cabins).row(name) is some(was)
       and was.runs == original
