@@ -87,7 +87,7 @@ Once the job is done, retire the cabin. Its leaves go from the stock, and the ot
 Everything is in whole millimeters, with the leaf lying as it was sliced. A **position** is `ALONG,ACROSS`, from the log's butt end and from one reference edge. A **size** is `LENGTHxWIDTH`, where the length follows the grain. A **flaw** or a **cut** is `size@position`. A **panel** is its finished `size`, or `size+RISE` if it starts that far above the line that its wall shares.
 
 A **wall** is a row of matched panels, from left to right, and a **run** is the leaves that cover it.
-- In a `slip` match, every panel's left edge comes from the same place across the log. In a `book` match, every second leaf is turned over, and the two sides of each joint come from the same place. In both, the grain runs level from panel to panel.
+- In a `slip` match, every panel's left edge comes from the same place across the log. In a `book` match, the second leaf is turned over, then the fourth and so on, and the two sides of each joint come from the same place. In both, the grain runs level from panel to panel.
 - `trim` is added to all four sides of each panel.
 - `skips` is how many leaves the whole run may pass over. Those stay in stock.
 - The `spares` follow the panels' leaves. Each is clear over the smallest rectangle that holds all the panels' cuts, so it can replace any of them. That rectangle's corner is the run's position.
@@ -123,16 +123,19 @@ The reply is `OK`, or `OK n` and then n lines, or `ERR reason detail`. src/rejec
 | `COMMIT` | Promises all of the leaves to the cabin, or none, and closes the draft. |
 | `ABORT`, `QUIT` | Close the draft, or the connection. |
 
+### Drafts
 A draft holds no leaves. If another cabin takes one first, or it gains a flaw, COMMIT names the leaf and keeps the draft open, so that you can choose again. A rejected command doesn't stop the ones after it, so read the earlier replies before you send COMMIT, or a mistyped wall is left out of the cabin.
 
+### Spoiled cuts and spares
 A promised cut is **spoiled** if a recorded flaw overlaps it, allowance included, and is then no longer a cut to make. Sharing an edge spoils nothing. The cabin stays committed and keeps all of its leaves, and the cut's line still says what to take from a spare. RELEASE frees a spoiled leaf with all of its flaws.
 
-SPARE **uses a wall's spares**. Each leaf whose cut is spoiled, a panel's or a spare's, returns to the stock with its flaws, and the wall has one spare fewer. The later leaves move up, and each takes the cut of its new place. A wall with nothing spoiled is only listed. SPARE works with or without an open draft, and leaves its walls, choices and savepoints alone. It's refused if:
-- the wall has more spoiled cuts than spares (`ERR sequence`).
-- the wall is cut (`ERR in_use`).
-- the run would skip more than its wall allows (`ERR sequence`). A leaf that's taken from between two others counts as skipped, so leave a skip unused for each spare.
-- a leaf's new cut would pass its edge or overlap a flaw (`ERR outside`, `ERR flawed`).
+SPARE uses a wall's spares. Each leaf whose cut is spoiled, a panel's or a spare's, returns to the stock with its flaws, and the wall has one spare fewer. The later leaves move up, and each takes the cut of its new place. A wall with nothing spoiled is only listed, even if it's cut. SPARE works with or without an open draft, and leaves its walls, choices and savepoints alone. It has four refusals, and reports the first that applies:
+1. The wall has more spoiled cuts than spares: `ERR sequence wall NAME has too few spares`.
+2. The wall is cut: `ERR in_use wall NAME is cut`.
+3. The run would skip more than its wall allows: `ERR sequence wall NAME may skip only N`. A leaf that's taken from between two others counts as skipped, so leave a skip unused for each spare. A wall that allows no skips can only lose leaves from the ends of its run.
+4. A leaf's new cut would pass its edge or overlap a flaw: `ERR outside the edge of leaf LOG N` or `ERR flawed leaf LOG N`, for the first such leaf.
 
+### Amendments
 An **amendment** is a draft that AMEND opened. The cabin stays as it is until COMMIT, which replaces its walls with the draft's, and returns the leaves that it no longer lists to the stock.
 - In this draft alone, the leaves of the cabin's uncut walls count as free. CHOOSE still refuses a flawed run, even the wall's old one.
 - A wall is **unchanged** if its name, description, log, leaves and position are as in the committed cabin. It's kept even if it's spoiled. Every cut of any other wall has to be clear.
@@ -140,22 +143,31 @@ An **amendment** is a draft that AMEND opened. The cabin stays as it is until CO
 - Several joiners may amend a cabin at once. If it's gone, or its walls, their order or their runs aren't what AMEND saw, COMMIT gets `ERR stale`.
 - COMMIT reports `incomplete` first, then `stale`, then the cabin's first cut wall that would change, and then a leaf.
 
-**Name the leaves in CUT, and send it before you cut the first one.** Write them as for CHOOSE, spares included, as in `CUT aft-cabin port t7 2,4,5`. Unless the committed wall has just that log and those leaves, in that order, it gets `ERR stale wall NAME`, even if the wall is already cut. Nothing else about the wall is compared, so take the cuts from CABIN once you have the `OK`, when they can no longer change. A malformed word, a missing cabin and a missing wall are reported first. Without the leaves, CUT marks whichever ones the wall has by then.
+### Cutting and retiring
+**Name the leaves in CUT, and send it before you cut the first one.** Write them as for CHOOSE, spares included, as in `CUT aft-cabin port t7 2,4,5`. Unless the committed wall has just that log and those leaves, in that order, it gets `ERR stale wall NAME`, even if the wall is already cut. Nothing else about the wall is compared, so take the cuts from CABIN once you have the `OK`, when they can no longer change. A malformed word, a missing cabin and a missing wall are reported first. Without the leaves, CUT marks whichever ones the committed wall has by then. It never goes by what a draft has chosen.
 
 RETIRE can't be undone. Until every wall is cut it gets `ERR incomplete wall NAME is not cut`, naming the cabin's first such wall. Drop a wall that won't be built with AMEND. RETIRE goes by name, so a repeat still retires a newer cabin of that name if its walls are all cut.
 
-A write gets `OK` once it's on disk. `ERR down` means that it couldn't be saved. After `ERR unsure` or no reply it may have been, or may be in a moment, so look before you send it again. Data from an earlier build opens as it is. If that build had no CUT, no wall is cut, so its cabins need CUT before RETIRE. An earlier build may refuse this one's data, so back up first if you may go back.
+## Saved data
+A write gets `OK` once it's on disk. `ERR down` means that it couldn't be saved. After `ERR unsure` or no reply it may have been, or may be in a moment, so look before you send it again.
 
-**Limits.** The stock holds 10,000 logs and 200,000 leaves. A leaf's number is 1 to 9,999, it has up to 64 flaws, and a measurement is at most 20,000 mm. A cabin has up to 64 walls and 32 savepoints, and a wall has up to 32 panels, 8 skips and 8 spares. FETCH lists up to 1,000 runs, and a request is at most 4,096 bytes. The server admits one connection for each 16 MB of its memory (`STET_MEMORY`, or the machine's), and the stock should take under a quarter of that memory.
+Data from an earlier build opens as it is. If that build had no CUT, no wall is cut, so its cabins need CUT before RETIRE. An earlier build may refuse this one's data, so back up first if you may go back.
 
-**Searches and listings during writes.** A search, LOGS, LEAVES and CABINS each show the stock as it was when they began, which takes more memory with every write that comes meanwhile. One is *in the way* while over half of the server's memory is in use, if it's behind by more than 4 changed leaves, logs or cabins for each MB of that memory. Then:
-- A search that has run for 3 s gets `ERR slow`, and keeps its draft. A quicker one finishes.
+If the server is killed and something then cuts its data file short, it starts without its last writes, and only says so in its log. After a clean stop, it refuses such a file.
+
+## Limits
+The stock holds 10,000 logs and 200,000 leaves. A leaf's number is 1 to 9,999, it has up to 64 flaws, and a measurement is at most 20,000 mm. A cabin has up to 64 walls and 32 savepoints, and a wall has up to 32 panels, 8 skips and 8 spares. FETCH lists up to 1,000 runs, and a request is at most 4,096 bytes. The server admits one connection for each 16 MB of its memory (`STET_MEMORY`, or the machine's), and the stock should take under a quarter of that memory.
+
+### Searches and listings during writes
+A search, LOGS, LEAVES and CABINS each show the stock as it was when they began, which takes more memory with every write that comes meanwhile. One is *in the way* while over half of the server's memory is in use, if it's behind by more than 4 changed leaves, logs or cabins for each MB of that memory. Then:
+- A search that has run for 3 s gets `ERR slow`, and keeps its draft. A quicker one finishes. The 3 s goes by the clock, so on a crowded server a search that's usually quick can pass it.
 - A listing that has gone unread for 3 s loses its own connection, and any draft on it. One that's being read finishes.
-- Writes wait until nothing is in the way, and are then saved. That takes up to about 3 s, or as long as a slow reader takes over its listing.
+- Writes wait until nothing is in the way, and are then saved. That takes up to about 3 s, unless a listing is being read slowly. Then they wait for it to end, which can be minutes. A wait of two minutes has been measured, in 128 MB.
 
 Nothing gives way otherwise, and nobody else's draft is touched.
 
-**Slow searches.** On a full stock, a search for the best few runs of six panels usually takes under a second, wherever a large panel stands among them. A search is slow when every cut is clear in many places on most leaves, but seldom at one position on a whole run. That comes of many flaws with small or middling panels, and is worse with more panels, more skips or a larger count. These times are for a slip match with 8 skips, on a full stock of `3000x400` leaves:
+### Slow searches
+On a full stock, a search for the best few runs of six panels usually takes under a second, wherever a large panel stands among them. A search is slow when every cut is clear in many places on most leaves, but seldom at one position on a whole run. That comes of many flaws with small or middling panels, and is worse with more panels, more skips or a larger count. These times are for a slip match with 8 skips, on a full stock of `3000x400` leaves:
 
 | Panels | Flaws on each leaf | For 5 runs | For 1,000 runs |
 |-|-|-|-|
