@@ -184,12 +184,12 @@ Even among few flaws, 1,000 runs for the largest wall take 3 to 20 s. A search t
 The rules that keep you from wasting wood are proved: the compiler has checked that they hold for every input. Reading your commands, wording the replies, surviving a crash and answering in time are only tested, on examples and on random sessions.
 
 ### Proved
-- **Your cuts fit.** Every cut that a cabin lists lies within its leaf, and is clear of every recorded flaw unless it counts as spoiled. No cut is spoiled when it's promised. A panel's cut is its size plus the allowance, and a spare's holds any of them.
+- **Your cuts fit.** Every cut that a cabin lists lies within its leaf, and is clear of every recorded flaw unless it counts as spoiled. No cut starts out spoiled. A panel's cut is its size plus the allowance, and a spare's is the smallest rectangle that holds them all.
 - **The grain matches.** It's level at every joint, and repeats or mirrors as the pattern says. A run takes its leaves from one log, in order, and skips no more than you allowed.
 - **No leaf is promised twice.** A leaf is promised to a cabin just when that cabin lists it. A cabin is committed, amended, released or retired whole.
 - **A leaf's record is kept.** While a leaf is in the stock, it keeps its size, its flaws and its log.
 - **A cut wall stays as it is** until its cabin is retired, and a promised leaf is removed only if its wall was already cut.
-- **A search that finishes misses nothing better.** Each run that it offers was free and clear when it began, and has its real waste, with the least first. If a run would do, it offers one as good from the same first leaf, or else a full list of runs that are as good.
+- **A search that finishes misses nothing better.** Each run that it offers was clear, and free for your draft, when it began. Each has its real waste, and the least comes first. If a run would do, with its cuts laid out as under Measuring, the search offers one as good from the same first leaf, or else a full list of runs that are as good.
 - **Trying choices is safe.** It saves nothing, and a rollback restores the walls and choices of its savepoint.
 
 The rules about cabins and leaves are proved of every change to the stock, including any that's added later. More is proved of each command's own work:
